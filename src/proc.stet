@@ -1,0 +1,92 @@
+// The formats of the files in /proc, as proc(5) describes them. Each parser returns none for text
+// that isn't in its format.
+
+// A larger number is a lower priority.
+pub type Nice = Int where -20 <= it <= 19, "must be from -20 to 19"
+
+// The numbers of some processors.
+pub type Cpus = Set<Int>
+
+pub type State = runnable | stopped | exited | sleeping
+
+// The stat file of a process or a thread. `cpu` includes the children that it has waited for, and
+// `processor` is the one that it last ran on.
+pub data Stat {
+  state: State,
+  parent: Int,
+  cpu: Duration,
+  nice: Nice,
+  threads: Int,
+  start_time: Int,
+  processor: Int,
+}
+
+// How long a thread has spent on a processor, and in the queue for one.
+pub data Times { ran: Duration, waited: Duration }
+
+// Linux reports times in hundredths of a second (USER_HZ), whatever its own timer's rate.
+pub const tick = 10ms
+
+table state_of(letter: Str) -> State {
+  "R"        => :runnable
+  "T" or "t" => :stopped
+  "Z" or "X" => :exited
+  else       => :sleeping
+}
+
+pub fn parse_stat(text: Str) -> Stat? {
+  // Field 2 is the program's name in parentheses, and may itself have any characters.
+  (_, some(after_name)) = text.cut_last(')') else return none
+  fields = after_name.words().list()
+  var cpu = 0s
+  for number in 14..=17 { cpu += tick * (try stat_field(fields, number)) }
+
+  Stat {
+    state: state_of(try fields.first()),
+    parent: try stat_field(fields, 4),
+    cpu,
+    nice: try Nice.of(try stat_field(fields, 19)),
+    threads: try stat_field(fields, 20),
+    start_time: try stat_field(fields, 22),
+    processor: try stat_field(fields, 39),
+  }
+}
+
+// Fields are numbered as in proc(5), and `fields` begins at the third.
+fn stat_field(fields: [Str], number: Size) -> Int? { (try fields.get(number - 3)).to_int() }
+
+// A process whose first thread has exited is shown as a zombie, though its others may be running.
+pub fn Stat.has_ended(self) -> Bool { @state is :exited and @threads <= 1 }
+
+pub fn parse_schedstat(text: Str) -> Times? {
+  [ran, waited, ..] = text.words().list() else return none
+  Times { ran: try nanoseconds(ran), waited: try nanoseconds(waited) }
+}
+
+fn nanoseconds(digits: Str) -> Duration? { 1us * ((try digits.parse_digits(10)) / 1000) }
+
+// Returns those of the `online` processors that a thread's status file says it may run on.
+pub fn parse_allowed(status: Str, online: Cpus) -> Cpus? {
+  list = try status.lines().filter_map(line => line.strip_prefix("Cpus_allowed_list:")).last()
+  var allowed = Cpus()
+  for range in list.trim().split(',') {
+    (first, last) = range.cut('-')
+    low = try first.parse_digits(10)
+    high = try (last else first).parse_digits(10)
+    allowed.add_all(online.filter(cpu => low <= cpu <= high))
+  }
+
+  allowed
+}
+
+// Returns how long each online processor has had nothing to run, from /proc/stat.
+pub fn parse_idle(text: Str) -> Map<Int, Duration>? {
+  var idle_times = Map<Int, Duration>()
+  for line in text.lines() {
+    [name, _, _, _, idle, io_wait, ..] = line.words().list() else continue
+    cpu = name.strip_prefix("cpu")?.parse_digits(10) else continue
+    idle_times[cpu] = tick * (try idle.parse_digits(10)) + tick * (try io_wait.parse_digits(10))
+  }
+
+  if idle_times.is_empty() { none } else { idle_times }
+}
