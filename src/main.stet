@@ -3,7 +3,9 @@ import cli
 import io
 import settings
 import system
+import unix { Process }
 import ./jobs { Job }
+import ./linux
 
 // Slows the batch jobs that have time to spare when another falls behind.
 type Command =
@@ -22,10 +24,24 @@ fn give_up(message: Str) -> u8 {
   io.report(2, "meter-batches: {system.unquoted_line(message)}")
 }
 
+fn run(listed: [Job]) -> u8 {
+  linux.check_kernel()
+  all = linux.process_table()
+  if (jobs.problem(listed) else all.overlap(listed, Process.pid())) is some(problem) {
+    return give_up(problem)
+  }
+
+  online = Set.of(linux.idle_times().keys())
+  for job in listed {
+    root = all.find(job.pid) else continue
+    seen = linux.read_job(all, root, online) else continue
+    Console.print("{job.name} has used {seen.cpu}")
+  }
+
+  0
+}
+
 fn main() -> u8 {
   _ = cli.read<Command>("meter-batches") catch e { return cli.report(e) }
-  listed = load_jobs() catch e { return give_up("{e}") }
-  if jobs.problem(listed) is some(problem) { return give_up(problem) }
-  for job in listed { Console.print("{job.name} is due at {job.due}") }
-  0
+  run(load_jobs()) catch e { give_up("{e}") }
 }

@@ -1,0 +1,29 @@
+// Makes the files that /proc has for a process with one thread.
+
+pub data FakeTask {
+  pid: Int,
+  parent: Int = 1,
+  state: Text = "R",
+  ran: Duration = 0s,
+  waited: Duration = 0s,
+  nice: Int = 0,
+  start_time: Int = 7,
+}
+
+pub fn FakeTask.files(self) -> List<(Text, Text)> {
+  stat = "{@pid} (job) {@state} {@parent} {"0 ".repeat(9)}{@ran / 10ms} 0 0 0 20 {@nice} 1 0 "
+    + "{@start_time} {"0 ".repeat(30)}\n"
+  thread = "/proc/{@pid}/task/{@pid}"
+  [
+    ("/proc/{@pid}/stat", stat),
+    ("{thread}/stat", stat),
+    ("{thread}/schedstat", "{@ran.micros() * 1000} {@waited.micros() * 1000} 1\n"),
+    ("{thread}/status", "Name:\tjob\nCpus_allowed_list:\t0\n"),
+  ]
+}
+
+// One processor that's never idle, and the controller's own process.
+pub const machine_files: [(Str, Str); 2] = [
+  ("/proc/stat", "cpu0 0 0 0 0 0\n"),
+  ("/proc/self/schedstat", "0 0 0\n"),
+]

@@ -1,0 +1,77 @@
+// Reads /proc. A process or a thread may end at any moment, and is then left out.
+import error
+import io
+import ./proc
+import ./processes { ProcessId, Table }
+import ./snapshot { Snapshot, Thread }
+
+// Returns none if the process has ended, or if /proc is mounted so as to hide it from this user.
+fn unless_gone<T: Owned>(look: fn() -> T fails io.Error) -> T? {
+  // A process that ends in the middle of a call gives ESRCH, which std counts as :other. The next
+  // call finds it missing, which tells that from a real failure.
+  (look() catch io.Error { reason: :other, .. } { look() }) catch io.Error {
+    reason: :missing | :denied,
+    ..,
+  } {
+    return none
+  }
+}
+
+fn read_parsed<T: Owned>(path: Path, parse: fn(Str) -> T?) -> T? {
+  // A program's name needn't be UTF-8.
+  text = (try unless_gone(() => io.read(path))).utf8_lossy()
+  parse(text) else fail error.other("{path} isn't in the format that Linux uses")
+}
+
+fn numbered_entries(folder: Path) -> List<Int> {
+  names = unless_gone(() => io.list_names(folder)) else return []
+  names.filter_map(name => name.parse_digits(10))
+}
+
+// Without these counts, a job that waits for a processor looks like one that waits for a disk.
+pub fn check_kernel() {
+  error.check(
+    io.exists("/proc/self/schedstat"),
+    "this needs /proc, and a kernel that was built with CONFIG_SCHED_INFO",
+  )
+}
+
+pub fn idle_times() -> Map<Int, Duration> {
+  read_parsed("/proc/stat", proc.parse_idle) else fail error.other("/proc/stat can't be read")
+}
+
+pub fn process_table() -> Table {
+  var stats = Map<Int, proc.Stat>()
+  for pid in numbered_entries("/proc") {
+    if read_parsed("/proc/{pid}/stat", proc.parse_stat) is some(stat) { stats[pid] = stat }
+  }
+
+  Table { stats }
+}
+
+fn read_thread(pid: Int, id: Int, online: proc.Cpus) -> Thread? {
+  folder: Path = "/proc/{pid}/task/{id}"
+  Thread {
+    id,
+    stat: try read_parsed("{folder}/stat", proc.parse_stat),
+    times: try read_parsed("{folder}/schedstat", proc.parse_schedstat),
+    allowed: try read_parsed("{folder}/status", status => proc.parse_allowed(status, online)),
+  }
+}
+
+// Returns none if the job has ended, even if another process now has its pid.
+pub fn read_job(all: Table, root: ProcessId, online: proc.Cpus) -> Snapshot? {
+  if all.find(root.pid) != root { return none }
+  var job = Snapshot { processes: [], threads: [], cpu: 0s }
+  for pid in all.family(root.pid) {
+    stat = all.stats.get(pid) else panic("a family comes from the table")
+    job.cpu += stat.cpu
+    if stat.has_ended() { continue }
+    job.processes.push(ProcessId { pid, start_time: stat.start_time })
+    for id in numbered_entries("/proc/{pid}/task") {
+      if read_thread(pid, id, online) is some(thread) { job.threads.push(thread) }
+    }
+  }
+
+  job
+}

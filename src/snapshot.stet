@@ -1,0 +1,11 @@
+// What Linux says about a job at one moment.
+import ./proc
+import ./processes { ProcessId }
+
+// `allowed` has the processors that it may run on.
+pub data Thread { id: Int, stat: proc.Stat, times: proc.Times, allowed: proc.Cpus }
+
+// `cpu` is all the processor time that these processes and their finished children have used.
+pub data Snapshot { processes: List<ProcessId>, threads: List<Thread>, cpu: Duration }
+
+pub fn Snapshot.is_stopped(self) -> Bool { @threads.any(thread => thread.stat.state is :stopped) }
