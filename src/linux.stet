@@ -9,11 +9,11 @@ import ./snapshot { Snapshot, Thread }
 fn unless_gone<T: Owned>(look: fn() -> T fails io.Error) -> T? {
   // A process that ends in the middle of a call gives ESRCH, which std counts as :other. The next
   // call finds it missing, which tells that from a real failure.
-  (look() catch io.Error { reason: :other, .. } { look() }) catch io.Error {
-    reason: :missing | :denied,
-    ..,
-  } {
-    return none
+  {
+    look() catch io.Error { reason: :other, .. } { look() }
+  } catch e {
+    if e.reason is :missing | :denied { return none }
+    fail e
   }
 }
 

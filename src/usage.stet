@@ -1,0 +1,105 @@
+// How a job spent the time between two snapshots, and what held it back.
+import ./proc { Cpus, Times }
+import ./snapshot { Snapshot }
+
+// `elapsed` leaves out the controller's own pauses, so a forecast says what happens if the job is
+// left alone. `ran` and `waited`, for a processor, are sums over all its threads.
+pub data Usage { elapsed: Duration = 0s, ran: Duration = 0s, waited: Duration = 0s }
+
+// The processors that a job's busy threads may run on, and those that they were last on.
+pub data Placement { allowed: Cpus = Set(), current: Cpus = Set() }
+
+pub table Bottleneck | label: Str {
+  contention         | "processors"
+  elsewhere          | "something else"
+  own_speed          | "nothing"
+}
+
+// `share` is how many processors a job gets, and `demand` is how many it would use if it were
+// alone.
+pub data Pace { share: F64, demand: F64, bottleneck: Bottleneck }
+
+// A job that would run less than this much faster alone has nothing worth gaining from the others.
+const least_speedup = 1.05
+
+pub fn Usage.plus(self, other: Usage) -> Usage {
+  Usage { elapsed: @elapsed + other.elapsed, ran: @ran + other.ran, waited: @waited + other.waited }
+}
+
+// Returns what each of the later snapshot's threads has added to its times.
+fn thread_times(earlier: Snapshot, later: Snapshot) -> List<Times> {
+  known = Map.of(earlier.threads, thread => ((thread.id, thread.stat.start_time), thread.times))
+  later.threads.map(thread => {
+    had = known.get((thread.id, thread.stat.start_time)) else return thread.times
+
+    // A thread that calls exec takes over the first one's id, so the counts can go back.
+    if thread.times.ran < had.ran or thread.times.waited < had.waited {
+      return Times { ran: 0s, waited: 0s }
+    }
+
+    Times { ran: thread.times.ran - had.ran, waited: thread.times.waited - had.waited }
+  })
+}
+
+// A thread that did little, such as a wrapper script, may be allowed where the real work isn't.
+fn placement(later: Snapshot, added: [Times]) -> Placement {
+  busiest = added.map(times => times.ran + times.waited).max() else return Placement {}
+  var place = Placement {}
+  for at, thread in later.threads {
+    if (added[at].ran + added[at].waited) * 10 < busiest { continue }
+    place.allowed.add_all(thread.allowed)
+    place.current.add(thread.stat.processor)
+  }
+
+  place
+}
+
+pub fn between(earlier: Snapshot, later: Snapshot, elapsed: Duration) -> (Usage, Placement) {
+  added = thread_times(earlier, later)
+  place = placement(later, added)
+  var used = Usage { elapsed }
+  for times in added {
+    used = used.plus(Usage { ran: times.ran, waited: times.waited })
+  }
+
+  // Threads and children that have ended show only in the processes' totals. Each total is a sum of
+  // four counts that are rounded to a tick, and one that ends during a look may be counted twice.
+  total = min(later.cpu - earlier.cpu, elapsed * place.allowed.size)
+  rounding = proc.tick * 4 * (1 + added.count(times => times.ran > 0s))
+  if total > used.ran + rounding {
+    // Nothing records how long those waited, so this takes the present moment as a sample.
+    runnable = later.threads.count(thread => thread.stat.state is :runnable)
+    used = Usage { elapsed, ran: total, waited: max(used.waited, elapsed * runnable - total) }
+  }
+
+  (used, place)
+}
+
+// The time in which the job neither had a processor nor wanted one.
+pub fn Usage.blocked(self) -> Duration { max(@elapsed - @ran - @waited, 0s) }
+
+pub fn Usage.pace(self, processors: Int) -> Pace {
+  claim if result.bottleneck is :contention { @waited > @blocked() }
+
+  share = ratio(@ran, @elapsed)
+  unhindered = if @blocked() > 0s {
+    ratio(@ran, @ran + @blocked())
+  } else {
+    ratio(@ran + @waited, @elapsed)
+  }
+
+  // Threads beyond the number of processors only wait for each other.
+  demand = min(unhindered, F64(processors))
+  bottleneck: Bottleneck = if @waited > @blocked() {
+    if demand > share * least_speedup { :contention } else { :own_speed }
+  } else {
+    if @blocked() * 10 > @elapsed { :elsewhere } else { :own_speed }
+  }
+
+  Pace { share, demand, bottleneck }
+}
+
+// Returns how many processors were busy, on average. Nothing is used in no time.
+pub fn ratio(used: Duration, elapsed: Duration) -> F64 {
+  if elapsed > 0s { used.float_seconds() / elapsed.float_seconds() } else { 0.0 }
+}

@@ -1,0 +1,61 @@
+import ./snapshot { Thread }
+
+fn thread(id: Int, ran: Duration, waited: Duration, cpu: Int = 0) -> Thread {
+  stat = proc.Stat {
+    state: :runnable,
+    parent: 1,
+    cpu: 0s,
+    nice: 0,
+    threads: 1,
+    start_time: 7,
+    processor: cpu,
+  }
+
+  Thread { id, stat, times: Times { ran, waited }, allowed: Set.of([cpu]) }
+}
+
+fn job(cpu: Duration, threads: [Thread]) -> Snapshot { Snapshot { processes: [], threads, cpu } }
+
+test "threads' times are added up, and a new thread's count from its start" {
+  earlier = job(10s, [thread(1, 10s, 20s)])
+  later = job(13s, [thread(1, 12s, 23s), thread(2, 1s, 1s, cpu: 1)])
+  expect between(earlier, later, 5s).0 == Usage { elapsed: 5s, ran: 3s, waited: 4s }
+}
+
+test "children that came and went are counted" {
+  earlier = job(10s, [thread(1, 0s, 0s)])
+  later = job(12s, [thread(2, 10ms, 10ms)])
+  expect between(earlier, later, 5s).0 == Usage { elapsed: 5s, ran: 2s, waited: 3s }
+}
+
+test "rounding to ticks isn't taken for such children" {
+  earlier = job(10s, [thread(1, 10s, 0s)])
+  later = job(10.02s, [thread(1, 10.001s, 1ms)])
+  expect between(earlier, later, 5s).0 == Usage { elapsed: 5s, ran: 1ms, waited: 1ms }
+}
+
+test "a child that leaves the job doesn't take its time back" {
+  earlier = job(110s, [thread(1, 10s, 0s), thread(2, 100s, 0s)])
+  expect between(earlier, job(12s, [thread(1, 12s, 0s)]), 5s).0.ran == 2s
+}
+
+test "an idle wrapper doesn't count toward where a job runs" {
+  later = job(3s, [thread(1, 1ms, 0s, cpu: 3), thread(2, 3s, 2s, cpu: 1)])
+  expect between(job(0s, []), later, 5s).1
+    == Placement { allowed: Set.of([1]), current: Set.of([1]) }
+}
+
+fn pace_in_8s(ran: Duration, waited: Duration) -> Pace {
+  Usage { elapsed: 8s, ran, waited }.pace(4)
+}
+
+test "a job is held back by whichever it waits for longer" {
+  expect pace_in_8s(8s, 0s) == Pace { share: 1.0, demand: 1.0, bottleneck: :own_speed }
+  expect pace_in_8s(4s, 4s) == Pace { share: 0.5, demand: 1.0, bottleneck: :contention }
+  expect pace_in_8s(1s, 4s) == Pace { share: 0.125, demand: 0.25, bottleneck: :contention }
+  expect pace_in_8s(0s, 0s) == Pace { share: 0.0, demand: 0.0, bottleneck: :elsewhere }
+  expect pace_in_8s(1s, 3s) == Pace { share: 0.125, demand: 0.2, bottleneck: :elsewhere }
+  expect pace_in_8s(2s, 3s) == Pace { share: 0.25, demand: 0.4, bottleneck: :elsewhere }
+  expect pace_in_8s(16s, 8s) == Pace { share: 2.0, demand: 3.0, bottleneck: :contention }
+  expect pace_in_8s(32s, 32s) == Pace { share: 4.0, demand: 4.0, bottleneck: :own_speed }
+}
