@@ -1,0 +1,86 @@
+// Adds rounds of 4 s, in each of which the job runs for `ran` and completes `records`.
+fn Meter.run(edit self, rounds: Int, ran: Duration, records: Size) {
+  for _ in 0..rounds {
+    @add_round(Usage { elapsed: 4s, ran })
+    @add_count((@done else 0) + records)
+  }
+}
+
+fn started_at(done: Size) -> Meter {
+  var meter = Meter.new()
+  meter.add_count(done)
+  meter
+}
+
+test "the work that's left is done at the share that the job gets" {
+  var meter = started_at(60)
+  meter.run(5, 2s, 8)
+  expect meter.forecast(1100) == Forecast {
+    per_record: 0.25,
+    work: 250s,
+    needs: 500s,
+    needs_at_worst: 625s,
+    is_settled: true,
+  }
+}
+
+test "there's no forecast until the count has risen twice, or once it's complete" {
+  var meter = started_at(0)
+  meter.run(1, 2s, 8)
+  expect meter.forecast(100) is none
+  meter.run(1, 2s, 8)
+  expect meter.forecast(100)?.is_settled == false and meter.forecast(16) is none
+}
+
+test "a new share shows within five rounds, and a better one isn't relied on" {
+  var meter = started_at(0)
+  meter.run(6, 1s, 4)
+  meter.run(5, 4s, 16)
+  forecast = meter.forecast(504) else panic("it has been measured")
+  expect forecast.needs == 100s and forecast.needs_at_worst == 176s
+}
+
+test "a job that reports seldom has the same cost between its reports" {
+  var meter = started_at(0)
+  for _ in 0..2 {
+    meter.run(9, 2s, 0)
+    meter.run(1, 2s, 80)
+  }
+
+  meter.run(each(0..10), 2s, 0)
+  expect meter.forecast(1000)?.per_record == 0.25
+}
+
+test "a job that spins without reporting gets dearer" {
+  var meter = started_at(0)
+  meter.run(2, 2s, 8)
+  meter.run(7, 2s, 0)
+  expect meter.forecast(1000)?.per_record == 1.0
+}
+
+test "a job that has come to a halt never finishes" {
+  var meter = started_at(0)
+  meter.run(5, 2s, 8)
+  meter.run(5, 0s, 0)
+  expect meter.forecast(1000)?.needs == endless
+}
+
+test "a count that goes back starts the measuring again" {
+  var meter = started_at(0)
+  meter.run(5, 2s, 8)
+  meter.add_count(3)
+  meter.run(1, 2s, 45)
+  expect meter.forecast(1000) is none
+  meter.run(1, 2s, 8)
+  expect meter.forecast(1000)?.per_record == 0.25
+}
+
+test "any counts give a forecast that's in order" (rounds: List<(u16, Size)>, records: Size) {
+  var meter = Meter.new()
+  for (ran_ms, done) in rounds {
+    meter.add_round(Usage { elapsed: 4s, ran: 1ms * Int(ran_ms) })
+    meter.add_count(done)
+    forecast = meter.forecast(records) else continue
+    expect forecast.work >= 0s and 0s <= forecast.needs <= forecast.needs_at_worst
+  }
+}
