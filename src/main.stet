@@ -1,21 +1,37 @@
-// meter-batches run JOBS
+// meter-batches run JOBS [OPTIONS]
 import cli
 import io
 import settings
+import sockets
 import system
+import tasks
 import unix { Process }
 import ./jobs { Job }
 import ./linux
+import ./night
 
 // Slows the batch jobs that have time to spare when another falls behind.
 type Command =
-  | run(jobs: cli.File)  // look after the jobs in a file until they end
+  | run(jobs: cli.File, Options)  // look after the jobs in a file until they end
+
+data Options {
+  interval: Interval = 5s,  // how often to measure the jobs
+  report: Period = 10m,     // how often to print the forecasts
+}
 
 Command is cli.Cli
 
+Options is cli.Cli {
+  interval as "--interval DURATION", report as "--report DURATION"
+}
+
+// Linux's counts are too coarse for a shorter interval.
+type Interval = Duration where it >= 200ms, "must be at least 200ms"
+type Period = Duration where it >= 0s, "can't be negative"
+
 fn load_jobs() -> List<Job> {
   settings.load(() => {
-    :run(file) = cli.given<Command>()
+    :run(file, _) = cli.given<Command>()
     settings.read_json<List<Job>>(file.path())
   })
 }
@@ -24,24 +40,32 @@ fn give_up(message: Str) -> u8 {
   io.report(2, "meter-batches: {system.unquoted_line(message)}")
 }
 
-fn run(listed: [Job]) -> u8 {
+fn run(options: Options) -> u8 {
+  listed = load_jobs()
   linux.check_kernel()
   all = linux.process_table()
   if (jobs.problem(listed) else all.overlap(listed, Process.pid())) is some(problem) {
     return give_up(problem)
   }
 
-  online = Set.of(linux.idle_times().keys())
-  for job in listed {
-    root = all.find(job.pid) else continue
-    seen = linux.read_job(all, root, online) else continue
-    Console.print("{job.name} has used {seen.cpu}")
-  }
+  schedule = night.Schedule { interval: options.interval, report_every: options.report }
+  if night.run(listed, all, schedule) { 0 } else { 1 }
+}
 
-  0
+fn run_until_signal(options: Options) -> u8 {
+  (exit_code, received) = sockets.until_signal([:int, :term, :hup, :quit], 5s, () => {
+    // A signal also makes the calls that are under way fail, which isn't worth reporting.
+    run(options) catch e {
+      if tasks.is_canceled() { 2 } else { give_up("{e}") }
+    }
+  })
+
+  if received is some(signal) { Signals.exit_with_signal(signal) }
+  exit_code
 }
 
 fn main() -> u8 {
-  _ = cli.read<Command>("meter-batches") catch e { return cli.report(e) }
-  run(load_jobs()) catch e { give_up("{e}") }
+  match cli.read<Command>("meter-batches") catch e { return cli.report(e) } {
+    :run(_, options) => run_until_signal(options)
+  }
 }

@@ -1,5 +1,5 @@
 // These tests run the real main on a simulated machine.
-import server/scenarios { CommandResult, run_command, write_file }
+import server/scenarios { CommandResult, run_command, start_command, wait, write_file }
 import ./fake_proc { FakeTask }
 
 fn with_tool(scene: fn()) {
@@ -23,11 +23,47 @@ fn refusal(jobs_file: Str) -> Text {
   outcome.stderr
 }
 
-test "the jobs are read from their file" with scenarios {
+test "a job is forecast, and followed until it ends" with scenarios {
   with_tool(() => {
     write_file("jobs.json", "[{north}]")
-    put(FakeTask { pid: 100, ran: 3s })
-    expect run_command("run jobs.json") == CommandResult { stdout: "north has used 3s\n" }
+    write_file("n", "0\n")
+    put(FakeTask { pid: 100 })
+    controller = start_command("run jobs.json")
+    wait(2s)
+    for round in 1..=5 {
+      put(FakeTask { pid: 100, ran: 2.5s * round, waited: 2.5s * round })
+      write_file("n", "{10 * round}\n")
+      wait(5s)
+    }
+
+    write_file("n", "900\n")
+    put(FakeTask { pid: 100, state: "Z" })
+    expect controller.wait_for_exit(1m) == 0
+    expect controller.stdout() == """
+      09:00:00 watching 1 job
+      09:00:25 forecasts
+        job    records  ms each  share  waits for   nice  finish    due       outlook
+        north   50/900  250.000   0.50  processors     0  09:07:31  10:00:00  52m28s to spare
+      09:00:30 north finished with 59m33s to spare
+
+      """
+  })
+}
+
+test "a job that has already ended is judged by its last report" with scenarios {
+  with_tool(() => {
+    write_file("jobs.json", "[{north}]")
+    expect run_command("run jobs.json").stdout.contains("its count of records can't be read")
+    write_file("n", "899")
+    short = run_command("run jobs.json")
+    expect short.exit_code == 1 and short.stdout.contains("has done only 899 of 900 records")
+    write_file("n", "900")
+    wait(2h)
+    on_time = run_command("run jobs.json")
+    expect on_time.exit_code == 0 and on_time.stdout.contains("north finished with 59m")
+    write_file("n", "900")
+    late = run_command("run jobs.json")
+    expect late.exit_code == 1 and late.stdout.contains("warning: north finished 1h00m late")
   })
 }
 

@@ -1,0 +1,23 @@
+// All that's known about a running job in one round. Decisions and reports are made from this.
+import ./meter { Forecast }
+import ./proc { Nice }
+import ./usage { Pace, Placement }
+
+// `until_due` is negative once the deadline has passed. `nice` is that of the job's most favored
+// thread. A job `is_stopped` if someone else has stopped it, and then it has no forecast.
+pub data Outlook {
+  name: Text,
+  records: Int,
+  done: Size?,
+  until_due: Duration,
+  pace: Pace,
+  place: Placement,
+  forecast: Forecast?,
+  nice: Nice = 0,
+  is_stopped: Bool = false,
+}
+
+// A job that has reported all its records may still be running, to save them.
+pub fn Outlook.is_complete(self) -> Bool { @done is some(done) and done >= @records }
+
+pub fn Outlook.is_late(self) -> Bool { @forecast is some(forecast) and forecast.needs > @until_due }
