@@ -13,7 +13,14 @@ pub data Shortfall {
   until_due: Duration,
 }
 
-data Load { name: Text, work: Duration, demand: F64, until_due: Duration, allowed: Cpus }
+data Load {
+  name: Text,
+  work: Duration,
+  demand: F64,
+  is_blocked: Bool,
+  until_due: Duration,
+  allowed: Cpus,
+}
 
 // A job that's overdue has its own warning, and its work could be left until last.
 fn load_of(job: Outlook) -> Load? {
@@ -23,6 +30,7 @@ fn load_of(job: Outlook) -> Load? {
     name: job.name,
     work: forecast.work,
     demand: job.pace.demand,
+    is_blocked: job.pace.bottleneck is :elsewhere,
     until_due: job.until_due,
     allowed: job.place.allowed,
   }
@@ -63,10 +71,10 @@ pub fn shortfalls(outlooks: [Outlook], available: Capacity) -> List<Shortfall> {
     if not found.any(other => other.names == together.names) { found.push(together) }
   }
 
-  // A job can't use more processors than it has work for at once. One that has come to a halt has
-  // no demand to go by, and is warned of as late.
+  // A job can't use more processors than it has work for at once. If that's because it's waiting on
+  // something else, processors aren't what it's short of.
   for load in loads {
-    if load.demand == 0.0 or found.any(other => other.names == [load.name]) { continue }
+    if load.is_blocked or found.any(other => other.names == [load.name]) { continue }
     if shortfall([load], load.demand, load.until_due) is some(alone) { found.push(alone) }
   }
 

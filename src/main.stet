@@ -16,7 +16,7 @@ type Command =
 
 data Options {
   interval: Interval = 5s,  // how often to measure the jobs
-  report: Period = 10m,     // how often to print the forecasts
+  report: Period = 10m,     // how often to print the forecasts and repeat a warning
 }
 
 Command is cli.Cli

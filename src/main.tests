@@ -89,3 +89,24 @@ test "a job can't include another job" with scenarios {
     expect refusal("[{south},{north}]") == "meter-batches: south is a part of north\n"
   })
 }
+
+test "a job that can't be measured is warned of" with scenarios {
+  with_tool(() => {
+    write_file("jobs.json", "[{north},{south}]")
+    write_file("n", "lots")
+    write_file("s", "")
+    put(FakeTask { pid: 100 })
+    put(FakeTask { pid: 200 })
+    controller = start_command("run jobs.json")
+    wait(52s)
+    put(FakeTask { pid: 200, state: "T" })
+    wait(1m)
+    expect controller.stdout().lines().filter(line => line.contains("warning")) == [
+      "09:00:00 warning: north has no forecast: n doesn't hold a count",
+      "09:00:50 warning: south has reported too little progress for a forecast",
+      "09:00:55 warning: someone else has stopped south",
+    ]
+    controller.signal(:term)
+    expect controller.wait_for_exit(1s) == 143
+  })
+}

@@ -3,12 +3,16 @@ import io
 import system
 import tasks
 import zone { Zone }
+import ./capacity { Capacity }
+import ./fit
 import ./jobs { Job }
 import ./linux
 import ./meter
+import ./outlook { Outlook }
+import ./proc { Cpus }
 import ./processes { Table }
 import ./progress { Progress }
-import ./report { Now }
+import ./report { Notice, Now }
 import ./tracker { Tracker }
 
 pub data Schedule { interval: Duration, report_every: Duration }
@@ -16,23 +20,29 @@ pub data Schedule { interval: Duration, report_every: Duration }
 type Night {
   schedule: Schedule,
   zone: Zone,
+  capacity: Capacity,
+  start: MonotonicTime,
   last_look: MonotonicTime,
   next_summary: MonotonicTime,
   trackers: List<Tracker> = [],
+  last_said: Map<Text, MonotonicTime> = Map(),
   is_all_on_time: Bool = true,
 }
 
 // Returns whether every job finished on time. A cancel ends it early.
 pub fn run(listed: [Job], all: Table, schedule: Schedule) -> Bool {
   start = Clock.monotonic()
+  idle = linux.idle_times()
   var night = Night {
     schedule,
     zone: zone.local(system.time_zone()),
+    capacity: Capacity.new(idle),
+    start,
     last_look: start,
     next_summary: start + schedule.interval * meter.recent_rounds,
   }
 
-  night.attach(listed, all)
+  night.attach(listed, all, Set.of(idle.keys()))
   while not night.trackers.is_empty() {
     night.round()
     if tasks.sleep(schedule.interval) is not :woke { return false }
@@ -46,9 +56,18 @@ fn Night.now(self) -> Now { Now { at: Clock.now(), zone: @zone } }
 
 fn Night.say(self, message: Str) { io.write_stdout("{@now().time_in(0s)} {message}\n") }
 
+// Says something at once, and then no more often than the forecasts are printed.
+fn Night.notify(edit self, notice: Notice) {
+  if @last_said.get(notice.topic) is some(said) and @last_look - said < @schedule.report_every {
+    return
+  }
+
+  @last_said[notice.topic] = @last_look
+  @say(notice.text)
+}
+
 // A job may have ended already, as when the controller is started again in the night.
-fn Night.attach(edit self, listed: [Job], all: Table) {
-  online = Set.of(linux.idle_times().keys())
+fn Night.attach(edit self, listed: [Job], all: Table, online: Cpus) {
   for job in listed {
     reported = progress.read(job.progress)
     if all.find(job.pid) is some(root) and linux.read_job(all, root, online) is some(first) {
@@ -70,7 +89,8 @@ fn Night.end(edit self, job: Job, last: Progress) {
 fn Night.look(edit self) {
   time = Clock.monotonic()
   elapsed = time - replace(edit @last_look, time)
-  online = Set.of(linux.idle_times().keys())
+  idle = linux.idle_times()
+  online = Set.of(idle.keys())
   all = linux.process_table()
   for each_tracker in take replace(edit @trackers, []) {
     var tracked = each_tracker
@@ -84,6 +104,8 @@ fn Night.look(edit self) {
       @end(tracked.job, reported)
     }
   }
+
+  @capacity.add_round(elapsed, idle, @trackers.map(tracked => tracked.latest_use()))
 }
 
 fn Night.round(edit self) {
@@ -93,4 +115,20 @@ fn Night.round(edit self) {
     @say(report.summary(outlooks, now))
     @next_summary = @last_look + @schedule.report_every
   }
+
+  for notice in @warnings(outlooks, now) { @notify(notice) }
+}
+
+fn Night.warnings(self, outlooks: [Outlook], now: Now) -> List<Notice> {
+  should_be_measured = @last_look - @start >= @schedule.interval * meter.recent_rounds * 2
+  var notices = fit.shortfalls(outlooks, @capacity).map(found => report.cannot_fit(found, now))
+  for at, job in outlooks {
+    is_unreadable = @trackers[at].progress is :unreadable(_)
+    if @trackers[at].progress is :unreadable(why) { notices.push(report.unreadable(job.name, why)) }
+    if report.trouble(job, should_be_measured and not is_unreadable, now) is some(notice) {
+      notices.push(notice)
+    }
+  }
+
+  notices
 }

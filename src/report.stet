@@ -1,10 +1,12 @@
 // The words that the operator reads.
 import unicode
 import zone { Zone }
+import ./fit { Shortfall }
 import ./jobs { Job }
 import ./meter
 import ./outlook { Outlook }
 import ./tracker { Ending }
+import ./usage { Bottleneck }
 
 pub fn span(time: Duration) -> Text {
   seconds = time.abs().seconds()
@@ -33,6 +35,60 @@ pub fn ending(job: Job, how: Ending) -> Text {
       "warning: {job.name} isn't running, and has done only {done} of {job.records} records"
     :unknown => "warning: {job.name} isn't running, and its count of records can't be read"
   }
+}
+
+// Something that may stay true for many rounds. Notices with the same `topic` are repeats.
+pub data Notice { topic: Text, text: Text }
+
+pub fn warning(topic: Str, text: Str) -> Notice { Notice { topic, text: "warning: {text}" } }
+
+pub fn cannot_fit(found: Shortfall, now: Now) -> Notice {
+  names = found.names.join(", ")
+  takes = if found.needs == meter.endless { "" } else { ", which takes {span(found.needs)}" }
+  warning(
+    "fit {names}",
+    "the work of {names} can't fit in the {span(found.until_due)} before "
+      + "{now.time_in(found.until_due)}: it needs {span(found.work)} of processor time{takes} "
+      + "on the {found.processors.to_fixed(2)} processors that it can have",
+  )
+}
+
+pub fn unreadable(name: Str, why: Str) -> Notice {
+  warning("unreadable {name}", "{name} has no forecast: {why}")
+}
+
+// Returns the worst that's to be said of one job. `should_be_measured` is true once the job has
+// been watched for long enough that the lack of a forecast is a worry.
+pub fn trouble(job: Outlook, should_be_measured: Bool, now: Now) -> Notice? {
+  name = job.name
+  if job.is_complete() { return none }
+  if job.is_stopped {
+    return warning("stopped {name}", "someone else has stopped {name}")
+  }
+
+  if job.until_due < 0s {
+    return warning("overdue {name}", "{name} was due at {now.time_in(job.until_due)}")
+  }
+
+  forecast = job.forecast else {
+    if not should_be_measured { return none }
+    return warning("silent {name}", "{name} has reported too little progress for a forecast")
+  }
+
+  if not job.is_late() or not forecast.is_settled { return none }
+  how_late = if forecast.needs == meter.endless {
+    "has come to a halt"
+  } else {
+    "is forecast to be {slack_text(job.until_due - forecast.needs)}"
+  }
+
+  warning("late {name}", "{name} {how_late}, and {cause(job.pace.bottleneck)}")
+}
+
+table cause(bottleneck: Bottleneck) -> Str {
+  :contention => "is waiting for processors"
+  :elsewhere  => "is waiting on something other than processors"
+  :own_speed  => "already has all the processor time that it can use"
 }
 
 fn standing(job: Outlook) -> Text {

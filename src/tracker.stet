@@ -1,11 +1,12 @@
 // Follows one job from round to round.
+import ./capacity { Use }
 import ./jobs { Job }
 import ./meter { Meter }
 import ./outlook { Outlook }
 import ./processes { ProcessId }
 import ./progress { Progress }
 import ./snapshot { Snapshot }
-import ./usage { Placement }
+import ./usage { Placement, Usage }
 
 pub type Tracker {
   pub readonly job: Job,
@@ -13,6 +14,7 @@ pub type Tracker {
   pub readonly snapshot: Snapshot,
   pub readonly progress: Progress = :empty,
   meter: Meter = Meter.new(),
+  latest: Usage = Usage {},
   place: Placement = Placement {},
 }
 
@@ -27,13 +29,16 @@ fn Tracker.add_progress(edit self, reported: Progress) {
   if reported is not :empty { @progress = reported }
 }
 
-pub fn Tracker.add_round(edit self, take latest: Snapshot, reported: Progress, elapsed: Duration) {
-  (used, place) = usage.between(@snapshot, latest, elapsed)
+pub fn Tracker.add_round(edit self, take later: Snapshot, reported: Progress, elapsed: Duration) {
+  (used, place) = usage.between(@snapshot, later, elapsed)
   @meter.add_round(used)
+  @latest = used
   @place = place
-  @snapshot = latest
+  @snapshot = later
   @add_progress(reported)
 }
+
+pub fn Tracker.latest_use(self) -> Use { Use { allowed: @place.allowed, ran: @latest.ran } }
 
 pub fn Tracker.outlook(self, now: Moment) -> Outlook {
   // A job that someone else has stopped, or whose count can't be read, has no forecast.
