@@ -1,7 +1,7 @@
 // All that's known about a running job in one round. Decisions and reports are made from this.
 import ./meter { Forecast }
 import ./proc { Nice }
-import ./usage { Pace, Placement }
+import ./usage { Bottleneck, Pace, Placement }
 
 // `until_due` is negative once the deadline has passed. `nice` is that of the job's most favored
 // thread. A job `is_stopped` if someone else has stopped it, and then it has no forecast.
@@ -11,10 +11,12 @@ pub data Outlook {
   done: Size?,
   until_due: Duration,
   pace: Pace,
+  latest_bottleneck: Bottleneck,
   place: Placement,
   forecast: Forecast?,
   nice: Nice = 0,
   is_stopped: Bool = false,
+  can_pause: Bool = true,
 }
 
 // A job that has reported all its records may still be running, to save them.

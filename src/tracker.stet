@@ -53,6 +53,7 @@ pub fn Tracker.outlook(self, now: Moment) -> Outlook {
     done: @meter.done,
     until_due: @job.due - now,
     pace: @meter.recent_usage().pace(@place.allowed.size),
+    latest_bottleneck: @latest.pace(@place.allowed.size).bottleneck,
     place: @place,
     forecast: if is_measured { @meter.forecast(@job.records) } else { none },
     nice: @snapshot.threads.map(thread => thread.stat.nice).min() else 19,

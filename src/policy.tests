@@ -1,0 +1,70 @@
+import ./samples { job, machine }
+import ./usage
+
+const pausing = Rules { margin: 10m, pause: 3s }
+
+fn orders(jobs: [Outlook], rules: Rules = pausing) -> List<Text> {
+  var described = List<Text>()
+  for at, given in plan(jobs, rules, machine()) {
+    order = given else continue
+    described.push("{order.action} {jobs[at].name} for {jobs[order.helps].name}")
+  }
+
+  described
+}
+
+// At half a processor it needs two hours.
+fn behind(cpus: [Int] = [0]) -> Outlook { job("north", 1h, 90m, cpus) }
+fn relaxed(cpus: [Int] = [0]) -> Outlook { job("south", 1h, 8h, cpus) }
+
+test "a job with time to spare is paused for one that's behind" {
+  expect orders([behind(), relaxed()]) == ["pause south for north"]
+  expect orders([]) == [] and orders([behind()]) == []
+}
+
+test "a job is behind once it's inside the margin" {
+  expect orders([job("north", 1h, 130m), relaxed()]) == []
+  expect orders([job("north", 1h, 130m - 1us), relaxed()]) == ["pause south for north"]
+  expect orders([job("north", 1h, -1h), relaxed()]) == ["pause south for north"]
+}
+
+test "a job is paused only if it can spare the whole pause" {
+  expect orders([behind(), job("south", 1h, 130m + 3s)]) == ["pause south for north"]
+  expect orders([behind(), job("south", 1h, each(130m + 2s, 119m, -1h))]) == []
+  expect orders([behind(), Outlook { ..relaxed(), forecast: none }]) == []
+}
+
+test "a job that waits on something else slows nobody" {
+  var blocked = behind()
+  bottleneck = each(usage.Bottleneck.elsewhere, :own_speed)
+  if each(true, false) {
+    blocked.pace.bottleneck = bottleneck
+  } else {
+    blocked.latest_bottleneck = bottleneck
+  }
+
+  expect orders([blocked, relaxed()]) == []
+}
+
+test "a job isn't paused if that would free nothing that the other can use" {
+  expect orders([behind([0]), relaxed([1]), job("east", 1h, 2h, [0])]) == []
+
+  // There are processors to spare, so north must be held back by a quota.
+  expect orders([behind([0, 1]), relaxed([0, 1])]) == []
+  var idle = relaxed()
+  idle.pace.demand = 0.01
+  expect orders([behind(), idle, job("east", 1h, 2h)]) == []
+}
+
+test "no more jobs are paused than it takes, and those with the most to spare come first" {
+  cpus = [0, 1, 2]
+  others = [5, 8, 6, 7].map(hours => job("due{hours}", 1h, 1h * hours, cpus))
+  expect orders(others + [behind(cpus)]) == ["pause due8 for north", "pause due7 for north"]
+}
+
+test "a job that can't be paused is passed over for another" {
+  cpus = [0, 1]
+  locked = Outlook { ..relaxed(cpus), can_pause: false }
+  expect orders([behind(cpus), locked, job("east", 1h, 5h, cpus)]) == ["pause east for north"]
+  expect orders([behind(), relaxed()], Rules { ..pausing, pause: 0s }) == []
+}
