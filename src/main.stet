@@ -9,10 +9,13 @@ import unix { Process }
 import ./jobs { Job }
 import ./linux
 import ./night
+import ./pauses
+import ./processes { ProcessId }
 
 // Slows the batch jobs that have time to spare when another falls behind.
 type Command =
   | run(jobs: cli.File, Options)  // look after the jobs in a file until they end
+  | wake(after: Duration, processes: List<ProcessId>)  // used by run, to end a pause if it's killed
 
 data Options {
   interval: Interval = 5s,  // how often to measure the jobs
@@ -31,7 +34,7 @@ type Period = Duration where it >= 0s, "can't be negative"
 
 fn load_jobs() -> List<Job> {
   settings.load(() => {
-    :run(file, _) = cli.given<Command>()
+    :run(file, _) = cli.given<Command>() else panic("only run reads a jobs file")
     settings.read_json<List<Job>>(file.path())
   })
 }
@@ -67,5 +70,6 @@ fn run_until_signal(options: Options) -> u8 {
 fn main() -> u8 {
   match cli.read<Command>("meter-batches") catch e { return cli.report(e) } {
     :run(_, options) => run_until_signal(options)
+    :wake(after, targets) => if pauses.wake(targets, after) { 0 } else { 1 }
   }
 }

@@ -5,6 +5,16 @@ import ./proc
 // A pid is reused once its process has ended. With the start time, it names only one process.
 pub data ProcessId { pid: Pid, start_time: Int }
 
+// On the waker's command line it's written as PID:START.
+pub ProcessId is Shown, FromText {
+  fn text(self) -> Text { "{@pid}:{@start_time}" }
+
+  fn read(text: Str) -> ProcessId? {
+    (pid, start_time) = text.cut(':')
+    ProcessId { pid: try Pid.of(try pid.to_int()), start_time: try (try start_time).to_int() }
+  }
+}
+
 // Every process's stat, by its pid.
 pub data Table { stats: Map<Int, proc.Stat> }
 

@@ -1,0 +1,87 @@
+// Stops processes for a short time. A job that's left stopped would miss its deadline for certain,
+// so each pause is backed by a waker: a second copy of this program, which resumes the processes if
+// this one has been killed or suspended.
+import exec
+import system { FsError }
+import tasks
+import unix { ProcessControl }
+import ./processes { ProcessId }
+
+// How long after the end of a pause the waker steps in.
+pub const grace = 1s
+
+pub data NoWaker { why: Text }
+
+// The processes that couldn't be stopped or resumed are listed with the reason.
+pub data Outcome {
+  lasted: Duration,
+  not_stopped: List<(ProcessId, FsError)>,
+  not_resumed: List<(ProcessId, FsError)>,
+}
+
+fn start_waker(targets: [ProcessId], after: Duration) -> exec.ChildId {
+  claim if succeeds { exec.start_detached returned :started(_) }
+
+  names = targets.map(target => target.text())
+  command: Command = "/proc/self/exe wake {exec.any_argument("{after}")} {exec.any_argument(names)}"
+
+  // In a session of its own, it isn't ended along with this program by the terminal.
+  match exec.start_detached(command, exec.Start { group: :new_session }) {
+    :started(waker) => waker
+    :not_runnable => fail NoWaker { why: "it can't be run" }
+    :failed(reason) => fail NoWaker { why: "{reason}" }
+  }
+}
+
+// Returns the reason if it failed. A process that has ended needs no signal.
+fn send(target: ProcessId, signal: unix.SignalKind) -> FsError? {
+  match ProcessControl.signal_exact(target.pid, target.start_time, signal) {
+    :done | :failed(:missing) => none
+    :failed(reason) => reason
+  }
+}
+
+// Children are resumed before their parents, so that no parent sees a child that's stopped.
+fn resume(targets: [ProcessId]) -> List<(ProcessId, FsError)> {
+  claim every target in targets { send(target, :cont) called }
+
+  var failures = List<(ProcessId, FsError)>()
+  for target in reverse targets {
+    if send(target, :cont) is some(reason) { failures.push((target, reason)) }
+  }
+
+  failures
+}
+
+// `targets` has each parent before its children. A cancel ends the pause at once.
+pub fn pause(targets: [ProcessId], length: Duration) -> Outcome {
+  // Nothing is stopped until the waker is running, and all that was stopped is resumed.
+  claim before send(target, signal) {
+    targets.has(target) and (signal is :cont or signal is :stop) and start_waker returned _
+  }
+
+  claim if succeeds { resume(targets) returned _ } else { send never called }
+  claim before send(_, signal) {
+    if signal is :stop { not resume called }
+  }
+
+  waker = start_waker(targets, length + grace)
+  start = Clock.monotonic()
+  var not_stopped = List<(ProcessId, FsError)>()
+  for target in targets {
+    if send(target, :stop) is some(reason) { not_stopped.push((target, reason)) }
+  }
+
+  _ = tasks.sleep(length)
+  not_resumed = resume(targets).filter(((target, _)) => not not_stopped.any(f => f.0 == target))
+
+  // The waker is killed as its owner is dropped, unless it may yet do better than this did.
+  if not_resumed.is_empty() { _ = waker.into_owner() }
+  Outcome { lasted: min(Clock.monotonic() - start, length + grace), not_stopped, not_resumed }
+}
+
+// This is all that the waker does. It returns whether it succeeded.
+pub fn wake(targets: [ProcessId], after: Duration) -> Bool {
+  _ = tasks.sleep(after)
+  resume(targets).is_empty()
+}

@@ -1,0 +1,54 @@
+import exec { FakeExec, FakeStreams, Script, Scripts }
+import net
+import unix { FakeProcess, Process }
+
+fn with_waker() -> FakeExec {
+  var fake = FakeExec.new()
+  fake.register("/proc/self/exe", Script { steps: [:sleep(1h)] })
+  fake
+}
+
+with Exec, Scripts = with_waker(),
+  Net = FakeStreams.new(),
+  Process, ProcessControl = FakeProcess { live_pids: [100, 101] }
+
+const family = [ProcessId { pid: 100, start_time: 7 }, ProcessId { pid: 101, start_time: 8 }]
+const stop_and_resume: List<Text> = ["stop 100", "stop 101", "cont 101", "cont 100"]
+
+fn sent() -> List<Text> {
+  Process.sent_signals.map(signal => "{signal.what} {signal.pid}")
+}
+
+test "a family is stopped from the top and resumed from the bottom" {
+  outcome = pause(family, 3s)
+  expect sent() == stop_and_resume and 3s <= outcome.lasted < 3.1s
+  expect Exec.calls == [["/proc/self/exe", "wake", "4s", "100:7", "101:8"]]
+}
+
+test "a cancel resumes it at once" {
+  outcome = tasks.cancel_when(() => pause(family, 3s), () => { _ = tasks.sleep(1s) })
+  expect sent() == stop_and_resume and outcome.lasted < 1.1s
+}
+
+test "nothing is stopped without a waker" {
+  Exec.register("/proc/self/exe", Script { runnable: false })
+  expect pause(family, 3s) fails NoWaker { .. }
+  expect sent() == []
+}
+
+test "a process that has taken over a pid is left alone" {
+  Process.start_times[101] = 9
+  outcome = pause(family, 3s)
+  expect sent() == ["stop 100", "cont 100"] and outcome.not_stopped.is_empty()
+}
+
+test "a process that can't be stopped is reported" {
+  ProcessControl.signal_exact.answer_next(:failed(:denied))
+  expect pause(family, 3s).not_stopped == [(family[0], FsError.denied)]
+}
+
+test "the waker resumes the processes after its time" {
+  start = Clock.monotonic()
+  expect wake(family, 4s)
+  expect sent() == ["cont 101", "cont 100"] and Clock.monotonic() - start >= 4s
+}
