@@ -10,6 +10,7 @@ import ./jobs { Job }
 import ./linux
 import ./night
 import ./pauses
+import ./policy { Rules, Span }
 import ./processes { ProcessId }
 
 // Slows the batch jobs that have time to spare when another falls behind.
@@ -18,19 +19,30 @@ type Command =
   | wake(after: Duration, processes: List<ProcessId>)  // used by run, to end a pause if it's killed
 
 data Options {
+  margin: Span = 10m,  // how long before its deadline a job should finish
+  pause: Span?,  // how long a pause lasts, or 0s for none (default 3/4 of the interval, up to 5s)
   interval: Interval = 5s,  // how often to measure the jobs
-  report: Period = 10m,     // how often to print the forecasts and repeat a warning
-}
+  report: Span = 10m,  // how often to print the forecasts and repeat a warning
+} where (@pause else 0s) <= longest_pause(@interval), "--pause can be at most 3/4 of --interval"
 
 Command is cli.Cli
 
 Options is cli.Cli {
-  interval as "--interval DURATION", report as "--report DURATION"
+  margin as "--margin DURATION"
+  pause as "--pause DURATION"
+  interval as "--interval DURATION"
+  report as "--report DURATION"
 }
 
 // Linux's counts are too coarse for a shorter interval.
 type Interval = Duration where it >= 200ms, "must be at least 200ms"
-type Period = Duration where it >= 0s, "can't be negative"
+
+// A paused job has to run for some of each round, or its forecast couldn't be kept up to date.
+fn longest_pause(interval: Duration) -> Duration { interval / 4 * 3 }
+
+fn Options.rules(self) -> Rules {
+  Rules { margin: @margin, pause: @pause else min(longest_pause(@interval), 5s) }
+}
 
 fn load_jobs() -> List<Job> {
   settings.load(() => {
@@ -52,7 +64,7 @@ fn run(options: Options) -> u8 {
   }
 
   schedule = night.Schedule { interval: options.interval, report_every: options.report }
-  if night.run(listed, all, schedule) { 0 } else { 1 }
+  if night.run(listed, all, schedule, options.rules()) { 0 } else { 1 }
 }
 
 fn run_until_signal(options: Options) -> u8 {

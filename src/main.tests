@@ -42,8 +42,8 @@ test "a job is forecast, and followed until it ends" with scenarios {
     expect controller.stdout() == """
       09:00:00 watching 1 job
       09:00:25 forecasts
-        job    records  ms each  share  waits for   nice  finish    due       outlook
-        north   50/900  250.000   0.50  processors     0  09:07:31  10:00:00  52m28s to spare
+        job    records  ms each  share  waits for   nice  paused  finish    due       outlook
+        north   50/900  250.000   0.50  processors     0    0.0s  09:07:31  10:00:00  52m28s to spare
       09:00:30 north finished with 59m33s to spare
 
       """
@@ -108,5 +108,13 @@ test "a job that can't be measured is warned of" with scenarios {
     ]
     controller.signal(:term)
     expect controller.wait_for_exit(1s) == 143
+  })
+}
+
+test "options that are out of range are refused" with scenarios {
+  with_tool(() => {
+    expect run_command("run jobs.json --pause 4s").stderr.contains("at most 3/4 of --interval")
+    expect run_command("run jobs.json --interval 1ms").stderr.contains("at least 200ms")
+    expect run_command("run jobs.json --margin=-1s").exit_code == 2
   })
 }

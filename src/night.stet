@@ -9,8 +9,10 @@ import ./jobs { Job }
 import ./linux
 import ./meter
 import ./outlook { Outlook }
+import ./pauses
+import ./policy { Order, Rules }
 import ./proc { Cpus }
-import ./processes { Table }
+import ./processes { ProcessId, Table }
 import ./progress { Progress }
 import ./report { Notice, Now }
 import ./tracker { Tracker }
@@ -19,6 +21,7 @@ pub data Schedule { interval: Duration, report_every: Duration }
 
 type Night {
   schedule: Schedule,
+  rules: Rules,
   zone: Zone,
   capacity: Capacity,
   start: MonotonicTime,
@@ -30,11 +33,12 @@ type Night {
 }
 
 // Returns whether every job finished on time. A cancel ends it early.
-pub fn run(listed: [Job], all: Table, schedule: Schedule) -> Bool {
+pub fn run(listed: [Job], all: Table, schedule: Schedule, rules: Rules) -> Bool {
   start = Clock.monotonic()
   idle = linux.idle_times()
   var night = Night {
     schedule,
+    rules,
     zone: zone.local(system.time_zone()),
     capacity: Capacity.new(idle),
     start,
@@ -44,8 +48,8 @@ pub fn run(listed: [Job], all: Table, schedule: Schedule) -> Bool {
 
   night.attach(listed, all, Set.of(idle.keys()))
   while not night.trackers.is_empty() {
-    night.round()
-    if tasks.sleep(schedule.interval) is not :woke { return false }
+    paused = night.round()
+    if tasks.sleep(schedule.interval - min(paused, rules.pause)) is not :woke { return false }
     night.look()
   }
 
@@ -108,7 +112,8 @@ fn Night.look(edit self) {
   @capacity.add_round(elapsed, idle, @trackers.map(tracked => tracked.latest_use()))
 }
 
-fn Night.round(edit self) {
+// Returns how much of the round went on a pause.
+fn Night.round(edit self) -> Duration {
   now = @now()
   outlooks = @trackers.map(tracked => tracked.outlook(now.at))
   if @last_look >= @next_summary {
@@ -117,6 +122,51 @@ fn Night.round(edit self) {
   }
 
   for notice in @warnings(outlooks, now) { @notify(notice) }
+
+  // Printing, or reading a progress file, can block for any length of time.
+  if Clock.monotonic() - @last_look > @schedule.interval {
+    @notify(report.warning("stale", "the controller was held up, so it slows no job this round"))
+    return 0s
+  }
+
+  @pause_jobs(policy.plan(outlooks, @rules, @capacity))
+}
+
+// Nothing is printed until the pause is over, so that a full pipe can't make it longer.
+fn Night.pause_jobs(edit self, orders: [Order?]) -> Duration {
+  var targets = List<ProcessId>()
+  for at, order in orders {
+    if order?.action is some(:pause) { targets.extend(@trackers[at].snapshot.processes) }
+  }
+
+  if targets.is_empty() { return 0s }
+  outcome = pauses.pause(targets, @rules.pause) catch e {
+    if tasks.is_canceled() { return 0s }
+    @notify(report.warning("waker", "no job is paused, as the waker didn't start: {e.why}"))
+    return 0s
+  }
+
+  for at, given in orders {
+    if given is some(order) { @record_pause(at, order.helps, outcome) }
+  }
+
+  outcome.lasted
+}
+
+fn Night.record_pause(edit self, at: Size, helps: Size, outcome: pauses.Outcome) {
+  name = @trackers[at].job.name
+  own = @trackers[at].snapshot.processes
+  if outcome.not_resumed.first_where(((process, _)) => own.has(process)) is some((process, why)) {
+    @say("warning: process {process.pid} of {name} couldn't be resumed: {why}")
+  }
+
+  if outcome.not_stopped.first_where(((process, _)) => own.has(process)) is some((_, why)) {
+    @trackers[at].give_up_pausing()
+    @say("warning: {name} can't be paused: {why}")
+  } else {
+    @trackers[at].add_pause(outcome.lasted)
+    @notify(report.pausing(name, @trackers[helps].job.name))
+  }
 }
 
 fn Night.warnings(self, outlooks: [Outlook], now: Now) -> List<Notice> {

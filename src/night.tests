@@ -1,10 +1,22 @@
 // These tests run whole nights on a simulated machine with one processor, which its jobs share.
+import exec { FakeExec, FakeStreams, Script, Scripts }
+import net
 import system { Disks, FakeDisk, FakeEnv, FakeStdout }
+import unix { FakeProcess, Process, ProcessControl }
 import ./fake_proc { FakeTask }
+
+fn programs() -> FakeExec {
+  var fake = FakeExec.new()
+  fake.register("/proc/self/exe", Script { steps: [:sleep(1h)] })
+  fake
+}
 
 with Fs, Disk, Disks, FileInfo, FileControl = FakeDisk.new(),
   Env = FakeEnv.new(),
-  Stdout, Console = FakeStdout.new()
+  Stdout, Console = FakeStdout.new(),
+  Exec, Scripts = programs(),
+  Net = FakeStreams.new(),
+  Process, ProcessControl = FakeProcess { live_pids: [100, 101, 102] }
 
 // A job whose records take 10 ms each. One that `is_blocked` mostly waits for a slow disk.
 data Batch { name: Text, work: Duration, due_in: Duration, is_blocked: Bool = false }
@@ -20,7 +32,14 @@ fn publish(job: Running) {
 }
 
 fn wants_processor(job: Running, steps: Int) -> Bool {
-  job.task.state == "R" and (not job.batch.is_blocked or steps % 10 == 0)
+  job.task.state == "R"
+    and not is_paused(job.task.pid)
+    and (not job.batch.is_blocked or steps % 10 == 0)
+}
+
+// The machine follows the signals that have been sent so far.
+fn is_paused(pid: Int) -> Bool {
+  Process.sent_signals.last_where(signal => signal.pid == pid)?.what == :stop
 }
 
 fn run_machine(edit running: List<Running>) {
@@ -48,7 +67,9 @@ fn run_machine(edit running: List<Running>) {
 
 data Outcome { is_all_on_time: Bool, jobs: List<Running>, log: Text }
 
-fn run_night(batches: [Batch]) -> Outcome {
+const pausing = Rules { margin: 10s, pause: 3.75s }
+
+fn run_night(batches: [Batch], rules: Rules = pausing) -> Outcome {
   for (path, text) in fake_proc.machine_files { Fs.write_file(path, text) }
   var running = List<Running>(), listed = List<Job>()
   for at, batch in batches {
@@ -61,8 +82,10 @@ fn run_night(batches: [Batch]) -> Outcome {
   }
 
   schedule = Schedule { interval: 5s, report_every: 10m }
-  (_, is_all_on_time) =
-    tasks.all(() => run_machine(edit running), () => run(listed, linux.process_table(), schedule))
+  (_, is_all_on_time) = tasks.all(
+    () => run_machine(edit running),
+    () => run(listed, linux.process_table(), schedule, rules),
+  )
   Outcome { is_all_on_time, jobs: running, log: Stdout.out.utf8_lossy() }
 }
 
@@ -72,6 +95,7 @@ test "jobs that are on time are only watched" {
     Batch { name: "south", work: 30s, due_in: 9m },
   ])
   expect outcome.is_all_on_time and not outcome.log.contains("warning")
+  expect Process.sent_signals.is_empty()
 }
 
 test "work that can't fit is warned of once, as soon as it's measured" {
@@ -88,4 +112,40 @@ test "a job that's late for another reason is warned of as that" {
   outcome = run_night([Batch { name: "north", work: 10s, due_in: 80s, is_blocked: true }])
   expect outcome.log.contains("late, and is waiting on something other than processors")
   expect not outcome.log.contains("can't fit")
+}
+
+// Left alone, north would take three minutes.
+fn three_districts() -> List<Batch> {
+  [
+    Batch { name: "north", work: 60s, due_in: 2m },
+    Batch { name: "south", work: 60s, due_in: 10m },
+    Batch { name: "east", work: 60s, due_in: 5m },
+  ]
+}
+
+test "pauses bring in a job that would have been late" {
+  outcome = run_night(three_districts())
+  expect outcome.is_all_on_time and outcome.log.count("pausing south at times, to help north") == 1
+  expect Process.sent_signals.all(signal => signal.pid != 100)
+  expect not is_paused(101) and not is_paused(102)
+}
+
+test "without them it is late" {
+  outcome = run_night(three_districts(), Rules { ..pausing, pause: 0s })
+  expect outcome.jobs[0].finished_after == 180.25s and Process.sent_signals.is_empty()
+}
+
+test "a late job that's waiting for a disk slows nobody" {
+  outcome = run_night([
+    Batch { name: "north", work: 5s, due_in: 40s, is_blocked: true },
+    Batch { name: "south", work: 100s, due_in: 1h },
+  ])
+  expect not outcome.is_all_on_time and Process.sent_signals.is_empty()
+}
+
+test "a job that can't be paused is tried only once" {
+  ProcessControl.signal_exact.answer_next(:failed(:denied))
+  outcome = run_night(three_districts()[..2].map(batch => Batch { ..batch, work: 70s }))
+  expect outcome.log.count("warning: south can't be paused: access is denied") == 1
+  expect Process.sent_signals.all(signal => signal.what is :cont)
 }

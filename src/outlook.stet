@@ -16,6 +16,7 @@ pub data Outlook {
   forecast: Forecast?,
   nice: Nice = 0,
   is_stopped: Bool = false,
+  paused: Duration = 0s,
   can_pause: Bool = true,
 }
 

@@ -10,7 +10,7 @@ import ./usage { Bottleneck }
 
 pub fn span(time: Duration) -> Text {
   seconds = time.abs().seconds()
-  if seconds < 60 { return "{time.abs().float_seconds().to_fixed(1)}s" }
+  if seconds < 60 { return "{seconds}.{time.abs().ms() / 100 % 10}s" }
   if seconds < 3600 { return "{seconds / 60}m{(seconds % 60).zero_pad(2)}s" }
   "{seconds / 3600}h{(seconds / 60 % 60).zero_pad(2)}m"
 }
@@ -51,6 +51,13 @@ pub fn cannot_fit(found: Shortfall, now: Now) -> Notice {
       + "{now.time_in(found.until_due)}: it needs {span(found.work)} of processor time{takes} "
       + "on the {found.processors.to_fixed(2)} processors that it can have",
   )
+}
+
+pub fn pausing(giver: Str, behind: Str) -> Notice {
+  Notice {
+    topic: "pausing {giver} for {behind}",
+    text: "pausing {giver} at times, to help {behind}",
+  }
 }
 
 pub fn unreadable(name: Str, why: Str) -> Notice {
@@ -111,6 +118,7 @@ fn row(job: Outlook, now: Now) -> List<Text> {
     job.pace.share.to_fixed(2),
     job.pace.bottleneck.label,
     "{job.nice}",
+    span(job.paused),
     if needs == meter.endless { "-" } else { now.time_in(needs) },
     now.time_in(job.until_due),
     standing(job),
@@ -119,9 +127,9 @@ fn row(job: Outlook, now: Now) -> List<Text> {
 
 pub fn summary(outlooks: [Outlook], now: Now) -> Text {
   headings: List<Text> = [
-    "job", "records", "ms each", "share", "waits for", "nice", "finish", "due", "outlook",
+    "job", "records", "ms each", "share", "waits for", "nice", "paused", "finish", "due", "outlook",
   ]
   rows = [headings] + outlooks.map(job => row(job, now))
-  lines = unicode.format_table(rows, [:left, :right, :right, :right, :left, :right]).lines()
+  lines = unicode.format_table(rows, [:left, :right, :right, :right, :left, :right, :right]).lines()
   "forecasts\n" + lines.map(line => "  {line}").join("\n")
 }

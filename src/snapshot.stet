@@ -9,3 +9,5 @@ pub data Thread { id: Int, stat: proc.Stat, times: proc.Times, allowed: proc.Cpu
 pub data Snapshot { processes: List<ProcessId>, threads: List<Thread>, cpu: Duration }
 
 pub fn Snapshot.is_stopped(self) -> Bool { @threads.any(thread => thread.stat.state is :stopped) }
+
+pub fn Snapshot.is_runnable(self) -> Bool { @threads.any(thread => thread.stat.state is :runnable) }

@@ -16,6 +16,9 @@ pub type Tracker {
   meter: Meter = Meter.new(),
   latest: Usage = Usage {},
   place: Placement = Placement {},
+  paused_this_round: Duration = 0s,
+  paused_in_all: Duration = 0s,
+  is_pause_refused: Bool = false,
 }
 
 pub fn Tracker.new(job: Job, root: ProcessId, first: Snapshot, reported: Progress) -> Tracker {
@@ -30,13 +33,21 @@ fn Tracker.add_progress(edit self, reported: Progress) {
 }
 
 pub fn Tracker.add_round(edit self, take later: Snapshot, reported: Progress, elapsed: Duration) {
-  (used, place) = usage.between(@snapshot, later, elapsed)
+  paused = replace(edit @paused_this_round, 0s)
+  (used, place) = usage.between(@snapshot, later, elapsed - paused)
   @meter.add_round(used)
   @latest = used
   @place = place
   @snapshot = later
   @add_progress(reported)
 }
+
+pub fn Tracker.add_pause(edit self, lasted: Duration) {
+  @paused_this_round += lasted
+  @paused_in_all += lasted
+}
+
+pub fn Tracker.give_up_pausing(edit self) { @is_pause_refused = true }
 
 pub fn Tracker.latest_use(self) -> Use { Use { allowed: @place.allowed, ran: @latest.ran } }
 
@@ -58,6 +69,9 @@ pub fn Tracker.outlook(self, now: Moment) -> Outlook {
     forecast: if is_measured { @meter.forecast(@job.records) } else { none },
     nice: @snapshot.threads.map(thread => thread.stat.nice).min() else 19,
     is_stopped,
+    paused: @paused_in_all,
+    // A sleep or a read would carry on during a pause, and make the job look faster than it is.
+    can_pause: @snapshot.is_runnable() and not @is_pause_refused,
   }
 }
 
