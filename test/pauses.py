@@ -1,0 +1,54 @@
+#!/usr/bin/env python3
+"""Pauses real processes. A job needs 100 s of a processor, so it's either far behind or far ahead."""
+import os
+import signal
+import sys
+
+sys.dont_write_bytecode = True
+from rig import Night, holds_for, is_stopped, wait_until
+
+SOON, NEXT_WEEK = 60, 7 * 86400
+
+for ending in [signal.SIGTERM, signal.SIGKILL, signal.SIGSTOP]:
+    with Night(f"a paused job runs again after the controller gets {ending.name}") as night:
+        north, south = night.worker("north", SOON), night.worker("south", NEXT_WEEK)
+        controller = night.control()
+        night.wait_for_log("pausing south at times, to help north")
+        night.wait_for_log("warning: the work of north can't fit")
+        wait_until("south runs", lambda: not is_stopped(south))
+        wait_until("south is paused", lambda: is_stopped(south))
+        os.killpg(controller.pid, ending)
+        wait_until("south runs again", lambda: not is_stopped(south), seconds=10)
+        holds_for(0.5, "both run", lambda: not is_stopped(north) and not is_stopped(south))
+
+with Night("a job that's waiting on something else slows nobody") as night:
+    night.worker("north", SOON, sleep=0.1)
+    south = night.worker("south", NEXT_WEEK)
+    night.control()
+    night.wait_for_log("late, and is waiting on something other than processors")
+    holds_for(1.5, "south runs", lambda: not is_stopped(south))
+    assert "pausing" not in night.log()
+
+with Night("a late job isn't paused, and a stopped one isn't resumed") as night:
+    north, south = night.worker("north", SOON), night.worker("south", SOON + 20)
+    east = night.worker("east", NEXT_WEEK)
+    wait_until("east reports", lambda: os.path.exists("east"))
+    os.kill(east, signal.SIGSTOP)
+    night.control()
+    night.wait_for_log("someone else has stopped east")
+    night.wait_for_log("south is forecast to be")
+    holds_for(1.5, "nothing changes", lambda: is_stopped(east) and not is_stopped(south))
+    assert "pausing" not in night.log()
+
+with Night("a script that starts a process for each record is helped") as night:
+    record = "awk 'BEGIN { for (i = 0; i < 300000; i++) sum += i }'"
+    script = f"for n in $(seq 5000); do {record}; echo $n > north; done"
+    night.add("north", ["sh", "-c", script], 1_000_000, SOON)
+    night.worker("south", NEXT_WEEK)
+    night.control()
+    night.wait_for_log("pausing south at times, to help north")
+
+with Night("the controller ends with its jobs") as night:
+    night.worker("north", NEXT_WEEK, records=300)
+    assert night.control().wait(60) == 0
+    assert "north finished with" in night.log()

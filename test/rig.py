@@ -1,0 +1,111 @@
+"""Real jobs and a real controller, for the scripts. All the jobs share one processor."""
+import datetime
+import json
+import os
+import signal
+import subprocess
+import sys
+import time
+
+CPU = max(os.sched_getaffinity(0))
+
+# Each record takes 2 ms of processor time. A job ends by itself after two minutes at most.
+WORKER = """
+import os, signal, sys, threading, time
+path, records, sleep = sys.argv[1], int(sys.argv[2]), float(sys.argv[3])
+signal.alarm(120)
+def work():
+    file = os.open(path, os.O_WRONLY | os.O_CREAT)
+    for done in range(records + 1):
+        os.pwrite(file, b"%d\\n" % done, 0)
+        until = time.thread_time() + 0.002
+        while time.thread_time() < until:
+            pass
+        if sleep:
+            time.sleep(sleep)
+threading.Thread(target=work).start()
+"""
+
+
+def stat(pid, thread=None):
+    with open(f"/proc/{pid}/task/{thread or pid}/stat") as file:
+        return file.read().rpartition(")")[2].split()
+
+
+def is_stopped(pid):
+    return stat(pid)[0] == "T"
+
+
+def niceness(pid):
+    return {int(stat(pid, thread)[16]) for thread in os.listdir(f"/proc/{pid}/task")}
+
+
+def wait_until(what, condition, seconds=30):
+    deadline = time.monotonic() + seconds
+    while not condition():
+        assert time.monotonic() < deadline, f"timed out waiting until {what}"
+        time.sleep(0.01)
+
+
+def holds_for(seconds, what, condition):
+    deadline = time.monotonic() + seconds
+    while time.monotonic() < deadline:
+        assert condition(), f"expected that {what}"
+        time.sleep(0.01)
+
+
+class Night:
+    """Kills all that it started when its block ends, and prints the log if that failed."""
+
+    def __init__(self, title):
+        print(title, flush=True)
+        self.jobs, self.children = [], []
+
+    def __enter__(self):
+        return self
+
+    def __exit__(self, failure, *_):
+        for child in reversed(self.children):
+            if child.poll() is None:
+                os.killpg(child.pid, signal.SIGKILL)
+            child.wait()
+        if failure and os.path.exists("log"):
+            print(self.log())
+        for job in self.jobs:
+            if os.path.exists(job["progress"]):
+                os.remove(job["progress"])
+
+    def add(self, name, command, records, due_in, own_session=False):
+        def prepare():
+            os.sched_setaffinity(0, {CPU})
+            os.setsid() if own_session else os.setpgid(0, 0)
+
+        child = subprocess.Popen(command, preexec_fn=prepare)
+        self.children.append(child)
+        due = datetime.datetime.now().astimezone() + datetime.timedelta(seconds=due_in)
+        self.jobs.append(
+            {"name": name, "pid": child.pid, "due": due.isoformat(), "records": records,
+             "progress": name})
+        return child.pid
+
+    def worker(self, name, due_in, records=50_000, sleep=0, own_session=False):
+        command = [sys.executable, "-c", WORKER, name, str(records), str(sleep)]
+        return self.add(name, command, records, due_in, own_session)
+
+    def control(self, options=""):
+        wait_until("all report", lambda: all(os.path.exists(job["name"]) for job in self.jobs))
+        with open("jobs.json", "w") as file:
+            json.dump(self.jobs, file)
+        command = [os.environ["PROGRAM"], "run", "jobs.json", "--interval", "400ms", "--margin", "1s"]
+        with open("log", "w") as log:
+            controller = subprocess.Popen(
+                command + options.split(), stdout=log, stderr=log, process_group=0)
+        self.children.append(controller)
+        return controller
+
+    def log(self):
+        with open("log") as file:
+            return file.read()
+
+    def wait_for_log(self, text):
+        wait_until(f"the log has {text!r}", lambda: text in self.log())
