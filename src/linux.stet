@@ -49,10 +49,36 @@ pub fn process_table() -> Table {
   Table { stats }
 }
 
-fn read_thread(pid: Int, id: Int, online: proc.Cpus) -> Thread? {
+fn read_or_empty(path: Path) -> Text { read_parsed(path, text => copy text) else "" }
+
+// In the unified hierarchy, a group that has no weight of its own is scheduled with its parent.
+fn weighted_cgroup(path: Str) -> Text? {
+  top: Path = "/sys/fs/cgroup"
+  var group = path.trim_suffix("/")
+  loop {
+    weight = top.inside("{group}/cpu.weight".trim_prefix("/"))
+    if weight is some(file) and unless_gone(() => io.exists(file)) == true { return "{group}/" }
+    (parent, some(_)) = group.cut_last('/') else return none
+    group = parent
+  }
+}
+
+// Names the group within which a process's priority counts. Linux shares out the processors among
+// control groups first, or else usually among sessions, whatever their members' priorities.
+fn scheduling_group(pid: Int) -> Text {
+  cgroups = read_or_empty("/proc/{pid}/cgroup")
+  (path, is_unified) = proc.parse_cgroup(cgroups)
+  if is_unified and weighted_cgroup(path) is some(group) { return "cgroup {group}" }
+  if not is_unified and path != "/" { return "cgroup {path}" }
+  if read_or_empty("/proc/sys/kernel/sched_autogroup_enabled").trim() != "1" { return "top" }
+  "session {read_or_empty("/proc/{pid}/autogroup").cut(' ').0}"
+}
+
+fn read_thread(pid: Int, id: Int, group: Str, online: proc.Cpus) -> Thread? {
   folder: Path = "/proc/{pid}/task/{id}"
   Thread {
     id,
+    group,
     stat: try read_parsed("{folder}/stat", proc.parse_stat),
     times: try read_parsed("{folder}/schedstat", proc.parse_schedstat),
     allowed: try read_parsed("{folder}/status", status => proc.parse_allowed(status, online)),
@@ -68,8 +94,9 @@ pub fn read_job(all: Table, root: ProcessId, online: proc.Cpus) -> Snapshot? {
     job.cpu += stat.cpu
     if stat.has_ended() { continue }
     job.processes.push(ProcessId { pid, start_time: stat.start_time })
+    group = scheduling_group(pid)
     for id in numbered_entries("/proc/{pid}/task") {
-      if read_thread(pid, id, online) is some(thread) { job.threads.push(thread) }
+      if read_thread(pid, id, group, online) is some(thread) { job.threads.push(thread) }
     }
   }
 

@@ -48,3 +48,25 @@ test "a job can't include the controller" {
   expect process_table().overlap([north], 101) == "this controller is a part of north"
   expect process_table().overlap([north], 102) is none
 }
+
+test "sessions are scheduled apart only where Linux does that, and only in the top control group" {
+  Fs.write_file("/proc/100/autogroup", "/autogroup-5 nice 0\n")
+  expect scheduling_group(100) == "top"
+  Fs.write_file("/proc/sys/kernel/sched_autogroup_enabled", "1\n")
+  expect scheduling_group(100) == "session /autogroup-5"
+  Fs.write_file("/proc/100/cgroup", "3:cpuset:/a\n2:cpu,cpuacct:/\n0::/b\n")
+  expect scheduling_group(100) == "session /autogroup-5"
+  Fs.write_file("/proc/100/cgroup", "3:cpuset:/a\n2:cpu,cpuacct:/batch\n0::/b\n")
+  expect scheduling_group(100) == "cgroup /batch"
+}
+
+test "a unified control group with no weight is scheduled with its parent" {
+  Fs.write_file("/proc/100/cgroup", "0::/system.slice/north.service\n")
+  expect scheduling_group(100) == "top"
+  Fs.write_file("/sys/fs/cgroup/cpu.weight", "100\n")
+  expect scheduling_group(100) == "cgroup /"
+  Fs.write_file("/sys/fs/cgroup/system.slice/cpu.weight", "100\n")
+  expect scheduling_group(100) == "cgroup /system.slice/"
+  Fs.write_file("/sys/fs/cgroup/system.slice/north.service/cpu.weight", "100\n")
+  expect scheduling_group(100) == "cgroup /system.slice/north.service/"
+}

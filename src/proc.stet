@@ -1,4 +1,4 @@
-// The formats of the files in /proc, as proc(5) describes them. Each parser returns none for text
+// The formats of the files in /proc, as proc(5) describes them. A parser returns none for text
 // that isn't in its format.
 
 // A larger number is a lower priority.
@@ -89,4 +89,18 @@ pub fn parse_idle(text: Str) -> Map<Int, Duration>? {
   }
 
   if idle_times.is_empty() { none } else { idle_times }
+}
+
+// Returns the path of the control group that sets a process's share of the processors, and whether
+// it's in the unified hierarchy. A kernel with no control groups has everything at the top.
+pub fn parse_cgroup(text: Str) -> (Str, Bool) {
+  var unified: Str = "/"
+  for line in text.lines() {
+    (_, some(rest)) = line.cut(':') else continue
+    (controllers, some(path)) = rest.cut(':') else continue
+    if controllers.split(',').has("cpu") { return (path, false) }
+    if controllers.is_empty() { unified = path }
+  }
+
+  (unified, true)
 }

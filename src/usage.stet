@@ -6,8 +6,9 @@ import ./snapshot { Snapshot }
 // left alone. `ran` and `waited`, for a processor, are sums over all its threads.
 pub data Usage { elapsed: Duration = 0s, ran: Duration = 0s, waited: Duration = 0s }
 
-// The processors that a job's busy threads may run on, and those that they were last on.
-pub data Placement { allowed: Cpus = Set(), current: Cpus = Set() }
+// The processors that a job's busy threads may run on, those that they were last on, and the
+// scheduling groups that they're in.
+pub data Placement { allowed: Cpus = Set(), current: Cpus = Set(), groups: Set<Text> = Set() }
 
 pub table Bottleneck | label: Str {
   contention         | "processors"
@@ -49,6 +50,7 @@ fn placement(later: Snapshot, added: [Times]) -> Placement {
     if (added[at].ran + added[at].waited) * 10 < busiest { continue }
     place.allowed.add_all(thread.allowed)
     place.current.add(thread.stat.processor)
+    place.groups.add(thread.group)
   }
 
   place

@@ -11,7 +11,7 @@ fn thread(id: Int, ran: Duration, waited: Duration, cpu: Int = 0) -> Thread {
     processor: cpu,
   }
 
-  Thread { id, stat, times: Times { ran, waited }, allowed: Set.of([cpu]) }
+  Thread { id, group: "top", stat, times: Times { ran, waited }, allowed: Set.of([cpu]) }
 }
 
 fn job(cpu: Duration, threads: [Thread]) -> Snapshot { Snapshot { processes: [], threads, cpu } }
@@ -42,7 +42,7 @@ test "a child that leaves the job doesn't take its time back" {
 test "an idle wrapper doesn't count toward where a job runs" {
   later = job(3s, [thread(1, 1ms, 0s, cpu: 3), thread(2, 3s, 2s, cpu: 1)])
   expect between(job(0s, []), later, 5s).1
-    == Placement { allowed: Set.of([1]), current: Set.of([1]) }
+    == Placement { allowed: Set.of([1]), current: Set.of([1]), groups: Set.of(["top"]) }
 }
 
 fn pace_in_8s(ran: Duration, waited: Duration) -> Pace {
