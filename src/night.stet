@@ -147,7 +147,7 @@ fn Night.pause_jobs(edit self, orders: [Order?]) -> Duration {
   }
 
   for at, given in orders {
-    if given is some(order) { @record_pause(at, order.helps, outcome) }
+    if given is some(order) and order.action is :pause { @record_pause(at, order.helps, outcome) }
   }
 
   outcome.lasted

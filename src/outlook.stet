@@ -5,6 +5,8 @@ import ./usage { Bottleneck, Pace, Placement }
 
 // `until_due` is negative once the deadline has passed. `nice` is that of the job's most favored
 // thread. A job `is_stopped` if someone else has stopped it, and then it has no forecast.
+// `rounds_behind` counts the rounds in a row in which it has needed help, since a priority was last
+// lowered for it.
 pub data Outlook {
   name: Text,
   records: Int,
@@ -17,7 +19,9 @@ pub data Outlook {
   nice: Nice = 0,
   is_stopped: Bool = false,
   paused: Duration = 0s,
+  rounds_behind: Int = 0,
   can_pause: Bool = true,
+  can_lower: Bool = true,
 }
 
 // A job that has reported all its records may still be running, to save them.

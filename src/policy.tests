@@ -68,3 +68,41 @@ test "a job that can't be paused is passed over for another" {
   expect orders([behind(cpus), locked, job("east", 1h, 5h, cpus)]) == ["pause east for north"]
   expect orders([behind(), relaxed()], Rules { ..pausing, pause: 0s }) == []
 }
+
+const lowering = Rules { ..pausing, floor: 7 }
+
+fn long_behind() -> Outlook { Outlook { ..behind(), rounds_behind: 5 } }
+
+fn action_at(nice: Nice) -> Action? {
+  plan([long_behind(), Outlook { ..relaxed(), nice }], lowering, machine())[1]?.action
+}
+
+test action_at {
+  -20 => :lower(-17)
+  0   => :lower(3)
+  6   => :lower(7)
+  7   => :pause
+  19  => :pause
+}
+
+test "a priority is lowered only with a floor, and only once pauses have had their chance" {
+  expect orders([long_behind(), relaxed()]) == ["pause south for north"]
+  expect orders([Outlook { ..behind(), rounds_behind: 4 }, relaxed()], lowering)
+    == ["pause south for north"]
+}
+
+test "a priority is lowered only if the job would be on time at half its speed" {
+  expect orders([long_behind(), job("south", 1h, 250m)], lowering) == ["lower(3) south for north"]
+  expect orders([long_behind(), job("south", 1h, 249m)], lowering) == ["pause south for north"]
+}
+
+test "a priority isn't lowered on a young forecast, or where it wouldn't count" {
+  var giver = relaxed()
+  if each(true, false) {
+    giver.place.groups = Set.of(["another session"])
+  } else if edit giver.forecast is some(forecast) {
+    forecast.is_settled = false
+  }
+
+  expect orders([long_behind(), giver], lowering) == ["pause south for north"]
+}
