@@ -102,3 +102,8 @@ pub fn read_job(all: Table, root: ProcessId, online: proc.Cpus) -> Snapshot? {
 
   job
 }
+
+// /proc has a folder for each thread too, though it lists only the processes.
+pub fn nice_of(thread: Int) -> proc.Nice? {
+  read_parsed("/proc/{thread}/stat", proc.parse_stat)?.nice
+}

@@ -11,6 +11,7 @@ import ./linux
 import ./night
 import ./pauses
 import ./policy { Rules, Span }
+import ./proc { Nice }
 import ./processes { ProcessId }
 
 // Slows the batch jobs that have time to spare when another falls behind.
@@ -19,6 +20,7 @@ type Command =
   | wake(after: Duration, processes: List<ProcessId>)  // used by run, to end a pause if it's killed
 
 data Options {
+  floor: Nice?,  // the lowest priority to give a job, as a niceness (default: lower none)
   margin: Span = 10m,  // how long before its deadline a job should finish
   pause: Span?,  // how long a pause lasts, or 0s for none (default 3/4 of the interval, up to 5s)
   interval: Interval = 5s,  // how often to measure the jobs
@@ -28,6 +30,7 @@ data Options {
 Command is cli.Cli
 
 Options is cli.Cli {
+  floor as "--floor NICE"
   margin as "--margin DURATION"
   pause as "--pause DURATION"
   interval as "--interval DURATION"
@@ -41,7 +44,7 @@ type Interval = Duration where it >= 200ms, "must be at least 200ms"
 fn longest_pause(interval: Duration) -> Duration { interval / 4 * 3 }
 
 fn Options.rules(self) -> Rules {
-  Rules { margin: @margin, pause: @pause else min(longest_pause(@interval), 5s) }
+  Rules { margin: @margin, pause: @pause else min(longest_pause(@interval), 5s), floor: @floor }
 }
 
 fn load_jobs() -> List<Job> {

@@ -115,6 +115,7 @@ test "options that are out of range are refused" with scenarios {
   with_tool(() => {
     expect run_command("run jobs.json --pause 4s").stderr.contains("at most 3/4 of --interval")
     expect run_command("run jobs.json --interval 1ms").stderr.contains("at least 200ms")
+    expect run_command("run jobs.json --floor 20").stderr.contains("must be from -20 to 19")
     expect run_command("run jobs.json --margin=-1s").exit_code == 2
   })
 }

@@ -11,7 +11,8 @@ import ./meter
 import ./outlook { Outlook }
 import ./pauses
 import ./policy { Order, Rules }
-import ./proc { Cpus }
+import ./priorities
+import ./proc { Cpus, Nice }
 import ./processes { ProcessId, Table }
 import ./progress { Progress }
 import ./report { Notice, Now }
@@ -129,10 +130,46 @@ fn Night.round(edit self) -> Duration {
     return 0s
   }
 
-  @pause_jobs(policy.plan(outlooks, @rules, @capacity))
+  for at, job in outlooks {
+    edit tracked = @trackers[at]
+    if policy.needs_help(job, @rules) { tracked.note_behind() } else { tracked.forget_behind() }
+  }
+
+  @slow_jobs(outlooks)
 }
 
-// Nothing is printed until the pause is over, so that a full pipe can't make it longer.
+// Nothing is printed until the pause is over, so that a full pipe can't delay it or make it longer.
+fn Night.slow_jobs(edit self, outlooks: [Outlook]) -> Duration {
+  // No job is ever given a priority past the floor.
+  claim before priorities.lower(_, nice) { (old @rules).floor is some(floor) and nice <= floor }
+
+  orders = policy.plan(outlooks, @rules, @capacity)
+  var messages = List<Text>()
+  for at, given in orders {
+    if given is some(order) and order.action is :lower(nice) {
+      messages.push(@lower_job(at, order.helps, nice))
+    }
+  }
+
+  paused = @pause_jobs(orders)
+  for message in messages { @say(message) }
+  paused
+}
+
+// Returns the line for the log.
+fn Night.lower_job(edit self, at: Size, helps: Size, nice: Nice) -> Text {
+  name = @trackers[at].job.name
+  priorities.lower(@trackers[at].snapshot.threads, nice) catch priorities.NotLowered(e) {
+    @trackers[at].give_up_lowering()
+    return "warning: the priority of {name} can't be lowered: {e.why}"
+  }
+
+  // Both jobs are measured afresh before any more is done that can't be undone.
+  @trackers[at].note_lowered()
+  @trackers[helps].forget_behind()
+  "lowered {name} to nice {nice}, to help {@trackers[helps].job.name}"
+}
+
 fn Night.pause_jobs(edit self, orders: [Order?]) -> Duration {
   var targets = List<ProcessId>()
   for at, order in orders {

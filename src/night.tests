@@ -8,6 +8,7 @@ import ./fake_proc { FakeTask }
 fn programs() -> FakeExec {
   var fake = FakeExec.new()
   fake.register("/proc/self/exe", Script { steps: [:sleep(1h)] })
+  fake.register("renice", Script {})
   fake
 }
 
@@ -37,20 +38,30 @@ fn wants_processor(job: Running, steps: Int) -> Bool {
     and (not job.batch.is_blocked or steps % 10 == 0)
 }
 
-// The machine follows the signals that have been sent so far.
+// The machine follows the signals that have been sent so far, and the calls of renice.
 fn is_paused(pid: Int) -> Bool {
   Process.sent_signals.last_where(signal => signal.pid == pid)?.what == :stop
 }
+
+fn niceness(pid: Int) -> Int {
+  if not Exec.scripts.any(script => script.program == "renice") { return 0 }
+  call =
+    Exec.calls.last_where(words => words[0] == "renice" and words[4..].has("{pid}")) else return 0
+  call[2].to_int() else panic("renice was given no priority")
+}
+
+fn weight(job: Running) -> F64 { F64(0.8).powi(job.task.nice) }
 
 fn run_machine(edit running: List<Running>) {
   var steps = 0, idle = 0s
   while running.any(job => job.finished_after is none) and tasks.sleep(step) is :woke {
     steps += 1
-    rivals = running.count(job => wants_processor(job, steps))
-    if rivals == 0 { idle += step }
+    for edit job in running { job.task.nice = niceness(job.task.pid) }
+    rivals = running.filter(job => wants_processor(job, steps))
+    if rivals.is_empty() { idle += step }
     for edit job in running {
       if not wants_processor(job, steps) { continue }
-      share = step / rivals
+      share = meter.time_for(step.float_seconds() * weight(job), rivals.sum(weight))
       job.task.ran += share
       job.task.waited += step - share
       if job.task.ran >= job.batch.work {
@@ -148,4 +159,30 @@ test "a job that can't be paused is tried only once" {
   outcome = run_night(three_districts()[..2].map(batch => Batch { ..batch, work: 70s }))
   expect outcome.log.count("warning: south can't be paused: access is denied") == 1
   expect Process.sent_signals.all(signal => signal.what is :cont)
+}
+
+test "priorities alone bring in a late job, a step at a time, down to the floor" {
+  north = Batch { name: "north", work: 200s, due_in: 5m }
+  south = Batch { name: "south", work: 100s, due_in: 1h }
+  outcome = run_night([north, south], Rules { margin: 1m, pause: 0s, floor: 7 })
+  expect outcome.is_all_on_time
+  expect Exec.calls.map(words => words[1..].join(" "))
+    == ["--priority 3 --pid 101", "--priority 6 --pid 101", "--priority 7 --pid 101"]
+  expect outcome.log.contains("lowered south to nice 7, to help north")
+}
+
+test "no priority is lowered where pauses are enough" {
+  north = Batch { name: "north", work: 100s, due_in: 200s }
+  south = Batch { name: "south", work: 150s, due_in: 1h }
+  outcome = run_night([north, south], Rules { ..pausing, floor: 19 })
+  expect outcome.is_all_on_time and outcome.jobs[1].task.nice == 0
+}
+
+test "a job whose priority can't be lowered is still paused" {
+  Exec.scripts.clear()
+  Exec.register("/proc/self/exe", Script { steps: [:sleep(1h)] })
+  north = Batch { name: "north", work: 100s, due_in: 130s }
+  south = Batch { name: "south", work: 100s, due_in: 1h }
+  outcome = run_night([north, south], Rules { ..pausing, margin: 15s, floor: 19 })
+  expect outcome.is_all_on_time and outcome.log.count("priority of south can't be lowered") == 1
 }

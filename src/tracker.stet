@@ -18,7 +18,9 @@ pub type Tracker {
   place: Placement = Placement {},
   paused_this_round: Duration = 0s,
   paused_in_all: Duration = 0s,
+  rounds_behind: Int = 0,
   is_pause_refused: Bool = false,
+  is_lowering_refused: Bool = false,
 }
 
 pub fn Tracker.new(job: Job, root: ProcessId, first: Snapshot, reported: Progress) -> Tracker {
@@ -49,6 +51,14 @@ pub fn Tracker.add_pause(edit self, lasted: Duration) {
 
 pub fn Tracker.give_up_pausing(edit self) { @is_pause_refused = true }
 
+pub fn Tracker.note_lowered(edit self) { @meter.forget_share() }
+
+pub fn Tracker.give_up_lowering(edit self) { @is_lowering_refused = true }
+
+pub fn Tracker.note_behind(edit self) { @rounds_behind += 1 }
+
+pub fn Tracker.forget_behind(edit self) { @rounds_behind = 0 }
+
 pub fn Tracker.latest_use(self) -> Use { Use { allowed: @place.allowed, ran: @latest.ran } }
 
 pub fn Tracker.outlook(self, now: Moment) -> Outlook {
@@ -72,6 +82,8 @@ pub fn Tracker.outlook(self, now: Moment) -> Outlook {
     paused: @paused_in_all,
     // A sleep or a read would carry on during a pause, and make the job look faster than it is.
     can_pause: @snapshot.is_runnable() and not @is_pause_refused,
+    can_lower: not @is_lowering_refused,
+    rounds_behind: @rounds_behind,
   }
 }
 

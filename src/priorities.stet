@@ -1,0 +1,32 @@
+// Lowers priorities. Linux keeps one for each thread, and a new thread or child inherits it.
+import exec
+import ./linux
+import ./proc { Nice }
+import ./snapshot { Thread }
+
+pub data NotLowered { why: Text }
+
+// Returns what renice complained of, if it did. Its -n is relative in some versions.
+fn renice(threads: [Thread], nice: Nice) -> Text? {
+  ids = threads.map(thread => "{thread.id}")
+  command: Command = "renice --priority {nice} --pid {exec.any_argument(ids)}"
+  ran = exec.run(command, timeout: 5s) catch e { fail NotLowered { why: "{e}" } }
+  if ran.status is :exited(0) { return none }
+  copy (ran.error.utf8_lossy().lines().last() else "renice failed")
+}
+
+pub fn lower(threads: [Thread], nice: Nice) {
+  // A thread that's already that low is left alone, since root's renice would raise it.
+  claim before renice(chosen, to) {
+    to == nice and every thread in chosen { thread.stat.nice < nice }
+  }
+
+  higher = threads.filter(thread => thread.stat.nice < nice)
+  if higher.is_empty() { return }
+  complaint = renice(higher, nice) else return
+
+  // renice also complains of a thread that has just ended, which does no harm.
+  if higher.any(thread => linux.nice_of(thread.id) is some(now) and now < nice) {
+    fail NotLowered { why: complaint }
+  }
+}

@@ -1,0 +1,36 @@
+import exec { FakeExec, FakeStreams, Script, Scripts }
+import net
+import system { FakeDisk }
+import ./fake_proc { FakeTask }
+import ./processes { ProcessId }
+
+with Fs, Disk, FileInfo, FileControl = FakeDisk.new(),
+  Exec, Scripts = FakeExec.new(),
+  Net = FakeStreams.new()
+
+// The threads of a job whose processes 100, 101 and 102 are at nice 0, 2 and 10.
+fn job_threads() -> List<Thread> {
+  for at, nice in [0, 2, 10] {
+    task = FakeTask { pid: 100 + at, parent: 99 + at, nice }
+    for (path, text) in task.files() { Fs.write_file(path, text) }
+  }
+
+  root = ProcessId { pid: 100, start_time: 7 }
+  linux.read_job(linux.process_table(), root, Set.of([0]))?.threads else panic("it's running")
+}
+
+test "only the threads above the new priority are lowered" {
+  Exec.register("renice", Script {})
+  lower(job_threads(), 3)
+  expect Exec.calls == [["renice", "--priority", "3", "--pid", "100", "101"]]
+}
+
+test "a refusal is reported, unless it's only about threads that have ended" {
+  Exec.register("renice", Script { code: 1, steps: [:stderr("renice: not permitted\n")] })
+  threads = job_threads()
+  expect lower(threads, 1) fails NotLowered { why: "renice: not permitted" }
+  Fs.files.swap_remove("/proc/100/stat")
+  expect lower(threads, 1) succeeds
+}
+
+test "a missing renice is reported" { expect lower(job_threads(), 3) fails NotLowered { .. } }

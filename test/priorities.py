@@ -1,0 +1,23 @@
+#!/usr/bin/env python3
+"""Lowers the priorities of real processes, each of which works in its second thread."""
+import os
+import sys
+
+sys.dont_write_bytecode = True
+from rig import Night, holds_for, niceness, wait_until
+
+SOON, NEXT_WEEK = 60, 7 * 86400
+START = os.nice(0)
+FLOOR = START + 4
+
+if FLOOR > 19:
+    with open(os.environ["SKIP_FILE"], "w") as skip:
+        skip.write("this script's own priority leaves no room to lower one")
+    sys.exit(0)
+
+with Night("every thread is lowered, to the floor and no further") as night:
+    north, south = night.worker("north", SOON), night.worker("south", NEXT_WEEK)
+    night.control(f"--floor {FLOOR} --pause 0s")
+    wait_until("south is at the floor", lambda: niceness(south) == {FLOOR}, seconds=60)
+    holds_for(4, "it stays there", lambda: niceness(south) == {FLOOR} and niceness(north) == {START})
+    assert f"lowered south to nice {START + 3}, to help north" in night.log()
