@@ -186,3 +186,31 @@ test "a job whose priority can't be lowered is still paused" {
   outcome = run_night([north, south], Rules { ..pausing, margin: 15s, floor: 19 })
   expect outcome.is_all_on_time and outcome.log.count("priority of south can't be lowered") == 1
 }
+
+type TensOfSeconds = Int where 1 <= it <= 8
+type Deadline = Int where 1 <= it <= 40
+data District { work: TensOfSeconds, due: Deadline }
+
+// With equal shares and no controller, a job runs beside each other one until either is done.
+fn finish_if_left_alone(batch: Batch, batches: [Batch]) -> Duration {
+  1s * batches.sum(other => min(other.work, batch.work).seconds())
+}
+
+test "no job that would have been on time is made late" (
+  districts: [District; 3],
+  has_floor: Bool,
+) {
+  set_time_limit(120s)
+  batches = [0, 1, 2].map(at => {
+    Batch { name: "job{at}", work: 10s * districts[at].work, due_in: 10s * districts[at].due }
+  })
+
+  outcome = run_night(batches, Rules { ..pausing, floor: if has_floor { 9 } else { none } })
+  for job in outcome.jobs {
+    expect not is_paused(job.task.pid) and job.task.nice <= if has_floor { 9 } else { 0 }
+    alone = finish_if_left_alone(job.batch, batches)
+
+    // The machine works in steps, so each of the three jobs may end up to one step late.
+    expect job.finished_after is some(time) and time <= max(job.batch.due_in, alone + step * 3)
+  }
+}
