@@ -43,7 +43,7 @@ test "a job is forecast, and followed until it ends" with scenarios {
       09:00:00 watching 1 job
       09:00:25 forecasts
         job    records  ms each  share  waits for   nice  paused  finish    due       outlook
-        north   50/900  250.000   0.50  processors     0    0.0s  09:07:31  10:00:00  52m28s to spare
+        north   50/900  250.000   0.50  processors     0    0.0s  09:07:32  10:00:00  52m27s to spare
       09:00:30 north finished with 59m33s to spare
 
       """

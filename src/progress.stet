@@ -11,12 +11,17 @@ pub fn read(path: Path) -> Progress {
   read_count(path) catch e { :unreadable(e.unquoted()) }
 }
 
+// This doesn't use `io.read`, which gives up on a file that a fast job never stops changing.
 fn read_count(path: Path) -> Progress {
-  contents = io.read(path, max_bytes)
-  if contents.trim().is_empty() { return :empty }
+  file = io.open(path)
+  if file.stat().kind is not :file { fail file.error(:not_file) }
+  var buffer = List.filled(max_bytes + 1, u8(0))
+  size = file.read_at(0, edit buffer)
+  if size > max_bytes { fail file.error(:too_large) }
+  contents = buffer[..size].trim()
+  if contents.is_empty() { return :empty }
   done = parse_count(contents) else return :unreadable("{path.display()} doesn't hold a count")
-  stat = io.stat(path) else fail io.error(path, :missing)
-  :count(done, stat.modified.moment())
+  :count(done, file.stat().modified.moment())
 }
 
-fn parse_count(contents: [u8]) -> Size? { Size.of(try contents.trim().parse_digits(10)) }
+fn parse_count(contents: [u8]) -> Size? { Size.of(try contents.parse_digits(10)) }

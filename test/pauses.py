@@ -52,3 +52,12 @@ with Night("the controller ends with its jobs") as night:
     night.worker("north", NEXT_WEEK, records=300)
     assert night.control().wait(60) == 0
     assert "north finished with" in night.log()
+
+with Night("a job that rewrites its count without rest is still measured") as night:
+    writer = (
+        "import os\nfile = os.open('north', os.O_WRONLY | os.O_CREAT)\n"
+        "for done in range(10**8): os.pwrite(file, b'%d' % done, 0)")
+    night.add("north", [sys.executable, "-c", writer], 10**8, NEXT_WEEK)
+    night.control("--report 0s")
+    wait_until("there are five forecasts", lambda: night.log().count("to spare") >= 5)
+    assert "no forecast" not in night.log()
