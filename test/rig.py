@@ -68,6 +68,7 @@ class Night:
         for child in reversed(self.children):
             if child.poll() is None:
                 os.killpg(child.pid, signal.SIGKILL)
+        for child in self.children:
             child.wait()
         if failure and os.path.exists("log"):
             print(self.log())

@@ -1,0 +1,43 @@
+#!/usr/bin/env python3
+"""Whole nights with real deadlines, which need a machine that's otherwise quiet.
+
+Run it in an empty folder, with the built program's path in PROGRAM.
+"""
+import os
+import signal
+import sys
+
+sys.dont_write_bytecode = True
+sys.path.insert(0, os.path.join(os.path.dirname(os.path.abspath(__file__)), "..", "test"))
+from rig import Night, is_stopped, niceness, wait_until
+
+for options, exit_code in [("--pause 0s", 1), ("", 0), ("--pause 0s --floor 19", 0)]:
+    with Night(f"north is {'late' if exit_code else 'on time'} with options '{options}'") as night:
+        night.worker("north", 22, records=5000)
+        night.worker("south", 120, records=4000)
+        night.worker("east", 90, records=4000)
+        assert night.control(options).wait(60) == exit_code
+        assert "south finished with" in night.log() and "east finished with" in night.log()
+
+with Night("300 jobs on one processor, and one with 3,000 threads") as night:
+    # They wait to begin, or the first ones would starve those that are still starting.
+    script = (
+        'printf 0 > "$0"; kill -STOP $$; n=0; while [ $n -lt 20000 ]; do n=$((n + 1)); i=0; '
+        'while [ $i -lt 1000 ]; do i=$((i + 1)); done; printf $n 1<> "$0"; done')
+    threads = (
+        "import threading, time\n"
+        "for _ in range(3000): threading.Thread(target=time.sleep, args=(120,)).start()\n"
+        "open('threads', 'w').write('1')")
+    night.add("threads", [sys.executable, "-c", threads], 10, 86400)
+    pids = [
+        night.add(f"job{n}", ["sh", "-c", script, f"job{n}"], 20000, 600 if n < 10 else 10**6)
+        for n in range(300)]
+    wait_until("all are ready", lambda: all(map(is_stopped, pids)) and os.path.exists("threads"))
+    for pid in pids:
+        os.kill(pid, signal.SIGCONT)
+    controller = night.control("--interval 5s --floor 3")
+    wait_until("the others are lowered", lambda: niceness(pids[-1]) == {3}, seconds=90)
+    controller.terminate()
+    controller.wait(10)
+    assert not any(map(is_stopped, pids)) and all(niceness(pid) == {0} for pid in pids[:10])
+    assert "held up" not in night.log()
