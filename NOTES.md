@@ -18,3 +18,42 @@
 5. A pause is brief. No job is left stopped, even if the controller is killed.
 6. Only my jobs' processes are touched, and a job that I stopped myself stays stopped.
 7. If the remaining work can't fit before a deadline, I'm told as soon as it has been measured.
+
+Rules 5 and 6 each have a gap that Linux leaves. The controller and its standby process can both be
+killed in a pause, and a job that I stop during a pause, or just before one, is resumed with it.
+
+## Other rules that a user would notice
+**Jobs**
+- The jobs file is read once. A relative progress path starts at the controller's working folder.
+- A deadline needs its date and offset, so that a restart after it can't take it for tomorrow's.
+- No two jobs may share a name, a pid or a progress path, and none may be a descendant of another.
+  The controller may not be a descendant of a job.
+- A job ends when its first process does, and one that isn't running at the start has ended. It was
+  on time if its progress file has all its records, and was last written by the deadline.
+- A job that has reported all its records but is still running is never slowed or helped.
+- An empty progress file is no news. One that's missing or holds anything else leaves the job with
+  no forecast until it's readable again. A count that goes back starts the measuring again.
+
+**Forecasts**
+- A job has a forecast once its count has been seen to rise twice. It's warned of if it has none
+  after ten rounds.
+- The cost of a record comes from the last 120 rises, and grows while a job runs without reporting.
+- The share comes from the last five rounds, without the time in which the job was paused. A
+  forecast assumes that the share stays the same, though other jobs will finish.
+- Warnings of lateness and of work that can't fit begin after five rounds.
+- Work can't fit if the jobs due by some deadline need more processor time than other programs leave
+  on the processors that they may use, or if one job couldn't finish with those to itself. Overdue
+  jobs and jobs with no forecast aren't counted.
+
+**Slowing**
+- A job is waiting for processors if it waits for them longer than for anything else, and would run
+  over 5% faster alone. To get help, that has to hold over five rounds and in the latest one.
+- The earliest deadline is helped first, by the jobs with the most time to spare. Only jobs that run
+  on its processors are slowed, and no more than it takes to end the overload there.
+- What a job can spare is judged by the lower of its recent and long-run shares.
+- A job isn't paused while all its threads are asleep, or if it uses under a tenth of a processor.
+- A priority is lowered only once the job that's behind has needed help for five rounds in a row,
+  and that count then starts again.
+- A priority isn't lowered for a job in another scheduling group, where it would have no effect.
+  That's another weighted control group, or with autogrouping, another session.
+- If a job can't be paused, or can't be lowered, that's said once and isn't tried again.
