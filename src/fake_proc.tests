@@ -1,8 +1,10 @@
-// Makes the files that /proc has for a process with one thread.
+// Makes the files that /proc has for a thread.
 
+// It's the first thread of a process, unless it's a `thread_of` another.
 pub data FakeTask {
   pid: Int,
   parent: Int = 1,
+  thread_of: Int? = none,
   state: Text = "R",
   ran: Duration = 0s,
   waited: Duration = 0s,
@@ -13,13 +15,14 @@ pub data FakeTask {
 pub fn FakeTask.files(self) -> List<(Text, Text)> {
   stat = "{@pid} (job) {@state} {@parent} {"0 ".repeat(9)}{@ran / 10ms} 0 0 0 20 {@nice} 1 0 "
     + "{@start_time} {"0 ".repeat(30)}\n"
-  thread = "/proc/{@pid}/task/{@pid}"
-  [
-    ("/proc/{@pid}/stat", stat),
+  thread = "/proc/{@thread_of else @pid}/task/{@pid}"
+  var files: List<(Text, Text)> = [
     ("{thread}/stat", stat),
     ("{thread}/schedstat", "{@ran.micros() * 1000} {@waited.micros() * 1000} 1\n"),
     ("{thread}/status", "Name:\tjob\nCpus_allowed_list:\t0\n"),
   ]
+  if @thread_of is none { files.push(("/proc/{@pid}/stat", stat)) }
+  files
 }
 
 // One processor that's never idle, and the controller's own process.

@@ -19,16 +19,41 @@ with Fs, Disk, Disks, FileInfo, FileControl = FakeDisk.new(),
   Net = FakeStreams.new(),
   Process, ProcessControl = FakeProcess { live_pids: [100, 101, 102] }
 
-// A job whose records take 10 ms each. One that `is_blocked` mostly waits for a slow disk.
-data Batch { name: Text, work: Duration, due_in: Duration, is_blocked: Bool = false }
+// Workers that do a job's work while its first thread sleeps. They all work at once, unless each
+// has a `turn` of so many steps.
+data Crew { size: Size = 0, are_threads: Bool = false, turn: Int? = none }
 
-data Running { batch: Batch, task: FakeTask, finished_after: Duration? = none }
+// Readings arrive once in a `period` of so many steps, and keep a job `awake` for some of them.
+data Feed { period: Int = 1, awake: Int = 1 }
+
+// A job whose records take 10 ms each. One that `is_blocked` mostly waits for a slow disk.
+data Batch {
+  name: Text,
+  work: Duration,
+  due_in: Duration,
+  is_blocked: Bool = false,
+  crew: Crew = Crew {},
+  feed: Feed = Feed {},
+}
+
+// `task` has the times of the job as a whole.
+data Running {
+  batch: Batch,
+  task: FakeTask,
+  workers: List<FakeTask>,
+  finished_after: Duration? = none,
+}
 
 const step = 250ms
 const record_cost = 10ms
 
 fn publish(job: Running) {
-  for (path, text) in job.task.files() { Fs.write_file(path, text) }
+  is_waiting = not job.workers.is_empty() and job.finished_after is none
+  first = if is_waiting { FakeTask { pid: job.task.pid, state: "S" } } else { job.task }
+  for task in [first] + job.workers {
+    for (path, text) in task.files() { Fs.write_file(path, text) }
+  }
+
   Fs.write_file(job.batch.name, "{min(job.task.ran, job.batch.work) / record_cost}\n")
 }
 
@@ -36,6 +61,36 @@ fn wants_processor(job: Running, steps: Int) -> Bool {
   job.task.state == "R"
     and not is_paused(job.task.pid)
     and (not job.batch.is_blocked or steps % 10 == 0)
+    and steps % job.batch.feed.period < job.batch.feed.awake
+}
+
+fn start_workers(crew: Crew, parent: Int) -> List<FakeTask> {
+  thread_of = if crew.are_threads { parent } else { none }
+  List.filled_by(crew.size, at => FakeTask {
+    pid: parent * 1000 + at,
+    parent,
+    thread_of,
+    state: "S",
+  })
+}
+
+// Divides the job's share of a step among the workers that are awake.
+fn run_workers(edit job: Running, share: Duration, steps: Int) {
+  crew = job.batch.crew
+  for at, edit worker in job.workers {
+    is_awake = crew.turn.map(turn => steps / turn % crew.size == at) else true
+    worker.state = if is_awake { "R" } else { "S" }
+    if not is_awake { continue }
+    ran = if crew.turn is none { share / crew.size } else { share }
+    worker.ran += ran
+    worker.waited += step - ran
+  }
+}
+
+fn rest_workers(edit job: Running) {
+  if job.workers.all(worker => worker.state == "S") { return }
+  for edit worker in job.workers { worker.state = "S" }
+  publish(job)
 }
 
 // The machine follows the signals that have been sent so far, and the calls of renice.
@@ -60,10 +115,15 @@ fn run_machine(edit running: List<Running>) {
     rivals = running.filter(job => wants_processor(job, steps))
     if rivals.is_empty() { idle += step }
     for edit job in running {
-      if not wants_processor(job, steps) { continue }
+      if not wants_processor(job, steps) {
+        rest_workers(edit job)
+        continue
+      }
+
       share = meter.time_for(step.float_seconds() * weight(job), rivals.sum(weight))
       job.task.ran += share
       job.task.waited += step - share
+      run_workers(edit job, share, steps)
       if job.task.ran >= job.batch.work {
         job.task.state = "Z"
         job.finished_after = step * steps
@@ -85,7 +145,7 @@ fn run_night(batches: [Batch], rules: Rules = pausing) -> Outcome {
   var running = List<Running>(), listed = List<Job>()
   for at, batch in batches {
     pid = 100 + at
-    running.push(Running { batch, task: FakeTask { pid } })
+    running.push(Running { batch, task: FakeTask { pid }, workers: start_workers(batch.crew, pid) })
     publish(running[at])
     due = Clock.now() + batch.due_in
     records = batch.work / record_cost
@@ -152,6 +212,33 @@ test "a late job that's waiting for a disk slows nobody" {
     Batch { name: "south", work: 100s, due_in: 1h },
   ])
   expect not outcome.is_all_on_time and Process.sent_signals.is_empty()
+}
+
+fn expect_to_wait_on_something_else(outcome: Outcome) {
+  expect Process.sent_signals.is_empty() and Exec.calls.is_empty()
+  expect outcome.log.contains("late, and is waiting on something other than processors")
+  expect not outcome.log.contains("waiting for processors")
+  expect outcome.log.lines()
+    .any(row => row.starts_with("  north") and row.contains("something else"))
+}
+
+// The readings keep time with the rounds, so every round finds the workers in the same state.
+test "a late job whose workers are waiting for readings slows nobody" {
+  crew = Crew { size: 8, are_threads: each(false, true) }
+  north = Batch { name: "north", work: 10s, due_in: 40s, crew, feed: Feed { period: 5 } }
+  south = Batch { name: "south", work: 60s, due_in: 1h }
+  outcome = run_night([north, south][..each(2, 1)], Rules { ..pausing, floor: 10 })
+  expect_to_wait_on_something_else(outcome)
+  expect not outcome.is_all_on_time and not outcome.log.contains("can't fit")
+}
+
+test "a job is helped whether its workers are all busy or take turns" {
+  crew = Crew { size: 4, turn: if each(false, true) { 1 } else { none } }
+  outcome = run_night([
+    Batch { name: "north", work: 30s, due_in: 52s, crew },
+    Batch { name: "south", work: 30s, due_in: 1h },
+  ])
+  expect outcome.is_all_on_time and outcome.log.contains("pausing south at times, to help north")
 }
 
 test "a job that can't be paused is tried only once" {

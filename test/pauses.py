@@ -29,6 +29,21 @@ with Night("a job that's waiting on something else slows nobody") as night:
     holds_for(1.5, "south runs", lambda: not is_stopped(south))
     assert "pausing" not in night.log()
 
+for kind in ["processes", "threads"]:
+    with Night(f"a job whose {kind} are waiting for readings slows nobody") as night:
+        night.crew("north", SOON, "fed", workers=8, records=4000, cost=0.004, kind=kind)
+        south = night.worker("south", NEXT_WEEK)
+        night.control()
+        night.wait_for_log("north is forecast to be")
+        holds_for(1.5, "south runs", lambda: not is_stopped(south))
+        assert "something other than processors" in night.log() and "pausing" not in night.log()
+
+with Night("a job whose workers take turns is helped") as night:
+    night.crew("north", SOON, "turns", workers=4, records=2000, cost=0.05)
+    night.worker("south", NEXT_WEEK)
+    night.control()
+    night.wait_for_log("pausing south at times, to help north")
+
 with Night("a late job isn't paused, and a stopped one isn't resumed") as night:
     north, south = night.worker("north", SOON), night.worker("south", SOON + 20)
     east = night.worker("east", NEXT_WEEK)

@@ -1,4 +1,4 @@
-"""Real jobs and a real controller, for the scripts. All the jobs share one processor."""
+"""Real jobs and a real controller, for the scripts. By default the jobs share one processor."""
 import datetime
 import json
 import os
@@ -8,6 +8,7 @@ import sys
 import time
 
 CPU = max(os.sched_getaffinity(0))
+CREW = os.path.join(os.path.dirname(os.path.abspath(__file__)), "crew.py")
 
 # Each record takes 2 ms of processor time. A job ends by itself after two minutes at most.
 WORKER = """
@@ -76,9 +77,9 @@ class Night:
             if os.path.exists(job["progress"]):
                 os.remove(job["progress"])
 
-    def add(self, name, command, records, due_in, own_session=False):
+    def add(self, name, command, records, due_in, own_session=False, cpus=(CPU,)):
         def prepare():
-            os.sched_setaffinity(0, {CPU})
+            os.sched_setaffinity(0, cpus)
             os.setsid() if own_session else os.setpgid(0, 0)
 
         child = subprocess.Popen(command, preexec_fn=prepare)
@@ -92,6 +93,10 @@ class Night:
     def worker(self, name, due_in, records=50_000, sleep=0, own_session=False):
         command = [sys.executable, "-c", WORKER, name, str(records), str(sleep)]
         return self.add(name, command, records, due_in, own_session)
+
+    def crew(self, name, due_in, habit, workers, records, cost, kind="processes", cpus=(CPU,)):
+        words = [sys.executable, CREW, name, habit, kind, workers, records, cost]
+        return self.add(name, list(map(str, words)), records, due_in, cpus=cpus)
 
     def control(self, options=""):
         wait_until("all report", lambda: all(os.path.exists(job["name"]) for job in self.jobs))
