@@ -301,3 +301,39 @@ test "no job that would have been on time is made late" (
     expect job.finished_after is some(time) and time <= max(job.batch.due_in, alone + step * 3)
   }
 }
+
+type CrewSize = Int where 1 <= it <= 12
+type Steps = Int where 1 <= it <= 6
+
+test "no job is slowed for one that's mostly asleep, whatever its workers" (
+  size: CrewSize,
+  are_threads: Bool,
+  turn: Steps?,
+  awake: Steps,
+  longer_asleep: Steps,
+) {
+  set_time_limit(120s)
+  crew = Crew { size, are_threads, turn }
+  feed = Feed { period: 2 * awake + longer_asleep, awake }
+
+  // It gets half of the processor while it's awake, so it takes a minute.
+  north = Batch { name: "north", work: 30s * awake / feed.period, due_in: 40s, crew, feed }
+  south = Batch { name: "south", work: 60s, due_in: 1h }
+  expect_to_wait_on_something_else(run_night([north, south], Rules { ..pausing, floor: 10 }))
+}
+
+test "a job that always wants a processor is brought in on time, whatever its workers" (
+  size: CrewSize,
+  are_threads: Bool,
+  turn: Steps?,
+) {
+  set_time_limit(120s)
+
+  // The longest turns last for more than a round.
+  crew = Crew { size, are_threads, turn: turn.map(steps => steps * steps) }
+  outcome = run_night([
+    Batch { name: "north", work: 30s, due_in: 52s, crew },
+    Batch { name: "south", work: 30s, due_in: 1h },
+  ])
+  expect outcome.is_all_on_time and not outcome.log.contains("something")
+}
