@@ -40,9 +40,13 @@ pub fn idle_times() -> Map<Int, Duration> {
   read_parsed("/proc/stat", proc.parse_idle) else fail error.other("/proc/stat can't be read")
 }
 
-pub fn process_table() -> Table {
+pub fn process_table() -> Table { processes_since(Table { stats: Map() }) }
+
+// Returns the processes that the earlier table doesn't have.
+pub fn processes_since(earlier: Table) -> Table {
   var stats = Map<Int, proc.Stat>()
   for pid in numbered_entries("/proc") {
+    if earlier.stats.has(pid) { continue }
     if read_parsed("/proc/{pid}/stat", proc.parse_stat) is some(stat) { stats[pid] = stat }
   }
 
@@ -74,9 +78,16 @@ fn scheduling_group(pid: Int) -> Text {
   "session {read_or_empty("/proc/{pid}/autogroup").cut(' ').0}"
 }
 
+pub fn thread_ids(pid: Int) -> List<Int> { numbered_entries("/proc/{pid}/task") }
+
+pub fn thread_state(pid: Int, id: Int) -> proc.State? {
+  read_parsed("/proc/{pid}/task/{id}/stat", proc.parse_stat)?.state
+}
+
 fn read_thread(pid: Int, id: Int, group: Str, online: proc.Cpus) -> Thread? {
   folder: Path = "/proc/{pid}/task/{id}"
   Thread {
+    pid,
     id,
     group,
     stat: try read_parsed("{folder}/stat", proc.parse_stat),
@@ -95,7 +106,7 @@ pub fn read_job(all: Table, root: ProcessId, online: proc.Cpus) -> Snapshot? {
     if stat.has_ended() { continue }
     job.processes.push(ProcessId { pid, start_time: stat.start_time })
     group = scheduling_group(pid)
-    for id in numbered_entries("/proc/{pid}/task") {
+    for id in thread_ids(pid) {
       if read_thread(pid, id, group, online) is some(thread) { job.threads.push(thread) }
     }
   }

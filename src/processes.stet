@@ -41,6 +41,19 @@ pub fn Table.family(self, root: Pid) -> List<Pid> {
   family
 }
 
+// Returns the processes that descend from any of these, which needn't be in the table themselves.
+pub fn Table.descendants(self, ancestors: Set<Int>) -> Set<Int> {
+  var found = Set<Int>()
+  loop {
+    size = found.size
+    for pid, stat in @stats {
+      if ancestors.has(stat.parent) or found.has(stat.parent) { found.add(pid) }
+    }
+
+    if found.size == size { return found }
+  }
+}
+
 // Says so if slowing one job would also slow another, or the controller itself.
 pub fn Table.overlap(self, listed: [Job], own_pid: Int) -> Text? {
   for job in listed {

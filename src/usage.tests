@@ -11,7 +11,7 @@ fn thread(id: Int, ran: Duration, waited: Duration, cpu: Int = 0) -> Thread {
     processor: cpu,
   }
 
-  Thread { id, group: "top", stat, times: Times { ran, waited }, allowed: Set.of([cpu]) }
+  Thread { pid: 1, id, group: "top", stat, times: Times { ran, waited }, allowed: Set.of([cpu]) }
 }
 
 fn job(cpu: Duration, threads: [Thread]) -> Snapshot { Snapshot { processes: [], threads, cpu } }
