@@ -5,6 +5,7 @@ import tasks
 import zone { Zone }
 import ./capacity { Capacity }
 import ./fit
+import ./glances { Seen }
 import ./jobs { Job }
 import ./linux
 import ./meter
@@ -48,10 +49,20 @@ pub fn run(listed: [Job], all: Table, schedule: Schedule, rules: Rules) -> Bool 
   }
 
   night.attach(listed, all, Set.of(idle.keys()))
+  var latest = all
   while not night.trackers.is_empty() {
-    paused = night.round()
-    if tasks.sleep(schedule.interval - min(paused, rules.pause)) is not :woke { return false }
-    night.look()
+    watches = night.trackers.map(tracked => tracked.watch)
+    (_, seen) = tasks.all(
+      () => {
+        paused = night.round()
+        _ = tasks.sleep(schedule.interval - min(paused, rules.pause))
+        tasks.cancel_siblings()
+      },
+      () => glances.until_canceled(watches, latest, schedule.interval),
+    )
+
+    if tasks.is_canceled() { return false }
+    latest = night.look(seen)
   }
 
   night.is_all_on_time
@@ -91,19 +102,20 @@ fn Night.end(edit self, job: Job, last: Progress) {
   @say(report.ending(job, how))
 }
 
-fn Night.look(edit self) {
+// `seen` has the round's glances at each job. Returns the machine's processes.
+fn Night.look(edit self, seen: [Seen]) -> Table {
   time = Clock.monotonic()
   elapsed = time - replace(edit @last_look, time)
   idle = linux.idle_times()
   online = Set.of(idle.keys())
   all = linux.process_table()
-  for each_tracker in take replace(edit @trackers, []) {
+  for at, each_tracker in take replace(edit @trackers, []) {
     var tracked = each_tracker
 
     // The count is read after the processes, so that a job that has ended shows its last one.
     reported = progress.read(tracked.job.progress)
     if linux.read_job(all, tracked.root, online) is some(latest) {
-      tracked.add_round(latest, reported, elapsed)
+      tracked.add_round(latest, reported, elapsed, seen[at])
       @trackers.push(tracked)
     } else {
       @end(tracked.job, reported)
@@ -111,6 +123,7 @@ fn Night.look(edit self) {
   }
 
   @capacity.add_round(elapsed, idle, @trackers.map(tracked => tracked.latest_use()))
+  all
 }
 
 // Returns how much of the round went on a pause.

@@ -229,7 +229,12 @@ test "a late job whose workers are waiting for readings slows nobody" {
   south = Batch { name: "south", work: 60s, due_in: 1h }
   outcome = run_night([north, south][..each(2, 1)], Rules { ..pausing, floor: 10 })
   expect_to_wait_on_something_else(outcome)
-  expect not outcome.is_all_on_time and not outcome.log.contains("can't fit")
+  expect not outcome.is_all_on_time
+
+  // Its work would fit on the processor until the last round before its deadline.
+  expect outcome.log.lines()
+    .filter(line => line.contains("can't fit"))
+    .all(line => line >= "09:00:35")
 }
 
 test "a job is helped whether its workers are all busy or take turns" {

@@ -24,6 +24,8 @@ pub data Stat {
 // How long a thread has spent on a processor, and in the queue for one.
 pub data Times { ran: Duration, waited: Duration }
 
+pub fn Times.awake(self) -> Duration { @ran + @waited }
+
 // Linux reports times in hundredths of a second (USER_HZ), whatever its own timer's rate.
 pub const tick = 10ms
 

@@ -1,5 +1,6 @@
 // Follows one job from round to round.
 import ./capacity { Use }
+import ./glances { Seen, Watch }
 import ./jobs { Job }
 import ./meter { Meter }
 import ./outlook { Outlook }
@@ -13,6 +14,7 @@ pub type Tracker {
   pub readonly root: ProcessId,
   pub readonly snapshot: Snapshot,
   pub readonly progress: Progress = :empty,
+  pub readonly watch: Watch? = none,
   meter: Meter = Meter.new(),
   latest: Usage = Usage {},
   place: Placement = Placement {},
@@ -34,10 +36,23 @@ fn Tracker.add_progress(edit self, reported: Progress) {
   if reported is not :empty { @progress = reported }
 }
 
-pub fn Tracker.add_round(edit self, take later: Snapshot, reported: Progress, elapsed: Duration) {
+pub fn Tracker.add_round(
+  edit self,
+  take later: Snapshot,
+  reported: Progress,
+  elapsed: Duration,
+  seen: Seen,
+) {
   paused = replace(edit @paused_this_round, 0s)
-  (used, place) = usage.between(@snapshot, later, elapsed - paused)
+  (used, place) = usage.between(@snapshot, later, elapsed - paused, seen)
   @meter.add_round(used)
+  @watch = if @meter.recent_usage().needs_glances() {
+    awake = usage.thread_times(@snapshot, later).map(times => times.awake())
+    Watch.new(later.threads, awake, used.elapsed)
+  } else {
+    none
+  }
+
   @latest = used
   @place = place
   @snapshot = later

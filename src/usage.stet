@@ -1,10 +1,19 @@
 // How a job spent the time between two snapshots, and what held it back.
+import ./glances { Seen }
 import ./proc { Cpus, Times }
 import ./snapshot { Snapshot }
 
 // `elapsed` leaves out the controller's own pauses, so a forecast says what happens if the job is
-// left alone. `ran` and `waited`, for a processor, are sums over all its threads.
-pub data Usage { elapsed: Duration = 0s, ran: Duration = 0s, waited: Duration = 0s }
+// left alone. `ran` and `waited`, for a processor, are sums over all its threads. `busiest` is the
+// longest that one thread ran and waited in each round. `asleep` is how long none did either, which
+// is an estimate if there are several.
+pub data Usage {
+  elapsed: Duration = 0s,
+  ran: Duration = 0s,
+  waited: Duration = 0s,
+  busiest: Duration = 0s,
+  asleep: Duration = 0s,
+}
 
 // The processors that a job's busy threads may run on, those that they were last on, and the
 // scheduling groups that they're in.
@@ -24,11 +33,17 @@ pub data Pace { share: F64, demand: F64, bottleneck: Bottleneck }
 const least_speedup = 1.05
 
 pub fn Usage.plus(self, other: Usage) -> Usage {
-  Usage { elapsed: @elapsed + other.elapsed, ran: @ran + other.ran, waited: @waited + other.waited }
+  Usage {
+    elapsed: @elapsed + other.elapsed,
+    ran: @ran + other.ran,
+    waited: @waited + other.waited,
+    busiest: @busiest + other.busiest,
+    asleep: @asleep + other.asleep,
+  }
 }
 
 // Returns what each of the later snapshot's threads has added to its times.
-fn thread_times(earlier: Snapshot, later: Snapshot) -> List<Times> {
+pub fn thread_times(earlier: Snapshot, later: Snapshot) -> List<Times> {
   known = Map.of(earlier.threads, thread => ((thread.id, thread.stat.start_time), thread.times))
   later.threads.map(thread => {
     had = known.get((thread.id, thread.stat.start_time)) else return thread.times
@@ -44,10 +59,10 @@ fn thread_times(earlier: Snapshot, later: Snapshot) -> List<Times> {
 
 // A thread that did little, such as a wrapper script, may be allowed where the real work isn't.
 fn placement(later: Snapshot, added: [Times]) -> Placement {
-  busiest = added.map(times => times.ran + times.waited).max() else return Placement {}
+  busiest = added.map(times => times.awake()).max() else return Placement {}
   var place = Placement {}
   for at, thread in later.threads {
-    if (added[at].ran + added[at].waited) * 10 < busiest { continue }
+    if added[at].awake() * 10 < busiest { continue }
     place.allowed.add_all(thread.allowed)
     place.current.add(thread.stat.processor)
     place.groups.add(thread.group)
@@ -56,7 +71,12 @@ fn placement(later: Snapshot, added: [Times]) -> Placement {
   place
 }
 
-pub fn between(earlier: Snapshot, later: Snapshot, elapsed: Duration) -> (Usage, Placement) {
+pub fn between(
+  earlier: Snapshot,
+  later: Snapshot,
+  elapsed: Duration,
+  seen: Seen,
+) -> (Usage, Placement) {
   added = thread_times(earlier, later)
   place = placement(later, added)
   var used = Usage { elapsed }
@@ -74,14 +94,38 @@ pub fn between(earlier: Snapshot, later: Snapshot, elapsed: Duration) -> (Usage,
     used = Usage { elapsed, ran: total, waited: max(used.waited, elapsed * runnable - total) }
   }
 
+  used.busiest = added.map(times => times.awake()).max() else 0s
+  used.asleep = min(time_seen_asleep(seen, elapsed), max(elapsed - used.busiest, 0s))
   (used, place)
 }
 
-// The time in which the job neither had a processor nor wanted one.
+// A job is taken to be asleep unless it was seen to be awake, so that nobody is slowed on a guess.
+fn time_seen_asleep(seen: Seen, elapsed: Duration) -> Duration {
+  awake = elapsed.float_seconds() * ratio(seen.awake, seen.awake + seen.asleep)
+  elapsed - (Duration.from_float_seconds(awake) else panic("it's a part of elapsed"))
+}
+
+// The job was awake for at least as long as its busiest thread, and at most as long as all of them
+// in turn. Where those are close, there's nothing to learn from glancing at it.
+pub fn Usage.needs_glances(self) -> Bool {
+  (min(@ran + @waited, @elapsed) - @busiest) * 10 > @elapsed
+}
+
+// The line for `asleep` is below a half, to leave room for the glances' error.
+fn Usage.is_mostly_asleep(self) -> Bool { @busiest * 2 < @elapsed and @asleep > @elapsed / 5 * 2 }
+
+// The time in which the job neither had a processor nor wanted one, if its threads took turns. If
+// they overlapped it was longer.
 pub fn Usage.blocked(self) -> Duration { max(@elapsed - @ran - @waited, 0s) }
 
 pub fn Usage.pace(self, processors: Int) -> Pace {
   claim if result.bottleneck is :contention { @waited > @blocked() }
+
+  // However long its threads waited in all, a job that slept for most of the time isn't short of
+  // processors.
+  claim if @elapsed / 2 < @asleep <= @elapsed - @busiest and @elapsed > 0s {
+    result.bottleneck is :elsewhere
+  }
 
   share = ratio(@ran, @elapsed)
   unhindered = if @blocked() > 0s {
@@ -92,6 +136,11 @@ pub fn Usage.pace(self, processors: Int) -> Pace {
 
   // Threads beyond the number of processors only wait for each other.
   demand = min(unhindered, F64(processors))
+  if @is_mostly_asleep() {
+    // However fast it ran, it would still have to sleep.
+    return Pace { share, demand: min(demand, ratio(@ran, @asleep)), bottleneck: :elsewhere }
+  }
+
   bottleneck: Bottleneck = if @waited > @blocked() {
     if demand > share * least_speedup { :contention } else { :own_speed }
   } else {

@@ -19,29 +19,32 @@ fn job(cpu: Duration, threads: [Thread]) -> Snapshot { Snapshot { processes: [],
 test "threads' times are added up, and a new thread's count from its start" {
   earlier = job(10s, [thread(1, 10s, 20s)])
   later = job(13s, [thread(1, 12s, 23s), thread(2, 1s, 1s, cpu: 1)])
-  expect between(earlier, later, 5s).0 == Usage { elapsed: 5s, ran: 3s, waited: 4s }
+  expect between(earlier, later, 5s, Seen {}).0
+    == Usage { elapsed: 5s, ran: 3s, waited: 4s, busiest: 5s, asleep: 0s }
 }
 
 test "children that came and went are counted" {
   earlier = job(10s, [thread(1, 0s, 0s)])
   later = job(12s, [thread(2, 10ms, 10ms)])
-  expect between(earlier, later, 5s).0 == Usage { elapsed: 5s, ran: 2s, waited: 3s }
+  expect between(earlier, later, 5s, Seen {}).0
+    == Usage { elapsed: 5s, ran: 2s, waited: 3s, busiest: 20ms, asleep: 4.98s }
 }
 
 test "rounding to ticks isn't taken for such children" {
   earlier = job(10s, [thread(1, 10s, 0s)])
   later = job(10.02s, [thread(1, 10.001s, 1ms)])
-  expect between(earlier, later, 5s).0 == Usage { elapsed: 5s, ran: 1ms, waited: 1ms }
+  expect between(earlier, later, 5s, Seen {}).0
+    == Usage { elapsed: 5s, ran: 1ms, waited: 1ms, busiest: 2ms, asleep: 4.998s }
 }
 
 test "a child that leaves the job doesn't take its time back" {
   earlier = job(110s, [thread(1, 10s, 0s), thread(2, 100s, 0s)])
-  expect between(earlier, job(12s, [thread(1, 12s, 0s)]), 5s).0.ran == 2s
+  expect between(earlier, job(12s, [thread(1, 12s, 0s)]), 5s, Seen {}).0.ran == 2s
 }
 
 test "an idle wrapper doesn't count toward where a job runs" {
   later = job(3s, [thread(1, 1ms, 0s, cpu: 3), thread(2, 3s, 2s, cpu: 1)])
-  expect between(job(0s, []), later, 5s).1
+  expect between(job(0s, []), later, 5s, Seen {}).1
     == Placement { allowed: Set.of([1]), current: Set.of([1]), groups: Set.of(["top"]) }
 }
 
@@ -58,4 +61,29 @@ test "a job is held back by whichever it waits for longer" {
   expect pace_in_8s(2s, 3s) == Pace { share: 0.25, demand: 0.4, bottleneck: :elsewhere }
   expect pace_in_8s(16s, 8s) == Pace { share: 2.0, demand: 3.0, bottleneck: :contention }
   expect pace_in_8s(32s, 32s) == Pace { share: 4.0, demand: 4.0, bottleneck: :own_speed }
+}
+
+// A job that was seen asleep for this much of 8 s, and whose threads each had these times.
+fn pace_of(threads: Size, ran: Duration, waited: Duration, asleep: Duration) -> Pace {
+  later = job(ran * threads, List.filled_by(threads, id => thread(id, ran, waited)))
+  between(job(0s, []), later, 8s, Seen { awake: 8s - asleep, asleep }).0.pace(1)
+}
+
+test "with the same counts, glances tell threads that wake together from those that take turns" {
+  expect pace_of(8, 250ms, 750ms, asleep: 0s)
+    == Pace { share: 0.25, demand: 1.0, bottleneck: :contention }
+  expect pace_of(8, 250ms, 750ms, asleep: 3.2s).bottleneck == :contention
+  expect pace_of(8, 250ms, 750ms, asleep: 3.3s).bottleneck == :elsewhere
+  expect pace_of(8, 250ms, 750ms, asleep: 4s)
+    == Pace { share: 0.25, demand: 0.5, bottleneck: :elsewhere }
+}
+
+test "a thread that was awake for half of the time settles it, whatever the glances saw" {
+  expect pace_of(2, 1s, 3s, asleep: 8s).bottleneck == :contention
+}
+
+test "only a job whose counts leave doubt needs glances" {
+  expect Usage { elapsed: 8s, ran: 2s, waited: 6s, busiest: 1s }.needs_glances()
+  expect not Usage { elapsed: 8s, ran: 2s, waited: 1s, busiest: 3s }.needs_glances()
+  expect not Usage { elapsed: 8s, ran: 8s, waited: 24s, busiest: 8s }.needs_glances()
 }
