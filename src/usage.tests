@@ -87,3 +87,11 @@ test "only a job whose counts leave doubt needs glances" {
   expect not Usage { elapsed: 8s, ran: 2s, waited: 1s, busiest: 3s }.needs_glances()
   expect not Usage { elapsed: 8s, ran: 8s, waited: 24s, busiest: 8s }.needs_glances()
 }
+
+test "a script that's caught between two of its children is still found to be waiting" {
+  var script = thread(1, 0s, 0s)
+  script.stat.state = each(proc.State.sleeping, :runnable)
+  ran = 1s * each(1..=7)
+  (used, _) = between(job(0s, [script]), job(ran, [script]), 8s, Seen { awake: 8s })
+  expect used.waited == 8s - ran and used.pace(1).bottleneck == :contention
+}
