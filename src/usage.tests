@@ -95,3 +95,18 @@ test "a script that's caught between two of its children is still found to be wa
   (used, _) = between(job(0s, [script]), job(ran, [script]), 8s, Seen { awake: 8s })
   expect used.waited == 8s - ran and used.pace(1).bottleneck == :contention
 }
+
+type Seconds = Int where 1 <= it <= 60
+
+test "time in which short-lived children were seen awake never counts as blocked" (
+  ran: Seconds,
+  waited: Seconds,
+  asleep: Seconds,
+  state_at_look: proc.State,
+) {
+  var script = thread(1, 0s, 0s)
+  script.stat.state = state_at_look
+  seen = Seen { awake: 1s * (ran + waited), asleep: 1s * asleep }
+  (used, _) = between(job(0s, [script]), job(1s * ran, [script]), seen.awake + seen.asleep, seen)
+  expect used.blocked() <= seen.asleep
+}
