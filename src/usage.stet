@@ -79,6 +79,7 @@ pub fn between(
 ) -> (Usage, Placement) {
   added = thread_times(earlier, later)
   place = placement(later, added)
+  awake = time_seen_awake(seen, elapsed)
   var used = Usage { elapsed }
   for times in added {
     used = used.plus(Usage { ran: times.ran, waited: times.waited })
@@ -89,20 +90,21 @@ pub fn between(
   total = min(later.cpu - earlier.cpu, elapsed * place.allowed.size)
   rounding = proc.tick * 4 * (1 + added.count(times => times.ran > 0s))
   if total > used.ran + rounding {
-    // Nothing records how long those waited, so this takes the present moment as a sample.
+    // Nothing records how long those waited, so this goes by the glances and the present moment.
     runnable = later.threads.count(thread => thread.stat.state is :runnable)
-    used = Usage { elapsed, ran: total, waited: max(used.waited, elapsed * runnable - total) }
+    wanted = max(awake, elapsed * runnable)
+    used = Usage { elapsed, ran: total, waited: max(used.waited, wanted - total) }
   }
 
   used.busiest = added.map(times => times.awake()).max() else 0s
-  used.asleep = min(time_seen_asleep(seen, elapsed), max(elapsed - used.busiest, 0s))
+  used.asleep = max(elapsed - max(awake, used.busiest), 0s)
   (used, place)
 }
 
 // A job is taken to be asleep unless it was seen to be awake, so that nobody is slowed on a guess.
-fn time_seen_asleep(seen: Seen, elapsed: Duration) -> Duration {
+fn time_seen_awake(seen: Seen, elapsed: Duration) -> Duration {
   awake = elapsed.float_seconds() * ratio(seen.awake, seen.awake + seen.asleep)
-  elapsed - (Duration.from_float_seconds(awake) else panic("it's a part of elapsed"))
+  Duration.from_float_seconds(awake) else panic("it's a part of elapsed")
 }
 
 // The job was awake for at least as long as its busiest thread, and at most as long as all of them
