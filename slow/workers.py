@@ -39,6 +39,11 @@ with Night("they wait for readings with the machine to themselves") as night:
     night.crew("north", 15, "fed", workers=8, records=1000, cost=0.005)
     expect_no_help(night)
 
+with Night("1,000 threads wait for readings") as night:
+    night.crew("north", 15, "fed", workers=1000, records=125_000, cost=0, kind="threads")
+    night.worker("south", 200, records=10_000)
+    expect_no_help(night)
+
 if len(FOUR) == 4:
     with Night("32 workers wait for readings on four processors") as night:
         night.crew("north", 15, "fed", workers=32, records=4000, cost=0.005, cpus=FOUR)
