@@ -1,26 +1,24 @@
 # Notes
 
 ## Open questions about the spec
-- **Should a priority be raised again where the system allows it?** It never is. Most users can't,
-  and the controller behaves the same for all of them. So a job that was lowered while it had time
-  to spare stays lowered if it falls behind later, and is then helped like any other.
-- **Is a job that can't make its deadline still worth helping?** It's helped, since it then finishes
-  less late, and only other jobs' spare time is spent on it.
-- **When has a job fallen behind?** When it's forecast to finish later than a margin before its
-  deadline. Aiming at the deadline itself would miss it about half the time.
+None.
 
 ## Rules that must always hold
 1. A job whose own forecast is late, or that has no forecast, is never slowed.
 2. Slowing a job never costs it more time than it has to spare.
 3. A job is slowed only for another that's behind and is waiting for processors. One that waits for
-   a disk, a lock or the network slows nobody.
+   a disk, a lock or the network slows nobody. Nor does one that spends most of its time with no
+   worker running or wanting to run, however many workers it has. Threads count as workers.
 4. No priority is lowered past my floor, and none is raised.
 5. A pause is brief. No job is left stopped, even if the controller is killed.
 6. Only my jobs' processes are touched, and a job that I stopped myself stays stopped.
 7. If the remaining work can't fit before a deadline, I'm told as soon as it has been measured.
+8. A job that's behind because other jobs have its processors gets help from those with time to
+   spare, whether its workers are all busy or take turns.
 
 Rules 5 and 6 each have a gap that Linux leaves. The controller and its standby process can both be
 killed in a pause, and a job that I stop during a pause, or just before one, is resumed with it.
+README.md says how the jobs of rules 3 and 8 are told apart, and the limits of that.
 
 ## Other rules that a user would notice
 **Jobs**
@@ -46,8 +44,11 @@ killed in a pause, and a job that I stop during a pause, or just before one, is 
   jobs and jobs with no forecast aren't counted.
 
 **Slowing**
-- A job is waiting for processors if it waits for them longer than for anything else, and would run
-  over 5% faster alone. To get help, that has to hold over five rounds and in the latest one.
+- A job is behind when it's forecast to finish later than the margin before its deadline. It's
+  helped even if it can't make the deadline, or was itself lowered earlier.
+- A job is waiting for processors if it isn't mostly asleep, waits for them longer than for anything
+  else, and would run over 5% faster alone. To get help, that has to hold over five rounds and in
+  the latest one.
 - The earliest deadline is helped first, by the jobs with the most time to spare. Only jobs that run
   on its processors are slowed, and no more than it takes to end the overload there.
 - What a job can spare is judged by the lower of its recent and long-run shares.
