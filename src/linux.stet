@@ -85,6 +85,8 @@ pub fn thread_state(pid: Int, id: Int) -> proc.State? {
 }
 
 fn read_thread(pid: Int, id: Int, group: Str, online: proc.Cpus) -> Thread? {
+  claim if succeeds and result is some(thread) { thread.pid == pid and thread.id == id }
+
   folder: Path = "/proc/{pid}/task/{id}"
   Thread {
     pid,
@@ -98,15 +100,28 @@ fn read_thread(pid: Int, id: Int, group: Str, online: proc.Cpus) -> Thread? {
 
 // Returns none if the job has ended, even if another process now has its pid.
 pub fn read_job(all: Table, root: ProcessId, online: proc.Cpus) -> Snapshot? {
+  claim if succeeds { (result is none) == (all.find(root.pid) != root) }
+  claim if succeeds and result is some(job) { job.has_only_family(root.pid, all) }
+  claim if succeeds and result is some(job) { job.has_whole_family(root.pid, all) }
+  claim before read_thread(pid, id, _, _) { last thread_ids(pid) returned ids and ids.has(id) }
+
   if all.find(root.pid) != root { return none }
   var job = Snapshot { processes: [], threads: [], cpu: 0s }
-  for pid in all.family(root.pid) {
+  family = all.family(root.pid)
+  for at, pid in family {
+    invariant job.has_only_family(root.pid, all)
+    invariant every earlier in 0..at {
+      if all.find(family[earlier]) is some(process) { job.processes.has(process) }
+    }
+
     stat = all.stats.get(pid) else panic("a family comes from the table")
     job.cpu += stat.cpu
     if stat.has_ended() { continue }
     job.processes.push(ProcessId { pid, start_time: stat.start_time })
     group = scheduling_group(pid)
     for id in thread_ids(pid) {
+      invariant every thread in job.threads { all.is_in_family(thread.pid, root.pid) }
+
       if read_thread(pid, id, group, online) is some(thread) { job.threads.push(thread) }
     }
   }

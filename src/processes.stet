@@ -1,4 +1,6 @@
 // The machine's processes, and which of them belong to a job.
+part proofs/processes
+
 import ./jobs { Job, Pid }
 import ./proc
 
@@ -20,22 +22,89 @@ pub data Table { stats: Map<Int, proc.Stat> }
 
 // Returns the process that has this pid now, if it's running.
 pub fn Table.find(self, pid: Pid) -> ProcessId? {
+  claim if result is some(found) {
+    found.pid == pid and @stats.get(pid)?.start_time == found.start_time
+  }
+
   stat = try @stats.get(pid)
   if stat.has_ended() { none } else { ProcessId { pid, start_time: stat.start_time } }
 }
 
-// Returns a process and all its descendants, with each parent before its children.
-pub fn Table.family(self, root: Pid) -> List<Pid> {
+// Whether `root` is reached by going up that many parents. Process 1 belongs to no job.
+spec fn Table.is_below(self, pid: Int, root: Int, levels: Int) -> Bool {
+  if levels <= 0 { return pid == root }
+  pid > 1 and @stats.get(pid) is some(stat) and @is_below(stat.parent, root, levels - 1)
+}
+
+spec data Depth { levels: Int }
+
+// Whether a process is `root` or one of its descendants.
+pub spec fn Table.is_in_family(self, pid: Int, root: Int) -> Bool {
+  opaque
+  any depth: Depth { @is_below(pid, root, depth.levels) }
+}
+
+spec fn Table.is_child(self, pid: Int, parent: Int) -> Bool {
+  pid > 1 and @stats.get(pid) is some(stat) and stat.parent == parent
+}
+
+// The table isn't read in one instant, so it could show `root` below its own descendant.
+fn Table.children_by_parent(self, root: Pid) -> Map<Int, List<Pid>> {
+  claim every parent, found in result {
+    every pid in found { @is_child(pid, parent) }
+  }
+
+  claim every pid, stat in @stats {
+    if pid > 1 and pid != root { result.get(stat.parent) is some(found) and found.has(pid) }
+  }
+
   var children = Map<Int, List<Pid>>()
   for pid, stat in @stats {
-    // The table isn't read in one instant, so it could show the root below its own descendant.
     if pid > 1 and pid != root { children.get_or_insert(stat.parent, []).push(pid) }
   }
 
+  children
+}
+
+// Returns a process and all its descendants, with each parent before its children.
+pub fn Table.family(self, root: Pid) -> List<Pid> {
+  claim result.first() == root
+
+  // It has no other process, and leaves none out.
+  claim every pid in result { @is_in_family(pid, root) }
+  claim every pid: Pid {
+    if @is_in_family(pid, root) { result.has(pid) }
+  }
+
+  children = @children_by_parent(root)
   var family: List<Pid> = [root], next = 0
+  proof found_at_depth(self, root, root, Depth { levels: 0 })
   while next < family.size {
-    if children.get(family[next]) is some(found) { family.extend(found) }
+    invariant family.first() == root
+    invariant every pid in family { @is_in_family(pid, root) }
+    invariant every at in 0..next {
+      every pid: Pid {
+        if @is_child(pid, family[at]) { family.has(pid) }
+      }
+    }
+
+    if children.get(family[next]) is some(found) {
+      prove every pid in found { @is_in_family(pid, root) } by {
+        child_is_in_family(self, pid, family[next], root)
+      }
+
+      family.extend(found)
+    }
+
     next += 1
+  }
+
+  prove every pid: Pid {
+    every depth: Depth {
+      if @is_below(pid, root, depth.levels) { family.has(pid) }
+    }
+  } by {
+    none_is_missed(self, family, pid, root, depth.levels)
   }
 
   family
@@ -56,6 +125,14 @@ pub fn Table.descendants(self, ancestors: Set<Int>) -> Set<Int> {
 
 // Says so if slowing one job would also slow another, or the controller itself.
 pub fn Table.overlap(self, listed: [Job], own_pid: Int) -> Text? {
+  claim if result is none {
+    every job in listed {
+      not @is_in_family(own_pid, job.pid) and every other in listed {
+        other.pid == job.pid or not @is_in_family(other.pid, job.pid)
+      }
+    }
+  }
+
   for job in listed {
     below = @family(job.pid)
     if below.any(pid => pid == own_pid) { return "this controller is a part of {job.name}" }

@@ -1,6 +1,7 @@
 // What Linux says about a job at one moment.
+import ./jobs { Pid }
 import ./proc
-import ./processes { ProcessId }
+import ./processes { ProcessId, Table }
 
 // `allowed` has the processors that it may run on. Its priority counts only within its `group`.
 pub data Thread {
@@ -14,6 +15,19 @@ pub data Thread {
 
 // `cpu` is all the processor time that these processes and their finished children have used.
 pub data Snapshot { processes: List<ProcessId>, threads: List<Thread>, cpu: Duration }
+
+// Each process and thread is of that family, and each process has the table's start time.
+pub spec fn Snapshot.has_only_family(self, root: Pid, all: Table) -> Bool {
+  every process in @processes { all.is_in_family(process.pid, root) }
+    and every process in @processes { all.find(process.pid) == process }
+    and every thread in @threads { all.is_in_family(thread.pid, root) }
+}
+
+pub spec fn Snapshot.has_whole_family(self, root: Pid, all: Table) -> Bool {
+  every pid: Pid {
+    if all.is_in_family(pid, root) and all.find(pid) is some(process) { @processes.has(process) }
+  }
+}
 
 pub fn Snapshot.is_stopped(self) -> Bool { @threads.any(thread => thread.stat.state is :stopped) }
 
