@@ -1,6 +1,7 @@
 // Makes the files that /proc has for a thread.
 
-// It's the first thread of a process, unless it's a `thread_of` another.
+// It's the first thread of a process, unless it's a `thread_of` another. It's `allowed` to run on
+// that many of the first processors.
 pub data FakeTask {
   pid: Int,
   parent: Int = 1,
@@ -10,16 +11,18 @@ pub data FakeTask {
   waited: Duration = 0s,
   nice: Int = 0,
   start_time: Int = 7,
+  processor: Int = 0,
+  allowed: Int = 1,
 }
 
 pub fn FakeTask.files(self) -> List<(Text, Text)> {
   stat = "{@pid} (job) {@state} {@parent} {"0 ".repeat(9)}{@ran / 10ms} 0 0 0 20 {@nice} 1 0 "
-    + "{@start_time} {"0 ".repeat(30)}\n"
+    + "{@start_time} {"0 ".repeat(16)}{@processor} {"0 ".repeat(13)}\n"
   thread = "/proc/{@thread_of else @pid}/task/{@pid}"
   var files: List<(Text, Text)> = [
     ("{thread}/stat", stat),
     ("{thread}/schedstat", "{@ran.micros() * 1000} {@waited.micros() * 1000} 1\n"),
-    ("{thread}/status", "Name:\tjob\nCpus_allowed_list:\t0\n"),
+    ("{thread}/status", "Name:\tjob\nCpus_allowed_list:\t0-{@allowed - 1}\n"),
   ]
   if @thread_of is none { files.push(("/proc/{@pid}/stat", stat)) }
   files

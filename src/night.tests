@@ -1,9 +1,10 @@
-// These tests run whole nights on a simulated machine with one processor, which its jobs share.
+// These tests run whole nights on a simulated machine.
 import exec { FakeExec, FakeStreams, Script, Scripts }
 import net
 import system { Disks, FakeDisk, FakeEnv, FakeStdout }
 import unix { FakeProcess, Process, ProcessControl }
-import ./fake_proc { FakeTask }
+import ./fake_machine { Batch, Crew, Feed, Hardware, Machine, Running, step }
+import ./fake_proc
 
 fn programs() -> FakeExec {
   var fake = FakeExec.new()
@@ -17,80 +18,14 @@ with Fs, Disk, Disks, FileInfo, FileControl = FakeDisk.new(),
   Stdout, Console = FakeStdout.new(),
   Exec, Scripts = programs(),
   Net = FakeStreams.new(),
-  Process, ProcessControl = FakeProcess { live_pids: [100, 101, 102] }
-
-// Workers that do a job's work while its first thread sleeps. They all work at once, unless each
-// has a `turn` of so many steps.
-data Crew { size: Size = 0, are_threads: Bool = false, turn: Int? = none }
-
-// Readings arrive once in a `period` of so many steps, and keep a job `awake` for some of them.
-data Feed { period: Int = 1, awake: Int = 1 }
-
-// A job whose records take 10 ms each. One that `is_blocked` mostly waits for a slow disk.
-data Batch {
-  name: Text,
-  work: Duration,
-  due_in: Duration,
-  is_blocked: Bool = false,
-  crew: Crew = Crew {},
-  feed: Feed = Feed {},
-}
-
-// `task` has the times of the job as a whole.
-data Running {
-  batch: Batch,
-  task: FakeTask,
-  workers: List<FakeTask>,
-  finished_after: Duration? = none,
-}
-
-const step = 250ms
-const record_cost = 10ms
+  Process, ProcessControl = FakeProcess.new()
 
 fn publish(job: Running) {
-  is_waiting = not job.workers.is_empty() and job.finished_after is none
-  first = if is_waiting { FakeTask { pid: job.task.pid, state: "S" } } else { job.task }
-  for task in [first] + job.workers {
+  for task in job.tasks() {
     for (path, text) in task.files() { Fs.write_file(path, text) }
   }
 
-  Fs.write_file(job.batch.name, "{min(job.task.ran, job.batch.work) / record_cost}\n")
-}
-
-fn wants_processor(job: Running, steps: Int) -> Bool {
-  job.task.state == "R"
-    and not is_paused(job.task.pid)
-    and (not job.batch.is_blocked or steps % 10 == 0)
-    and steps % job.batch.feed.period < job.batch.feed.awake
-}
-
-fn start_workers(crew: Crew, parent: Int) -> List<FakeTask> {
-  thread_of = if crew.are_threads { parent } else { none }
-  List.filled_by(crew.size, at => FakeTask {
-    pid: parent * 1000 + at,
-    parent,
-    thread_of,
-    state: "S",
-  })
-}
-
-// Divides the job's share of a step among the workers that are awake.
-fn run_workers(edit job: Running, share: Duration, steps: Int) {
-  crew = job.batch.crew
-  for at, edit worker in job.workers {
-    is_awake = crew.turn.map(turn => steps / turn % crew.size == at) else true
-    worker.state = if is_awake { "R" } else { "S" }
-    if not is_awake { continue }
-    ran = if crew.turn is none { share / crew.size } else { share }
-    worker.ran += ran
-    worker.waited += step - ran
-  }
-}
-
-fn rest_workers(edit job: Running) {
-  if job.workers.all(worker => worker.state == "S") { return }
-  for edit worker in job.workers { worker.state = "S" }
-  publish(job)
+  Fs.write_file(job.batch.name, "{job.reported()}\n")
 }
 
 // The machine follows the signals that have been sent so far, and the calls of renice.
@@ -105,34 +40,27 @@ fn niceness(pid: Int) -> Int {
   call[2].to_int() else panic("renice was given no priority")
 }
 
-fn weight(job: Running) -> F64 { F64(0.8).powi(job.task.nice) }
+fn obey_controller(edit job: Running) {
+  job.is_paused = is_paused(job.task.pid)
+  job.task.nice = niceness(job.task.pid)
+  for edit worker in job.workers {
+    // A job is always slowed as a whole.
+    worker.nice = niceness(worker.pid)
+    expect worker.nice == job.task.nice
+    expect is_paused(worker.thread_of else worker.pid) == job.is_paused
+  }
+}
 
-fn run_machine(edit running: List<Running>) {
-  var steps = 0, idle = 0s
-  while running.any(job => job.finished_after is none) and tasks.sleep(step) is :woke {
-    steps += 1
-    for edit job in running { job.task.nice = niceness(job.task.pid) }
-    rivals = running.filter(job => wants_processor(job, steps))
-    if rivals.is_empty() { idle += step }
-    for edit job in running {
-      if not wants_processor(job, steps) {
-        rest_workers(edit job)
-        continue
-      }
-
-      share = meter.time_for(step.float_seconds() * weight(job), rivals.sum(weight))
-      job.task.ran += share
-      job.task.waited += step - share
-      run_workers(edit job, share, steps)
-      if job.task.ran >= job.batch.work {
-        job.task.state = "Z"
-        job.finished_after = step * steps
-      }
-
-      publish(job)
+fn run_machine(edit machine: Machine) {
+  while machine.is_busy() and tasks.sleep(step) is :woke {
+    earlier = copy machine.jobs
+    for edit job in machine.jobs { obey_controller(edit job) }
+    machine.advance()
+    for at, job in machine.jobs {
+      if job.tasks() != earlier[at].tasks() and earlier[at].finished_after is none { publish(job) }
     }
 
-    Fs.write_file("/proc/stat", "cpu0 0 0 0 {idle / 10ms} 0\n")
+    Fs.write_file("/proc/stat", machine.stat())
   }
 }
 
@@ -140,24 +68,34 @@ data Outcome { is_all_on_time: Bool, jobs: List<Running>, log: Text }
 
 const pausing = Rules { margin: 10s, pause: 3.75s }
 
-fn run_night(batches: [Batch], rules: Rules = pausing) -> Outcome {
+fn run_night(
+  batches: [Batch],
+  rules: Rules = pausing,
+  hardware: Hardware = Hardware {},
+) -> Outcome {
   for (path, text) in fake_proc.machine_files { Fs.write_file(path, text) }
-  var running = List<Running>(), listed = List<Job>()
-  for at, batch in batches {
-    pid = 100 + at
-    running.push(Running { batch, task: FakeTask { pid }, workers: start_workers(batch.crew, pid) })
-    publish(running[at])
-    due = Clock.now() + batch.due_in
-    records = batch.work / record_cost
-    listed.push(Job { name: batch.name, pid, due, records, progress: "./{batch.name}" })
+  var machine = Machine.new(batches, hardware), listed = List<Job>()
+  Fs.write_file("/proc/stat", machine.stat())
+  for job in machine.jobs {
+    publish(job)
+    Process.live_pids.extend(job.tasks().map(task => task.pid))
+    name = job.batch.name
+    due = Clock.now() + job.batch.due_in
+    listed.push(Job {
+      name,
+      pid: job.task.pid,
+      due,
+      records: job.batch.records(),
+      progress: "./{name}",
+    })
   }
 
   schedule = Schedule { interval: 5s, report_every: 10m }
   (_, is_all_on_time) = tasks.all(
-    () => run_machine(edit running),
+    () => run_machine(edit machine),
     () => run(listed, linux.process_table(), schedule, rules),
   )
-  Outcome { is_all_on_time, jobs: running, log: Stdout.out.utf8_lossy() }
+  Outcome { is_all_on_time, jobs: machine.jobs, log: Stdout.out.utf8_lossy() }
 }
 
 test "jobs that are on time are only watched" {
