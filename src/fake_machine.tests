@@ -49,7 +49,7 @@ fn done_in_stretches(ran: Duration, records: Int, first: Duration, second: Durat
   ran / both * 2 * records + in_first / first + (ran % both - in_first) / second
 }
 
-// `task` has the times of the job as a whole.
+// `task` has the processor time of the job as a whole.
 pub data Running {
   batch: Batch,
   task: FakeTask,
@@ -92,7 +92,12 @@ fn Running.run(edit self, share: Share, steps: Int) {
   awake = @threads_awake(steps)
   for edit worker in @workers { worker.state = "S" }
   if awake == 0 { return }
-  run_task(edit @task, share.time, share.cpus[0])
+  if @workers.is_empty() {
+    run_task(edit @task, share.time, share.cpus[0])
+  } else {
+    @task.ran += share.time
+  }
+
   crew = @batch.crew
   for at, edit worker in @workers {
     if crew.turn is some(turn) and steps / turn % crew.size != at { continue }

@@ -3,7 +3,7 @@ import exec { FakeExec, FakeStreams, Script, Scripts }
 import net
 import system { Disks, FakeDisk, FakeEnv, FakeStdout }
 import unix { FakeProcess, Process, ProcessControl }
-import ./fake_machine { Batch, Crew, Feed, Hardware, Machine, Running, step }
+import ./fake_machine { Batch, Costs, Crew, Feed, Hardware, Machine, Running, step }
 import ./fake_proc
 
 fn programs() -> FakeExec {
@@ -279,4 +279,104 @@ test "a job that always wants a processor is brought in on time, whatever its wo
     Batch { name: "south", work: 30s, due_in: 1h },
   ])
   expect outcome.is_all_on_time and not outcome.log.contains("something")
+}
+
+type Few = Int where 1 <= it <= 4
+
+// A job is due after this part of the time that it takes with no controller.
+table Urgency | percent: Int {
+  behind      | 75
+  relaxed     | 1000
+  close       | 115
+  roomy       | 240
+  comfortable | 150
+  hopeless    | 30
+}
+
+type Habit = busy | together(Few) | in_turns(Few) | fed(Few) | blocked
+type CostPattern = steady | waves | falling
+
+data Drawn {
+  work: TensOfSeconds,
+  urgency: Urgency,
+  habit: Habit,
+  costs: CostPattern,
+  seconds_per_report: Steps?,
+  confined_to: Few?,
+}
+
+fn Drawn.batch(self, name: Str) -> Batch {
+  var batch = Batch {
+    name,
+    work: 20s + 10s * @work,
+    due_in: forever,
+    records_per_report: @seconds_per_report.map(seconds => seconds * 100) else 1,
+    confined_to: @confined_to,
+  }
+
+  match @habit {
+    :busy => {}
+    :together(size) => batch.crew = Crew { size }
+    :in_turns(size) => batch.crew = Crew { size, are_threads: true, turn: 3 }
+    :fed(awake) => batch.feed = Feed { period: awake + 1, awake }
+    :blocked => batch = Batch { ..batch, work: batch.work / 10, is_blocked: true }
+  }
+
+  batch.costs = match @costs {
+    :steady => :steady
+    :waves => :waves(30)
+    :falling => :falling
+  }
+
+  batch
+}
+
+type Others = List<Drawn> where it.size <= 4
+
+test "no job is made late, whatever the processors, workers, costs and reports" (
+  first: Drawn,
+  second: Drawn,
+  others: Others,
+  processors: Few,
+  shares_by_thread: Bool,
+  has_floor: Bool,
+) {
+  set_time_limit(120s)
+  hardware = Hardware { processors, shares_by_thread }
+
+  // The first job is behind and could use every processor, so that most nights have some slowing.
+  drawn = others + [Drawn { ..first, urgency: :behind, habit: :together(processors) }, second]
+  var batches = List.filled_by(drawn.size, at => drawn[at].batch("job{at}"))
+  alone = fake_machine.finishes_if_left_alone(batches, hardware)
+  for at, edit batch in batches { batch.due_in = alone[at] * drawn[at].urgency.percent / 100 }
+
+  rules = Rules { ..pausing, floor: if has_floor { 9 } else { none } }
+  for at, job in run_night(batches, rules, hardware).jobs {
+    expect not is_paused(job.task.pid) and job.task.nice <= (rules.floor else 0)
+    if alone[at] <= job.batch.due_in {
+      expect job.finished_after is some(time) and time <= job.batch.due_in
+    }
+  }
+}
+
+test "a job that's crowded out of several processors is brought in on time" (
+  processors: Few,
+  rivals: Few,
+  seconds_per_report: Few,
+  are_threads: Bool,
+) {
+  set_time_limit(120s)
+  crew = Crew { size: processors, are_threads }
+
+  // With equal shares it would take a minute for each job on the machine.
+  north = Batch {
+    name: "north",
+    work: 1m * processors,
+    due_in: 50s * (rivals + 1),
+    crew,
+    records_per_report: seconds_per_report * 100,
+  }
+
+  others = List.filled_by(rivals, at => Batch { ..north, name: "job{at}", due_in: 1h })
+  expect run_night(others + [north], pausing, Hardware { processors }).is_all_on_time
 }
