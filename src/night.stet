@@ -126,6 +126,9 @@ fn Night.look(edit self, seen: [Seen]) -> Table {
   all
 }
 
+// Printing can block for any length of time, and each call of renice can take seconds.
+fn Night.is_stale(self) -> Bool { Clock.monotonic() - @last_look > @schedule.interval }
+
 // Returns how much of the round went on a pause.
 fn Night.round(edit self) -> Duration {
   now = @now()
@@ -136,9 +139,7 @@ fn Night.round(edit self) -> Duration {
   }
 
   for notice in @warnings(outlooks, now) { @notify(notice) }
-
-  // Printing, or reading a progress file, can block for any length of time.
-  if Clock.monotonic() - @last_look > @schedule.interval {
+  if @is_stale() {
     @notify(report.warning("stale", "the controller was held up, so it slows no job this round"))
     return 0s
   }
@@ -160,12 +161,18 @@ fn Night.slow_jobs(edit self, outlooks: [Outlook]) -> Duration {
   var messages = List<Text>()
   for at, given in orders {
     if given is some(order) and order.action is :lower(nice) {
+      if @is_stale() { break }
       messages.push(@lower_job(at, order.helps, nice))
     }
   }
 
-  paused = @pause_jobs(orders)
+  is_cut_short = @is_stale()
+  paused = if is_cut_short { 0s } else { @pause_jobs(orders) }
   for message in messages { @say(message) }
+  if is_cut_short {
+    @notify(report.warning("stale", "the controller was held up, so it slows no more this round"))
+  }
+
   paused
 }
 

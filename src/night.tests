@@ -5,6 +5,7 @@ import system { Disks, FakeDisk, FakeEnv, FakeStdout }
 import unix { FakeProcess, Process, ProcessControl }
 import ./fake_machine { Batch, Costs, Crew, Feed, Hardware, Machine, Running, step }
 import ./fake_proc
+import ./holdups { FakeHoldups, Holdup, Holdups, SlowPrints, SlowReads }
 
 fn programs() -> FakeExec {
   var fake = FakeExec.new()
@@ -17,6 +18,7 @@ with Fs, Disk, Disks, FileInfo, FileControl = FakeDisk.new(),
   Env = FakeEnv.new(),
   Stdout, Console = FakeStdout.new(),
   Exec, Scripts = programs(),
+  Holdups = FakeHoldups {},
   Net = FakeStreams.new(),
   Process, ProcessControl = FakeProcess.new()
 
@@ -93,7 +95,9 @@ fn run_night(
   schedule = Schedule { interval: 5s, report_every: 10m }
   (_, is_all_on_time) = tasks.all(
     () => run_machine(edit machine),
-    () => run(listed, linux.process_table(), schedule, rules),
+    () => with Fs = SlowReads {}, Stdout = SlowPrints {} {
+      run(listed, linux.process_table(), schedule, rules)
+    },
   )
   Outcome { is_all_on_time, jobs: machine.jobs, log: Stdout.out.utf8_lossy() }
 }
@@ -379,4 +383,42 @@ test "a job that's crowded out of several processors is brought in on time" (
 
   others = List.filled_by(rivals, at => Batch { ..north, name: "job{at}", due_in: 1h })
   expect run_night(others + [north], pausing, Hardware { processors }).is_all_on_time
+}
+
+test "after a long wait to print, nobody is slowed until the jobs have been measured again" {
+  // The forecasts are printed after 25 s, just before a pause.
+  length = each(6s, 1m)
+  Holdups.planned = Holdup { call: :printing, at: Clock.monotonic() + 24s, length }
+  (outcome, _) = tasks.all(
+    () => run_night(three_districts()),
+    () => {
+      _ = tasks.sleep(27s)
+      sent = Process.sent_signals.size
+      _ = tasks.sleep(length + 2s)
+      expect 0 < sent == Process.sent_signals.size
+      _ = tasks.sleep(5s)
+      expect Process.sent_signals.size > sent
+    },
+  )
+  expect outcome.log.count("the controller was held up") == 1
+}
+
+test "once renice has held the controller up, nobody else is slowed in that round" {
+  Exec.register("renice", Script { steps: [:sleep(3s)] })
+  north = Batch { name: "north", work: 100s, due_in: 1m }
+  others = ["a", "b", "c"].map(name => Batch { name, work: 40s, due_in: 9h })
+  tight = Batch { name: "tight", work: 40s, due_in: 330s }
+  (outcome, _) = tasks.all(
+    () => run_night([north, tight] + others, Rules { ..pausing, floor: 3 }),
+    () => {
+      while not Exec.calls.any(words => words[0] == "renice") { _ = tasks.sleep(step) }
+      sent = Process.sent_signals.size
+      _ = tasks.sleep(10s)
+      expect Exec.calls.count(words => words[0] == "renice") == 2
+      expect Process.sent_signals.size == sent
+      _ = tasks.sleep(3s)
+      expect is_paused(101)
+    },
+  )
+  expect outcome.log.count("the controller was held up") == 1
 }
