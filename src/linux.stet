@@ -8,9 +8,10 @@ import ./snapshot { Snapshot, Thread }
 // Returns none if the process has ended, or if /proc is mounted so as to hide it from this user.
 fn unless_gone<T: Owned>(look: fn() -> T fails io.Error) -> T? {
   // A process that ends in the middle of a call gives ESRCH, which std counts as :other. The next
-  // call finds it missing, which tells that from a real failure.
+  // call finds it missing, which tells that from a real failure. A call is also made again if it
+  // ran out of time, as it may when the controller is held up.
   {
-    look() catch io.Error { reason: :other, .. } { look() }
+    look() catch io.Error { reason: :other | :busy, .. } { look() }
   } catch e {
     if e.reason is :missing | :denied { return none }
     fail e

@@ -7,13 +7,13 @@ import ./capacity { Capacity }
 import ./fit
 import ./glances { Seen }
 import ./jobs { Job }
-import ./linux
+import ./looks { Look, Reading, Subject }
 import ./meter
 import ./outlook { Outlook }
 import ./pauses
 import ./policy { Order, Rules }
 import ./priorities
-import ./proc { Cpus, Nice }
+import ./proc { Nice }
 import ./processes { ProcessId, Table }
 import ./progress { Progress }
 import ./report { Notice, Now }
@@ -21,6 +21,7 @@ import ./tracker { Tracker }
 
 pub data Schedule { interval: Duration, report_every: Duration }
 
+// `all` has the machine's processes at the last look.
 type Night {
   schedule: Schedule,
   rules: Rules,
@@ -28,6 +29,8 @@ type Night {
   capacity: Capacity,
   start: MonotonicTime,
   last_look: MonotonicTime,
+  look_took: Duration,
+  all: Table,
   next_summary: MonotonicTime,
   trackers: List<Tracker> = [],
   last_said: Map<Text, MonotonicTime> = Map(),
@@ -36,22 +39,25 @@ type Night {
 
 // Returns whether every job finished on time. A cancel ends it early.
 pub fn run(listed: [Job], all: Table, schedule: Schedule, rules: Rules) -> Bool {
-  start = Clock.monotonic()
-  idle = linux.idle_times()
+  subjects = listed.filter_map(job => Subject { job, root: try all.find(job.pid) })
+  first = looks.without_holdup(subjects, 0s, schedule.interval)
+  start = first.began
   var night = Night {
     schedule,
     rules,
     zone: zone.local(system.time_zone()),
-    capacity: Capacity.new(idle),
+    capacity: Capacity.new(first.idle),
     start,
     last_look: start,
+    look_took: first.took,
+    all: first.all,
     next_summary: start + schedule.interval * meter.recent_rounds,
   }
 
-  night.attach(listed, all, Set.of(idle.keys()))
-  var latest = all
+  night.attach(listed, subjects, first.readings)
   while not night.trackers.is_empty() {
     watches = night.trackers.map(tracked => tracked.watch)
+    latest = copy night.all
     (_, seen) = tasks.all(
       () => {
         paused = night.round()
@@ -62,7 +68,7 @@ pub fn run(listed: [Job], all: Table, schedule: Schedule, rules: Rules) -> Bool 
     )
 
     if tasks.is_canceled() { return false }
-    latest = night.look(seen)
+    night.look(seen)
   }
 
   night.is_all_on_time
@@ -83,14 +89,15 @@ fn Night.notify(edit self, notice: Notice) {
 }
 
 // A job may have ended already, as when the controller is started again in the night.
-fn Night.attach(edit self, listed: [Job], all: Table, online: Cpus) {
+fn Night.attach(edit self, listed: [Job], subjects: [Subject], readings: [Reading]) {
+  for at, subject in subjects {
+    first = readings[at].snapshot else continue
+    @trackers.push(Tracker.new(subject.job, subject.root, first, readings[at].reported))
+  }
+
   for job in listed {
-    reported = progress.read(job.progress)
-    if all.find(job.pid) is some(root) and linux.read_job(all, root, online) is some(first) {
-      @trackers.push(Tracker.new(job, root, first, reported))
-    } else {
-      @end(job, reported)
-    }
+    is_running = @trackers.any(tracked => tracked.job.pid == job.pid)
+    if not is_running { @end(job, progress.read(job.progress)) }
   }
 
   @say("watching {@trackers.size.with_noun("job", "jobs")}")
@@ -102,28 +109,26 @@ fn Night.end(edit self, job: Job, last: Progress) {
   @say(report.ending(job, how))
 }
 
-// `seen` has the round's glances at each job. Returns the machine's processes.
-fn Night.look(edit self, seen: [Seen]) -> Table {
-  time = Clock.monotonic()
-  elapsed = time - replace(edit @last_look, time)
-  idle = linux.idle_times()
-  online = Set.of(idle.keys())
-  all = linux.process_table()
-  for at, each_tracker in take replace(edit @trackers, []) {
+// `seen` has the round's glances at each job.
+fn Night.look(edit self, seen: [Seen]) {
+  subjects = @trackers.map(tracked => Subject { job: tracked.job, root: tracked.root })
+  Look { began, took, idle, all, readings } =
+    looks.without_holdup(subjects, @look_took, @schedule.interval)
+  elapsed = began - replace(edit @last_look, began)
+  earlier = replace(edit @trackers, [])
+  @look_took = took
+  @all = all
+  for at, each_tracker in take earlier {
     var tracked = each_tracker
-
-    // The count is read after the processes, so that a job that has ended shows its last one.
-    reported = progress.read(tracked.job.progress)
-    if linux.read_job(all, tracked.root, online) is some(latest) {
-      tracked.add_round(latest, reported, elapsed, seen[at])
+    if readings[at].snapshot is some(latest) {
+      tracked.add_round(latest, readings[at].reported, elapsed, seen[at])
       @trackers.push(tracked)
     } else {
-      @end(tracked.job, reported)
+      @end(tracked.job, readings[at].reported)
     }
   }
 
   @capacity.add_round(elapsed, idle, @trackers.map(tracked => tracked.latest_use()))
-  all
 }
 
 // Printing can block for any length of time, and each call of renice can take seconds.

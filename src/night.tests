@@ -6,6 +6,7 @@ import unix { FakeProcess, Process, ProcessControl }
 import ./fake_machine { Batch, Costs, Crew, Feed, Hardware, Machine, Running, step }
 import ./fake_proc
 import ./holdups { FakeHoldups, Holdup, Holdups, SlowPrints, SlowReads }
+import ./linux
 
 fn programs() -> FakeExec {
   var fake = FakeExec.new()
@@ -421,4 +422,20 @@ test "once renice has held the controller up, nobody else is slowed in that roun
     },
   )
   expect outcome.log.count("the controller was held up") == 1
+}
+
+test "a holdup at any point of a look doesn't make a job seem to be behind" {
+  set_time_limit(120s)
+  Holdups.planned = Holdup {
+    call: :reading,
+    at: Clock.monotonic() + each(0s, 29s),
+    length: each(2s, 8s, 40s),
+    calls_left: each(0..13),
+  }
+
+  north = Batch { name: "north", work: 60s, due_in: 133s }
+  south = Batch { name: "south", work: 60s, due_in: 1h }
+  outcome = run_night([north, south], Rules { ..pausing, floor: 9 })
+  expect Process.sent_signals.is_empty() and Exec.calls.is_empty()
+  expect outcome.is_all_on_time and not outcome.log.contains("late")
 }

@@ -1,0 +1,47 @@
+// Reads all that's measured in a round. The counts are taken to be from one moment, so a look in
+// which the controller was held up is made again.
+import ./jobs { Job }
+import ./linux
+import ./processes { ProcessId, Table }
+import ./progress { Progress }
+import ./snapshot { Snapshot }
+
+pub data Subject { job: Job, root: ProcessId }
+
+// A job that has ended has no snapshot.
+pub data Reading { reported: Progress, snapshot: Snapshot? }
+
+// `idle` has each processor's idle time, and there's a reading for each subject.
+pub data Look {
+  began: MonotonicTime,
+  took: Duration,
+  idle: Map<Int, Duration>,
+  all: Table,
+  readings: List<Reading>,
+}
+
+fn once(subjects: [Subject]) -> Look {
+  began = Clock.monotonic()
+  idle = linux.idle_times()
+  online = Set.of(idle.keys())
+  all = linux.process_table()
+  var readings = List<Reading>()
+  for subject in subjects {
+    // The count is read after the processes, so that a job that has ended shows its last one.
+    reported = progress.read(subject.job.progress)
+    readings.push(Reading { reported, snapshot: linux.read_job(all, subject.root, online) })
+  }
+
+  Look { began, took: Clock.monotonic() - began, idle, all, readings }
+}
+
+// Looks that are all slow do no harm, since each job's counts are then late by the same time. So
+// this one only has to be about as quick as the last.
+pub fn without_holdup(subjects: [Subject], last_took: Duration, interval: Duration) -> Look {
+  var usual = last_took
+  loop {
+    look = once(subjects)
+    if look.took <= usual + interval / 10 { return look }
+    usual = look.took
+  }
+}
