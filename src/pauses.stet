@@ -35,6 +35,9 @@ fn start_waker(targets: [ProcessId], after: Duration) -> exec.ChildId {
 
 // Returns the reason if it failed. A process that has ended needs no signal.
 fn send(target: ProcessId, signal: unix.SignalKind) -> FsError? {
+  claim ProcessControl.signal_exact(target.pid, target.start_time, signal) called
+  claim ProcessControl.signal_exact.calls.size <= 1
+
   match ProcessControl.signal_exact(target.pid, target.start_time, signal) {
     :done | :failed(:missing) => none
     :failed(reason) => reason
@@ -65,8 +68,22 @@ pub fn pause(targets: [ProcessId], length: Duration) -> Outcome {
     if signal is :stop { not resume called }
   }
 
+  // Each process is sent SIGSTOP, and the waker is told of them all.
+  claim if succeeds {
+    every target in targets { send(target, :stop) called }
+  }
+
+  claim before start_waker(told, after) { told == targets and after == length + grace }
+
+  asked = Clock.monotonic()
   waker = start_waker(targets, length + grace)
   start = Clock.monotonic()
+  if start - asked >= length + grace {
+    // It may have come and gone already.
+    _ = waker.into_owner()
+    fail NoWaker { why: "the controller was held up" }
+  }
+
   var not_stopped = List<(ProcessId, FsError)>()
   for target in targets {
     if send(target, :stop) is some(reason) { not_stopped.push((target, reason)) }

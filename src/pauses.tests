@@ -52,3 +52,25 @@ test "the waker resumes the processes after its time" {
   expect wake(family, 4s)
   expect sent() == ["cont 101", "cont 100"] and Clock.monotonic() - start >= 4s
 }
+
+test "a slow start of the waker doesn't shorten the pause, or count as a part of it" {
+  outcome = simulate(replay: "slow(Exec.spawn, 1, 2s)", () => pause(family, 3s))
+  expect sent() == stop_and_resume and 3s <= outcome.lasted < 3.1s
+}
+
+test "nothing is stopped if the controller was held up until the waker may have gone" {
+  expect simulate(replay: "slow(Exec.spawn, 1, 4s)", () => pause(family, 3s)) fails NoWaker { .. }
+  expect sent() == []
+}
+
+test "a process that can't be resumed is reported, and the others are still resumed" {
+  (outcome, _) = tasks.all(
+    () => pause(family, 3s),
+    () => {
+      _ = tasks.sleep(1s)
+      ProcessControl.signal_exact.answer_next(:failed(:denied))
+    },
+  )
+  expect outcome.not_resumed == [(family[1], FsError.denied)]
+  expect sent() == ["stop 100", "stop 101", "cont 100"] and Exec.signals.is_empty()
+}
