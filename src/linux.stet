@@ -130,7 +130,8 @@ pub fn read_job(all: Table, root: ProcessId, online: proc.Cpus) -> Snapshot? {
   job
 }
 
-// /proc has a folder for each thread too, though it lists only the processes.
-pub fn nice_of(thread: Int) -> proc.Nice? {
-  read_parsed("/proc/{thread}/stat", proc.parse_stat)?.nice
+// Returns none if the thread has ended, even if another now has its id.
+pub fn nice_of(thread: Thread) -> proc.Nice? {
+  stat = try read_parsed("/proc/{thread.pid}/task/{thread.id}/stat", proc.parse_stat)
+  if stat.start_time == thread.stat.start_time { stat.nice } else { none }
 }

@@ -15,18 +15,28 @@ fn renice(threads: [Thread], nice: Nice) -> Text? {
   copy (ran.error.utf8_lossy().lines().last() else "renice failed")
 }
 
+fn is_still_above(thread: Thread, nice: Nice) -> Bool {
+  linux.nice_of(thread) is some(now) and now < nice
+}
+
 pub fn lower(threads: [Thread], nice: Nice) {
   // A thread that's already that low is left alone, since root's renice would raise it.
   claim before renice(chosen, to) {
     to == nice and every thread in chosen { thread.stat.nice < nice }
   }
 
-  higher = threads.filter(thread => thread.stat.nice < nice)
+  // Only the threads that it was given are lowered.
+  claim before renice(chosen, _) {
+    every thread in chosen {
+      any given in threads { given.id == thread.id }
+    }
+  }
+
+  // The look may be seconds old, and renice takes only an id, so each thread is read again.
+  higher = threads.filter(thread => thread.stat.nice < nice and is_still_above(thread, nice))
   if higher.is_empty() { return }
   complaint = renice(higher, nice) else return
 
   // renice also complains of a thread that has just ended, which does no harm.
-  if higher.any(thread => linux.nice_of(thread.id) is some(now) and now < nice) {
-    fail NotLowered { why: complaint }
-  }
+  if higher.any(thread => is_still_above(thread, nice)) { fail NotLowered { why: complaint } }
 }

@@ -29,8 +29,17 @@ test "a refusal is reported, unless it's only about threads that have ended" {
   Exec.register("renice", Script { code: 1, steps: [:stderr("renice: not permitted\n")] })
   threads = job_threads()
   expect lower(threads, 1) fails NotLowered { why: "renice: not permitted" }
-  Fs.files.swap_remove("/proc/100/stat")
+  Fs.files.swap_remove("/proc/100/task/100/stat")
   expect lower(threads, 1) succeeds
 }
 
 test "a missing renice is reported" { expect lower(job_threads(), 3) fails NotLowered { .. } }
+
+test "a thread that has been lowered since the look, or whose id has been reused, is left alone" {
+  Exec.register("renice", Script {})
+  threads = job_threads()
+  changed = each(FakeTask { pid: 101, nice: 19 }, FakeTask { pid: 101, start_time: 8 })
+  for (path, text) in changed.files() { Fs.write_file(path, text) }
+  lower(threads, 3)
+  expect Exec.calls == [["renice", "--priority", "3", "--pid", "100"]]
+}
