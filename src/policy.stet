@@ -1,4 +1,6 @@
 // Decides which jobs to slow in a round. It only looks at their outlooks, so its rules are proved.
+part proofs/policy
+
 import ./capacity { Capacity }
 import ./meter
 import ./outlook { Outlook }
@@ -47,6 +49,9 @@ fn lower_priority(giver: Outlook, behind: Outlook, rules: Rules) -> Nice? {
 }
 
 fn action_for(giver: Outlook, behind: Outlook, rules: Rules) -> Action? {
+  claim (result is not none)
+    == (could_be_paused(giver, rules) or could_be_lowered(giver, behind, rules))
+
   if lower_priority(giver, behind, rules) is some(nice) { return :lower(nice) }
   spare = try slack(giver, rules)
   if giver.can_pause and 0s < rules.pause <= spare { :pause } else { none }
@@ -56,10 +61,17 @@ fn action_for(giver: Outlook, behind: Outlook, rules: Rules) -> Action? {
 spec fn is_fair(order: Order, giver: Outlook, jobs: [Outlook], rules: Rules) -> Bool {
   giver.forecast is some(own)
     and own.needs <= giver.until_due
-    and still_on_time(order.action, own.needs, giver, rules)
+    and still_on_time(order.action, own.needs_at_worst, giver, rules)
     and keeps_floor(order.action, giver, rules)
     and order.helps < jobs.size
     and is_starved(jobs[order.helps], rules)
+    and is_in_the_way(giver, jobs[order.helps])
+}
+
+spec fn are_fair(orders: [Order?], jobs: [Outlook], rules: Rules) -> Bool {
+  every at, given in orders {
+    if given is some(order) { at < jobs.size and is_fair(order, jobs[at], jobs, rules) }
+  }
 }
 
 spec fn still_on_time(action: Action, needs: Duration, giver: Outlook, rules: Rules) -> Bool {
@@ -84,22 +96,88 @@ spec fn is_starved(job: Outlook, rules: Rules) -> Bool {
     and job.latest_bottleneck is :contention
 }
 
+spec fn is_in_the_way(rival: Outlook, job: Outlook) -> Bool {
+  opaque
+  any cpu in rival.place.current { job.place.allowed.has(cpu) }
+}
+
+spec fn could_help(giver: Outlook, behind: Outlook, rules: Rules) -> Bool {
+  is_starved(behind, rules)
+    and is_in_the_way(giver, behind)
+    and giver.pace.demand >= 0.1
+    and (could_be_paused(giver, rules) or could_be_lowered(giver, behind, rules))
+}
+
+spec fn could_be_paused(giver: Outlook, rules: Rules) -> Bool {
+  giver.forecast is some(own)
+    and giver.can_pause
+    and rules.pause > 0s
+    and still_on_time(:pause, own.needs_at_worst, giver, rules)
+}
+
+spec fn could_be_lowered(giver: Outlook, behind: Outlook, rules: Rules) -> Bool {
+  giver.forecast is some(own)
+    and own.is_settled
+    and giver.can_lower
+    and behind.rounds_behind >= 5
+    and giver.place.groups.has_any(behind.place.groups)
+    and rules.floor is some(floor)
+    and giver.nice < floor
+    and still_on_time(:lower(floor), own.needs_at_worst, giver, rules)
+}
+
+// What the jobs that aren't slowed want of this job's processors, in thousandths of one.
+spec fn demand_left(job: Outlook, jobs: [Outlook], orders: [Order?]) -> Int {
+  range_list(0, jobs.size).sum(other => demand_of(other, job, jobs, orders))
+}
+
+spec fn demand_of(at: Int, job: Outlook, jobs: [Outlook], orders: [Order?]) -> Int {
+  rival = jobs.get(at) else return 0
+  is_slowed = 0 <= at < orders.size and orders[at] is not none
+  if is_in_the_way(rival, job) and not is_slowed { thousandths(rival.pace.demand) } else { 0 }
+}
+
+// Either its processors are overloaded by less than a tenth of one, or all who could help it do.
+spec fn is_helped(
+  job: Outlook,
+  jobs: [Outlook],
+  orders: [Order?],
+  rules: Rules,
+  room: F64,
+) -> Bool {
+  demand_left(job, jobs, orders) < thousandths(room) + 100 or every at, giver in jobs {
+    if could_help(giver, job, rules) { at < orders.size and orders[at] is not none }
+  }
+}
+
 fn competes_with(rival: Outlook, job: Outlook) -> Bool {
+  claim result == is_in_the_way(rival, job)
+
   rival.place.current.has_any(job.place.allowed)
 }
 
-// How many more processors are wanted than there are, where this job runs. Slowing any more jobs
-// than that would leave processors idle.
-fn overload(job: Outlook, jobs: [Outlook], orders: [Order?], available: Capacity) -> F64 {
-  var demand = 0.0
+// Demands are added up in thousandths of a processor, so that their order doesn't matter.
+fn thousandths(processors: F64) -> Int { (processors * 1000.0).round().to_int_clamped(0, 1 << 32) }
+
+// How much more of the processors is wanted than there is, where this job runs. Slowing any more
+// jobs than that would leave processors idle.
+fn overload(job: Outlook, jobs: [Outlook], orders: [Order?], room: F64) -> Int {
+  claim result == demand_left(job, jobs, orders) - thousandths(room)
+
+  var demand = 0
   for at, rival in jobs {
-    if orders[at] is none and competes_with(rival, job) { demand += rival.pace.demand }
+    invariant demand == range_list(0, at).sum(other => demand_of(other, job, jobs, orders))
+
+    if orders[at] is none and competes_with(rival, job) { demand += thousandths(rival.pace.demand) }
   }
 
-  demand - available.of(job.place.allowed)
+  demand - thousandths(room)
 }
 
 fn positions_by(jobs: [Outlook], key: fn(Outlook) -> Duration) -> List<Size> {
+  claim every at in result { at < jobs.size }
+  claim every at in 0..jobs.size { result.has(at) }
+
   List.filled_by(jobs.size, at => Size(at)).sorted_by(at => key(jobs[at]))
 }
 
@@ -111,21 +189,65 @@ pub fn plan(jobs: [Outlook], rules: Rules, available: Capacity) -> List<Order?> 
     if given is some(order) { is_fair(order, jobs[at], jobs, rules) }
   }
 
+  // Every job that's behind for want of processors is helped.
+  claim every job in jobs {
+    is_helped(job, jobs, result, rules, available.of(job.place.allowed))
+  }
+
   var orders = List<Order?>.filled(jobs.size, none)
   givers = positions_by(jobs, job => -(slack(job, rules) else 0s))
-  for helps in positions_by(jobs, job => job.until_due) {
-    behind = jobs[helps]
-    if not needs_help(behind, rules) { continue }
-    var excess = overload(behind, jobs, orders, available)
-    for at in givers {
-      if excess < least_share { break }
-      giver = jobs[at]
-      if orders[at] is not none or giver.pace.demand < least_share { continue }
-      if not competes_with(giver, behind) { continue }
-      orders[at] = Order { action: action_for(giver, behind, rules) else continue, helps }
-      excess -= giver.pace.demand
+  by_deadline = positions_by(jobs, job => job.until_due)
+  for turn, helps in by_deadline {
+    invariant orders.size == jobs.size and are_fair(orders, jobs, rules)
+    invariant every at in by_deadline[..turn] {
+      is_helped(jobs[at], jobs, orders, rules, available.of(jobs[at].place.allowed))
+    }
+
+    if not needs_help(jobs[helps], rules) { continue }
+    spec earlier = orders
+    help(helps, givers, jobs, rules, available.of(jobs[helps].place.allowed), edit orders)
+    prove every at in by_deadline[..turn] {
+      is_helped(jobs[at], jobs, orders, rules, available.of(jobs[at].place.allowed))
+    } by {
+      help_is_kept(jobs[at], jobs, earlier, orders, rules, available.of(jobs[at].place.allowed))
     }
   }
 
   orders
+}
+
+// Adds orders for the `givers`, in turn, until the job at `helps` has `room` on its processors.
+fn help(
+  helps: Size,
+  givers: [Size],
+  jobs: [Outlook],
+  rules: Rules,
+  room: F64,
+  edit orders: List<Order?>,
+) {
+  proved require helps < jobs.size and is_starved(jobs[helps], rules)
+  proved require orders.size == jobs.size and are_fair(orders, jobs, rules)
+  proved require every at in 0..jobs.size { givers.has(at) }
+  claim keeps_orders(old orders, orders) and are_fair(orders, jobs, rules)
+  claim is_helped(jobs[helps], jobs, orders, rules, room)
+
+  behind = jobs[helps]
+  var excess = overload(behind, jobs, orders, room)
+  for turn, at in givers {
+    invariant keeps_orders(old orders, orders) and are_fair(orders, jobs, rules)
+    invariant excess == demand_left(behind, jobs, orders) - thousandths(room)
+    invariant every asked in givers[..turn] {
+      asked < jobs.size
+        and (orders[asked] is not none or not could_help(jobs[asked], behind, rules))
+    }
+
+    if excess < thousandths(least_share) { break }
+    giver = jobs[at]
+    if orders[at] is not none or giver.pace.demand < least_share { continue }
+    if not competes_with(giver, behind) { continue }
+    order = Order { action: action_for(giver, behind, rules) else continue, helps }
+    proof order_frees_demand(behind, jobs, orders, at, order)
+    orders[at] = order
+    excess -= thousandths(giver.pace.demand)
+  }
 }

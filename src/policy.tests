@@ -106,3 +106,17 @@ test "a priority isn't lowered on a young forecast, or where it wouldn't count" 
 
   expect orders([long_behind(), giver], lowering) == ["pause south for north"]
 }
+
+// The claim that help is given uses this too, so it can't catch a slip here.
+test thousandths {
+  0.0    => 0
+  0.1    => 100
+  0.9996 => 1000
+  256.0  => 256_000
+}
+
+test "each job that's behind is helped on its own processors" {
+  west = job("west", 1h, 80m, [1])
+  expect orders([behind([0]), relaxed([0]), west, job("east", 1h, 9h, [1])])
+    == ["pause south for north", "pause east for west"]
+}
