@@ -102,8 +102,7 @@ fn read_thread(pid: Int, id: Int, group: Str, online: proc.Cpus) -> Thread? {
 // Returns none if the job has ended, even if another process now has its pid.
 pub fn read_job(all: Table, root: ProcessId, online: proc.Cpus) -> Snapshot? {
   claim if succeeds { (result is none) == (all.find(root.pid) != root) }
-  claim if succeeds and result is some(job) { job.has_only_family(root.pid, all) }
-  claim if succeeds and result is some(job) { job.has_whole_family(root.pid, all) }
+  claim if succeeds and result is some(job) { job.is_of(root, all) }
   claim before read_thread(pid, id, _, _) { last thread_ids(pid) returned ids and ids.has(id) }
 
   if all.find(root.pid) != root { return none }

@@ -6,7 +6,7 @@ import ./processes { ProcessId, Table }
 import ./progress { Progress }
 import ./snapshot { Snapshot }
 
-pub data Subject { job: Job, root: ProcessId }
+pub data Subject { job: Job, root: ProcessId } where @root.pid == @job.pid
 
 // A job that has ended has no snapshot.
 pub data Reading { reported: Progress, snapshot: Snapshot? }
@@ -20,13 +20,24 @@ pub data Look {
   readings: List<Reading>,
 }
 
+// Each snapshot is of its own subject, whose first process is still the one that it was.
+pub spec fn are_readings_of(readings: [Reading], subjects: [Subject], all: Table) -> Bool {
+  readings.size == subjects.size and every at, reading in readings {
+    if reading.snapshot is some(found) { found.is_of(subjects[at].root, all) }
+  }
+}
+
 fn once(subjects: [Subject]) -> Look {
+  claim if succeeds { are_readings_of(result.readings, subjects, result.all) }
+
   began = Clock.monotonic()
   idle = linux.idle_times()
   online = Set.of(idle.keys())
   all = linux.process_table()
   var readings = List<Reading>()
-  for subject in subjects {
+  for at, subject in subjects {
+    invariant are_readings_of(readings, subjects[..at], all)
+
     // The count is read after the processes, so that a job that has ended shows its last one.
     reported = progress.read(subject.job.progress)
     readings.push(Reading { reported, snapshot: linux.read_job(all, subject.root, online) })
@@ -38,6 +49,8 @@ fn once(subjects: [Subject]) -> Look {
 // Looks that are all slow do no harm, since each job's counts are then late by the same time. So
 // this one only has to be about as quick as the last.
 pub fn without_holdup(subjects: [Subject], last_took: Duration, interval: Duration) -> Look {
+  claim if succeeds { are_readings_of(result.readings, subjects, result.all) }
+
   var usual = last_took
   loop {
     look = once(subjects)

@@ -11,7 +11,7 @@ import ./looks { Look, Reading, Subject }
 import ./meter
 import ./outlook { Outlook }
 import ./pauses
-import ./policy { Order, Rules }
+import ./policy { Action, Order, Rules }
 import ./priorities
 import ./proc { Nice }
 import ./processes { ProcessId, Table }
@@ -36,6 +36,8 @@ type Night {
   last_said: Map<Text, MonotonicTime> = Map(),
   is_all_on_time: Bool = true,
 }
+  // What's kept for each job is the family of the pid that was listed for it.
+  claim every tracked in @trackers { tracked.has_own_processes(@all) }
 
 // Returns whether every job finished on time. A cancel ends it early.
 pub fn run(listed: [Job], all: Table, schedule: Schedule, rules: Rules) -> Bool {
@@ -60,7 +62,7 @@ pub fn run(listed: [Job], all: Table, schedule: Schedule, rules: Rules) -> Bool 
     latest = copy night.all
     (_, seen) = tasks.all(
       () => {
-        paused = night.round()
+        paused = night.round(night.now())
         _ = tasks.sleep(schedule.interval - min(paused, rules.pause))
         tasks.cancel_siblings()
       },
@@ -90,6 +92,8 @@ fn Night.notify(edit self, notice: Notice) {
 
 // A job may have ended already, as when the controller is started again in the night.
 fn Night.attach(edit self, listed: [Job], subjects: [Subject], readings: [Reading]) {
+  proved require looks.are_readings_of(readings, subjects, @all)
+
   for at, subject in subjects {
     first = readings[at].snapshot else continue
     @trackers.push(Tracker.new(subject.job, subject.root, first, readings[at].reported))
@@ -134,10 +138,37 @@ fn Night.look(edit self, seen: [Seen]) {
 // Printing can block for any length of time, and each call of renice can take seconds.
 fn Night.is_stale(self) -> Bool { Clock.monotonic() - @last_look > @schedule.interval }
 
+spec fn Night.is_in_job_on_time(self, pid: Int, outlooks: [Outlook]) -> Bool {
+  any at, tracked in @trackers {
+    @all.is_in_family(pid, tracked.job.pid)
+      and outlooks.get(at) is some(job)
+      and job.forecast is some(forecast)
+      and forecast.needs <= job.until_due
+  }
+}
+
+fn Night.outlooks(self, now: Moment) -> List<Outlook> {
+  @trackers.map(tracked => tracked.outlook(now))
+}
+
 // Returns how much of the round went on a pause.
-fn Night.round(edit self) -> Duration {
-  now = @now()
-  outlooks = @trackers.map(tracked => tracked.outlook(now.at))
+fn Night.round(edit self, now: Now) -> Duration {
+  // No process is slowed unless it belongs to a job whose own forecast is on time.
+  claim before pauses.pause(targets, _) {
+    every target in targets {
+      (old self).is_in_job_on_time(target.pid, (old self).outlooks(now.at))
+    }
+  }
+
+  claim before priorities.lower(threads, _) {
+    every thread in threads {
+      (old self).is_in_job_on_time(thread.pid, (old self).outlooks(now.at))
+    }
+  }
+
+  claim if succeeds { Night.is_stale returned true or Night.slow_jobs called }
+
+  outlooks = @outlooks(now.at)
   if @last_look >= @next_summary {
     @say(report.summary(outlooks, now))
     @next_summary = @last_look + @schedule.report_every
@@ -154,7 +185,31 @@ fn Night.round(edit self) -> Duration {
     if policy.needs_help(job, @rules) { tracked.note_behind() } else { tracked.forget_behind() }
   }
 
+  prove every at, tracked in @trackers { identical(tracked.snapshot, (old @trackers)[at].snapshot) }
+
+  prove every at, tracked in @trackers {
+    if outlooks[at].forecast is some(forecast) and forecast.needs <= outlooks[at].until_due {
+      every thread in tracked.snapshot.threads {
+        (old self).is_in_job_on_time(thread.pid, outlooks)
+      }
+    }
+  }
+
   @slow_jobs(outlooks)
+}
+
+spec fn were_lowered(orders: [Order?], jobs: [Tracker]) -> Bool {
+  every at, job in jobs {
+    if at < orders.size and orders[at]?.action is some(:lower(nice)) {
+      priorities.lower(job.snapshot.threads, nice) called
+    }
+  }
+}
+
+spec fn is_found_fresh() -> Bool {
+  last Night.is_stale returned false
+    and not Night.say called
+    and after Night.lower_job returned _ { Night.is_stale returned false }
 }
 
 // Nothing is printed until the pause is over, so that a full pipe can't delay it or make it longer.
@@ -162,7 +217,35 @@ fn Night.slow_jobs(edit self, outlooks: [Outlook]) -> Duration {
   // No job is ever given a priority past the floor.
   claim before priorities.lower(_, nice) { (old @rules).floor is some(floor) and nice <= floor }
 
+  // What's paused or lowered is just what the plan chose.
+  claim before policy.plan(jobs, rules, _) { identical(jobs, outlooks) and rules == old @rules }
+  claim before pauses.pause(targets, length) {
+    last policy.plan returned orders
+      and are_to_pause(targets, orders, old @trackers)
+      and length == (old @rules).pause
+  }
+
+  claim before priorities.lower(threads, nice) {
+    last policy.plan returned orders and any at, job in old @trackers {
+      is_ordered(:lower(nice), at, orders) and identical(threads, job.snapshot.threads)
+    }
+  }
+
+  // Unless the controller was held up, no order is left out.
+  claim if succeeds and not Night.is_stale returned true {
+    last policy.plan returned orders and were_lowered(orders, old @trackers)
+  }
+
+  claim if succeeds and not Night.is_stale returned true {
+    last Night.pause_targets returned chosen and (chosen.is_empty() or pauses.pause called)
+  }
+
+  // The look's age is checked before each of those, with no print or renice in between.
+  claim before pauses.pause(_, _) { is_found_fresh() }
+  claim before priorities.lower(_, _) { is_found_fresh() }
+
   orders = policy.plan(outlooks, @rules, @capacity)
+  targets = @pause_targets(orders)
   var messages = List<Text>()
   for at, given in orders {
     if given is some(order) and order.action is :lower(nice) {
@@ -172,7 +255,7 @@ fn Night.slow_jobs(edit self, outlooks: [Outlook]) -> Duration {
   }
 
   is_cut_short = @is_stale()
-  paused = if is_cut_short { 0s } else { @pause_jobs(orders) }
+  paused = if is_cut_short { 0s } else { @pause_jobs(targets, orders) }
   for message in messages { @say(message) }
   if is_cut_short {
     @notify(report.warning("stale", "the controller was held up, so it slows no more this round"))
@@ -195,12 +278,36 @@ fn Night.lower_job(edit self, at: Size, helps: Size, nice: Nice) -> Text {
   "lowered {name} to nice {nice}, to help {@trackers[helps].job.name}"
 }
 
-fn Night.pause_jobs(edit self, orders: [Order?]) -> Duration {
+spec fn is_ordered(action: Action, at: Int, orders: [Order?]) -> Bool {
+  0 <= at < orders.size and orders[at] is some(order) and order.action == action
+}
+
+// These are all the processes of the jobs that are to be paused, and no others.
+spec fn are_to_pause(targets: [ProcessId], orders: [Order?], jobs: [Tracker]) -> Bool {
+  every target in targets {
+    any at, job in jobs {
+      is_ordered(:pause, at, orders) and job.snapshot.processes.has(target)
+    }
+  }
+    and every at, job in jobs {
+      if is_ordered(:pause, at, orders) {
+        every process in job.snapshot.processes { targets.has(process) }
+      }
+    }
+}
+
+fn Night.pause_targets(self, orders: [Order?]) -> List<ProcessId> {
+  claim are_to_pause(result, orders, @trackers)
+
   var targets = List<ProcessId>()
   for at, order in orders {
     if order?.action is some(:pause) { targets.extend(@trackers[at].snapshot.processes) }
   }
 
+  targets
+}
+
+fn Night.pause_jobs(edit self, targets: [ProcessId], orders: [Order?]) -> Duration {
   if targets.is_empty() { return 0s }
   outcome = pauses.pause(targets, @rules.pause) catch e {
     if tasks.is_canceled() { return 0s }

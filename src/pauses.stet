@@ -47,6 +47,7 @@ fn send(target: ProcessId, signal: unix.SignalKind) -> FsError? {
 // Children are resumed before their parents, so that no parent sees a child that's stopped.
 fn resume(targets: [ProcessId]) -> List<(ProcessId, FsError)> {
   claim every target in targets { send(target, :cont) called }
+  claim before send(target, signal) { targets.has(target) and signal is :cont }
 
   var failures = List<(ProcessId, FsError)>()
   for target in reverse targets {

@@ -23,10 +23,18 @@ pub spec fn Snapshot.has_only_family(self, root: Pid, all: Table) -> Bool {
     and every thread in @threads { all.is_in_family(thread.pid, root) }
 }
 
-pub spec fn Snapshot.has_whole_family(self, root: Pid, all: Table) -> Bool {
+spec fn Snapshot.has_whole_family(self, root: Pid, all: Table) -> Bool {
   every pid: Pid {
     if all.is_in_family(pid, root) and all.find(pid) is some(process) { @processes.has(process) }
   }
+}
+
+// It has just the family of `root`, which is still running.
+pub spec fn Snapshot.is_of(self, root: ProcessId, all: Table) -> Bool {
+  opaque
+  all.find(root.pid) == root
+    and @has_only_family(root.pid, all)
+    and @has_whole_family(root.pid, all)
 }
 
 pub fn Snapshot.is_stopped(self) -> Bool { @threads.any(thread => thread.stat.state is :stopped) }

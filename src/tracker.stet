@@ -4,7 +4,7 @@ import ./glances { Seen, Watch }
 import ./jobs { Job }
 import ./meter { Meter }
 import ./outlook { Outlook }
-import ./processes { ProcessId }
+import ./processes { ProcessId, Table }
 import ./progress { Progress }
 import ./snapshot { Snapshot }
 import ./usage { Placement, Usage }
@@ -25,6 +25,10 @@ pub type Tracker {
   is_lowering_refused: Bool = false,
 }
 
+pub spec fn Tracker.has_own_processes(self, all: Table) -> Bool {
+  @root.pid == @job.pid and @snapshot.is_of(@root, all)
+}
+
 pub fn Tracker.new(job: Job, root: ProcessId, first: Snapshot, reported: Progress) -> Tracker {
   var tracker = Tracker { job, root, snapshot: first }
   tracker.add_progress(reported)
@@ -43,6 +47,8 @@ pub fn Tracker.add_round(
   elapsed: Duration,
   seen: Seen,
 ) {
+  claim identical(@snapshot, old later) and @root == old @root and @job.pid == old @job.pid
+
   paused = replace(edit @paused_this_round, 0s)
   (used, place) = usage.between(@snapshot, later, elapsed - paused, seen)
   @meter.add_round(used)
