@@ -1,5 +1,5 @@
 // Measures one job's processor time per record, and forecasts how long it still needs.
-import ./usage { Usage, ratio }
+import ./usage { Usage }
 
 // A share changes as soon as the competition does, so it's taken from only a few rounds.
 pub const recent_rounds = 5
@@ -23,14 +23,16 @@ pub data Forecast {
 } where 0s <= @needs <= @needs_at_worst
 
 // A round in which the count was seen to rise, and the job's whole usage by then. Measuring from
-// one rise to another works even for a job that seldom reports.
-type Mark { round: Int, done: Size, used: Usage }
+// one rise to another works even for a job that seldom reports. The rise itself may have come
+// at any time in the `lag`, which is the processor time since the count was last read.
+type Mark { round: Int, done: Size, used: Usage, lag: Duration }
 
 pub type Meter {
   round: Int = 0,
   used: Usage = Usage {},
   recent: Deque<Usage> = Deque(),
   marks: Deque<Mark> = Deque(),
+  ran_when_counted: Duration = 0s,
   pub readonly done: Size? = none,
 }
 
@@ -44,11 +46,12 @@ pub fn Meter.add_round(edit self, used: Usage) {
 }
 
 pub fn Meter.add_count(edit self, done: Size) {
+  lag = @used.ran - replace(edit @ran_when_counted, @used.ran)
   previous = replace(edit @done, done) else return
   if done < previous {
     @marks.clear()  // The job has started over, or the last count was wrong.
   } else if done > previous {
-    @marks.push_back(Mark { round: @round, done, used: @used })
+    @marks.push_back(Mark { round: @round, done, used: @used, lag })
     if @marks.size > kept_reports { _ = @marks.pop_front() }
   }
 }
@@ -71,31 +74,44 @@ pub fn Meter.forecast(self, records: Int) -> Forecast? {
 
   // A job that keeps running but has stopped reporting is getting dearer. At best, another report
   // as large as the last is about to come.
-  measured = F64(last.done - first.done)
-  next_report = F64(last.done - @marks[@marks.size - 2].done)
+  left = records - last.done
+  measured = last.done - first.done
+  with_next = measured + last.done - @marks[@marks.size - 2].done
+  spent = last.used.ran - first.used.ran
   ran = @used.ran - first.used.ran
-  per_record = max(
-    (last.used.ran - first.used.ran).float_seconds() / measured,
-    ran.float_seconds() / (measured + next_report),
+  work = max(scaled(spent, left, measured), scaled(ran, left, with_next))
+
+  // The records may have cost more than was measured, by the first rise's lag. This allows for an
+  // average round at least.
+  rounds = max(last.round - first.round, 1)
+  work_at_worst = max(scaled(work, rounds + 1, rounds), scaled(spent + first.lag, left, measured))
+
+  // A job with phases may be in a quick one now.
+  lately = @recent_usage()
+  needs = at_share(work, lately.ran, lately.elapsed)
+  needs_at_worst = max(
+    at_share(work_at_worst, lately.ran, lately.elapsed),
+    at_share(work_at_worst, ran, @used.elapsed - first.used.elapsed),
   )
 
-  work = per_record * F64(records - last.done)
-  lately = @recent_usage()
-  share = ratio(lately.ran, lately.elapsed)
-
-  // A job with phases may be in a quick one now, and a rise is seen up to a round after it happens.
-  long_run_share = ratio(ran, @used.elapsed - first.used.elapsed)
-  rounds = max(last.round - first.round, 1)
-  work_at_worst = work * (1.0 + 1.0 / F64(rounds))
-  needs = time_for(work, share)
-
   Forecast {
-    per_record,
-    work: time_for(work, 1.0),
+    per_record: max(spent.float_seconds() / F64(measured), ran.float_seconds() / F64(with_next)),
+    work,
     needs,
-    needs_at_worst: max(needs, time_for(work_at_worst, min(share, long_run_share))),
+    needs_at_worst: max(needs, needs_at_worst),
     is_settled: @recent.size == recent_rounds and rounds >= recent_rounds - 1,
   }
+}
+
+// Returns `time * part / whole`, rounded up.
+fn scaled(time: Duration, part: Int, whole: Int) -> Duration {
+  if time == endless or part <= 0 or whole <= 0 { return endless }
+  1us * (max(time, 0s).micros().mul_div(part, whole, :ceiling) else return endless)
+}
+
+// How long some work takes a job that runs for `ran` in each `elapsed`.
+fn at_share(work: Duration, ran: Duration, elapsed: Duration) -> Duration {
+  scaled(work, elapsed.micros(), ran.micros())
 }
 
 // How long some seconds of work take on that many processors.

@@ -84,3 +84,35 @@ test "any counts give a forecast that's in order" (rounds: List<(u16, Size)>, re
     expect forecast.work >= 0s and 0s <= forecast.needs <= forecast.needs_at_worst
   }
 }
+
+// Runs a job whose records take 10 ms each, and which reports them `per_report` at a time. It has
+// half of a processor while it isn't paused. A round is the time it ran, and whether its count was
+// read.
+fn expect_cautious(rounds: [(Duration, Bool)], per_report: Int) {
+  var meter = started_at(0), total = 0s
+  for (ran, is_read) in rounds {
+    total += ran
+    meter.add_round(Usage { elapsed: ran * 2, ran })
+    if is_read { meter.add_count(total / 10ms / per_report * per_report) }
+    forecast = meter.forecast(1_000_000) else continue
+    expect forecast.needs_at_worst >= (10ms * 1_000_000 - total) * 2
+  }
+}
+
+test "a rise that was seen late doesn't make a job look cheap, once pauses shorten its rounds" {
+  expect_cautious([(2.9s, true), (2.9s, true)] + List.filled(9, (0.7s, true)), 300)
+}
+
+test "nor does one that was hidden by an empty progress file" {
+  expect_cautious(List.filled_by(20, round => (1s, round < 3 or round > 7)), 500)
+}
+
+test "at a steady cost, the cautious forecast is never less than the time that's needed" (
+  rounds: List<(u8, Bool)>,
+  per_report: u8,
+) {
+  expect_cautious(
+    rounds.map(((ran, is_read)) => (7ms * (Int(ran) + 1), is_read)),
+    3 * Int(per_report) + 1,
+  )
+}
