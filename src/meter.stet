@@ -39,6 +39,11 @@ pub type Meter {
 pub fn Meter.new() -> Meter { Meter {} }
 
 pub fn Meter.add_round(edit self, used: Usage) {
+  claim @used == (old @used).plus(used)
+  claim @recent.items()
+    == ((old @recent).items() + [used])[if old @recent.size < 5 { 0 } else { 1 }..]
+  claim identical(self, Meter { ..old self, round: @round, used: @used, recent: @recent })
+
   @round += 1
   @used = @used.plus(used)
   @recent.push_back(used)
@@ -46,6 +51,18 @@ pub fn Meter.add_round(edit self, used: Usage) {
 }
 
 pub fn Meter.add_count(edit self, done: Size) {
+  claim @done == done and @ran_when_counted == @used.ran and @used == old @used
+  claim if old @done is some(earlier) and done != earlier {
+    if done < earlier {
+      @marks.size == 0
+    } else {
+      mark = Mark { round: @round, done, used: @used, lag: @used.ran - old @ran_when_counted }
+      @marks.items() == ((old @marks).items() + [mark])[if old @marks.size < 120 { 0 } else { 1 }..]
+    }
+  } else {
+    @marks.items() == (old @marks).items()
+  }
+
   lag = @used.ran - replace(edit @ran_when_counted, @used.ran)
   previous = replace(edit @done, done) else return
   if done < previous {
@@ -60,13 +77,65 @@ pub fn Meter.add_count(edit self, done: Size) {
 pub fn Meter.forget_share(edit self) { @recent.clear() }
 
 pub fn Meter.recent_usage(self) -> Usage {
+  claim if every used in @recent { used.ran >= 0s } {
+    result.ran.micros() == min(@recent.items().sum(used => used.ran.micros()), endless.micros())
+  }
+
+  claim if every used in @recent { used.elapsed >= 0s } {
+    result.elapsed.micros()
+      == min(@recent.items().sum(used => used.elapsed.micros()), endless.micros())
+  }
+
   var sum = Usage {}
   for used in @recent { sum = sum.plus(used) }
   sum
 }
 
+// Whether a job that has run at that share would get this many microseconds of work done in `time`.
+spec fn is_enough(time: Duration, work: Int, lately: Usage) -> Bool {
+  time == endless
+    or (lately.ran > 0s
+      and lately.elapsed > 0s
+      and time.micros() * lately.ran.micros() >= work * lately.elapsed.micros())
+}
+
+// A job's records may all have this `cost`, with its count reaching n after it has run for
+// `start + cost * n`. Both are in microseconds.
+spec data Steady { start: Int, cost: Int }
+
+// The rise came after the count was read the time before, and by the time that it was seen.
+spec fn Mark.agrees_with(self, job: Steady) -> Bool {
+  @used.ran.micros() - @lag.micros() <= job.start + job.cost * @done <= @used.ran.micros()
+}
+
 // Returns none until the count has risen twice, and once there are no records left.
 pub fn Meter.forecast(self, records: Int) -> Forecast? {
+  claim (result is not none)
+    == (@marks.size >= 2 and @recent.size > 0 and @marks[@marks.size - 1].done < records)
+
+  // The records that are left cost no less than those that were measured, and get the recent share.
+  claim if result is some(found) {
+    (first, last) = (@marks[0], @marks[@marks.size - 1])
+    found.work == endless
+      or found.work.micros() * (last.done - first.done)
+        >= (last.used.ran - first.used.ran).micros() * (records - last.done)
+  }
+
+  claim if result is some(found) { is_enough(found.needs, found.work.micros(), @recent_usage()) }
+  claim if result is some(found) and found.work < endless {
+    not is_enough(found.needs - 1us, found.work.micros(), @recent_usage())
+  }
+
+  // Whichever steady cost the job really has, it's done within the cautious figure.
+  claim if result is some(found) {
+    (first, last) = (@marks[0], @marks[@marks.size - 1])
+    every job: Steady {
+      if first.agrees_with(job) and last.agrees_with(job) and job.cost > 0 {
+        is_enough(found.needs_at_worst, job.cost * (records - last.done), @recent_usage())
+      }
+    }
+  }
+
   if @marks.size < 2 or @recent.size == 0 { return none }
   first = @marks[0]
   last = @marks[@marks.size - 1]
@@ -86,6 +155,18 @@ pub fn Meter.forecast(self, records: Int) -> Forecast? {
   rounds = max(last.round - first.round, 1)
   work_at_worst = max(scaled(work, rounds + 1, rounds), scaled(spent + first.lag, left, measured))
 
+  prove every job: Steady {
+    if first.agrees_with(job)
+        and last.agrees_with(job)
+        and job.cost > 0
+        and work_at_worst < endless {
+      work_at_worst.micros() >= job.cost * left
+    }
+  } by {
+    prove job.cost * measured <= (spent + first.lag).micros()
+    prove job.cost * left * measured <= work_at_worst.micros() * measured
+  }
+
   // A job with phases may be in a quick one now.
   lately = @recent_usage()
   needs = at_share(work, lately.ran, lately.elapsed)
@@ -93,6 +174,8 @@ pub fn Meter.forecast(self, records: Int) -> Forecast? {
     at_share(work_at_worst, lately.ran, lately.elapsed),
     at_share(work_at_worst, ran, @used.elapsed - first.used.elapsed),
   )
+
+  prove is_enough(max(needs, needs_at_worst), work_at_worst.micros(), lately)
 
   Forecast {
     per_record: max(spent.float_seconds() / F64(measured), ran.float_seconds() / F64(with_next)),
@@ -105,6 +188,13 @@ pub fn Meter.forecast(self, records: Int) -> Forecast? {
 
 // Returns `time * part / whole`, rounded up.
 fn scaled(time: Duration, part: Int, whole: Int) -> Duration {
+  claim result >= 0s
+  claim result == endless or (time < endless and part > 0 and whole > 0)
+  claim result == endless or result.micros() * whole >= time.micros() * part
+  claim if 0s <= time < endless and part > 0 and whole > 0 {
+    (result.micros() - 1) * whole < time.micros() * part
+  }
+
   if time == endless or part <= 0 or whole <= 0 { return endless }
   1us * (max(time, 0s).micros().mul_div(part, whole, :ceiling) else return endless)
 }

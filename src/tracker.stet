@@ -49,6 +49,14 @@ pub fn Tracker.add_round(
 ) {
   claim identical(@snapshot, old later) and @root == old @root and @job.pid == old @job.pid
 
+  // Each round is measured once, from the last snapshot to this one, without its own pause.
+  claim Meter.add_round.calls.size == 1 and @paused_this_round == 0s
+  claim before Meter.add_round(_, used) {
+    used == usage.between(old @snapshot, later, elapsed - old @paused_this_round, seen).0
+  }
+
+  claim if reported is :count(done, _) { @meter.done == done }
+
   paused = replace(edit @paused_this_round, 0s)
   (used, place) = usage.between(@snapshot, later, elapsed - paused, seen)
   @meter.add_round(used)
@@ -86,6 +94,7 @@ pub fn Tracker.outlook(self, now: Moment) -> Outlook {
   // A job that someone else has stopped, or whose count can't be read, has no forecast.
   claim if @snapshot.is_stopped() or @progress is :unreadable(_) { result.forecast is none }
   claim result.until_due == @job.due - now
+  claim result.forecast is none or identical(result.forecast, @meter.forecast(@job.records))
 
   is_stopped = @snapshot.is_stopped()
   is_measured = @progress is :count(..) and not is_stopped

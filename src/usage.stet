@@ -1,7 +1,7 @@
 // How a job spent the time between two snapshots, and what held it back.
 import ./glances { Seen }
 import ./proc { Cpus, Times }
-import ./snapshot { Snapshot }
+import ./snapshot { Snapshot, Thread }
 
 // `elapsed` leaves out the controller's own pauses, so a forecast says what happens if the job is
 // left alone. `ran` and `waited`, for a processor, are sums over all its threads. `busiest` is the
@@ -33,6 +33,8 @@ pub data Pace { share: F64, demand: F64, bottleneck: Bottleneck }
 const least_speedup = 1.05
 
 pub fn Usage.plus(self, other: Usage) -> Usage {
+  claim result.ran == @ran + other.ran and result.elapsed == @elapsed + other.elapsed
+
   Usage {
     elapsed: @elapsed + other.elapsed,
     ran: @ran + other.ran,
@@ -42,8 +44,34 @@ pub fn Usage.plus(self, other: Usage) -> Usage {
   }
 }
 
+spec fn is_same_thread(a: Thread, b: Thread) -> Bool {
+  a.id == b.id and a.stat.start_time == b.stat.start_time
+}
+
+// No time is counted twice, so a thread's whole time counts only if it's new.
+spec fn is_added_by(added: Times, thread: Thread, earlier: Snapshot) -> Bool {
+  if any had in earlier.threads { is_same_thread(had, thread) } {
+    any had in earlier.threads {
+      is_same_thread(had, thread) and is_rise(added, had.times, thread.times)
+    }
+  } else {
+    added == thread.times
+  }
+}
+
+spec fn is_rise(added: Times, had: Times, has: Times) -> Bool {
+  if had.ran <= has.ran and had.waited <= has.waited {
+    added.ran == has.ran - had.ran and added.waited == has.waited - had.waited
+  } else {
+    added.ran == 0s and added.waited == 0s
+  }
+}
+
 // Returns what each of the later snapshot's threads has added to its times.
 pub fn thread_times(earlier: Snapshot, later: Snapshot) -> List<Times> {
+  claim result.size == later.threads.size
+  claim every at, thread in later.threads { is_added_by(result[at], thread, earlier) }
+
   known = Map.of(earlier.threads, thread => ((thread.id, thread.stat.start_time), thread.times))
   later.threads.map(thread => {
     had = known.get((thread.id, thread.stat.start_time)) else return thread.times
@@ -71,17 +99,29 @@ fn placement(later: Snapshot, added: [Times]) -> Placement {
   place
 }
 
+spec fn total_ran(added: [Times]) -> Duration {
+  last = added.last() else return 0s
+  total_ran(added[..added.size - 1]) + last.ran
+}
+
 pub fn between(
   earlier: Snapshot,
   later: Snapshot,
   elapsed: Duration,
   seen: Seen,
 ) -> (Usage, Placement) {
+  // A job ran for as long as its threads did, or longer if its processes' totals say so.
+  claim result.0.elapsed == elapsed
+  claim result.0.ran >= total_ran(thread_times(earlier, later))
+  claim result.0.ran <= max(total_ran(thread_times(earlier, later)), later.cpu - earlier.cpu)
+
   added = thread_times(earlier, later)
   place = placement(later, added)
   awake = time_seen_awake(seen, elapsed)
   var used = Usage { elapsed }
-  for times in added {
+  for at, times in added {
+    invariant used.ran == total_ran(added[..at]) and used.elapsed == elapsed
+
     used = used.plus(Usage { ran: times.ran, waited: times.waited })
   }
 
