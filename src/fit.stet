@@ -20,7 +20,7 @@ data Load {
   is_blocked: Bool,
   until_due: Duration,
   allowed: Cpus,
-}
+} where @work >= 0s
 
 // A job that's overdue has its own warning, and its work could be left until last.
 fn load_of(job: Outlook) -> Load? {
@@ -36,46 +36,175 @@ fn load_of(job: Outlook) -> Load? {
   }
 }
 
-fn shortfall(loads: [Load], processors: F64, until_due: Duration) -> Shortfall? {
-  claim if result is some(found) { found.needs > until_due }
+// A job can't use more processors than it has work for at once. If that's because it's waiting on
+// something else, processors aren't what it's short of.
+fn Load.is_too_long(self) -> Bool { not @is_blocked and is_too_much(@work, @demand, @until_due) }
 
-  var work = 0s
-  for load in loads { work += load.work }
-  needs = meter.time_for(work.float_seconds(), processors)
-  if needs <= until_due { return none }
-  Shortfall { names: loads.map(load => load.name), work, processors, needs, until_due }
+fn is_too_much(work: Duration, processors: F64, time: Duration) -> Bool {
+  meter.time_for(work.float_seconds(), processors) > time
 }
 
-// Returns the first deadline that the jobs confined to these processors can't all meet.
-fn first_shortfall(by_deadline: [Load], cpus: Cpus, processors: F64) -> Shortfall? {
-  confined = by_deadline.filter(load => cpus.has_all(load.allowed))
-  for at, load in confined {
-    if confined.get(at + 1)?.until_due == load.until_due { continue }
-    if shortfall(confined[..at + 1], processors, load.until_due) is some(found) { return found }
+// What counts toward a deadline: the jobs that are `due` by then, or all the work that's `needed`.
+type Counting = due | needed
+
+// Returns none if the job doesn't count toward that deadline.
+fn Load.work_by(self, deadline: Duration, counting: Counting) -> Duration? {
+  claim if @until_due <= deadline { result == @work } else { result is none or counting is :needed }
+  claim if result is some(part) { 0s <= part <= @work }
+
+  if @until_due <= deadline { return @work }
+  if counting is :due or @is_blocked or @is_too_long() { return none }
+  later = try Duration.from_float_seconds((@until_due - deadline).float_seconds() * @demand)
+  if 0s <= later < @work { @work - later } else { none }
+}
+
+spec fn total_by(loads: [Load], deadline: Duration, counting: Counting) -> Duration {
+  capped(loads.sum(load => (load.work_by(deadline, counting) else 0s).micros()))
+}
+
+spec fn capped(micros: Int) -> Duration { 1us * min(max(micros, 0), meter.endless.micros()) }
+
+fn shortfall(
+  loads: [Load],
+  processors: F64,
+  until_due: Duration,
+  counting: Counting,
+) -> Shortfall? {
+  claim if result is some(found) { found.needs > until_due }
+  claim (result is not none)
+    == is_too_much(total_by(loads, until_due, counting), processors, until_due)
+
+  var work = 0s
+  for at, load in loads {
+    invariant work == total_by(loads[..at], until_due, counting)
+
+    work += load.work_by(until_due, counting) else 0s
+  }
+
+  needs = meter.time_for(work.float_seconds(), processors)
+  if needs <= until_due { return none }
+  names = loads.filter(load => load.work_by(until_due, counting) is not none).map(load => load.name)
+  Shortfall { names, work, processors, needs, until_due }
+}
+
+spec fn is_counted(job: Outlook) -> Bool {
+  job.forecast is some(forecast) and forecast.is_settled and job.until_due >= 0s
+}
+
+spec fn work_due(job: Outlook, cpus: Cpus, deadline: Duration) -> Int {
+  forecast = job.forecast else return 0
+  is_due = is_counted(job) and cpus.has_all(job.place.allowed) and job.until_due <= deadline
+  if is_due { forecast.work.micros() } else { 0 }
+}
+
+fn confined_to(cpus: Cpus, outlooks: [Outlook]) -> List<Load> {
+  claim every deadline: Duration {
+    total_by(result, deadline, :due) == capped(outlooks.sum(job => work_due(job, cpus, deadline)))
+  }
+
+  claim every job in outlooks {
+    if is_counted(job) and cpus.has_all(job.place.allowed) {
+      any load in result { load.until_due == job.until_due }
+    }
+  }
+
+  outlooks
+    .filter_map(job => if cpus.has_all(job.place.allowed) { load_of(job) } else { none })
+    .sorted_by(load => load.until_due)
+}
+
+// Returns the first deadline that the jobs confined to these processors can't all meet. One that
+// whole jobs overrun is preferred, since that's plainer to read.
+fn first_shortfall(outlooks: [Outlook], cpus: Cpus, processors: F64) -> Shortfall? {
+  // It finds one whenever the jobs that are due by any of their deadlines have too much work.
+  claim every last in outlooks {
+    work = capped(outlooks.sum(job => work_due(job, cpus, last.until_due)))
+    if is_counted(last)
+        and cpus.has_all(last.place.allowed)
+        and is_too_much(work, processors, last.until_due) {
+      result is not none
+    }
+  }
+
+  confined = confined_to(cpus, outlooks)
+  first_of(confined, processors, :due) else first_of(confined, processors, :needed)
+}
+
+fn first_of(loads: [Load], processors: F64, counting: Counting) -> Shortfall? {
+  claim (result is not none) == any load in loads {
+    is_too_much(total_by(loads, load.until_due, counting), processors, load.until_due)
+  }
+
+  for load in loads {
+    if shortfall(loads, processors, load.until_due, counting) is some(found) { return found }
   }
 
   none
 }
 
-pub fn shortfalls(outlooks: [Outlook], available: Capacity) -> List<Shortfall> {
-  loads = outlooks.filter_map(load_of).sorted_by(load => load.until_due)
-  var found = List<Shortfall>(), places = List<Cpus>(), everywhere = Cpus()
-  for load in loads {
-    places.push_unique(load.allowed)
+fn shortfall_alone(job: Outlook) -> Shortfall? {
+  claim if is_counted(job) and job.pace.bottleneck is not :elsewhere and job.forecast is some(own) {
+    (result is not none) == is_too_much(own.work, job.pace.demand, job.until_due)
+  }
+
+  load = try load_of(job)
+  if load.is_too_long() { shortfall([load], load.demand, load.until_due, :due) } else { none }
+}
+
+// Sets that overlap can have exponentially many unions. This is enough for all the unions of eight.
+const most_places = 256
+
+// Returns the sets of processors that may be overloaded: each job's, the unions of those that
+// overlap, and all of them together.
+fn places(outlooks: [Outlook]) -> List<Cpus> {
+  claim every job in outlooks {
+    if is_counted(job) { result.has(job.place.allowed) }
+  }
+
+  var own = List<Cpus>(), everywhere = Cpus()
+  for job in outlooks {
+    load = load_of(job) else continue
+    own.push_unique(load.allowed)
     everywhere.add_all(load.allowed)
   }
 
-  places.push_unique(everywhere)
-  for cpus in places {
-    together = first_shortfall(loads, cpus, available.of(cpus)) else continue
+  var found = copy own, next = 0
+  while next < found.size < most_places {
+    cpus = copy found[next]
+    for other in own {
+      if cpus.has_any(other) { found.push_unique(cpus.union(other)) }
+    }
+
+    next += 1
+  }
+
+  found.push_unique(everywhere)
+  found
+}
+
+pub fn shortfalls(outlooks: [Outlook], available: Capacity) -> List<Shortfall> {
+  // No place's shortfall is left out, and nor is a job that's too long by itself.
+  claim every cpus in places(outlooks) {
+    if first_shortfall(outlooks, cpus, available.of(cpus)) returns some(first) {
+      any listed in result { listed.names == first.names }
+    }
+  }
+
+  claim every job in outlooks {
+    if shortfall_alone(job) returns some(own) {
+      any listed in result { listed.names == own.names }
+    }
+  }
+
+  var found = List<Shortfall>()
+  for cpus in places(outlooks) {
+    together = first_shortfall(outlooks, cpus, available.of(cpus)) else continue
     if not found.any(other => other.names == together.names) { found.push(together) }
   }
 
-  // A job can't use more processors than it has work for at once. If that's because it's waiting on
-  // something else, processors aren't what it's short of.
-  for load in loads {
-    if load.is_blocked or found.any(other => other.names == [load.name]) { continue }
-    if shortfall([load], load.demand, load.until_due) is some(alone) { found.push(alone) }
+  for job in outlooks {
+    alone = shortfall_alone(job) else continue
+    if not found.any(other => other.names == alone.names) { found.push(alone) }
   }
 
   found

@@ -20,7 +20,7 @@ pub data Forecast {
   needs: Duration,
   needs_at_worst: Duration,
   is_settled: Bool,
-} where 0s <= @needs <= @needs_at_worst
+} where @work >= 0s and 0s <= @needs <= @needs_at_worst
 
 // A round in which the count was seen to rise, and the job's whole usage by then. Measuring from
 // one rise to another works even for a job that seldom reports. The rise itself may have come

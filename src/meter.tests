@@ -116,3 +116,11 @@ test "at a steady cost, the cautious forecast is never less than the time that's
     3 * Int(per_report) + 1,
   )
 }
+
+// The claims about work that can't fit use this too, so they can't catch a slip here.
+test time_for {
+  6.0, 4.0  => 1.5s
+  6.0, 0.5  => 12s
+  0.0, 0.0  => endless
+  1e30, 1.0 => endless
+}

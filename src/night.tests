@@ -439,3 +439,13 @@ test "a holdup at any point of a look doesn't make a job seem to be behind" {
   expect Process.sent_signals.is_empty() and Exec.calls.is_empty()
   expect outcome.is_all_on_time and not outcome.log.contains("late")
 }
+
+test "on several processors, work is warned of after five rounds just if it can't fit" {
+  processors = each(2..=4)
+  fits = each(false, true)
+  work = if fits { 45s } else { 55s }
+  batches = List.filled_by(2 * processors, at => Batch { name: "job{at}", work, due_in: 100s })
+  log = run_night(batches, pausing, Hardware { processors }).log
+  expect log.contains("09:00:25 warning: the work of job0, job1, job2, job3") == not fits
+  expect log.contains("can't fit") == not fits
+}
