@@ -90,22 +90,23 @@ class Night:
              "progress": name})
         return child.pid
 
-    def worker(self, name, due_in, records=50_000, sleep=0, own_session=False):
+    def worker(self, name, due_in, records=50_000, sleep=0, own_session=False, cpus=(CPU,)):
         command = [sys.executable, "-c", WORKER, name, str(records), str(sleep)]
-        return self.add(name, command, records, due_in, own_session)
+        return self.add(name, command, records, due_in, own_session, cpus)
 
     def crew(self, name, due_in, habit, workers, records, cost, kind="processes", cpus=(CPU,)):
         words = [sys.executable, CREW, name, habit, kind, workers, records, cost]
         return self.add(name, list(map(str, words)), records, due_in, cpus=cpus)
 
-    def control(self, options=""):
+    def control(self, options="", prepare=None, stdout=None):
         wait_until("all report", lambda: all(os.path.exists(job["name"]) for job in self.jobs))
         with open("jobs.json", "w") as file:
             json.dump(self.jobs, file)
         command = [os.environ["PROGRAM"], "run", "jobs.json", "--interval", "400ms", "--margin", "1s"]
         with open("log", "w") as log:
             controller = subprocess.Popen(
-                command + options.split(), stdout=log, stderr=log, process_group=0)
+                command + options.split(), stdout=stdout or log, stderr=log, process_group=0,
+                preexec_fn=prepare)
         self.children.append(controller)
         return controller
 
