@@ -90,8 +90,10 @@ class Night:
              "progress": name})
         return child.pid
 
-    def worker(self, name, due_in, records=50_000, sleep=0, own_session=False, cpus=(CPU,)):
-        command = [sys.executable, "-c", WORKER, name, str(records), str(sleep)]
+    def worker(
+        self, name, due_in, records=50_000, sleep=0, own_session=False, cpus=(CPU,), wrapper=(),
+    ):
+        command = [*wrapper, sys.executable, "-c", WORKER, name, str(records), str(sleep)]
         return self.add(name, command, records, due_in, own_session, cpus)
 
     def crew(self, name, due_in, habit, workers, records, cost, kind="processes", cpus=(CPU,)):
