@@ -29,9 +29,6 @@ pub table Bottleneck | label: Str {
 // alone.
 pub data Pace { share: F64, demand: F64, bottleneck: Bottleneck }
 
-// A job that would run less than this much faster alone has nothing worth gaining from the others.
-const least_speedup = 1.05
-
 pub fn Usage.plus(self, other: Usage) -> Usage {
   claim result.ran == @ran + other.ran and result.elapsed == @elapsed + other.elapsed
 
@@ -160,6 +157,26 @@ fn Usage.is_mostly_asleep(self) -> Bool { @busiest * 2 < @elapsed and @asleep > 
 // they overlapped it was longer.
 pub fn Usage.blocked(self) -> Duration { max(@elapsed - @ran - @waited, 0s) }
 
+// A job that would run at most 5% faster alone has nothing worth gaining from the others.
+fn Usage.would_gain(self, processors: Int) -> Bool {
+  @waited * 20 > @ran + @blocked() and @elapsed * processors * 20 > @ran * 21
+}
+
+// It waited for processors longer than for all else, and would have run over 5% faster without
+// that.
+spec fn Usage.is_crowded_out(self, processors: Int) -> Bool {
+  (elapsed, ran, waited) = (@elapsed.micros(), @ran.micros(), @waited.micros())
+  blocked = max(elapsed - ran - waited, 0)
+  waited > blocked
+    and (ran + blocked + waited) * 100 > (ran + blocked) * 105
+    and elapsed * processors * 100 > ran * 105
+}
+
+// Sums of Durations are exact while their parts are under a thousand years or so.
+spec fn Usage.is_in_range(self) -> Bool {
+  every time in [@elapsed, @ran, @waited, @busiest] { 0 <= time.micros() < 1 << 55 }
+}
+
 pub fn Usage.pace(self, processors: Int) -> Pace {
   claim if result.bottleneck is :contention { @waited > @blocked() }
 
@@ -167,6 +184,11 @@ pub fn Usage.pace(self, processors: Int) -> Pace {
   // processors.
   claim if @elapsed / 2 < @asleep <= @elapsed - @busiest and @elapsed > 0s {
     result.bottleneck is :elsewhere
+  }
+
+  // A job that's mostly awake is found to be short of processors just when it is.
+  claim if @is_in_range() and (@asleep <= @elapsed / 5 * 2 or @busiest * 2 >= @elapsed) {
+    (result.bottleneck is :contention) == @is_crowded_out(processors)
   }
 
   share = ratio(@ran, @elapsed)
@@ -184,7 +206,7 @@ pub fn Usage.pace(self, processors: Int) -> Pace {
   }
 
   bottleneck: Bottleneck = if @waited > @blocked() {
-    if demand > share * least_speedup { :contention } else { :own_speed }
+    if @would_gain(processors) { :contention } else { :own_speed }
   } else {
     if @blocked() * 10 > @elapsed { :elsewhere } else { :own_speed }
   }

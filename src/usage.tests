@@ -63,6 +63,10 @@ test "a job is held back by whichever it waits for longer" {
   expect pace_in_8s(32s, 32s) == Pace { share: 4.0, demand: 4.0, bottleneck: :own_speed }
 }
 
+test "a job that never got a processor is waiting for one" {
+  expect pace_in_8s(0s, each(5s, 8s)).bottleneck == :contention
+}
+
 // A job that was seen asleep for this much of 8 s, and whose threads each had these times.
 fn pace_of(threads: Size, ran: Duration, waited: Duration, asleep: Duration) -> Pace {
   later = job(ran * threads, List.filled_by(threads, id => thread(id, ran, waited)))
