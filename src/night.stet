@@ -82,6 +82,12 @@ fn Night.say(self, message: Str) { io.write_stdout("{@now().time_in(0s)} {messag
 
 // Says something at once, and then no more often than the forecasts are printed.
 fn Night.notify(edit self, notice: Notice) {
+  claim if succeeds {
+    Night.say(_, notice.text) called
+      or ((old @last_said).get(notice.topic) is some(said)
+        and @last_look - said < @schedule.report_every)
+  }
+
   if @last_said.get(notice.topic) is some(said) and @last_look - said < @schedule.report_every {
     return
   }
@@ -168,13 +174,17 @@ fn Night.round(edit self, now: Now) -> Duration {
 
   claim if succeeds { Night.is_stale returned true or Night.slow_jobs called }
 
+  // Each warning is given in the round that finds it, even if that round is stale.
+  claim if succeeds { Night.warn called }
+  claim before Night.warn(_, given, _) { identical(given, (old self).outlooks(now.at)) }
+
   outlooks = @outlooks(now.at)
   if @last_look >= @next_summary {
     @say(report.summary(outlooks, now))
     @next_summary = @last_look + @schedule.report_every
   }
 
-  for notice in @warnings(outlooks, now) { @notify(notice) }
+  @warn(outlooks, now)
   if @is_stale() {
     @notify(report.warning("stale", "the controller was held up, so it slows no job this round"))
     return 0s
@@ -191,6 +201,14 @@ fn Night.round(edit self, now: Now) -> Duration {
     if outlooks[at].forecast is some(forecast) and forecast.needs <= outlooks[at].until_due {
       every thread in tracked.snapshot.threads {
         (old self).is_in_job_on_time(thread.pid, outlooks)
+      }
+    }
+  }
+
+  prove every at, tracked in @trackers {
+    if outlooks[at].forecast is some(forecast) and forecast.needs <= outlooks[at].until_due {
+      every process in tracked.snapshot.processes {
+        (old self).is_in_job_on_time(process.pid, outlooks)
       }
     }
   }
@@ -218,7 +236,10 @@ fn Night.slow_jobs(edit self, outlooks: [Outlook]) -> Duration {
   claim before priorities.lower(_, nice) { (old @rules).floor is some(floor) and nice <= floor }
 
   // What's paused or lowered is just what the plan chose.
-  claim before policy.plan(jobs, rules, _) { identical(jobs, outlooks) and rules == old @rules }
+  claim before policy.plan(jobs, rules, available) {
+    identical(jobs, outlooks) and rules == old @rules and identical(available, old @capacity)
+  }
+
   claim before pauses.pause(targets, length) {
     last policy.plan returned orders
       and are_to_pause(targets, orders, old @trackers)
@@ -338,7 +359,21 @@ fn Night.record_pause(edit self, at: Size, helps: Size, outcome: pauses.Outcome)
   }
 }
 
+fn Night.warn(edit self, outlooks: [Outlook], now: Now) {
+  claim if succeeds {
+    every found in fit.shortfalls(outlooks, old @capacity) {
+      Night.notify(_, report.cannot_fit(found, now)) called
+    }
+  }
+
+  for notice in @warnings(outlooks, now) { @notify(notice) }
+}
+
 fn Night.warnings(self, outlooks: [Outlook], now: Now) -> List<Notice> {
+  claim every found in fit.shortfalls(outlooks, @capacity) {
+    result.has(report.cannot_fit(found, now))
+  }
+
   should_be_measured = @last_look - @start >= @schedule.interval * meter.recent_rounds * 2
   var notices = fit.shortfalls(outlooks, @capacity).map(found => report.cannot_fit(found, now))
   for at, job in outlooks {

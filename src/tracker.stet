@@ -94,7 +94,11 @@ pub fn Tracker.outlook(self, now: Moment) -> Outlook {
   // A job that someone else has stopped, or whose count can't be read, has no forecast.
   claim if @snapshot.is_stopped() or @progress is :unreadable(_) { result.forecast is none }
   claim result.until_due == @job.due - now
-  claim result.forecast is none or identical(result.forecast, @meter.forecast(@job.records))
+  claim if @progress is :count(..) and not @snapshot.is_stopped() {
+    identical(result.forecast, @meter.forecast(@job.records))
+  } else {
+    result.forecast is none
+  }
 
   is_stopped = @snapshot.is_stopped()
   is_measured = @progress is :count(..) and not is_stopped
