@@ -68,6 +68,23 @@ fn give_up(message: Str) -> u8 {
 }
 
 fn run(options: Options) -> u8 {
+  // The limits that the user gave hold for the whole night.
+  claim before priorities.lower(_, nice) { options.floor is some(floor) and nice <= floor }
+  claim before pauses.pause(_, length) {
+    0s < length
+      and length.micros() * 4 <= options.interval.micros() * 3
+      and if options.pause is some(given) { length == given } else { length <= 5s }
+  }
+
+  claim before night.run(_, _, _, rules) { rules.margin == options.margin }
+
+  // No night begins if one job is a part of another, or has the controller in it.
+  claim before night.run(listed, all, _, _) {
+    any processes.Table.overlap(checked, given, _) returned problem {
+      problem is none and identical(checked, all) and identical(given, listed)
+    }
+  }
+
   listed = load_jobs()
   linux.check_kernel()
   all = linux.process_table()

@@ -41,6 +41,9 @@ type Night {
 
 // Returns whether every job finished on time. A cancel ends it early.
 pub fn run(listed: [Job], all: Table, schedule: Schedule, rules: Rules) -> Bool {
+  claim before priorities.lower(_, nice) { rules.floor is some(floor) and nice <= floor }
+  claim before pauses.pause(_, length) { 0s < length == rules.pause }
+
   subjects = listed.filter_map(job => Subject { job, root: try all.find(job.pid) })
   first = looks.without_holdup(subjects, 0s, schedule.interval)
   start = first.began
@@ -58,6 +61,8 @@ pub fn run(listed: [Job], all: Table, schedule: Schedule, rules: Rules) -> Bool 
 
   night.attach(listed, subjects, first.readings)
   while not night.trackers.is_empty() {
+    invariant night.rules == rules
+
     watches = night.trackers.map(tracked => tracked.watch)
     latest = copy night.all
     (_, seen) = tasks.all(
@@ -172,6 +177,7 @@ fn Night.round(edit self, now: Now) -> Duration {
     }
   }
 
+  claim before pauses.pause(_, length) { 0s < length == (old @rules).pause }
   claim if succeeds { Night.is_stale returned true or Night.slow_jobs called }
 
   // Each warning is given in the round that finds it, even if that round is stale.

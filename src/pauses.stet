@@ -100,6 +100,8 @@ pub fn pause(targets: [ProcessId], length: Duration) -> Outcome {
 
 // This is all that the waker does. It returns whether it succeeded.
 pub fn wake(targets: [ProcessId], after: Duration) -> Bool {
+  claim every target in targets { send(target, :cont) called }
+
   _ = tasks.sleep(after)
   resume(targets).is_empty()
 }

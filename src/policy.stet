@@ -62,7 +62,7 @@ spec fn is_fair(order: Order, giver: Outlook, jobs: [Outlook], rules: Rules) -> 
   giver.forecast is some(own)
     and own.needs <= giver.until_due
     and still_on_time(order.action, own.needs_at_worst, giver, rules)
-    and keeps_floor(order.action, giver, rules)
+    and keeps_limits(order.action, giver, rules)
     and order.helps < jobs.size
     and is_starved(jobs[order.helps], rules)
     and is_in_the_way(giver, jobs[order.helps])
@@ -82,9 +82,9 @@ spec fn still_on_time(action: Action, needs: Duration, giver: Outlook, rules: Ru
   }
 }
 
-spec fn keeps_floor(action: Action, giver: Outlook, rules: Rules) -> Bool {
+spec fn keeps_limits(action: Action, giver: Outlook, rules: Rules) -> Bool {
   match action {
-    :pause => true
+    :pause => rules.pause > 0s
     :lower(nice) => rules.floor is some(floor) and nice <= floor and 1 <= nice - giver.nice <= 3
   }
 }

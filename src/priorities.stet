@@ -25,6 +25,10 @@ pub fn lower(threads: [Thread], nice: Nice) {
     to == nice and every thread in chosen { thread.stat.nice < nice }
   }
 
+  claim before renice(chosen, _) {
+    every thread in chosen { is_still_above(thread, nice) returned true }
+  }
+
   // Only the threads that it was given are lowered.
   claim before renice(chosen, _) {
     every thread in chosen {
