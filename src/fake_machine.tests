@@ -13,8 +13,9 @@ pub data Crew { size: Size = 0, are_threads: Bool = false, turn: Int? = none }
 pub data Feed { period: Int = 1, awake: Int = 1 }
 
 // In `waves`, a stretch of records costs half of the average, and the next one three times that.
-// If they're `falling`, the first half of all the records are the dear ones.
-pub type Costs = steady | waves(records: Int) | falling
+// If they're `falling`, the first half of all the records are the dear ones, and if `rising`, the
+// second.
+pub type Costs = steady | waves(records: Int) | falling | rising
 
 // A job whose records take 10 ms on average. One that `is_blocked` mostly waits for a slow disk. It
 // may be `confined_to` that many of the first processors.
@@ -38,6 +39,7 @@ fn Batch.reported_after(self, ran: Duration) -> Int {
     :steady => ran / 10ms
     :waves(records) => done_in_stretches(ran, records, 5ms, 15ms)
     :falling => done_in_stretches(ran, @records() / 2, 15ms, 5ms)
+    :rising => done_in_stretches(ran, @records() / 2, 5ms, 15ms)
   }
 
   done - done % @records_per_report
@@ -197,5 +199,6 @@ test "a job reports the records that its time has paid for" {
   batch = Batch { name: "north", work: 10s, due_in: 1h }
   expect Batch { ..batch, costs: :waves(100) }.reported_after(2.65s) == 310
   expect Batch { ..batch, costs: :falling }.reported_after(8s) == 600
+  expect Batch { ..batch, costs: :rising }.reported_after(4s) == 600
   expect Batch { ..batch, records_per_report: 300 }.reported_after(8s) == 600
 }

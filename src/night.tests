@@ -449,3 +449,32 @@ test "on several processors, work is warned of after five rounds just if it can'
   expect log.contains("09:00:25 warning: the work of job0, job1, job2, job3") == not fits
   expect log.contains("can't fit") == not fits
 }
+
+// No forecast can tell that south's later records will cost three times as much. At half of a
+// processor, they take 100 s longer than the earlier ones suggest.
+fn with_rising_costs(due_in: Duration) -> List<Batch> {
+  [
+    Batch { name: "north", work: 400s, due_in: 1m },
+    Batch { name: "south", work: 100s, due_in, costs: :rising },
+  ]
+}
+
+test "pauses don't make a job late if its records get dearer by no more than the margin" {
+  due_in = each(260s, 350s, 500s)
+  outcome = run_night(with_rising_costs(due_in), Rules { ..pausing, margin: 100s })
+  expect outcome.log.contains("pausing south")
+  expect outcome.jobs[1].finished_after is some(time) and time <= due_in
+}
+
+test "a job whose forecast turns late is warned of, and is slowed no more" {
+  (outcome, _) = tasks.all(
+    () => run_night(with_rising_costs(260s), Rules { ..pausing, floor: each(none, 19) }),
+    () => {
+      while not Stdout.out.contains("warning: south is forecast to be") { _ = tasks.sleep(1s) }
+      (signals, calls) = (Process.sent_signals.size, Exec.calls.size)
+      _ = tasks.sleep(10m)
+      expect 0 < signals == Process.sent_signals.size and Exec.calls.size == calls
+    },
+  )
+  expect outcome.jobs[1].finished_after is not none and not is_paused(101)
+}
