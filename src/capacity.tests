@@ -19,3 +19,9 @@ test "other programs count once they've been busy for five rounds" {
   capacity.add_round(4s, idle(4s, 4s), [])
   expect capacity.of(Set.of([0, 1])) == 0.0
 }
+
+test "a job's time elsewhere never makes these processors more than they are" {
+  var capacity = Capacity.new(idle(0s, 0s))
+  capacity.add_round(4s, idle(0s, 0s), [Use { allowed: Set.of([0, 1]), ran: 8s }])
+  expect capacity.of(Set.of([0])) == 1.0
+}

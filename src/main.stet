@@ -80,8 +80,11 @@ fn run(options: Options) -> u8 {
 
   // No night begins if one job is a part of another, or has the controller in it.
   claim before night.run(listed, all, _, _) {
-    any processes.Table.overlap(checked, given, _) returned problem {
-      problem is none and identical(checked, all) and identical(given, listed)
+    any processes.Table.overlap(checked, given, own_pid) returned problem {
+      problem is none
+        and identical(checked, all)
+        and identical(given, listed)
+        and Process.pid returned own_pid
     }
   }
 

@@ -32,6 +32,15 @@ test "there's no forecast until the count has risen twice, or once it's complete
   expect meter.forecast(100)?.is_settled == false and meter.forecast(16) is none
 }
 
+test "a forecast isn't settled until its cost has been measured over four rounds" {
+  var meter = started_at(0)
+  meter.run(9, 2s, 0)
+  meter.run(4, 2s, 8)
+  expect meter.forecast(100)?.is_settled == false
+  meter.run(1, 2s, 8)
+  expect meter.forecast(100)?.is_settled == true
+}
+
 test "a new share shows within five rounds, and a better one isn't relied on" {
   var meter = started_at(0)
   meter.run(6, 1s, 4)

@@ -1,6 +1,7 @@
 // These tests run whole nights on a simulated machine.
 import exec { FakeExec, FakeStreams, Script, Scripts }
 import net
+import sim
 import system { Disks, FakeDisk, FakeEnv, FakeStdout }
 import unix { FakeProcess, Process, ProcessControl }
 import ./fake_machine { Batch, Costs, Crew, Feed, Hardware, Machine, Running, step }
@@ -477,4 +478,42 @@ test "a job whose forecast turns late is warned of, and is slowed no more" {
     },
   )
   expect outcome.jobs[1].finished_after is not none and not is_paused(101)
+}
+
+test "a job runs for the rest of the round, even if the controller was held up in its pause" {
+  _ = tasks.all(
+    () => run_night(three_districts()),
+    () => {
+      while not is_paused(101) { _ = tasks.sleep(10ms) }
+      sim.block_core(6s)
+      _ = tasks.sleep(10ms)
+      (sent, reads) = (Process.sent_signals.size, Fs.read.calls.size)
+      _ = tasks.sleep(1.2s)
+      expect not is_paused(101) and Process.sent_signals.size == sent
+      expect Fs.read.calls.size == reads  // It hasn't begun the next look.
+    },
+  )
+}
+
+test "a job is measured for five rounds before it's lowered again, however many are behind" {
+  behind = ["north", "west"].map(name => Batch { name, work: 60s, due_in: 1m })
+  south = Batch { name: "south", work: 60s, due_in: 9h }
+  _ = tasks.all(
+    () => run_night(behind + [south], Rules { margin: 10s, pause: 0s, floor: 9 }),
+    () => for calls in 1..=2 {
+      while Exec.calls.size < calls { _ = tasks.sleep(step) }
+      _ = tasks.sleep(24s)
+      expect Exec.calls.size == calls
+      _ = tasks.sleep(2s)
+      expect Exec.calls.size == calls + 1
+    },
+  )
+}
+
+test "no priority is lowered for a job that never needs help for five rounds in a row" {
+  // It sleeps for one round in four.
+  north = Batch { name: "north", work: 60s, due_in: 1m, feed: Feed { period: 80, awake: 60 } }
+  south = Batch { name: "south", work: 90s, due_in: 9h }
+  outcome = run_night([north, south], Rules { ..pausing, floor: 9 })
+  expect outcome.log.contains("pausing south") and outcome.jobs[1].task.nice == 0
 }

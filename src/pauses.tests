@@ -1,5 +1,6 @@
 import exec { FakeExec, FakeStreams, Script, Scripts }
 import net
+import sim
 import unix { FakeProcess, Process }
 
 fn with_waker() -> FakeExec {
@@ -18,6 +19,9 @@ const stop_and_resume: List<Text> = ["stop 100", "stop 101", "cont 101", "cont 1
 fn sent() -> List<Text> {
   Process.sent_signals.map(signal => "{signal.what} {signal.pid}")
 }
+
+// A child is killed as its owner is dropped.
+fn was_waker_killed() -> Bool { sim.dropped(sim.drop_count() - 1) is some(:child(_)) }
 
 test "a family is stopped from the top and resumed from the bottom" {
   outcome = pause(family, 3s)
@@ -73,4 +77,22 @@ test "a process that can't be resumed is reported, and the others are still resu
   )
   expect outcome.not_resumed == [(family[1], FsError.denied)]
   expect sent() == ["stop 100", "stop 101", "cont 100"] and Exec.signals.is_empty()
+  expect not was_waker_killed()
+}
+
+test "the waker is killed after a pause, so that it can't resume a job that's stopped later" {
+  _ = pause(family, 3s)
+  expect was_waker_killed()
+}
+
+// Time in a pause is left out of a job's share, so too much of it would make a forecast hopeful.
+test "if the controller is held up in a pause, it counts only until the waker has ended it" {
+  (outcome, _) = tasks.all(
+    () => pause(family, 3s),
+    () => {
+      _ = tasks.sleep(1s)
+      sim.block_core(1m)
+    },
+  )
+  expect outcome.lasted == 4s and sent() == stop_and_resume
 }

@@ -92,7 +92,11 @@ pub fn Tracker.latest_use(self) -> Use { Use { allowed: @place.allowed, ran: @la
 
 pub fn Tracker.outlook(self, now: Moment) -> Outlook {
   // A job that someone else has stopped, or whose count can't be read, has no forecast.
-  claim if @snapshot.is_stopped() or @progress is :unreadable(_) { result.forecast is none }
+  claim if @progress is :unreadable(_) { result.forecast is none }
+  claim every thread in @snapshot.threads {
+    if thread.stat.state is :stopped { result.forecast is none }
+  }
+
   claim result.until_due == @job.due - now
   claim if @progress is :count(..) and not @snapshot.is_stopped() {
     identical(result.forecast, @meter.forecast(@job.records))

@@ -48,6 +48,11 @@ test "an idle wrapper doesn't count toward where a job runs" {
     == Placement { allowed: Set.of([1]), current: Set.of([1]), groups: Set.of(["top"]) }
 }
 
+test "a worker that's less busy than another still counts toward it" {
+  later = job(4s, [thread(1, 1s, 0s, cpu: 3), thread(2, 3s, 2s, cpu: 1)])
+  expect between(job(0s, []), later, 5s, Seen {}).1.allowed == Set.of([1, 3])
+}
+
 fn pace_in_8s(ran: Duration, waited: Duration) -> Pace {
   Usage { elapsed: 8s, ran, waited }.pace(4)
 }

@@ -1,0 +1,58 @@
+import ./proc { Nice, State, Times }
+import ./snapshot { Thread }
+
+// A job with a thread in each of these states, at that priority. The first one does all the work.
+fn snapshot_of(threads: [(State, Nice)], times: Times) -> Snapshot {
+  var job = Snapshot { processes: [], threads: [], cpu: times.ran }
+  for id, (state, nice) in threads {
+    job.threads.push(Thread {
+      pid: 100,
+      id,
+      group: "top",
+      stat: proc.Stat { state, parent: 1, cpu: 0s, nice, threads: 1, start_time: 7, processor: 0 },
+      times: if id == 0 { times } else { Times { ran: 0s, waited: 0s } },
+      allowed: Set.of([0]),
+    })
+  }
+
+  job
+}
+
+fn Tracker.run(edit self, ran: Duration, waited: Duration, threads: [(State, Nice)]) {
+  had = @snapshot.threads[0].times
+  times = Times { ran: had.ran + ran, waited: had.waited + waited }
+  @add_round(snapshot_of(threads, times), :count(times.ran / 10ms, Clock.now()), 4s, Seen {})
+}
+
+// A job that has had half of a processor for six rounds.
+fn measured(threads: [(State, Nice)] = [(:runnable, 0)]) -> Tracker {
+  job = Job { name: "north", pid: 100, due: Clock.now() + 1h, records: 9000, progress: "./north" }
+  first = snapshot_of(threads, Times { ran: 0s, waited: 0s })
+  var tracked = Tracker.new(job, ProcessId { pid: 100, start_time: 7 }, first, :empty)
+  for _ in 0..6 { tracked.run(2s, 2s, threads) }
+  tracked
+}
+
+test "a job's priority is that of its most favored thread, so none drops by more than a step" {
+  expect measured([(:runnable, 5), (:sleeping, -2), (:sleeping, 19)]).outlook(Clock.now()).nice
+    == -2
+}
+
+test "a job has no forecast if even one of its processes has been stopped" {
+  state = each(State.sleeping, :stopped)
+  seen = measured([(:runnable, 0), (state, 0)]).outlook(Clock.now())
+  expect (seen.forecast is none) == (state is :stopped) and seen.is_stopped == (state is :stopped)
+}
+
+test "a job can't be paused while all its threads are asleep" {
+  state = each(State.sleeping, :runnable)
+  seen = measured([(:sleeping, 0), (state, 0)]).outlook(Clock.now())
+  expect seen.can_pause == (state is :runnable)
+}
+
+test "a job that has just blocked shows it in the latest round" {
+  var tracked = measured()
+  tracked.run(100ms, 100ms, [(:sleeping, 0)])
+  seen = tracked.outlook(Clock.now())
+  expect seen.pace.bottleneck == :contention and seen.latest_bottleneck == :elsewhere
+}
