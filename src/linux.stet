@@ -120,8 +120,6 @@ pub fn read_job(all: Table, root: ProcessId, online: proc.Cpus) -> Snapshot? {
     job.processes.push(ProcessId { pid, start_time: stat.start_time })
     group = scheduling_group(pid)
     for id in thread_ids(pid) {
-      invariant every thread in job.threads { all.is_in_family(thread.pid, root.pid) }
-
       if read_thread(pid, id, group, online) is some(thread) { job.threads.push(thread) }
     }
   }

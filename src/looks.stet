@@ -35,9 +35,7 @@ fn once(subjects: [Subject]) -> Look {
   online = Set.of(idle.keys())
   all = linux.process_table()
   var readings = List<Reading>()
-  for at, subject in subjects {
-    invariant are_readings_of(readings, subjects[..at], all)
-
+  for subject in subjects {
     // The count is read after the processes, so that a job that has ended shows its last one.
     reported = progress.read(subject.job.progress)
     readings.push(Reading { reported, snapshot: linux.read_job(all, subject.root, online) })

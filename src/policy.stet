@@ -166,8 +166,6 @@ fn overload(job: Outlook, jobs: [Outlook], orders: [Order?], room: F64) -> Int {
 
   var demand = 0
   for at, rival in jobs {
-    invariant demand == range_list(0, at).sum(other => demand_of(other, job, jobs, orders))
-
     if orders[at] is none and competes_with(rival, job) { demand += thousandths(rival.pace.demand) }
   }
 
@@ -198,7 +196,6 @@ pub fn plan(jobs: [Outlook], rules: Rules, available: Capacity) -> List<Order?> 
   givers = positions_by(jobs, job => -(slack(job, rules) else 0s))
   by_deadline = positions_by(jobs, job => job.until_due)
   for turn, helps in by_deadline {
-    invariant orders.size == jobs.size and are_fair(orders, jobs, rules)
     invariant every at in by_deadline[..turn] {
       is_helped(jobs[at], jobs, orders, rules, available.of(jobs[at].place.allowed))
     }

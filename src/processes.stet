@@ -78,10 +78,11 @@ pub fn Table.family(self, root: Pid) -> List<Pid> {
 
   children = @children_by_parent(root)
   var family: List<Pid> = [root], next = 0
-  proof found_at_depth(self, root, root, Depth { levels: 0 })
   while next < family.size {
     invariant family.first() == root
     invariant every pid in family { @is_in_family(pid, root) }
+
+    // Each process that has been visited has its children in the list, so at the end all do.
     invariant every at in 0..next {
       every pid: Pid {
         if @is_child(pid, family[at]) { family.has(pid) }
