@@ -97,6 +97,7 @@ pub fn Tracker.outlook(self, now: Moment) -> Outlook {
     if thread.stat.state is :stopped { result.forecast is none }
   }
 
+  claim every thread in @snapshot.threads { result.nice <= thread.stat.nice }
   claim result.until_due == @job.due - now
   claim if @progress is :count(..) and not @snapshot.is_stopped() {
     identical(result.forecast, @meter.forecast(@job.records))
