@@ -1,7 +1,11 @@
 # Notes
 
 ## Open questions about the spec
-None.
+Should a job be able to say that its later records will cost more? Rule 2 can only go by what has
+been measured, so a job whose costs rise steeply can be made late, most of all once its priority has
+been lowered. In one simulated night, a job whose cost tripled halfway would have taken 200 s if
+left alone. Paused and lowered, it took 607 s, and was due in 500 s. For now it's warned of, and
+slowed no more, once its forecast is late.
 
 ## Rules that must always hold
 1. A job whose own forecast is late, or that has no forecast, is never slowed.
@@ -18,7 +22,9 @@ None.
 
 Rules 5 and 6 each have a gap that Linux leaves. The controller and its standby process can both be
 killed in a pause, and a job that I stop during a pause, or just before one, is resumed with it.
-README.md says how the jobs of rules 3 and 8 are told apart, and the limits of that.
+Rules 4 and 6 have another: `renice` takes only an id, so it can't tell if a thread was lowered or
+replaced in the moment since it was last read. README.md says how the jobs of rules 3 and 8 are told
+apart, and the limits of that.
 
 ## Other rules that a user would notice
 **Jobs**
@@ -28,6 +34,7 @@ README.md says how the jobs of rules 3 and 8 are told apart, and the limits of t
   The controller may not be a descendant of a job.
 - A job ends when its first process does, and one that isn't running at the start has ended. It was
   on time if its progress file has all its records, and was last written by the deadline.
+- A process whose parent has ended is no longer a part of the job, unless the job adopts it.
 - A job that has reported all its records but is still running is never slowed or helped.
 - An empty progress file is no news. One that's missing or holds anything else leaves the job with
   no forecast until it's readable again. A count that goes back starts the measuring again.
@@ -40,8 +47,11 @@ README.md says how the jobs of rules 3 and 8 are told apart, and the limits of t
   forecast assumes that the share stays the same, though other jobs will finish.
 - Warnings of lateness and of work that can't fit begin after five rounds.
 - Work can't fit if the jobs due by some deadline need more processor time than other programs leave
-  on the processors that they may use, or if one job couldn't finish with those to itself. Overdue
-  jobs and jobs with no forecast aren't counted.
+  on the processors that they may use, or if one job couldn't finish with those to itself. A later
+  job counts for the work that it can't leave until after that deadline. Overdue jobs and jobs with
+  no forecast aren't counted.
+- Jobs whose processors overlap are added up, in about 256 combinations at most. If they overlap
+  only in part, work that can't fit may get just the jobs' own warnings of lateness.
 
 **Slowing**
 - A job is behind when it's forecast to finish later than the margin before its deadline. It's
@@ -51,7 +61,10 @@ README.md says how the jobs of rules 3 and 8 are told apart, and the limits of t
   the latest one.
 - The earliest deadline is helped first, by the jobs with the most time to spare. Only jobs that run
   on its processors are slowed, and no more than it takes to end the overload there.
-- What a job can spare is judged by the lower of its recent and long-run shares.
+- What a job can spare is judged by its cautious forecast. That takes the lower of its recent and
+  long-run shares, and allows for a rise in its count having been seen late.
+- If the controller is held up for over a round, it says so, and slows nobody until it has measured
+  the jobs again. If it's held up as it measures them, it starts that look over.
 - A job isn't paused while all its threads are asleep, or if it uses under a tenth of a processor.
 - A priority is lowered only once the job that's behind has needed help for five rounds in a row,
   and that count then starts again.
