@@ -1,11 +1,13 @@
 #!/usr/bin/env python3
 """Pauses real processes. A job needs 100 s of a processor, so it's either far behind or far ahead."""
+import contextlib
 import os
 import signal
 import sys
+import time
 
 sys.dont_write_bytecode = True
-from rig import Night, holds_for, is_stopped, wait_until
+from rig import Night, holds_for, is_stopped, wait_until, wakers_of
 
 SOON, NEXT_WEEK = 60, 7 * 86400
 
@@ -20,6 +22,18 @@ for ending in [signal.SIGTERM, signal.SIGKILL, signal.SIGSTOP]:
         os.killpg(controller.pid, ending)
         wait_until("south runs again", lambda: not is_stopped(south), seconds=10)
         holds_for(0.5, "both run", lambda: not is_stopped(north) and not is_stopped(south))
+
+with Night("it runs again if a service manager then ends what the controller left") as night:
+    night.worker("north", SOON)
+    south = night.worker("south", NEXT_WEEK)
+    controller = night.control()
+    wait_until("south is paused", lambda: is_stopped(south))
+    controller.kill()
+    time.sleep(0.5)
+    for waker in wakers_of(south):
+        with contextlib.suppress(ProcessLookupError):
+            os.kill(waker, signal.SIGTERM)
+    wait_until("south runs again", lambda: not is_stopped(south), seconds=10)
 
 with Night("a job that's waiting on something else slows nobody") as night:
     night.worker("north", SOON, sleep=0.1)

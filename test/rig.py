@@ -1,4 +1,5 @@
 """Real jobs and a real controller, for the scripts. By default the jobs share one processor."""
+import contextlib
 import datetime
 import json
 import os
@@ -39,6 +40,17 @@ def is_stopped(pid):
 
 def niceness(pid):
     return {int(stat(pid, thread)[16]) for thread in os.listdir(f"/proc/{pid}/task")}
+
+
+def wakers_of(pid):
+    """Returns the pids of the standby processes that would resume this one."""
+    found = []
+    for name in filter(str.isdigit, os.listdir("/proc")):
+        with contextlib.suppress(OSError), open(f"/proc/{name}/cmdline", "rb") as file:
+            words = file.read()
+            if b"\0wake\0" in words and b"\0%d:" % pid in words:
+                found.append(int(name))
+    return found
 
 
 def wait_until(what, condition, seconds=30):
