@@ -3,11 +3,12 @@
 import contextlib
 import os
 import signal
+import subprocess
 import sys
 import time
 
 sys.dont_write_bytecode = True
-from rig import Night, holds_for, is_stopped, wait_until, wakers_of
+from rig import Night, holds_for, is_stopped, stat, wait_until, wakers_of
 
 SOON, NEXT_WEEK = 60, 7 * 86400
 
@@ -34,6 +35,20 @@ with Night("it runs again if a service manager then ends what the controller lef
         with contextlib.suppress(ProcessLookupError):
             os.kill(waker, signal.SIGTERM)
     wait_until("south runs again", lambda: not is_stopped(south), seconds=10)
+
+for ending in [signal.SIGTERM, signal.SIGINT, signal.SIGHUP, signal.SIGQUIT]:
+    with Night(f"a waker that gets {ending.name} resumes its job, however long the pause") as night:
+        south = night.add("south", ["sleep", "100"], 1, NEXT_WEEK)
+        os.kill(south, signal.SIGSTOP)
+        wait_until("south is paused", lambda: is_stopped(south))
+        waker = subprocess.Popen(
+            [os.environ["PROGRAM"], "wake", "100s", f"{south}:{stat(south)[19]}"],
+            process_group=0, preexec_fn=lambda: signal.signal(ending, signal.SIG_DFL))
+        night.children.append(waker)
+        holds_for(0.5, "south is still paused", lambda: is_stopped(south))
+        waker.send_signal(ending)
+        wait_until("south runs again", lambda: not is_stopped(south), seconds=10)
+        assert waker.wait(10) == -ending
 
 with Night("a job that's waiting on something else slows nobody") as night:
     night.worker("north", SOON, sleep=0.1)
