@@ -99,21 +99,20 @@ fn run(options: Options) -> u8 {
   if night.run(listed, all, schedule, options.rules()) { 0 } else { 1 }
 }
 
-fn run_until_signal(options: Options) -> u8 {
-  (exit_code, received) = sockets.until_signal([:int, :term, :hup, :quit], 5s, () => {
-    // A signal also makes the calls that are under way fail, which isn't worth reporting.
-    run(options) catch e {
-      if tasks.is_canceled() { 2 } else { give_up("{e}") }
-    }
-  })
-
+// A signal that asks the program to end cancels the work, which then resumes what's paused.
+fn until_signal(work: fn() -> u8) -> u8 {
+  (exit_code, received) = sockets.until_signal([:int, :term, :hup, :quit], 5s, work)
   if received is some(signal) { Signals.exit_with_signal(signal) }
   exit_code
 }
 
 fn main() -> u8 {
-  match cli.read<Command>("meter-batches") catch e { return cli.report(e) } {
-    :run(_, options) => run_until_signal(options)
+  command = cli.read<Command>("meter-batches") catch e { return cli.report(e) }
+  until_signal(() => match command {
+    // A signal also makes the calls that are under way fail, which isn't worth reporting.
+    :run(_, options) => run(options) catch e {
+      if tasks.is_canceled() { 2 } else { give_up("{e}") }
+    }
     :wake(after, targets) => if pauses.wake(targets, after) { 0 } else { 1 }
-  }
+  })
 }

@@ -98,7 +98,7 @@ pub fn pause(targets: [ProcessId], length: Duration) -> Outcome {
   Outcome { lasted: min(Clock.monotonic() - start, length + grace), not_stopped, not_resumed }
 }
 
-// This is all that the waker does. It returns whether it succeeded.
+// This is all that the waker does, and a cancel ends its wait. It returns whether it succeeded.
 pub fn wake(targets: [ProcessId], after: Duration) -> Bool {
   claim every target in targets { send(target, :cont) called }
 
