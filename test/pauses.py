@@ -12,6 +12,20 @@ from rig import Night, holds_for, is_stopped, stat, wait_until, wakers_of
 
 SOON, NEXT_WEEK = 60, 7 * 86400
 
+
+def suspend_in_pause(controller, pid):
+    """Suspends the controller if it's sleeping through a pause of that process."""
+    if not is_stopped(pid):
+        return False
+    time.sleep(0.05)
+    controller.send_signal(signal.SIGSTOP)
+    wait_until("the controller is suspended", lambda: is_stopped(controller.pid))
+    if is_stopped(pid):
+        return True
+    controller.send_signal(signal.SIGCONT)
+    return False
+
+
 for ending in [signal.SIGTERM, signal.SIGKILL, signal.SIGSTOP]:
     with Night(f"a paused job runs again after the controller gets {ending.name}") as night:
         north, south = night.worker("north", SOON), night.worker("south", NEXT_WEEK)
@@ -49,6 +63,18 @@ for ending in [signal.SIGTERM, signal.SIGINT, signal.SIGHUP, signal.SIGQUIT]:
         waker.send_signal(ending)
         wait_until("south runs again", lambda: not is_stopped(south), seconds=10)
         assert waker.wait(10) == -ending
+
+with Night("a job that's stopped while the controller is suspended stays stopped") as night:
+    night.worker("north", SOON)
+    south = night.worker("south", NEXT_WEEK)
+    controller = night.control()
+    night.wait_for_log("pausing south")
+    wait_until("the controller is suspended in a pause", lambda: suspend_in_pause(controller, south))
+    wait_until("the waker is done", lambda: not is_stopped(south) and not wakers_of(south))
+    os.kill(south, signal.SIGSTOP)
+    wait_until("south is stopped", lambda: is_stopped(south))
+    controller.send_signal(signal.SIGCONT)
+    holds_for(1.5, "south stays stopped", lambda: is_stopped(south))
 
 with Night("a job that's waiting on something else slows nobody") as night:
     night.worker("north", SOON, sleep=0.1)
