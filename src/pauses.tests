@@ -96,3 +96,47 @@ test "if the controller is held up in a pause, it counts only until the waker ha
   )
   expect outcome.lasted == 4s and sent() == stop_and_resume
 }
+
+// Holds the controller up just before it stops one process.
+data SlowStop { pid: Int, delay: Duration }
+
+SlowStop is ProcessControl {
+  forward signal, signal_group, wait_for_exit, set_resource_limit, nice, set_affinity, lock_memory
+  forward umask
+
+  fn signal_exact(
+    self,
+    pid: Int,
+    start_time: Int,
+    what: unix.SignalKind,
+  ) -> ProcessControl.signal_exact {
+    if pid == @pid and what is :stop { sim.block_core(@delay) }
+    ProcessControl.signal_exact(pid, start_time, what)
+  }
+}
+
+type Seconds = Int where 0 <= it <= 6
+
+test "whenever the controller is held up, a pause is ended once, by it or else by the waker" (
+  seconds: Seconds,
+) {
+  held_for = 1s * seconds + 250ms
+  held_before_stopping = each(none, 100, 101)
+  (waker_takes, waker_code) = each((4s, 0), (4s, 1), (1h, 0))
+  Exec.register("/proc/self/exe", Script { steps: [:sleep(waker_takes)], code: waker_code })
+  start = Clock.monotonic()
+  _ = tasks.all(
+    () => with ProcessControl = SlowStop { pid: held_before_stopping else 0, delay: held_for } {
+      pause(family, 3s)
+    },
+    () => if held_before_stopping is none {
+      _ = tasks.sleep(1s)
+      sim.block_core(held_for)
+    },
+  )
+
+  // A waker that came before the last SIGSTOP has left that process stopped.
+  last_stop = if held_before_stopping is none { 0s } else { held_for }
+  waker_ended_it = waker_code == 0 and last_stop < waker_takes < Clock.monotonic() - start
+  expect sent() == stop_and_resume[..if waker_ended_it { 2 } else { 4 }]
+}
