@@ -57,6 +57,13 @@ fn resume(targets: [ProcessId]) -> List<(ProcessId, FsError)> {
   failures
 }
 
+// A waker exits with 0 only once it has waited for its whole time and resumed every process.
+fn has_succeeded(waker: exec.ChildId) -> Bool {
+  claim result == exec.wait_for_end returned :exited(0)
+
+  tasks.limit_waits(10ms, () => exec.wait_for_end(waker)) is :exited(0)
+}
+
 // `targets` has each parent before its children. A cancel ends the pause at once.
 pub fn pause(targets: [ProcessId], length: Duration) -> Outcome {
   // Nothing is stopped until the waker is running, and all that was stopped is resumed.
@@ -64,9 +71,14 @@ pub fn pause(targets: [ProcessId], length: Duration) -> Outcome {
     targets.has(target) and (signal is :cont or signal is :stop) and start_waker returned _
   }
 
-  claim if succeeds { resume(targets) returned _ } else { send never called }
+  claim if succeeds {
+    resume(targets) returned _ or has_succeeded returned true
+  } else {
+    send never called
+  }
+
   claim before send(_, signal) {
-    if signal is :stop { not resume called }
+    if signal is :stop { not resume called and not has_succeeded called }
   }
 
   // Each process is sent SIGSTOP, and the waker is told of them all.
@@ -76,10 +88,10 @@ pub fn pause(targets: [ProcessId], length: Duration) -> Outcome {
 
   claim before start_waker(told, after) { told == targets and after == length + grace }
 
-  asked = Clock.monotonic()
+  waker_due = Clock.monotonic() + length + grace
   waker = start_waker(targets, length + grace)
   start = Clock.monotonic()
-  if start - asked >= length + grace {
+  if start >= waker_due {
     // It may have come and gone already.
     _ = waker.into_owner()
     fail NoWaker { why: "the controller was held up" }
@@ -90,8 +102,13 @@ pub fn pause(targets: [ProcessId], length: Duration) -> Outcome {
     if send(target, :stop) is some(reason) { not_stopped.push((target, reason)) }
   }
 
+  stopped_by = Clock.monotonic()
   _ = tasks.sleep(length)
-  not_resumed = resume(targets).filter(((target, _)) => not not_stopped.any(f => f.0 == target))
+
+  // If the waker has ended the pause, a process that's stopped now was stopped by someone else.
+  is_over = stopped_by < waker_due <= Clock.monotonic() and has_succeeded(waker)
+  failures = if is_over { [] } else { resume(targets) }
+  not_resumed = failures.filter(((target, _)) => not not_stopped.any(f => f.0 == target))
 
   // The waker is killed as its owner is dropped, unless it may yet do better than this did.
   if not_resumed.is_empty() { _ = waker.into_owner() }

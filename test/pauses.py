@@ -75,6 +75,7 @@ with Night("a job that's stopped while the controller is suspended stays stopped
     wait_until("south is stopped", lambda: is_stopped(south))
     controller.send_signal(signal.SIGCONT)
     holds_for(1.5, "south stays stopped", lambda: is_stopped(south))
+    night.wait_for_log("someone else has stopped south")
 
 with Night("a job that's waiting on something else slows nobody") as night:
     night.worker("north", SOON, sleep=0.1)
