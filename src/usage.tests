@@ -119,3 +119,9 @@ test "time in which short-lived children were seen awake never counts as blocked
   (used, _) = between(job(0s, [script]), job(1s * ran, [script]), seen.awake + seen.asleep, seen)
   expect used.blocked() <= seen.asleep
 }
+
+test "a script that sleeps between its children isn't waiting for processors in that time" {
+  script = thread(1, 0s, 0s)
+  (used, _) = between(job(0s, [script]), job(7s, [script]), 10s, Seen { awake: 7s, asleep: 3s })
+  expect used.waited == 0s and used.pace(1).bottleneck == :elsewhere
+}
