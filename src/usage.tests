@@ -107,7 +107,7 @@ test "a script that's caught between two of its children is still found to be wa
 
 type Seconds = Int where 1 <= it <= 60
 
-test "time in which short-lived children were seen awake never counts as blocked" (
+test "short-lived children waited just while they were seen awake and weren't running" (
   ran: Seconds,
   waited: Seconds,
   asleep: Seconds,
@@ -118,6 +118,9 @@ test "time in which short-lived children were seen awake never counts as blocked
   seen = Seen { awake: 1s * (ran + waited), asleep: 1s * asleep }
   (used, _) = between(job(0s, [script]), job(1s * ran, [script]), seen.awake + seen.asleep, seen)
   expect used.blocked() <= seen.asleep
+
+  // The time awake goes through a float, which can lose a microsecond.
+  expect (used.waited - 1s * waited).abs() <= 1us
 }
 
 test "a script that sleeps between its children isn't waiting for processors in that time" {
