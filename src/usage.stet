@@ -128,8 +128,9 @@ pub fn between(
   rounding = proc.tick * 4 * (1 + added.count(times => times.ran > 0s))
   if total > used.ran + rounding {
     // Nothing records how long those waited, so this goes by the glances and the present moment.
+    // Until there are glances it's only a guess, which gets them started.
     runnable = later.threads.count(thread => thread.stat.state is :runnable)
-    wanted = max(awake, elapsed * runnable)
+    wanted = if seen == (Seen {}) { elapsed * runnable } else { awake * max(runnable, 1) }
     used = Usage { elapsed, ran: total, waited: max(used.waited, wanted - total) }
   }
 
