@@ -128,3 +128,20 @@ test "a script that sleeps between its children isn't waiting for processors in 
   (used, _) = between(job(0s, [script]), job(7s, [script]), 10s, Seen { awake: 7s, asleep: 3s })
   expect used.waited == 0s and used.pace(1).bottleneck == :elsewhere
 }
+
+type Few = Int where 2 <= it <= 4
+
+test "short-lived children that run side by side wait no more than those that were seen" (
+  at_look: Few,
+  ran: Seconds,
+  is_crowded: Bool,
+) {
+  // On average two of them run, and on a crowded machine each waits for as long as it runs.
+  waited = if is_crowded { 100ms } else { 0s }
+  count = if is_crowded { 4 } else { at_look }
+  children = List.filled_by(count, cpu => thread(cpu, 100ms, waited, cpu))
+  elapsed = 1s * ran
+  (used, _) = between(job(0s, []), job(elapsed * 2, children), elapsed, Seen { awake: elapsed })
+  expect used.waited == if is_crowded { elapsed * 2 } else { 0s }
+  expect (used.pace(4).bottleneck is :contention) == is_crowded
+}
