@@ -127,16 +127,29 @@ pub fn between(
   total = min(later.cpu - earlier.cpu, elapsed * place.allowed.size)
   rounding = proc.tick * 4 * (1 + added.count(times => times.ran > 0s))
   if total > used.ran + rounding {
-    // Nothing records how long those waited, so this goes by the glances and the present moment.
-    // Until there are glances it's only a guess, which gets them started.
     runnable = later.threads.count(thread => thread.stat.state is :runnable)
-    wanted = if seen == (Seen {}) { elapsed * runnable } else { awake * max(runnable, 1) }
+    wanted = if seen == (Seen {}) {
+      elapsed * runnable  // This is only a guess, which gets the glances started.
+    } else {
+      time_wanted(total, used, awake, runnable)
+    }
+
     used = Usage { elapsed, ran: total, waited: max(used.waited, wanted - total) }
   }
 
   used.busiest = added.map(times => times.awake()).max() else 0s
   used.asleep = max(elapsed - max(awake, used.busiest), 0s)
   (used, place)
+}
+
+// Returns how long workers that `ran` for so long in all ran or wanted to. Nothing records that for
+// those that have ended. One did whenever the job was `awake`. Others count only as far as both the
+// number that are `runnable` now and the waiting of those that are `left` bear it out.
+fn time_wanted(ran: Duration, left: Usage, awake: Duration, runnable: Int) -> Duration {
+  by_number = awake * runnable
+  by_waiting =
+    ran.micros().mul_div((left.ran + left.waited).micros(), max(left.ran.micros(), 1), :floor)
+  max(awake, min(by_number, 1us * (by_waiting else by_number.micros())))
 }
 
 // A job is taken to be asleep unless it was seen to be awake, so that nobody is slowed on a guess.
