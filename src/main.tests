@@ -119,3 +119,26 @@ test "options that are out of range are refused" with scenarios {
     expect run_command("run jobs.json --margin=-1s").exit_code == 2
   })
 }
+
+test "a job that hangs just after its first reports is warned of" with scenarios {
+  with_tool(() => {
+    write_file("jobs.json", "[{north}]")
+    write_file("n", "0\n")
+    put(FakeTask { pid: 100 })
+    controller = start_command("run jobs.json")
+    wait(2s)
+    for round in 1..=2 {
+      put(FakeTask { pid: 100, ran: 5s * round })
+      write_file("n", "{10 * round}\n")
+      wait(5s)
+    }
+
+    put(FakeTask { pid: 100, ran: 10s, state: "S" })
+    wait(1m)
+    expect controller.stdout().lines().filter(line => line.contains("warning")) == [
+      "09:00:35 warning: north has come to a halt, and is waiting on something other than processors",
+    ]
+    controller.signal(:term)
+    expect controller.wait_for_exit(1s) == 143
+  })
+}
