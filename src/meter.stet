@@ -113,6 +113,11 @@ pub fn Meter.forecast(self, records: Int) -> Forecast? {
   claim (result is not none)
     == (@marks.size >= 2 and @recent.size > 0 and @marks[@marks.size - 1].done < records)
 
+  // Five rounds of measuring settle it, whether or not the job goes on reporting.
+  claim if result is some(found) {
+    found.is_settled == (@recent.size == 5 and @round - @marks[0].round >= 4)
+  }
+
   // The records that are left cost no less than those that were measured, and get the recent share.
   claim if result is some(found) {
     (first, last) = (@marks[0], @marks[@marks.size - 1])

@@ -1,4 +1,6 @@
+import zone
 import ./proc { Nice, State, Times }
+import ./report
 import ./snapshot { Thread }
 
 // A job with a thread in each of these states, at that priority. The first one does all the work.
@@ -24,12 +26,12 @@ fn Tracker.run(edit self, ran: Duration, waited: Duration, threads: [(State, Nic
   @add_round(snapshot_of(threads, times), :count(times.ran / 10ms, Clock.now()), 4s, Seen {})
 }
 
-// A job that has had half of a processor for six rounds.
-fn measured(threads: [(State, Nice)] = [(:runnable, 0)]) -> Tracker {
+// A job that has had half of a processor for some rounds.
+fn measured(threads: [(State, Nice)] = [(:runnable, 0)], rounds: Int = 6) -> Tracker {
   job = Job { name: "north", pid: 100, due: Clock.now() + 1h, records: 9000, progress: "./north" }
   first = snapshot_of(threads, Times { ran: 0s, waited: 0s })
   var tracked = Tracker.new(job, ProcessId { pid: 100, start_time: 7 }, first, :empty)
-  for _ in 0..6 { tracked.run(2s, 2s, threads) }
+  for _ in 0..rounds { tracked.run(2s, 2s, threads) }
   tracked
 }
 
@@ -55,4 +57,18 @@ test "a job that has just blocked shows it in the latest round" {
   tracked.run(100ms, 100ms, [(:sleeping, 0)])
   seen = tracked.outlook(Clock.now())
   expect seen.pace.bottleneck == :contention and seen.latest_bottleneck == :elsewhere
+}
+
+test "a job that comes to a halt is warned of within five rounds, whatever it did before" (
+  was_working: List<Bool>,
+) {
+  var tracked = measured(rounds: 0)
+  for is_working in was_working + [false; 5] {
+    time = if is_working { 2s } else { 0s }
+    tracked.run(time, time, [(:sleeping, 0)])
+  }
+
+  now = report.Now { at: Clock.now(), zone: zone.Zone.new_utc() }
+  seen = tracked.outlook(now.at)
+  expect (report.trouble(seen, true, now) is none) == seen.is_complete()
 }
