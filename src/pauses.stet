@@ -61,7 +61,7 @@ fn resume(targets: [ProcessId]) -> List<(ProcessId, FsError)> {
 fn has_succeeded(waker: exec.ChildId) -> Bool {
   claim result == exec.wait_for_end returned :exited(0)
 
-  tasks.limit_waits(10ms, () => exec.wait_for_end(waker)) is :exited(0)
+  tasks.uncanceled(5ms, () => exec.wait_for_end(waker)) is :exited(0)
 }
 
 // `targets` has each parent before its children. A cancel ends the pause at once.

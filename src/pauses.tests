@@ -140,3 +140,15 @@ test "whenever the controller is held up, a pause is ended once, by it or else b
   waker_ended_it = waker_code == 0 and last_stop < waker_takes < Clock.monotonic() - start
   expect sent() == stop_and_resume[..if waker_ended_it { 2 } else { 4 }]
 }
+
+test "a cancel that comes after the waker has ended the pause resumes nothing either" {
+  Exec.register("/proc/self/exe", Script { steps: [:sleep(4s)] })
+  _ = tasks.cancel_when(
+    () => pause(family, 3s),
+    () => {
+      _ = tasks.sleep(1s)
+      sim.block_core(1m)
+    },
+  )
+  expect sent() == ["stop 100", "stop 101"]
+}
