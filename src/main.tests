@@ -134,7 +134,11 @@ test "a job that hangs just after its first reports is warned of" with scenarios
     }
 
     put(FakeTask { pid: 100, ran: 10s, state: "S" })
-    wait(1m)
+    for round in 1..=12 {
+      write_file("/proc/stat", "cpu0 0 0 0 {500 * round} 0\n")
+      wait(5s)
+    }
+
     expect controller.stdout().lines().filter(line => line.contains("warning")) == [
       "09:00:35 warning: north has come to a halt, and is waiting on something other than processors",
     ]

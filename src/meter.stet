@@ -187,7 +187,7 @@ pub fn Meter.forecast(self, records: Int) -> Forecast? {
     work,
     needs,
     needs_at_worst: max(needs, needs_at_worst),
-    is_settled: @recent.size == recent_rounds and rounds >= recent_rounds - 1,
+    is_settled: @recent.size == recent_rounds and @round - first.round >= recent_rounds - 1,
   }
 }
 
