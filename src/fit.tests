@@ -148,3 +148,8 @@ test "wherever jobs may run, each overloaded group is found, and no warning is f
 test "sets of processors with a great many unions don't keep it busy" {
   expect unfit(List.filled_by(64, n => job("{n}", 1s, 1h, [0, n + 1]))) == []
 }
+
+test "an early deadline that's just missed doesn't hide a later one that's hours short" {
+  expect unfit([job("a", 61m, 1h), job("b", 4h, 5h), job("c", 4h, 5h), job("d", 1h, 20h)])
+    == ["a", "a+b+c"]
+}
