@@ -97,6 +97,14 @@ spec fn work_due(job: Outlook, cpus: Cpus, deadline: Duration) -> Int {
   if is_due { forecast.work.micros() } else { 0 }
 }
 
+// Whether the jobs that are confined to these processors have too much work by this one's deadline.
+spec fn is_overrun(job: Outlook, outlooks: [Outlook], cpus: Cpus, processors: F64) -> Bool {
+  work = capped(outlooks.sum(other => work_due(other, cpus, job.until_due)))
+  is_counted(job)
+    and cpus.has_all(job.place.allowed)
+    and is_too_much(work, processors, job.until_due)
+}
+
 fn confined_to(cpus: Cpus, outlooks: [Outlook]) -> List<Load> {
   claim every deadline: Duration {
     total_by(result, deadline, :due) == capped(outlooks.sum(job => work_due(job, cpus, deadline)))
@@ -118,12 +126,7 @@ fn confined_to(cpus: Cpus, outlooks: [Outlook]) -> List<Load> {
 fn first_shortfall(outlooks: [Outlook], cpus: Cpus, processors: F64) -> Shortfall? {
   // It finds one whenever the jobs that are due by any of their deadlines have too much work.
   claim every last in outlooks {
-    work = capped(outlooks.sum(job => work_due(job, cpus, last.until_due)))
-    if is_counted(last)
-        and cpus.has_all(last.place.allowed)
-        and is_too_much(work, processors, last.until_due) {
-      result is not none
-    }
+    if is_overrun(last, outlooks, cpus, processors) { result is not none }
   }
 
   confined = confined_to(cpus, outlooks)
@@ -183,6 +186,15 @@ fn places(outlooks: [Outlook]) -> List<Cpus> {
 }
 
 pub fn shortfalls(outlooks: [Outlook], available: Capacity) -> List<Shortfall> {
+  // Each job is named if there's too much work before its own deadline.
+  claim every cpus in places(outlooks) {
+    every job in outlooks {
+      if is_overrun(job, outlooks, cpus, available.of(cpus)) {
+        any listed in result { listed.names.has(job.name) }
+      }
+    }
+  }
+
   // No place's shortfall is left out, and nor is a job that's too long by itself.
   claim every cpus in places(outlooks) {
     if first_shortfall(outlooks, cpus, available.of(cpus)) returns some(first) {

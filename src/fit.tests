@@ -153,3 +153,15 @@ test "an early deadline that's just missed doesn't hide a later one that's hours
   expect unfit([job("a", 61m, 1h), job("b", 4h, 5h), job("c", 4h, 5h), job("d", 1h, 20h)])
     == ["a", "a+b+c"]
 }
+
+test "on one processor, each job that's late in the order of the deadlines is named" (
+  drawn: [(u8, u8); 4],
+) {
+  jobs = List.filled_by(4, at => job("{at}", 1m * Int(drawn[at].0), 2m * Int(drawn[at].1)))
+  named = shortfalls(jobs, machine()).flat_map(found => found.names)
+  var clock = 0s
+  for one in jobs.sorted_by(one => one.until_due) {
+    clock += one.forecast?.work else panic("it has a forecast")
+    if clock > one.until_due { expect named.has(one.name) }
+  }
+}
