@@ -71,6 +71,12 @@ fn shortfall(
   counting: Counting,
 ) -> Shortfall? {
   claim if result is some(found) { found.needs > until_due }
+  claim if result is some(found) {
+    every load in loads {
+      if load.until_due <= until_due { found.names.has(load.name) }
+    }
+  }
+
   claim (result is not none)
     == is_too_much(total_by(loads, until_due, counting), processors, until_due)
 
@@ -105,6 +111,12 @@ spec fn is_overrun(job: Outlook, outlooks: [Outlook], cpus: Cpus, processors: F6
     and is_too_much(work, processors, job.until_due)
 }
 
+spec fn is_by_deadline(loads: [Load]) -> Bool {
+  every later in 0..loads.size {
+    every at in 0..later { loads[at].until_due <= loads[later].until_due }
+  }
+}
+
 fn confined_to(cpus: Cpus, outlooks: [Outlook]) -> List<Load> {
   claim every deadline: Duration {
     total_by(result, deadline, :due) == capped(outlooks.sum(job => work_due(job, cpus, deadline)))
@@ -112,9 +124,11 @@ fn confined_to(cpus: Cpus, outlooks: [Outlook]) -> List<Load> {
 
   claim every job in outlooks {
     if is_counted(job) and cpus.has_all(job.place.allowed) {
-      any load in result { load.until_due == job.until_due }
+      any load in result { load.until_due == job.until_due and load.name == job.name }
     }
   }
+
+  claim is_by_deadline(result)
 
   outlooks
     .filter_map(job => if cpus.has_all(job.place.allowed) { load_of(job) } else { none })
@@ -140,6 +154,33 @@ fn first_of(loads: [Load], processors: F64, counting: Counting) -> Shortfall? {
 
   for load in loads {
     if shortfall(loads, processors, load.until_due, counting) is some(found) { return found }
+  }
+
+  none
+}
+
+// Returns the last deadline that they can't all meet, which names every job that's at risk.
+fn last_shortfall(outlooks: [Outlook], cpus: Cpus, processors: F64) -> Shortfall? {
+  claim every job in outlooks {
+    if is_overrun(job, outlooks, cpus, processors) {
+      result is some(found) and found.names.has(job.name)
+    }
+  }
+
+  last_of(confined_to(cpus, outlooks), processors)
+}
+
+fn last_of(loads: [Load], processors: F64) -> Shortfall? {
+  proved require is_by_deadline(loads)
+  claim every load in loads {
+    if is_too_much(total_by(loads, load.until_due, :due), processors, load.until_due) {
+      result is some(found) and found.names.has(load.name)
+    }
+  }
+
+  for load in reverse loads {
+    if shortfall(loads, processors, load.until_due, :due) is some(found) { return found }
+    if shortfall(loads, processors, load.until_due, :needed) is some(found) { return found }
   }
 
   none
@@ -210,14 +251,14 @@ pub fn shortfalls(outlooks: [Outlook], available: Capacity) -> List<Shortfall> {
 
   var found = List<Shortfall>()
   for cpus in places(outlooks) {
-    together = first_shortfall(outlooks, cpus, available.of(cpus)) else continue
-    if not found.any(other => other.names == together.names) { found.push(together) }
+    add_if_new(edit found, first_shortfall(outlooks, cpus, available.of(cpus)))
+    add_if_new(edit found, last_shortfall(outlooks, cpus, available.of(cpus)))
   }
 
-  for job in outlooks {
-    alone = shortfall_alone(job) else continue
-    if not found.any(other => other.names == alone.names) { found.push(alone) }
-  }
-
+  for job in outlooks { add_if_new(edit found, shortfall_alone(job)) }
   found
+}
+
+fn add_if_new(edit found: List<Shortfall>, take another: Shortfall?) {
+  if another is some(new) and not found.any(other => other.names == new.names) { found.push(new) }
 }
