@@ -467,6 +467,15 @@ test "pauses don't make a job late if its records get dearer by no more than the
   expect outcome.jobs[1].finished_after is some(time) and time <= due_in
 }
 
+test "a job whose records got dearer isn't then paused on their old cost until it's late" {
+  // South's cost rises after about 200 s, when it needs 150 s more.
+  outcome = run_night([
+    Batch { name: "north", work: 500s, due_in: 1m },
+    Batch { name: "south", work: 100s, due_in: 500s, costs: :rising },
+  ])
+  expect outcome.jobs[1].finished_after is some(time) and time <= 500s
+}
+
 test "a job whose forecast turns late is warned of, and is slowed no more" {
   (outcome, _) = tasks.all(
     () => run_night(with_rising_costs(260s), Rules { ..pausing, floor: each(none, 19) }),
