@@ -141,6 +141,20 @@ pub fn Meter.forecast(self, records: Int) -> Forecast? {
     }
   }
 
+  // So it is if the cost has changed, once there are 20 rounds between reports at the new one.
+  claim if result is some(found) {
+    last = @marks[@marks.size - 1]
+    every since in 0..@marks.size {
+      every job: Steady {
+        if @marks[since].round + 20 <= last.round
+            and job.cost > 0
+            and every at in since..@marks.size { @marks[at].agrees_with(job) } {
+          is_enough(found.needs_at_worst, job.cost * (records - last.done), @recent_usage())
+        }
+      }
+    }
+  }
+
   if @marks.size < 2 or @recent.size == 0 { return none }
   first = @marks[0]
   last = @marks[@marks.size - 1]

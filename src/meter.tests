@@ -126,6 +126,26 @@ test "at a steady cost, the cautious forecast is never less than the time that's
   )
 }
 
+type Rounds = Int where 1 <= it <= 30
+type Factor = Int where 2 <= it <= 5
+
+test "once a higher cost has been reported for 20 rounds, the cautious forecast covers it" (
+  cheap_reports: Rounds,
+  rounds_per_report: Rounds,
+  times_dearer: Factor,
+) {
+  var meter = started_at(0)
+  dear_reports = Int(20).ceil_div(rounds_per_report)
+  for records in List.filled(cheap_reports, 8 * times_dearer) + List.filled(dear_reports, 8) {
+    meter.run(rounds_per_report - 1, 2s, 0)
+    meter.run(1, 2s, records)
+  }
+
+  // The last 8,000 records take a thousand more reports.
+  forecast = meter.forecast((meter.done else 0) + 8000) else panic("it has been measured")
+  expect forecast.needs_at_worst >= 4s * rounds_per_report * 1000
+}
+
 // The claims about work that can't fit use this too, so they can't catch a slip here.
 test time_for {
   6.0, 4.0  => 1.5s
