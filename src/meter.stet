@@ -7,6 +7,10 @@ pub const recent_rounds = 5
 // The cost of a record changes slowly, so it's taken from this many of the job's reports.
 const kept_reports = 120
 
+// It may have risen, so the cautious forecast also takes it from just this many rounds. Allowing
+// for a rise that was seen a round late then keeps back about a twentieth of a job's time.
+const latest_cost_rounds = 20
+
 // The time that a job needs if it has come to a halt. A deadline can be further off than `forever`.
 pub const endless = 1us * (1 << 60)
 
@@ -169,21 +173,19 @@ pub fn Meter.forecast(self, records: Int) -> Forecast? {
   ran = @used.ran - first.used.ran
   work = max(scaled(spent, left, measured), scaled(ran, left, with_next))
 
-  // The records may have cost more than was measured, by the first rise's lag. This allows for an
-  // average round at least.
+  // This allows for the first rise having been seen late by an average round at least.
   rounds = max(last.round - first.round, 1)
-  work_at_worst = max(scaled(work, rounds + 1, rounds), scaled(spent + first.lag, left, measured))
+  overall = max(scaled(work, rounds + 1, rounds), most_work(first, last, left))
+  latest = @marks[@start_of_latest_cost()]
+  work_at_worst = max(overall, most_work(latest, last, left))
 
   prove every job: Steady {
-    if first.agrees_with(job)
+    if (first.agrees_with(job) or latest.agrees_with(job))
         and last.agrees_with(job)
         and job.cost > 0
         and work_at_worst < endless {
       work_at_worst.micros() >= job.cost * left
     }
-  } by {
-    prove job.cost * measured <= (spent + first.lag).micros()
-    prove job.cost * left * measured <= work_at_worst.micros() * measured
   }
 
   // A job with phases may be in a quick one now.
@@ -195,6 +197,13 @@ pub fn Meter.forecast(self, records: Int) -> Forecast? {
   )
 
   prove is_enough(max(needs, needs_at_worst), work_at_worst.micros(), lately)
+  prove every job: Steady {
+    if (first.agrees_with(job) or latest.agrees_with(job))
+        and last.agrees_with(job)
+        and job.cost > 0 {
+      is_enough(max(needs, needs_at_worst), job.cost * left, lately)
+    }
+  }
 
   Forecast {
     per_record: max(spent.float_seconds() / F64(measured), ran.float_seconds() / F64(with_next)),
@@ -203,6 +212,45 @@ pub fn Meter.forecast(self, records: Int) -> Forecast? {
     needs_at_worst: max(needs, needs_at_worst),
     is_settled: @recent.size == recent_rounds and @round - first.round >= recent_rounds - 1,
   }
+}
+
+// Returns the position of the latest mark that's long enough before the last, or else the first.
+fn Meter.start_of_latest_cost(self) -> Size {
+  require @marks.size > 0
+  claim result < @marks.size
+  claim every at in 0..@marks.size {
+    if @marks[at].round + latest_cost_rounds <= @marks[@marks.size - 1].round { at <= result }
+  }
+
+  for at in reverse 0..@marks.size {
+    if @marks[at].round + latest_cost_rounds <= @marks[@marks.size - 1].round { return at }
+  }
+
+  0
+}
+
+// The work that's `left` at the most that the records between two marks can have cost, which is
+// more than was measured by the earlier one's lag.
+fn most_work(earlier: Mark, later: Mark, left: Int) -> Duration {
+  claim every job: Steady {
+    if earlier.agrees_with(job) and later.agrees_with(job) and job.cost > 0 and result < endless {
+      result.micros() >= job.cost * left
+    }
+  }
+
+  measured = later.done - earlier.done
+  spent = later.used.ran - earlier.used.ran + earlier.lag
+  work = scaled(spent, left, measured)
+  prove every job: Steady {
+    if earlier.agrees_with(job) and later.agrees_with(job) and job.cost > 0 and work < endless {
+      work.micros() >= job.cost * left
+    }
+  } by {
+    prove job.cost * measured <= spent.micros()
+    prove job.cost * left * measured <= work.micros() * measured
+  }
+
+  work
 }
 
 // Returns `time * part / whole`, rounded up.
