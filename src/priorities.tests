@@ -8,9 +8,9 @@ with Fs, Disk, FileInfo, FileControl = FakeDisk.new(),
   Exec, Scripts = FakeExec.new(),
   Net = FakeStreams.new()
 
-// The threads of a job whose processes 100, 101 and 102 are at nice 0, 2 and 10.
-fn job_threads() -> List<Thread> {
-  for at, nice in [0, 2, 10] {
+// The threads of a job whose processes 100, 101 and 102 are at these priorities.
+fn job_threads(priorities: [Int] = [0, 2, 10]) -> List<Thread> {
+  for at, nice in priorities {
     task = FakeTask { pid: 100 + at, parent: 99 + at, nice }
     for (path, text) in task.files() { Fs.write_file(path, text) }
   }
@@ -42,4 +42,10 @@ test "a thread that has been lowered since the look, or whose id has been reused
   for (path, text) in changed.files() { Fs.write_file(path, text) }
   lower(threads, 3)
   expect Exec.calls == [["renice", "--priority", "3", "--pid", "100"]]
+}
+
+test "a favored job is lowered to a priority that's still negative" {
+  Exec.register("renice", Script {})
+  lower(job_threads([-10]), -7)
+  expect Exec.calls == [["renice", "--priority", "-7", "--pid", "100"]]
 }
