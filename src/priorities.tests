@@ -49,3 +49,10 @@ test "a favored job is lowered to a priority that's still negative" {
   lower(job_threads([-10]), -7)
   expect Exec.calls == [["renice", "--priority", "-7", "--pid", "100"]]
 }
+
+test "renice is given just the priority that was asked for, whichever it is" {
+  Exec.register("renice", Script {})
+  nice = each(-19..=19)
+  lower(job_threads([-20]), nice)
+  expect Exec.calls == [["renice", "--priority", "{nice}", "--pid", "100"]]
+}
