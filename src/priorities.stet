@@ -9,7 +9,14 @@ pub data NotLowered { why: Text }
 // Returns what renice complained of, if it did. Its -n is relative in some versions.
 fn renice(threads: [Thread], nice: Nice) -> Text? {
   ids = threads.map(thread => "{thread.id}")
-  command: Command = "renice --priority {nice} --pid {exec.any_argument(ids)}"
+
+  // A Command refuses a value that looks like an option, so a minus has to be written out.
+  command: Command = if nice < 0 {
+    "renice --priority -{-nice} --pid {exec.any_argument(ids)}"
+  } else {
+    "renice --priority {nice} --pid {exec.any_argument(ids)}"
+  }
+
   ran = exec.run(command, timeout: 5s) catch e { fail NotLowered { why: "{e}" } }
   if ran.status is :exited(0) { return none }
   copy (ran.error.utf8_lossy().lines().last() else "renice failed")
