@@ -82,6 +82,16 @@ test "a jobs file with a mistake is refused" with scenarios {
   })
 }
 
+test "two jobs can't share a progress file under different names" with scenarios {
+  with_tool(() => {
+    write_file("n", "1")
+    write_file("counts/s", "1")
+    other_name = each(`"./n"`, `"counts/../n"`)
+    expect refusal("[{north},{south.replace(`"s"`, other_name)}]")
+      == "meter-batches: north and south have the same progress file\n"
+  })
+}
+
 test "a job can't include another job" with scenarios {
   with_tool(() => {
     put(FakeTask { pid: 100 })
