@@ -1,11 +1,33 @@
 # Notes
 
 ## Open questions about the spec
-Should a job be able to say that its later records will cost more? Rule 2 can only go by what has
-been measured, so a job whose costs rise steeply can be made late, most of all once its priority has
-been lowered. In one simulated night, a job whose cost tripled halfway would have taken 200 s if
-left alone. Paused and lowered, it took 607 s, and was due in 500 s. For now it's warned of, and
-slowed no more, once its forecast is late.
+1. **Should a job that a pause could kill be left unpaused?** If a shell or a launcher gave a job
+   its own process group, and exits while the job is paused, Linux sends the job SIGHUP, which ends
+   it. Unpaused, it would have carried on. For now it's paused, and README.md says to use `nohup` or
+   `setsid`. Refusing would mean no pauses for a job that's started with a plain `&`.
+2. **Should a pool of workers that each mostly wait for the network be helped?** By the 40% rule it
+   is, since one of them is nearly always awake. With 24 workers that each slept for about 90% of
+   the time, another job was paused and lowered to nice 6, and the pool gained 5%. Its counts look
+   like those of workers that take turns. The jobs file could say which kind a job is.
+3. **Should a job be able to say that its later records will cost more?** Rule 2 can only go by what
+   has been measured. In one simulated night, a job whose cost tripled halfway would have taken 200
+   s if left alone, and was due in 500 s. With only pauses it took 489 s. With a floor, it was
+   lowered before the rise, and took 620 s.
+4. **Should a count from an earlier night be believed?** For now it is. A job that dies before it
+   overwrites last night's full count is said to have finished on time. The controller could ignore
+   a file that's older than the job's process, but a job that has already ended would need a start
+   time in the jobs file.
+5. **Should a job that I stop during a pause stay stopped?** For now it's resumed with the pause.
+   /proc shows the second SIGSTOP as pending, so it could be left. But two controllers would then
+   take each other's pauses for mine, and leave the job stopped, which seemed worse.
+6. **Should the controller carry on if it can't write its log?** For now a full disk or a closed
+   pipe ends it with code 2, and the jobs get no more help. If it went on, its warnings would be
+   lost.
+7. **Is it enough to add up whole sets of processors?** Where jobs' processors overlap only in part,
+   some work that can't fit gets just the jobs' own warnings of lateness. That takes a case like
+   this: for the first hour, one job needs processor 1 and another needs two of 1, 2 and 3, while
+   two more need seven hours of 1 and 2 within four. Finding them all would take a search of
+   schedules.
 
 ## Rules that must always hold
 1. A job whose own forecast is late, or that has no forecast, is never slowed.
@@ -30,8 +52,8 @@ apart, and the limits of that.
 **Jobs**
 - The jobs file is read once. A relative progress path starts at the controller's working folder.
 - A deadline needs its date and offset, so that a restart after it can't take it for tomorrow's.
-- No two jobs may share a name, a pid or a progress path, and none may be a descendant of another.
-  The controller may not be a descendant of a job.
+- No two jobs may share a name, a pid or a progress file, and none may be a descendant of another.
+  The controller may not be a descendant of a job. A file that isn't there yet goes by its spelling.
 - A job ends when its first process does, and one that isn't running at the start has ended. It was
   on time if its progress file has all its records, and was last written by the deadline.
 - A process whose parent has ended is no longer a part of the job, unless the job adopts it.
@@ -45,13 +67,14 @@ apart, and the limits of that.
 - The cost of a record comes from the last 120 rises, and grows while a job runs without reporting.
 - The share comes from the last five rounds, without the time in which the job was paused. A
   forecast assumes that the share stays the same, though other jobs will finish.
-- Warnings of lateness and of work that can't fit begin after five rounds.
+- Warnings of lateness and of work that can't fit begin in the fifth round from a job's first rise,
+  even if it has stopped reporting. A job that's lowered is left out of them for five rounds.
 - Work can't fit if the jobs due by some deadline need more processor time than other programs leave
   on the processors that they may use, or if one job couldn't finish with those to itself. A later
   job counts for the work that it can't leave until after that deadline. Overdue jobs and jobs with
   no forecast aren't counted.
-- Jobs whose processors overlap are added up, in about 256 combinations at most. If they overlap
-  only in part, work that can't fit may get just the jobs' own warnings of lateness.
+- Jobs whose processors overlap are added up, in about 256 combinations at most. For each, the first
+  and the last deadline that can't be met are warned of.
 
 **Slowing**
 - A job is behind when it's forecast to finish later than the margin before its deadline. It's
@@ -62,7 +85,8 @@ apart, and the limits of that.
 - The earliest deadline is helped first, by the jobs with the most time to spare. Only jobs that run
   on its processors are slowed, and no more than it takes to end the overload there.
 - What a job can spare is judged by its cautious forecast. That takes the lower of its recent and
-  long-run shares, and allows for a rise in its count having been seen late.
+  long-run shares, and the higher of its long-run cost and that of about the last 20 rounds. It
+  allows for a rise in its count having been seen late.
 - If the controller is held up for over a round, it says so, and slows nobody until it has measured
   the jobs again. If it's held up as it measures them, it starts that look over.
 - A job isn't paused while all its threads are asleep, or if it uses under a tenth of a processor.

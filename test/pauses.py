@@ -69,7 +69,7 @@ with Night("a job that's stopped while the controller is suspended stays stopped
     south = night.worker("south", NEXT_WEEK)
     controller = night.control()
     night.wait_for_log("pausing south")
-    wait_until("the controller is suspended in a pause", lambda: suspend_in_pause(controller, south))
+    wait_until("it's suspended in a pause", lambda: suspend_in_pause(controller, south))
     wait_until("the waker is done", lambda: not is_stopped(south) and not wakers_of(south))
     os.kill(south, signal.SIGSTOP)
     wait_until("south is stopped", lambda: is_stopped(south))
