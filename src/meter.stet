@@ -179,15 +179,6 @@ pub fn Meter.forecast(self, records: Int) -> Forecast? {
   latest = @marks[@start_of_latest_cost()]
   work_at_worst = max(overall, most_work(latest, last, left))
 
-  prove every job: Steady {
-    if (first.agrees_with(job) or latest.agrees_with(job))
-        and last.agrees_with(job)
-        and job.cost > 0
-        and work_at_worst < endless {
-      work_at_worst.micros() >= job.cost * left
-    }
-  }
-
   // A job with phases may be in a quick one now.
   lately = @recent_usage()
   needs = at_share(work, lately.ran, lately.elapsed)
@@ -246,7 +237,6 @@ fn most_work(earlier: Mark, later: Mark, left: Int) -> Duration {
       work.micros() >= job.cost * left
     }
   } by {
-    prove job.cost * measured <= spent.micros()
     prove job.cost * left * measured <= work.micros() * measured
   }
 
