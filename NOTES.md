@@ -2,16 +2,16 @@
 
 ## Open questions about the spec
 1. **Should a job that a pause could kill be left unpaused?** If a shell or a launcher gave a job
-   its own process group, and exits while the job is paused, Linux sends the job SIGHUP, which ends
-   it. Unpaused, it would have carried on. For now it's paused, and README.md says to use `nohup` or
-   `setsid`. Refusing would mean no pauses for a job that's started with a plain `&`.
+   its own process group, and exits while the job is paused, Linux ends the job with SIGHUP. An
+   interactive bash ends it even under `nohup`. For now it's paused, and README.md says to use
+   `setsid`. Refusing would mean no pauses for a job that's started from a terminal with `&`.
 2. **Should a pool of workers that each mostly wait for the network be helped?** By the 40% rule it
    is, since one of them is nearly always awake. With 24 workers that each slept for about 90% of
    the time, another job was paused and lowered to nice 6, and the pool gained 5%. Its counts look
    like those of workers that take turns. The jobs file could say which kind a job is.
 3. **Should a job be able to say that its later records will cost more?** Rule 2 can only go by what
-   has been measured. In one simulated night, a job whose cost tripled halfway would have taken 200
-   s if left alone, and was due in 500 s. With only pauses it took 489 s. With a floor, it was
+   has been measured. In one simulated night, a job whose cost tripled halfway would have taken
+   200 s if left alone, and was due in 500 s. With only pauses it took 489 s. With a floor, it was
    lowered before the rise, and took 620 s.
 4. **Should a count from an earlier night be believed?** For now it is. A job that dies before it
    overwrites last night's full count is said to have finished on time. The controller could ignore
