@@ -249,16 +249,21 @@ pub fn shortfalls(outlooks: [Outlook], available: Capacity) -> List<Shortfall> {
     }
   }
 
-  var found = List<Shortfall>()
-  for cpus in places(outlooks) {
-    add_if_new(edit found, first_shortfall(outlooks, cpus, available.of(cpus)))
-    add_if_new(edit found, last_shortfall(outlooks, cpus, available.of(cpus)))
-  }
-
-  for job in outlooks { add_if_new(edit found, shortfall_alone(job)) }
-  found
+  crowded = places(outlooks)
+  firsts = crowded.filter_map(cpus => first_shortfall(outlooks, cpus, available.of(cpus)))
+  lasts = crowded.filter_map(cpus => last_shortfall(outlooks, cpus, available.of(cpus)))
+  without_repeats(firsts + lasts + outlooks.filter_map(job => shortfall_alone(job)))
 }
 
-fn add_if_new(edit found: List<Shortfall>, take another: Shortfall?) {
-  if another is some(new) and not found.any(other => other.names == new.names) { found.push(new) }
+fn without_repeats(found: [Shortfall]) -> List<Shortfall> {
+  claim every one in found {
+    any kept in result { kept.names == one.names }
+  }
+
+  var distinct = List<Shortfall>()
+  for one in found {
+    if not distinct.any(kept => kept.names == one.names) { distinct.push(one) }
+  }
+
+  distinct
 }
