@@ -25,7 +25,8 @@ with Night("a job's descendants are slowed, and a stranger in its process group 
     wait_until("there's a grandchild", lambda: os.path.exists("grandchild"))
     with open("grandchild") as file:
         grandchild = int(file.read())
-    stranger = subprocess.Popen(["sleep", "100"], process_group=south).pid
+    stranger = subprocess.Popen(["sleep", "100"]).pid
+    assert os.getpgid(stranger) == os.getpgid(south)
     try:
         night.control(f"--floor {FLOOR}")
         wait_until("the grandchild is lowered", lambda: niceness(grandchild) == {FLOOR}, seconds=60)

@@ -8,6 +8,10 @@ import subprocess
 import sys
 import time
 
+# A script starts its jobs as README.md advises: together, in the process group of a new session.
+if os.getsid(0) != os.getpid():
+    os.execvp("setsid", ["setsid", "--wait", sys.executable, *sys.argv])
+
 CPU = max(os.sched_getaffinity(0))
 CREW = os.path.join(os.path.dirname(os.path.abspath(__file__)), "crew.py")
 
@@ -42,14 +46,29 @@ def niceness(pid):
     return {int(stat(pid, thread)[16]) for thread in os.listdir(f"/proc/{pid}/task")}
 
 
+def pids():
+    return [int(name) for name in os.listdir("/proc") if name.isdigit()]
+
+
+def kill_session(session):
+    """Kills the rest of a session that this script began. Returns whether it was already empty."""
+    is_empty = True
+    for pid in pids():
+        with contextlib.suppress(OSError):
+            if pid != os.getpid() and os.getsid(pid) == session:
+                is_empty = is_empty and stat(pid)[0] == "Z"
+                os.kill(pid, signal.SIGKILL)
+    return is_empty
+
+
 def wakers_of(pid):
     """Returns the pids of the standby processes that would resume this one."""
     found = []
-    for name in filter(str.isdigit, os.listdir("/proc")):
-        with contextlib.suppress(OSError), open(f"/proc/{name}/cmdline", "rb") as file:
+    for other in pids():
+        with contextlib.suppress(OSError), open(f"/proc/{other}/cmdline", "rb") as file:
             words = file.read()
             if b"\0wake\0" in words and b"\0%d:" % pid in words:
-                found.append(int(name))
+                found.append(other)
     return found
 
 
@@ -78,9 +97,7 @@ class Night:
         return self
 
     def __exit__(self, failure, *_):
-        for child in reversed(self.children):
-            if child.poll() is None:
-                os.killpg(child.pid, signal.SIGKILL)
+        wait_until("all have ended", lambda: kill_session(os.getpid()))
         for child in self.children:
             child.wait()
         if failure and os.path.exists("log"):
@@ -89,12 +106,8 @@ class Night:
             if os.path.exists(job["progress"]):
                 os.remove(job["progress"])
 
-    def add(self, name, command, records, due_in, own_session=False, cpus=(CPU,)):
-        def prepare():
-            os.sched_setaffinity(0, cpus)
-            os.setsid() if own_session else os.setpgid(0, 0)
-
-        child = subprocess.Popen(command, preexec_fn=prepare)
+    def add(self, name, command, records, due_in, cpus=(CPU,)):
+        child = subprocess.Popen(command, preexec_fn=lambda: os.sched_setaffinity(0, cpus))
         self.children.append(child)
         due = datetime.datetime.now().astimezone() + datetime.timedelta(seconds=due_in)
         self.jobs.append(
@@ -102,11 +115,9 @@ class Night:
              "progress": name})
         return child.pid
 
-    def worker(
-        self, name, due_in, records=50_000, sleep=0, own_session=False, cpus=(CPU,), wrapper=(),
-    ):
+    def worker(self, name, due_in, records=50_000, sleep=0, cpus=(CPU,), wrapper=()):
         command = [*wrapper, sys.executable, "-c", WORKER, name, str(records), str(sleep)]
-        return self.add(name, command, records, due_in, own_session, cpus)
+        return self.add(name, command, records, due_in, cpus)
 
     def crew(self, name, due_in, habit, workers, records, cost, kind="processes", cpus=(CPU,)):
         words = [sys.executable, CREW, name, habit, kind, workers, records, cost]
