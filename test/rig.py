@@ -42,6 +42,12 @@ def is_stopped(pid):
     return stat(pid)[0] == "T"
 
 
+def is_running(pid):
+    with contextlib.suppress(OSError):
+        return stat(pid)[0] != "Z"
+    return False
+
+
 def niceness(pid):
     return {int(stat(pid, thread)[16]) for thread in os.listdir(f"/proc/{pid}/task")}
 
@@ -56,7 +62,7 @@ def kill_session(session):
     for pid in pids():
         with contextlib.suppress(OSError):
             if pid != os.getpid() and os.getsid(pid) == session:
-                is_empty = is_empty and stat(pid)[0] == "Z"
+                is_empty = is_empty and not is_running(pid)
                 os.kill(pid, signal.SIGKILL)
     return is_empty
 
@@ -91,13 +97,13 @@ class Night:
 
     def __init__(self, title):
         print(title, flush=True)
-        self.jobs, self.children = [], []
+        self.jobs, self.children, self.sessions = [], [], {os.getpid()}
 
     def __enter__(self):
         return self
 
     def __exit__(self, failure, *_):
-        wait_until("all have ended", lambda: kill_session(os.getpid()))
+        wait_until("all have ended", lambda: all([kill_session(each) for each in self.sessions]))
         for child in self.children:
             child.wait()
         if failure and os.path.exists("log"):
@@ -109,11 +115,14 @@ class Night:
     def add(self, name, command, records, due_in, cpus=(CPU,)):
         child = subprocess.Popen(command, preexec_fn=lambda: os.sched_setaffinity(0, cpus))
         self.children.append(child)
+        return self.add_running(name, child.pid, records, due_in)
+
+    def add_running(self, name, pid, records, due_in):
         due = datetime.datetime.now().astimezone() + datetime.timedelta(seconds=due_in)
         self.jobs.append(
-            {"name": name, "pid": child.pid, "due": due.isoformat(), "records": records,
+            {"name": name, "pid": pid, "due": due.isoformat(), "records": records,
              "progress": name})
-        return child.pid
+        return pid
 
     def worker(self, name, due_in, records=50_000, sleep=0, cpus=(CPU,), wrapper=()):
         command = [*wrapper, sys.executable, "-c", WORKER, name, str(records), str(sleep)]

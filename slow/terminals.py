@@ -1,0 +1,70 @@
+#!/usr/bin/env python3
+"""Whole nights for jobs that are started from a terminal, on a machine that's otherwise quiet.
+
+Run it in an empty folder, with the built program's path in PROGRAM.
+"""
+import os
+import sys
+
+sys.dont_write_bytecode = True
+TOP = os.path.join(os.path.dirname(os.path.abspath(__file__)), "..")
+sys.path.insert(0, os.path.join(TOP, "test"))
+from rig import CPU, Night, holds_for, is_stopped, niceness, wait_until
+from terminal import Terminal, job
+
+OPTIONS = "--interval 1s --margin 2s"
+NORTH, SOUTH = job("north", 3000, CPU), job("south", 3000, CPU)
+UNDER_SETSID = f"setsid sh -c '{NORTH} & {SOUTH} & wait'"
+
+
+def start(night, line):
+    terminal = Terminal(night)
+    terminal.type(line)
+    terminal.started("north", 3000, 26)
+    return terminal, terminal.started("south", 3000, 200)
+
+
+def expect_all_records():
+    for name in ["north", "south"]:
+        with open(name) as file:
+            assert int(file.read()) == 3000, f"{name} didn't do all its records"
+
+
+with Night("the shell that started them under nohup exits") as night:
+    terminal, south = start(night, f"nohup {NORTH} & nohup {SOUTH} &")
+    controller = night.control(OPTIONS)
+    holds_for(10, "south runs", lambda: not is_stopped(south))
+    terminal.log_out()
+    controller.wait(60)
+    expect_all_records()
+    assert all(night.log().count(f"{name} won't be paused") == 1 for name in ["north", "south"])
+
+with Night("the script that started them ends") as night:
+    _, south = start(night, f"sh -c '{NORTH} & {SOUTH} & sleep 10; touch ended'")
+    controller = night.control(f"{OPTIONS} --floor 10")
+    wait_until("the script ends", lambda: is_stopped(south) or os.path.exists("ended"))
+    assert os.path.exists("ended") and min(niceness(south)) > os.nice(0)
+    controller.wait(60)
+    expect_all_records()
+    assert "pausing south" in night.log() or "north finished with" in night.log()
+
+with Night("they're started under setsid, and the shell exits in a pause") as night:
+    terminal, south = start(night, UNDER_SETSID)
+    controller = night.control(OPTIONS)
+    wait_until("south is paused", lambda: is_stopped(south))
+    terminal.log_out()
+    assert is_stopped(south) and controller.wait(60) == 0
+    expect_all_records()
+    assert "be paused" not in night.log()
+
+with Night("README.md's example shows a pause") as night:
+    with open(os.path.join(TOP, "README.md")) as file:
+        example = file.read().partition("To try it")[2].split("\n\n")[1]
+    os.makedirs("tmp", exist_ok=True)
+    os.symlink(os.environ["PROGRAM"], "tmp/meter-batches")
+    terminal = Terminal(night)
+    for line in example.splitlines():
+        terminal.type(line.removeprefix("    "))
+    wait_until("it has ended", lambda: "south finished" in terminal.screen, seconds=60)
+    assert "pausing south" in terminal.screen and "north finished with" in terminal.screen
+    assert "won't be paused" not in terminal.screen
