@@ -1,10 +1,13 @@
 // Makes the files that /proc has for a thread.
 
 // It's the first thread of a process, unless it's a `thread_of` another. It's `allowed` to run on
-// that many of the first processors.
+// that many of the first processors. `foreground` is the process group that has its terminal.
 pub data FakeTask {
   pid: Int,
   parent: Int = 1,
+  group: Int = 50,
+  session: Int = 50,
+  foreground: Int = -1,
   thread_of: Int? = none,
   state: Text = "R",
   ran: Duration = 0s,
@@ -16,7 +19,8 @@ pub data FakeTask {
 }
 
 pub fn FakeTask.files(self) -> List<(Text, Text)> {
-  stat = "{@pid} (job) {@state} {@parent} {"0 ".repeat(9)}{@ran / 10ms} 0 0 0 20 {@nice} 1 0 "
+  stat = "{@pid} (job) {@state} {@parent} {@group} {@session} 0 {@foreground} "
+    + "0 0 0 0 0 {@ran / 10ms} 0 0 0 20 {@nice} 1 0 "
     + "{@start_time} {"0 ".repeat(16)}{@processor} {"0 ".repeat(13)}\n"
   thread = "/proc/{@thread_of else @pid}/task/{@pid}"
   var files: List<(Text, Text)> = [

@@ -5,7 +5,8 @@ import sim
 import system { Disks, FakeDisk, FakeEnv, FakeStdout }
 import unix { FakeProcess, Process, ProcessControl }
 import ./fake_machine { Batch, Costs, Crew, Feed, Hardware, Machine, Running, step }
-import ./fake_proc
+import ./fake_proc { FakeTask }
+import ./fake_sessions { Launch }
 import ./holdups { FakeHoldups, Holdup, Holdups, SlowPrints, SlowReads }
 import ./linux
 
@@ -24,11 +25,12 @@ with Fs, Disk, Disks, FileInfo, FileControl = FakeDisk.new(),
   Net = FakeStreams.new(),
   Process, ProcessControl = FakeProcess.new()
 
-fn publish(job: Running) {
-  for task in job.tasks() {
-    for (path, text) in task.files() { Fs.write_file(path, text) }
-  }
+fn put(task: FakeTask) {
+  for (path, text) in task.files() { Fs.write_file(path, text) }
+}
 
+fn publish(job: Running) {
+  for task in job.tasks() { put(task) }
   Fs.write_file(job.batch.name, "{job.reported()}\n")
 }
 
@@ -77,8 +79,12 @@ fn run_night(
   rules: Rules = pausing,
   hardware: Hardware = Hardware {},
 ) -> Outcome {
+  run_night_on(Machine.new(batches, hardware), rules)
+}
+
+fn run_night_on(take machine: Machine, rules: Rules = pausing) -> Outcome {
   for (path, text) in fake_proc.machine_files { Fs.write_file(path, text) }
-  var machine = Machine.new(batches, hardware), listed = List<Job>()
+  var listed = List<Job>()
   Fs.write_file("/proc/stat", machine.stat())
   for job in machine.jobs {
     publish(job)
@@ -525,4 +531,29 @@ test "no priority is lowered for a job that never needs help for five rounds in 
   south = Batch { name: "south", work: 90s, due_in: 9h }
   outcome = run_night([north, south], Rules { ..pausing, floor: 9 })
   expect outcome.log.contains("pausing south") and outcome.jobs[1].task.nice == 0
+}
+
+test "a job is paused just if that can't cost it its life, however it was started" (
+  launch: Launch,
+) {
+  set_time_limit(120s)
+  var machine = Machine.new(
+    [
+      Batch { name: "north", work: 20s, due_in: 35s },
+      Batch { name: "south", work: 20s, due_in: 1h, crew: Crew { size: 1 } },
+    ],
+    Hardware {},
+  )
+
+  edit south = machine.jobs[1]
+  (launchers, first, worker) = launch.processes(south.task.pid, south.workers[0].pid)
+  south.task = first
+  south.workers[0] = worker
+  for launcher in launchers { put(launcher) }
+
+  is_at_risk = [first, worker].any(task => task.group == task.foreground)
+    or fake_sessions.is_hung_up_if_stopped([first, worker], launchers)
+  log = run_night_on(machine).log
+  expect Process.sent_signals.is_empty() == is_at_risk
+  expect log.count("won't be paused") == if is_at_risk { 1 } else { 0 }
 }
