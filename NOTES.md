@@ -1,29 +1,25 @@
 # Notes
 
 ## Open questions about the spec
-1. **Should a job that a pause could kill be left unpaused?** If a shell or a launcher gave a job
-   its own process group, and exits while the job is paused, Linux ends the job with SIGHUP. An
-   interactive bash ends it even under `nohup`. For now it's paused, and README.md says to use
-   `setsid`. Refusing would mean no pauses for a job that's started from a terminal with `&`.
-2. **Should a pool of workers that each mostly wait for the network be helped?** By the 40% rule it
+1. **Should a pool of workers that each mostly wait for the network be helped?** By the 40% rule it
    is, since one of them is nearly always awake. With 24 workers that each slept for about 90% of
    the time, another job was paused and lowered to nice 6, and the pool gained 5%. Its counts look
    like those of workers that take turns. The jobs file could say which kind a job is.
-3. **Should a job be able to say that its later records will cost more?** Rule 2 can only go by what
+2. **Should a job be able to say that its later records will cost more?** Rule 2 can only go by what
    has been measured. In one simulated night, a job whose cost tripled halfway would have taken
    200 s if left alone, and was due in 500 s. With only pauses it took 489 s. With a floor, it was
    lowered before the rise, and took 620 s.
-4. **Should a count from an earlier night be believed?** For now it is. A job that dies before it
+3. **Should a count from an earlier night be believed?** For now it is. A job that dies before it
    overwrites last night's full count is said to have finished on time. The controller could ignore
    a file that's older than the job's process, but a job that has already ended would need a start
    time in the jobs file.
-5. **Should a job that I stop during a pause stay stopped?** For now it's resumed with the pause.
+4. **Should a job that I stop during a pause stay stopped?** For now it's resumed with the pause.
    /proc shows the second SIGSTOP as pending, so it could be left. But two controllers would then
    take each other's pauses for mine, and leave the job stopped, which seemed worse.
-6. **Should the controller carry on if it can't write its log?** For now a full disk or a closed
+5. **Should the controller carry on if it can't write its log?** For now a full disk or a closed
    pipe ends it with code 2, and the jobs get no more help. If it went on, its warnings would be
    lost.
-7. **Is it enough to add up whole sets of processors?** Where jobs' processors overlap only in part,
+6. **Is it enough to add up whole sets of processors?** Where jobs' processors overlap only in part,
    some work that can't fit gets just the jobs' own warnings of lateness. That takes a case like
    this: for the first hour, one job needs processor 1 and another needs two of 1, 2 and 3, while
    two more need seven hours of 1 and 2 within four. Finding them all would take a search of
@@ -41,6 +37,7 @@
 7. If the remaining work can't fit before a deadline, I'm told as soon as it has been measured.
 8. A job that's behind because other jobs have its processors gets help from those with time to
    spare, whether its workers are all busy or take turns.
+9. A pause never costs a job its life because whatever started it has exited.
 
 Rules 5 and 6 each have a gap that Linux leaves. The controller and its standby process can both be
 killed in a pause, and a job that I stop during a pause, or just before one, is resumed with it.
@@ -89,6 +86,10 @@ apart, and the limits of that.
   allows for a rise in its count having been seen late.
 - If the controller is held up for over a round, it says so, and slows nobody until it has measured
   the jobs again. If it's held up as it measures them, it starts that look over.
+- A job isn't paused while one of its process groups has a terminal, or has a member whose parent is
+  in another group of the same session. That doesn't count if the member is the job's own, and its
+  parent is too or is process 1. A parent that /proc hides counts, unless the group began its session.
+  Other jobs are paused in its place, and it may be paused again in the first round that it's safe.
 - A job isn't paused while all its threads are asleep, or if it uses under a tenth of a processor.
 - A priority is lowered only once the job that's behind has needed help for five rounds in a row,
   and that count then starts again.

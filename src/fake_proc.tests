@@ -1,4 +1,5 @@
 // Makes the files that /proc has for a thread.
+import ./proc
 
 // It's the first thread of a process, unless it's a `thread_of` another. It's `allowed` to run on
 // that many of the first processors. `foreground` is the process group that has its terminal.
@@ -18,10 +19,16 @@ pub data FakeTask {
   allowed: Int = 1,
 }
 
-pub fn FakeTask.files(self) -> List<(Text, Text)> {
-  stat = "{@pid} (job) {@state} {@parent} {@group} {@session} 0 {@foreground} "
+fn FakeTask.stat_file(self) -> Text {
+  "{@pid} (job) {@state} {@parent} {@group} {@session} 0 {@foreground} "
     + "0 0 0 0 0 {@ran / 10ms} 0 0 0 20 {@nice} 1 0 "
     + "{@start_time} {"0 ".repeat(16)}{@processor} {"0 ".repeat(13)}\n"
+}
+
+pub fn FakeTask.stat(self) -> proc.Stat { proc.parse_stat(@stat_file()) else panic("it's valid") }
+
+pub fn FakeTask.files(self) -> List<(Text, Text)> {
+  stat = @stat_file()
   thread = "/proc/{@thread_of else @pid}/task/{@pid}"
   var files: List<(Text, Text)> = [
     ("{thread}/stat", stat),

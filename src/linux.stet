@@ -1,6 +1,7 @@
 // Reads /proc. A process or a thread may end at any moment, and is then left out.
 import error
 import io
+import ./dangers
 import ./proc
 import ./processes { ProcessId, Table }
 import ./snapshot { Snapshot, Thread }
@@ -124,6 +125,7 @@ pub fn read_job(all: Table, root: ProcessId, online: proc.Cpus) -> Snapshot? {
     }
   }
 
+  job.danger = dangers.of_pausing(job.processes, all)
   job
 }
 

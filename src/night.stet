@@ -4,6 +4,7 @@ import system
 import tasks
 import zone { Zone }
 import ./capacity { Capacity }
+import ./dangers
 import ./fit
 import ./glances { Seen }
 import ./jobs { Job }
@@ -85,15 +86,16 @@ fn Night.now(self) -> Now { Now { at: Clock.now(), zone: @zone } }
 
 fn Night.say(self, message: Str) { io.write_stdout("{@now().time_in(0s)} {message}\n") }
 
-// Says something at once, and then no more often than the forecasts are printed.
+// Says something at once, and if at all again, no more often than the forecasts are printed.
 fn Night.notify(edit self, notice: Notice) {
   claim if succeeds {
     Night.say(_, notice.text) called
       or ((old @last_said).get(notice.topic) is some(said)
-        and @last_look - said < @schedule.report_every)
+        and (notice.is_said_once or @last_look - said < @schedule.report_every))
   }
 
-  if @last_said.get(notice.topic) is some(said) and @last_look - said < @schedule.report_every {
+  if @last_said.get(notice.topic) is some(said)
+      and (notice.is_said_once or @last_look - said < @schedule.report_every) {
     return
   }
 
@@ -174,6 +176,16 @@ fn Night.round(edit self, now: Now) -> Duration {
   claim before priorities.lower(threads, _) {
     every thread in threads {
       (old self).is_in_job_on_time(thread.pid, (old self).outlooks(now.at))
+    }
+  }
+
+  // Nor is one paused if its job could be killed by the exit of whatever started it.
+  claim before pauses.pause(targets, _) {
+    every target in targets {
+      any tracked in old @trackers {
+        tracked.snapshot.processes.has(target)
+          and dangers.is_safe_to_pause(tracked.snapshot.processes, old @all)
+      }
     }
   }
 
@@ -383,6 +395,10 @@ fn Night.warnings(self, outlooks: [Outlook], now: Now) -> List<Notice> {
   should_be_measured = @last_look - @start >= @schedule.interval * meter.recent_rounds * 2
   var notices = fit.shortfalls(outlooks, @capacity).map(found => report.cannot_fit(found, now))
   for at, job in outlooks {
+    if @rules.pause > 0s and @trackers[at].snapshot.danger is some(danger) {
+      notices.push(report.in_danger(job.name, danger))
+    }
+
     is_unreadable = @trackers[at].progress is :unreadable(_)
     if @trackers[at].progress is :unreadable(why) { notices.push(report.unreadable(job.name, why)) }
     if report.trouble(job, should_be_measured and not is_unreadable, now) is some(notice) {

@@ -557,3 +557,66 @@ test "a job is paused just if that can't cost it its life, however it was starte
   expect Process.sent_signals.is_empty() == is_at_risk
   expect log.count("won't be paused") == if is_at_risk { 1 } else { 0 }
 }
+
+// South is started by a script, which is in its terminal's foreground.
+const nightly_script = FakeTask { pid: 11, parent: 10, group: 11, session: 10, foreground: 11 }
+
+fn with_south_under_script(batches: [Batch], hardware: Hardware = Hardware {}) -> Machine {
+  put(FakeTask { ..nightly_script, pid: 10, parent: 1, group: 10 })
+  put(nightly_script)
+  var machine = Machine.new(batches, hardware)
+  edit south = machine.jobs[1].task
+  south = FakeTask {
+    ..nightly_script,
+    pid: south.pid,
+    parent: nightly_script.pid,
+    allowed: south.allowed,
+  }
+
+  machine
+}
+
+test "a job that can't be paused safely is warned of at once, and only once, unless none is" {
+  batches = three_districts().map(batch => Batch { ..batch, work: 4m, due_in: 1h })
+  pause = each(0s, 1s)
+  log = run_night_on(with_south_under_script(batches), Rules { ..pausing, pause }).log
+  expect log.count("warning")
+    == log.count(
+      "09:00:00 warning: south won't be paused while it's in a terminal's foreground. "
+        + "To let it be paused, start it with setsid or as a service\n"
+    )
+    == if pause == 0s { 0 } else { 1 }
+}
+
+test "another job is paused in its place" {
+  batches = three_districts().map(batch => Batch { ..batch, work: 90s })
+  outcome = run_night_on(with_south_under_script(batches, Hardware { processors: 2 }))
+  expect outcome.is_all_on_time and outcome.log.contains("pausing east at times, to help north")
+  expect Process.sent_signals.all(signal => signal.pid == 102)
+}
+
+test "it's still helped" {
+  outcome = run_night_on(with_south_under_script([
+    Batch { name: "north", work: 30s, due_in: 1h },
+    Batch { name: "south", work: 30s, due_in: 52s },
+  ]))
+  expect outcome.is_all_on_time and outcome.log.contains("pausing north at times, to help south")
+}
+
+test "it's still lowered, and is paused once its script has ended" {
+  var machine = with_south_under_script([
+    Batch { name: "north", work: 100s, due_in: 110s },
+    Batch { name: "south", work: 100s, due_in: 1h },
+  ])
+  machine.jobs[1].task.foreground = 10
+  _ = tasks.all(
+    () => run_night_on(machine, Rules { ..pausing, floor: 3 }),
+    () => {
+      _ = tasks.sleep(61s)
+      expect Process.sent_signals.is_empty() and niceness(101) == 3
+      put(FakeTask { ..nightly_script, state: "Z" })
+      _ = tasks.sleep(5s)
+      expect is_paused(101)
+    },
+  )
+}

@@ -84,7 +84,7 @@ spec fn still_on_time(action: Action, needs: Duration, giver: Outlook, rules: Ru
 
 spec fn keeps_limits(action: Action, giver: Outlook, rules: Rules) -> Bool {
   match action {
-    :pause => rules.pause > 0s
+    :pause => rules.pause > 0s and giver.can_pause
     :lower(nice) => rules.floor is some(floor) and nice <= floor and 1 <= nice - giver.nice <= 3
   }
 }

@@ -10,10 +10,14 @@ pub type Cpus = Set<Int>
 pub type State = runnable | stopped | exited | sleeping
 
 // The stat file of a process or a thread. `cpu` includes the children that it has waited for, and
-// `processor` is the one that it last ran on.
+// `processor` is the one that it last ran on. `group` is its process group, and `foreground` is the
+// one that has its terminal, or -1.
 pub data Stat {
   state: State,
   parent: Int,
+  group: Int,
+  session: Int,
+  foreground: Int,
   cpu: Duration,
   nice: Nice,
   threads: Int,
@@ -46,6 +50,9 @@ pub fn parse_stat(text: Str) -> Stat? {
   Stat {
     state: state_of(try fields.first()),
     parent: try stat_field(fields, 4),
+    group: try stat_field(fields, 5),
+    session: try stat_field(fields, 6),
+    foreground: try stat_field(fields, 8),
     cpu,
     nice: try Nice.of(try stat_field(fields, 19)),
     threads: try stat_field(fields, 20),

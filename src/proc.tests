@@ -1,4 +1,4 @@
-const after_name = "R 2057 2057 1418 0 -1 4194304 104 0 0 0 300 20 4 1 25 5 2 0 20325 3133440 418 "
+const after_name = "R 2057 2060 1418 0 -1 4194304 104 0 0 0 300 20 4 1 25 5 2 0 20325 3133440 418 "
   + "18446744073709551615 948010 948010 140731 0 0 0 0 0 0 0 0 0 17 3 0 0 0 0 0\n"
 
 test "a stat file is read, whatever the program's name" {
@@ -6,6 +6,9 @@ test "a stat file is read, whatever the program's name" {
   expect parse_stat("2075 ({name}) {after_name}") == Stat {
     state: :runnable,
     parent: 2057,
+    group: 2060,
+    session: 1418,
+    foreground: -1,
     cpu: 3.25s,
     nice: 5,
     threads: 2,

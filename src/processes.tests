@@ -1,19 +1,11 @@
+import ./fake_proc { FakeTask }
+
 type Near = Int where 1 <= it <= 7
 
 // Process 1 has the first of these parents, process 2 the second, and so on.
 fn table_of(parents: [Near]) -> Table {
   var all = Table { stats: Map() }
-  for at, parent in parents {
-    all.stats[at + 1] = proc.Stat {
-      state: :runnable,
-      parent,
-      cpu: 0s,
-      nice: 0,
-      threads: 1,
-      start_time: 7,
-      processor: 0,
-    }
-  }
+  for at, parent in parents { all.stats[at + 1] = FakeTask { pid: at + 1, parent }.stat() }
 
   all
 }

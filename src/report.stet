@@ -1,6 +1,7 @@
 // The words that the operator reads.
 import unicode
 import zone { Zone }
+import ./dangers { Danger }
 import ./fit { Shortfall }
 import ./jobs { Job }
 import ./meter
@@ -38,9 +39,13 @@ pub fn ending(job: Job, how: Ending) -> Text {
 }
 
 // Something that may stay true for many rounds. Notices with the same `topic` are repeats.
-pub data Notice { topic: Text, text: Text }
+pub data Notice { topic: Text, text: Text, is_said_once: Bool = false }
 
 pub fn warning(topic: Str, text: Str) -> Notice { Notice { topic, text: "warning: {text}" } }
+
+fn single_warning(topic: Str, text: Str) -> Notice {
+  Notice { ..warning(topic, text), is_said_once: true }
+}
 
 pub fn cannot_fit(found: Shortfall, now: Now) -> Notice {
   names = found.names.join(", ")
@@ -58,6 +63,18 @@ pub fn pausing(giver: Str, behind: Str) -> Notice {
     topic: "pausing {giver} for {behind}",
     text: "pausing {giver} at times, to help {behind}",
   }
+}
+
+pub fn in_danger(name: Str, danger: Danger) -> Notice {
+  why = match danger {
+    :foreground => "it's in a terminal's foreground"
+    :launcher => "it could be killed if its shell or launcher exited during a pause"
+  }
+
+  single_warning(
+    "danger {name}",
+    "{name} won't be paused while {why}. To let it be paused, start it with setsid or as a service",
+  )
 }
 
 pub fn unreadable(name: Str, why: Str) -> Notice {

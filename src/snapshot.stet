@@ -1,4 +1,5 @@
 // What Linux says about a job at one moment.
+import ./dangers { Danger }
 import ./jobs { Pid }
 import ./proc
 import ./processes { ProcessId, Table }
@@ -14,7 +15,13 @@ pub data Thread {
 }
 
 // `cpu` is all the processor time that these processes and their finished children have used.
-pub data Snapshot { processes: List<ProcessId>, threads: List<Thread>, cpu: Duration }
+// `danger` is why a pause could kill them.
+pub data Snapshot {
+  processes: List<ProcessId>,
+  threads: List<Thread>,
+  cpu: Duration,
+  danger: Danger? = none,
+}
 
 // Each process and thread is of that family, and each process has the table's start time.
 pub spec fn Snapshot.has_only_family(self, root: Pid, all: Table) -> Bool {
@@ -29,12 +36,13 @@ spec fn Snapshot.has_whole_family(self, root: Pid, all: Table) -> Bool {
   }
 }
 
-// It has just the family of `root`, which is still running.
+// It has just the family of `root`, which is still running, and any danger has been found.
 pub spec fn Snapshot.is_of(self, root: ProcessId, all: Table) -> Bool {
   opaque
   all.find(root.pid) == root
     and @has_only_family(root.pid, all)
     and @has_whole_family(root.pid, all)
+    and (@danger is none) == dangers.is_safe_to_pause(@processes, all)
 }
 
 pub fn Snapshot.is_stopped(self) -> Bool { @threads.any(thread => thread.stat.state is :stopped) }

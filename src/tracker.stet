@@ -98,6 +98,7 @@ pub fn Tracker.outlook(self, now: Moment) -> Outlook {
   }
 
   claim every thread in @snapshot.threads { result.nice <= thread.stat.nice }
+  claim if result.can_pause { @snapshot.danger is none }
   claim result.until_due == @job.due - now
   claim if @progress is :count(..) and not @snapshot.is_stopped() {
     identical(result.forecast, @meter.forecast(@job.records))
@@ -120,7 +121,7 @@ pub fn Tracker.outlook(self, now: Moment) -> Outlook {
     is_stopped,
     paused: @paused_in_all,
     // A sleep or a read would carry on during a pause, and make the job look faster than it is.
-    can_pause: @snapshot.is_runnable() and not @is_pause_refused,
+    can_pause: @snapshot.is_runnable() and not @is_pause_refused and @snapshot.danger is none,
     can_lower: not @is_lowering_refused,
     rounds_behind: @rounds_behind,
   }

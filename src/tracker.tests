@@ -1,4 +1,5 @@
 import zone
+import ./fake_proc { FakeTask }
 import ./proc { Nice, State, Times }
 import ./report
 import ./snapshot { Thread }
@@ -11,7 +12,7 @@ fn snapshot_of(threads: [(State, Nice)], times: Times) -> Snapshot {
       pid: 100,
       id,
       group: "top",
-      stat: proc.Stat { state, parent: 1, cpu: 0s, nice, threads: 1, start_time: 7, processor: 0 },
+      stat: proc.Stat { ..FakeTask { pid: 100, nice }.stat(), state },
       times: if id == 0 { times } else { Times { ran: 0s, waited: 0s } },
       allowed: Set.of([0]),
     })

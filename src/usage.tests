@@ -1,15 +1,8 @@
+import ./fake_proc { FakeTask }
 import ./snapshot { Thread }
 
 fn thread(id: Int, ran: Duration, waited: Duration, cpu: Int = 0) -> Thread {
-  stat = proc.Stat {
-    state: :runnable,
-    parent: 1,
-    cpu: 0s,
-    nice: 0,
-    threads: 1,
-    start_time: 7,
-    processor: cpu,
-  }
+  stat = FakeTask { pid: 100, processor: cpu }.stat()
 
   Thread { pid: 1, id, group: "top", stat, times: Times { ran, waited }, allowed: Set.of([cpu]) }
 }

@@ -52,9 +52,9 @@ for place, ending in [("foreground", ""), ("background", "&")]:
         expect_warnings(night, 1)
 
 with Night("a job in the foreground isn't paused, even if it leads its session") as night:
-    _, south = start(night, f"{NORTH} & exec {SOUTH}")
+    _, south = start(night, f"({NORTH} &); exec {SOUTH}")
     holds_for(2, "south runs", lambda: not is_stopped(south))
-    expect_warnings(night, 1)
+    assert night.log().count("south won't be paused while it's in a terminal's foreground") == 1
 
 with Night("a job under setsid is paused, and outlives its terminal") as night:
     terminal, south = start(night, f"setsid sh -c '{NORTH} & {SOUTH} & wait'")
