@@ -1,5 +1,6 @@
 // These tests run the real main on a simulated machine.
-import server/scenarios { CommandResult, run_command, start_command, wait, write_file }
+import unix { Process }
+import server/scenarios { CommandResult, HostProcess, run_command, start_command, wait, write_file }
 import ./fake_proc { FakeTask }
 
 fn with_tool(scene: fn()) {
@@ -154,5 +155,75 @@ test "a job that hangs just after its first reports is warned of" with scenarios
     ]
     controller.signal(:term)
     expect controller.wait_for_exit(1s) == 143
+  })
+}
+
+// Linux counts a process's start in hundredths of a second since the machine's.
+fn starting_now(pid: Int) -> FakeTask {
+  FakeTask { pid, start_time: Process.read_clock(:since_boot) / 10_000_000 }
+}
+
+// Returns the jobs file for north alone.
+fn north_due_in(time: Duration) -> Text {
+  "[{north.replace("2027-03-01T10:00:00Z", "{Clock.now() + time}")}]"
+}
+
+// North starts 20 hours after its full count was written, at 09:00 on March 1.
+fn start_with_last_nights_count() -> (FakeTask, HostProcess) {
+  write_file("n", "900\n")
+  wait(20h)
+  task = starting_now(100)
+  put(task)
+  write_file("jobs.json", north_due_in(1h))
+  (task, start_command("run jobs.json --interval 1s --margin 2s"))
+}
+
+const old_count_warning = "warning: north isn't running, and is incomplete: "
+  + "its count of 900 is an old one, written at 2027-03-01 09:00:00\n"
+
+test "a job that dies with only last night's count is incomplete" with scenarios {
+  with_tool(() => {
+    (task, controller) = start_with_last_nights_count()
+    wait(2.5s)
+    put(FakeTask { ..task, state: "Z" })
+    expect controller.wait_for_exit(1m) == 1
+    expect controller.stdout() == "05:00:00 watching 1 job\n05:00:03 {old_count_warning}"
+  })
+}
+
+test "one that hangs has no forecast, and is warned of after ten rounds" with scenarios {
+  with_tool(() => {
+    (task, controller) = start_with_last_nights_count()
+    wait(15s)
+    log = controller.stdout()
+    expect log.lines().any(row => row.starts_with("  north  ") and row.ends_with("no forecast"))
+    expect log.lines().filter(line => line.contains("warning"))
+      == ["05:00:10 warning: north has reported too little progress for a forecast"]
+    put(FakeTask { ..task, state: "Z" })
+    expect controller.wait_for_exit(1m) == 1
+  })
+}
+
+test "one that writes the same count again has finished" with scenarios {
+  with_tool(() => {
+    (task, controller) = start_with_last_nights_count()
+    wait(14.5s)
+    write_file("n", "900\n")
+    put(FakeTask { ..task, state: "Z" })
+    expect controller.wait_for_exit(1m) == 0
+    expect controller.stdout().contains("north finished with 59m45s to spare")
+  })
+}
+
+test "a job that has already ended isn't credited with a count from a day before its deadline"
+    with scenarios {
+  with_tool(() => {
+    write_file("n", "900\n")
+    (age, exit_code, ending) =
+      each((24h, 1, old_count_warning), (1h, 0, "north finished with 2h00m to spare\n"))
+    wait(age)
+    write_file("jobs.json", north_due_in(1h))
+    outcome = run_command("run jobs.json")
+    expect outcome.exit_code == exit_code and outcome.stdout.contains(ending)
   })
 }
