@@ -227,3 +227,59 @@ test "a job that has already ended isn't credited with a count from a day before
     expect outcome.exit_code == exit_code and outcome.stdout.contains(ending)
   })
 }
+
+type Few = Int where 0 <= it <= 30
+type Gap = halves_of_seconds(Few) | hours(Few)
+
+// The quarter keeps clear of the limits, as the simulated clock also moves while a program runs.
+fn Gap.length(self) -> Duration {
+  250ms + match self {
+    :halves_of_seconds(halves) => 500ms * halves
+    :hours(hours) => 1h * hours
+  }
+}
+
+type Rewrite = not_at_all | before_watched | while_watched
+
+test "a job is credited with a count just if it could have written it" (
+  is_full: Bool,
+  until_started: Gap,
+  until_watched: Gap,
+  rewrite: Rewrite,
+  due_in: Gap,
+  has_ended_first: Bool,
+) with scenarios {
+  set_time_limit(120s)
+  with_tool(() => {
+    count = if is_full { "900" } else { "456" }
+    write_file("n", count)
+    var written = Clock.now()
+    wait(until_started.length())
+    (task, started) = (starting_now(100), Clock.now())
+    wait(until_watched.length())
+    if rewrite is :before_watched {
+      write_file("n", count)
+      written = Clock.now()
+    }
+
+    if not has_ended_first { put(task) }
+    due = Clock.now() + due_in.length()
+    write_file("jobs.json", north_due_in(due_in.length()))
+    controller = start_command("run jobs.json --interval 1s")
+    wait(2.5s)
+    if rewrite is :while_watched and not has_ended_first {
+      write_file("n", count)
+      written = Clock.now()
+    }
+
+    wait(4s)
+    put(FakeTask { ..task, state: "Z" })
+    is_its_own = if has_ended_first { due - written < 24h } else { started - written <= 2s }
+    is_on_time = is_its_own and is_full and written <= due
+    expect controller.wait_for_exit(1m) == if is_on_time { 0 } else { 1 }
+    log = controller.stdout()
+    expect ["north finished", "only {count} of", "{count}/900"].any(words => log.contains(words))
+      == is_its_own
+    expect log.contains("is an old one") == not is_its_own
+  })
+}
