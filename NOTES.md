@@ -9,17 +9,13 @@
    has been measured. In one simulated night, a job whose cost tripled halfway would have taken
    200 s if left alone, and was due in 500 s. With only pauses it took 489 s. With a floor, it was
    lowered before the rise, and took 620 s.
-3. **Should a count from an earlier night be believed?** For now it is. A job that dies before it
-   overwrites last night's full count is said to have finished on time. The controller could ignore
-   a file that's older than the job's process, but a job that has already ended would need a start
-   time in the jobs file.
-4. **Should a job that I stop during a pause stay stopped?** For now it's resumed with the pause.
+3. **Should a job that I stop during a pause stay stopped?** For now it's resumed with the pause.
    /proc shows the second SIGSTOP as pending, so it could be left. But two controllers would then
    take each other's pauses for mine, and leave the job stopped, which seemed worse.
-5. **Should the controller carry on if it can't write its log?** For now a full disk or a closed
+4. **Should the controller carry on if it can't write its log?** For now a full disk or a closed
    pipe ends it with code 2, and the jobs get no more help. If it went on, its warnings would be
    lost.
-6. **Is it enough to add up whole sets of processors?** Where jobs' processors overlap only in part,
+5. **Is it enough to add up whole sets of processors?** Where jobs' processors overlap only in part,
    some work that can't fit gets just the jobs' own warnings of lateness. That takes a case like
    this: for the first hour, one job needs processor 1 and another needs two of 1, 2 and 3, while
    two more need seven hours of 1 and 2 within four. Finding them all would take a search of
@@ -38,12 +34,14 @@
 8. A job that's behind because other jobs have its processors gets help from those with time to
    spare, whether its workers are all busy or take turns.
 9. A pause never costs a job its life because whatever started it has exited.
+10. A count from before a job started is never taken for its work.
 
 Rules 5 and 6 each have a gap that Linux leaves. The controller and its standby process can both be
 killed in a pause, and a job that I stop during a pause, or just before one, is resumed with it.
 Rules 4 and 6 have another: `renice` takes only an id, so it can't tell if a thread was lowered or
 replaced in the moment since it was last read. README.md says how the jobs of rules 3 and 8 are told
-apart, and the limits of that.
+apart, and the limits of that. It also gives rule 10's limit, for a job that ended before the
+controller started.
 
 ## Other rules that a user would notice
 **Jobs**
@@ -55,8 +53,11 @@ apart, and the limits of that.
   on time if its progress file has all its records, and was last written by the deadline.
 - A process whose parent has ended is no longer a part of the job, unless the job adopts it.
 - A job that has reported all its records but is still running is never slowed or helped.
-- An empty progress file is no news. One that's missing or holds anything else leaves the job with
-  no forecast until it's readable again. A count that goes back starts the measuring again.
+- An empty progress file is no news, and nor is an old count. One that's missing or holds anything
+  else leaves the job with no forecast until it has a count again. A count that goes back starts the
+  measuring again.
+- A job's start is dated by the clock as it was when the controller started. If the clock is then set
+  back to before that, the job's counts are ignored until it catches up.
 
 **Forecasts**
 - A job has a forecast once its count has been seen to rise twice. It's warned of if it has none

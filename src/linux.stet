@@ -1,6 +1,7 @@
 // Reads /proc. A process or a thread may end at any moment, and is then left out.
 import error
 import io
+import unix { Process }
 import ./dangers
 import ./proc
 import ./processes { ProcessId, Table }
@@ -37,6 +38,8 @@ pub fn check_kernel() {
     "this needs /proc, and a kernel that was built with CONFIG_SCHED_INFO",
   )
 }
+
+pub fn boot_time() -> Moment { Clock.now() - 1us * (Process.read_clock(:since_boot) / 1000) }
 
 pub fn idle_times() -> Map<Int, Duration> {
   read_parsed("/proc/stat", proc.parse_idle) else fail error.other("/proc/stat can't be read")

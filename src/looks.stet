@@ -27,8 +27,19 @@ pub spec fn are_readings_of(readings: [Reading], subjects: [Subject], all: Table
   }
 }
 
-fn once(subjects: [Subject]) -> Look {
+// No count is from before its job's first process started.
+spec fn has_no_old_count(readings: [Reading], subjects: [Subject], booted: Moment) -> Bool {
+  every at, reading in readings {
+    if reading.reported is :count(_, written) {
+      subjects.get(at) is some(subject)
+        and progress.could_have_written(:started(subject.root.started(booted)), written)
+    }
+  }
+}
+
+fn once(subjects: [Subject], booted: Moment) -> Look {
   claim if succeeds { are_readings_of(result.readings, subjects, result.all) }
+  claim if succeeds { has_no_old_count(result.readings, subjects, booted) }
 
   began = Clock.monotonic()
   idle = linux.idle_times()
@@ -37,7 +48,7 @@ fn once(subjects: [Subject]) -> Look {
   var readings = List<Reading>()
   for subject in subjects {
     // The count is read after the processes, so that a job that has ended shows its last one.
-    reported = progress.read(subject.job.progress)
+    reported = progress.read(subject.job.progress, :started(subject.root.started(booted)))
     readings.push(Reading { reported, snapshot: linux.read_job(all, subject.root, online) })
   }
 
@@ -46,12 +57,18 @@ fn once(subjects: [Subject]) -> Look {
 
 // Looks that are all slow do no harm, since each job's counts are then late by the same time. So
 // this one only has to be about as quick as the last.
-pub fn without_holdup(subjects: [Subject], last_took: Duration, interval: Duration) -> Look {
+pub fn without_holdup(
+  subjects: [Subject],
+  booted: Moment,
+  last_took: Duration,
+  interval: Duration,
+) -> Look {
   claim if succeeds { are_readings_of(result.readings, subjects, result.all) }
+  claim if succeeds { has_no_old_count(result.readings, subjects, booted) }
 
   var usual = last_took
   loop {
-    look = once(subjects)
+    look = once(subjects, booted)
     if look.took <= usual + interval / 10 { return look }
     usual = look.took
   }

@@ -168,9 +168,14 @@ fn north_due_in(time: Duration) -> Text {
   "[{north.replace("2027-03-01T10:00:00Z", "{Clock.now() + time}")}]"
 }
 
-// North starts 20 hours after its full count was written, at 09:00 on March 1.
-fn start_with_last_nights_count() -> (FakeTask, HostProcess) {
+// It's written at 09:00:00 on March 1. The wait is because a disk's clock is a few ms behind.
+fn write_full_count() {
+  wait(500ms)
   write_file("n", "900\n")
+}
+
+fn start_with_last_nights_count() -> (FakeTask, HostProcess) {
+  write_full_count()
   wait(20h)
   task = starting_now(100)
   put(task)
@@ -218,7 +223,7 @@ test "one that writes the same count again has finished" with scenarios {
 test "a job that has already ended isn't credited with a count from a day before its deadline"
     with scenarios {
   with_tool(() => {
-    write_file("n", "900\n")
+    write_full_count()
     (age, exit_code, ending) =
       each((24h, 1, old_count_warning), (1h, 0, "north finished with 2h00m to spare\n"))
     wait(age)

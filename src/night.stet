@@ -8,6 +8,7 @@ import ./dangers
 import ./fit
 import ./glances { Seen }
 import ./jobs { Job }
+import ./linux
 import ./looks { Look, Reading, Subject }
 import ./meter
 import ./outlook { Outlook }
@@ -22,12 +23,14 @@ import ./tracker { Tracker }
 
 pub data Schedule { interval: Duration, report_every: Duration }
 
-// `all` has the machine's processes at the last look.
+// `all` has the machine's processes at the last look. `booted` is worked out once, so that setting
+// the clock back can't make an old count look new.
 type Night {
   schedule: Schedule,
   rules: Rules,
   zone: Zone,
   capacity: Capacity,
+  booted: Moment,
   start: MonotonicTime,
   last_look: MonotonicTime,
   look_took: Duration,
@@ -46,13 +49,15 @@ pub fn run(listed: [Job], all: Table, schedule: Schedule, rules: Rules) -> Bool 
   claim before pauses.pause(_, length) { 0s < length == rules.pause }
 
   subjects = listed.filter_map(job => Subject { job, root: try all.find(job.pid) })
-  first = looks.without_holdup(subjects, 0s, schedule.interval)
+  booted = linux.boot_time()
+  first = looks.without_holdup(subjects, booted, 0s, schedule.interval)
   start = first.began
   var night = Night {
     schedule,
     rules,
     zone: zone.local(system.time_zone()),
     capacity: Capacity.new(first.idle),
+    booted,
     start,
     last_look: start,
     look_took: first.took,
@@ -108,13 +113,16 @@ fn Night.attach(edit self, listed: [Job], subjects: [Subject], readings: [Readin
   proved require looks.are_readings_of(readings, subjects, @all)
 
   for at, subject in subjects {
-    first = readings[at].snapshot else continue
-    @trackers.push(Tracker.new(subject.job, subject.root, first, readings[at].reported))
+    if readings[at].snapshot is some(first) {
+      @trackers.push(Tracker.new(subject.job, subject.root, first, readings[at].reported))
+    } else {
+      @end(subject.job, readings[at].reported)
+    }
   }
 
   for job in listed {
-    is_running = @trackers.any(tracked => tracked.job.pid == job.pid)
-    if not is_running { @end(job, progress.read(job.progress)) }
+    was_found = subjects.any(subject => subject.job.pid == job.pid)
+    if not was_found { @end(job, progress.read(job.progress, :ended(job.due))) }
   }
 
   @say("watching {@trackers.size.with_noun("job", "jobs")}")
@@ -123,14 +131,14 @@ fn Night.attach(edit self, listed: [Job], subjects: [Subject], readings: [Readin
 fn Night.end(edit self, job: Job, last: Progress) {
   how = tracker.ending(job, last)
   if not (how is :finished(at) and at <= job.due) { @is_all_on_time = false }
-  @say(report.ending(job, how))
+  @say(report.ending(job, how, @zone))
 }
 
 // `seen` has the round's glances at each job.
 fn Night.look(edit self, seen: [Seen]) {
   subjects = @trackers.map(tracked => Subject { job: tracked.job, root: tracked.root })
   Look { began, took, idle, all, readings } =
-    looks.without_holdup(subjects, @look_took, @schedule.interval)
+    looks.without_holdup(subjects, @booted, @look_took, @schedule.interval)
   elapsed = began - replace(edit @last_look, began)
   earlier = replace(edit @trackers, [])
   @look_took = took

@@ -7,6 +7,8 @@ import ./proc
 // A pid is reused once its process has ended. With the start time, it names only one process.
 pub data ProcessId { pid: Pid, start_time: Int }
 
+pub fn ProcessId.started(self, booted: Moment) -> Moment { booted + proc.tick * @start_time }
+
 // On the waker's command line it's written as PID:START.
 pub ProcessId is Shown, FromText {
   fn text(self) -> Text { "{@pid}:{@start_time}" }

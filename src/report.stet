@@ -28,12 +28,15 @@ pub fn Now.time_in(self, ahead: Duration) -> Text {
   @zone.format(if ahead.abs() < 18h { "%T" } else { "%F %T" }, @at + ahead)
 }
 
-pub fn ending(job: Job, how: Ending) -> Text {
+pub fn ending(job: Job, how: Ending, local: Zone) -> Text {
   match how {
     :finished(at) if at <= job.due => "{job.name} finished with {slack_text(job.due - at)}"
     :finished(at) => "warning: {job.name} finished {slack_text(job.due - at)}"
     :unfinished(done) =>
       "warning: {job.name} isn't running, and has done only {done} of {job.records} records"
+    :outdated(done, written) =>
+      "warning: {job.name} isn't running, and is incomplete: its count of {done} is an old one, "
+        + "written at {local.format("%F %T", written)}"
     :unknown => "warning: {job.name} isn't running, and its count of records can't be read"
   }
 }

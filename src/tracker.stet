@@ -37,7 +37,7 @@ pub fn Tracker.new(job: Job, root: ProcessId, first: Snapshot, reported: Progres
 
 fn Tracker.add_progress(edit self, reported: Progress) {
   if reported is :count(done, _) { @meter.add_count(done) }
-  if reported is not :empty { @progress = reported }
+  if reported is :count(..) | :unreadable(_) { @progress = reported }
 }
 
 pub fn Tracker.add_round(
@@ -56,6 +56,9 @@ pub fn Tracker.add_round(
   }
 
   claim if reported is :count(done, _) { @meter.done == done }
+  claim if reported is :outdated(..) | :empty {
+    @meter.done == old @meter.done and @progress == old @progress
+  }
 
   paused = replace(edit @paused_this_round, 0s)
   (used, place) = usage.between(@snapshot, later, elapsed - paused, seen)
@@ -128,9 +131,22 @@ pub fn Tracker.outlook(self, now: Moment) -> Outlook {
 }
 
 // How a job ended. It finished when it reported its last record.
-pub type Ending = finished(at: Moment) | unfinished(done: Size) | unknown
+pub type Ending =
+  | finished(at: Moment)
+  | unfinished(done: Size)
+  | outdated(done: Size, written: Moment)
+  | unknown
 
 pub fn ending(job: Job, last: Progress) -> Ending {
-  :count(done, written) = last else return :unknown
-  if done >= job.records { :finished(written) } else { :unfinished(done) }
+  claim (result is :finished(_)) == (last is :count(done, _) and done >= job.records)
+
+  match last {
+    :count(done, written) => if done >= job.records {
+      :finished(written)
+    } else {
+      :unfinished(done)
+    }
+    :outdated(done, written) => :outdated(done, written)
+    :empty | :unreadable(_) => :unknown
+  }
 }
