@@ -3,13 +3,15 @@
 
 Run it in an empty folder, with the built program's path in PROGRAM.
 """
+import datetime
 import os
+import subprocess
 import sys
 
 sys.dont_write_bytecode = True
 TOP = os.path.join(os.path.dirname(os.path.abspath(__file__)), "..")
 sys.path.insert(0, os.path.join(TOP, "test"))
-from rig import CPU, Night, holds_for, is_stopped, niceness, wait_until
+from rig import CPU, Night, holds_for, is_running, is_stopped, niceness, wait_until
 from terminal import Terminal, job
 
 OPTIONS = "--interval 1s --margin 2s"
@@ -56,6 +58,17 @@ with Night("they're started under setsid, and the shell exits in a pause") as ni
     assert is_stopped(south) and controller.wait(60) == 0
     expect_all_records()
     assert "be paused" not in night.log()
+
+for reader in [None, ["head", "-1"]]:
+    with Night(f"the log goes to {reader[0] if reader else 'a full disk'}") as night:
+        _, south = start(night, UNDER_SETSID)
+        log = subprocess.Popen(reader, stdin=subprocess.PIPE).stdin if reader else open("/dev/full", "w")
+        controller = night.control(OPTIONS, stdout=log)
+        wait_until("south is paused", lambda: is_stopped(south))
+        assert controller.wait(60) == 2 and not is_running(south)
+        expect_all_records()
+        due = datetime.datetime.fromisoformat(night.jobs[0]["due"])
+        assert os.path.getmtime("north") <= due.timestamp() and night.log().count("\n") == 1
 
 with Night("README.md's example shows a pause") as night:
     with open(os.path.join(TOP, "README.md")) as file:

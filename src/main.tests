@@ -288,3 +288,21 @@ test "a job is credited with a count just if it could have written it" (
     expect log.contains("is an old one") == not is_its_own
   })
 }
+
+test "a closed log is said once, and the exit code is 2 when the jobs have ended" with scenarios {
+  with_tool(() => {
+    write_file("jobs.json", "[{north}]")
+    write_file("n", "0\n")
+    put(FakeTask { pid: 100 })
+    controller = start_command("run jobs.json --report 0s", has_piped_output: true)
+    wait(1s)
+    controller.close_output()
+    wait(2m)
+    expect controller.exit_code() is none
+    write_file("n", each("899\n", "900\n"))
+    put(FakeTask { pid: 100, state: "Z" })
+    expect controller.wait_for_exit(1m) == 2
+    expect controller.stderr().lines().size == 1
+    expect controller.stderr().starts_with("meter-batches: the log can't be written")
+  })
+}

@@ -132,15 +132,15 @@ class Night:
         words = [sys.executable, CREW, name, habit, kind, workers, records, cost]
         return self.add(name, list(map(str, words)), records, due_in, cpus=cpus)
 
-    def control(self, options="", prepare=None, stdout=None):
+    def control(self, options="", prepare=None, stdout=None, stderr=None):
         wait_until("all report", lambda: all(os.path.exists(job["name"]) for job in self.jobs))
         with open("jobs.json", "w") as file:
             json.dump(self.jobs, file)
         command = [os.environ["PROGRAM"], "run", "jobs.json", "--interval", "400ms", "--margin", "1s"]
         with open("log", "w") as log:
             controller = subprocess.Popen(
-                command + options.split(), stdout=stdout or log, stderr=log, process_group=0,
-                preexec_fn=prepare)
+                command + options.split(), stdout=stdout or log, stderr=stderr or log,
+                process_group=0, preexec_fn=prepare)
         self.children.append(controller)
         return controller
 
