@@ -1,17 +1,22 @@
-// Holds the controller up in the middle of a call, as a full pipe or a suspension would.
-import system
+// Holds the controller up in the middle of a call, as a full pipe or a suspension would, or fails
+// its prints.
+import system { FsError }
 import tasks
 
 pub type Call = reading | printing
 
 pub port Holdups {
   next_delay(call: Call) -> Duration
+  print_failure() -> FsError?
 }
 
 // It comes in the first such call after `at`, once `calls_left` more have gone by.
 pub data Holdup { call: Call, at: MonotonicTime, length: Duration, calls_left: Int = 0 }
 
-pub shared type FakeHoldups { pub planned: Holdup? = none }
+// A time in which the log can't be written.
+pub data Outage { from: MonotonicTime, length: Duration, reason: FsError = :full }
+
+pub shared type FakeHoldups { pub planned: Holdup? = none, pub outages: List<Outage> = [] }
 
 pub FakeHoldups is Holdups {
   fn next_delay(edit self, call: Call) -> Duration {
@@ -19,6 +24,11 @@ pub FakeHoldups is Holdups {
     if call != holdup.call or Clock.monotonic() < holdup.at { return 0s }
     holdup.calls_left -= 1
     if holdup.calls_left == -1 { holdup.length } else { 0s }
+  }
+
+  fn print_failure(self) -> FsError? {
+    now = Clock.monotonic()
+    @outages.first_where(outage => outage.from <= now < outage.from + outage.length)?.reason
   }
 }
 
@@ -46,6 +56,7 @@ pub SlowPrints is Stdout {
 
   fn write_unbuffered(self, data: [u8], more_ms: Int) -> Stdout.write_unbuffered {
     hold_up(:printing)
+    if Holdups.print_failure() is some(reason) { return :failed(reason) }
     Stdout.write_unbuffered(data, more_ms)
   }
 }

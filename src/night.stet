@@ -47,6 +47,7 @@ type Night {
 pub fn run(listed: [Job], all: Table, schedule: Schedule, rules: Rules) -> Bool {
   claim before priorities.lower(_, nice) { rules.floor is some(floor) and nice <= floor }
   claim before pauses.pause(_, length) { 0s < length == rules.pause }
+  claim never uses Stdout except [Night.say]
 
   subjects = listed.filter_map(job => Subject { job, root: try all.find(job.pid) })
   booted = linux.boot_time()
@@ -89,7 +90,12 @@ pub fn run(listed: [Job], all: Table, schedule: Schedule, rules: Rules) -> Bool 
 
 fn Night.now(self) -> Now { Now { at: Clock.now(), zone: @zone } }
 
-fn Night.say(self, message: Str) { io.write_stdout("{@now().time_in(0s)} {message}\n") }
+fn Night.say(self, message: Str) {
+  // Trouble with the log never ends the night.
+  claim succeeds
+
+  io.write_stdout("{@now().time_in(0s)} {message}\n")
+}
 
 // Says something at once, and if at all again, no more often than the forecasts are printed.
 fn Night.notify(edit self, notice: Notice) {

@@ -2,12 +2,12 @@
 import exec { FakeExec, FakeStreams, Script, Scripts }
 import net
 import sim
-import system { Disks, FakeDisk, FakeEnv, FakeStdout }
-import unix { FakeProcess, Process, ProcessControl }
+import system { Disks, FakeDisk, FakeEnv, FakeStdout, FsError }
+import unix { FakeProcess, FakeStderr, Process, ProcessControl, Stderr }
 import ./fake_machine { Batch, Costs, Crew, Feed, Hardware, Machine, Running, step }
 import ./fake_proc { FakeTask }
 import ./fake_sessions { Launch }
-import ./holdups { FakeHoldups, Holdup, Holdups, SlowPrints, SlowReads }
+import ./holdups { FakeHoldups, Holdup, Holdups, Outage, SlowPrints, SlowReads }
 import ./linux
 
 fn programs() -> FakeExec {
@@ -20,6 +20,7 @@ fn programs() -> FakeExec {
 with Fs, Disk, Disks, FileInfo, FileControl = FakeDisk.new(),
   Env = FakeEnv.new(),
   Stdout, Console = FakeStdout.new(),
+  Stderr = FakeStderr.new(),
   Exec, Scripts = programs(),
   Holdups = FakeHoldups {},
   Net = FakeStreams.new(),
@@ -619,4 +620,49 @@ test "it's still lowered, and is paused once its script has ended" {
       expect is_paused(101)
     },
   )
+}
+
+type Rounds = Int where 0 <= it <= 24
+
+test "a job is brought in on time, whenever and however the log fails" (
+  outages: [(Rounds, Rounds, FsError); 2],
+  does_stderr_fail: Bool,
+) {
+  set_time_limit(120s)
+  Stderr.fails = does_stderr_fail
+  Holdups.outages = outages.map(((from, length, reason)) => {
+    Outage { from: Clock.monotonic() + 5s * from, length: 5s * length, reason }
+  })
+
+  outcome = run_night(three_districts(), Rules { ..pausing, floor: each(none, 3) })
+  expect outcome.is_all_on_time and outcome.jobs.all(job => not is_paused(job.task.pid))
+  has_lost_lines = Holdups.print_failure.calls.any(call => call.result is some(some(_)))
+  expect Stderr.write.calls.size == if has_lost_lines { 1 } else { 0 }
+}
+
+test "each warning that holds is given in the first round in which the log can be written" (
+  rounds: Rounds,
+) {
+  set_time_limit(120s)
+  Holdups.outages = [Outage { from: Clock.monotonic(), length: 5s * rounds + 1s }]
+  ProcessControl.signal_exact.answer_next(:failed(:denied))
+  machine = with_south_under_script([
+    Batch { name: "north", work: 100s, due_in: 3m },
+    Batch { name: "south", work: 100s, due_in: 1h },
+    Batch { name: "east", work: 100s, due_in: 1h },
+    Batch { name: "west", work: 1s, due_in: 1s },
+  ])
+  log = run_night_on(machine).log
+  for (warning, found_in) in [
+    ("south won't be paused", 0),
+    ("west finished", 1),
+    ("east can't be paused", 5),
+    ("north is forecast to be", 5),
+  ] {
+    line = log.lines().first_where(each => each.contains(warning)) else panic("no {warning}")
+    seconds = 5 * max(rounds + 1, found_in)
+    expect log.count(warning) == 1 and line < "09:0{seconds / 60}:{(seconds % 60 + 5).zero_pad(2)}"
+  }
+
+  expect not log.contains("watching")
 }
