@@ -12,10 +12,7 @@
 3. **Should a job that I stop during a pause stay stopped?** For now it's resumed with the pause.
    /proc shows the second SIGSTOP as pending, so it could be left. But two controllers would then
    take each other's pauses for mine, and leave the job stopped, which seemed worse.
-4. **Should the controller carry on if it can't write its log?** For now a full disk or a closed
-   pipe ends it with code 2, and the jobs get no more help. If it went on, its warnings would be
-   lost.
-5. **Is it enough to add up whole sets of processors?** Where jobs' processors overlap only in part,
+4. **Is it enough to add up whole sets of processors?** Where jobs' processors overlap only in part,
    some work that can't fit gets just the jobs' own warnings of lateness. That takes a case like
    this: for the first hour, one job needs processor 1 and another needs two of 1, 2 and 3, while
    two more need seven hours of 1 and 2 within four. Finding them all would take a search of
@@ -35,6 +32,7 @@
    spare, whether its workers are all busy or take turns.
 9. A pause never costs a job its life because whatever started it has exited.
 10. A count from before a job started is never taken for its work.
+11. Trouble with writing the log never ends the help that the jobs get.
 
 Rules 5 and 6 each have a gap that Linux leaves. The controller and its standby process can both be
 killed in a pause, and a job that I stop during a pause, or just before one, is resumed with it.
@@ -97,3 +95,9 @@ controller started.
 - A priority isn't lowered for a job in another scheduling group, where it would have no effect.
   That's another weighted control group, or with autogrouping, another session.
 - If a job can't be paused, or can't be lowered, that's said once and isn't tried again.
+
+**The log**
+- A warning that's given only once is tried in each round until it has been written, if it still
+  holds. One that a job ended late or incomplete holds for the rest of the night.
+- A full disk may take a part of a line. So unless the log was a pipe, it resumes with a line break,
+  which may leave a blank line.

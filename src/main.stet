@@ -96,7 +96,8 @@ fn run(options: Options) -> u8 {
   }
 
   schedule = night.Schedule { interval: options.interval, report_every: options.report }
-  if night.run(listed, all, schedule, options.rules()) { 0 } else { 1 }
+  verdict = night.run(listed, all, schedule, options.rules())
+  if verdict.has_lost_lines { 2 } else if verdict.is_all_on_time { 0 } else { 1 }
 }
 
 // A signal that asks the program to end cancels the work, which then resumes what's paused.

@@ -1,5 +1,4 @@
 // The loop that looks at the jobs in each round, until they've all ended.
-import io
 import system
 import tasks
 import zone { Zone }
@@ -9,6 +8,7 @@ import ./fit
 import ./glances { Seen }
 import ./jobs { Job }
 import ./linux
+import ./logbook { Logbook }
 import ./looks { Look, Reading, Subject }
 import ./meter
 import ./outlook { Outlook }
@@ -23,8 +23,11 @@ import ./tracker { Tracker }
 
 pub data Schedule { interval: Duration, report_every: Duration }
 
+pub data Verdict { is_all_on_time: Bool, has_lost_lines: Bool }
+
 // `all` has the machine's processes at the last look. `booted` is worked out once, so that setting
-// the clock back can't make an old count look new.
+// the clock back can't make an old count look new. `misses` has a warning for each job that has
+// ended late or incomplete.
 type Night {
   schedule: Schedule,
   rules: Rules,
@@ -38,13 +41,14 @@ type Night {
   next_summary: MonotonicTime,
   trackers: List<Tracker> = [],
   last_said: Map<Text, MonotonicTime> = Map(),
-  is_all_on_time: Bool = true,
+  misses: List<Notice> = [],
+  log: Logbook = Logbook.new(),
 }
   // What's kept for each job is the family of the pid that was listed for it.
   claim every tracked in @trackers { tracked.has_own_processes(@all) }
 
-// Returns whether every job finished on time. A cancel ends it early.
-pub fn run(listed: [Job], all: Table, schedule: Schedule, rules: Rules) -> Bool {
+// Returns once every job has ended. A cancel ends it early.
+pub fn run(listed: [Job], all: Table, schedule: Schedule, rules: Rules) -> Verdict {
   claim before priorities.lower(_, nice) { rules.floor is some(floor) and nice <= floor }
   claim before pauses.pause(_, length) { 0s < length == rules.pause }
   claim never uses Stdout except [Night.say]
@@ -81,20 +85,23 @@ pub fn run(listed: [Job], all: Table, schedule: Schedule, rules: Rules) -> Bool 
       () => glances.until_canceled(watches, latest, schedule.interval),
     )
 
-    if tasks.is_canceled() { return false }
+    if tasks.is_canceled() { break }
     night.look(seen)
   }
 
-  night.is_all_on_time
+  Verdict {
+    is_all_on_time: night.trackers.is_empty() and night.misses.is_empty(),
+    has_lost_lines: night.log.has_lost_lines,
+  }
 }
 
 fn Night.now(self) -> Now { Now { at: Clock.now(), zone: @zone } }
 
-fn Night.say(self, message: Str) {
+fn Night.say(edit self, message: Str) {
   // Trouble with the log never ends the night.
   claim succeeds
 
-  io.write_stdout("{@now().time_in(0s)} {message}\n")
+  @log.write("{@now().time_in(0s)} {message}")
 }
 
 // Says something at once, and if at all again, no more often than the forecasts are printed.
@@ -105,13 +112,16 @@ fn Night.notify(edit self, notice: Notice) {
         and (notice.is_said_once or @last_look - said < @schedule.report_every))
   }
 
+  // One that was lost doesn't count as said.
+  claim if @log.failure is not none { identical(@last_said, old @last_said) }
+
   if @last_said.get(notice.topic) is some(said)
       and (notice.is_said_once or @last_look - said < @schedule.report_every) {
     return
   }
 
-  @last_said[notice.topic] = @last_look
   @say(notice.text)
+  if @log.failure is none { @last_said[notice.topic] = @last_look }
 }
 
 // A job may have ended already, as when the controller is started again in the night.
@@ -136,8 +146,9 @@ fn Night.attach(edit self, listed: [Job], subjects: [Subject], readings: [Readin
 
 fn Night.end(edit self, job: Job, last: Progress) {
   how = tracker.ending(job, last)
-  if not (how is :finished(at) and at <= job.due) { @is_all_on_time = false }
-  @say(report.ending(job, how, @zone))
+  notice = report.ending(job, how, @zone)
+  if not (how is :finished(at) and at <= job.due) { @misses.push(notice) }
+  @notify(notice)
 }
 
 // `seen` has the round's glances at each job.
@@ -245,7 +256,9 @@ fn Night.round(edit self, now: Now) -> Duration {
     }
   }
 
-  @slow_jobs(outlooks)
+  paused = @slow_jobs(outlooks)
+  for notice in @refusals() { @notify(notice) }
+  paused
 }
 
 spec fn were_lowered(orders: [Order?], jobs: [Tracker]) -> Bool {
@@ -303,7 +316,7 @@ fn Night.slow_jobs(edit self, outlooks: [Outlook]) -> Duration {
   for at, given in orders {
     if given is some(order) and order.action is :lower(nice) {
       if @is_stale() { break }
-      messages.push(@lower_job(at, order.helps, nice))
+      if @lower_job(at, order.helps, nice) is some(message) { messages.push(message) }
     }
   }
 
@@ -317,12 +330,12 @@ fn Night.slow_jobs(edit self, outlooks: [Outlook]) -> Duration {
   paused
 }
 
-// Returns the line for the log.
-fn Night.lower_job(edit self, at: Size, helps: Size, nice: Nice) -> Text {
+// Returns the line for the log, if it was lowered.
+fn Night.lower_job(edit self, at: Size, helps: Size, nice: Nice) -> Text? {
   name = @trackers[at].job.name
   priorities.lower(@trackers[at].snapshot.threads, nice) catch priorities.NotLowered(e) {
-    @trackers[at].give_up_lowering()
-    return "warning: the priority of {name} can't be lowered: {e.why}"
+    @trackers[at].give_up_lowering(e.why)
+    return none
   }
 
   // Both jobs are measured afresh before any more is done that can't be undone.
@@ -383,12 +396,22 @@ fn Night.record_pause(edit self, at: Size, helps: Size, outcome: pauses.Outcome)
   }
 
   if outcome.not_stopped.first_where(((process, _)) => own.has(process)) is some((_, why)) {
-    @trackers[at].give_up_pausing()
-    @say("warning: {name} can't be paused: {why}")
+    @trackers[at].give_up_pausing(why)
   } else {
     @trackers[at].add_pause(outcome.lasted)
     @notify(report.pausing(name, @trackers[helps].job.name))
   }
+}
+
+fn Night.refusals(self) -> List<Notice> {
+  var notices = List<Notice>()
+  for tracked in @trackers {
+    name = tracked.job.name
+    if tracked.pause_refusal is some(why) { notices.push(report.cannot_pause(name, why)) }
+    if tracked.lowering_refusal is some(why) { notices.push(report.cannot_lower(name, why)) }
+  }
+
+  notices
 }
 
 fn Night.warn(edit self, outlooks: [Outlook], now: Now) {
@@ -420,5 +443,5 @@ fn Night.warnings(self, outlooks: [Outlook], now: Now) -> List<Notice> {
     }
   }
 
-  notices
+  notices + @misses
 }

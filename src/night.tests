@@ -102,13 +102,17 @@ fn run_night_on(take machine: Machine, rules: Rules = pausing) -> Outcome {
   }
 
   schedule = Schedule { interval: 5s, report_every: 10m }
-  (_, is_all_on_time) = tasks.all(
+  (_, verdict) = tasks.all(
     () => run_machine(edit machine),
     () => with Fs = SlowReads {}, Stdout = SlowPrints {} {
       run(listed, linux.process_table(), schedule, rules)
     },
   )
-  Outcome { is_all_on_time, jobs: machine.jobs, log: Stdout.out.utf8_lossy() }
+  Outcome {
+    is_all_on_time: verdict.is_all_on_time,
+    jobs: machine.jobs,
+    log: Stdout.out.utf8_lossy(),
+  }
 }
 
 test "jobs that are on time are only watched" {
@@ -665,4 +669,18 @@ test "each warning that holds is given in the first round in which the log can b
   }
 
   expect not log.contains("watching")
+}
+
+test "a warning that was lost isn't given later if it no longer holds" {
+  Holdups.outages = [Outage { from: Clock.monotonic(), length: 12s }]
+  var machine = with_south_under_script(three_districts())
+  machine.jobs[1].task.foreground = 10
+  (outcome, _) = tasks.all(
+    () => run_night_on(machine),
+    () => {
+      _ = tasks.sleep(7s)
+      put(FakeTask { ..nightly_script, state: "Z" })
+    },
+  )
+  expect outcome.log.contains("pausing south") and not outcome.log.contains("won't be paused")
 }

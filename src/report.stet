@@ -1,4 +1,5 @@
 // The words that the operator reads.
+import system { FsError }
 import unicode
 import zone { Zone }
 import ./dangers { Danger }
@@ -28,8 +29,8 @@ pub fn Now.time_in(self, ahead: Duration) -> Text {
   @zone.format(if ahead.abs() < 18h { "%T" } else { "%F %T" }, @at + ahead)
 }
 
-pub fn ending(job: Job, how: Ending, local: Zone) -> Text {
-  match how {
+pub fn ending(job: Job, how: Ending, local: Zone) -> Notice {
+  text = match how {
     :finished(at) if at <= job.due => "{job.name} finished with {slack_text(job.due - at)}"
     :finished(at) => "warning: {job.name} finished {slack_text(job.due - at)}"
     :unfinished(done) =>
@@ -39,6 +40,8 @@ pub fn ending(job: Job, how: Ending, local: Zone) -> Text {
         + "written at {local.format("%F %T", written)}"
     :unknown => "warning: {job.name} isn't running, and its count of records can't be read"
   }
+
+  Notice { topic: "ending {job.name}", text, is_said_once: true }
 }
 
 // Something that may stay true for many rounds. Notices with the same `topic` are repeats.
@@ -78,6 +81,14 @@ pub fn in_danger(name: Str, danger: Danger) -> Notice {
     "danger {name}",
     "{name} won't be paused while {why}. To let it be paused, start it with setsid or as a service",
   )
+}
+
+pub fn cannot_pause(name: Str, why: FsError) -> Notice {
+  single_warning("unpaused {name}", "{name} can't be paused: {why}")
+}
+
+pub fn cannot_lower(name: Str, why: Str) -> Notice {
+  single_warning("unlowered {name}", "the priority of {name} can't be lowered: {why}")
 }
 
 pub fn unreadable(name: Str, why: Str) -> Notice {

@@ -1,4 +1,5 @@
 // Follows one job from round to round.
+import system { FsError }
 import ./capacity { Use }
 import ./glances { Seen, Watch }
 import ./jobs { Job }
@@ -15,14 +16,14 @@ pub type Tracker {
   pub readonly snapshot: Snapshot,
   pub readonly progress: Progress = :empty,
   pub readonly watch: Watch? = none,
+  pub readonly pause_refusal: FsError? = none,
+  pub readonly lowering_refusal: Text? = none,
   meter: Meter = Meter.new(),
   latest: Usage = Usage {},
   place: Placement = Placement {},
   paused_this_round: Duration = 0s,
   paused_in_all: Duration = 0s,
   rounds_behind: Int = 0,
-  is_pause_refused: Bool = false,
-  is_lowering_refused: Bool = false,
 }
 
 pub spec fn Tracker.has_own_processes(self, all: Table) -> Bool {
@@ -81,11 +82,11 @@ pub fn Tracker.add_pause(edit self, lasted: Duration) {
   @paused_in_all += lasted
 }
 
-pub fn Tracker.give_up_pausing(edit self) { @is_pause_refused = true }
+pub fn Tracker.give_up_pausing(edit self, why: FsError) { @pause_refusal = why }
 
 pub fn Tracker.note_lowered(edit self) { @meter.forget_share() }
 
-pub fn Tracker.give_up_lowering(edit self) { @is_lowering_refused = true }
+pub fn Tracker.give_up_lowering(edit self, why: Str) { @lowering_refusal = why }
 
 pub fn Tracker.note_behind(edit self) { @rounds_behind += 1 }
 
@@ -124,8 +125,8 @@ pub fn Tracker.outlook(self, now: Moment) -> Outlook {
     is_stopped,
     paused: @paused_in_all,
     // A sleep or a read would carry on during a pause, and make the job look faster than it is.
-    can_pause: @snapshot.is_runnable() and not @is_pause_refused and @snapshot.danger is none,
-    can_lower: not @is_lowering_refused,
+    can_pause: @snapshot.is_runnable() and @pause_refusal is none and @snapshot.danger is none,
+    can_lower: @lowering_refusal is none,
     rounds_behind: @rounds_behind,
   }
 }
