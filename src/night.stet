@@ -312,6 +312,11 @@ fn Night.slow_jobs(edit self, outlooks: [Outlook]) -> Duration {
 
   orders = policy.plan(outlooks, @rules, @capacity)
   targets = @pause_targets(orders)
+  prove every at in 0..orders.size {
+    if is_ordered(:pause, at, orders) { @rules.pause > 0s }
+  }
+
+  prove if not targets.is_empty() { targets.has(targets[0]) and @rules.pause > 0s }
   var messages = List<Text>()
   for at, given in orders {
     if given is some(order) and order.action is :lower(nice) {
