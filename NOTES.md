@@ -1,33 +1,25 @@
 # Notes
 
 ## Open questions about the spec
-1. **Should a pool of workers that each mostly wait for the network be helped?** By the 40% rule it
-   is, since one of them is nearly always awake. With 24 workers that each slept for about 90% of
-   the time, another job was paused and lowered to nice 6, and the pool gained 5%. Its counts look
-   like those of workers that take turns. The jobs file could say which kind a job is.
-2. **Should a job be able to say that its later records will cost more?** Rule 2 can only go by what
-   has been measured. In one simulated night, a job whose cost tripled halfway would have taken
-   200 s if left alone, and was due in 500 s. With only pauses it took 489 s. With a floor, it was
-   lowered before the rise, and took 620 s.
-3. **Should a job that I stop during a pause stay stopped?** For now it's resumed with the pause.
-   /proc shows the second SIGSTOP as pending, so it could be left. But two controllers would then
-   take each other's pauses for mine, and leave the job stopped, which seemed worse.
-4. **Is it enough to add up whole sets of processors?** Where jobs' processors overlap only in part,
-   some work that can't fit gets just the jobs' own warnings of lateness. That takes a case like
-   this: for the first hour, one job needs processor 1 and another needs two of 1, 2 and 3, while
-   two more need seven hours of 1 and 2 within four. Finding them all would take a search of
-   schedules.
+1. **Should the controller give up on a line that the log's reader doesn't take?** A write that fails
+   never ends the help, but one that waits, as for a full pipe or a terminal after Ctrl-S, holds the
+   controller up until it's read. No job is paused or helped meanwhile, which is a gap in rule 11.
+   Closing it needs a limit on how long a line may wait, after which a slow reader would lose lines.
+2. **Should a job that's in its own process group under `setsid` be paused?** For now it isn't. In
+   `setsid sh -c 'timeout 8h north & wait'`, the end of that `sh` during a pause would kill north, so
+   rule 9 comes before the rule that jobs under `setsid` are paused.
 
 ## Rules that must always hold
 1. A job whose own forecast is late, or that has no forecast, is never slowed.
-2. Slowing a job never costs it more time than it has to spare.
+2. Slowing a job never costs it more time than it has to spare, going by what has been measured.
 3. A job is slowed only for another that's behind and is waiting for processors. One that waits for
    a disk, a lock or the network slows nobody. Nor does one that spends most of its time with no
    worker running or wanting to run, however many workers it has. Threads count as workers.
 4. No priority is lowered past my floor, and none is raised.
 5. A pause is brief. No job is left stopped, even if the controller is killed.
 6. Only my jobs' processes are touched, and a job that I stopped myself stays stopped.
-7. If the remaining work can't fit before a deadline, I'm told as soon as it has been measured.
+7. If the remaining work can't fit before a deadline, I'm told as soon as it has been measured. It's
+   enough to add up whole sets of processors.
 8. A job that's behind because other jobs have its processors gets help from those with time to
    spare, whether its workers are all busy or take turns.
 9. A pause never costs a job its life because whatever started it has exited.
