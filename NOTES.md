@@ -1,13 +1,14 @@
 # Notes
 
 ## Open questions about the spec
-1. **Should the controller give up on a line that the log's reader doesn't take?** A write that fails
-   never ends the help, but one that waits, as for a full pipe or a terminal after Ctrl-S, holds the
-   controller up until it's read. No job is paused or helped meanwhile, which is a gap in rule 11.
-   Closing it needs a limit on how long a line may wait, after which a slow reader would lose lines.
+1. **Should the controller give up on a line that the log's reader doesn't take?** A write that
+   fails never ends the help, but one that waits, as for a full pipe or a terminal after Ctrl-S,
+   holds the controller up until it's read. No job is paused or helped meanwhile, which is a gap in
+   rule 11. Closing it needs a limit on how long a line may wait, after which a slow reader would
+   lose lines.
 2. **Should a job that's in its own process group under `setsid` be paused?** For now it isn't. In
-   `setsid sh -c 'timeout 8h north & wait'`, the end of that `sh` during a pause would kill north, so
-   rule 9 comes before the rule that jobs under `setsid` are paused.
+   `setsid sh -c 'timeout 8h north & wait'`, the end of that `sh` during a pause would kill north,
+   so rule 9 comes before the rule that jobs under `setsid` are paused.
 
 ## Rules that must always hold
 1. A job whose own forecast is late, or that has no forecast, is never slowed.
@@ -46,8 +47,8 @@ controller started.
 - An empty progress file is no news, and nor is an old count. One that's missing or holds anything
   else leaves the job with no forecast until it has a count again. A count that goes back starts the
   measuring again.
-- A job's start is dated by the clock as it was when the controller started. If the clock is then set
-  back to before that, the job's counts are ignored until it catches up.
+- A job's start is dated by the clock as it was when the controller started. If the clock is then
+  set back to before that, the job's counts are ignored until it catches up.
 
 **Forecasts**
 - A job has a forecast once its count has been seen to rise twice. It's warned of if it has none
@@ -77,10 +78,10 @@ controller started.
   allows for a rise in its count having been seen late.
 - If the controller is held up for over a round, it says so, and slows nobody until it has measured
   the jobs again. If it's held up as it measures them, it starts that look over.
-- A job isn't paused while one of its process groups has a terminal, or has a member whose parent is
-  in another group of the same session. That doesn't count if the member is the job's own, and its
-  parent is too or is process 1. A parent that /proc hides counts, unless the group began its session.
-  Other jobs are paused in its place, and it may be paused again in the first round that it's safe.
+- A job isn't paused while one of its process groups is in a terminal's foreground, or has a member
+  whose parent is in another group of the same session. That member doesn't count if it's the job's
+  own, and its parent is too or is process 1. A parent that /proc hides counts, unless the group
+  began its session. Other jobs are paused in its place, until the first round in which it's safe.
 - A job isn't paused while all its threads are asleep, or if it uses under a tenth of a processor.
 - A priority is lowered only once the job that's behind has needed help for five rounds in a row,
   and that count then starts again.
@@ -91,5 +92,5 @@ controller started.
 **The log**
 - A warning that's given only once is tried in each round until it has been written, if it still
   holds. One that a job ended late or incomplete holds for the rest of the night.
-- A full disk may take a part of a line. So unless the log was a pipe, it resumes with a line break,
-  which may leave a blank line.
+- A full disk may take a part of a line. So except after a closed pipe, the log resumes with a line
+  break, which may leave a blank line.

@@ -256,6 +256,12 @@ fn Night.round(edit self, now: Now) -> Duration {
     }
   }
 
+  prove every at, tracked in old @trackers {
+    if outlooks[at].can_pause {
+      dangers.is_safe_to_pause(tracked.snapshot.processes, old @all)
+    }
+  }
+
   paused = @slow_jobs(outlooks)
   for notice in @refusals() { @notify(notice) }
   paused

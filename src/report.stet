@@ -54,6 +54,8 @@ fn single_warning(topic: Str, text: Str) -> Notice {
 }
 
 pub fn cannot_fit(found: Shortfall, now: Now) -> Notice {
+  claim not result.is_said_once
+
   names = found.names.join(", ")
   takes = if found.needs == meter.endless { "" } else { ", which takes {span(found.needs)}" }
   warning(
