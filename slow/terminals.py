@@ -48,7 +48,7 @@ with Night("the script that started them ends") as night:
     assert os.path.exists("ended") and min(niceness(south)) > os.nice(0)
     controller.wait(60)
     expect_all_records()
-    assert "pausing south" in night.log() or "north finished with" in night.log()
+    assert "pausing south" in night.log()
 
 with Night("they're started under setsid, and the shell exits in a pause") as night:
     terminal, south = start(night, UNDER_SETSID)
@@ -62,8 +62,8 @@ with Night("they're started under setsid, and the shell exits in a pause") as ni
 for reader in [None, ["head", "-1"]]:
     with Night(f"the log goes to {reader[0] if reader else 'a full disk'}") as night:
         _, south = start(night, UNDER_SETSID)
-        log = subprocess.Popen(reader, stdin=subprocess.PIPE).stdin if reader else open("/dev/full", "w")
-        controller = night.control(OPTIONS, stdout=log)
+        pipe = reader and subprocess.Popen(reader, stdin=subprocess.PIPE).stdin
+        controller = night.control(OPTIONS, stdout=pipe or open("/dev/full", "w"))
         wait_until("south is paused", lambda: is_stopped(south))
         assert controller.wait(60) == 2 and not is_running(south)
         expect_all_records()

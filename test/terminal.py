@@ -11,7 +11,7 @@ from rig import CREW, wait_until
 
 
 def job(name, records, cpu):
-    """Returns the command for a job whose records take 5 ms each, which leaves its pid in a file."""
+    """Returns the command for a job whose records take 5 ms each. It leaves its pid in a file."""
     with open(f"{name}.sh", "w") as file:
         print(f"echo $$ > {name}.new; mv {name}.new {name}.pid", file=file)
         print(
