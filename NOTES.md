@@ -1,14 +1,7 @@
 # Notes
 
 ## Open questions about the spec
-1. **Should the controller give up on a line that the log's reader doesn't take?** A write that
-   fails never ends the help, but one that waits, as for a full pipe or a terminal after Ctrl-S,
-   holds the controller up until it's read. No job is paused or helped meanwhile, which is a gap in
-   rule 11. Closing it needs a limit on how long a line may wait, after which a slow reader would
-   lose lines.
-2. **Should a job that's in its own process group under `setsid` be paused?** For now it isn't. In
-   `setsid sh -c 'timeout 8h north & wait'`, the end of that `sh` during a pause would kill north,
-   so rule 9 comes before the rule that jobs under `setsid` are paused.
+None.
 
 ## Rules that must always hold
 1. A job whose own forecast is late, or that has no forecast, is never slowed.
@@ -25,7 +18,11 @@
    spare, whether its workers are all busy or take turns.
 9. A pause never costs a job its life because whatever started it has exited.
 10. A count from before a job started is never taken for its work.
-11. Trouble with writing the log never ends the help that the jobs get.
+11. A write to the log that fails never ends the help that the jobs get.
+12. If the jobs go on as measured, looking ahead never makes a job late that would have been on time
+    with no controller.
+13. No forecast counts on freed time that's also promised to another job, or on a job whose end
+    can't be forecast.
 
 Rules 5 and 6 each have a gap that Linux leaves. The controller and its standby process can both be
 killed in a pause, and a job that I stop during a pause, or just before one, is resumed with it.
@@ -54,8 +51,8 @@ controller started.
 - A job has a forecast once its count has been seen to rise twice. It's warned of if it has none
   after ten rounds.
 - The cost of a record comes from the last 120 rises, and grows while a job runs without reporting.
-- The share comes from the last five rounds, without the time in which the job was paused. A
-  forecast assumes that the share stays the same, though other jobs will finish.
+- The share comes from the last five rounds, without the time in which the job was paused. Without
+  `--look-ahead`, a forecast assumes that the share stays the same, though other jobs will finish.
 - Warnings of lateness and of work that can't fit begin in the fifth round from a job's first rise,
   even if it has stopped reporting. A job that's lowered is left out of them for five rounds.
 - Work can't fit if the jobs due by some deadline need more processor time than other programs leave
@@ -64,6 +61,21 @@ controller started.
   no forecast aren't counted.
 - Jobs whose processors overlap are added up, in about 256 combinations at most. For each, the first
   and the last deadline that can't be met are warned of.
+
+**With `--look-ahead`**
+- A forecast allows for the listed jobs that will end before it, one after another, and is never
+  later than without the option. It's the job's own forecast in every rule.
+- The time that a job frees is divided among all that wait for those processors, in proportion to
+  their shares. It goes first to those in its scheduling group. Other programs take their part, and
+  never end.
+- A job gains only on processors that it may use, and never beyond its speed alone. One that waits
+  on something else gains nothing. Nor does any job where it's unclear who would get the time.
+- A job that has no forecast, has halted or is wrapping up isn't counted on to end.
+- A paused job can't count both on keeping its share and on the earlier end of the job that it helps.
+- What a job can spare for a pause takes each job that it counts on to end as late as that job's own
+  cautious forecast allows. A job is lowered only if it could afford that with no gain.
+- Warnings that work can't fit don't look ahead.
+- The table's `finish` and `outlook` look ahead, and its last column, `at this share`, doesn't.
 
 **Slowing**
 - A job is behind when it's forecast to finish later than the margin before its deadline. It's
