@@ -1,0 +1,52 @@
+fn job(share: F64, cpus: [Int] = [0], wants: F64 = 1.0) -> Tenant {
+  Tenant { kind: :job, share, wants, allowed: Set.of(cpus) }
+}
+
+fn other(share: F64, cpus: [Int] = [0], wants: F64 = 1.0) -> Tenant {
+  Tenant { ..job(share, cpus, wants), kind: :other }
+}
+
+// Returns the others' percentages of a processor once the first tenant has ended.
+fn after_first(tenants: [Tenant], busy: [F64] = [1.0]) -> List<Int> {
+  var crowd = Crowd.new(tenants, Map.of(List.filled_by(busy.size, at => at), at => (at, busy[at])))
+  crowd.release(0)
+  List.filled_by(tenants.size - 1, at => (crowd.share(at + 1) * 100.0).round().to_int_clamped())
+}
+
+test "freed time is divided in proportion to the shares of those that wait" {
+  expect after_first([job(0.5), job(0.5)]) == [100]
+  expect after_first([job(0.4), job(0.45), job(0.15)]) == [75, 25]
+  expect after_first([job(1.0)]) == []
+}
+
+test "other programs take their part, even if they weren't seen" {
+  expect after_first([job(0.5), job(0.25), other(0.25)]) == [50, 50]
+  expect after_first([job(0.5), job(0.25)]) == [50]
+}
+
+test "none takes more than it wants, and the rest goes to the others" {
+  expect after_first([job(0.4), job(0.4), other(0.2, wants: 0.25)]) == [75, 25]
+  expect after_first([job(0.5, [0, 1]), job(0.5, [0, 1]), job(1.0, [0, 1])], [1.0, 1.0])
+    == [100, 100]
+}
+
+test "time that was idle isn't freed by anyone" {
+  expect after_first([job(0.25), job(0.25)], [0.5]) == [50]
+}
+
+test "time is freed only on the processors where it was used" {
+  expect after_first([job(1.0, [1]), job(0.5), other(0.5)], [1.0, 1.0]) == [50, 50]
+  expect after_first([job(0.5, [0, 1]), job(0.5), job(0.5), job(0.5, [1])], [1.0, 1.0])
+    == [50, 50, 100]
+  expect after_first([job(1.5, [0, 1], 2.0), job(0.25), job(0.25)], [1.0, 1.0]) == [50, 50]
+  expect after_first([job(0.5), job(1.5, [0, 1], 2.0)], [1.0, 1.0]) == [200]
+}
+
+test "a busy program on another processor takes nothing, though it may use any" {
+  expect after_first([job(0.5), job(0.5), other(1.0, [0, 1])], [1.0, 1.0]) == [100, 100]
+  expect after_first([job(0.5), job(0.5)], [1.0, 1.0]) == [100]
+}
+
+test "a job that has ended frees no more than the others leave unexplained" {
+  expect after_first([Tenant { ..job(0.5), kind: :ended }, job(0.3), other(0.3)]) == [50, 50]
+}
