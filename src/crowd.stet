@@ -4,8 +4,9 @@ import ./proc { Cpus }
 // A listed job, one that has `ended` since it was measured, or another program.
 pub type Kind = job | ended | other
 
-// It gets `share` processors, and ran or waited for as many as it `wants`.
-pub data Tenant { kind: Kind, share: F64, wants: F64, allowed: Cpus }
+// It gets `share` processors, and ran or waited for as many as it `wants`. `groups` has the
+// scheduling groups that it's in, outermost first, or none if its threads differ in that.
+pub data Tenant { kind: Kind, share: F64, wants: F64, allowed: Cpus, groups: List<Text>? }
 
 // Time is counted in billionths of a processor, so that it adds up exactly.
 const processor = 1_000_000_000
@@ -15,12 +16,20 @@ fn parts(processors: F64) -> Size {
 }
 
 // Processors are taken together, in a pool, if the same jobs may use them. `held` has the part of
-// the member's `share` that was found in each pool, which is what it frees by ending.
-data Member { share: Size, wants: Size, may_use: List<Bool>, held: List<Size> }
+// the member's `share` that was found in each pool, which is what it frees by ending. One with no
+// `groups` could be in any. One that `is_faint` may be only the kernel's own work.
+data Member {
+  share: Size,
+  wants: Size,
+  may_use: List<Bool>,
+  held: List<Size>,
+  groups: List<Int>?,
+  is_faint: Bool = false,
+}
 
 // There's a member for each tenant, at the same position. Those after them stand for the time in
-// each pool that no tenant accounts for.
-pub type Crowd { members: List<Member> }
+// each pool that no tenant accounts for. Groups are numbered from 0 up to `group_count`.
+pub type Crowd { members: List<Member>, group_count: Size }
 
 fn pools_of(tenants: [Tenant], cpus: [Int]) -> List<Cpus> {
   jobs = tenants.filter(tenant => tenant.kind is not :other)
@@ -50,11 +59,13 @@ fn Member.claim_time(edit self, edit unclaimed: List<Size>) {
 // `busy` has the part of the time for which each processor wasn't idle.
 pub fn Crowd.new(tenants: [Tenant], busy: Map<Int, F64>) -> Crowd {
   pools = pools_of(tenants, busy.keys())
+  names = Set.of(tenants.flat_map(tenant => tenant.groups else [])).keys()
   var members = tenants.map(tenant => Member {
     share: parts(tenant.share),
     wants: parts(min(tenant.wants, F64(tenant.allowed.size))),
     may_use: pools.map(cpus => cpus.has_any(tenant.allowed)),
     held: pools.map(_ => Size(0)),
+    groups: tenant.groups.map(own => own.filter_map(name => names.find(name))),
   })
 
   // Those with the least choice claim first. An ended job's last round is a guess, so it waits.
@@ -65,48 +76,60 @@ pub fn Crowd.new(tenants: [Tenant], busy: Map<Int, F64>) -> Crowd {
   for at in in_turn { members[at].claim_time(edit unclaimed) }
 
   for pool, time in unclaimed {
+    if time == 0 { continue }
+    wants = parts(F64(pools[pool].size))
     members.push(Member {
       share: time,
-      wants: parts(F64(pools[pool].size)),
+      wants,
       may_use: List.filled_by(pools.size, at => at == pool),
       held: List.filled_by(pools.size, at => if at == pool { time } else { Size(0) }),
+      groups: none,
+      is_faint: time < wants / 10,
     })
   }
 
-  Crowd { members }
+  Crowd { members, group_count: names.size }
 }
 
 // How many processors a tenant has now.
 pub fn Crowd.share(self, at: Size) -> F64 { F64(@members[at].share) / F64(processor) }
 
-// Ends a tenant, and gives its time to those that wait for the same processors.
+// Ends a tenant. Its time goes to those in its own group that wait for the same processors, and
+// what they can't use goes to the groups around that, in turn.
 pub fn Crowd.release(edit self, at: Size) {
   edit leaver = @members[at]
   freed = replace(edit leaver.held, leaver.held.map(_ => Size(0)))
   leaver.share = 0
   leaver.wants = 0
-  for pool, time in freed { _ = @share_out(time, pool) }
+  groups = copy leaver.groups else return
+  for pool, time in freed {
+    var left = time
+    for depth in reverse 0..=groups.size { left = @share_out(left, pool, groups[..depth]) }
+  }
 }
 
 fn Member.room(self) -> Size { max(@wants - @share, 0) }
 
+// It's awake for most of the time, and would run over 5% faster alone.
+fn Member.is_crowded_out(self) -> Bool { @wants > processor / 2 and @room() > @share / 20 }
+
 // One that has been starved so far still takes what nobody else does.
 fn Member.weight(self) -> F64 { F64(max(@share, 1)) }
 
-// Returns the time that nobody could use.
-fn Crowd.share_out(edit self, freed: Size, pool: Size) -> Size {
+// Shares time out `within` the last of those groups. Returns what nobody there could use.
+fn Crowd.share_out(edit self, freed: Size, pool: Size, within: [Int]) -> Size {
   var left = freed
   while left > 0 {
-    takers = @takers(pool)
-    weights = takers.map(at => @members[at].weight())
+    takers = @takers(pool, within)
+    if takers.is_empty() { break }
 
     // They all grow in step, until the time has gone or one has all that it wants.
+    weights = @weights(takers, pool, within.size)
     var growth = F64(left) / weights.sum()
     for turn, at in takers {
       growth = min(growth, F64(@members[at].room()) / weights[turn])
     }
 
-    if takers.is_empty() { break }
     for turn, at in takers {
       left -= @give(at, pool, (growth * weights[turn]).ceil().to_int_clamped(0, left))
     }
@@ -115,13 +138,49 @@ fn Crowd.share_out(edit self, freed: Size, pool: Size) -> Size {
   left
 }
 
-fn Crowd.takers(self, pool: Size) -> List<Size> {
-  var takers = List<Size>()
+// Faint time, which comes last, takes a part only beside a member that's crowded out.
+fn Crowd.takers(self, pool: Size, within: [Int]) -> List<Size> {
+  var takers = List<Size>(), is_crowded = false
   for at, member in @members {
-    if member.may_use[pool] and member.room() > 0 { takers.push(at) }
+    if not member.may_use[pool] or member.room() == 0 { continue }
+    if member.groups is some(own) and own.first_items(within.size) != within { continue }
+    if member.is_faint and not is_crowded { continue }
+    takers.push(at)
+    if member.is_crowded_out() { is_crowded = true }
   }
 
   takers
+}
+
+// A group below that `depth` takes a part for all its members' shares, even if only some of them
+// wait. So those that do wait weigh that much more.
+fn Crowd.weights(self, takers: [Size], pool: Size, depth: Size) -> List<F64> {
+  var whole = List.filled(@group_count, 0.0), waiting = List.filled(@group_count, 0.0)
+  for member in @members {
+    if not member.may_use[pool] { continue }
+    for group in member.groups_below(depth) { whole[group] += member.weight() }
+  }
+
+  for at in takers {
+    var weight = @members[at].weight()
+    for group in reverse @members[at].groups_below(depth) {
+      was_waiting = waiting[group] > 0.0
+      waiting[group] += weight
+      if was_waiting { break }
+      weight = whole[group]
+    }
+  }
+
+  takers.map(at => {
+    var weight = @members[at].weight()
+    for group in @members[at].groups_below(depth) { weight *= whole[group] / waiting[group] }
+    weight
+  })
+}
+
+fn Member.groups_below(self, depth: Size) -> [Int] {
+  groups = @groups else return []
+  groups[min(depth, groups.size)..]
 }
 
 // Returns how much of the offer it took.

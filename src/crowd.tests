@@ -1,5 +1,5 @@
 fn job(share: F64, cpus: [Int] = [0], wants: F64 = 1.0) -> Tenant {
-  Tenant { kind: :job, share, wants, allowed: Set.of(cpus) }
+  Tenant { kind: :job, share, wants, allowed: Set.of(cpus), groups: [] }
 }
 
 fn other(share: F64, cpus: [Int] = [0], wants: F64 = 1.0) -> Tenant {
@@ -49,4 +49,42 @@ test "a busy program on another processor takes nothing, though it may use any" 
 
 test "a job that has ended frees no more than the others leave unexplained" {
   expect after_first([Tenant { ..job(0.5), kind: :ended }, job(0.3), other(0.3)]) == [50, 50]
+}
+
+fn Tenant.within(self, groups: [Text]) -> Tenant { Tenant { ..self, groups } }
+
+test "time that's freed in a group goes first to those that wait there" {
+  (north, south) = (job(0.25).within(["a"]), job(0.5).within(["b"]))
+  expect after_first([north, north, south]) == [50, 50]
+  expect after_first([south, north, north]) == [50, 50]
+  expect after_first([north, other(0.25).within(["a"]), south]) == [50, 50]
+  expect after_first([south, other(0.0).within(["b"]), job(0.5)]) == [50, 50]
+  expect after_first([north, job(0.25, wants: 0.3).within(["a"]), south]) == [30, 70]
+}
+
+test "it then goes to the group around that one, before any other" {
+  (north, east) = (job(0.25).within(["a", "a/n"]), job(0.25).within(["a", "a/e"]))
+  expect after_first([north, east, job(0.5).within(["b"])]) == [50, 50]
+}
+
+test "a job that's in no group frees its time for the groups as well" {
+  expect after_first([job(0.5), job(0.25), job(0.25).within(["a"])]) == [50, 50]
+}
+
+test "a group's part goes by all its members, though only some of them wait" {
+  (fed, busy) = (job(0.2, wants: 0.2), job(0.05))
+  expect after_first([job(0.5), fed.within(["a"]), busy.within(["a"]), job(0.25)]) == [20, 30, 50]
+  inside = [fed.within(["a", "a/n"]), busy.within(["a", "a/n"]), job(0.25).within(["a"])]
+  expect after_first([job(0.5)] + inside) == [20, 30, 50]
+}
+
+test "a program that wasn't seen could be in the group, unless it's faint" {
+  expect after_first([job(0.25).within(["a"]), job(0.5).within(["b"])]) == [50]
+  expect after_first([job(0.49).within(["a"]), job(0.49).within(["b"])]) == [96]
+}
+
+test "a job whose threads are in different groups frees nothing, and takes a part in any" {
+  scattered = Tenant { ..job(0.25), groups: none }
+  expect after_first([scattered, job(0.75)]) == [75]
+  expect after_first([job(0.25).within(["a"]), scattered, job(0.5).within(["b"])]) == [50, 50]
 }
