@@ -83,6 +83,19 @@ fn scheduling_group(pid: Int) -> Text {
   "session {read_or_empty("/proc/{pid}/autogroup").cut(' ').0}"
 }
 
+// Returns a scheduling group and those around it, outermost first. The top isn't one, since each
+// process there is scheduled beside the groups. Nor is a session that Linux gives no name.
+pub fn enclosing_groups(group: Str) -> List<Text> {
+  if group.starts_with("session /") { return [group] }
+  path = group.strip_prefix("cgroup ") else return []
+  var groups = List<Text>()
+  for name in path.split('/') {
+    if not name.is_empty() { groups.push("{groups.last() else ""}/{name}") }
+  }
+
+  groups
+}
+
 pub fn thread_ids(pid: Int) -> List<Int> { numbered_entries("/proc/{pid}/task") }
 
 pub fn thread_state(pid: Int, id: Int) -> proc.State? {
@@ -130,6 +143,17 @@ pub fn read_job(all: Table, root: ProcessId, online: proc.Cpus) -> Snapshot? {
 
   job.danger = dangers.of_pausing(job.processes, all)
   job
+}
+
+// Reads the threads of a process that isn't a job's. Its children are processes like any other.
+pub fn read_other(pid: Int, online: proc.Cpus) -> Snapshot {
+  group = scheduling_group(pid)
+  var other = Snapshot { processes: [], threads: [], cpu: 0s }
+  for id in thread_ids(pid) {
+    if read_thread(pid, id, group, online) is some(thread) { other.threads.push(thread) }
+  }
+
+  other
 }
 
 // Returns none if the thread has ended, even if another now has its id.

@@ -70,3 +70,12 @@ test "a unified control group with no weight is scheduled with its parent" {
   Fs.write_file("/sys/fs/cgroup/system.slice/north.service/cpu.weight", "100\n")
   expect scheduling_group(100) == "cgroup /system.slice/north.service/"
 }
+
+test enclosing_groups {
+  "top"                     => []
+  "session "                => []
+  "session /autogroup-5"    => ["session /autogroup-5"]
+  "cgroup /"                => []
+  "cgroup /batch"           => ["/batch"]
+  "cgroup /batch/northern/" => ["/batch", "/batch/northern"]
+}

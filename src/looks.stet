@@ -11,13 +11,15 @@ pub data Subject { job: Job, root: ProcessId } where @root.pid == @job.pid
 // A job that has ended has no snapshot.
 pub data Reading { reported: Progress, snapshot: Snapshot? }
 
-// `idle` has each processor's idle time, and there's a reading for each subject.
+// `idle` has each processor's idle time, and there's a reading for each subject. `others` has the
+// other processes that were asked for, by pid.
 pub data Look {
   began: MonotonicTime,
   took: Duration,
   idle: Map<Int, Duration>,
   all: Table,
   readings: List<Reading>,
+  others: Map<Int, Snapshot>,
 }
 
 // Each snapshot is of its own subject, whose first process is still the one that it was.
@@ -37,7 +39,7 @@ spec fn has_no_old_count(readings: [Reading], subjects: [Subject], booted: Momen
   }
 }
 
-fn once(subjects: [Subject], booted: Moment) -> Look {
+fn once(subjects: [Subject], other_pids: [Int], booted: Moment) -> Look {
   claim if succeeds { are_readings_of(result.readings, subjects, result.all) }
   claim if succeeds { has_no_old_count(result.readings, subjects, booted) }
 
@@ -52,13 +54,16 @@ fn once(subjects: [Subject], booted: Moment) -> Look {
     readings.push(Reading { reported, snapshot: linux.read_job(all, subject.root, online) })
   }
 
-  Look { began, took: Clock.monotonic() - began, idle, all, readings }
+  var others = Map<Int, Snapshot>()
+  for pid in other_pids { others[pid] = linux.read_other(pid, online) }
+  Look { began, took: Clock.monotonic() - began, idle, all, readings, others }
 }
 
 // Looks that are all slow do no harm, since each job's counts are then late by the same time. So
 // this one only has to be about as quick as the last.
 pub fn without_holdup(
   subjects: [Subject],
+  other_pids: [Int],
   booted: Moment,
   last_took: Duration,
   interval: Duration,
@@ -68,7 +73,7 @@ pub fn without_holdup(
 
   var usual = last_took
   loop {
-    look = once(subjects, booted)
+    look = once(subjects, other_pids, booted)
     if look.took <= usual + interval / 10 { return look }
     usual = look.took
   }

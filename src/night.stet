@@ -55,7 +55,7 @@ pub fn run(listed: [Job], all: Table, schedule: Schedule, rules: Rules) -> Verdi
 
   subjects = listed.filter_map(job => Subject { job, root: try all.find(job.pid) })
   booted = linux.boot_time()
-  first = looks.without_holdup(subjects, booted, 0s, schedule.interval)
+  first = looks.without_holdup(subjects, [], booted, 0s, schedule.interval)
   start = first.began
   var night = Night {
     schedule,
@@ -154,8 +154,8 @@ fn Night.end(edit self, job: Job, last: Progress) {
 // `seen` has the round's glances at each job.
 fn Night.look(edit self, seen: [Seen]) {
   subjects = @trackers.map(tracked => Subject { job: tracked.job, root: tracked.root })
-  Look { began, took, idle, all, readings } =
-    looks.without_holdup(subjects, @booted, @look_took, @schedule.interval)
+  Look { began, took, idle, all, readings, .. } =
+    looks.without_holdup(subjects, [], @booted, @look_took, @schedule.interval)
   elapsed = began - replace(edit @last_look, began)
   earlier = replace(edit @trackers, [])
   @look_took = took
