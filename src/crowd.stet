@@ -8,11 +8,11 @@ pub type Kind = job | ended | other
 // scheduling groups that it's in, outermost first, or none if its threads differ in that.
 pub data Tenant { kind: Kind, share: F64, wants: F64, allowed: Cpus, groups: List<Text>? }
 
-// Time is counted in billionths of a processor, so that it adds up exactly.
-const processor = 1_000_000_000
+// Time is counted in trillionths of a processor, so that it adds up exactly.
+const processor = 1_000_000_000_000
 
 fn parts(processors: F64) -> Size {
-  (processors * F64(processor)).ceil().to_int_clamped(0, 1 << 50)
+  (processors * F64(processor)).ceil().to_int_clamped(0, 1 << 54)
 }
 
 // Processors are taken together, in a pool, if the same jobs may use them. `held` has the part of
@@ -29,7 +29,8 @@ data Member {
 
 // There's a member for each tenant, at the same position. Those after them stand for the time in
 // each pool that no tenant accounts for. Groups are numbered from 0 up to `group_count`.
-pub type Crowd { members: List<Member>, group_count: Size }
+// `ended` has the tenants that had already ended, whose time is there to be released.
+pub type Crowd { members: List<Member>, group_count: Size, pub readonly ended: List<Size> }
 
 fn pools_of(tenants: [Tenant], cpus: [Int]) -> List<Cpus> {
   jobs = tenants.filter(tenant => tenant.kind is not :other)
@@ -71,7 +72,7 @@ pub fn Crowd.new(tenants: [Tenant], busy: Map<Int, F64>) -> Crowd {
   // Those with the least choice claim first. An ended job's last round is a guess, so it waits.
   var unclaimed = pools.map(cpus => parts(cpus.keys().sum(cpu => busy.get(cpu) else 0.0)))
   in_turn = List
-    .filled_by(tenants.size, at => at)
+    .filled_by(tenants.size, at => Size(at))
     .sorted_by(at => (tenants[at].allowed.size, tenants[at].kind is :ended))
   for at in in_turn { members[at].claim_time(edit unclaimed) }
 
@@ -88,11 +89,15 @@ pub fn Crowd.new(tenants: [Tenant], busy: Map<Int, F64>) -> Crowd {
     })
   }
 
-  Crowd { members, group_count: names.size }
+  ended = in_turn.filter(at => tenants[at].kind is :ended)
+  Crowd { members, group_count: names.size, ended }
 }
 
 // How many processors a tenant has now.
 pub fn Crowd.share(self, at: Size) -> F64 { F64(@members[at].share) / F64(processor) }
+
+// If not, it's unclear what time the tenant would get.
+pub fn Crowd.is_in_one_group(self, at: Size) -> Bool { @members[at].groups is not none }
 
 // Ends a tenant. Its time goes to those in its own group that wait for the same processors, and
 // what they can't use goes to the groups around that, in turn.

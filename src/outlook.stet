@@ -6,7 +6,8 @@ import ./usage { Bottleneck, Pace, Placement }
 // `until_due` is negative once the deadline has passed. `nice` is that of the job's most favored
 // thread. A job `is_stopped` if someone else has stopped it, and then it has no forecast.
 // `rounds_behind` counts the rounds in a row in which it has needed help, since a priority was last
-// lowered for it.
+// lowered for it. `top_speed` is the most processors that it could come to use. A `forecast` that
+// looks ahead was made from the one `without_gain`.
 pub data Outlook {
   name: Text,
   records: Int,
@@ -16,6 +17,8 @@ pub data Outlook {
   latest_bottleneck: Bottleneck,
   place: Placement,
   forecast: Forecast?,
+  without_gain: Forecast? = none,
+  top_speed: F64 = 0.0,
   nice: Nice = 0,
   is_stopped: Bool = false,
   paused: Duration = 0s,
@@ -26,5 +29,8 @@ pub data Outlook {
 
 // A job that has reported all its records may still be running, to save them.
 pub fn Outlook.is_complete(self) -> Bool { @done is some(done) and done >= @records }
+
+// The forecast that counts on no other job's end.
+pub fn Outlook.at_this_share(self) -> Forecast? { @without_gain else @forecast }
 
 pub fn Outlook.is_late(self) -> Bool { @forecast is some(forecast) and forecast.needs > @until_due }

@@ -103,7 +103,7 @@ pub fn Tracker.outlook(self, now: Moment) -> Outlook {
 
   claim every thread in @snapshot.threads { result.nice <= thread.stat.nice }
   claim if result.can_pause { @snapshot.danger is none }
-  claim result.until_due == @job.due - now
+  claim result.until_due == @job.due - now and result.without_gain is none
   claim if @progress is :count(..) and not @snapshot.is_stopped() {
     identical(result.forecast, @meter.forecast(@job.records))
   } else {
@@ -121,6 +121,7 @@ pub fn Tracker.outlook(self, now: Moment) -> Outlook {
     latest_bottleneck: @latest.pace(@place.allowed.size).bottleneck,
     place: @place,
     forecast: if is_measured { @meter.forecast(@job.records) } else { none },
+    top_speed: @meter.recent_usage().top_speed(@place.allowed.size),
     nice: @snapshot.threads.map(thread => thread.stat.nice).min() else 19,
     is_stopped,
     paused: @paused_in_all,

@@ -228,6 +228,18 @@ pub fn Usage.pace(self, processors: Int) -> Pace {
   Pace { share, demand, bottleneck }
 }
 
+// The share that the job could reach if it never waited for a processor. Its demand says too much
+// if its workers overlap and also sleep, so then each is taken to sleep as long as the busiest did.
+pub fn Usage.top_speed(self, processors: Int) -> F64 {
+  pace = @pace(processors)
+  if pace.bottleneck is :elsewhere { return pace.share }
+  takes_turns = (@ran + @waited) * 10 <= @elapsed * 11 and @asleep * 10 <= @elapsed
+  if takes_turns { return pace.demand }
+  awake = min(ratio(@busiest, @elapsed), 1.0)
+  time_alone = awake * ratio(@ran, @ran + @waited) + (1.0 - awake)
+  if time_alone > 0.0 { min(pace.demand, pace.share / time_alone) } else { 0.0 }
+}
+
 // Returns how many processors were busy, on average. Nothing is used in no time.
 pub fn ratio(used: Duration, elapsed: Duration) -> F64 {
   if elapsed > 0s { used.float_seconds() / elapsed.float_seconds() } else { 0.0 }

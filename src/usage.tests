@@ -138,3 +138,16 @@ test "short-lived children that run side by side wait no more than those that we
   expect used.waited == if is_crowded { elapsed * 2 } else { 0s }
   expect (used.pace(4).bottleneck is :contention) == is_crowded
 }
+
+test "a job's top speed allows for the time in which its workers sleep" {
+  busy = Usage { elapsed: 8s, ran: 4s, waited: 4s, busiest: 8s }
+  expect busy.top_speed(4) == 1.0
+  expect Usage { ..busy, waited: 20s }.top_speed(each(3, 4)).is_near(3.0, 1e-9)
+  expect Usage { ..busy, waited: 20s }.top_speed(2) == 2.0
+  expect Usage { ..busy, busiest: 2s }.top_speed(4) == 1.0  // They take turns.
+
+  // Each of four workers runs for as long as it sleeps.
+  expect Usage { ..busy, ran: 8s, waited: 16s, busiest: 6s, asleep: 1s }.top_speed(4) == 2.0
+  expect Usage { elapsed: 8s, ran: 1s, waited: 1s, busiest: 2s, asleep: 6s }.top_speed(4) == 0.125
+  expect Usage {}.top_speed(4) == 0.0
+}

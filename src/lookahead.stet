@@ -1,0 +1,88 @@
+// Forecasts that allow for the jobs that will end first. It plays the night forward with no job
+// paused, from one job's end to the next.
+import ./crowd { Crowd }
+import ./meter { Forecast }
+import ./outlook { Outlook }
+
+// A job that `needs` so long while it has that `share`. It speeds up as its share grows, by a
+// factor of `most_gain` at most, and so far that has `saved` it so many seconds.
+data Runner { at: Size, needs: Duration, share: F64, most_gain: F64, saved: F64 = 0.0 }
+
+fn Runner.gain(self, crowd: Crowd) -> F64 { max(min(crowd.share(@at) / @share, @most_gain), 1.0) }
+
+// A job that has no forecast, has halted or is wrapping up keeps what it uses.
+spec fn will_end(job: Outlook) -> Bool {
+  job.forecast is some(own) and own.needs < meter.endless and not job.is_complete()
+}
+
+// Any time that it had from a paused job isn't in the crowd's share, so it then starts slower.
+fn runner(at: Size, job: Outlook, crowd: Crowd) -> Runner? {
+  claim if result is some(found) { found.at == at and will_end(job) }
+
+  own = try job.forecast
+  share = crowd.share(at)
+  needs = max(own.needs, meter.time_for(own.work.float_seconds(), share))
+  if needs == meter.endless or job.is_complete() { return none }
+  can_gain = job.pace.bottleneck is not :elsewhere and crowd.is_in_one_group(at)
+  most_gain = if can_gain { job.top_speed / min(share, job.pace.share) } else { 1.0 }
+  Runner { at, needs, share, most_gain }
+}
+
+// Returns how long each of the jobs takes, which is endless for one that isn't a runner.
+fn play(jobs: Size, take runners: List<Runner>, take crowd: Crowd) -> List<Duration> {
+  // The only jobs that free any time are the runners, and those that have really ended.
+  claim before Crowd.release(_, at) {
+    (old crowd).ended.has(at) or (old runners).any(each => each.at == at)
+  }
+
+  var ends = List.filled(jobs, meter.endless), now = 0.0
+  for at in copy crowd.ended { crowd.release(at) }
+  loop {
+    gains = runners.map(each => each.gain(crowd))
+    times_left = List.filled_by(runners.size, turn => {
+      max(runners[turn].needs.float_seconds() - runners[turn].saved - now, 0.0) / gains[turn]
+    })
+
+    next = times_left.find_min_by(time => time) else return ends
+    now += times_left[next]
+    for turn, edit each in runners { each.saved += times_left[next] * (gains[turn] - 1.0) }
+    first = runners.swap_remove(next)
+    ends[first.at] = max(first.needs - meter.time_for(first.saved, 1.0), 0s)
+    crowd.release(first.at)
+  }
+}
+
+// `ahead` is that job with a forecast that's no later, and is otherwise the same.
+pub spec fn is_ahead_of(ahead: Outlook, job: Outlook) -> Bool {
+  identical(ahead, Outlook { ..job, forecast: ahead.forecast, without_gain: ahead.without_gain })
+    and if job.forecast is some(own) {
+      ahead.forecast is some(found)
+        and found.needs <= own.needs
+        and found.work == own.work
+        and found.is_settled == own.is_settled
+        and ahead.without_gain is some(plain)
+        and plain.needs == own.needs
+        and plain.needs_at_worst >= own.needs_at_worst
+        and plain.is_settled == own.is_settled
+    } else {
+      ahead.forecast is none and ahead.without_gain is none
+    }
+}
+
+// The `crowd` has each job at its own position.
+pub fn outlooks(jobs: [Outlook], crowd: Crowd) -> List<Outlook> {
+  claim result.size == jobs.size
+  claim every at, job in jobs { is_ahead_of(result[at], job) }
+
+  var runners = List<Runner>()
+  for at, job in jobs {
+    if runner(at, job, crowd) is some(found) { runners.push(found) }
+  }
+
+  ends = play(jobs.size, runners, crowd)
+  List.filled_by(jobs.size, at => {
+    job = jobs[at]
+    forecast = job.forecast.map(own => Forecast { ..own, needs: min(own.needs, ends[at]) })
+    Outlook { ..job, forecast, without_gain: job.forecast }
+  })
+}
