@@ -21,6 +21,7 @@ fn parts(processors: F64) -> Size {
 data Member {
   share: Size,
   wants: Size,
+  is_pinned: Bool = false,
   may_use: List<Bool>,
   held: List<Size>,
   groups: List<Int>?,
@@ -30,7 +31,12 @@ data Member {
 // There's a member for each tenant, at the same position. Those after them stand for the time in
 // each pool that no tenant accounts for. Groups are numbered from 0 up to `group_count`.
 // `ended` has the tenants that had already ended, whose time is there to be released.
-pub type Crowd { members: List<Member>, group_count: Size, pub readonly ended: List<Size> }
+pub type Crowd {
+  members: List<Member>,
+  group_count: Size,
+  pub readonly ended: List<Size>,
+  is_cautious: Bool = false,
+}
 
 fn pools_of(tenants: [Tenant], cpus: [Int]) -> List<Cpus> {
   jobs = tenants.filter(tenant => tenant.kind is not :other)
@@ -64,6 +70,7 @@ pub fn Crowd.new(tenants: [Tenant], busy: Map<Int, F64>) -> Crowd {
   var members = tenants.map(tenant => Member {
     share: parts(tenant.share),
     wants: parts(min(tenant.wants, F64(tenant.allowed.size))),
+    is_pinned: tenant.allowed.size == 1,
     may_use: pools.map(cpus => cpus.has_any(tenant.allowed)),
     held: pools.map(_ => Size(0)),
     groups: tenant.groups.map(own => own.filter_map(name => names.find(name))),
@@ -93,8 +100,20 @@ pub fn Crowd.new(tenants: [Tenant], busy: Map<Int, F64>) -> Crowd {
   Crowd { members, group_count: names.size, ended }
 }
 
+// The same crowd, with no gain that depends on how Linux moves threads between processors.
+pub fn Crowd.cautious(take self) -> Crowd { Crowd { ..self, is_cautious: true } }
+
 // How many processors a tenant has now.
 pub fn Crowd.share(self, at: Size) -> F64 { F64(@members[at].share) / F64(processor) }
+
+// How many it can count on. Linux doesn't even out three threads on two processors, so two of them
+// may stay on one for good. A tenth of a thread is allowed for errors in the measuring.
+pub fn Crowd.sure_share(self, at: Size) -> F64 {
+  member = @members[at]
+  if not @is_cautious or member.is_pinned { return @share(at) }
+  threads_each = F64(member.wants) / member.weight()
+  @share(at) * min(threads_each / max((threads_each - 0.1).ceil(), 1.0), 1.0)
+}
 
 // If not, it's unclear what time the tenant would get.
 pub fn Crowd.is_in_one_group(self, at: Size) -> Bool { @members[at].groups is not none }
@@ -127,6 +146,7 @@ fn Crowd.share_out(edit self, freed: Size, pool: Size, within: [Int]) -> Size {
   while left > 0 {
     takers = @takers(pool, within)
     if takers.is_empty() { break }
+    if @is_cautious and @differ_in_processors(takers) { return 0 }
 
     // They all grow in step, until the time has gone or one has all that it wants.
     weights = @weights(takers, pool, within.size)
@@ -155,6 +175,12 @@ fn Crowd.takers(self, pool: Size, within: [Int]) -> List<Size> {
   }
 
   takers
+}
+
+// If they do, it's unclear which of them would be moved to take the time.
+fn Crowd.differ_in_processors(self, takers: [Size]) -> Bool {
+  rivals = takers.filter(at => @is_in_one_group(at) and @members[at].is_crowded_out())
+  rivals.any(at => @members[at].may_use != @members[rivals[0]].may_use)
 }
 
 // A group below that `depth` takes a part for all its members' shares, even if only some of them

@@ -7,10 +7,14 @@ fn other(share: F64, cpus: [Int] = [0], wants: F64 = 1.0) -> Tenant {
 }
 
 // Returns the others' percentages of a processor once the first tenant has ended.
-fn after_first(tenants: [Tenant], busy: [F64] = [1.0]) -> List<Int> {
+fn after_first(tenants: [Tenant], busy: [F64] = [1.0], is_cautious: Bool = false) -> List<Int> {
   var crowd = Crowd.new(tenants, Map.of(List.filled_by(busy.size, at => at), at => (at, busy[at])))
+  if is_cautious { crowd = crowd.cautious() }
   crowd.release(0)
-  List.filled_by(tenants.size - 1, at => (crowd.share(at + 1) * 100.0).round().to_int_clamped())
+  List.filled_by(
+    tenants.size - 1,
+    at => (crowd.sure_share(at + 1) * 100.0).round().to_int_clamped(),
+  )
 }
 
 test "freed time is divided in proportion to the shares of those that wait" {
@@ -87,4 +91,18 @@ test "a job whose threads are in different groups frees nothing, and takes a par
   scattered = Tenant { ..job(0.25), groups: none }
   expect after_first([scattered, job(0.75)]) == [75]
   expect after_first([job(0.25).within(["a"]), scattered, job(0.5).within(["b"])]) == [50, 50]
+}
+
+test "a cautious crowd doesn't count on Linux to even out the threads on several processors" {
+  four = List.filled(4, job(0.5, [0, 1]))
+  expect after_first(four, [1.0, 1.0]) == [67, 67, 67]
+  expect after_first(four, [1.0, 1.0], is_cautious: true) == [50, 50, 50]
+  expect after_first(four[..2] + [job(1.0, [0, 1])], [1.0, 1.0], is_cautious: true) == [100, 100]
+  expect after_first([job(0.4), job(0.45), job(0.15)], is_cautious: true) == [75, 25]
+}
+
+test "nor on time that's wanted by jobs which may use different processors" {
+  chain = [job(0.4), job(0.4), job(0.4, [0, 1]), job(0.4, [1]), job(0.4, [1])]
+  expect after_first(chain, [1.0, 1.0]) == [60, 60, 40, 40]
+  expect after_first(chain, [1.0, 1.0], is_cautious: true)[0] == 40
 }

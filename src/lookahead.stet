@@ -8,24 +8,45 @@ import ./outlook { Outlook }
 // factor of `most_gain` at most, and so far that has `saved` it so many seconds.
 data Runner { at: Size, needs: Duration, share: F64, most_gain: F64, saved: F64 = 0.0 }
 
-fn Runner.gain(self, crowd: Crowd) -> F64 { max(min(crowd.share(@at) / @share, @most_gain), 1.0) }
+fn Runner.gain(self, crowd: Crowd) -> F64 {
+  max(min(crowd.sure_share(@at) / @share, @most_gain), 1.0)
+}
 
 // A job that has no forecast, has halted or is wrapping up keeps what it uses.
 spec fn will_end(job: Outlook) -> Bool {
   job.forecast is some(own) and own.needs < meter.endless and not job.is_complete()
 }
 
-// Any time that it had from a paused job isn't in the crowd's share, so it then starts slower.
-fn runner(at: Size, job: Outlook, crowd: Crowd) -> Runner? {
-  claim if result is some(found) { found.at == at and will_end(job) }
+// The crowd's `share` has no time from a paused job, so a job that was helped starts slower.
+fn time_unhelped(needs: Duration, work: Duration, share: F64) -> Duration {
+  max(needs, meter.time_for(work.float_seconds(), share))
+}
 
-  own = try job.forecast
-  share = crowd.share(at)
-  needs = max(own.needs, meter.time_for(own.work.float_seconds(), share))
-  if needs == meter.endless or job.is_complete() { return none }
-  can_gain = job.pace.bottleneck is not :elsewhere and crowd.is_in_one_group(at)
-  most_gain = if can_gain { job.top_speed / min(share, job.pace.share) } else { 1.0 }
-  Runner { at, needs, share, most_gain }
+// Help can end at any time, so a job can't give away time that it only has while it's helped.
+fn without_gain(own: Forecast, share: F64) -> Forecast {
+  Forecast { ..own, needs_at_worst: time_unhelped(own.needs_at_worst, own.work_at_worst, share) }
+}
+
+// `needs_of` says how long a job takes at its present share.
+fn runners_of(
+  jobs: [Outlook],
+  crowd: Crowd,
+  needs_of: fn(Forecast, F64) -> Duration,
+) -> List<Runner> {
+  claim every each in result { each.at < jobs.size and will_end(jobs[each.at]) }
+
+  var runners = List<Runner>()
+  for at, job in jobs {
+    own = job.forecast else continue
+    share = crowd.share(at)
+    needs = needs_of(own, share)
+    if max(own.needs, needs) == meter.endless or job.is_complete() { continue }
+    can_gain = job.pace.bottleneck is not :elsewhere and crowd.is_in_one_group(at)
+    most_gain = if can_gain { job.top_speed / min(share, job.pace.share) } else { 1.0 }
+    runners.push(Runner { at, needs, share, most_gain })
+  }
+
+  runners
 }
 
 // Returns how long each of the jobs takes, which is endless for one that isn't a runner.
@@ -61,6 +82,7 @@ pub spec fn is_ahead_of(ahead: Outlook, job: Outlook) -> Bool {
         and found.work == own.work
         and found.is_settled == own.is_settled
         and ahead.without_gain is some(plain)
+        and found.needs_at_worst <= plain.needs_at_worst
         and plain.needs == own.needs
         and plain.needs_at_worst >= own.needs_at_worst
         and plain.is_settled == own.is_settled
@@ -74,15 +96,16 @@ pub fn outlooks(jobs: [Outlook], crowd: Crowd) -> List<Outlook> {
   claim result.size == jobs.size
   claim every at, job in jobs { is_ahead_of(result[at], job) }
 
-  var runners = List<Runner>()
-  for at, job in jobs {
-    if runner(at, job, crowd) is some(found) { runners.push(found) }
-  }
-
-  ends = play(jobs.size, runners, crowd)
+  likely = runners_of(jobs, crowd, (own, share) => time_unhelped(own.needs, own.work, share))
+  cautious = runners_of(jobs, crowd, (own, share) => without_gain(own, share).needs_at_worst)
+  ends = play(jobs.size, likely, crowd)
+  ends_at_worst = play(jobs.size, cautious, crowd.cautious())
   List.filled_by(jobs.size, at => {
     job = jobs[at]
-    forecast = job.forecast.map(own => Forecast { ..own, needs: min(own.needs, ends[at]) })
-    Outlook { ..job, forecast, without_gain: job.forecast }
+    plain =
+      without_gain(job.forecast else return Outlook { ..job, without_gain: none }, crowd.share(at))
+    needs = min(plain.needs, ends[at])
+    needs_at_worst = max(needs, min(plain.needs_at_worst, ends_at_worst[at]))
+    Outlook { ..job, forecast: Forecast { ..plain, needs, needs_at_worst }, without_gain: plain }
   })
 }

@@ -85,3 +85,25 @@ test "on one processor, each job ends when its work and its rivals' has been don
     expect (forecast.needs.float_seconds() - done).abs() < 0.01 + done / 10_000.0
   }
 }
+
+fn Outlook.at_worst(self, work_at_worst: Duration, needs_at_worst: Duration) -> Outlook {
+  Outlook {
+    ..self,
+    forecast: @forecast.map(own => Forecast { ..own, work_at_worst, needs_at_worst }),
+  }
+}
+
+fn needs_at_worst(jobs: [Outlook]) -> List<Duration> {
+  jobs.filter_map(each => rounded(try each.forecast?.needs_at_worst))
+}
+
+test "at worst, each job that's counted on ends as late as its own cautious forecast allows" {
+  jobs = ahead([job(30s).at_worst(33s, 66s), job(10s).at_worst(12s, 30s)])
+  expect needs(jobs) == [40s, 20s] and needs_at_worst(jobs) == [48s, 30s]
+  expect needs_at_worst(ahead([job(30s), job(10s).at_worst(10s, meter.endless)]))[0] == 60s
+}
+
+test "at worst, a job that's being helped has only its own share" {
+  jobs = ahead_among([job(30s), job(14s, 0.875)], [tenant(0.5), tenant(0.5)])
+  expect needs_at_worst(jobs) == [44s, 28s] and jobs[1].at_this_share()?.needs_at_worst == 28s
+}

@@ -15,13 +15,14 @@ const latest_cost_rounds = 20
 pub const endless = 1us * (1 << 60)
 
 // `work` is the processor time that's left, and `needs` is how long that takes at the job's recent
-// share. `needs_at_worst` is the cautious figure, for deciding what the job can spare. A forecast
-// `is_settled` once it has enough rounds behind it to warn, or to do something that can't be
-// undone.
+// share. `work_at_worst` and `needs_at_worst` are the cautious figures, for deciding what the job
+// can spare. A forecast `is_settled` once it has enough rounds behind it to warn, or to do
+// something that can't be undone.
 pub data Forecast {
   per_record: F64,
   work: Duration,
   needs: Duration,
+  work_at_worst: Duration,
   needs_at_worst: Duration,
   is_settled: Bool,
 } where @work >= 0s and 0s <= @needs <= @needs_at_worst
@@ -200,6 +201,7 @@ pub fn Meter.forecast(self, records: Int) -> Forecast? {
     per_record: max(spent.float_seconds() / F64(measured), ran.float_seconds() / F64(with_next)),
     work,
     needs,
+    work_at_worst,
     needs_at_worst: max(needs, needs_at_worst),
     is_settled: @recent.size == recent_rounds and @round - first.round >= recent_rounds - 1,
   }

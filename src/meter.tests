@@ -19,6 +19,7 @@ test "the work that's left is done at the share that the job gets" {
     per_record: 0.25,
     work: 250s,
     needs: 500s,
+    work_at_worst: 312.5s,
     needs_at_worst: 625s,
     is_settled: true,
   }

@@ -37,13 +37,14 @@ fn slack(job: Outlook, rules: Rules) -> Duration? {
 }
 
 // A lowered priority may be for good, so it's only for a job that pauses haven't brought back on
-// time, and the giver has to be able to do all its remaining work at half the speed.
+// time, and the giver has to be able to do all its remaining work at half the speed, with no gain.
 fn lower_priority(giver: Outlook, behind: Outlook, rules: Rules) -> Nice? {
   floor = try rules.floor
   forecast = try giver.forecast
+  needs = max(forecast.needs_at_worst, giver.without_gain?.needs_at_worst else 0s)
   is_wanted =
     behind.rounds_behind >= meter.recent_rounds and giver.place.groups.has_any(behind.place.groups)
-  is_affordable = forecast.is_settled and forecast.needs_at_worst <= (try slack(giver, rules))
+  is_affordable = forecast.is_settled and needs <= giver.until_due - rules.margin - needs
   if not (is_wanted and is_affordable and giver.can_lower and giver.nice < floor) { return none }
   min(giver.nice + nice_step, floor)
 }
@@ -62,6 +63,7 @@ spec fn is_fair(order: Order, giver: Outlook, jobs: [Outlook], rules: Rules) -> 
   giver.forecast is some(own)
     and own.needs <= giver.until_due
     and still_on_time(order.action, own.needs_at_worst, giver, rules)
+    and (order.action is :pause or is_affordable_with_no_gain(order.action, giver, rules))
     and keeps_limits(order.action, giver, rules)
     and order.helps < jobs.size
     and is_starved(jobs[order.helps], rules)
@@ -80,6 +82,10 @@ spec fn still_on_time(action: Action, needs: Duration, giver: Outlook, rules: Ru
       needs.micros() + rules.pause.micros() + rules.margin.micros() <= giver.until_due.micros()
     :lower(_) => 2 * needs.micros() + rules.margin.micros() <= giver.until_due.micros()
   }
+}
+
+spec fn is_affordable_with_no_gain(action: Action, giver: Outlook, rules: Rules) -> Bool {
+  giver.at_this_share() is some(plain) and still_on_time(action, plain.needs_at_worst, giver, rules)
 }
 
 spec fn keeps_limits(action: Action, giver: Outlook, rules: Rules) -> Bool {
@@ -124,6 +130,7 @@ spec fn could_be_lowered(giver: Outlook, behind: Outlook, rules: Rules) -> Bool 
     and rules.floor is some(floor)
     and giver.nice < floor
     and still_on_time(:lower(floor), own.needs_at_worst, giver, rules)
+    and is_affordable_with_no_gain(:lower(floor), giver, rules)
 }
 
 // What the jobs that aren't slowed want of this job's processors, in thousandths of one.

@@ -96,6 +96,12 @@ test "a priority is lowered only if the job would be on time at half its speed" 
   expect orders([long_behind(), job("south", 1h, 249m)], lowering) == ["pause south for north"]
 }
 
+test "a job may be paused on a forecast that looks ahead, but is lowered only on one with no gain" {
+  (plain, action) = each((1h, "lower(3)"), (61m, "pause"), (3h, "pause"))
+  south = Outlook { ..job("south", 10m, 250m), without_gain: job("south", plain, 250m).forecast }
+  expect orders([long_behind(), south], lowering) == ["{action} south for north"]
+}
+
 test "a priority isn't lowered on a young forecast, or where it wouldn't count" {
   var giver = relaxed()
   if each(true, false) {

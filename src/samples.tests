@@ -15,7 +15,14 @@ pub fn job(name: Str, work: Duration, until_due: Duration, cpus: [Int] = [0]) ->
     pace: Pace { share: 0.5, demand: 1.0, bottleneck: :contention },
     latest_bottleneck: :contention,
     place: Placement { allowed: Set.of(cpus), current: Set.of(cpus), groups: Set.of(["top"]) },
-    forecast: Forecast { per_record: 1.0, work, needs, needs_at_worst: needs, is_settled: true },
+    forecast: Forecast {
+      per_record: 1.0,
+      work,
+      needs,
+      work_at_worst: work,
+      needs_at_worst: needs,
+      is_settled: true,
+    },
   }
 }
 
