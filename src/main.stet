@@ -34,6 +34,7 @@ data Options {
   pause: Span?,  // how long a pause lasts, or 0s for none (default 3/4 of the interval, up to 5s)
   interval: Interval = 5s,  // how often to measure the jobs
   report: Span = 10m,  // how often to print the forecasts and repeat a warning
+  look_ahead: Bool,  // allow in each forecast for the jobs that will finish before it
 } where (@pause else 0s) <= longest_pause(@interval), "--pause can be at most 3/4 of --interval"
 
 Command is cli.Cli
@@ -44,6 +45,7 @@ Options is cli.Cli {
   pause as "--pause DURATION"
   interval as "--interval DURATION"
   report as "--report DURATION"
+  look_ahead as "--look-ahead"
 }
 
 // Linux's counts are too coarse for a shorter interval.
@@ -53,7 +55,12 @@ type Interval = Duration where it >= 200ms, "must be at least 200ms"
 fn longest_pause(interval: Duration) -> Duration { interval / 4 * 3 }
 
 fn Options.rules(self) -> Rules {
-  Rules { margin: @margin, pause: @pause else min(longest_pause(@interval), 5s), floor: @floor }
+  Rules {
+    margin: @margin,
+    pause: @pause else min(longest_pause(@interval), 5s),
+    floor: @floor,
+    looks_ahead: @look_ahead,
+  }
 }
 
 fn load_jobs() -> List<Job> {
@@ -76,7 +83,9 @@ fn run(options: Options) -> u8 {
       and if options.pause is some(given) { length == given } else { length <= 5s }
   }
 
-  claim before night.run(_, _, _, rules) { rules.margin == options.margin }
+  claim before night.run(_, _, _, rules) {
+    rules.margin == options.margin and rules.looks_ahead == options.look_ahead
+  }
 
   // No night begins if one job is a part of another, or has the controller in it.
   claim before night.run(listed, all, _, _) {

@@ -1,4 +1,5 @@
 // These tests run the real main on a simulated machine.
+import sim
 import unix { Process }
 import server/scenarios { CommandResult, HostProcess, run_command, start_command, wait, write_file }
 import ./fake_proc { FakeTask }
@@ -48,6 +49,39 @@ test "a job is forecast, and followed until it ends" with scenarios {
       09:00:30 north finished with 59m33s to spare
 
       """
+  })
+}
+
+test "with --look-ahead, the table also has the outlook at this share" with scenarios {
+  sim.set_max_delay(0ms)  // The jobs' times below leave no room for a look to take any.
+  with_tool(() => {
+    write_file("jobs.json", "[{north},{south}]")
+    for (pid, file) in [(100, "n"), (200, "s")] {
+      put(FakeTask { pid })
+      write_file(file, "0\n")
+    }
+
+    controller = start_command("run jobs.json --look-ahead")
+    wait(2s)
+    for round in 1..=5 {
+      for (pid, file, records) in [(100, "n", 50), (200, "s", 10)] {
+        put(FakeTask { pid, ran: 2.5s * round, waited: 2.5s * round })
+        write_file(file, "{records * round}\n")
+      }
+
+      wait(5s)
+    }
+
+    expect controller.stdout() == """
+      09:00:00 watching 2 jobs
+      09:00:25 forecasts
+        job    records  ms each  share  waits for   nice  paused  finish    due       outlook          at this share
+        north  250/900   50.000   0.50  processors     0    0.0s  09:01:30  10:00:00  58m29s to spare  58m29s to spare
+        south   50/900  250.000   0.50  processors     0    0.0s  09:04:30  15:00:00  5h55m to spare   5h52m to spare
+
+      """
+    controller.signal(:term)
+    expect controller.wait_for_exit(1s) == 143
   })
 }
 

@@ -3,12 +3,14 @@ import system
 import tasks
 import zone { Zone }
 import ./capacity { Capacity }
+import ./census { Census }
 import ./dangers
 import ./fit
 import ./glances { Seen }
 import ./jobs { Job }
 import ./linux
 import ./logbook { Logbook }
+import ./lookahead
 import ./looks { Look, Reading, Subject }
 import ./meter
 import ./outlook { Outlook }
@@ -27,12 +29,13 @@ pub data Verdict { is_all_on_time: Bool, has_lost_lines: Bool }
 
 // `all` has the machine's processes at the last look. `booted` is worked out once, so that setting
 // the clock back can't make an old count look new. `misses` has a warning for each job that has
-// ended late or incomplete.
+// ended late or incomplete. There's a `census` only if the night looks ahead.
 type Night {
   schedule: Schedule,
   rules: Rules,
   zone: Zone,
   capacity: Capacity,
+  census: Census?,
   booted: Moment,
   start: MonotonicTime,
   last_look: MonotonicTime,
@@ -55,13 +58,15 @@ pub fn run(listed: [Job], all: Table, schedule: Schedule, rules: Rules) -> Verdi
 
   subjects = listed.filter_map(job => Subject { job, root: try all.find(job.pid) })
   booted = linux.boot_time()
-  first = looks.without_holdup(subjects, [], booted, 0s, schedule.interval)
+  others = if rules.looks_ahead { census.active(all, all) } else { [] }
+  first = looks.without_holdup(subjects, others, booted, 0s, schedule.interval)
   start = first.began
   var night = Night {
     schedule,
     rules,
     zone: zone.local(system.time_zone()),
     capacity: Capacity.new(first.idle),
+    census: if rules.looks_ahead { Census.new(pids_of(subjects), first) } else { none },
     booted,
     start,
     last_look: start,
@@ -79,6 +84,7 @@ pub fn run(listed: [Job], all: Table, schedule: Schedule, rules: Rules) -> Verdi
     (_, seen) = tasks.all(
       () => {
         paused = night.round(night.now())
+        if paused > 0s { night.leave_out_pause() }
         _ = tasks.sleep(schedule.interval - min(paused, rules.pause))
         tasks.cancel_siblings()
       },
@@ -151,11 +157,31 @@ fn Night.end(edit self, job: Job, last: Progress) {
   @notify(notice)
 }
 
+fn pids_of(subjects: [Subject]) -> List<Int> { subjects.map(subject => Int(subject.job.pid)) }
+
+fn Night.subjects(self) -> List<Subject> {
+  @trackers.map(tracked => Subject { job: tracked.job, root: tracked.root })
+}
+
+fn Night.take_look(self, subjects: [Subject]) -> Look {
+  others = @census?.followed else []
+  looks.without_holdup(subjects, others, @booted, @look_took, @schedule.interval)
+}
+
+// Looking ahead goes by the shares that the jobs have while none is paused.
+fn Night.leave_out_pause(edit self) {
+  if @census is none { return }
+  subjects = @subjects()
+  look = @take_look(subjects)
+  if edit @census is some(counted) { counted.skip_to(pids_of(subjects), look) }
+}
+
 // `seen` has the round's glances at each job.
 fn Night.look(edit self, seen: [Seen]) {
-  subjects = @trackers.map(tracked => Subject { job: tracked.job, root: tracked.root })
-  Look { began, took, idle, all, readings, .. } =
-    looks.without_holdup(subjects, [], @booted, @look_took, @schedule.interval)
+  subjects = @subjects()
+  look = @take_look(subjects)
+  if edit @census is some(counted) { counted.add_round(pids_of(subjects), look, @all) }
+  Look { began, took, idle, all, readings, .. } = take look
   elapsed = began - replace(edit @last_look, began)
   earlier = replace(edit @trackers, [])
   @look_took = took
@@ -186,7 +212,9 @@ spec fn Night.is_in_job_on_time(self, pid: Int, outlooks: [Outlook]) -> Bool {
 }
 
 fn Night.outlooks(self, now: Moment) -> List<Outlook> {
-  @trackers.map(tracked => tracked.outlook(now))
+  plain = @trackers.map(tracked => tracked.outlook(now))
+  counted = @census else return plain
+  lookahead.outlooks(plain, counted.crowd(pids_of(@subjects())))
 }
 
 // Returns how much of the round went on a pause.
@@ -223,7 +251,7 @@ fn Night.round(edit self, now: Now) -> Duration {
 
   outlooks = @outlooks(now.at)
   if @last_look >= @next_summary {
-    @say(report.summary(outlooks, now))
+    @say(report.summary(outlooks, @rules.looks_ahead, now))
     @next_summary = @last_look + @schedule.report_every
   }
 

@@ -9,8 +9,8 @@ import ./proc { Nice }
 pub type Span = Duration where it >= 0s, "can't be negative"
 
 // Jobs should finish `margin` before their deadlines. A `pause` of 0s means that none is paused,
-// and with no `floor`, no priority is lowered.
-pub data Rules { margin: Span, pause: Span, floor: Nice? = none }
+// and with no `floor`, no priority is lowered. A night that `looks_ahead` counts on jobs to end.
+pub data Rules { margin: Span, pause: Span, floor: Nice? = none, looks_ahead: Bool = false }
 
 pub type Action = pause | lower(to: Nice)
 

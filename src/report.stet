@@ -5,7 +5,7 @@ import zone { Zone }
 import ./dangers { Danger }
 import ./fit { Shortfall }
 import ./jobs { Job }
-import ./meter
+import ./meter { Forecast }
 import ./outlook { Outlook }
 import ./tracker { Ending }
 import ./usage { Bottleneck }
@@ -131,10 +131,10 @@ table cause(bottleneck: Bottleneck) -> Str {
   :own_speed  => "already has all the processor time that it can use"
 }
 
-fn standing(job: Outlook) -> Text {
+fn standing(job: Outlook, given: Forecast?) -> Text {
   if job.is_stopped { return "stopped" }
   if job.is_complete() { return "wrapping up" }
-  forecast = job.forecast else return "no forecast"
+  forecast = given else return "no forecast"
   if forecast.needs == meter.endless {
     "halted"
   } else {
@@ -154,15 +154,20 @@ fn row(job: Outlook, now: Now) -> List<Text> {
     span(job.paused),
     if needs == meter.endless { "-" } else { now.time_in(needs) },
     now.time_in(job.until_due),
-    standing(job),
+    standing(job, job.forecast),
   ]
 }
 
-pub fn summary(outlooks: [Outlook], now: Now) -> Text {
+pub fn summary(outlooks: [Outlook], looks_ahead: Bool, now: Now) -> Text {
   headings: List<Text> = [
     "job", "records", "ms each", "share", "waits for", "nice", "paused", "finish", "due", "outlook",
   ]
-  rows = [headings] + outlooks.map(job => row(job, now))
+  var rows = [headings] + outlooks.map(job => row(job, now))
+  if looks_ahead {
+    rows[0].push("at this share")
+    for at, job in outlooks { rows[at + 1].push(standing(job, job.at_this_share())) }
+  }
+
   lines = unicode.format_table(rows, [:left, :right, :right, :right, :left, :right, :right]).lines()
   "forecasts\n" + lines.map(line => "  {line}").join("\n")
 }
