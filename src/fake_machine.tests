@@ -18,7 +18,9 @@ pub data Feed { period: Int = 1, awake: Int = 1 }
 pub type Costs = steady | waves(records: Int) | falling | rising
 
 // A job whose records take 10 ms on average. One that `is_blocked` mostly waits for a slow disk. It
-// may be `confined_to` that many of the first processors.
+// may be `confined_to` that many of the first processors, and `kept_off` the first few of those.
+// Each `autogroup` has the same weight on a processor, however many jobs it has. One with a `stall`
+// spends that much more processor time on its middle record.
 pub data Batch {
   name: Text,
   work: Duration,
@@ -29,6 +31,11 @@ pub data Batch {
   costs: Costs = :steady,
   records_per_report: Int = 1,
   confined_to: Int? = none,
+  kept_off: Int = 0,
+  autogroup: Int = 0,
+  is_listed: Bool = true,
+  has_progress_file: Bool = true,
+  stall: Duration = 0s,
 }
 
 pub fn Batch.records(self) -> Int { @work / 10ms }
@@ -62,12 +69,13 @@ pub data Running {
 
 fn Running.new(batch: Batch, pid: Int, processors: Int) -> Running {
   allowed = min(batch.confined_to else processors, processors)
+  kept_off = batch.kept_off
   thread_of = if batch.crew.are_threads { pid } else { none }
   workers = List.filled_by(batch.crew.size, at => {
-    FakeTask { pid: pid * 1000 + at, parent: pid, thread_of, state: "S", allowed }
+    FakeTask { pid: pid * 1000 + at, parent: pid, thread_of, state: "S", allowed, kept_off }
   })
 
-  Running { batch, task: FakeTask { pid, allowed }, workers }
+  Running { batch, task: FakeTask { pid, allowed, kept_off }, workers }
 }
 
 // What /proc shows of the job.
@@ -76,7 +84,9 @@ pub fn Running.tasks(self) -> List<FakeTask> {
   [FakeTask { ..@task, state: "S", ran: 0s, waited: 0s }] + @workers
 }
 
-pub fn Running.reported(self) -> Int { @batch.reported_after(@task.ran) }
+pub fn Running.reported(self) -> Int {
+  @batch.reported_after(max(min(@task.ran, @batch.work / 2), @task.ran - @batch.stall))
+}
 
 fn Running.threads_awake(self, steps: Int) -> Int {
   is_awake = @task.state == "R"
@@ -106,7 +116,7 @@ fn Running.run(edit self, share: Share, steps: Int) {
     run_task(edit worker, share.time / awake, share.cpus[at % share.cpus.size])
   }
 
-  if @task.ran >= @batch.work {
+  if @task.ran >= @batch.work + @batch.stall {
     @task.state = "Z"
     @finished_after = step * steps
   }
@@ -137,18 +147,30 @@ fn Machine.weight(self, at: Int) -> F64 {
   F64(threads) * F64(0.8).powi(@jobs[at].task.nice)
 }
 
+fn Machine.weight_among(self, at: Int, rivals: [Int]) -> F64 {
+  group = rivals.filter(other => @jobs[other].batch.autogroup == @jobs[at].batch.autogroup)
+  if group == rivals { @weight(at) } else { @weight(at) / group.sum(other => @weight(other)) }
+}
+
 // Shares out a step of one processor by weight, and returns the time that no job could use.
 fn Machine.share_out(self, cpu: Int, edit shares: List<Share>) -> Duration {
-  wanted =
-    @jobs.map(job => if cpu < job.task.allowed { step * job.threads_awake(@steps) } else { 0s })
+  wanted = @jobs.map(job => if job.task.kept_off <= cpu < job.task.allowed {
+    step * job.threads_awake(@steps)
+  } else {
+    0s
+  })
+
   var left = step
   while left >= 1ms {
     rivals = List.filled_by(@jobs.size, at => at).filter(at => shares[at].time < wanted[at])
     if rivals.is_empty() { break }
     offered = left.float_seconds()
-    weights = rivals.sum(at => @weight(at))
+    weights = rivals.sum(at => @weight_among(at, rivals))
     for at in rivals {
-      time = min(meter.time_for(offered * @weight(at), weights), wanted[at] - shares[at].time)
+      time = min(
+        meter.time_for(offered * @weight_among(at, rivals), weights),
+        wanted[at] - shares[at].time,
+      )
       shares[at].time += time
       shares[at].cpus.push_unique(cpu)
       left -= time
@@ -193,6 +215,12 @@ test "a thread uses one processor at most, and only one that it may run on" {
   expect finishes_if_left_alone([crew], two) == [5s]
   expect finishes_if_left_alone([confined, confined, single], two) == [20s, 20s, 10s]
   expect finishes_if_left_alone([crew, single], Hardware { shares_by_thread: true }) == [12.5s, 20s]
+}
+
+test "a processor is shared among autogroups first" {
+  north = Batch { name: "north", work: 5s, due_in: 1h }
+  others = [Batch { ..north, work: 40s }, Batch { ..north, work: 30s, autogroup: 1 }]
+  expect finishes_if_left_alone([north] + others, Hardware {}) == [20s, 75s, 60s]
 }
 
 test "a job reports the records that its time has paid for" {

@@ -2,7 +2,8 @@
 import ./proc
 
 // It's the first thread of a process, unless it's a `thread_of` another. It's `allowed` to run on
-// that many of the first processors. `foreground` is the process group that has its terminal.
+// that many of the first processors, less those that it's `kept_off`, which come first.
+// `foreground` is the process group that has its terminal.
 pub data FakeTask {
   pid: Int,
   parent: Int = 1,
@@ -17,6 +18,7 @@ pub data FakeTask {
   start_time: Int = 7,
   processor: Int = 0,
   allowed: Int = 1,
+  kept_off: Int = 0,
 }
 
 fn FakeTask.stat_file(self) -> Text {
@@ -33,7 +35,7 @@ pub fn FakeTask.files(self) -> List<(Text, Text)> {
   var files: List<(Text, Text)> = [
     ("{thread}/stat", stat),
     ("{thread}/schedstat", "{@ran.micros() * 1000} {@waited.micros() * 1000} 1\n"),
-    ("{thread}/status", "Name:\tjob\nCpus_allowed_list:\t0-{@allowed - 1}\n"),
+    ("{thread}/status", "Name:\tjob\nCpus_allowed_list:\t{@kept_off}-{@allowed - 1}\n"),
   ]
   if @thread_of is none { files.push(("/proc/{@pid}/stat", stat)) }
   files

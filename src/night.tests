@@ -32,7 +32,7 @@ fn put(task: FakeTask) {
 
 fn publish(job: Running) {
   for task in job.tasks() { put(task) }
-  Fs.write_file(job.batch.name, "{job.reported()}\n")
+  if job.batch.has_progress_file { Fs.write_file(job.batch.name, "{job.reported()}\n") }
 }
 
 // The machine follows the signals that have been sent so far, and the calls of renice.
@@ -83,13 +83,30 @@ fn run_night(
   run_night_on(Machine.new(batches, hardware), rules)
 }
 
-fn run_night_on(take machine: Machine, rules: Rules = pausing) -> Outcome {
+fn put_autogroups(machine: Machine) {
+  if machine.jobs.all(job => job.batch.autogroup == 0) { return }
+  Fs.write_file("/proc/sys/kernel/sched_autogroup_enabled", "1\n")
+  for job in machine.jobs {
+    for task in job.tasks() {
+      Fs.write_file("/proc/{task.pid}/autogroup", "/autogroup-{job.batch.autogroup} nice 0\n")
+    }
+  }
+}
+
+fn run_night_on(
+  take machine: Machine,
+  rules: Rules = pausing,
+  schedule: Schedule = Schedule { interval: 5s, report_every: 10m },
+  head_start: Duration = 0s,
+) -> Outcome {
   for (path, text) in fake_proc.machine_files { Fs.write_file(path, text) }
+  put_autogroups(machine)
   var listed = List<Job>()
   Fs.write_file("/proc/stat", machine.stat())
   for job in machine.jobs {
     publish(job)
     Process.live_pids.extend(job.tasks().map(task => task.pid))
+    if not job.batch.is_listed { continue }
     name = job.batch.name
     due = Clock.now() + job.batch.due_in
     listed.push(Job {
@@ -101,10 +118,10 @@ fn run_night_on(take machine: Machine, rules: Rules = pausing) -> Outcome {
     })
   }
 
-  schedule = Schedule { interval: 5s, report_every: 10m }
   (_, verdict) = tasks.all(
     () => run_machine(edit machine),
     () => with Fs = SlowReads {}, Stdout = SlowPrints {} {
+      if head_start > 0s { _ = tasks.sleep(head_start) }
       run(listed, linux.process_table(), schedule, rules)
     },
   )
@@ -683,4 +700,125 @@ test "a warning that was lost isn't given later if it no longer holds" {
     },
   )
   expect outcome.log.contains("pausing south") and not outcome.log.contains("won't be paused")
+}
+
+const looking_ahead = Rules { margin: 2s, pause: 750ms, looks_ahead: true }
+
+// There's a table in every round from the fifth, so that none is spared the checks.
+fn run_ahead(batches: [Batch], rules: Rules = looking_ahead, processors: Size = 1) -> Outcome {
+  // A round is only four of the machine's steps, so each look has to come just after one.
+  sim.set_max_delay(0ms)
+  schedule = Schedule { interval: 1s, report_every: 0s }
+  run_night_on(Machine.new(batches, Hardware { processors }), rules, schedule, head_start: 1ms)
+}
+
+fn batch(name: Str, work: Duration, due_in: Duration = 200s) -> Batch {
+  Batch { name, work, due_in }
+}
+
+// A row of a table. `finish` is in seconds from the start.
+data Row { finish: Int, outlook: Text, at_this_share: Text }
+
+fn seconds_at(time: Str) -> Int? {
+  ["09", minutes, seconds] = time.split(':').list() else return none
+  60 * (try minutes.to_int()) + (try seconds.to_int())
+}
+
+// Leaves out the rows with no forecast.
+fn Outcome.rows(self, name: Str) -> List<Row> {
+  @log.lines().filter(line => line.starts_with("  {name} ")).filter_map(line => {
+    cells = line.split_text("  ").map(cell => cell.trim()).filter(cell => not cell.is_empty())
+    Row {
+      finish: try seconds_at(cells[7]),
+      outlook: cells[9],
+      at_this_share: cells.get(10) else "",
+    }
+  })
+}
+
+fn is_about(seconds: Int, expected: Int) -> Bool { (seconds - expected).abs() <= 1 }
+
+fn Outcome.first_warned_of(self, name: Str) -> Int? {
+  line = try @log.lines().first_where(line => line.contains("warning: {name} is forecast to be"))
+  seconds_at(line.cut(' ').0)
+}
+
+test "a job that will have the processor to itself in time isn't warned of or helped" {
+  outcome = run_ahead([batch("north", 10s, 40s), batch("south", 30s, 50s)])
+  rows = outcome.rows("south")
+  expect rows[0] == Row { finish: 40, outlook: "9.9s to spare", at_this_share: "10.0s late" }
+  expect rows.all(row => is_about(row.finish, 40))
+  expect outcome.is_all_on_time and not outcome.log.contains("warning")
+  expect Process.sent_signals.is_empty()
+}
+
+test "unless the night doesn't look ahead" {
+  rules = Rules { ..looking_ahead, looks_ahead: false }
+  log = run_ahead([batch("north", 10s, 40s), batch("south", 30s, 50s)], rules).log
+  expect log.contains("pausing north at times, to help south") and not log.contains("at this share")
+}
+
+test "a job that looks late at this share is paused for one with an early deadline" {
+  outcome = run_ahead([batch("north", 15s, 26s), batch("south", 30s, 58s)])
+  expect outcome.log.contains("pausing south") and not outcome.log.contains("warning: south")
+  expect outcome.is_all_on_time and outcome.jobs[1].finished_after is some(time) and time <= 47s
+  expect outcome.rows("south").size > 35
+  expect outcome.rows("south").all(row => is_about(row.finish, 45))
+}
+
+test "it isn't lowered, since it couldn't afford that with no gain" {
+  rules = Rules { ..looking_ahead, pause: 0s, floor: 10 }
+  outcome = run_ahead([batch("north", 15s, 26s), batch("south", 30s, 90s)], rules)
+  expect Exec.calls.is_empty() and not outcome.is_all_on_time
+  expect outcome.jobs[0].finished_after == 30s
+}
+
+test "a program that isn't listed takes its part of what's freed in its group, and never ends" {
+  (kept_off, groups, finish) = each(
+    (0, [0, 0, 0], 70),
+    (1, [0, 0, 0], 60),
+    (0, [1, 1, 2], 80),
+    (0, [1, 2, 1], 60),
+    (0, [1, 2, 3], 70),
+  )
+
+  north = Batch { ..batch("north", 10s), confined_to: kept_off + 1, kept_off, autogroup: groups[0] }
+  south = Batch { ..batch("south", 30s), confined_to: 1, autogroup: groups[1] }
+  busy = Batch { ..south, name: "busy", work: 50s, is_listed: false, autogroup: groups[2] }
+  outcome = run_ahead([north, south, busy], processors: 2)
+  expect outcome.rows("south").all(row => is_about(row.finish, finish))
+  expect outcome.jobs[1].finished_after is some(time) and is_about(time.seconds(), finish)
+}
+
+test "time that's freed in a session stays there while a job waits there" {
+  south = Batch { ..batch("south", 30s), autogroup: 1 }
+  outcome = run_ahead([batch("north", 5s), batch("east", 40s), south])
+  for (name, finish) in [("north", 20), ("south", 60), ("east", 75)] {
+    expect outcome.rows(name).all(row => is_about(row.finish, finish))
+  }
+}
+
+test "a job with no progress file isn't counted on to end" {
+  north = Batch { ..batch("north", 10s, 40s), has_progress_file: false }
+  outcome = run_ahead([north, batch("south", 30s, 50s)])
+  expect outcome.rows("south")[0].finish == 60
+  expect outcome.log.contains("09:00:05 warning: south is forecast to be 10.0s late")
+}
+
+test "when a job slips, one that counted on it is warned of" {
+  north = Batch { ..batch("north", 10s, 40s), stall: 30s }
+  outcome = run_ahead([north, batch("south", 30s, 50s)])
+  expect outcome.first_warned_of("south") is some(seconds) and 10 < seconds <= 25
+}
+
+test "a job never gains beyond its speed alone" {
+  outcome = run_ahead([batch("north", 10s), batch("east", 10s), batch("south", 30s)], processors: 2)
+  expect outcome.rows("south")[0].finish < 45
+  expect outcome.rows("south").all(row => row.finish >= 29)
+}
+
+test "a job that waits for a feed gains nothing" {
+  south = Batch { ..batch("south", 5s), feed: Feed { period: 4 } }
+  rows = run_ahead([batch("north", 10s), south]).rows("south")
+  expect rows.size > 10 and rows.all(row => row.outlook == row.at_this_share)
 }
