@@ -822,3 +822,86 @@ test "a job that waits for a feed gains nothing" {
   rows = run_ahead([batch("north", 10s), south]).rows("south")
   expect rows.size > 10 and rows.all(row => row.outlook == row.at_this_share)
 }
+
+type Autogroup = Int where 0 <= it <= 2
+data Neighbor { drawn: Drawn, autogroup: Autogroup, is_listed: Bool }
+type Neighbors = List<Neighbor> where 1 <= it.size <= 4
+
+fn batches_of(neighbors: [Neighbor]) -> List<Batch> {
+  List.filled_by(neighbors.size, at => {
+    Neighbor { drawn, autogroup, is_listed } = neighbors[at]
+    Batch { ..drawn.batch("job{at}"), autogroup, is_listed }
+  })
+}
+
+test "looking ahead makes no job late, whatever the processors, groups and other programs" (
+  first: Drawn,
+  longest: Drawn,
+  others: Neighbors,
+  processors: Few,
+  shares_by_thread: Bool,
+  has_floor: Bool,
+) {
+  set_time_limit(120s)
+  hardware = Hardware { processors, shares_by_thread }
+
+  // One job is behind, and another is long enough to look late until the rest have ended.
+  drawn = [
+    Drawn { ..first, urgency: :behind, habit: :together(processors) },
+    Drawn { ..longest, work: 8, urgency: :close },
+  ]
+  neighbors = others + drawn.map(each => Neighbor { drawn: each, autogroup: 0, is_listed: true })
+  var batches = batches_of(neighbors)
+  alone = fake_machine.finishes_if_left_alone(batches, hardware)
+  for at, edit each in batches {
+    each.due_in = alone[at] * neighbors[at].drawn.urgency.percent / 100
+  }
+
+  rules = Rules {
+    ..pausing,
+    margin: 2s,
+    floor: if has_floor { 9 } else { none },
+    looks_ahead: true,
+  }
+
+  for at, job in run_night(batches, rules, hardware).jobs {
+    if job.batch.is_listed and alone[at] <= job.batch.due_in {
+      expect job.finished_after is some(time) and time <= job.batch.due_in
+    }
+  }
+}
+
+test "on one processor, each job ends when it was first forecast to" (
+  drawn: [(TensOfSeconds, Autogroup); 4],
+  is_last_listed: Bool,
+) {
+  set_time_limit(120s)
+  var batches = List.filled_by(4, at => {
+    Batch { ..batch("job{at}", 1s + 1s * drawn[at].0), autogroup: drawn[at].1 }
+  })
+
+  if not is_last_listed {
+    batches[3] = Batch { ..batches[3], work: 30s, is_listed: false }
+  }
+
+  outcome = run_ahead(batches)
+  for job in outcome.jobs {
+    time = job.finished_after else panic("all jobs end")
+
+    // Each job may leave a part of its last step unused.
+    expect outcome.rows(job.batch.name).all(row => (row.finish - time.seconds()).abs() <= 2)
+  }
+}
+
+// North is behind all night. While south is paused for it, east gets nearly half of the processor.
+test "a job doesn't give away time that it has only while another is paused" {
+  east_due = each(310s, 325s, 340s)
+  south_due = each(440s, 500s, 560s)
+  batches = [
+    batch("north", 400s, 1m),
+    batch("east", 100s, east_due),
+    batch("south", 150s, south_due),
+  ]
+  outcome = run_night(batches, Rules { ..pausing, margin: 2s, looks_ahead: true })
+  expect outcome.jobs[1..].all(job => job.finished_after is some(time) and time <= job.batch.due_in)
+}
