@@ -20,7 +20,7 @@ pub type Costs = steady | waves(records: Int) | falling | rising
 // A job whose records take 10 ms on average. One that `is_blocked` mostly waits for a slow disk. It
 // may be `confined_to` that many of the first processors, and `kept_off` the first few of those.
 // Each `autogroup` has the same weight on a processor, however many jobs it has. One with a `stall`
-// spends that much more processor time on its middle record.
+// spends that much more processor time on its middle record, and `wrap_up` after its last.
 pub data Batch {
   name: Text,
   work: Duration,
@@ -36,6 +36,7 @@ pub data Batch {
   is_listed: Bool = true,
   has_progress_file: Bool = true,
   stall: Duration = 0s,
+  wrap_up: Duration = 0s,
 }
 
 pub fn Batch.records(self) -> Int { @work / 10ms }
@@ -116,7 +117,7 @@ fn Running.run(edit self, share: Share, steps: Int) {
     run_task(edit worker, share.time / awake, share.cpus[at % share.cpus.size])
   }
 
-  if @task.ran >= @batch.work + @batch.stall {
+  if @task.ran >= @batch.work + @batch.stall + @batch.wrap_up {
     @task.state = "Z"
     @finished_after = step * steps
   }

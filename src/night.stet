@@ -176,10 +176,29 @@ fn Night.leave_out_pause(edit self) {
   if edit @census is some(counted) { counted.skip_to(pids_of(subjects), look) }
 }
 
+// Whether a job that's still running has reported its last record since the look before.
+fn Night.has_just_completed(self, look: Look) -> Bool {
+  for at, tracked in @trackers {
+    reading = look.readings[at]
+    was_complete = tracker.ending(tracked.job, tracked.progress) is :finished(_)
+    is_complete = tracker.ending(tracked.job, reading.reported) is :finished(_)
+    if is_complete and not was_complete and reading.snapshot is not none { return true }
+  }
+
+  false
+}
+
 // `seen` has the round's glances at each job.
 fn Night.look(edit self, seen: [Seen]) {
   subjects = @subjects()
-  look = @take_look(subjects)
+  var look = @take_look(subjects)
+  if @census is not none and @has_just_completed(look) {
+    // It will usually exit in a moment. Until then, the jobs that counted on its end would look
+    // late.
+    _ = tasks.sleep(@schedule.interval / 10)
+    look = @take_look(subjects)
+  }
+
   if edit @census is some(counted) { counted.add_round(pids_of(subjects), look, @all) }
   Look { began, took, idle, all, readings, .. } = take look
   elapsed = began - replace(edit @last_look, began)

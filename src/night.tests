@@ -805,6 +805,14 @@ test "a job with no progress file isn't counted on to end" {
   expect outcome.log.contains("09:00:05 warning: south is forecast to be 10.0s late")
 }
 
+test "nor is one that's wrapping up, unless it exits a moment after its last record" {
+  sim.set_max_delay(0ms)
+  (wrap_up, warned_at) = each<(Duration, Int?)>((125ms, none), (30s, 40))
+  north = Batch { ..batch("north", 20s), wrap_up }
+  machine = Machine.new([north, batch("south", 60s, 100s)], Hardware {})
+  expect run_night_on(machine, looking_ahead, head_start: 1ms).first_warned_of("south") == warned_at
+}
+
 test "when a job slips, one that counted on it is warned of" {
   north = Batch { ..batch("north", 10s, 40s), stall: 30s }
   outcome = run_ahead([north, batch("south", 30s, 50s)])
