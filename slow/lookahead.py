@@ -1,0 +1,180 @@
+#!/usr/bin/env python3
+"""The cases for --look-ahead at their real length, which need a machine that's otherwise quiet.
+
+Run it in an empty folder, with the built program's path in PROGRAM. Arguments choose cases.
+"""
+import datetime
+import os
+import re
+import signal
+import sys
+
+sys.dont_write_bytecode = True
+sys.path.insert(0, os.path.join(os.path.dirname(os.path.abspath(__file__)), "..", "test"))
+from rig import CPU, Night, is_stopped, wait_until
+
+OPTIONS = "--interval 1s --margin 2s --report 1s"
+OTHER_CPU = min(os.sched_getaffinity(0))
+
+# Each record takes 5 ms. Those after the first `reported` aren't reported.
+JOB = """
+import os, signal, sys, time
+path, records, reported, period = sys.argv[1], *map(int, sys.argv[2:4]), float(sys.argv[4])
+signal.alarm(120)
+file, start, base = os.open(path, os.O_WRONLY | os.O_CREAT), time.monotonic(), time.process_time()
+for done in range(1, records + 1):
+    if period:
+        time.sleep(max(start + period * done - time.monotonic(), 0))
+    while time.process_time() < base + 0.005 * done:
+        pass
+    if done <= reported:
+        os.pwrite(file, b"%d\\n" % done, 0)
+"""
+
+
+class Case(Night):
+    def __init__(self, title):
+        super().__init__(title)
+        self.start = datetime.datetime.now()
+
+    def job(self, name, work, due_in=200, cpus=(CPU,), reported=10**6, period=0, setsid=False):
+        records = round(work * 200)
+        words = [sys.executable, "-c", JOB, name, records, reported, period]
+        pid = self.add(name, ["setsid"] * setsid + list(map(str, words)), records, due_in, cpus)
+        if setsid:
+            self.sessions.add(pid)
+        return pid
+
+    def stranger(self, setsid=False):
+        self.job("stranger", 100, setsid=setsid)
+        self.jobs.pop()
+
+    def watch(self, options=""):
+        return self.control(f"{OPTIONS} --look-ahead {options}")
+
+    def seconds(self, time):
+        at = datetime.datetime.combine(self.start, datetime.time.fromisoformat(time))
+        return ((at - self.start).total_seconds() + 60) % 86400 - 60
+
+    def rows(self, name):
+        rows = [re.split("  +", line.strip()) for line in self.log().splitlines()]
+        return [row for row in rows if row[0] == name and row[7] != "-"]
+
+    def finishes(self, name):
+        return [self.seconds(row[7]) for row in self.rows(name)]
+
+    def expect_first(self, name, finish):
+        self.wait_for_log("at this share")
+        expect_about(self.finishes(name)[0], finish)
+
+    def time_of(self, text):
+        return self.seconds(next(line for line in self.log().splitlines() if text in line)[:8])
+
+
+def expect_about(seconds, expected):
+    assert abs(seconds - expected) <= 3, f"expected about {expected}, not {seconds}"
+
+
+def case_1():
+    with Case("south isn't warned of or helped") as night:
+        night.job("north", 10, 40), night.job("south", 30, 50)
+        assert night.watch().wait(60) == 0
+        night.expect_first("south", 40)
+        assert night.rows("south")[0][9].endswith("spare")
+        assert night.rows("south")[0][10].endswith("late")
+        assert "warning" not in night.log() and "pausing" not in night.log()
+    with Case("without the option, north is paused for it") as night:
+        night.job("north", 10, 40), night.job("south", 30, 50)
+        night.control(OPTIONS)
+        night.wait_for_log("pausing north at times, to help south")
+        night.wait_for_log("forecasts")
+        assert "at this share" not in night.log()
+
+
+def case_2():
+    with Case("south is paused for north") as night:
+        night.job("north", 15, 26), night.job("south", 30, 58)
+        assert night.watch().wait(60) == 0
+        assert "pausing south" in night.log() and "warning: south" not in night.log()
+        for finish in night.finishes("south") + [night.time_of("south finished")]:
+            expect_about(finish, 46)
+
+
+def case_3():
+    with Case("south isn't lowered") as night:
+        night.job("north", 15, 26), night.job("south", 30, 90)
+        assert night.watch("--pause 0s --floor 10").wait(60) == 1
+        assert "lowered" not in night.log()
+        expect_about(night.time_of("north finished"), 30)
+
+
+def case_4():
+    for cpu, setsid, finish in [(CPU, False, 70), (OTHER_CPU, False, 60), (CPU, True, 80)]:
+        with Case(f"beside a program that isn't listed, south finishes at {finish}") as night:
+            night.job("north", 10, cpus=[cpu]), night.job("south", 30), night.stranger(setsid)
+            night.watch()
+            night.expect_first("south", finish)
+
+
+def case_5():
+    with Case("time stays in its session") as night:
+        night.job("north", 5), night.job("east", 40), night.job("south", 30, setsid=True)
+        night.watch()
+        for name, finish in [("north", 20), ("south", 60), ("east", 75)]:
+            night.expect_first(name, finish)
+
+
+def case_6():
+    with Case("north has no progress file") as night:
+        night.job("north", 10, 40), night.job("south", 30, 50)
+        night.jobs[0]["progress"] = "missing"
+        night.watch()
+        night.expect_first("south", 60)
+        night.wait_for_log("warning: south is forecast to be")
+    with Case("north stops reporting") as night:
+        night.job("north", 50, 40, reported=1000), night.job("south", 30, 50)
+        night.jobs[0]["records"] = 2000
+        night.watch()
+        night.wait_for_log("warning: south is forecast to be")
+        assert 10 < night.time_of("warning: south") <= 25
+
+
+def case_7():
+    with Case("south can't use two processors") as night:
+        for name, work in [("north", 10), ("east", 10), ("south", 30)]:
+            night.job(name, work, cpus=[CPU, OTHER_CPU])
+        assert night.watch().wait(60) == 0 and min(night.finishes("south")) >= 29
+
+
+def case_8():
+    with Case("south waits for a feed") as night:
+        night.job("north", 10), night.job("south", 0.5, period=0.3)
+        assert night.watch().wait(60) == 0
+        assert night.rows("south") and all(row[9] == row[10] for row in night.rows("south"))
+
+
+def case_300():
+    with Case("300 jobs don't hold the controller up") as night:
+        # They wait to begin, or the first ones would starve those that are still starting.
+        script = (
+            'printf 0 > "$0"; kill -STOP $$; n=0; while [ $n -lt $1 ]; do n=$((n + 1)); i=0; '
+            'while [ $i -lt 300 ]; do i=$((i + 1)); done; printf $n 1<> "$0"; done')
+        cpus = sorted(os.sched_getaffinity(0))[1:]
+        pids = []
+        for n in range(300):
+            command = ["sh", "-c", script, f"job{n}", str(300 + 20 * n)]
+            due_in = 20 if n % 30 == 0 else 10**6
+            pids.append(night.add(f"job{n}", command, 300 + 20 * n, due_in, cpus[n % len(cpus):]))
+        wait_until("all are ready", lambda: all(map(is_stopped, pids)))
+        for pid in pids:
+            os.kill(pid, signal.SIGCONT)
+        controller = night.watch("--report 5s")
+        wait_until("there are six tables", lambda: night.log().count("forecasts") == 6, seconds=45)
+        controller.terminate()
+        controller.wait(10)
+        assert "pausing" in night.log() and "held up" not in night.log()
+        assert any(row[9] != row[10] for row in night.rows("job299"))
+
+
+for number in sys.argv[1:] or [*range(1, 9), 300]:
+    globals()[f"case_{number}"]()
