@@ -118,9 +118,31 @@ pub fn Crowd.sure_share(self, at: Size) -> F64 {
 // If not, it's unclear what time the tenant would get.
 pub fn Crowd.is_in_one_group(self, at: Size) -> Bool { @members[at].groups is not none }
 
+spec fn Crowd.total(self) -> Int { @members.sum(member => member.share) }
+
+spec fn Member.can_use(self, pool: Int) -> Bool { @may_use.get(pool) == true }
+
+// It has only gained time, and no more than it wants.
+spec fn Member.has_grown_from(self, had: Member) -> Bool {
+  @wants == had.wants
+    and @may_use == had.may_use
+    and had.share <= @share <= max(had.share, had.wants)
+}
+
 // Ends a tenant. Its time goes to those in its own group that wait for the same processors, and
 // what they can't use goes to the groups around that, in turn.
 pub fn Crowd.release(edit self, at: Size) {
+  // No time is given twice, so the others gain no more than was found to be the leaver's.
+  claim @total() + (old @members)[at].share <= (old self).total() + (old @members)[at].held.sum()
+
+  // Each gains only if it may use one of the leaver's processors, and only up to what it wants.
+  claim @members.size == old @members.size and @ended == old @ended
+  claim every other, had in old @members {
+    @members[other].share <= max(had.share, had.wants)
+      and (@members[other].share <= had.share
+        or any pool, time in (old @members)[at].held { time > 0 and had.can_use(pool) })
+  }
+
   edit leaver = @members[at]
   freed = replace(edit leaver.held, leaver.held.map(_ => Size(0)))
   leaver.share = 0
@@ -142,6 +164,13 @@ fn Member.weight(self) -> F64 { F64(max(@share, 1)) }
 
 // Shares time out `within` the last of those groups. Returns what nobody there could use.
 fn Crowd.share_out(edit self, freed: Size, pool: Size, within: [Int]) -> Size {
+  claim result <= freed and @total() + result <= (old self).total() + freed
+  claim @members.size == old @members.size and @ended == old @ended
+  claim every at, had in old @members {
+    @members[at].has_grown_from(had)
+      and (@members[at].share == had.share or (freed > 0 and had.can_use(pool)))
+  }
+
   var left = freed
   while left > 0 {
     takers = @takers(pool, within)
@@ -165,6 +194,8 @@ fn Crowd.share_out(edit self, freed: Size, pool: Size, within: [Int]) -> Size {
 
 // Faint time, which comes last, takes a part only beside a member that's crowded out.
 fn Crowd.takers(self, pool: Size, within: [Int]) -> List<Size> {
+  claim every at in result { at < @members.size and @members[at].can_use(pool) }
+
   var takers = List<Size>(), is_crowded = false
   for at, member in @members {
     if not member.may_use[pool] or member.room() == 0 { continue }

@@ -96,6 +96,11 @@ pub fn outlooks(jobs: [Outlook], crowd: Crowd) -> List<Outlook> {
   claim result.size == jobs.size
   claim every at, job in jobs { is_ahead_of(result[at], job) }
 
+  // No job is counted on unless its end can be forecast.
+  claim before play(_, runners, _) {
+    every each in runners { each.at < jobs.size and will_end(jobs[each.at]) }
+  }
+
   likely = runners_of(jobs, crowd, (own, share) => time_unhelped(own.needs, own.work, share))
   cautious = runners_of(jobs, crowd, (own, share) => without_gain(own, share).needs_at_worst)
   ends = play(jobs.size, likely, crowd)

@@ -231,6 +231,16 @@ spec fn Night.is_in_job_on_time(self, pid: Int, outlooks: [Outlook]) -> Bool {
 }
 
 fn Night.outlooks(self, now: Moment) -> List<Outlook> {
+  // Without the option, each is just what was measured of that job.
+  claim result.size == @trackers.size
+  claim every at, tracked in @trackers {
+    if @census is none {
+      identical(result[at], tracked.outlook(now))
+    } else {
+      lookahead.is_ahead_of(result[at], tracked.outlook(now))
+    }
+  }
+
   plain = @trackers.map(tracked => tracked.outlook(now))
   counted = @census else return plain
   lookahead.outlooks(plain, counted.crowd(pids_of(@subjects())))
