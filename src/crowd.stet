@@ -23,7 +23,7 @@ data Member {
   wants: Size,
   is_pinned: Bool = false,
   may_use: List<Bool>,
-  held: List<Size>,
+  held: List<Size> = [],
   groups: List<Int>?,
   is_faint: Bool = false,
 }
@@ -37,6 +37,8 @@ pub type Crowd {
   pub readonly ended: List<Size>,
   is_cautious: Bool = false,
 }
+  // None has more to free than its share.
+  claim every member in @members { member.held.sum() <= member.share }
 
 fn pools_of(tenants: [Tenant], cpus: [Int]) -> List<Cpus> {
   jobs = tenants.filter(tenant => tenant.kind is not :other)
@@ -51,15 +53,24 @@ fn pools_of(tenants: [Tenant], cpus: [Int]) -> List<Cpus> {
 // Linux doesn't count a thread's time by processor. So this takes it from the busy time that's
 // `unclaimed` in the pools that the member may use, in proportion.
 fn Member.claim_time(edit self, edit unclaimed: List<Size>) {
+  claim @held.sum() <= @share
+
+  @held = List.filled(unclaimed.size, Size(0))
   var found = 0
   for pool, time in unclaimed {
     if @may_use[pool] { found += time }
   }
 
+  var left = Size(min(@share, found))
   for pool, edit time in unclaimed {
+    invariant @held.sum() + left <= @share
+
     if not @may_use[pool] or time == 0 { continue }
-    @held[pool] = time.mul_div(min(@share, found), found, :floor) else panic("it's a part of time")
-    time -= @held[pool]
+    part: Size = time.mul_div(left, found, :floor) else panic("it's a part of time")
+    @held[pool] += part
+    left -= part
+    found -= time
+    time -= part
   }
 }
 
@@ -72,7 +83,6 @@ pub fn Crowd.new(tenants: [Tenant], busy: Map<Int, F64>) -> Crowd {
     wants: parts(min(tenant.wants, F64(tenant.allowed.size))),
     is_pinned: tenant.allowed.size == 1,
     may_use: pools.map(cpus => cpus.has_any(tenant.allowed)),
-    held: pools.map(_ => Size(0)),
     groups: tenant.groups.map(own => own.filter_map(name => names.find(name))),
   })
 
@@ -86,11 +96,13 @@ pub fn Crowd.new(tenants: [Tenant], busy: Map<Int, F64>) -> Crowd {
   for pool, time in unclaimed {
     if time == 0 { continue }
     wants = parts(F64(pools[pool].size))
+    var held = List.filled(pools.size, Size(0))
+    held[pool] = time
     members.push(Member {
       share: time,
       wants,
       may_use: List.filled_by(pools.size, at => at == pool),
-      held: List.filled_by(pools.size, at => if at == pool { time } else { Size(0) }),
+      held,
       groups: none,
       is_faint: time < wants / 10,
     })
@@ -132,8 +144,8 @@ spec fn Member.has_grown_from(self, had: Member) -> Bool {
 // Ends a tenant. Its time goes to those in its own group that wait for the same processors, and
 // what they can't use goes to the groups around that, in turn.
 pub fn Crowd.release(edit self, at: Size) {
-  // No time is given twice, so the others gain no more than was found to be the leaver's.
-  claim @total() + (old @members)[at].share <= (old self).total() + (old @members)[at].held.sum()
+  // No time is given twice, so the others gain no more than the leaver had.
+  claim @total() <= (old self).total()
 
   // Each gains only if it may use one of the leaver's processors, and only up to what it wants.
   claim @members.size == old @members.size and @ended == old @ended

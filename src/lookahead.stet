@@ -50,13 +50,13 @@ fn runners_of(
 }
 
 // Returns how long each of the jobs takes, which is endless for one that isn't a runner.
-fn play(jobs: Size, take runners: List<Runner>, take crowd: Crowd) -> List<Duration> {
+fn play(job_count: Size, take runners: List<Runner>, take crowd: Crowd) -> List<Duration> {
   // The only jobs that free any time are the runners, and those that have really ended.
   claim before Crowd.release(_, at) {
     (old crowd).ended.has(at) or (old runners).any(each => each.at == at)
   }
 
-  var ends = List.filled(jobs, meter.endless), now = 0.0
+  var ends = List.filled(job_count, meter.endless), now = 0.0
   for at in copy crowd.ended { crowd.release(at) }
   loop {
     gains = runners.map(each => each.gain(crowd))
@@ -107,8 +107,8 @@ pub fn outlooks(jobs: [Outlook], crowd: Crowd) -> List<Outlook> {
   ends_at_worst = play(jobs.size, cautious, crowd.cautious())
   List.filled_by(jobs.size, at => {
     job = jobs[at]
-    plain =
-      without_gain(job.forecast else return Outlook { ..job, without_gain: none }, crowd.share(at))
+    own = job.forecast else return Outlook { ..job, without_gain: none }
+    plain = without_gain(own, crowd.share(at))
     needs = min(plain.needs, ends[at])
     needs_at_worst = max(needs, min(plain.needs_at_worst, ends_at_worst[at]))
     Outlook { ..job, forecast: Forecast { ..plain, needs, needs_at_worst }, without_gain: plain }

@@ -49,6 +49,7 @@ type Night {
 }
   // What's kept for each job is the family of the pid that was listed for it.
   claim every tracked in @trackers { tracked.has_own_processes(@all) }
+  claim (@census is not none) == @rules.looks_ahead
 
 // Returns once every job has ended. A cancel ends it early.
 pub fn run(listed: [Job], all: Table, schedule: Schedule, rules: Rules) -> Verdict {
@@ -234,7 +235,7 @@ fn Night.outlooks(self, now: Moment) -> List<Outlook> {
   // Without the option, each is just what was measured of that job.
   claim result.size == @trackers.size
   claim every at, tracked in @trackers {
-    if @census is none {
+    if not @rules.looks_ahead {
       identical(result[at], tracked.outlook(now))
     } else {
       lookahead.is_ahead_of(result[at], tracked.outlook(now))
