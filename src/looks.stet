@@ -55,7 +55,11 @@ fn once(subjects: [Subject], other_pids: [Int], booted: Moment) -> Look {
   }
 
   var others = Map<Int, Snapshot>()
-  for pid in other_pids { others[pid] = linux.read_other(pid, online) }
+  for pid in other_pids {
+    // Whatever is wrong with a stranger, the night goes on. Its time is then that of one not seen.
+    others[pid] = linux.read_other(pid, online) catch _ { continue }
+  }
+
   Look { began, took: Clock.monotonic() - began, idle, all, readings, others }
 }
 

@@ -790,6 +790,12 @@ test "a program that isn't listed takes its part of what's freed in its group, a
   expect outcome.jobs[1].finished_after is some(time) and is_about(time.seconds(), finish)
 }
 
+test "a program that can't be read doesn't end the night" {
+  put(FakeTask { pid: 7 })
+  Fs.write_file("/proc/7/task/7/schedstat", "nonsense")
+  expect run_ahead([batch("north", 5s)]).is_all_on_time
+}
+
 test "time that's freed in a session stays there while a job waits there" {
   south = Batch { ..batch("south", 30s), autogroup: 1 }
   outcome = run_ahead([batch("north", 5s), batch("east", 40s), south])
