@@ -233,8 +233,11 @@ pub fn Usage.pace(self, processors: Int) -> Pace {
 pub fn Usage.top_speed(self, processors: Int) -> F64 {
   pace = @pace(processors)
   if pace.bottleneck is :elsewhere { return pace.share }
-  takes_turns = (@ran + @waited) * 10 <= @elapsed * 11 and @asleep * 10 <= @elapsed
-  if takes_turns { return pace.demand }
+
+  // Workers that take turns overlap a little as they hand over. Any that sleep by chance, and
+  // overlap no more than this, are all asleep for longer.
+  takes_turns = (@ran + @waited) * 3 <= @elapsed * 4 and @asleep * 10 <= @elapsed
+  if takes_turns { return min(pace.demand, 1.0) }
   awake = min(ratio(@busiest, @elapsed), 1.0)
   time_alone = awake * ratio(@ran, @ran + @waited) + (1.0 - awake)
   if time_alone > 0.0 { min(pace.demand, pace.share / time_alone) } else { 0.0 }

@@ -144,7 +144,8 @@ test "a job's top speed allows for the time in which its workers sleep" {
   expect busy.top_speed(4) == 1.0
   expect Usage { ..busy, waited: 20s }.top_speed(each(3, 4)).is_near(3.0, 1e-9)
   expect Usage { ..busy, waited: 20s }.top_speed(2) == 2.0
-  expect Usage { ..busy, busiest: 2s }.top_speed(4) == 1.0  // They take turns.
+  expect Usage { ..busy, busiest: 2s }.top_speed(4) == 1.0                // They take turns.
+  expect Usage { ..busy, waited: 6s, busiest: 2.5s }.top_speed(4) == 1.0  // So do these, on Linux.
 
   // Each of four workers runs for as long as it sleeps.
   expect Usage { ..busy, ran: 8s, waited: 16s, busiest: 6s, asleep: 1s }.top_speed(4) == 2.0
