@@ -1,0 +1,23 @@
+#!/usr/bin/env python3
+"""Looking ahead with real processes. The cases with real deadlines are in slow/lookahead.py."""
+import os
+import re
+import sys
+
+sys.dont_write_bytecode = True
+from rig import Night, wait_until
+
+cpus = [min(os.sched_getaffinity(0))]
+with Night("south counts on north's end, and the table shows that") as night:
+    night.worker("north", 600, records=20_000, cpus=cpus)
+    night.worker("south", 600, records=50_000, cpus=cpus)
+    controller = night.control("--look-ahead --report 0s")
+
+    def has_gained():
+        rows = [re.split("  +", line.strip()) for line in night.log().splitlines()]
+        return any(len(row) == 11 and row[0] == "south" and row[9] != row[10] for row in rows)
+
+    wait_until("south's outlook isn't the one at this share", has_gained)
+    controller.terminate()
+    controller.wait(10)
+    assert "at this share" in night.log()
