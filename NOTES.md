@@ -1,7 +1,13 @@
 # Notes
 
 ## Open questions about the spec
-None.
+1. **May looking ahead leave a job less to spare than it has without the option?** For now it may,
+   in one case. While south is paused, east runs partly on south's time. If east then gave that time
+   away, it would be late once south's pauses ended. So rule 12 comes first, and east's cautious
+   forecast leaves that time out. The forecast that's shown and warned of is never later.
+2. **Should that time be left out without `--look-ahead` too?** It isn't, since nothing was to
+   change without the option. So there, a job that runs beside a paused one can itself be paused and
+   then end late, which is a gap in rule 2.
 
 ## Rules that must always hold
 1. A job whose own forecast is late, or that has no forecast, is never slowed.
@@ -71,7 +77,10 @@ controller started.
 - A job gains only on processors that it may use, and never beyond its speed alone. One that waits
   on something else gains nothing. Nor does any job where it's unclear who would get the time.
 - A job that has no forecast, has halted or is wrapping up isn't counted on to end.
-- A paused job can't count both on keeping its share and on the earlier end of the job that it helps.
+- Shares are taken from the parts of the last five rounds in which no job was paused. So a paused
+  job doesn't count on the earlier end of the job that it helps.
+- A job that has ended in those rounds has freed its time, though the others' shares don't show it
+  yet. When a job is first seen to be wrapping up, the look is made again a tenth of a round later.
 - What a job can spare for a pause takes each job that it counts on to end as late as that job's own
   cautious forecast allows. A job is lowered only if it could afford that with no gain.
 - Warnings that work can't fit don't look ahead.
