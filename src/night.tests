@@ -919,3 +919,42 @@ test "a job doesn't give away time that it has only while another is paused" {
   outcome = run_night(batches, Rules { ..pausing, margin: 2s, looks_ahead: true })
   expect outcome.jobs[1..].all(job => job.finished_after is some(time) and time <= job.batch.due_in)
 }
+
+const at_this_share = Rules { ..looking_ahead, looks_ahead: false }
+
+fn Outcome.late_jobs(self) -> List<Text> {
+  @jobs
+    .filter(job => (job.finished_after else forever) > job.batch.due_in)
+    .map(job => copy job.batch.name)
+}
+
+test "jobs that would be on time stay so, while another is paused beside them" {
+  batches = [
+    batch("north", 40s, 65s),
+    batch("east", 25s, 85s),
+    batch("south", 15s, 105s),
+    batch("west", 15s, 85s),
+  ]
+  rules = each(at_this_share, Rules { ..at_this_share, floor: 10 }, looking_ahead)
+  outcome = run_ahead(batches, rules)
+  expect outcome.log.contains("pausing south") and outcome.late_jobs() == ["north"]
+}
+
+test "no job is made late for one that can't be on time" {
+  batches = [batch("north", 60s, 12s), batch("east", 20s, 68s), batch("south", 30s, 112s)]
+  outcome = run_ahead(batches, at_this_share)
+  expect outcome.late_jobs() == ["north"] and not outcome.is_all_on_time
+}
+
+test "jobs that have time to spare give it together" {
+  batches = [batch("north", 10s, 22s), batch("east", 20s, 90s), batch("south", 20s, 90s)]
+  outcome = run_ahead(batches, at_this_share)
+  expect outcome.log.contains("pausing east") and outcome.log.contains("pausing south")
+  expect outcome.is_all_on_time
+}
+
+// North is late unless east gives too, and east has nothing to spare until south has been paused.
+test "a job gives the time that it has already gained from another's pauses" {
+  batches = [batch("north", 15s, 32s), batch("east", 15s, 50s), batch("south", 15s, 200s)]
+  expect run_ahead(batches, at_this_share).is_all_on_time
+}

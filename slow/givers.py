@@ -1,0 +1,66 @@
+#!/usr/bin/env python3
+"""Jobs give the time that they have to spare, and no more. This needs a machine that's quiet.
+
+Run it in an empty folder, with the built program's path in PROGRAM. Arguments choose cases.
+"""
+import os
+import sys
+
+sys.dont_write_bytecode = True
+sys.path.insert(0, os.path.join(os.path.dirname(os.path.abspath(__file__)), "..", "test"))
+from rig import Night
+
+# Each record takes 5 ms.
+JOB = """
+import os, signal, sys, time
+signal.alarm(150)
+file = os.open(sys.argv[1], os.O_WRONLY | os.O_CREAT)
+for done in range(1, int(sys.argv[2]) + 1):
+    while time.process_time() < 0.005 * done:
+        pass
+    os.pwrite(file, b"%d\\n" % done, 0)
+"""
+
+
+def expect_night(title, jobs, options="", late=(), paused=()):
+    """Each job has its seconds of work, and the second at which it's due."""
+    with Night(title) as night:
+        for name, (work, due_in) in jobs.items():
+            night.add(name, [sys.executable, "-c", JOB, name, str(work * 200)], work * 200, due_in)
+        exit_code = night.control(f"--interval 1s --margin 2s {options}").wait(140)
+        log = night.log()
+        assert [name for name in jobs if f"{name} finished with" not in log] == list(late)
+        assert all(f"pausing {name}" in log for name in paused)
+        assert exit_code == (1 if late else 0)
+
+
+def case_1(options=""):
+    jobs = dict(north=(40, 65), east=(25, 85), south=(15, 105), west=(15, 85))
+    expect_night(f"only north is late with options '{options}'", jobs, options, ["north"], ["south"])
+
+
+def case_2():
+    jobs = dict(north=(60, 12), east=(20, 68), south=(30, 112))
+    expect_night("no job is made late for one that can't be on time", jobs, late=["north"])
+
+
+def case_3():
+    case_1("--floor 10")
+
+
+def case_4():
+    case_1("--look-ahead")
+
+
+def case_5():
+    jobs = dict(north=(10, 22), east=(20, 90), south=(20, 90))
+    expect_night("two jobs give together", jobs, paused=["east", "south"])
+
+
+def case_6():
+    jobs = dict(north=(15, 32), east=(15, 50), south=(15, 200))
+    expect_night("east gives the time that it has already gained", jobs)
+
+
+for number in sys.argv[1:] or range(1, 7):
+    globals()[f"case_{number}"]()
