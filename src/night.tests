@@ -958,3 +958,54 @@ test "a job gives the time that it has already gained from another's pauses" {
   batches = [batch("north", 15s, 32s), batch("east", 15s, 50s), batch("south", 15s, 200s)]
   expect run_ahead(batches, at_this_share).is_all_on_time
 }
+
+// South can only be lowered, and the other three can only be paused.
+test "a job isn't lowered on time that it has only while others are paused" {
+  others = [1, 2, 3].map(autogroup => Batch { ..batch("job{autogroup}", 80s, 450s), autogroup })
+  machine = with_south_under_script([batch("north", 150s, 1s), batch("south", 40s, 325s)] + others)
+  outcome = run_night_on(machine, Rules { ..at_this_share, pause: 3.75s, floor: 10 })
+  expect outcome.log.contains("pausing job1") and outcome.late_jobs() == ["north"]
+}
+
+// East sleeps for 20 s of each minute, so it's judged by its long-run share. Alone it takes 440 s.
+test "a job with phases doesn't count on time that it once had while others were paused" {
+  sim.set_max_delay(0ms)
+  feed = Feed { period: 240, awake: 160 }
+  east = Batch { ..batch("east", 60s, 472s), feed, crew: Crew { size: 1 } }
+  others = ["a", "b", "c"].map(name => batch(name, 140s, 750s))
+  machine = Machine.new([batch("north", 300s, 1s), east] + others, Hardware {})
+  rules = Rules { ..pausing, margin: 20s, looks_ahead: each(true, false) }
+  outcome = run_night_on(machine, rules, head_start: 1ms)
+  expect outcome.log.contains("pausing east") and outcome.late_jobs() == ["north"]
+}
+
+// A job has this many more tenths of the time that it takes with no controller.
+type Leeway = Int where 1 <= it <= 6
+data Giver { work: TensOfSeconds, leeway: Leeway, takes_turns: Bool, has_own_session: Bool }
+type MoreGivers = List<Giver> where it.size <= 2
+
+test "no job is made late, however many are slowed beside it and whenever that ends" (
+  givers: [Giver; 3],
+  more: MoreGivers,
+  has_two_processors: Bool,
+  has_floor: Bool,
+  looks_ahead: Bool,
+) {
+  set_time_limit(120s)
+  hardware = Hardware { processors: if has_two_processors { 2 } else { 1 } }
+  drawn = more + givers
+  var batches = List.filled_by(drawn.size, at => Batch {
+    ..batch("job{at}", 10s + 10s * drawn[at].work),
+    crew: if drawn[at].takes_turns { Crew { size: 2, turn: 3 } } else { Crew {} },
+    autogroup: if drawn[at].has_own_session { at + 1 } else { 0 },
+  })
+
+  // North is behind all night, so each of the others gives until it's thought to have no more.
+  crew = Crew { size: hardware.processors }
+  batches.push(Batch { ..batch("north", 150s * crew.size, 1s), crew })
+  alone = fake_machine.finishes_if_left_alone(batches, hardware)
+  for at, giver in drawn { batches[at].due_in = alone[at] * (10 + giver.leeway) / 10 }
+
+  rules = Rules { ..pausing, margin: 2s, floor: if has_floor { 9 } else { none }, looks_ahead }
+  expect run_night(batches, rules, hardware).late_jobs() == ["north"]
+}
