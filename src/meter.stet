@@ -104,6 +104,12 @@ spec fn is_enough(time: Duration, work: Int, lately: Usage) -> Bool {
       and time.micros() * lately.ran.micros() >= work * lately.elapsed.micros())
 }
 
+// It would also be enough without the time that the job had from others' pauses.
+spec fn is_enough_unhelped(time: Duration, work: Int, used: Usage) -> Bool {
+  is_enough(time, work, used)
+    and is_enough(time, work, Usage { ..used, ran: used.ran - used.borrowed })
+}
+
 // A job's records may all have this `cost`, with its count reaching n after it has run for
 // `start + cost * n`. Both are in microseconds.
 spec data Steady { start: Int, cost: Int }
@@ -136,12 +142,13 @@ pub fn Meter.forecast(self, records: Int) -> Forecast? {
     not is_enough(found.needs - 1us, found.work.micros(), @recent_usage())
   }
 
-  // Whichever steady cost the job really has, it's done within the cautious figure.
+  // Whichever steady cost the job really has, it's done within the cautious figure, even if no
+  // other job is paused again.
   claim if result is some(found) {
     (first, last) = (@marks[0], @marks[@marks.size - 1])
     every job: Steady {
       if first.agrees_with(job) and last.agrees_with(job) and job.cost > 0 {
-        is_enough(found.needs_at_worst, job.cost * (records - last.done), @recent_usage())
+        is_enough_unhelped(found.needs_at_worst, job.cost * (records - last.done), @recent_usage())
       }
     }
   }
@@ -154,7 +161,11 @@ pub fn Meter.forecast(self, records: Int) -> Forecast? {
         if @marks[since].round + 20 <= last.round
             and job.cost > 0
             and every at in since..@marks.size { @marks[at].agrees_with(job) } {
-          is_enough(found.needs_at_worst, job.cost * (records - last.done), @recent_usage())
+          is_enough_unhelped(
+            found.needs_at_worst,
+            job.cost * (records - last.done),
+            @recent_usage(),
+          )
         }
       }
     }
@@ -180,20 +191,24 @@ pub fn Meter.forecast(self, records: Int) -> Forecast? {
   latest = @marks[@start_of_latest_cost()]
   work_at_worst = max(overall, most_work(latest, last, left))
 
-  // A job with phases may be in a quick one now.
+  // A job with phases may be in a quick one now. And others' pauses can end at any time, so what it
+  // borrowed from them doesn't count toward either share.
   lately = @recent_usage()
   needs = at_share(work, lately.ran, lately.elapsed)
-  needs_at_worst = max(
-    at_share(work_at_worst, lately.ran, lately.elapsed),
-    at_share(work_at_worst, ran, @used.elapsed - first.used.elapsed),
-  )
+  long_run = Usage {
+    elapsed: @used.elapsed - first.used.elapsed,
+    ran,
+    borrowed: @used.borrowed - first.used.borrowed,
+  }
 
-  prove is_enough(max(needs, needs_at_worst), work_at_worst.micros(), lately)
+  needs_at_worst = max(at_own_share(work_at_worst, lately), at_own_share(work_at_worst, long_run))
+
+  prove is_enough_unhelped(max(needs, needs_at_worst), work_at_worst.micros(), lately)
   prove every job: Steady {
     if (first.agrees_with(job) or latest.agrees_with(job))
         and last.agrees_with(job)
         and job.cost > 0 {
-      is_enough(max(needs, needs_at_worst), job.cost * left, lately)
+      is_enough_unhelped(max(needs, needs_at_worst), job.cost * left, lately)
     }
   }
 
@@ -261,6 +276,17 @@ fn scaled(time: Duration, part: Int, whole: Int) -> Duration {
 // How long some work takes a job that runs for `ran` in each `elapsed`.
 fn at_share(work: Duration, ran: Duration, elapsed: Duration) -> Duration {
   scaled(work, elapsed.micros(), ran.micros())
+}
+
+// How long it takes a job that has run as it did in `used`, if no other job is paused. A job that
+// seems to have lost by the pauses isn't counted on to do better without them.
+fn at_own_share(work: Duration, used: Usage) -> Duration {
+  claim result >= 0s and is_enough_unhelped(result, work.micros(), used)
+
+  max(
+    at_share(work, used.ran, used.elapsed),
+    at_share(work, used.ran - used.borrowed, used.elapsed),
+  )
 }
 
 // How long some seconds of work take on that many processors.

@@ -50,6 +50,24 @@ test "a new share shows within five rounds, and a better one isn't relied on" {
   expect forecast.needs == 100s and forecast.needs_at_worst == 176s
 }
 
+test "borrowed time counts toward the forecast, but not toward either share of the cautious one" {
+  // It borrowed half of its time in these of the ten rounds.
+  (from, until, needs_at_worst) = each((5, 10, 400s), (1, 4, 240s), (0, 0, 200s))
+  var meter = started_at(0)
+  for round in 0..10 {
+    meter.add_round(Usage {
+      elapsed: 4s,
+      ran: 2s,
+      borrowed: if from <= round < until { 1s } else { 0s },
+    })
+
+    meter.add_count(8 * (round + 1))
+  }
+
+  forecast = meter.forecast(440) else panic("it has been measured")
+  expect forecast.needs == 180s and forecast.needs_at_worst == needs_at_worst
+}
+
 test "a job that reports seldom has the same cost between its reports" {
   var meter = started_at(0)
   for _ in 0..2 {

@@ -169,11 +169,17 @@ fn Night.take_look(self, subjects: [Subject]) -> Look {
   looks.without_holdup(subjects, others, @booted, @look_took, @schedule.interval)
 }
 
-// Looking ahead goes by the shares that the jobs have while none is paused.
+// What a job can spare, and looking ahead, go by the shares that the jobs have while none is
+// paused.
 fn Night.leave_out_pause(edit self) {
-  if @census is none { return }
   subjects = @subjects()
   look = @take_look(subjects)
+  for at, edit tracked in @trackers {
+    if look.readings[at].snapshot is some(found) {
+      tracked.note_resumed(found, look.began - @last_look)
+    }
+  }
+
   if edit @census is some(counted) { counted.skip_to(pids_of(subjects), look) }
 }
 

@@ -517,17 +517,22 @@ test "a job whose forecast turns late is warned of, and is slowed no more" {
   expect outcome.jobs[1].finished_after is not none and not is_paused(101)
 }
 
+fn look_count() -> Int {
+  Fs.read.calls.count(call => call.args.at is :path(path) and path.display() == "/proc/stat")
+}
+
 test "a job runs for the rest of the round, even if the controller was held up in its pause" {
   _ = tasks.all(
     () => run_night(three_districts()),
     () => {
       while not is_paused(101) { _ = tasks.sleep(10ms) }
+      looks_begun = look_count()
       sim.block_core(6s)
       _ = tasks.sleep(10ms)
-      (sent, reads) = (Process.sent_signals.size, Fs.read.calls.size)
+      sent = Process.sent_signals.size
       _ = tasks.sleep(1.2s)
       expect not is_paused(101) and Process.sent_signals.size == sent
-      expect Fs.read.calls.size == reads  // It hasn't begun the next look.
+      expect look_count() == looks_begun + 1  // That's the one that follows a pause.
     },
   )
 }

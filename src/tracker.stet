@@ -10,6 +10,9 @@ import ./progress { Progress }
 import ./snapshot { Snapshot }
 import ./usage { Placement, Usage }
 
+// The job just after a pause, whoever was paused, and how long `after` the round's start that was.
+data Resumed { snapshot: Snapshot, after: Duration }
+
 pub type Tracker {
   pub readonly job: Job,
   pub readonly root: ProcessId,
@@ -21,6 +24,7 @@ pub type Tracker {
   meter: Meter = Meter.new(),
   latest: Usage = Usage {},
   place: Placement = Placement {},
+  resumed: Resumed? = none,
   paused_this_round: Duration = 0s,
   paused_in_all: Duration = 0s,
   rounds_behind: Int = 0,
@@ -53,7 +57,8 @@ pub fn Tracker.add_round(
   // Each round is measured once, from the last snapshot to this one, without its own pause.
   claim Meter.add_round.calls.size == 1 and @paused_this_round == 0s
   claim before Meter.add_round(_, used) {
-    used == usage.between(old @snapshot, later, elapsed - old @paused_this_round, seen).0
+    Usage { ..used, borrowed: 0s }
+      == usage.between(old @snapshot, later, elapsed - old @paused_this_round, seen).0
   }
 
   claim if reported is :count(done, _) { @meter.done == done }
@@ -62,7 +67,12 @@ pub fn Tracker.add_round(
   }
 
   paused = replace(edit @paused_this_round, 0s)
-  (used, place) = usage.between(@snapshot, later, elapsed - paused, seen)
+  var (used, place) = usage.between(@snapshot, later, elapsed - paused, seen)
+  if @resumed.take() is some(resumed) {
+    used.borrowed =
+      usage.borrowed(used, @snapshot, resumed.snapshot, later, elapsed - resumed.after)
+  }
+
   @meter.add_round(used)
   @watch = if @meter.recent_usage().needs_glances() {
     awake = usage.thread_times(@snapshot, later).map(times => times.awake())
@@ -80,6 +90,10 @@ pub fn Tracker.add_round(
 pub fn Tracker.add_pause(edit self, lasted: Duration) {
   @paused_this_round += lasted
   @paused_in_all += lasted
+}
+
+pub fn Tracker.note_resumed(edit self, snapshot: Snapshot, after: Duration) {
+  @resumed = Resumed { snapshot, after }
 }
 
 pub fn Tracker.give_up_pausing(edit self, why: FsError) { @pause_refusal = why }

@@ -60,6 +60,17 @@ test "a job that has just blocked shows it in the latest round" {
   expect seen.pace.bottleneck == :contention and seen.latest_bottleneck == :elsewhere
 }
 
+test "once a job is lowered, it's judged by what it has had since then with nobody paused" {
+  var tracked = measured()
+  tracked.note_lowered()
+  threads: List<(State, Nice)> = [(:runnable, 3)]
+  tracked.note_resumed(snapshot_of(threads, Times { ran: 13.875s, waited: 13.125s }), 3s)
+  tracked.run(2s, 2s, threads)
+  forecast = tracked.outlook(Clock.now()).forecast else panic("it has been measured")
+  expect forecast.needs == forecast.work * 2
+    and forecast.needs_at_worst == forecast.work_at_worst * 8
+}
+
 test "a job that comes to a halt is warned of within five rounds, whatever it did before" (
   was_working: List<Bool>,
 ) {

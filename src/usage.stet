@@ -6,13 +6,15 @@ import ./snapshot { Snapshot, Thread }
 // `elapsed` leaves out the controller's own pauses, so a forecast says what happens if the job is
 // left alone. `ran` and `waited`, for a processor, are sums over all its threads. `busiest` is the
 // longest that one thread ran and waited in each round. `asleep` is how long none did either, which
-// is an estimate if there are several.
+// is an estimate if there are several. `borrowed` is the part of `ran` that the job had only
+// because others were paused. It's an estimate too, and may be negative.
 pub data Usage {
   elapsed: Duration = 0s,
   ran: Duration = 0s,
   waited: Duration = 0s,
   busiest: Duration = 0s,
   asleep: Duration = 0s,
+  borrowed: Duration = 0s,
 }
 
 // The processors that a job's busy threads may run on, those that they were last on, and the
@@ -31,6 +33,7 @@ pub data Pace { share: F64, demand: F64, bottleneck: Bottleneck }
 
 pub fn Usage.plus(self, other: Usage) -> Usage {
   claim result.ran == @ran + other.ran and result.elapsed == @elapsed + other.elapsed
+  claim result.borrowed == @borrowed + other.borrowed
 
   Usage {
     elapsed: @elapsed + other.elapsed,
@@ -38,6 +41,7 @@ pub fn Usage.plus(self, other: Usage) -> Usage {
     waited: @waited + other.waited,
     busiest: @busiest + other.busiest,
     asleep: @asleep + other.asleep,
+    borrowed: @borrowed + other.borrowed,
   }
 }
 
@@ -108,7 +112,7 @@ pub fn between(
   seen: Seen,
 ) -> (Usage, Placement) {
   // A job ran for as long as its threads did, or longer if its processes' totals say so.
-  claim result.0.elapsed == elapsed
+  claim result.0.elapsed == elapsed and result.0.borrowed == 0s
   claim result.0.ran >= total_ran(thread_times(earlier, later))
   claim result.0.ran <= max(total_ran(thread_times(earlier, later)), later.cpu - earlier.cpu)
 
@@ -117,7 +121,7 @@ pub fn between(
   awake = time_seen_awake(seen, elapsed)
   var used = Usage { elapsed }
   for at, times in added {
-    invariant used.ran == total_ran(added[..at]) and used.elapsed == elapsed
+    invariant used.ran == total_ran(added[..at]) and used.elapsed == elapsed and used.borrowed == 0s
 
     used = used.plus(Usage { ran: times.ran, waited: times.waited })
   }
@@ -156,6 +160,29 @@ fn time_wanted(ran: Duration, left: Usage, awake: Duration, runnable: Int) -> Du
 fn time_seen_awake(seen: Seen, elapsed: Duration) -> Duration {
   awake = elapsed.float_seconds() * ratio(seen.awake, seen.awake + seen.asleep)
   Duration.from_float_seconds(awake) else panic("it's a part of elapsed")
+}
+
+// Returns how much longer a job ran in a round with a pause than it would have at the share that it
+// had in the `rest` of that round, once the paused jobs had been `resumed`. `used` is the whole
+// round's usage.
+pub fn borrowed(
+  used: Usage,
+  earlier: Snapshot,
+  resumed: Snapshot,
+  later: Snapshot,
+  rest: Duration,
+) -> Duration {
+  (unhelped, place) = between(resumed, later, rest, Seen {})
+  var ran = unhelped.ran
+
+  // The rest may be too short to tell workers that have ended from rounding. So if the whole round
+  // had some, this goes by the processes' totals too.
+  if used.ran.micros() > thread_times(earlier, later).sum(times => times.ran.micros()) {
+    ran = max(ran, min(later.cpu - resumed.cpu, rest * place.allowed.size))
+  }
+
+  own = used.elapsed.float_seconds() * ratio(ran, rest)
+  used.ran - (Duration.from_float_seconds(own) else panic("a share is only so many processors"))
 }
 
 // The job was awake for at least as long as its busiest thread, and at most as long as all of them

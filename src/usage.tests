@@ -35,6 +35,22 @@ test "a child that leaves the job doesn't take its time back" {
   expect between(earlier, job(12s, [thread(1, 12s, 0s)]), 5s, Seen {}).0.ran == 2s
 }
 
+// A round of a second, with a pause in the first three quarters.
+fn borrowed_in(earlier: Snapshot, resumed: Snapshot, later: Snapshot) -> Duration {
+  borrowed(between(earlier, later, 1s, Seen {}).0, earlier, resumed, later, 250ms)
+}
+
+test "a job has borrowed what it ran for beyond its share after the pause" {
+  (in_pause, expected) = each((375ms, 187.5ms), (187.5ms, 0s), (0s, -187.5ms))
+  snapshots = [0s, in_pause, in_pause + 62.5ms].map(ran => job(ran, [thread(1, ran, 0s)]))
+  expect borrowed_in(snapshots[0], snapshots[1], snapshots[2]) == expected
+}
+
+test "children that came and went count toward that share, up to all of the job's processors" {
+  later = job(each(250ms, 100s), [thread(3, 5ms, 5ms)])
+  expect borrowed_in(job(0s, []), job(187.5ms, [thread(2, 5ms, 5ms)]), later) == 0s
+}
+
 test "an idle wrapper doesn't count toward where a job runs" {
   later = job(3s, [thread(1, 1ms, 0s, cpu: 3), thread(2, 3s, 2s, cpu: 1)])
   expect between(job(0s, []), later, 5s, Seen {}).1
