@@ -1,17 +1,15 @@
 # Notes
 
 ## Open questions about the spec
-1. **May looking ahead leave a job less to spare than it has without the option?** For now it may,
-   in one case. While south is paused, east runs partly on south's time. If east then gave that time
-   away, it would be late once south's pauses ended. So rule 12 comes first, and east's cautious
-   forecast leaves that time out. The forecast that's shown and warned of is never later.
-2. **Should that time be left out without `--look-ahead` too?** It isn't, since nothing was to
-   change without the option. So there, a job that runs beside a paused one can itself be paused and
-   then end late, which is a gap in rule 2.
+1. **Should the long-run share leave out time from others' pauses with `--look-ahead` too?** For now
+   it does, though the option was to stay as it was. Otherwise a job with phases can be paused until
+   it's late, and rule 12 comes first. The price is that a job that has been helped can have less to
+   spare for a while after its share rises, as when another job ends.
 
 ## Rules that must always hold
 1. A job whose own forecast is late, or that has no forecast, is never slowed.
-2. Slowing a job never costs it more time than it has to spare, going by what has been measured.
+2. Slowing a job never costs it more time than it has to spare, going by what has been measured. Time
+   that it has only while others are paused isn't its to spare, for a pause or for lowering.
 3. A job is slowed only for another that's behind and is waiting for processors. One that waits for
    a disk, a lock or the network slows nobody. Nor does one that spends most of its time with no
    worker running or wanting to run, however many workers it has. Threads count as workers.
@@ -25,8 +23,8 @@
 9. A pause never costs a job its life because whatever started it has exited.
 10. A count from before a job started is never taken for its work.
 11. A write to the log that fails never ends the help that the jobs get.
-12. If the jobs go on as measured, looking ahead never makes a job late that would have been on time
-    with no controller.
+12. With or without `--look-ahead`, if the jobs go on as measured, the controller never makes a job
+    late that would have been on time with no controller.
 13. No forecast counts on freed time that's also promised to another job, or on a job whose end
     can't be forecast.
 
@@ -97,6 +95,10 @@ controller started.
 - What a job can spare is judged by its cautious forecast. That takes the lower of its recent and
   long-run shares, and the higher of its long-run cost and that of about the last 20 rounds. It
   allows for a rise in its count having been seen late.
+- In both of those shares, a round in which any job was paused counts at the share that the job had
+  after the pause, unless that makes the whole higher. Records that it has already done on others'
+  time do count. The forecast that's shown and warned of leaves no such time out, except as
+  `--look-ahead` does, so a job can show time to spare and still give none.
 - If the controller is held up for over a round, it says so, and slows nobody until it has measured
   the jobs again. If it's held up as it measures them, it starts that look over.
 - A job isn't paused while one of its process groups is in a terminal's foreground, or has a member
