@@ -8,8 +8,8 @@
 
 ## Rules that must always hold
 1. A job whose own forecast is late, or that has no forecast, is never slowed.
-2. Slowing a job never costs it more time than it has to spare, going by what has been measured. Time
-   that it has only while others are paused isn't its to spare, for a pause or for lowering.
+2. Slowing a job never costs it more time than it has to spare, going by what has been measured.
+   Time that it has only while others are paused isn't its to spare, for a pause or for lowering.
 3. A job is slowed only for another that's behind and is waiting for processors. One that waits for
    a disk, a lock or the network slows nobody. Nor does one that spends most of its time with no
    worker running or wanting to run, however many workers it has. Threads count as workers.
