@@ -29,8 +29,9 @@ with Night("300 jobs on one processor, and one with 3,000 threads") as night:
         "for _ in range(3000): threading.Thread(target=time.sleep, args=(120,)).start()\n"
         "open('threads', 'w').write('1')")
     night.add("threads", [sys.executable, "-c", threads], 10, 86400)
+    # The first ten are due too soon for pauses to be enough, even on a fast processor.
     pids = [
-        night.add(f"job{n}", ["sh", "-c", script, f"job{n}"], 20000, 600 if n < 10 else 10**6)
+        night.add(f"job{n}", ["sh", "-c", script, f"job{n}"], 20000, 200 if n < 10 else 10**6)
         for n in range(300)]
     wait_until("all are ready", lambda: all(map(is_stopped, pids)) and os.path.exists("threads"))
     for pid in pids:
