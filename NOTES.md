@@ -1,10 +1,7 @@
 # Notes
 
 ## Open questions about the spec
-1. **Should the long-run share leave out time from others' pauses with `--look-ahead` too?** For now
-   it does, though the option was to stay as it was. Otherwise a job with phases can be paused until
-   it's late, and rule 12 comes first. The price is that a job that has been helped can have less to
-   spare for a while after its share rises, as when another job ends.
+None.
 
 ## Rules that must always hold
 1. A job whose own forecast is late, or that has no forecast, is never slowed.
@@ -27,6 +24,9 @@
     late that would have been on time with no controller.
 13. No forecast counts on freed time that's also promised to another job, or on a job whose end
     can't be forecast.
+14. With `--alert`, each warning is passed on once, word for word, or else I'm told that the alert
+    failed.
+15. Nothing in a warning's text is ever run as a command.
 
 Rules 5 and 6 each have a gap that Linux leaves. The controller and its standby process can both be
 killed in a pause, and a job that I stop during a pause, or just before one, is resumed with it.
@@ -96,9 +96,10 @@ controller started.
   long-run shares, and the higher of its long-run cost and that of about the last 20 rounds. It
   allows for a rise in its count having been seen late.
 - In both of those shares, a round in which any job was paused counts at the share that the job had
-  after the pause, unless that makes the whole higher. Records that it has already done on others'
-  time do count. The forecast that's shown and warned of leaves no such time out, except as
-  `--look-ahead` does, so a job can show time to spare and still give none.
+  after the pause, unless that makes the whole higher. That's so with `--look-ahead` too, so a job
+  that has been helped can have less to spare for a while after its share rises. Records that it has
+  already done on others' time do count. The forecast that's shown and warned of leaves no such time
+  out, except as `--look-ahead` does, so a job can show time to spare and still give none.
 - If the controller is held up for over a round, it says so, and slows nobody until it has measured
   the jobs again. If it's held up as it measures them, it starts that look over.
 - A job isn't paused while one of its process groups is in a terminal's foreground, or has a member
@@ -117,3 +118,16 @@ controller started.
   holds. One that a job ended late or incomplete holds for the rest of the night.
 - A full disk may take a part of a line. So except after a closed pipe, the log resumes with a line
   break, which may leave a blank line.
+
+**With `--alert`**
+- A name with no slash is a file in the working folder, and isn't looked up in PATH.
+- Runs go on beside each other and the rounds, so a slow one delays no help and no other warning.
+  Only with hundreds under way, as many as the limit on open files allows for, does one wait to start.
+- Each failure has its own line in the log, by the next round. If that's lost, it's tried in each
+  round until it has been written.
+- A warning that the log lost isn't passed on again when the log catches up. Its repeats keep their
+  times, and are logged too, so the log's first repeat may come sooner than `--report`.
+- A run that's ended is killed with its process group. What a run leaves behind when it exits by
+  itself is left alone, and isn't waited for.
+- A signal ends the runs that are under way, and each is logged as failed if the log takes that at
+  once. If the controller gives up for another reason, it waits for them first.
