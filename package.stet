@@ -3,5 +3,7 @@ stet 55 sha384:26ddffcae810c9e652173bd82c143449b901fbec22662ef3d37be99e9c436ea6b
 // All that this program may access. If its code needs more, stet check says what to add.
 limits src/main.stet
   may read args, config, /proc, /sys/fs/cgroup, /etc/localtime, /usr/share/zoneinfo
-  may run /proc/self/exe wake *, renice --priority *
-  only src/pauses, src/priorities may use programs
+  // It runs only itself, renice and the program in --alert. A list can't say that, since `$--alert`
+  // goes by spelling, and would deny ./page for `--alert page`. src/main.stet has a claim instead.
+  may run anything
+  only src/alerts, src/pauses, src/priorities may use programs

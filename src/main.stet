@@ -1,11 +1,13 @@
 // meter-batches run JOBS [OPTIONS]
 import cli
+import exec
 import io
 import settings
 import sockets
 import system
 import tasks
 import unix { Process }
+import ./alerts
 import ./jobs { Job }
 import ./linux
 import ./night
@@ -23,6 +25,9 @@ claim never uses pauses.send except [pauses.pause, pauses.resume]
 claim never uses unix.ProcessControl except [pauses.send]
 claim never uses priorities.renice except [priorities.lower]
 
+// Programs are started in just three places.
+claim never uses Exec.spawn except [pauses.start_waker, priorities.renice, alerts.run_once]
+
 // Slows the batch jobs that have time to spare when another falls behind.
 type Command =
   | run(jobs: cli.File, Options)  // look after the jobs in a file until they end
@@ -35,6 +40,7 @@ data Options {
   interval: Interval = 5s,  // how often to measure the jobs
   report: Span = 10m,  // how often to print the forecasts and repeat a warning
   look_ahead: Bool,  // allow in each forecast for the jobs that will finish before it
+  alert: cli.File?,  // a program to run for each warning, with the log's line as its argument
 } where (@pause else 0s) <= longest_pause(@interval), "--pause can be at most 3/4 of --interval"
 
 Command is cli.Cli
@@ -46,6 +52,7 @@ Options is cli.Cli {
   interval as "--interval DURATION"
   report as "--report DURATION"
   look_ahead as "--look-ahead"
+  alert as "--alert PROGRAM"
 }
 
 // Linux's counts are too coarse for a shorter interval.
@@ -83,12 +90,12 @@ fn run(options: Options) -> u8 {
       and if options.pause is some(given) { length == given } else { length <= 5s }
   }
 
-  claim before night.run(_, _, _, rules) {
+  claim before night.run(_, _, _, rules, _) {
     rules.margin == options.margin and rules.looks_ahead == options.look_ahead
   }
 
   // No night begins if one job is a part of another, or has the controller in it.
-  claim before night.run(listed, all, _, _) {
+  claim before night.run(listed, all, _, _, _) {
     any processes.Table.overlap(checked, given, own_pid) returned problem {
       problem is none
         and identical(checked, all)
@@ -105,8 +112,9 @@ fn run(options: Options) -> u8 {
   }
 
   schedule = night.Schedule { interval: options.interval, report_every: options.report }
-  verdict = night.run(listed, all, schedule, options.rules())
-  if verdict.has_lost_lines { 2 } else if verdict.is_all_on_time { 0 } else { 1 }
+  verdict = night.run(listed, all, schedule, options.rules(), options.alert?.path())
+  if verdict.has_lost_lines or verdict.has_failed_alerts { return 2 }
+  if verdict.is_all_on_time { 0 } else { 1 }
 }
 
 // A signal that asks the program to end cancels the work, which then resumes what's paused.

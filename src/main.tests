@@ -1,4 +1,5 @@
 // These tests run the real main on a simulated machine.
+import exec { Script }
 import sim
 import unix { Process }
 import server/scenarios { CommandResult, HostProcess, run_command, start_command, wait, write_file }
@@ -338,5 +339,37 @@ test "a closed log is said once, and the exit code is 2 when the jobs have ended
     expect controller.wait_for_exit(1m) == 2
     expect controller.stderr().lines().size == 1
     expect controller.stderr().starts_with("meter-batches: the log can't be written")
+  })
+}
+
+// Returns the warning that north's end will bring.
+fn with_ended_job_and_page(name: Str = "north") -> Text {
+  write_file("jobs.json", "[{north.replace("north", name).replace("900", "10")}]")
+  write_file("n", "3\n")
+  write_file("page", "#!/bin/sh\n")
+  "09:00:00 warning: {name} isn't running, and has done only 3 of 10 records"
+}
+
+test "a warning is the alert's one argument, whatever is in it" with scenarios {
+  with_tool(() => {
+    Exec.register("./page", Script {})
+    warning = with_ended_job_and_page("a $(touch x); b")
+    outcome = run_command("run jobs.json --alert {each("./page", "page")}")
+    expect outcome.exit_code == 1 and outcome.stdout.starts_with("{warning}\n")
+    expect Exec.calls.last() == some(["./page", warning])
+  })
+}
+
+test "the controller waits for the last run, and exits with 2 if that fails" with scenarios {
+  with_tool(() => {
+    (code, exit_code) = each((0, 1), (3, 2))
+    Exec.register("./page", Script { code, steps: [:sleep(20s)] })
+    _ = with_ended_job_and_page()
+    controller = start_command("run jobs.json --alert ./page")
+    wait(19s)
+    expect controller.exit_code() is none
+    expect controller.wait_for_exit(2s) == exit_code
+    expect controller.stdout().contains("the alert failed: ./page exited with code 3")
+      == (code == 3)
   })
 }

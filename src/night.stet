@@ -2,6 +2,7 @@
 import system
 import tasks
 import zone { Zone }
+import ./alerts { Failures, Unsent }
 import ./capacity { Capacity }
 import ./census { Census }
 import ./dangers
@@ -25,7 +26,7 @@ import ./tracker { Tracker }
 
 pub data Schedule { interval: Duration, report_every: Duration }
 
-pub data Verdict { is_all_on_time: Bool, has_lost_lines: Bool }
+pub data Verdict { is_all_on_time: Bool, has_lost_lines: Bool, has_failed_alerts: Bool }
 
 // `all` has the machine's processes at the last look. `booted` is worked out once, so that setting
 // the clock back can't make an old count look new. `misses` has a warning for each job that has
@@ -33,6 +34,7 @@ pub data Verdict { is_all_on_time: Bool, has_lost_lines: Bool }
 type Night {
   schedule: Schedule,
   rules: Rules,
+  has_alert: Bool,
   zone: Zone,
   capacity: Capacity,
   census: Census?,
@@ -46,13 +48,14 @@ type Night {
   last_said: Map<Text, MonotonicTime> = Map(),
   misses: List<Notice> = [],
   log: Logbook = Logbook.new(),
+  has_failed_alerts: Bool = false,
 }
   // What's kept for each job is the family of the pid that was listed for it.
   claim every tracked in @trackers { tracked.has_own_processes(@all) }
   claim (@census is not none) == @rules.looks_ahead
 
-// Returns once every job has ended. A cancel ends it early.
-pub fn run(listed: [Job], all: Table, schedule: Schedule, rules: Rules) -> Verdict {
+// Returns once every job has ended, and so has every run of `alert`. A cancel ends it early.
+pub fn run(listed: [Job], all: Table, schedule: Schedule, rules: Rules, alert: Path?) -> Verdict {
   claim before priorities.lower(_, nice) { rules.floor is some(floor) and nice <= floor }
   claim before pauses.pause(_, length) { 0s < length == rules.pause }
   claim never uses Stdout except [Night.say]
@@ -65,6 +68,7 @@ pub fn run(listed: [Job], all: Table, schedule: Schedule, rules: Rules) -> Verdi
   var night = Night {
     schedule,
     rules,
+    has_alert: alert is not none,
     zone: zone.local(system.time_zone()),
     capacity: Capacity.new(first.idle),
     census: if rules.looks_ahead { Census.new(pids_of(subjects), first) } else { none },
@@ -76,45 +80,68 @@ pub fn run(listed: [Job], all: Table, schedule: Schedule, rules: Rules) -> Verdi
     next_summary: start + schedule.interval * meter.recent_rounds,
   }
 
-  night.attach(listed, subjects, first.readings)
-  while not night.trackers.is_empty() {
-    invariant night.rules == rules
+  with Unsent = alerts.new_queue(), Failures = alerts.new_queue() {
+    alerts.run_beside(alert, () => {
+      night.attach(listed, subjects, first.readings)
+      night.watch_jobs()
+    })
 
-    watches = night.trackers.map(tracked => tracked.watch)
-    latest = copy night.all
-    (_, seen) = tasks.all(
-      () => {
-        paused = night.round(night.now())
-        if paused > 0s { night.leave_out_pause() }
-        _ = tasks.sleep(schedule.interval - min(paused, rules.pause))
-        tasks.cancel_siblings()
-      },
-      () => glances.until_canceled(watches, latest, schedule.interval),
-    )
-
-    if tasks.is_canceled() { break }
-    night.look(seen)
+    night.say_failed_alerts()
   }
 
   Verdict {
     is_all_on_time: night.trackers.is_empty() and night.misses.is_empty(),
     has_lost_lines: night.log.has_lost_lines,
+    has_failed_alerts: night.has_failed_alerts,
+  }
+}
+
+fn Night.watch_jobs(edit self) {
+  interval = @schedule.interval
+  while not @trackers.is_empty() {
+    invariant @rules == old @rules
+
+    @say_failed_alerts()
+    watches = @trackers.map(tracked => tracked.watch)
+    latest = copy @all
+    (_, seen) = tasks.all(
+      () => {
+        paused = @round(@now())
+        if paused > 0s { @leave_out_pause() }
+        _ = tasks.sleep(interval - min(paused, @rules.pause))
+        tasks.cancel_siblings()
+      },
+      () => glances.until_canceled(watches, latest, interval),
+    )
+
+    if tasks.is_canceled() { break }
+    @look(seen)
   }
 }
 
 fn Night.now(self) -> Now { Now { at: Clock.now(), zone: @zone } }
 
-fn Night.say(edit self, message: Str) {
+fn Night.say(edit self, message: Str, is_passed_on: Bool = false) {
   // Trouble with the log never ends the night.
   claim succeeds
 
-  @log.write("{@now().time_in(0s)} {message}")
+  // It's passed on first, since printing can block.
+  line = "{@now().time_in(0s)} {message}"
+  if is_passed_on { alerts.pass_on(line) }
+  @log.write(line)
+}
+
+fn Night.say_failed_alerts(edit self) {
+  for why in alerts.take_failures() {
+    @has_failed_alerts = true
+    @say("warning: the alert failed: {why}")
+  }
 }
 
 // Says something at once, and if at all again, no more often than the forecasts are printed.
 fn Night.notify(edit self, notice: Notice) {
   claim if succeeds {
-    Night.say(_, notice.text) called
+    Night.say(_, notice.text, _) called
       or ((old @last_said).get(notice.topic) is some(said)
         and (notice.is_said_once or @last_look - said < @schedule.report_every))
   }
@@ -127,7 +154,7 @@ fn Night.notify(edit self, notice: Notice) {
     return
   }
 
-  @say(notice.text)
+  @say(notice.text, @has_alert and notice.is_warning)
   if @log.failure is none { @last_said[notice.topic] = @last_look }
 }
 
@@ -467,7 +494,7 @@ fn Night.record_pause(edit self, at: Size, helps: Size, outcome: pauses.Outcome)
   name = @trackers[at].job.name
   own = @trackers[at].snapshot.processes
   if outcome.not_resumed.first_where(((process, _)) => own.has(process)) is some((process, why)) {
-    @say("warning: process {process.pid} of {name} couldn't be resumed: {why}")
+    @say("warning: process {process.pid} of {name} couldn't be resumed: {why}", @has_alert)
   }
 
   if outcome.not_stopped.first_where(((process, _)) => own.has(process)) is some((_, why)) {

@@ -14,6 +14,7 @@ fn programs() -> FakeExec {
   var fake = FakeExec.new()
   fake.register("/proc/self/exe", Script { steps: [:sleep(1h)] })
   fake.register("renice", Script {})
+  fake.register("./page", Script {})
   fake
 }
 
@@ -71,7 +72,7 @@ fn run_machine(edit machine: Machine) {
   }
 }
 
-data Outcome { is_all_on_time: Bool, jobs: List<Running>, log: Text }
+data Outcome { is_all_on_time: Bool, has_failed_alerts: Bool, jobs: List<Running>, log: Text }
 
 const pausing = Rules { margin: 10s, pause: 3.75s }
 
@@ -98,6 +99,7 @@ fn run_night_on(
   rules: Rules = pausing,
   schedule: Schedule = Schedule { interval: 5s, report_every: 10m },
   head_start: Duration = 0s,
+  alert: Path? = none,
 ) -> Outcome {
   for (path, text) in fake_proc.machine_files { Fs.write_file(path, text) }
   put_autogroups(machine)
@@ -122,11 +124,12 @@ fn run_night_on(
     () => run_machine(edit machine),
     () => with Fs = SlowReads {}, Stdout = SlowPrints {} {
       if head_start > 0s { _ = tasks.sleep(head_start) }
-      run(listed, linux.process_table(), schedule, rules)
+      run(listed, linux.process_table(), schedule, rules, alert)
     },
   )
   Outcome {
     is_all_on_time: verdict.is_all_on_time,
+    has_failed_alerts: verdict.has_failed_alerts,
     jobs: machine.jobs,
     log: Stdout.out.utf8_lossy(),
   }
@@ -1013,4 +1016,91 @@ test "no job is made late, however many are slowed beside it and whenever that e
 
   rules = Rules { ..pausing, margin: 2s, floor: if has_floor { 9 } else { none }, looks_ahead }
   expect run_night(batches, rules, hardware).late_jobs() == ["north"]
+}
+
+fn run_with_alert(batches: [Batch], report_every: Duration = 1h) -> Outcome {
+  machine = Machine.new(batches, Hardware {})
+  rules = Rules { margin: 2s, pause: 750ms }
+  run_night_on(machine, rules, Schedule { interval: 1s, report_every }, alert: "./page")
+}
+
+// The argument of each run so far.
+fn paged() -> List<Text> {
+  runs = Exec.calls.filter(words => words[0] == "./page")
+  expect runs.all(words => words.size == 2)
+  runs.map(words => words[1])
+}
+
+const alert_failed = " warning: the alert failed: "
+
+fn Outcome.warnings(self) -> List<Text> {
+  @log.lines()
+    .filter(line => line.contains(" warning: ") and not line.contains(alert_failed))
+    .map(line => copy line)
+}
+
+fn Outcome.alert_failures(self) -> List<Text> {
+  @log.lines().filter_map(line => line.cut_text(alert_failed).1)
+}
+
+fn late_north() -> List<Batch> { [batch("north", 20s, 12s)] }
+
+fn expect_four_warnings(lines: [Text]) {
+  expect lines.size == 4
+  for at, words in ["can't fit", "is forecast to be", "was due", "north finished"] {
+    expect lines[at].contains(words)
+  }
+}
+
+test "nothing is passed on if there's no warning, whatever the jobs are called" {
+  outcome =
+    run_with_alert([batch(each("north", "warning: north"), 5s, 60s), batch("south", 5s, 60s)])
+  expect outcome.is_all_on_time and not outcome.has_failed_alerts and paged() == []
+}
+
+test "each warning is passed on as it's given, without waiting for an earlier run" {
+  Exec.register("./page", Script { steps: [:sleep(each(0s, 29s))] })
+  (outcome, _) = tasks.all(
+    () => run_with_alert(late_north()),
+    () => {
+      _ = tasks.sleep(6s)
+      expect paged().size == 2
+    },
+  )
+  expect_four_warnings(paged())
+  expect paged() == outcome.warnings() and not outcome.has_failed_alerts
+}
+
+test "so is each repeat, and no other line" {
+  outcome = run_with_alert(late_north() + [batch("south", 5s)], report_every: 3s)
+  expect paged() == outcome.warnings() and paged().count(line => line.contains("was due")) > 1
+  expect outcome.log.contains("forecasts") and outcome.log.contains("pausing south")
+}
+
+test "the warning that a process couldn't be resumed is passed on" {
+  ProcessControl.signal_exact.answer_next(:done)
+  ProcessControl.signal_exact.answer_next(:failed(:denied))
+  outcome = run_with_alert(late_north() + [batch("south", 5s)])
+  expect paged() == outcome.warnings() and outcome.log.contains("couldn't be resumed")
+}
+
+test "each run that fails is logged, and the later warnings are still passed on" {
+  (script, why) = each(
+    (Script { code: 3, steps: [:stdout("hello"), :stderr("hello")] }, "exited with code 3"),
+    (Script { runnable: false }, "can't be executed"),
+    (Script { steps: [:sleep(31s)], ignores_signals: true }, "took over 30s, and was ended"),
+  )
+  Exec.register("./page", script)
+  outcome = run_with_alert(late_north())
+  expect_four_warnings(paged())
+  expect paged() == outcome.warnings() and outcome.has_failed_alerts
+  expect outcome.alert_failures() == List.filled(4, "./page {why}")
+}
+
+test "runs that hang delay no help, and a failure is logged by the next round" {
+  Exec.register("./page", Script { steps: [:sleep(1h)] })
+  outcome = run_with_alert(three_districts())
+  expect outcome.is_all_on_time and not outcome.log.contains("held up")
+  failure = outcome.log.lines().first_where(line => line.contains(alert_failed)) else panic("none")
+  expect paged()[0].starts_with("09:00:10") and "09:00:40" < failure < "09:00:42"
 }

@@ -30,24 +30,31 @@ pub fn Now.time_in(self, ahead: Duration) -> Text {
 }
 
 pub fn ending(job: Job, how: Ending, local: Zone) -> Notice {
+  topic = "ending {job.name}"
   text = match how {
-    :finished(at) if at <= job.due => "{job.name} finished with {slack_text(job.due - at)}"
-    :finished(at) => "warning: {job.name} finished {slack_text(job.due - at)}"
+    :finished(at) if at <= job.due => {
+      on_time = "{job.name} finished with {slack_text(job.due - at)}"
+      return Notice { topic, text: on_time, is_said_once: true }
+    }
+    :finished(at) => "{job.name} finished {slack_text(job.due - at)}"
     :unfinished(done) =>
-      "warning: {job.name} isn't running, and has done only {done} of {job.records} records"
+      "{job.name} isn't running, and has done only {done} of {job.records} records"
     :outdated(done, written) =>
-      "warning: {job.name} isn't running, and is incomplete: its count of {done} is an old one, "
+      "{job.name} isn't running, and is incomplete: its count of {done} is an old one, "
         + "written at {local.format("%F %T", written)}"
-    :unknown => "warning: {job.name} isn't running, and its count of records can't be read"
+    :unknown => "{job.name} isn't running, and its count of records can't be read"
   }
 
-  Notice { topic: "ending {job.name}", text, is_said_once: true }
+  single_warning(topic, text)
 }
 
-// Something that may stay true for many rounds. Notices with the same `topic` are repeats.
-pub data Notice { topic: Text, text: Text, is_said_once: Bool = false }
+// Something that may stay true for many rounds. Notices with the same `topic` are repeats. The
+// text can't show whether it's a warning, since a job's name may begin with that word.
+pub data Notice { topic: Text, text: Text, is_warning: Bool = false, is_said_once: Bool = false }
 
-pub fn warning(topic: Str, text: Str) -> Notice { Notice { topic, text: "warning: {text}" } }
+pub fn warning(topic: Str, text: Str) -> Notice {
+  Notice { topic, text: "warning: {text}", is_warning: true }
+}
 
 fn single_warning(topic: Str, text: Str) -> Notice {
   Notice { ..warning(topic, text), is_said_once: true }

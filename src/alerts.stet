@@ -1,0 +1,65 @@
+// Passes warnings to the operator's program. A run may take many rounds, so the night only queues
+// each line, and collects the failures later.
+import exec
+import queue { Queue, Request, Response }
+import tasks
+
+const time_limit = 30s
+
+// These are the lines that are yet to be passed on, and the reason for each run that has failed.
+pub shared port Unsent = Queue<Text> { handle }
+pub shared port Failures = Queue<Text> { handle }
+
+pub fn new_queue() -> Queue<Text> { Queue<Text>.new(Size.largest()) }
+
+fn unsent(take request: Request<Text>) -> Response<Text> { Unsent.handle(request) }
+
+fn failures(take request: Request<Text>) -> Response<Text> { Failures.handle(request) }
+
+fn add(to: fn(take Request<Text>) -> Response<Text>, text: Str) {
+  if not queue.try_put(to, text) { panic("the queue has no limit, and is closed last") }
+}
+
+pub fn pass_on(line: Str) { add(unsent, line) }
+
+pub fn take_failures() -> List<Text> { queue.drain(failures) }
+
+fn command_for(program: Path, line: Str) -> Command { "{program} {exec.any_argument(line)}" }
+
+// Returns why it failed, if it did.
+fn run_once(program: Path, line: Str) -> Text? {
+  quiet = exec.Start { input: :discard, output: :discard, error: :discard }
+  at_once = exec.StopOptions { signal: :kill, grace: 0s, after_kill: 100ms }
+  ran = exec.run(command_for(program, line), quiet, time_limit, stop: at_once) catch e { e.result }
+  how = match ran.status {
+    :exited(0) => return none
+    :exited(code) => "exited with code {code}"
+    :killed(signal) => "was killed by signal {signal}"
+    :timed_out => "took over {time_limit}, and was ended"
+    :canceled => "was ended along with the controller"
+    :needs_terminal => "tried to use the terminal, and was ended"
+    :not_runnable => "can't be executed"
+    :failed(reason) => "couldn't be run: {reason}"
+    :too_large => panic("its output is discarded")
+  }
+
+  "{program.display()} {how}"
+}
+
+// Runs `program` for each line that `work` passes on, and returns once every run is over.
+pub fn run_beside<E>(program: Path?, work: fn() fails E) fails E {
+  path = program else return work()
+  _ = tasks.all(
+    () => {
+      work()
+      queue.close(unsent)
+    },
+    // The pool leaves the night enough file descriptors, however many runs hang.
+    () => tasks.workers(
+      () => queue.pop(unsent),
+      line => {
+        if run_once(path, line) is some(why) { add(failures, why) }
+      },
+    ),
+  )
+}
