@@ -1,6 +1,7 @@
 // Passes warnings to the operator's program. A run may take many rounds, so the night only queues
 // each line, and collects the failures later.
 import exec
+import io
 import queue { Queue, Request, Response }
 import tasks
 
@@ -25,6 +26,30 @@ pub fn pass_on(line: Str) { add(unsent, line) }
 pub fn take_failures() -> List<Text> { queue.drain(failures) }
 
 fn command_for(program: Path, line: Str) -> Command { "{program} {exec.any_argument(line)}" }
+
+// Returns why `program` can't be run, if that can be told without paging anyone.
+pub fn problem(program: Path) -> Text? {
+  name = program.display()
+  exec.check_exists(command_for(program, "")) catch e {
+    return "the alert {name} can't be executed: {e}"
+  }
+
+  // A file may be executable though it can't be read.
+  is_bare = is_bare_script(program) catch _ { false }
+  if is_bare {
+    "the alert {name} can't be executed: it doesn't begin with #!"
+  } else {
+    none
+  }
+}
+
+// A shell would run such a file, so it passes a try by hand, but Linux won't. A binary has a NUL
+// in its header.
+fn is_bare_script(program: Path) -> Bool {
+  var buffer = List.filled(64, u8(0))
+  size = io.open(program).read_at(0, edit buffer)
+  not buffer[..size].starts_with("#!") and not buffer[..size].has(0)
+}
 
 // Returns why it failed, if it did.
 fn run_once(program: Path, line: Str) -> Text? {

@@ -104,6 +104,8 @@ fn run(options: Options) -> u8 {
     }
   }
 
+  alert = options.alert?.path()
+  if alert is some(program) and alerts.problem(program) is some(problem) { return give_up(problem) }
   listed = load_jobs()
   linux.check_kernel()
   all = linux.process_table()
@@ -112,7 +114,7 @@ fn run(options: Options) -> u8 {
   }
 
   schedule = night.Schedule { interval: options.interval, report_every: options.report }
-  verdict = night.run(listed, all, schedule, options.rules(), options.alert?.path())
+  verdict = night.run(listed, all, schedule, options.rules(), alert)
   if verdict.has_lost_lines or verdict.has_failed_alerts { return 2 }
   if verdict.is_all_on_time { 0 } else { 1 }
 }

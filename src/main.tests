@@ -373,3 +373,17 @@ test "the controller waits for the last run, and exits with 2 if that fails" wit
       == (code == 3)
   })
 }
+
+test "an alert that can't be executed is refused before the night begins" with scenarios {
+  with_tool(() => {
+    _ = with_ended_job_and_page()
+    write_file("bare", "echo $1\n")
+    Exec.register("./bare", Script {})
+    Exec.register("./page", Script { runnable: false })
+    Exec.only_scripts = true
+    name = each("missing", "page", "bare")
+    outcome = run_command("run jobs.json --alert ./{name}")
+    expect outcome.exit_code == 2 and outcome.stdout == ""
+    expect outcome.stderr.starts_with("meter-batches: the alert ./{name} can't be executed: ")
+  })
+}
