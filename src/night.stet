@@ -30,7 +30,8 @@ pub data Verdict { is_all_on_time: Bool, has_lost_lines: Bool, has_failed_alerts
 
 // `all` has the machine's processes at the last look. `booted` is worked out once, so that setting
 // the clock back can't make an old count look new. `misses` has a warning for each job that has
-// ended late or incomplete. There's a `census` only if the night looks ahead.
+// ended late or incomplete. There's a `census` only if the night looks ahead. `failed_alerts` has
+// the reasons that the log has yet to take.
 type Night {
   schedule: Schedule,
   rules: Rules,
@@ -46,8 +47,10 @@ type Night {
   next_summary: MonotonicTime,
   trackers: List<Tracker> = [],
   last_said: Map<Text, MonotonicTime> = Map(),
+  last_passed_on: Map<Text, MonotonicTime> = Map(),
   misses: List<Notice> = [],
   log: Logbook = Logbook.new(),
+  failed_alerts: Deque<Text> = Deque(),
   has_failed_alerts: Bool = false,
 }
   // What's kept for each job is the family of the pid that was listed for it.
@@ -134,8 +137,19 @@ fn Night.say(edit self, message: Str, is_passed_on: Bool = false) {
 fn Night.say_failed_alerts(edit self) {
   for why in alerts.take_failures() {
     @has_failed_alerts = true
-    @say("warning: the alert failed: {why}")
+    @failed_alerts.push_back(why)
   }
+
+  while @failed_alerts.first() is some(why) {
+    @say("warning: the alert failed: {why}")
+    if @log.failure is not none { break }
+    _ = @failed_alerts.pop_front()
+  }
+}
+
+fn Night.is_due(self, notice: Notice, last_given: Map<Text, MonotonicTime>) -> Bool {
+  given = last_given.get(notice.topic) else return true
+  not notice.is_said_once and @last_look - given >= @schedule.report_every
 }
 
 // Says something at once, and if at all again, no more often than the forecasts are printed.
@@ -149,12 +163,11 @@ fn Night.notify(edit self, notice: Notice) {
   // One that was lost doesn't count as said.
   claim if @log.failure is not none { identical(@last_said, old @last_said) }
 
-  if @last_said.get(notice.topic) is some(said)
-      and (notice.is_said_once or @last_look - said < @schedule.report_every) {
-    return
-  }
-
-  @say(notice.text, @has_alert and notice.is_warning)
+  // Alerts keep their own times, so that a lost line changes neither when nor how often they come.
+  is_passed_on = @has_alert and notice.is_warning and @is_due(notice, @last_passed_on)
+  if not is_passed_on and not @is_due(notice, @last_said) { return }
+  @say(notice.text, is_passed_on)
+  if is_passed_on { @last_passed_on[notice.topic] = @last_look }
   if @log.failure is none { @last_said[notice.topic] = @last_look }
 }
 

@@ -1104,3 +1104,36 @@ test "runs that hang delay no help, and a failure is logged by the next round" {
   failure = outcome.log.lines().first_where(line => line.contains(alert_failed)) else panic("none")
   expect paged()[0].starts_with("09:00:10") and "09:00:40" < failure < "09:00:42"
 }
+
+test "each warning is passed on once, though the log takes none of them" {
+  Holdups.outages = [Outage { from: Clock.monotonic(), length: 1h }]
+  outcome = run_with_alert(late_north())
+  expect_four_warnings(paged())
+  expect outcome.log == "" and not outcome.has_failed_alerts
+}
+
+test "the same lines are passed on, and each failure is told, whenever the log fails" (
+  outages: [(Rounds, Rounds, FsError); 2],
+  does_fail: Bool,
+) {
+  set_time_limit(120s)
+  sim.set_max_delay(0ms)  // The lines' times are checked to the second.
+  Exec.register("./page", Script { code: if does_fail { 3 } else { 0 } })
+  start = Clock.monotonic()
+  Holdups.outages = outages.map(((from, length, reason)) => {
+    Outage { from: start + 1s * from, length: 1s * length, reason }
+  })
+
+  // West ends late, and north is overdue from 12 s until it ends, after the last outage.
+  outcome = run_with_alert([batch("north", 55s, 11.5s), batch("west", 1s, 1s)], report_every: 7s)
+  overdue = paged().filter(line => line.contains("north was due"))
+  expect overdue.map(line => seconds_at(line[..8]))
+    == [12, 19, 26, 33, 40, 47, 54].map(at => some(at))
+  expect paged().count(line => line.contains("west finished")) == 1
+  expect outcome.alert_failures().size == if does_fail { paged().size } else { 0 }
+  for line in paged() {
+    second = seconds_at(line[..8]) else panic("it has no time")
+    is_lost = outages.any(((from, length, _)) => from <= second < from + length)
+    expect outcome.warnings().has(line) == not is_lost
+  }
+}
