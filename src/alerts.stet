@@ -71,13 +71,15 @@ fn run_once(program: Path, line: Str) -> Text? {
   "{program.display()} {how}"
 }
 
-// Runs `program` for each line that `work` passes on, and returns once every run is over.
-pub fn run_beside<E>(program: Path?, work: fn() fails E) fails E {
-  path = program else return work()
-  _ = tasks.all(
+// Runs `program` for each line that `work` passes on, and returns once every run is over. If `work`
+// fails, the runs still finish, and that failure is returned. A cancel ends them, as failures.
+pub fn run_beside<E: Copy>(program: Path?, work: fn() fails E) -> E? {
+  path = program else return failure_of(work)
+  (failure, _) = tasks.all(
     () => {
-      work()
+      ending = failure_of(work)
       queue.close(unsent)
+      ending
     },
     // The pool leaves the night enough file descriptors, however many runs hang.
     () => tasks.workers(
@@ -87,4 +89,15 @@ pub fn run_beside<E>(program: Path?, work: fn() fails E) fails E {
       },
     ),
   )
+
+  for _ in queue.drain(unsent) {
+    add(failures, "the controller was told to end before it began")
+  }
+
+  failure
+}
+
+fn failure_of<E: Copy>(work: fn() fails E) -> E? {
+  work() catch e { return e }
+  none
 }

@@ -387,3 +387,37 @@ test "an alert that can't be executed is refused before the night begins" with s
     expect outcome.stderr.starts_with("meter-batches: the alert ./{name} can't be executed: ")
   })
 }
+
+test "a signal ends a run at once, and that's logged as a failure" with scenarios {
+  with_tool(() => {
+    Exec.register("./page", Script { steps: [:sleep(20s)], ignores_signals: true })
+    _ = with_ended_job_and_page()
+    put(FakeTask { pid: 200 })
+    write_file("s", "0\n")
+    is_night_over = each(true, false)
+    if not is_night_over { write_file("jobs.json", "[{north},{south}]") }
+    controller = start_command("run jobs.json --alert ./page")
+    wait(2s)
+    controller.signal(:term)
+    expect controller.wait_for_exit(100ms) == 143 and controller.stderr() == ""
+    expect controller.stdout().lines().last()
+      == "09:00:02 warning: the alert failed: ./page was ended along with the controller"
+  })
+}
+
+test "a controller that has to give up first waits for its runs" with scenarios {
+  with_tool(() => {
+    Exec.register("./page", Script { code: 3, steps: [:sleep(20s)] })
+    _ = with_ended_job_and_page()
+    put(FakeTask { pid: 200 })
+    write_file("s", "0\n")
+    write_file("jobs.json", "[{north},{south}]")
+    controller = start_command("run jobs.json --alert ./page")
+    wait(2s)
+    write_file("/proc/stat", "nonsense")
+    wait(17s)
+    expect controller.exit_code() is none
+    expect controller.wait_for_exit(2s) == 2 and controller.stderr().contains("/proc/stat")
+    expect controller.stdout().ends_with("the alert failed: ./page exited with code 3\n")
+  })
+}

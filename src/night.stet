@@ -84,12 +84,19 @@ pub fn run(listed: [Job], all: Table, schedule: Schedule, rules: Rules, alert: P
   }
 
   with Unsent = alerts.new_queue(), Failures = alerts.new_queue() {
-    alerts.run_beside(alert, () => {
+    failure = alerts.run_beside(alert, () => {
       night.attach(listed, subjects, first.readings)
       night.watch_jobs()
     })
 
-    night.say_failed_alerts()
+    if tasks.is_canceled() {
+      // The limit keeps a full pipe from holding up the exit.
+      tasks.uncanceled(100ms, () => night.say_failed_alerts())
+    } else {
+      night.say_failed_alerts()
+    }
+
+    if failure is some(e) { fail e }
   }
 
   Verdict {
