@@ -1,0 +1,112 @@
+#!/usr/bin/env python3
+"""Alerts in nights with real deadlines. This needs a machine that's quiet.
+
+Run it in an empty folder, with the built program's path in PROGRAM. Arguments choose cases.
+"""
+import os
+import signal
+import sys
+import time
+
+sys.dont_write_bytecode = True
+sys.path.insert(0, os.path.join(os.path.dirname(os.path.abspath(__file__)), "..", "test"))
+from pages import add_ended, paged, warnings, write_page
+from rig import CPU, Night, is_stopped, wait_until
+
+OPTIONS = "--interval 1s --margin 2s --report 1h --alert ./page"
+FOUR = ["can't fit", "is forecast to be", "was due", "north finished"]
+
+
+def add(night, name, work, due_in):
+    return night.crew(name, due_in, "busy", 1, work * 200, 0.005, kind="threads", cpus=(CPU,))
+
+
+def expect_four():
+    assert len(paged()) == 4 and all(any(words in line for line in paged()) for words in FOUR)
+
+
+def on_time():
+    with Night("nothing is passed on if there's no warning") as night:
+        write_page()
+        add(night, "north", 5, 60)
+        add(night, "south", 5, 60)
+        assert night.control(OPTIONS).wait(60) == 0 and paged() == []
+
+
+def late():
+    with Night("each warning is passed on as it's given") as night:
+        write_page()
+        add(night, "north", 20, 12)
+        controller = night.control(OPTIONS)
+        wait_until("two are passed on", lambda: len(paged()) == 2, seconds=8)
+        assert controller.wait(60) == 1 and sorted(paged()) == sorted(warnings(night))
+        expect_four()
+
+
+def repeats():
+    with Night("so is each repeat") as night:
+        write_page()
+        add(night, "north", 20, 12)
+        assert night.control(f"{OPTIONS} --report 3s").wait(60) == 1
+        assert len(paged()) > 4 and sorted(paged()) == sorted(warnings(night))
+
+
+def failing():
+    with Night("each failure is logged") as night:
+        write_page("echo hello; echo hello >&2; exit 3")
+        add(night, "north", 20, 12)
+        assert night.control(OPTIONS).wait(60) == 2 and "hello" not in night.log()
+        assert night.log().count("warning: the alert failed: ./page exited with code 3\n") == 4
+        expect_four()
+
+
+def full_disk():
+    with Night("a full disk changes no alert") as night, open("/dev/full", "w") as full:
+        write_page()
+        add(night, "north", 20, 12)
+        assert night.control(OPTIONS, stdout=full).wait(60) == 2
+        expect_four()
+
+
+def hanging():
+    with Night("a run is ended after 30 seconds") as night:
+        write_page("trap '' TERM; sleep 60")
+        add_ended(night, "north")
+        start = time.monotonic()
+        assert night.control(OPTIONS).wait(32) == 2 and time.monotonic() - start > 30
+        assert "warning: the alert failed: ./page took over 30s" in night.log()
+
+
+def suspended():
+    with Night("a run that ends while the controller is suspended hasn't failed") as night:
+        write_page("sleep 1")
+        add_ended(night, "north")
+        controller = night.control(OPTIONS)
+        wait_until("the run has begun", paged)
+        time.sleep(0.2)
+        controller.send_signal(signal.SIGSTOP)
+        time.sleep(31)
+        controller.send_signal(signal.SIGCONT)
+        assert controller.wait(5) == 1
+
+
+def crowd():
+    with Night("1,000 runs that hang make no pause longer, and no signal slower") as night:
+        write_page("exec sleep 60")
+        for n in range(1000):
+            add_ended(night, f"job{n}")
+        add(night, "north", 20, 12)
+        south = add(night, "south", 20, 9000)
+        controller = night.control(f"{OPTIONS} --report 0s")
+        for _ in range(5):
+            wait_until("south is paused", lambda: is_stopped(south))
+            wait_until("south runs again", lambda: not is_stopped(south), seconds=0.9)
+        controller.terminate()
+        assert controller.wait(1) == -signal.SIGTERM and "held up" not in night.log()
+        assert len(paged()) > 1000
+        assert night.log().count("the alert failed") == len(warnings(night))
+
+
+CASES = "on_time late repeats failing full_disk hanging suspended crowd"
+for name in sys.argv[1:] or CASES.split():
+    globals()[name]()
