@@ -53,11 +53,21 @@ fn is_bare_script(program: Path) -> Bool {
 
 // Returns why it failed, if it did.
 fn run_once(program: Path, line: Str) -> Text? {
+  // It's tried once, and only an exit with 0 is a success.
+  claim exec.run.calls.size == 1
+  claim if result is none { last exec.run returned ran and ran.status is :exited(0) }
+
   quiet = exec.Start { input: :discard, output: :discard, error: :discard }
   at_once = exec.StopOptions { signal: :kill, grace: 0s, after_kill: 100ms }
-  ran = exec.run(command_for(program, line), quiet, time_limit, stop: at_once) catch e { e.result }
-  how = match ran.status {
-    :exited(0) => return none
+  ran = exec.run(command_for(program, line), quiet, time_limit, stop: at_once) catch e {
+    return reason_for(program, e.result.status)
+  }
+
+  if ran.status is :exited(0) { none } else { reason_for(program, ran.status) }
+}
+
+fn reason_for(program: Path, status: exec.ExitStatus) -> Text {
+  how = match status {
     :exited(code) => "exited with code {code}"
     :killed(signal) => "was killed by signal {signal}"
     :timed_out => "took over {time_limit}, and was ended"
@@ -73,7 +83,8 @@ fn run_once(program: Path, line: Str) -> Text? {
 
 // Runs `program` for each line that `work` passes on, and returns once every run is over. If `work`
 // fails, the runs still finish, and that failure is returned. A cancel ends them, as failures.
-pub fn run_beside<E: Copy>(program: Path?, work: fn() fails E) -> E? {
+// It's inline so that a proof about `work` can use what the caller knows.
+pub inline fn run_beside<E: Copy>(program: Path?, work: fn() fails E) -> E? {
   path = program else return failure_of(work)
   (failure, _) = tasks.all(
     () => {
@@ -97,7 +108,7 @@ pub fn run_beside<E: Copy>(program: Path?, work: fn() fails E) -> E? {
   failure
 }
 
-fn failure_of<E: Copy>(work: fn() fails E) -> E? {
+inline fn failure_of<E: Copy>(work: fn() fails E) -> E? {
   work() catch e { return e }
   none
 }

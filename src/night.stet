@@ -107,6 +107,9 @@ pub fn run(listed: [Job], all: Table, schedule: Schedule, rules: Rules, alert: P
 }
 
 fn Night.watch_jobs(edit self) {
+  claim before priorities.lower(_, nice) { (old @rules).floor is some(floor) and nice <= floor }
+  claim before pauses.pause(_, length) { 0s < length == (old @rules).pause }
+
   interval = @schedule.interval
   while not @trackers.is_empty() {
     invariant @rules == old @rules
@@ -134,6 +137,12 @@ fn Night.now(self) -> Now { Now { at: Clock.now(), zone: @zone } }
 fn Night.say(edit self, message: Str, is_passed_on: Bool = false) {
   // Trouble with the log never ends the night.
   claim succeeds
+
+  // What's passed on is the log's own line, once, and nothing that the log does can stop that.
+  claim alerts.pass_on.calls.size == if is_passed_on { 1 } else { 0 }
+  claim before Logbook.write(_, line) {
+    if is_passed_on { alerts.pass_on(line) called }
+  }
 
   // It's passed on first, since printing can block.
   line = "{@now().time_in(0s)} {message}"
@@ -169,6 +178,19 @@ fn Night.notify(edit self, notice: Notice) {
 
   // One that was lost doesn't count as said.
   claim if @log.failure is not none { identical(@last_said, old @last_said) }
+
+  // A warning is passed on just if it's new or a repeat is due, whatever became of the log.
+  claim Night.say(_, notice.text, true) called
+    == (old @has_alert
+      and notice.is_warning
+      and not ((old @last_passed_on).get(notice.topic) is some(passed)
+        and (notice.is_said_once or @last_look - passed < @schedule.report_every)))
+  claim Night.say.calls.size <= 1
+  claim if Night.say(_, _, true) called {
+    @last_passed_on.get(notice.topic) == @last_look
+  } else {
+    identical(@last_passed_on, old @last_passed_on)
+  }
 
   // Alerts keep their own times, so that a lost line changes neither when nor how often they come.
   is_passed_on = @has_alert and notice.is_warning and @is_due(notice, @last_passed_on)
