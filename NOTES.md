@@ -122,9 +122,9 @@ controller started.
 **With `--alert`**
 - A name with no slash is a file in the working folder, and isn't looked up in PATH.
 - Runs go on beside each other and the rounds, so a slow one delays no help and no other warning.
-  Only with hundreds under way, as many as the limit on open files allows for, does one wait to start.
-- Each failure has its own line in the log, by the next round. If that's lost, it's tried in each
-  round until it has been written.
+  One waits to start only if the runs under way number about half of the limit on open files.
+- Each failure has its own line in the log, in the next round, or once the last run is over. If that
+  line is lost, it's tried in each round until it has been written.
 - A warning that the log lost isn't passed on again when the log catches up. Its repeats keep their
   times, and are logged too, so the log's first repeat may come sooner than `--report`.
 - A run that's ended is killed with its process group. What a run leaves behind when it exits by
