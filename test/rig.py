@@ -13,7 +13,8 @@ if os.getsid(0) != os.getpid():
     os.execvp("setsid", ["setsid", "--wait", sys.executable, *sys.argv])
 
 CPU = max(os.sched_getaffinity(0))
-CREW = os.path.join(os.path.dirname(os.path.abspath(__file__)), "crew.py")
+HERE = os.path.dirname(os.path.abspath(__file__))
+CREW = os.path.join(HERE, "crew.py")
 
 # Each record takes 2 ms of processor time. A job ends by itself after two minutes at most.
 WORKER = """
@@ -31,6 +32,10 @@ def work():
             time.sleep(sleep)
 threading.Thread(target=work).start()
 """
+
+
+def work(name, records):
+    return [sys.executable, os.path.join(HERE, "work.py"), name, "0", str(records)]
 
 
 def stat(pid, thread=None):
