@@ -1,7 +1,9 @@
 import exec { FakeExec, FakeStreams, Script, Scripts }
 import net
 import sim
+import system { FakeDisk }
 import unix { FakeProcess, Process }
+import ./fake_proc { FakeTask }
 
 fn with_waker() -> FakeExec {
   var fake = FakeExec.new()
@@ -10,6 +12,7 @@ fn with_waker() -> FakeExec {
 }
 
 with Exec, Scripts = with_waker(),
+  Fs, Disk, FileInfo, FileControl = FakeDisk.new(),
   Net = FakeStreams.new(),
   Process, ProcessControl = FakeProcess { live_pids: [100, 101] }
 
@@ -151,4 +154,79 @@ test "a cancel that comes after the waker has ended the pause resumes nothing ei
     },
   )
   expect sent() == ["stop 100", "stop 101"]
+}
+
+// How long a thread takes to stop once its process has been sent SIGSTOP.
+table Lag | time: Duration {
+  prompt  | 0s
+  crowded | 15ms
+  starved | 60ms
+  stuck   | 1h
+}
+
+// A process with two threads. `parent` chooses one of those before it.
+data Member { parent: u8, lags: [Lag; 2] }
+type Members = List<Member> where 1 <= it.size <= 5
+
+data Tree { members: Members, signaled: Map<Int, MonotonicTime> = Map() }
+
+fn Tree.parent_of(self, at: Int) -> Int? {
+  if at == 0 { none } else { @members[at].parent % at }
+}
+
+fn Tree.threads(self, at: Int) -> List<FakeTask> {
+  first = FakeTask { pid: 100 + at, parent: @parent_of(at).map(parent => 100 + parent) else 1 }
+  var threads: List<FakeTask> = [first, FakeTask { ..first, pid: 200 + at, thread_of: first.pid }]
+  for which, edit thread in threads {
+    since = @signaled.get(at) else continue
+    if Clock.monotonic() - since >= @members[at].lags[which].time { thread.state = "T" }
+  }
+
+  threads
+}
+
+fn Tree.has_stopped(self, at: Int) -> Bool { @threads(at).all(thread => thread.state == "T") }
+
+fn is_told_to_stop(at: Int) -> Bool {
+  Process.sent_signals.last_where(signal => signal.pid == 100 + at)?.what == :stop
+}
+
+// Acts on the signals as Linux would. A process may stop as soon as it has been told to.
+fn Tree.obey(edit self) {
+  for at in 0..@members.size {
+    if is_told_to_stop(at) and @parent_of(at) is some(parent) { expect @has_stopped(parent) }
+  }
+
+  for at in 0..@members.size {
+    if is_told_to_stop(at) { _ = @signaled.get_or_insert(at, Clock.monotonic()) }
+    for thread in @threads(at) {
+      for (path, text) in thread.files() { Fs.write_file(path, text) }
+    }
+  }
+}
+
+fn Tree.is_below_stuck(self, at: Int) -> Bool {
+  parent = @parent_of(at) else return false
+  @members[parent].lags.has(:stuck) or @is_below_stuck(parent)
+}
+
+test "no parent can see a child stopped, whatever the family and however slowly each stops" (
+  members: Members,
+) {
+  var tree = Tree { members }
+  targets = List.filled_by(members.size, at => ProcessId { pid: 100 + at, start_time: 7 })
+  Process.live_pids = targets.map(target => Int(target.pid))
+  tree.obey()
+  _ = tasks.all(
+    () => while tasks.sleep(5ms) is :woke { tree.obey() },
+    () => {
+      _ = pause(targets, 500ms)
+      tasks.cancel_siblings()
+    },
+  )
+
+  expect sent().last_items(targets.size) == targets.reversed().map(target => "cont {target.pid}")
+  for at in 0..members.size {
+    expect sent().has("stop {100 + at}") == not tree.is_below_stuck(at)
+  }
 }
