@@ -27,6 +27,8 @@ None.
 14. With `--alert`, each warning is passed on once, word for word, or else I'm told that the alert
     failed.
 15. Nothing in a warning's text is ever run as a command.
+16. A pause only delays a job. It never makes one of my jobs skip work, die or stay stopped, within
+    the limits that README.md gives.
 
 Rules 5 and 6 each have a gap that Linux leaves. The controller and its standby process can both be
 killed in a pause, and a job that I stop during a pause, or just before one, is resumed with it.
@@ -106,6 +108,8 @@ controller started.
   whose parent is in another group of the same session. That member doesn't count if it's the job's
   own, and its parent is too or is process 1. A parent that /proc hides counts, unless the group
   began its session. Other jobs are paused in its place, until the first round in which it's safe.
+- Waiting for a parent to stop is a part of the pause. If it hasn't stopped by the end, those below
+  it aren't stopped. A job counts as paused only from when its last process was sent SIGSTOP.
 - A job isn't paused while all its threads are asleep, or if it uses under a tenth of a processor.
 - A priority is lowered only once the job that's behind has needed help for five rounds in a row,
   and that count then starts again.

@@ -102,6 +102,13 @@ pub fn thread_state(pid: Int, id: Int) -> proc.State? {
   read_parsed("/proc/{pid}/task/{id}/stat", proc.parse_stat)?.state
 }
 
+// A process that has ended counts as stopped.
+pub fn has_stopped(pid: Int) -> Bool {
+  thread_ids(pid).all(id => thread_state(pid, id) is none | some(:stopped | :exited))
+}
+
+pub fn parent_of(pid: Int) -> Int? { read_parsed("/proc/{pid}/stat", proc.parse_stat)?.parent }
+
 fn read_thread(pid: Int, id: Int, group: Str, online: proc.Cpus) -> Thread? {
   claim if succeeds and result is some(thread) { thread.pid == pid and thread.id == id }
 

@@ -542,7 +542,7 @@ fn Night.record_pause(edit self, at: Size, helps: Size, outcome: pauses.Outcome)
   if outcome.not_stopped.first_where(((process, _)) => own.has(process)) is some((_, why)) {
     @trackers[at].give_up_pausing(why)
   } else {
-    @trackers[at].add_pause(outcome.lasted)
+    @trackers[at].add_pause(outcome.time_stopped(own))
     @notify(report.pausing(name, @trackers[helps].job.name))
   }
 }

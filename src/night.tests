@@ -48,14 +48,32 @@ fn niceness(pid: Int) -> Int {
   call[2].to_int() else panic("renice was given no priority")
 }
 
+// A process that has been paused shows that at once, and not at the machine's next step.
+data PromptStops {}
+
+PromptStops is Fs {
+  forward begin, write, list, list_with_stat, stat_path, prefetch
+  forward mkdir, mkdir_above, rename, remove
+
+  fn read(self, at: system.At, max_bytes: Int) -> Fs.read {
+    answer = Fs.read(at, max_bytes)
+    :ok(text) = answer else return answer
+    :path(path) = at else return answer
+    ["", "proc", pid, "task", _, "stat"] = path.display().split('/').list() else return answer
+    if not is_paused(pid.to_int() else panic("it's a pid")) { return answer }
+    :ok(text.replace(") R ", ") T ").replace(") S ", ") T "))
+  }
+}
+
 fn obey_controller(edit job: Running) {
-  job.is_paused = is_paused(job.task.pid)
+  was_paused = replace(edit job.is_paused, is_paused(job.task.pid))
   job.task.nice = niceness(job.task.pid)
   for edit worker in job.workers {
-    // A job is always slowed as a whole.
+    // A job is always slowed as a whole, though a step may come as its workers follow their parent.
     worker.nice = niceness(worker.pid)
     expect worker.nice == job.task.nice
-    expect is_paused(worker.thread_of else worker.pid) == job.is_paused
+    is_following = job.is_paused and not was_paused
+    expect is_following or is_paused(worker.thread_of else worker.pid) == job.is_paused
   }
 }
 
@@ -122,9 +140,11 @@ fn run_night_on(
 
   (_, verdict) = tasks.all(
     () => run_machine(edit machine),
-    () => with Fs = SlowReads {}, Stdout = SlowPrints {} {
-      if head_start > 0s { _ = tasks.sleep(head_start) }
-      run(listed, linux.process_table(), schedule, rules, alert)
+    () => with Fs = PromptStops {} {
+      with Fs = SlowReads {}, Stdout = SlowPrints {} {
+        if head_start > 0s { _ = tasks.sleep(head_start) }
+        run(listed, linux.process_table(), schedule, rules, alert)
+      }
     },
   )
   Outcome {

@@ -5,6 +5,7 @@ import exec
 import system { FsError }
 import tasks
 import unix { ProcessControl }
+import ./linux
 import ./processes { ProcessId }
 
 // How long after the end of a pause the waker steps in.
@@ -12,11 +13,20 @@ pub const grace = 1s
 
 pub data NoWaker { why: Text }
 
-// The processes that couldn't be stopped or resumed are listed with the reason.
+// `stopped_after` has how far into the pause each process was sent SIGSTOP, if it was. Those that
+// couldn't be stopped or resumed are listed with the reason.
 pub data Outcome {
   lasted: Duration,
+  stopped_after: Map<ProcessId, Duration>,
   not_stopped: List<(ProcessId, FsError)>,
   not_resumed: List<(ProcessId, FsError)>,
+}
+
+// Returns how long these were all stopped for. Any more would make their job look faster than it
+// is.
+pub fn Outcome.time_stopped(self, job: [ProcessId]) -> Duration {
+  latest = job.map(process => @stopped_after.get(process) else @lasted).max() else 0s
+  max(@lasted - latest, 0s)
 }
 
 fn start_waker(targets: [ProcessId], after: Duration) -> exec.ChildId {
@@ -42,6 +52,48 @@ fn send(target: ProcessId, signal: unix.SignalKind) -> FsError? {
     :done | :failed(:missing) => none
     :failed(reason) => reason
   }
+}
+
+// SIGSTOP takes effect only when a process next runs. A parent that saw its child stop before then
+// could take the child for done, or stop itself for good. `parents` has those that have been read,
+// and whether each had stopped.
+fn is_unwatched(target: ProcessId, pausing: Set<Int>, edit parents: Map<Int, Bool>) -> Bool {
+  {
+    parent = linux.parent_of(target.pid) else return true
+    not pausing.has(parent) or parents.get_or_insert_by(parent, () => linux.has_stopped(parent))
+  } catch _ {
+    false
+  }
+}
+
+// Stops each process once its parent has stopped, if that's within the pause. It returns an
+// outcome's `stopped_after` and `not_stopped`.
+fn stop(
+  targets: [ProcessId],
+  start: MonotonicTime,
+  length: Duration,
+) -> (Map<ProcessId, Duration>, List<(ProcessId, FsError)>) {
+  claim before send(target, signal) {
+    targets.has(target) and signal is :stop and last is_unwatched(target, _, _) returned true
+  }
+
+  pausing = Set.of(targets.map(target => Int(target.pid)))
+  var sent = Map<ProcessId, Duration>(), failures = List<(ProcessId, FsError)>()
+  loop {
+    var parents = Map<Int, Bool>()
+    for target in targets {
+      if sent.has(target) or not is_unwatched(target, pausing, edit parents) { continue }
+      if send(target, :stop) is some(reason) { failures.push((target, reason)) }
+      sent[target] = Clock.monotonic() - start
+    }
+
+    if targets.all(target => sent.has(target)) { break }
+    waited = Clock.monotonic() - start
+    if tasks.sleep(min(1ms + waited / 8, length - waited)) is not :woke { break }
+    if Clock.monotonic() - start >= length { break }
+  }
+
+  (sent, failures)
 }
 
 // Children are resumed before their parents, so that no parent sees a child that's stopped.
@@ -81,9 +133,12 @@ pub fn pause(targets: [ProcessId], length: Duration) -> Outcome {
     if signal is :stop { not resume called and not has_succeeded called }
   }
 
-  // Each process is sent SIGSTOP, and the waker is told of them all.
+  // Each process is sent SIGSTOP unless its parent could still see that, and the waker is told of
+  // them all.
   claim if succeeds {
-    every target in targets { send(target, :stop) called }
+    every target in targets {
+      send(target, :stop) called or is_unwatched(target, _, _) returned false
+    }
   }
 
   claim before start_waker(told, after) { told == targets and after == length + grace }
@@ -97,13 +152,9 @@ pub fn pause(targets: [ProcessId], length: Duration) -> Outcome {
     fail NoWaker { why: "the controller was held up" }
   }
 
-  var not_stopped = List<(ProcessId, FsError)>()
-  for target in targets {
-    if send(target, :stop) is some(reason) { not_stopped.push((target, reason)) }
-  }
-
+  (stopped_after, not_stopped) = stop(targets, start, length)
   stopped_by = Clock.monotonic()
-  _ = tasks.sleep(length)
+  _ = tasks.sleep(start + length - stopped_by)
 
   // If the waker has ended the pause, a process that's stopped now was stopped by someone else.
   is_over = stopped_by < waker_due <= Clock.monotonic() and has_succeeded(waker)
@@ -112,7 +163,8 @@ pub fn pause(targets: [ProcessId], length: Duration) -> Outcome {
 
   // The waker is killed as its owner is dropped, unless it may yet do better than this did.
   if not_resumed.is_empty() { _ = waker.into_owner() }
-  Outcome { lasted: min(Clock.monotonic() - start, length + grace), not_stopped, not_resumed }
+  lasted = min(Clock.monotonic() - start, length + grace)
+  Outcome { lasted, stopped_after, not_stopped, not_resumed }
 }
 
 // This is all that the waker does, and a cancel ends its wait. It returns whether it succeeded.

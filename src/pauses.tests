@@ -217,16 +217,24 @@ test "no parent can see a child stopped, whatever the family and however slowly 
   targets = List.filled_by(members.size, at => ProcessId { pid: 100 + at, start_time: 7 })
   Process.live_pids = targets.map(target => Int(target.pid))
   tree.obey()
-  _ = tasks.all(
+  (_, outcome) = tasks.all(
     () => while tasks.sleep(5ms) is :woke { tree.obey() },
     () => {
-      _ = pause(targets, 500ms)
+      paused = pause(targets, 500ms)
       tasks.cancel_siblings()
+      paused
     },
   )
 
   expect sent().last_items(targets.size) == targets.reversed().map(target => "cont {target.pid}")
   for at in 0..members.size {
     expect sent().has("stop {100 + at}") == not tree.is_below_stuck(at)
+  }
+
+  // Waiting for a parent makes the pause no longer, and doesn't count as time stopped.
+  expect 500ms <= outcome.lasted < 550ms
+  for at, target in targets {
+    since = tree.signaled.get(at) else Clock.monotonic()
+    expect (outcome.time_stopped([targets[0], target]) - (Clock.monotonic() - since)).abs() < 20ms
   }
 }
