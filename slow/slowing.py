@@ -9,7 +9,7 @@ import sys
 sys.dont_write_bytecode = True
 sys.path.insert(0, os.path.join(os.path.dirname(os.path.abspath(__file__)), "..", "test"))
 import parents
-from rig import Night, work
+from rig import CPU, Night, is_running, locker, wait_until, work
 
 OPTIONS = "--interval 1s --margin 2s"
 
@@ -32,5 +32,27 @@ def case_2():
             assert night.control(OPTIONS).wait(20) == 0 and "pausing south" in night.log()
 
 
-for number in sys.argv[1:] or range(1, 3):
+def case_3():
+    other = [min(os.sched_getaffinity(0) - {CPU})]
+    for kind in ["flock", "reopened", "fcntl"]:
+        with Night(f"west outlives south's hold on a lock of the kind {kind}") as night:
+            night.add("north", work("north", 6000), 6000, 40)
+            night.add("south", locker("south", 20_000, kind, hold=0.002), 20_000, 600)
+            west = night.add("west", locker("west", 4000, kind, hold=0.0002), 4000, 600, cpus=other)
+            night.control(OPTIONS)
+            wait_until("west has ended", lambda: not is_running(west), seconds=120)
+            with open("west") as count:
+                assert count.read() == "4000\n"
+
+
+def case_4():
+    with Night("a lock of south's own doesn't spare it") as night:
+        night.add("north", work("north", 2400), 2400, 21)
+        night.add("south", ["flock", "own", *work("south", 20_000)], 20_000, 3000)
+        night.control(OPTIONS)
+        night.wait_for_log("north finished")
+        assert "north finished with" in night.log() and "pausing south" in night.log()
+
+
+for number in sys.argv[1:] or range(1, 5):
     globals()[f"case_{number}"]()

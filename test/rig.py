@@ -38,6 +38,11 @@ def work(name, records):
     return [sys.executable, os.path.join(HERE, "work.py"), name, "0", str(records)]
 
 
+def locker(name, records, kind, hold):
+    words = [name, records, "locked", kind, hold]
+    return [sys.executable, os.path.join(HERE, "locker.py"), *map(str, words)]
+
+
 def stat(pid, thread=None):
     with open(f"/proc/{pid}/task/{thread or pid}/stat") as file:
         return file.read().rpartition(")")[2].split()
