@@ -41,6 +41,30 @@ pub fn FakeTask.files(self) -> List<(Text, Text)> {
   files
 }
 
+// A file that a process has open, through a `mount` of its own. `locked_by` is the process that took
+// the lock that it holds, if any.
+pub data FakeDescriptor {
+  pid: Int,
+  number: Int = 3,
+  mount: Int = 30,
+  device: Int = 1,
+  inode: Int = 77,
+  locked_by: Int? = none,
+}
+
+pub fn FakeDescriptor.info_file(self) -> (Text, Text) {
+  var info = "pos:\t0\nflags:\t02\nmnt_id:\t{@mount}\nino:\t{@inode}\n"
+  if @locked_by is some(pid) {
+    info.add("lock:\t1: FLOCK  ADVISORY  READ {pid} 08:0{@device}:{@inode} 0 EOF\n")
+  }
+
+  ("/proc/{@pid}/fdinfo/{@number}", info)
+}
+
+pub fn FakeDescriptor.mountinfo_line(self) -> Text {
+  "{@mount} 1 8:{@device} / /disk{@device} rw - ext4 /dev/sda{@device} rw\n"
+}
+
 // One processor that's never idle, and the controller's own process.
 pub const machine_files: [(Str, Str); 2] = [
   ("/proc/stat", "cpu0 0 0 0 0 0\n"),

@@ -5,7 +5,7 @@ import sim
 import system { Disks, FakeDisk, FakeEnv, FakeStdout, FsError }
 import unix { FakeProcess, FakeStderr, Process, ProcessControl, Stderr }
 import ./fake_machine { Batch, Costs, Crew, Feed, Hardware, Machine, Running, step }
-import ./fake_proc { FakeTask }
+import ./fake_proc { FakeDescriptor, FakeTask }
 import ./fake_sessions { Launch }
 import ./holdups { FakeHoldups, Holdup, Holdups, Outage, SlowPrints, SlowReads }
 import ./linux
@@ -669,6 +669,88 @@ test "it's still lowered, and is paused once its script has ended" {
       expect is_paused(101)
     },
   )
+}
+
+fn open_files(descriptors: [FakeDescriptor]) {
+  for descriptor in descriptors {
+    (path, text) = descriptor.info_file()
+    Fs.write_file(path, text)
+    own = descriptors.filter(other => other.pid == descriptor.pid)
+    mounts = own.map(each => each.mountinfo_line()).join("")
+    Fs.write_file("/proc/{descriptor.pid}/mountinfo", mounts)
+  }
+}
+
+type FileUse = unused | opens | locks
+type Opener = first_process | worker | new_child
+
+// What a job does with each of two files, which have the same inode on different disks.
+data FileUser { files: [FileUse; 2], opener: Opener }
+
+fn FileUser.begin(self, job: Int) {
+  pid = match @opener {
+    :first_process => job
+    :worker => job * 1000
+    :new_child => job * 1000 + 1
+  }
+
+  if @opener is :new_child { put(FakeTask { pid, parent: job, state: "S" }) }
+  var descriptors = List<FakeDescriptor>()
+  for device, how in @files {
+    if how is :unused { continue }
+    locked_by = if how is :locks { pid } else { none }
+    mount = 2 * job + device
+    descriptors.push(FakeDescriptor { pid, number: 3 + device, mount, device, locked_by })
+  }
+
+  open_files(descriptors)
+}
+
+// Whether either job could be waiting for the other.
+fn FileUser.could_wait_with(self, other: FileUser) -> Bool {
+  [0, 1].any(
+    file => (@files[file], other.files[file]) is (:locks, :opens | :locks) | (:opens, :locks)
+  )
+}
+
+type Tenths = Int where 0 <= it <= 250
+
+test "a job is paused just if no lock is between it and another, whenever the files are opened" (
+  users: [FileUser; 3],
+  opened_after: Tenths,
+) {
+  set_time_limit(120s)
+
+  // The first job is behind all night, and the others have hours to spare.
+  batches = [0, 1, 2].map(at => {
+    due_in = if at == 0 { 1s } else { 9h }
+    Batch { name: "job{at}", work: if at == 0 { 60s } else { 30s }, due_in, crew: Crew { size: 1 } }
+  })
+
+  (outcome, _) = tasks.all(
+    () => run_night(batches),
+    () => {
+      _ = tasks.sleep(100ms * opened_after + 10ms)
+      for at, user in users { user.begin(100 + at) }
+      var longest = [0s; 3], so_far = [0s; 3]
+      for _ in 0..250 {
+        _ = tasks.sleep(100ms)
+        for at in 0..3 {
+          so_far[at] = if is_paused(100 + at) { so_far[at] + 100ms } else { 0s }
+          longest[at] = max(longest[at], so_far[at])
+        }
+      }
+
+      for at in 1..3 {
+        is_sharing = [0, 1, 2].any(other => other != at and users[at].could_wait_with(users[other]))
+        expect if is_sharing { longest[at] <= 300ms } else { longest[at] > 3s }
+        expect is_sharing == Stdout.out.utf8_lossy()
+          .lines()
+          .any(line => line.contains("share a lock") and line.contains("job{at}"))
+      }
+    },
+  )
+  expect outcome.late_jobs() == ["job0"]
 }
 
 type Rounds = Int where 0 <= it <= 24
