@@ -108,6 +108,9 @@ controller started.
   whose parent is in another group of the same session. That member doesn't count if it's the job's
   own, and its parent is too or is process 1. A parent that /proc hides counts, unless the group
   began its session. Other jobs are paused in its place, until the first round in which it's safe.
+- A lock is looked for only during a pause, so a job that shares one is stopped for a moment, and a
+  night with no pause has no warning of it. Finding one ends that round's pause for every job. The
+  warning names all that have the file open, and each is paused again once the others have ended.
 - Waiting for a parent to stop is a part of the pause. If it hasn't stopped by the end, those below
   it aren't stopped. A job counts as paused only from when its last process was sent SIGSTOP.
 - A job isn't paused while all its threads are asleep, or if it uses under a tenth of a processor.

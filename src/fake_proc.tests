@@ -41,8 +41,8 @@ pub fn FakeTask.files(self) -> List<(Text, Text)> {
   files
 }
 
-// A file that a process has open, through a `mount` of its own. `locked_by` is the process that took
-// the lock that it holds, if any.
+// A file that a process has open, through a `mount` of its own. `locked_by` is the process that
+// took the lock that it holds, if any.
 pub data FakeDescriptor {
   pid: Int,
   number: Int = 3,

@@ -109,6 +109,16 @@ pub fn has_stopped(pid: Int) -> Bool {
 
 pub fn parent_of(pid: Int) -> Int? { read_parsed("/proc/{pid}/stat", proc.parse_stat)?.parent }
 
+pub fn descriptors(pid: Int) -> List<Int> { numbered_entries("/proc/{pid}/fdinfo") }
+
+pub fn open_file(pid: Int, descriptor: Int) -> proc.OpenFile? {
+  proc.parse_fdinfo(read_or_empty("/proc/{pid}/fdinfo/{descriptor}"))
+}
+
+pub fn mounted_devices(pid: Int) -> Map<Int, Text> {
+  proc.parse_mountinfo(read_or_empty("/proc/{pid}/mountinfo"))
+}
+
 fn read_thread(pid: Int, id: Int, group: Str, online: proc.Cpus) -> Thread? {
   claim if succeeds and result is some(thread) { thread.pid == pid and thread.id == id }
 

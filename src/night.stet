@@ -10,6 +10,7 @@ import ./fit
 import ./glances { Seen }
 import ./jobs { Job }
 import ./linux
+import ./locks { Party }
 import ./logbook { Logbook }
 import ./lookahead
 import ./looks { Look, Reading, Subject }
@@ -291,6 +292,8 @@ fn Night.look(edit self, seen: [Seen]) {
     }
   }
 
+  running = Set.of(@trackers.map(tracked => Text(tracked.job.name)))
+  for edit tracked in @trackers { tracked.review_lock(running) }
   @capacity.add_round(elapsed, idle, @trackers.map(tracked => tracked.latest_use()))
 }
 
@@ -337,12 +340,14 @@ fn Night.round(edit self, now: Now) -> Duration {
     }
   }
 
-  // Nor is one paused if its job could be killed by the exit of whatever started it.
+  // Nor is one paused if its job could be killed by the exit of whatever started it, or is known to
+  // share a lock.
   claim before pauses.pause(targets, _) {
     every target in targets {
       any tracked in old @trackers {
         tracked.snapshot.processes.has(target)
           and dangers.is_safe_to_pause(tracked.snapshot.processes, old @all)
+          and tracked.shared_lock is none
       }
     }
   }
@@ -391,7 +396,7 @@ fn Night.round(edit self, now: Now) -> Duration {
 
   prove every at, tracked in old @trackers {
     if outlooks[at].can_pause {
-      dangers.is_safe_to_pause(tracked.snapshot.processes, old @all)
+      dangers.is_safe_to_pause(tracked.snapshot.processes, old @all) and tracked.shared_lock is none
     }
   }
 
@@ -519,12 +524,40 @@ fn Night.pause_targets(self, orders: [Order?]) -> List<ProcessId> {
 
 fn Night.pause_jobs(edit self, targets: [ProcessId], orders: [Order?]) -> Duration {
   if targets.is_empty() { return 0s }
-  outcome = pauses.pause(targets, @rules.pause) catch e {
-    if tasks.is_canceled() { return 0s }
-    @notify(report.warning("waker", "no job is paused, as the waker didn't start: {e.why}"))
-    return 0s
+  parties = List.filled_by(@trackers.size, at => Party {
+    name: @trackers[at].job.name,
+    processes: @trackers[at].snapshot.processes,
+    is_paused: orders[at]?.action is some(:pause),
+  })
+
+  // A lock that's found to be shared ends the pause at once.
+  var no_waker: Text? = none
+  (paused, shared) = tasks.all(
+    () => {
+      outcome: pauses.Outcome? = pauses.pause(targets, @rules.pause) catch e {
+        if not tasks.is_canceled() { no_waker = e.why }
+        none
+      }
+
+      tasks.cancel_siblings()
+      outcome
+    },
+    () => {
+      found = locks.until_shared(parties, @all)
+      tasks.cancel_siblings()
+      found
+    },
+  )
+
+  for found in shared {
+    for edit tracked in @trackers { tracked.note_lock(found) }
   }
 
+  if no_waker is some(why) {
+    @notify(report.warning("waker", "no job is paused, as the waker didn't start: {why}"))
+  }
+
+  outcome = paused else return 0s
   for at, given in orders {
     if given is some(order) and order.action is :pause { @record_pause(at, order.helps, outcome) }
   }
@@ -543,7 +576,8 @@ fn Night.record_pause(edit self, at: Size, helps: Size, outcome: pauses.Outcome)
     @trackers[at].give_up_pausing(why)
   } else {
     @trackers[at].add_pause(outcome.time_stopped(own))
-    @notify(report.pausing(name, @trackers[helps].job.name))
+    is_spared = @trackers[at].shared_lock is not none
+    if not is_spared { @notify(report.pausing(name, @trackers[helps].job.name)) }
   }
 }
 
@@ -552,6 +586,7 @@ fn Night.refusals(self) -> List<Notice> {
   for tracked in @trackers {
     name = tracked.job.name
     if tracked.pause_refusal is some(why) { notices.push(report.cannot_pause(name, why)) }
+    if tracked.shared_lock is some(found) { notices.push(report.shares_lock(found)) }
     if tracked.lowering_refusal is some(why) { notices.push(report.cannot_lower(name, why)) }
   }
 

@@ -753,6 +753,40 @@ test "a job is paused just if no lock is between it and another, whenever the fi
   expect outcome.late_jobs() == ["job0"]
 }
 
+// South has the most time to spare, so it's the first to be asked.
+fn run_with_lock(west_work: Duration, rules: Rules, processors: Size, pids: [Int]) -> Outcome {
+  open_files([0, 1].map(at => FakeDescriptor { pid: 101 + at, locked_by: pids[at] }))
+  batches = [
+    batch("north", 90s, 140s),
+    batch("south", 200s, 9h),
+    batch("west", west_work, 8h),
+    batch("east", 200s, 7h),
+  ]
+  run_night(batches, rules, Hardware { processors })
+}
+
+test "jobs that share a lock are warned of once, unless none is paused, and another gives" {
+  pause = each(3.75s, 0s)
+  outcome = run_with_lock(200s, Rules { ..pausing, pause }, 2, [101, 102])
+  warning = "warning: south, west won't be paused while they share a lock on a file\n"
+  expect outcome.log.count("lock") == outcome.log.count(warning) == if pause > 0s { 1 } else { 0 }
+  expect outcome.log.contains("pausing east") == (pause > 0s)
+  expect not outcome.log.contains("pausing south") and not outcome.log.contains("pausing west")
+  expect Process.sent_signals.count(signal => signal.pid == 101 and signal.what is :stop) <= 1
+}
+
+test "a job is paused once the other that shared its lock has ended" {
+  log = run_with_lock(20s, pausing, 1, [101, 102]).log
+  (earlier, later) = log.cut_text("west finished")
+  expect earlier.contains("share a lock") and not earlier.contains("pausing south")
+  expect later?.contains("pausing south") == true
+}
+
+test "a lock that jobs have inherited from their launcher doesn't spare them" {
+  log = run_with_lock(200s, pausing, 1, [9, 9]).log
+  expect log.contains("pausing south") and log.contains("pausing west") and not log.contains("lock")
+}
+
 type Rounds = Int where 0 <= it <= 24
 
 test "a job is brought in on time, whenever and however the log fails" (

@@ -113,3 +113,34 @@ pub fn parse_cgroup(text: Str) -> (Str, Bool) {
 
   (unified, true)
 }
+
+// What a descriptor is open on, and the locks that are held through it. Each is as Linux words it,
+// with its kind, its range and the process that took it.
+pub data OpenFile { mount: Int, inode: u64, locks: List<Text> }
+
+// Linux gives no inode before version 5.14.
+pub fn parse_fdinfo(text: Str) -> OpenFile? {
+  var mount: Int? = none, inode: u64? = none, locks = List<Text>()
+  for line in text.lines() {
+    words = line.words().list()
+    match words {
+      ["mnt_id:", id] => mount = id.to_int()
+      ["ino:", number] => inode = number.to_u64()
+      ["lock:", _, ..] => locks.push(words[2..].join(" "))
+      else => {}
+    }
+  }
+
+  OpenFile { mount: try mount, inode: try inode, locks }
+}
+
+// Returns the device of each mount, by its id.
+pub fn parse_mountinfo(text: Str) -> Map<Int, Text> {
+  var devices = Map<Int, Text>()
+  for line in text.lines() {
+    [id, _, device, ..] = line.words().list() else continue
+    devices[id.to_int() else continue] = device
+  }
+
+  devices
+}

@@ -44,3 +44,16 @@ test "a processor is idle while its tasks wait for a disk" {
   expect parse_idle(text) == Map.of_pairs([(0, 1.18s), (2, 2s)])
   expect parse_idle("") is none
 }
+
+test "a descriptor's file and locks are read" {
+  info = "pos:\t0\nflags:\t02\nmnt_id:\t32\nino:\t18446744073709551615\n"
+  lock = "lock:\t1: POSIX  ADVISORY  WRITE 41 fe:00:9 0 EOF\n"
+  file = OpenFile { mount: 32, inode: u64.max_value(), locks: [] }
+  expect parse_fdinfo(info) == file and parse_fdinfo("pos:\t0\nmnt_id:\t32\n") is none
+  expect parse_fdinfo(info + lock)?.locks == ["POSIX ADVISORY WRITE 41 fe:00:9 0 EOF"]
+}
+
+test "each mount's device is read" {
+  text = "26 32 0:24 / /proc rw - proc proc rw\n32 1 254:0 / / rw - ext4 /dev/vda rw\n"
+  expect parse_mountinfo(text) == Map.of_pairs([(26, "0:24"), (32, "254:0")])
+}

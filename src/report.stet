@@ -5,6 +5,7 @@ import zone { Zone }
 import ./dangers { Danger }
 import ./fit { Shortfall }
 import ./jobs { Job }
+import ./locks { SharedLock }
 import ./meter { Forecast }
 import ./outlook { Outlook }
 import ./tracker { Ending }
@@ -90,6 +91,11 @@ pub fn in_danger(name: Str, danger: Danger) -> Notice {
     "danger {name}",
     "{name} won't be paused while {why}. To let it be paused, start it with setsid or as a service",
   )
+}
+
+pub fn shares_lock(found: SharedLock) -> Notice {
+  names = found.names.join(", ")
+  single_warning("lock {names}", "{names} won't be paused while they share a lock on a file")
 }
 
 pub fn cannot_pause(name: Str, why: FsError) -> Notice {

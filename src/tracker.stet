@@ -3,6 +3,7 @@ import system { FsError }
 import ./capacity { Use }
 import ./glances { Seen, Watch }
 import ./jobs { Job }
+import ./locks { SharedLock }
 import ./meter { Meter }
 import ./outlook { Outlook }
 import ./processes { ProcessId, Table }
@@ -21,6 +22,7 @@ pub type Tracker {
   pub readonly watch: Watch? = none,
   pub readonly pause_refusal: FsError? = none,
   pub readonly lowering_refusal: Text? = none,
+  pub readonly shared_lock: SharedLock? = none,
   meter: Meter = Meter.new(),
   latest: Usage = Usage {},
   place: Placement = Placement {},
@@ -98,6 +100,15 @@ pub fn Tracker.note_resumed(edit self, snapshot: Snapshot, after: Duration) {
 
 pub fn Tracker.give_up_pausing(edit self, why: FsError) { @pause_refusal = why }
 
+pub fn Tracker.note_lock(edit self, found: SharedLock) {
+  if found.names.has(@job.name) { @shared_lock = found }
+}
+
+// A lock is the job's own once the others that shared it have ended.
+pub fn Tracker.review_lock(edit self, running: Set<Text>) {
+  if @shared_lock?.names.count(name => running.has(name)) == 1 { @shared_lock = none }
+}
+
 pub fn Tracker.note_lowered(edit self) { @meter.forget_share() }
 
 pub fn Tracker.give_up_lowering(edit self, why: Str) { @lowering_refusal = why }
@@ -116,7 +127,7 @@ pub fn Tracker.outlook(self, now: Moment) -> Outlook {
   }
 
   claim every thread in @snapshot.threads { result.nice <= thread.stat.nice }
-  claim if result.can_pause { @snapshot.danger is none }
+  claim if result.can_pause { @snapshot.danger is none and @shared_lock is none }
   claim result.until_due == @job.due - now and result.without_gain is none
   claim if @progress is :count(..) and not @snapshot.is_stopped() {
     identical(result.forecast, @meter.forecast(@job.records))
@@ -140,7 +151,10 @@ pub fn Tracker.outlook(self, now: Moment) -> Outlook {
     is_stopped,
     paused: @paused_in_all,
     // A sleep or a read would carry on during a pause, and make the job look faster than it is.
-    can_pause: @snapshot.is_runnable() and @pause_refusal is none and @snapshot.danger is none,
+    can_pause: @snapshot.is_runnable()
+      and @pause_refusal is none
+      and @snapshot.danger is none
+      and @shared_lock is none,
     can_lower: @lowering_refusal is none,
     rounds_behind: @rounds_behind,
   }

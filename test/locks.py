@@ -12,14 +12,14 @@ CPUS, ELSEWHERE = [min(os.sched_getaffinity(0))], os.sched_getaffinity(0)
 for kind in ["flock", "reopened", "fcntl"]:
     with Night(f"a job isn't paused if it shares a lock of the kind {kind}") as night:
         night.worker("north", SOON, cpus=CPUS)
-        command = locker("south", RECORDS, kind, hold=0.004)
+        command = locker("south", RECORDS, kind, hold=0.002)
         south = night.add("south", command, RECORDS, NEXT_WEEK, cpus=CPUS)
         command = locker("west", RECORDS, kind, hold=0.0002)
         west = night.add("west", command, RECORDS, 600, cpus=ELSEWHERE)
         night.control("--interval 1s")
         wait_until("it's found", lambda: "share a lock" in night.log() or not is_running(west))
         holds_for(2, "both run", lambda: is_running(west) and not is_stopped(south))
-        assert night.log().count("south, west won't be paused while they share a lock on /") == 1
+        assert night.log().count("south, west won't be paused while they share a lock on a file") == 1
 
 with Night("a job is paused if its lock is its own") as night:
     night.worker("north", SOON, cpus=CPUS)
