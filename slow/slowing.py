@@ -54,5 +54,27 @@ def case_4():
         assert "north finished with" in night.log() and "pausing south" in night.log()
 
 
-for number in sys.argv[1:] or range(1, 5):
+def start_five_jobs(night, south_due):
+    four = sorted(os.sched_getaffinity(0))[:4]
+    assert len(four) == 4, "this needs four processors"
+    for name in ["north", "east", "west", "center"]:
+        night.add(name, work(name, 30_000), 30_000, 165, cpus=four)
+    south = night.add("south", work("south", 8000), 8000, south_due, cpus=four)
+    night.control(f"{OPTIONS} --floor 10 --pause 0s")
+    return south
+
+
+def case_5():
+    for _ in range(5):
+        with Night("lowering doesn't make south late on four processors") as night:
+            start_five_jobs(night, south_due=108)
+            wait_until("south has ended", lambda: "south finished" in night.log(), seconds=200)
+            assert "south finished with" in night.log()
+
+    with Night("south is lowered there if it can afford that") as night:
+        start_five_jobs(night, south_due=3600)
+        night.wait_for_log("lowered south")
+
+
+for number in sys.argv[1:] or range(1, 6):
     globals()[f"case_{number}"]()
