@@ -33,6 +33,7 @@ pub data Batch {
   confined_to: Int? = none,
   kept_off: Int = 0,
   autogroup: Int = 0,
+  nice: Int = 0,
   is_listed: Bool = true,
   has_progress_file: Bool = true,
   stall: Duration = 0s,
@@ -72,11 +73,12 @@ fn Running.new(batch: Batch, pid: Int, processors: Int) -> Running {
   allowed = min(batch.confined_to else processors, processors)
   kept_off = batch.kept_off
   thread_of = if batch.crew.are_threads { pid } else { none }
+  task = FakeTask { pid, nice: batch.nice, allowed, kept_off }
   workers = List.filled_by(batch.crew.size, at => {
-    FakeTask { pid: pid * 1000 + at, parent: pid, thread_of, state: "S", allowed, kept_off }
+    FakeTask { ..task, pid: pid * 1000 + at, parent: pid, thread_of, state: "S" }
   })
 
-  Running { batch, task: FakeTask { pid, allowed, kept_off }, workers }
+  Running { batch, task, workers }
 }
 
 // What /proc shows of the job.
@@ -130,8 +132,9 @@ fn run_task(edit task: FakeTask, ran: Duration, cpu: Int) {
   task.processor = cpu
 }
 
-// Each job has the same weight at the same priority, unless the machine `shares_by_thread`.
-pub data Hardware { processors: Size = 1, shares_by_thread: Bool = false }
+// Each job has the same weight at the same priority, unless the machine `shares_by_thread`. If it
+// `has_queues`, each thread is on just one processor at a time, as on Linux, so shares are uneven.
+pub data Hardware { processors: Size = 1, shares_by_thread: Bool = false, has_queues: Bool = false }
 
 pub data Machine { hardware: Hardware, jobs: List<Running>, idle: List<Duration>, steps: Int = 0 }
 
@@ -143,9 +146,11 @@ pub fn Machine.new(batches: [Batch], hardware: Hardware) -> Machine {
 
 pub fn Machine.is_busy(self) -> Bool { @jobs.any(job => job.finished_after is none) }
 
+fn Machine.thread_weight(self, at: Int) -> F64 { F64(0.8).powi(@jobs[at].task.nice) }
+
 fn Machine.weight(self, at: Int) -> F64 {
   threads = if @hardware.shares_by_thread { @jobs[at].threads_awake(@steps) } else { 1 }
-  F64(threads) * F64(0.8).powi(@jobs[at].task.nice)
+  F64(threads) * @thread_weight(at)
 }
 
 fn Machine.weight_among(self, at: Int, rivals: [Int]) -> F64 {
@@ -181,14 +186,48 @@ fn Machine.share_out(self, cpu: Int, edit shares: List<Share>) -> Duration {
   max(left, 0s)
 }
 
+// Returns the job of each thread in each processor's queue. Threads that are confined come first,
+// and then the heaviest, and each joins the lightest queue that it may.
+fn Machine.queues(self) -> List<List<Int>> {
+  var queues = List.filled(@idle.size, List<Int>())
+  in_order = List
+    .filled_by(@jobs.size, at => at)
+    .sorted_by(at => (@jobs[at].task.allowed - @jobs[at].task.kept_off, -@thread_weight(at)))
+  for at in in_order {
+    FakeTask { kept_off, allowed, .. } = @jobs[at].task
+    for _ in 0..@jobs[at].threads_awake(@steps) {
+      loads = queues[kept_off..allowed].map(queue => queue.sum(job => @thread_weight(job)))
+      queues[kept_off + (loads.find_min_by(load => load) else panic("it has a processor"))].push(at)
+    }
+  }
+
+  queues
+}
+
+fn Machine.run_queues(edit self, edit shares: List<Share>) {
+  queues = @queues()
+  for cpu, queue in queues {
+    if queue.is_empty() { @idle[cpu] += step }
+    load = queue.sum(at => @thread_weight(at))
+    for at in queue {
+      shares[at].time += meter.time_for(step.float_seconds() * @thread_weight(at), load)
+      shares[at].cpus.push(cpu)
+    }
+  }
+}
+
 pub fn Machine.advance(edit self) {
   @steps += 1
   var shares = List.filled(@jobs.size, Share {})
 
-  // The jobs that may use the later processors leave the first ones to those that can't.
-  for cpu in reverse 0..@idle.size {
-    unused = @share_out(cpu, edit shares)
-    @idle[cpu] += unused
+  if @hardware.has_queues {
+    @run_queues(edit shares)
+  } else {
+    // The jobs that may use the later processors leave the first ones to those that can't.
+    for cpu in reverse 0..@idle.size {
+      unused = @share_out(cpu, edit shares)
+      @idle[cpu] += unused
+    }
   }
 
   for at, edit job in @jobs { job.run(shares[at], @steps) }
@@ -216,6 +255,13 @@ test "a thread uses one processor at most, and only one that it may run on" {
   expect finishes_if_left_alone([crew], two) == [5s]
   expect finishes_if_left_alone([confined, confined, single], two) == [20s, 20s, 10s]
   expect finishes_if_left_alone([crew, single], Hardware { shares_by_thread: true }) == [12.5s, 20s]
+}
+
+test "with queues, one of three equal jobs has a processor to itself, until it's the lightest" {
+  job = Batch { name: "job", work: 10s, due_in: 1h }
+  two = Hardware { processors: 2, has_queues: true }
+  expect finishes_if_left_alone([job, job, job], two) == [15s, 10s, 15s]
+  expect finishes_if_left_alone([job, Batch { ..job, nice: 1 }, job], two)[2] == 10s
 }
 
 test "a processor is shared among autogroups first" {

@@ -41,10 +41,10 @@ fn is_paused(pid: Int) -> Bool {
   Process.sent_signals.last_where(signal => signal.pid == pid)?.what == :stop
 }
 
-fn niceness(pid: Int) -> Int {
-  if not Exec.scripts.any(script => script.program == "renice") { return 0 }
-  call =
-    Exec.calls.last_where(words => words[0] == "renice" and words[4..].has("{pid}")) else return 0
+fn niceness(pid: Int, at_first: Int = 0) -> Int {
+  if not Exec.scripts.any(script => script.program == "renice") { return at_first }
+  call = Exec.calls.last_where(words => words[0] == "renice" and words[4..].has("{pid}"))
+    else return at_first
   call[2].to_int() else panic("renice was given no priority")
 }
 
@@ -67,10 +67,10 @@ PromptStops is Fs {
 
 fn obey_controller(edit job: Running) {
   was_paused = replace(edit job.is_paused, is_paused(job.task.pid))
-  job.task.nice = niceness(job.task.pid)
+  job.task.nice = niceness(job.task.pid, job.batch.nice)
   for edit worker in job.workers {
     // A job is always slowed as a whole, though a step may come as its workers follow their parent.
-    worker.nice = niceness(worker.pid)
+    worker.nice = niceness(worker.pid, job.batch.nice)
     expect worker.nice == job.task.nice
     is_following = job.is_paused and not was_paused
     expect is_following or is_paused(worker.thread_of else worker.pid) == job.is_paused
@@ -1152,6 +1152,77 @@ test "no job is made late, however many are slowed beside it and whenever that e
 
   rules = Rules { ..pausing, margin: 2s, floor: if has_floor { 9 } else { none }, looks_ahead }
   expect run_night(batches, rules, hardware).late_jobs() == ["north"]
+}
+
+// South is due after this part of the time that it takes with no controller.
+table Room | percent: Int {
+  twice    | 220
+  more     | 250
+  thrice   | 300
+  ample    | 450
+  vast     | 800
+}
+
+table Standing | nice: Int {
+  usual        | 0
+  favored      | -5
+  modest       | 5
+}
+
+// A program that isn't listed is at nice 0.
+data Rival { standing: Standing, is_listed: Bool }
+type Extra = Int where 0 <= it <= 2
+
+// North and the rivals are behind all night, so south is lowered for as long as it seems able to
+// afford that. Its `place` among them settles whether it has a processor to itself at first.
+test "lowering makes no job late, wherever Linux then moves it" (
+  processors: Few,
+  rivals: [Rival; 5],
+  extra: Extra,
+  own: Standing,
+  workers: Extra,
+  is_pinned: Bool,
+  place: u8,
+  room: Room,
+) {
+  set_time_limit(120s)
+  sim.set_max_delay(0ms)
+  hardware = Hardware { processors, has_queues: true }
+  var batches: List<Batch> = [Batch { ..batch("north", 150s, 1s), nice: own.nice }]
+  for at, rival in rivals[..processors - 1 + extra] {
+    nice = if rival.is_listed { rival.standing.nice } else { 0 }
+    batches.push(Batch { ..batch("job{at}", 150s, 1s), nice, is_listed: rival.is_listed })
+  }
+
+  at = place % (batches.size + 1)
+  confined_to = if is_pinned { 1 } else { none }
+  batches.insert(at, Batch {
+    ..batch("south", 50s),
+    crew: Crew { size: workers },
+    confined_to,
+    nice: own.nice,
+  })
+
+  alone = fake_machine.finishes_if_left_alone(batches, hardware)
+  batches[at].due_in = alone[at] * room.percent / 100
+
+  rules = Rules { margin: 1s, pause: 0s, floor: 19 }
+  schedule = Schedule { interval: 1s, report_every: 1h }
+  outcome = run_night_on(Machine.new(batches, hardware), rules, schedule, head_start: 1ms)
+  expect not outcome.late_jobs().has("south")
+}
+
+test "on four processors, a job is lowered only as far as it can afford" {
+  sim.set_max_delay(0ms)
+  (due_in, is_lowered_early) = each((95s, false), (108s, false), (1h, true))
+  var batches = [0, 1, 2, 3].map(at => batch("job{at}", 150s, 165s))
+  batches.insert(1, batch("south", 40s, due_in))
+  machine = Machine.new(batches, Hardware { processors: 4, has_queues: true })
+  rules = Rules { margin: 2s, pause: 0s, floor: 10 }
+  outcome = run_night_on(machine, rules, Schedule { interval: 1s, report_every: 1h }, 1ms)
+  expect not outcome.late_jobs().has("south")
+  expect outcome.log.lines().any(line => line.contains("lowered south") and line < "09:00:10")
+    == is_lowered_early
 }
 
 fn run_with_alert(batches: [Batch], report_every: Duration = 1h) -> Outcome {
