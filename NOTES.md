@@ -29,6 +29,8 @@ None.
 15. Nothing in a warning's text is ever run as a command.
 16. A pause only delays a job. It never makes one of my jobs skip work, die or stay stopped, within
     the limits that README.md gives.
+17. On any number of processors, lowering never makes a job late that would have been on time, if
+    the jobs go on as measured.
 
 Rules 5 and 6 each have a gap that Linux leaves. The controller and its standby process can both be
 killed in a pause, and a job that I stop during a pause, or just before one, is resumed with it.
@@ -116,6 +118,9 @@ controller started.
 - A job isn't paused while all its threads are asleep, or if it uses under a tenth of a processor.
 - A priority is lowered only once the job that's behind has needed help for five rounds in a row,
   and that count then starts again.
+- The rival that a lowered job may gain is taken to be as favored as the most favored busy thread of
+  any job on its processors, itself included. Other programs count as nice 0 once they use half of a
+  processor anywhere. No rival is allowed for if every job there is pinned to a single processor.
 - A priority isn't lowered for a job in another scheduling group, where it would have no effect.
   That's another weighted control group, or with autogrouping, another session.
 - If a job can't be paused, or can't be lowered, that's said once and isn't tried again.

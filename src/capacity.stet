@@ -1,10 +1,10 @@
 // How much of the processors the jobs can have between them, once other programs have had theirs.
 import ./meter
-import ./proc { Cpus }
+import ./proc { Cpus, Nice }
 import ./usage
 
-// The processor time that a job had in a round, and where it may run.
-pub data Use { allowed: Cpus, ran: Duration }
+// The processor time that a job had in a round, where it may run, and at what priority.
+pub data Use { allowed: Cpus, ran: Duration, nice: Nice = 0 }
 
 type Round { elapsed: Duration, idle: Map<Int, Duration>, job_uses: List<Use> }
 
@@ -49,4 +49,29 @@ pub fn Capacity.of(self, cpus: Cpus) -> F64 {
   var best = 0.0
   for round in @rounds { best = max(best, round.available(cpus)) }
   best
+}
+
+// Returns, for each job of the latest round, the priority of the most favored thread that Linux
+// could put on a processor with one of the job's. It's none if no job there may use another.
+pub fn Capacity.newcomers(self) -> List<Nice?> {
+  round = @rounds.last() else return []
+
+  // Other programs are taken to be at nice 0, and free to move.
+  online = Set.of(@idle.keys())
+  others: Nice = if F64(online.size) - @of(online) >= 0.5 { 0 } else { 19 }
+  var most_favored = Map<Int, Nice>(), open_to_moves = Cpus()
+  for used in round.job_uses {
+    if used.allowed.size > 1 { open_to_moves.add_all(used.allowed) }
+    for cpu in used.allowed {
+      most_favored[cpu] = min(most_favored.get(cpu) else others, used.nice)
+    }
+  }
+
+  round.job_uses.map(used => {
+    used.allowed
+      .filter(cpu => open_to_moves.has(cpu))
+      .keys()
+      .filter_map(cpu => most_favored.get(cpu))
+      .min()
+  })
 }

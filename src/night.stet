@@ -292,9 +292,13 @@ fn Night.look(edit self, seen: [Seen]) {
     }
   }
 
-  running = Set.of(@trackers.map(tracked => Text(tracked.job.name)))
-  for edit tracked in @trackers { tracked.review_lock(running) }
   @capacity.add_round(elapsed, idle, @trackers.map(tracked => tracked.latest_use()))
+  newcomers = @capacity.newcomers()
+  running = Set.of(@trackers.map(tracked => Text(tracked.job.name)))
+  for at, edit tracked in @trackers {
+    tracked.note_newcomer(newcomers[at])
+    tracked.review_lock(running)
+  }
 }
 
 // Printing can block for any length of time, and each call of renice can take seconds.

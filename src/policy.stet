@@ -20,7 +20,7 @@ pub data Order { action: Action, helps: Size }
 // Less than this much of a processor isn't worth slowing a job for.
 const least_share = 0.1
 
-// Three more levels of niceness at most halve a thread's weight, and so its share.
+// Three more levels of niceness at most halve a thread's weight, and so its share of a processor.
 const nice_step = 3
 
 // The latest round has to agree with the recent ones, so help ends as soon as a job blocks.
@@ -37,16 +37,21 @@ fn slack(job: Outlook, rules: Rules) -> Duration? {
 }
 
 // A lowered priority may be for good, so it's only for a job that pauses haven't brought back on
-// time, and the giver has to be able to do all its remaining work at half the speed, with no gain.
+// time, and the giver has to be able to do all its remaining work at half the speed, with no gain,
+// even if Linux then gives it another rival.
 fn lower_priority(giver: Outlook, behind: Outlook, rules: Rules) -> Nice? {
   floor = try rules.floor
   forecast = try giver.forecast
   needs = max(forecast.needs_at_worst, giver.without_gain?.needs_at_worst else 0s)
   is_wanted =
     behind.rounds_behind >= meter.recent_rounds and giver.place.groups.has_any(behind.place.groups)
-  is_affordable = forecast.is_settled and needs <= giver.until_due - rules.margin - needs
-  if not (is_wanted and is_affordable and giver.can_lower and giver.nice < floor) { return none }
-  min(giver.nice + nice_step, floor)
+  if not (is_wanted and forecast.is_settled and giver.can_lower and giver.nice < floor) {
+    return none
+  }
+
+  nice: Nice = min(giver.nice + nice_step, floor)
+  spare = giver.until_due - rules.margin - needs - needs
+  if giver.delay_if_moved(nice) <= spare { nice } else { none }
 }
 
 fn action_for(giver: Outlook, behind: Outlook, rules: Rules) -> Action? {
@@ -80,7 +85,8 @@ spec fn still_on_time(action: Action, needs: Duration, giver: Outlook, rules: Ru
   match action {
     :pause =>
       needs.micros() + rules.pause.micros() + rules.margin.micros() <= giver.until_due.micros()
-    :lower(_) => 2 * needs.micros() + rules.margin.micros() <= giver.until_due.micros()
+    :lower(nice) => 2 * needs.micros() + giver.delay_if_moved(nice).micros() + rules.margin.micros()
+      <= giver.until_due.micros()
   }
 }
 
@@ -129,8 +135,8 @@ spec fn could_be_lowered(giver: Outlook, behind: Outlook, rules: Rules) -> Bool 
     and giver.place.groups.has_any(behind.place.groups)
     and rules.floor is some(floor)
     and giver.nice < floor
-    and still_on_time(:lower(floor), own.needs_at_worst, giver, rules)
-    and is_affordable_with_no_gain(:lower(floor), giver, rules)
+    and still_on_time(:lower(min(giver.nice + 3, floor)), own.needs_at_worst, giver, rules)
+    and is_affordable_with_no_gain(:lower(min(giver.nice + 3, floor)), giver, rules)
 }
 
 // What the jobs that aren't slowed want of this job's processors, in thousandths of one.

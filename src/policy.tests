@@ -96,6 +96,13 @@ test "a priority is lowered only if the job would be on time at half its speed" 
   expect orders([long_behind(), job("south", 1h, 249m)], lowering) == ["pause south for north"]
 }
 
+// At nice 3 it could have an hour's work outweighed 1.95 times, which adds 57 minutes.
+test "where threads can be moved, it also has to be on time with one more rival" {
+  (until_due, action) = each((308m, "lower(3)"), (307m, "pause"))
+  south = Outlook { ..job("south", 1h, until_due), newcomer: 0 }
+  expect orders([long_behind(), south], lowering) == ["{action} south for north"]
+}
+
 test "a job may be paused on a forecast that looks ahead, but is lowered only on one with no gain" {
   (plain, action) = each((1h, "lower(3)"), (61m, "pause"), (3h, "pause"))
   south = Outlook { ..job("south", 10m, 250m), without_gain: job("south", plain, 250m).forecast }

@@ -6,6 +6,7 @@ import ./jobs { Job }
 import ./locks { SharedLock }
 import ./meter { Meter }
 import ./outlook { Outlook }
+import ./proc { Nice }
 import ./processes { ProcessId, Table }
 import ./progress { Progress }
 import ./snapshot { Snapshot }
@@ -26,6 +27,7 @@ pub type Tracker {
   meter: Meter = Meter.new(),
   latest: Usage = Usage {},
   place: Placement = Placement {},
+  newcomer: Nice? = none,
   resumed: Resumed? = none,
   paused_this_round: Duration = 0s,
   paused_in_all: Duration = 0s,
@@ -109,6 +111,8 @@ pub fn Tracker.review_lock(edit self, running: Set<Text>) {
   if @shared_lock?.names.count(name => running.has(name)) == 1 { @shared_lock = none }
 }
 
+pub fn Tracker.note_newcomer(edit self, nice: Nice?) { @newcomer = nice }
+
 pub fn Tracker.note_lowered(edit self) { @meter.forget_share() }
 
 pub fn Tracker.give_up_lowering(edit self, why: Str) { @lowering_refusal = why }
@@ -117,7 +121,9 @@ pub fn Tracker.note_behind(edit self) { @rounds_behind += 1 }
 
 pub fn Tracker.forget_behind(edit self) { @rounds_behind = 0 }
 
-pub fn Tracker.latest_use(self) -> Use { Use { allowed: @place.allowed, ran: @latest.ran } }
+pub fn Tracker.latest_use(self) -> Use {
+  Use { allowed: @place.allowed, ran: @latest.ran, nice: @place.nice }
+}
 
 pub fn Tracker.outlook(self, now: Moment) -> Outlook {
   // A job that someone else has stopped, or whose count can't be read, has no forecast.
@@ -148,6 +154,7 @@ pub fn Tracker.outlook(self, now: Moment) -> Outlook {
     forecast: if is_measured { @meter.forecast(@job.records) } else { none },
     top_speed: @meter.recent_usage().top_speed(@place.allowed.size),
     nice: @snapshot.threads.map(thread => thread.stat.nice).min() else 19,
+    newcomer: @newcomer,
     is_stopped,
     paused: @paused_in_all,
     // A sleep or a read would carry on during a pause, and make the job look faster than it is.

@@ -1,6 +1,6 @@
 // How a job spent the time between two snapshots, and what held it back.
 import ./glances { Seen }
-import ./proc { Cpus, Times }
+import ./proc { Cpus, Nice, Times }
 import ./snapshot { Snapshot, Thread }
 
 // `elapsed` leaves out the controller's own pauses, so a forecast says what happens if the job is
@@ -17,9 +17,14 @@ pub data Usage {
   borrowed: Duration = 0s,
 }
 
-// The processors that a job's busy threads may run on, those that they were last on, and the
-// scheduling groups that they're in.
-pub data Placement { allowed: Cpus = Set(), current: Cpus = Set(), groups: Set<Text> = Set() }
+// The processors that a job's busy threads may run on, those that they were last on, the
+// scheduling groups that they're in, and the priority of the most favored.
+pub data Placement {
+  allowed: Cpus = Set(),
+  current: Cpus = Set(),
+  groups: Set<Text> = Set(),
+  nice: Nice = 19,
+}
 
 pub table Bottleneck | label: Str {
   contention         | "processors"
@@ -95,6 +100,7 @@ fn placement(later: Snapshot, added: [Times]) -> Placement {
     place.allowed.add_all(thread.allowed)
     place.current.add(thread.stat.processor)
     place.groups.add(thread.group)
+    place.nice = min(place.nice, thread.stat.nice)
   }
 
   place
