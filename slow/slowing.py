@@ -9,7 +9,8 @@ import sys
 sys.dont_write_bytecode = True
 sys.path.insert(0, os.path.join(os.path.dirname(os.path.abspath(__file__)), "..", "test"))
 import parents
-from rig import CPU, Night, is_running, locker, wait_until, work
+from rig import CPU, Night, children_niceness, holds_for, is_running, locker, nice_steps
+from rig import wait_until, work
 
 OPTIONS = "--interval 1s --margin 2s"
 
@@ -76,5 +77,15 @@ def case_5():
         night.wait_for_log("lowered south")
 
 
-for number in sys.argv[1:] or range(1, 6):
+def case_6():
+    for floor in [10, 15]:
+        with Night(f"no worker of south's is past a floor of {floor}") as night:
+            night.add("north", work("north", 20_000), 20_000, 60)
+            south = night.add("south", nice_steps("south", 20_000), 20_000, 36_000)
+            night.control(f"{OPTIONS} --floor {floor} --pause 0s")
+            holds_for(60, "none is", lambda: max(children_niceness(south), default=0) <= floor)
+            assert ("lowered south" in night.log()) == (floor > 10)
+
+
+for number in sys.argv[1:] or range(1, 7):
     globals()[f"case_{number}"]()

@@ -4,7 +4,7 @@ import os
 import sys
 
 sys.dont_write_bytecode = True
-from rig import Night, holds_for, niceness, wait_until
+from rig import Night, children_niceness, holds_for, nice_steps, niceness, wait_until
 
 SOON, NEXT_WEEK = 60, 7 * 86400
 START = os.nice(0)
@@ -21,3 +21,11 @@ with Night("every thread is lowered, to the floor and no further") as night:
     wait_until("south is at the floor", lambda: niceness(south) == {FLOOR}, seconds=60)
     holds_for(4, "it stays there", lambda: niceness(south) == {FLOOR} and niceness(north) == {START})
     assert f"lowered south to nice {START + 3}, to help north" in night.log()
+
+with Night("workers that are started with nice reach the floor, and go no further") as night:
+    night.worker("north", SOON)
+    south = night.add("south", nice_steps("south", 20_000, added=2), 20_000, NEXT_WEEK)
+    night.control(f"--floor {FLOOR} --pause 0s")
+    wait_until("south is lowered", lambda: niceness(south) != {START}, seconds=60)
+    wait_until("a worker is that low", lambda: max(children_niceness(south), default=START) >= FLOOR)
+    holds_for(4, "none is lower", lambda: all(nice <= FLOOR for nice in children_niceness(south)))

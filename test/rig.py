@@ -38,6 +38,13 @@ def work(name, records):
     return [sys.executable, os.path.join(HERE, "work.py"), name, "0", str(records)]
 
 
+def nice_steps(name, records, added=10):
+    """A script that runs a new worker under nice for each 40 records."""
+    step = f'nice -n {added} "$0" "$1" {name} $done $((done + 40))'
+    script = f"for done in $(seq 0 40 {records - 1}); do {step}; done"
+    return ["sh", "-c", script, *work(name, records)[:2]]
+
+
 def locker(name, records, kind, hold):
     words = [name, records, "locked", kind, hold]
     return [sys.executable, os.path.join(HERE, "locker.py"), *map(str, words)]
@@ -60,6 +67,16 @@ def is_running(pid):
 
 def niceness(pid):
     return {int(stat(pid, thread)[16]) for thread in os.listdir(f"/proc/{pid}/task")}
+
+
+def children_niceness(parent):
+    found = set()
+    for pid in pids():
+        with contextlib.suppress(OSError):
+            fields = stat(pid)
+            if int(fields[1]) == parent:
+                found.add(int(fields[16]))
+    return found
 
 
 def pids():
