@@ -6,8 +6,18 @@ import ./meter
 pub const step = 250ms
 
 // Workers that do a job's work while its first thread sleeps. They all work at once, unless each
-// has a `turn` of so many steps.
-pub data Crew { size: Size = 0, are_threads: Bool = false, turn: Int? = none }
+// has a `turn` of so many steps. They're started with nice, which `adds` the first of those. If
+// there are several, they're started anew every ten seconds, with each in turn.
+pub data Crew {
+  size: Size = 0,
+  are_threads: Bool = false,
+  turn: Int? = none,
+  adds: List<Int> = [0],
+}
+
+pub fn Crew.nice_under(self, parent: Int, steps: Int) -> Int {
+  min(parent + @adds[steps / 40 % @adds.size], 19)
+}
 
 // Readings arrive once in a `period` of so many steps, and keep a job `awake` for some of them.
 pub data Feed { period: Int = 1, awake: Int = 1 }
@@ -60,12 +70,14 @@ fn done_in_stretches(ran: Duration, records: Int, first: Duration, second: Durat
   ran / both * 2 * records + in_first / first + (ran % both - in_first) / second
 }
 
-// `task` has the processor time of the job as a whole.
+// `task` has the processor time of the job as a whole. `lowest_priority` is the largest niceness
+// that it has worked at.
 pub data Running {
   batch: Batch,
   task: FakeTask,
   workers: List<FakeTask>,
   is_paused: Bool = false,
+  lowest_priority: Int = -20,
   finished_after: Duration? = none,
 }
 
@@ -74,8 +86,9 @@ fn Running.new(batch: Batch, pid: Int, processors: Int) -> Running {
   kept_off = batch.kept_off
   thread_of = if batch.crew.are_threads { pid } else { none }
   task = FakeTask { pid, nice: batch.nice, allowed, kept_off }
+  nice = batch.crew.nice_under(batch.nice, 0)
   workers = List.filled_by(batch.crew.size, at => {
-    FakeTask { ..task, pid: pid * 1000 + at, parent: pid, thread_of, state: "S" }
+    FakeTask { ..task, pid: pid * 1000 + at, parent: pid, thread_of, state: "S", nice }
   })
 
   Running { batch, task, workers }
@@ -116,6 +129,7 @@ fn Running.run(edit self, share: Share, steps: Int) {
   crew = @batch.crew
   for at, edit worker in @workers {
     if crew.turn is some(turn) and steps / turn % crew.size != at { continue }
+    @lowest_priority = max(@lowest_priority, worker.nice)
     run_task(edit worker, share.time / awake, share.cpus[at % share.cpus.size])
   }
 
@@ -146,7 +160,9 @@ pub fn Machine.new(batches: [Batch], hardware: Hardware) -> Machine {
 
 pub fn Machine.is_busy(self) -> Bool { @jobs.any(job => job.finished_after is none) }
 
-fn Machine.thread_weight(self, at: Int) -> F64 { F64(0.8).powi(@jobs[at].task.nice) }
+fn Machine.thread_weight(self, at: Int) -> F64 {
+  F64(0.8).powi(@jobs[at].workers.first()?.nice else @jobs[at].task.nice)
+}
 
 fn Machine.weight(self, at: Int) -> F64 {
   threads = if @hardware.shares_by_thread { @jobs[at].threads_awake(@steps) } else { 1 }

@@ -65,13 +65,15 @@ PromptStops is Fs {
   }
 }
 
-fn obey_controller(edit job: Running) {
+fn obey_controller(edit job: Running, steps: Int) {
   was_paused = replace(edit job.is_paused, is_paused(job.task.pid))
   job.task.nice = niceness(job.task.pid, job.batch.nice)
   for edit worker in job.workers {
     // A job is always slowed as a whole, though a step may come as its workers follow their parent.
-    worker.nice = niceness(worker.pid, job.batch.nice)
-    expect worker.nice == job.task.nice
+    crew = job.batch.crew
+    as_started = crew.nice_under(job.task.nice, steps)
+    worker.nice = if crew.adds.size > 1 { as_started } else { niceness(worker.pid, worker.nice) }
+    expect crew.adds != [0] or worker.nice == job.task.nice
     is_following = job.is_paused and not was_paused
     expect is_following or is_paused(worker.thread_of else worker.pid) == job.is_paused
   }
@@ -80,7 +82,7 @@ fn obey_controller(edit job: Running) {
 fn run_machine(edit machine: Machine) {
   while machine.is_busy() and tasks.sleep(step) is :woke {
     earlier = copy machine.jobs
-    for edit job in machine.jobs { obey_controller(edit job) }
+    for edit job in machine.jobs { obey_controller(edit job, machine.steps) }
     machine.advance()
     for at, job in machine.jobs {
       if job.tasks() != earlier[at].tasks() and earlier[at].finished_after is none { publish(job) }
@@ -256,6 +258,26 @@ test "priorities alone bring in a late job, a step at a time, down to the floor"
   expect Exec.calls.map(words => words[1..].join(" "))
     == ["--priority 3 --pid 101", "--priority 6 --pid 101", "--priority 7 --pid 101"]
   expect outcome.log.contains("lowered south to nice 7, to help north")
+}
+
+type Added = Int where 0 <= it <= 12
+
+test "workers are lowered to the floor and no further, however much their job adds" (
+  at_first: Nice,
+  floor: Nice,
+  added: Added,
+  added_in_turn: Added?,
+  are_threads: Bool,
+) {
+  set_time_limit(120s)
+  var crew = Crew { size: 2, are_threads, adds: [added] }
+  if added_in_turn is some(other) { crew.adds.push(other) }
+
+  // North is behind all night, and south has all the time that it could need.
+  north = Batch { ..batch("north", 400s, 1s), nice: min(at_first + added, 19) }
+  south = Batch { ..batch("south", 400s, 1000h), nice: at_first, crew }
+  lowest = run_night([north, south], Rules { ..pausing, pause: 0s, floor }).jobs[1].lowest_priority
+  expect lowest == max(floor, min(at_first + max(added, added_in_turn else 0), 19))
 }
 
 test "no priority is lowered where pauses are enough" {
