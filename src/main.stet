@@ -83,7 +83,7 @@ fn give_up(message: Str) -> u8 {
 
 fn run(options: Options) -> u8 {
   // The limits that the user gave hold for the whole night.
-  claim before priorities.lower(_, nice) { options.floor is some(floor) and nice <= floor }
+  claim before priorities.lower(_, nice, floor) { options.floor == floor and nice <= floor }
   claim before pauses.pause(_, length) {
     0s < length
       and length.micros() * 4 <= options.interval.micros() * 3

@@ -60,7 +60,7 @@ type Night {
 
 // Returns once every job has ended, and so has every run of `alert`. A cancel ends it early.
 pub fn run(listed: [Job], all: Table, schedule: Schedule, rules: Rules, alert: Path?) -> Verdict {
-  claim before priorities.lower(_, nice) { rules.floor is some(floor) and nice <= floor }
+  claim before priorities.lower(_, nice, floor) { rules.floor == floor and nice <= floor }
   claim before pauses.pause(_, length) { 0s < length == rules.pause }
   claim never uses Stdout except [Night.say]
 
@@ -108,7 +108,7 @@ pub fn run(listed: [Job], all: Table, schedule: Schedule, rules: Rules, alert: P
 }
 
 fn Night.watch_jobs(edit self) {
-  claim before priorities.lower(_, nice) { (old @rules).floor is some(floor) and nice <= floor }
+  claim before priorities.lower(_, nice, floor) { (old @rules).floor == floor and nice <= floor }
   claim before pauses.pause(_, length) { 0s < length == (old @rules).pause }
 
   interval = @schedule.interval
@@ -338,7 +338,7 @@ fn Night.round(edit self, now: Now) -> Duration {
     }
   }
 
-  claim before priorities.lower(threads, _) {
+  claim before priorities.lower(threads, _, _) {
     every thread in threads {
       (old self).is_in_job_on_time(thread.pid, (old self).outlooks(now.at))
     }
@@ -412,7 +412,7 @@ fn Night.round(edit self, now: Now) -> Duration {
 spec fn were_lowered(orders: [Order?], jobs: [Tracker]) -> Bool {
   every at, job in jobs {
     if at < orders.size and orders[at]?.action is some(:lower(nice)) {
-      priorities.lower(job.snapshot.threads, nice) called
+      priorities.lower(job.snapshot.threads, nice, _) called
     }
   }
 }
@@ -426,7 +426,7 @@ spec fn is_found_fresh() -> Bool {
 // Nothing is printed until the pause is over, so that a full pipe can't delay it or make it longer.
 fn Night.slow_jobs(edit self, outlooks: [Outlook]) -> Duration {
   // No job is ever given a priority past the floor.
-  claim before priorities.lower(_, nice) { (old @rules).floor is some(floor) and nice <= floor }
+  claim before priorities.lower(_, nice, floor) { (old @rules).floor == floor and nice <= floor }
 
   // What's paused or lowered is just what the plan chose.
   claim before policy.plan(jobs, rules, available) {
@@ -439,7 +439,7 @@ fn Night.slow_jobs(edit self, outlooks: [Outlook]) -> Duration {
       and length == (old @rules).pause
   }
 
-  claim before priorities.lower(threads, nice) {
+  claim before priorities.lower(threads, nice, _) {
     last policy.plan returned orders and any at, job in old @trackers {
       is_ordered(:lower(nice), at, orders) and identical(threads, job.snapshot.threads)
     }
@@ -456,7 +456,7 @@ fn Night.slow_jobs(edit self, outlooks: [Outlook]) -> Duration {
 
   // The look's age is checked before each of those, with no print or renice in between.
   claim before pauses.pause(_, _) { is_found_fresh() }
-  claim before priorities.lower(_, _) { is_found_fresh() }
+  claim before priorities.lower(_, _, _) { is_found_fresh() }
 
   orders = policy.plan(outlooks, @rules, @capacity)
   targets = @pause_targets(orders)
@@ -486,7 +486,8 @@ fn Night.slow_jobs(edit self, outlooks: [Outlook]) -> Duration {
 // Returns the line for the log, if it was lowered.
 fn Night.lower_job(edit self, at: Size, helps: Size, nice: Nice) -> Text? {
   name = @trackers[at].job.name
-  priorities.lower(@trackers[at].snapshot.threads, nice) catch priorities.NotLowered(e) {
+  floor = @rules.floor else panic("no job is lowered without a floor")
+  priorities.lower(@trackers[at].snapshot.threads, nice, floor) catch priorities.NotLowered(e) {
     @trackers[at].give_up_lowering(e.why)
     return none
   }

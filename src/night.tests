@@ -73,7 +73,7 @@ fn obey_controller(edit job: Running, steps: Int) {
     crew = job.batch.crew
     as_started = crew.nice_under(job.task.nice, steps)
     worker.nice = if crew.adds.size > 1 { as_started } else { niceness(worker.pid, worker.nice) }
-    expect crew.adds != [0] or worker.nice == job.task.nice
+    expect worker.nice == as_started
     is_following = job.is_paused and not was_paused
     expect is_following or is_paused(worker.thread_of else worker.pid) == job.is_paused
   }
@@ -273,10 +273,11 @@ test "workers are lowered to the floor and no further, however much their job ad
   var crew = Crew { size: 2, are_threads, adds: [added] }
   if added_in_turn is some(other) { crew.adds.push(other) }
 
-  // North is behind all night, and south has all the time that it could need.
-  north = Batch { ..batch("north", 400s, 1s), nice: min(at_first + added, 19) }
-  south = Batch { ..batch("south", 400s, 1000h), nice: at_first, crew }
-  lowest = run_night([north, south], Rules { ..pausing, pause: 0s, floor }).jobs[1].lowest_priority
+  // North and west crowd each other all night, and south has all the time that it could need.
+  north = Batch { ..batch("north", 250s, 1s), nice: min(at_first + added, 19) }
+  south = Batch { ..batch("south", 150s, 100_000h), nice: at_first, crew }
+  batches = [north, south, Batch { ..north, name: "west" }]
+  lowest = run_night(batches, Rules { ..pausing, pause: 0s, floor }).jobs[1].lowest_priority
   expect lowest == max(floor, min(at_first + max(added, added_in_turn else 0), 19))
 }
 
@@ -1203,6 +1204,7 @@ test "lowering makes no job late, wherever Linux then moves it" (
   extra: Extra,
   own: Standing,
   workers: Extra,
+  is_started_with_nice: Bool,
   is_pinned: Bool,
   place: u8,
   room: Room,
@@ -1220,7 +1222,7 @@ test "lowering makes no job late, wherever Linux then moves it" (
   confined_to = if is_pinned { 1 } else { none }
   batches.insert(at, Batch {
     ..batch("south", 50s),
-    crew: Crew { size: workers },
+    crew: Crew { size: workers, adds: [if is_started_with_nice { 4 } else { 0 }] },
     confined_to,
     nice: own.nice,
   })

@@ -4,11 +4,12 @@ import ./proc { Nice }
 import ./usage { Bottleneck, Pace, Placement }
 
 // `until_due` is negative once the deadline has passed. `nice` is that of the job's most favored
-// thread. A job `is_stopped` if someone else has stopped it, and then it has no forecast.
-// `rounds_behind` counts the rounds in a row in which it has needed help, since a priority was last
-// lowered for it. `top_speed` is the most processors that it could come to use. A `forecast` that
-// looks ahead was made from the one `without_gain`. `newcomer` is the priority of the most favored
-// thread that Linux could put on a processor with one of its own.
+// thread, and `added_nice` is the most that it has been seen to add to that for a worker. A job
+// `is_stopped` if someone else has stopped it, and then it has no forecast. `rounds_behind` counts
+// the rounds in a row in which it has needed help, since a priority was last lowered for it.
+// `top_speed` is the most processors that it could come to use. A `forecast` that looks ahead was
+// made from the one `without_gain`. `newcomer` is the priority of the most favored thread that
+// Linux could put on a processor with one of its own.
 pub data Outlook {
   name: Text,
   records: Int,
@@ -21,6 +22,7 @@ pub data Outlook {
   without_gain: Forecast? = none,
   top_speed: F64 = 0.0,
   nice: Nice = 0,
+  added_nice: Size = 0,
   newcomer: Nice? = none,
   is_stopped: Bool = false,
   paused: Duration = 0s,
@@ -37,6 +39,9 @@ pub fn Outlook.at_this_share(self) -> Forecast? { @without_gain else @forecast }
 
 pub fn Outlook.is_late(self) -> Bool { @forecast is some(forecast) and forecast.needs > @until_due }
 
+// The lowest priority that its workers will have if the job is at `nice`. Linux has none below 19.
+pub fn Outlook.workers_at(self, nice: Nice) -> Nice { min(nice + @added_nice, 19) }
+
 // Linux evens out the weight on its processors, so a thread that's made lighter can be given one
 // more rival. This is how much longer than at half its speed the job could then take. Each level of
 // niceness is a factor of 1.25 in weight, and half its speed allows for a rival of its own weight.
@@ -45,6 +50,6 @@ pub fn Outlook.delay_if_moved(self, lowered_to: Nice) -> Duration {
 
   newcomer = @newcomer else return 0s
   work = @forecast?.work_at_worst else return 0s
-  outweighed_by = F64(1.25).powi(lowered_to - newcomer)
+  outweighed_by = F64(1.25).powi(@workers_at(lowered_to) - newcomer)
   max(meter.time_for(work.float_seconds() * (outweighed_by - 1.0), @pace.demand), 0s)
 }

@@ -36,6 +36,14 @@ fn slack(job: Outlook, rules: Rules) -> Duration? {
   job.until_due - rules.margin - (try job.forecast).needs_at_worst
 }
 
+// The lowest priority at which a job's later workers won't be past the floor. None can be past 19.
+fn lowest_allowed(job: Outlook, floor: Nice) -> Int {
+  claim result <= floor
+  claim every nice: Nice { (nice <= result) == (job.workers_at(nice) <= floor) }
+
+  if floor == 19 { floor } else { floor - job.added_nice }
+}
+
 // A lowered priority may be for good, so it's only for a job that pauses haven't brought back on
 // time, and the giver has to be able to do all its remaining work at half the speed, with no gain,
 // even if Linux then gives it another rival.
@@ -45,11 +53,10 @@ fn lower_priority(giver: Outlook, behind: Outlook, rules: Rules) -> Nice? {
   needs = max(forecast.needs_at_worst, giver.without_gain?.needs_at_worst else 0s)
   is_wanted =
     behind.rounds_behind >= meter.recent_rounds and giver.place.groups.has_any(behind.place.groups)
-  if not (is_wanted and forecast.is_settled and giver.can_lower and giver.nice < floor) {
-    return none
-  }
-
-  nice: Nice = min(giver.nice + nice_step, floor)
+  lowest = lowest_allowed(giver, floor)
+  can_lower = forecast.is_settled and giver.can_lower and giver.nice < lowest
+  if not (is_wanted and can_lower) { return none }
+  nice: Nice = min(giver.nice + nice_step, lowest)
   spare = giver.until_due - rules.margin - needs - needs
   if giver.delay_if_moved(nice) <= spare { nice } else { none }
 }
@@ -97,7 +104,10 @@ spec fn is_affordable_with_no_gain(action: Action, giver: Outlook, rules: Rules)
 spec fn keeps_limits(action: Action, giver: Outlook, rules: Rules) -> Bool {
   match action {
     :pause => rules.pause > 0s and giver.can_pause
-    :lower(nice) => rules.floor is some(floor) and nice <= floor and 1 <= nice - giver.nice <= 3
+    :lower(nice) => rules.floor is some(floor)
+      and nice <= floor
+      and min(nice + giver.added_nice, 19) <= floor
+      and 1 <= nice - giver.nice <= 3
   }
 }
 
@@ -134,9 +144,18 @@ spec fn could_be_lowered(giver: Outlook, behind: Outlook, rules: Rules) -> Bool 
     and behind.rounds_behind >= 5
     and giver.place.groups.has_any(behind.place.groups)
     and rules.floor is some(floor)
-    and giver.nice < floor
-    and still_on_time(:lower(min(giver.nice + 3, floor)), own.needs_at_worst, giver, rules)
-    and is_affordable_with_no_gain(:lower(min(giver.nice + 3, floor)), giver, rules)
+    and giver.nice < lowest_allowed(giver, floor)
+    and still_on_time(
+      :lower(min(giver.nice + 3, lowest_allowed(giver, floor))),
+      own.needs_at_worst,
+      giver,
+      rules,
+    )
+    and is_affordable_with_no_gain(
+      :lower(min(giver.nice + 3, lowest_allowed(giver, floor))),
+      giver,
+      rules,
+    )
 }
 
 // What the jobs that aren't slowed want of this job's processors, in thousandths of one.

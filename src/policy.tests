@@ -85,6 +85,19 @@ test action_at {
   19  => :pause
 }
 
+fn action_if_workers_add(added_nice: Size, floor: Nice) -> Action? {
+  giver = Outlook { ..relaxed(), added_nice }
+  plan([long_behind(), giver], Rules { ..lowering, floor }, machine())[1]?.action
+}
+
+test action_if_workers_add {
+  10, 9  => :pause
+  10, 10 => :pause
+  10, 12 => :lower(2)
+  10, 15 => :lower(3)
+  19, 19 => :lower(3)
+}
+
 test "a priority is lowered only with a floor, and only once pauses have had their chance" {
   expect orders([long_behind(), relaxed()]) == ["pause south for north"]
   expect orders([Outlook { ..behind(), rounds_behind: 4 }, relaxed()], lowering)

@@ -26,7 +26,28 @@ fn is_still_above(thread: Thread, nice: Nice) -> Bool {
   linux.nice_of(thread) is some(now) and now < nice
 }
 
-pub fn lower(threads: [Thread], nice: Nice) {
+// Lowers a job to `nice`. Each thread keeps what the job added to it, so that it has the priority
+// that its successor will, and the job's new share can be measured at once.
+pub fn lower(threads: [Thread], nice: Nice, floor: Nice) {
+  claim before renice(_, to) { to <= floor }
+  claim before renice(chosen, _) {
+    every thread in chosen {
+      any given in threads { given.id == thread.id }
+    }
+  }
+
+  targets = snapshot.added_niceness(threads).map(added => Nice(min(nice + added, floor)))
+  for to in Set.of(targets) {
+    var alike = List<Thread>()
+    for at, thread in threads {
+      if targets[at] == to { alike.push(thread) }
+    }
+
+    lower_to(alike, to)
+  }
+}
+
+fn lower_to(threads: [Thread], nice: Nice) {
   // A thread that's already that low is left alone, since root's renice would raise it.
   claim before renice(chosen, to) {
     to == nice and every thread in chosen { thread.stat.nice < nice }

@@ -48,3 +48,20 @@ pub spec fn Snapshot.is_of(self, root: ProcessId, all: Table) -> Bool {
 pub fn Snapshot.is_stopped(self) -> Bool { @threads.any(thread => thread.stat.state is :stopped) }
 
 pub fn Snapshot.is_runnable(self) -> Bool { @threads.any(thread => thread.stat.state is :runnable) }
+
+// Returns how much niceness the job has added to each of its threads, as `nice` does. That's over
+// the most favored of its process and those above it. `threads` has each parent before its
+// children.
+pub fn added_niceness(threads: [Thread]) -> List<Size> {
+  claim result.size == threads.size
+
+  var inherited = Map<Int, proc.Nice>()
+  for thread in threads {
+    if thread.id != thread.pid { continue }
+    inherited[thread.pid] = min(thread.stat.nice, inherited.get(thread.stat.parent) else 19)
+  }
+
+  threads.map(thread => Size(max(thread.stat.nice - (inherited.get(thread.pid) else 19), 0)))
+}
+
+pub fn Snapshot.most_added_niceness(self) -> Size { added_niceness(@threads).max() else 0 }

@@ -27,6 +27,7 @@ pub type Tracker {
   meter: Meter = Meter.new(),
   latest: Usage = Usage {},
   place: Placement = Placement {},
+  added_nice: Size = 0,
   newcomer: Nice? = none,
   resumed: Resumed? = none,
   paused_this_round: Duration = 0s,
@@ -40,6 +41,7 @@ pub spec fn Tracker.has_own_processes(self, all: Table) -> Bool {
 
 pub fn Tracker.new(job: Job, root: ProcessId, first: Snapshot, reported: Progress) -> Tracker {
   var tracker = Tracker { job, root, snapshot: first }
+  tracker.added_nice = first.most_added_niceness()
   tracker.add_progress(reported)
   tracker
 }
@@ -87,6 +89,7 @@ pub fn Tracker.add_round(
 
   @latest = used
   @place = place
+  @added_nice = max(@added_nice, later.most_added_niceness())
   @snapshot = later
   @add_progress(reported)
 }
@@ -97,6 +100,7 @@ pub fn Tracker.add_pause(edit self, lasted: Duration) {
 }
 
 pub fn Tracker.note_resumed(edit self, snapshot: Snapshot, after: Duration) {
+  @added_nice = max(@added_nice, snapshot.most_added_niceness())
   @resumed = Resumed { snapshot, after }
 }
 
@@ -154,6 +158,7 @@ pub fn Tracker.outlook(self, now: Moment) -> Outlook {
     forecast: if is_measured { @meter.forecast(@job.records) } else { none },
     top_speed: @meter.recent_usage().top_speed(@place.allowed.size),
     nice: @snapshot.threads.map(thread => thread.stat.nice).min() else 19,
+    added_nice: @added_nice,
     newcomer: @newcomer,
     is_stopped,
     paused: @paused_in_all,
