@@ -4,13 +4,14 @@
 Run it in an empty folder, with the built program's path in PROGRAM. Arguments choose cases.
 """
 import os
+import re
 import sys
 
 sys.dont_write_bytecode = True
 sys.path.insert(0, os.path.join(os.path.dirname(os.path.abspath(__file__)), "..", "test"))
 import parents
 from rig import CPU, Night, children_niceness, holds_for, is_running, locker, nice_steps
-from rig import wait_until, work
+from rig import spawner, wait_until, work
 
 OPTIONS = "--interval 1s --margin 2s"
 
@@ -87,5 +88,26 @@ def case_6():
             assert ("lowered south" in night.log()) == (floor > 10)
 
 
-for number in sys.argv[1:] or range(1, 7):
+def case_7():
+    for threads in [16, 64]:
+        with Night(f"a job with short-lived children and {threads} idle threads is helped") as night:
+            night.add("north", spawner("north", 240, threads=threads), 240, 21)
+            night.add("south", work("south", 20_000), 20_000, 3000)
+            night.control(OPTIONS)
+            night.wait_for_log("north finished")
+            log = night.log()
+            assert "north finished with" in log and "pausing south" in log
+            assert "something" not in log
+
+
+def case_8():
+    for at_once in [16, 2]:
+        with Night(f"a record's cost is right with {at_once} children at once") as night:
+            night.add("north", spawner("north", 240, at_once), 240, 60)
+            night.control(OPTIONS)
+            night.wait_for_log("to spare")
+            assert 40 <= float(re.search(r"  north +\S+ +(\S+)", night.log())[1]) <= 70
+
+
+for number in sys.argv[1:] or range(1, 9):
     globals()[f"case_{number}"]()

@@ -8,7 +8,7 @@ import sys
 import time
 
 sys.dont_write_bytecode = True
-from rig import Night, holds_for, is_stopped, stat, wait_until, wakers_of
+from rig import Night, holds_for, is_stopped, spawner, stat, wait_until, wakers_of
 
 SOON, NEXT_WEEK = 60, 7 * 86400
 
@@ -115,6 +115,12 @@ with Night("a script that starts a process for each record is helped") as night:
     record = "awk 'BEGIN { for (i = 0; i < 300000; i++) sum += i }'"
     script = f"for n in $(seq 5000); do {record}; echo $n > north; done"
     night.add("north", ["sh", "-c", script], 1_000_000, SOON)
+    night.worker("south", NEXT_WEEK)
+    night.control()
+    night.wait_for_log("pausing south at times, to help north")
+
+with Night("so is a program that does that, and has idle threads") as night:
+    night.add("north", spawner("north", 2000, threads=64), 2000, SOON)
     night.worker("south", NEXT_WEEK)
     night.control()
     night.wait_for_log("pausing south at times, to help north")

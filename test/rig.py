@@ -45,6 +45,11 @@ def nice_steps(name, records, added=10):
     return ["sh", "-c", script, *work(name, records)[:2]]
 
 
+def spawner(name, records, at_once=1, threads=0):
+    words = [name, records, at_once, threads]
+    return [sys.executable, os.path.join(HERE, "spawner.py"), *map(str, words)]
+
+
 def locker(name, records, kind, hold):
     words = [name, records, "locked", kind, hold]
     return [sys.executable, os.path.join(HERE, "locker.py"), *map(str, words)]
