@@ -3,7 +3,8 @@ import ./proc
 
 // It's the first thread of a process, unless it's a `thread_of` another. It's `allowed` to run on
 // that many of the first processors, less those that it's `kept_off`, which come first.
-// `foreground` is the process group that has its terminal.
+// `foreground` is the process group that has its terminal. A process's own time is that of its first
+// thread and its `other_threads`, past or present. It has `reaped` that of its children.
 pub data FakeTask {
   pid: Int,
   parent: Int = 1,
@@ -14,6 +15,8 @@ pub data FakeTask {
   state: Text = "R",
   ran: Duration = 0s,
   waited: Duration = 0s,
+  other_threads: Duration = 0s,
+  reaped: Duration = 0s,
   nice: Int = 0,
   start_time: Int = 7,
   processor: Int = 0,
@@ -23,7 +26,7 @@ pub data FakeTask {
 
 fn FakeTask.stat_file(self) -> Text {
   "{@pid} (job) {@state} {@parent} {@group} {@session} 0 {@foreground} "
-    + "0 0 0 0 0 {@ran / 10ms} 0 0 0 20 {@nice} 1 0 "
+    + "0 0 0 0 0 {(@ran + @other_threads) / 10ms} 0 {@reaped / 10ms} 0 20 {@nice} 1 0 "
     + "{@start_time} {"0 ".repeat(16)}{@processor} {"0 ".repeat(13)}\n"
 }
 

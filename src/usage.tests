@@ -1,5 +1,10 @@
+import system { FakeDisk }
 import ./fake_proc { FakeTask }
+import ./linux
+import ./processes { ProcessId }
 import ./snapshot { Thread }
+
+with Fs, Disk, FileInfo, FileControl = FakeDisk.new()
 
 fn thread(id: Int, ran: Duration, waited: Duration, cpu: Int = 0) -> Thread {
   stat = FakeTask { pid: 100, processor: cpu }.stat()
@@ -167,4 +172,100 @@ test "a job's top speed allows for the time in which its workers sleep" {
   expect Usage { ..busy, ran: 8s, waited: 16s, busiest: 6s, asleep: 1s }.top_speed(4) == 2.0
   expect Usage { elapsed: 8s, ran: 1s, waited: 1s, busiest: 2s, asleep: 6s }.top_speed(4) == 0.125
   expect Usage {}.top_speed(4) == 0.0
+}
+
+table Count | value: Int {
+  one       | 1
+  two       | 2
+  sixteen   | 16
+  forty     | 40
+}
+
+// Each of the job's `parents` runs short-lived workers, of which some are there `at_once`. Its idle
+// threads and idle processes each wake for a moment in every round. `phase` is how far into a tick
+// each count starts, in milliseconds.
+data Shape {
+  parents: Count,
+  at_once: Count?,
+  are_threads: Bool,
+  idle_threads: Count?,
+  idle_processes: Count?,
+  phase: u8,
+}
+
+const wake = 200us
+
+// Returns the job after some rounds, in each of which the workers that ended had run for `ended`.
+fn Shape.after(self, rounds: Int, ended: Duration) -> Snapshot {
+  start = 1ms * (@phase % 10)
+  var tasks = List.filled_by(@parents.value, at => {
+    finished = start + ended * rounds / @parents.value
+    FakeTask {
+      pid: 100 + at,
+      parent: if at == 0 { 1 } else { 100 },
+      state: "S",
+      ran: wake * rounds,
+      other_threads: if @are_threads { finished } else { start },
+      reaped: if @are_threads { start } else { finished },
+    }
+  })
+
+  idle = FakeTask { pid: 0, parent: 100, state: "S", ran: start + wake * rounds }
+  for at in 0..(@idle_threads?.value else 0) {
+    tasks.push(FakeTask { ..idle, pid: 200 + at, thread_of: 100 })
+  }
+
+  for at in 0..(@idle_processes?.value else 0) { tasks.push(FakeTask { ..idle, pid: 300 + at }) }
+  for at in 0..(@at_once?.value else 0) {
+    parent = 100 + at % @parents.value
+    thread_of = if @are_threads { parent } else { none }
+    tasks.push(FakeTask { pid: 1000 + 100 * rounds + at, parent, thread_of, ran: 3ms })
+  }
+
+  for task in copy tasks {
+    if task.thread_of is some(pid) { tasks[pid - 100].other_threads += task.ran }
+  }
+
+  Fs.files.clear()
+  for task in tasks {
+    for (path, text) in task.files() { Fs.write_file(path, text) }
+  }
+
+  root = ProcessId { pid: 100, start_time: 7 }
+  linux.read_job(linux.process_table(), root, Set.of([0])) else panic("it's running")
+}
+
+fn Shape.usage_in_ten_rounds(self, ended: Duration) -> Usage {
+  var total = Usage {}, earlier = @after(0, ended)
+  for round in 1..=10 {
+    later = @after(round, ended)
+    total = total.plus(between(earlier, later, 1s, Seen { awake: 1s }).0)
+    earlier = later
+  }
+
+  total
+}
+
+fn Shape.time_waking(self) -> Duration {
+  wake * (@parents.value + (@idle_threads?.value else 0) + (@idle_processes?.value else 0))
+}
+
+type Tenths = Int where 3 <= it <= 8
+
+test "a job's time is measured to within a tenth, whatever workers it has and however briefly" (
+  shape: Shape,
+  tenths: Tenths,
+) {
+  set_time_limit(120s)
+  ran = (100ms * tenths + shape.time_waking()) * 10
+  used = shape.usage_in_ten_rounds(100ms * tenths)
+  expect (used.ran - ran).abs() * 10 <= ran and used.pace(1).bottleneck == :contention
+}
+
+test "if none has ended, it's just the time of its threads, however many ticks it rounds to" (
+  shape: Shape,
+) {
+  set_time_limit(120s)
+  used = Shape { ..shape, at_once: none }.usage_in_ten_rounds(0s)
+  expect used.ran == shape.time_waking() * 10 and used.waited == 0s
 }
