@@ -60,6 +60,8 @@ controller started.
 - A job has a forecast once its count has been seen to rise twice. It's warned of if it has none
   after ten rounds.
 - The cost of a record comes from the last 120 rises, and grows while a job runs without reporting.
+- The time of workers that have ended counts in a round if it's over 40 ms, however many others the
+  job has. Less than that can't be told from Linux's rounding.
 - The share comes from the last five rounds, without the time in which the job was paused. Without
   `--look-ahead`, a forecast assumes that the share stays the same, though other jobs will finish.
 - Warnings of lateness and of work that can't fit begin in the fifth round from a job's first rise,

@@ -3,8 +3,8 @@ import ./proc
 
 // It's the first thread of a process, unless it's a `thread_of` another. It's `allowed` to run on
 // that many of the first processors, less those that it's `kept_off`, which come first.
-// `foreground` is the process group that has its terminal. A process's own time is that of its first
-// thread and its `other_threads`, past or present. It has `reaped` that of its children.
+// `foreground` is the process group that has its terminal. A process's own time is that of its
+// first thread and its `other_threads`, past or present. It has `reaped` that of its children.
 pub data FakeTask {
   pid: Int,
   parent: Int = 1,

@@ -150,12 +150,19 @@ pub fn read_job(all: Table, root: ProcessId, online: proc.Cpus) -> Snapshot? {
 
     stat = all.stats.get(pid) else panic("a family comes from the table")
     job.cpu += stat.cpu
-    if stat.has_ended() { continue }
-    job.processes.push(ProcessId { pid, start_time: stat.start_time })
-    group = scheduling_group(pid)
-    for id in thread_ids(pid) {
-      if read_thread(pid, id, group, online) is some(thread) { job.threads.push(thread) }
+    var in_threads = 0s
+    if not stat.has_ended() {
+      job.processes.push(ProcessId { pid, start_time: stat.start_time })
+      group = scheduling_group(pid)
+      for id in thread_ids(pid) {
+        thread = read_thread(pid, id, group, online) else continue
+        in_threads += thread.times.ran
+        job.threads.push(thread)
+      }
     }
+
+    // Its own time is rounded down and read first, so that's ahead only if a thread has ended.
+    job.ended_cpu += max(stat.cpu - in_threads, stat.children_cpu)
   }
 
   job.danger = dangers.of_pausing(job.processes, all)

@@ -9,9 +9,9 @@ pub type Cpus = Set<Int>
 
 pub type State = runnable | stopped | exited | sleeping
 
-// The stat file of a process or a thread. `cpu` includes the children that it has waited for, and
-// `processor` is the one that it last ran on. `group` is its process group, and `foreground` is the
-// one that has its terminal, or -1.
+// The stat file of a process or a thread. `cpu` includes the `children_cpu` of those that it has
+// waited for, and `processor` is the one that it last ran on. `group` is its process group, and
+// `foreground` is the one that has its terminal, or -1.
 pub data Stat {
   state: State,
   parent: Int,
@@ -19,6 +19,7 @@ pub data Stat {
   session: Int,
   foreground: Int,
   cpu: Duration,
+  children_cpu: Duration,
   nice: Nice,
   threads: Int,
   start_time: Int,
@@ -44,16 +45,15 @@ pub fn parse_stat(text: Str) -> Stat? {
   // Field 2 is the program's name in parentheses, and may itself have any characters.
   (_, some(after_name)) = text.cut_last(')') else return none
   fields = after_name.words().list()
-  var cpu = 0s
-  for number in 14..=17 { cpu += tick * (try stat_field(fields, number)) }
-
+  children_cpu = try user_and_system(fields, 16)
   Stat {
     state: state_of(try fields.first()),
     parent: try stat_field(fields, 4),
     group: try stat_field(fields, 5),
     session: try stat_field(fields, 6),
     foreground: try stat_field(fields, 8),
-    cpu,
+    cpu: (try user_and_system(fields, 14)) + children_cpu,
+    children_cpu,
     nice: try Nice.of(try stat_field(fields, 19)),
     threads: try stat_field(fields, 20),
     start_time: try stat_field(fields, 22),
@@ -63,6 +63,10 @@ pub fn parse_stat(text: Str) -> Stat? {
 
 // Fields are numbered as in proc(5), and `fields` begins at the third.
 fn stat_field(fields: [Str], number: Size) -> Int? { (try fields.get(number - 3)).to_int() }
+
+fn user_and_system(fields: [Str], first: Size) -> Duration? {
+  tick * (try stat_field(fields, first)) + tick * (try stat_field(fields, first + 1))
+}
 
 // A process whose first thread has exited is shown as a zombie, though its others may be running.
 pub fn Stat.has_ended(self) -> Bool { @state is :exited and @threads <= 1 }

@@ -10,6 +10,7 @@ test "a stat file is read, whatever the program's name" {
     session: 1418,
     foreground: -1,
     cpu: 3.25s,
+    children_cpu: 50ms,
     nice: 5,
     threads: 2,
     start_time: 20325,

@@ -15,11 +15,13 @@ pub data Thread {
 }
 
 // `cpu` is all the processor time that these processes and their finished children have used.
+// `ended_cpu` is the part of it that no thread has now, because its thread or process has ended.
 // `danger` is why a pause could kill them.
 pub data Snapshot {
   processes: List<ProcessId>,
   threads: List<Thread>,
   cpu: Duration,
+  ended_cpu: Duration = 0s,
   danger: Danger? = none,
 }
 

@@ -134,9 +134,11 @@ pub fn between(
 
   // Threads and children that have ended show only in the processes' totals. Each total is a sum of
   // four counts that are rounded to a tick, and one that ends during a look may be counted twice.
+  // The allowance for rounding mustn't grow with the workers, or enough of them would hide the
+  // rest.
   total = min(later.cpu - earlier.cpu, elapsed * place.allowed.size)
-  rounding = proc.tick * 4 * (1 + added.count(times => times.ran > 0s))
-  if total > used.ran + rounding {
+  rounding = proc.tick * 4
+  if later.ended_cpu > earlier.ended_cpu + rounding and total > used.ran + rounding {
     runnable = later.threads.count(thread => thread.stat.state is :runnable)
     wanted = if seen == (Seen {}) {
       elapsed * runnable  // This is only a guess, which gets the glances started.

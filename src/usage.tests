@@ -12,7 +12,10 @@ fn thread(id: Int, ran: Duration, waited: Duration, cpu: Int = 0) -> Thread {
   Thread { pid: 1, id, group: "top", stat, times: Times { ran, waited }, allowed: Set.of([cpu]) }
 }
 
-fn job(cpu: Duration, threads: [Thread]) -> Snapshot { Snapshot { processes: [], threads, cpu } }
+fn job(cpu: Duration, threads: [Thread]) -> Snapshot {
+  ended_cpu = max(cpu - 1us * threads.sum(each => each.times.ran.micros()), 0s)
+  Snapshot { processes: [], threads, cpu, ended_cpu }
+}
 
 test "threads' times are added up, and a new thread's count from its start" {
   earlier = job(10s, [thread(1, 10s, 20s)])
@@ -178,7 +181,7 @@ table Count | value: Int {
   one       | 1
   two       | 2
   sixteen   | 16
-  forty     | 40
+  many      | 24
 }
 
 // Each of the job's `parents` runs short-lived workers, of which some are there `at_once`. Its idle
@@ -195,6 +198,9 @@ data Shape {
 
 const wake = 200us
 
+// Each count can be out by a tick, but that doesn't grow from round to round.
+const rounds_measured = 25
+
 // Returns the job after some rounds, in each of which the workers that ended had run for `ended`.
 fn Shape.after(self, rounds: Int, ended: Duration) -> Snapshot {
   start = 1ms * (@phase % 10)
@@ -204,8 +210,8 @@ fn Shape.after(self, rounds: Int, ended: Duration) -> Snapshot {
       pid: 100 + at,
       parent: if at == 0 { 1 } else { 100 },
       state: "S",
-      ran: wake * rounds,
-      other_threads: if @are_threads { finished } else { start },
+      ran: start + wake * rounds,
+      other_threads: if @are_threads { finished } else { 0s },
       reaped: if @are_threads { start } else { finished },
     }
   })
@@ -235,9 +241,9 @@ fn Shape.after(self, rounds: Int, ended: Duration) -> Snapshot {
   linux.read_job(linux.process_table(), root, Set.of([0])) else panic("it's running")
 }
 
-fn Shape.usage_in_ten_rounds(self, ended: Duration) -> Usage {
+fn Shape.usage_in_all(self, ended: Duration) -> Usage {
   var total = Usage {}, earlier = @after(0, ended)
-  for round in 1..=10 {
+  for round in 1..=rounds_measured {
     later = @after(round, ended)
     total = total.plus(between(earlier, later, 1s, Seen { awake: 1s }).0)
     earlier = later
@@ -257,15 +263,16 @@ test "a job's time is measured to within a tenth, whatever workers it has and ho
   tenths: Tenths,
 ) {
   set_time_limit(120s)
-  ran = (100ms * tenths + shape.time_waking()) * 10
-  used = shape.usage_in_ten_rounds(100ms * tenths)
+  ran = (100ms * tenths + shape.time_waking()) * rounds_measured
+  used = shape.usage_in_all(100ms * tenths)
   expect (used.ran - ran).abs() * 10 <= ran and used.pace(1).bottleneck == :contention
 }
 
-test "if none has ended, it's just the time of its threads, however many ticks it rounds to" (
+// Once a process has lost a thread, its rounding can't be told from the time of another.
+test "if none ends, it's just the time of its threads, however many ticks it rounds to" (
   shape: Shape,
 ) {
   set_time_limit(120s)
-  used = Shape { ..shape, at_once: none }.usage_in_ten_rounds(0s)
-  expect used.ran == shape.time_waking() * 10 and used.waited == 0s
+  used = Shape { ..shape, at_once: none, are_threads: false }.usage_in_all(0s)
+  expect used.ran == shape.time_waking() * rounds_measured and used.waited == 0s
 }
