@@ -124,9 +124,9 @@ controller started.
 - The rival that a lowered job may gain is taken to be as favored as the most favored busy thread of
   any job on its processors, itself included. Other programs count as nice 0 once they use half of a
   processor anywhere. No rival is allowed for if every job there is pinned to a single processor.
-- What a job adds to a worker is that worker's niceness, less that of the most favored of its own
-  process and those above it in the job. The most that's seen at any look counts for the whole
-  night. With a floor of 19 it holds no job back. The table and the log give the job's own priority.
+- What a job adds to a worker is that worker's niceness, less that of its process's first thread, or
+  of the most favored thread of the job's processes above it. The most that's seen at any look
+  counts all night, except with a floor of 19. The table and the log give the job's own niceness.
 - A priority isn't lowered for a job in another scheduling group, where it would have no effect.
   That's another weighted control group, or with autogrouping, another session.
 - If a job can't be paused, or can't be lowered, that's said once and isn't tried again.

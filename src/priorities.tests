@@ -32,6 +32,13 @@ test "each worker keeps what was added to it, over all the processes above it" {
     == ["3 --pid 100", "5 --pid 101", "13 --pid 102 103", "19 --pid 104"]
 }
 
+test "a child may have been started by any of its parent's threads" {
+  Exec.register("renice", Script {})
+  for (path, text) in FakeTask { pid: 200, thread_of: 100 }.files() { Fs.write_file(path, text) }
+  lower(job_threads([10, 10]), 3, 19)
+  expect Exec.calls.map(words => words[2..].join(" ")) == ["3 --pid 200", "13 --pid 101"]
+}
+
 test "a refusal is reported, unless it's only about threads that have ended" {
   Exec.register("renice", Script { code: 1, steps: [:stderr("renice: not permitted\n")] })
   threads = job_threads()

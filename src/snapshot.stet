@@ -52,18 +52,19 @@ pub fn Snapshot.is_stopped(self) -> Bool { @threads.any(thread => thread.stat.st
 pub fn Snapshot.is_runnable(self) -> Bool { @threads.any(thread => thread.stat.state is :runnable) }
 
 // Returns how much niceness the job has added to each of its threads, as `nice` does. That's over
-// the most favored of its process and those above it. `threads` has each parent before its
-// children.
+// the first thread of its process, or over any thread of the processes above, since any of those
+// may have started it. `threads` has each parent before its children.
 pub fn added_niceness(threads: [Thread]) -> List<Size> {
   claim result.size == threads.size
 
-  var inherited = Map<Int, proc.Nice>()
+  var first = Map<Int, proc.Nice>(), handed_down = Map<Int, proc.Nice>()
   for thread in threads {
-    if thread.id != thread.pid { continue }
-    inherited[thread.pid] = min(thread.stat.nice, inherited.get(thread.stat.parent) else 19)
+    nice = min(thread.stat.nice, handed_down.get(thread.stat.parent) else 19)
+    if thread.id == thread.pid { first[thread.pid] = nice }
+    handed_down[thread.pid] = min(nice, handed_down.get(thread.pid) else 19)
   }
 
-  threads.map(thread => Size(max(thread.stat.nice - (inherited.get(thread.pid) else 19), 0)))
+  threads.map(thread => Size(max(thread.stat.nice - (first.get(thread.pid) else 19), 0)))
 }
 
 pub fn Snapshot.most_added_niceness(self) -> Size { added_niceness(@threads).max() else 0 }
