@@ -138,24 +138,17 @@ spec fn could_be_paused(giver: Outlook, rules: Rules) -> Bool {
 }
 
 spec fn could_be_lowered(giver: Outlook, behind: Outlook, rules: Rules) -> Bool {
-  giver.forecast is some(own)
-    and own.is_settled
+  own = giver.forecast else return false
+  floor = rules.floor else return false
+  lowest = lowest_allowed(giver, floor)
+  if giver.nice >= lowest { return false }
+  step: Action = :lower(min(giver.nice + 3, lowest))
+  own.is_settled
     and giver.can_lower
     and behind.rounds_behind >= 5
     and giver.place.groups.has_any(behind.place.groups)
-    and rules.floor is some(floor)
-    and giver.nice < lowest_allowed(giver, floor)
-    and still_on_time(
-      :lower(min(giver.nice + 3, lowest_allowed(giver, floor))),
-      own.needs_at_worst,
-      giver,
-      rules,
-    )
-    and is_affordable_with_no_gain(
-      :lower(min(giver.nice + 3, lowest_allowed(giver, floor))),
-      giver,
-      rules,
-    )
+    and still_on_time(step, own.needs_at_worst, giver, rules)
+    and is_affordable_with_no_gain(step, giver, rules)
 }
 
 // What the jobs that aren't slowed want of this job's processors, in thousandths of one.

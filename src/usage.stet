@@ -134,8 +134,7 @@ pub fn between(
 
   // Threads and children that have ended show only in the processes' totals. Each total is a sum of
   // four counts that are rounded to a tick, and one that ends during a look may be counted twice.
-  // The allowance for rounding mustn't grow with the workers, or enough of them would hide the
-  // rest.
+  // An allowance for rounding that grew with the workers would let idle ones hide that time.
   total = min(later.cpu - earlier.cpu, elapsed * place.allowed.size)
   rounding = proc.tick * 4
   if later.ended_cpu > earlier.ended_cpu + rounding and total > used.ran + rounding {
