@@ -90,7 +90,7 @@ def case_6():
 
 def case_7():
     for threads in [16, 64]:
-        with Night(f"a job with short-lived children and {threads} idle threads is helped") as night:
+        with Night(f"a job with brief children and {threads} idle threads is helped") as night:
             night.add("north", spawner("north", 240, threads=threads), 240, 21)
             night.add("south", work("south", 20_000), 20_000, 3000)
             night.control(OPTIONS)

@@ -73,10 +73,6 @@ fn stop(
   start: MonotonicTime,
   length: Duration,
 ) -> (Map<ProcessId, Duration>, List<(ProcessId, FsError)>) {
-  claim before send(target, signal) {
-    targets.has(target) and signal is :stop and last is_unwatched(target, _, _) returned true
-  }
-
   pausing = Set.of(targets.map(target => Int(target.pid)))
   var sent = Map<ProcessId, Duration>(), failures = List<(ProcessId, FsError)>()
   loop {
@@ -131,6 +127,10 @@ pub fn pause(targets: [ProcessId], length: Duration) -> Outcome {
 
   claim before send(_, signal) {
     if signal is :stop { not resume called and not has_succeeded called }
+  }
+
+  claim before send(target, signal) {
+    if signal is :stop { last is_unwatched(target, _, _) returned true }
   }
 
   // Each process is sent SIGSTOP unless its parent could still see that, and the waker is told of

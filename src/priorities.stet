@@ -30,6 +30,14 @@ fn is_still_above(thread: Thread, nice: Nice) -> Bool {
 // that its successor will, and the job's new share can be measured at once.
 pub fn lower(threads: [Thread], nice: Nice, floor: Nice) {
   claim before renice(_, to) { to <= floor }
+
+  // No thread is raised, and only those that it was given are lowered.
+  claim before renice(chosen, to) {
+    every thread in chosen {
+      thread.stat.nice < to and is_still_above(thread, to) returned true
+    }
+  }
+
   claim before renice(chosen, _) {
     every thread in chosen {
       any given in threads { given.id == thread.id }

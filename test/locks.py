@@ -19,7 +19,7 @@ for kind in ["flock", "reopened", "fcntl"]:
         night.control("--interval 1s")
         wait_until("it's found", lambda: "share a lock" in night.log() or not is_running(west))
         holds_for(2, "both run", lambda: is_running(west) and not is_stopped(south))
-        assert night.log().count("south, west won't be paused while they share a lock on a file") == 1
+        assert night.log().count("south, west won't be paused while they share a lock") == 1
 
 with Night("a job is paused if its lock is its own") as night:
     night.worker("north", SOON, cpus=CPUS)

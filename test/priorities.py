@@ -27,5 +27,5 @@ with Night("workers that are started with nice reach the floor, and go no furthe
     south = night.add("south", nice_steps("south", 20_000, added=2), 20_000, NEXT_WEEK)
     night.control(f"--floor {FLOOR} --pause 0s")
     wait_until("south is lowered", lambda: niceness(south) != {START}, seconds=60)
-    wait_until("a worker is that low", lambda: max(children_niceness(south), default=START) >= FLOOR)
+    wait_until("a worker is that low", lambda: max(children_niceness(south), default=-20) >= FLOOR)
     holds_for(4, "none is lower", lambda: all(nice <= FLOOR for nice in children_niceness(south)))
