@@ -7,38 +7,34 @@ None.
 1. A job whose own forecast is late, or that has no forecast, is never slowed.
 2. Slowing a job never costs it more time than it has to spare, going by what has been measured.
    Time that it has only while others are paused isn't its to spare, for a pause or for lowering.
+   If the jobs go on as measured, neither of those makes any job late that would have been on time
+   with no controller, on any number of processors, and with or without `--look-ahead`.
 3. A job is slowed only for another that's behind and is waiting for processors. One that waits for
    a disk, a lock or the network slows nobody. Nor does one that spends most of its time with no
    worker running or wanting to run, however many workers it has. Threads count as workers.
-4. No priority is lowered past my floor, and none is raised.
-5. A pause is brief. No job is left stopped, even if the controller is killed.
+4. No priority is raised, and none is lowered past my floor. That includes a job's later workers, if
+   it starts them as it has been seen to.
+5. A pause is brief, and only delays a job. No job is left stopped, even if the controller is killed,
+   and none dies because whatever started it has exited. Within the limits that README.md gives, a
+   pause never makes one of my jobs skip work, die or stay stopped in any other way.
 6. Only my jobs' processes are touched, and a job that I stopped myself stays stopped.
 7. If the remaining work can't fit before a deadline, I'm told as soon as it has been measured. It's
    enough to add up whole sets of processors.
 8. A job that's behind because other jobs have its processors gets help from those with time to
    spare, whether its workers are all busy or take turns.
-9. A pause never costs a job its life because whatever started it has exited.
-10. A count from before a job started is never taken for its work.
-11. A write to the log that fails never ends the help that the jobs get.
-12. With or without `--look-ahead`, if the jobs go on as measured, the controller never makes a job
-    late that would have been on time with no controller.
-13. No forecast counts on freed time that's also promised to another job, or on a job whose end
+9. A count from before a job started is never taken for its work.
+10. A write to the log that fails never ends the help that the jobs get.
+11. No forecast counts on freed time that's also promised to another job, or on a job whose end
     can't be forecast.
-14. With `--alert`, each warning is passed on once, word for word, or else I'm told that the alert
+12. With `--alert`, each warning is passed on once, word for word, or else I'm told that the alert
     failed.
-15. Nothing in a warning's text is ever run as a command.
-16. A pause only delays a job. It never makes one of my jobs skip work, die or stay stopped, within
-    the limits that README.md gives.
-17. On any number of processors, lowering never makes a job late that would have been on time, if
-    the jobs go on as measured.
-18. Lowering never takes a job's workers past my floor, if it starts them as it has been seen to.
+13. Nothing in a warning's text is ever run as a command.
 
-Rules 5 and 6 each have a gap that Linux leaves. The controller and its standby process can both be
-killed in a pause, and a job that I stop during a pause, or just before one, is resumed with it.
-Rules 4 and 6 have another: `renice` takes only an id, so it can't tell if a thread was lowered or
-replaced in the moment since it was last read. README.md says how the jobs of rules 3 and 8 are told
-apart, and the limits of that. It also gives rule 10's limit, for a job that ended before the
-controller started.
+Rules 5 and 6 each have a gap that Linux leaves. The controller and its waker can both be killed in
+a pause, and a job that I stop during a pause, or just before one, is resumed with it. Rules 4 and 6
+have another: `renice` takes only an id, so it can't tell if a thread was lowered or replaced in the
+moment since it was last read. README.md says how the jobs of rules 3 and 8 are told apart, and the
+limits of that. It also gives rule 9's limit, for a job that ended before the controller started.
 
 ## Other rules that a user would notice
 **Jobs**
