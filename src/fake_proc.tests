@@ -1,5 +1,8 @@
 // Makes the files that /proc has for a thread.
+import system { FakeDisk }
 import ./proc
+
+with Fs, Disk, FileInfo, FileControl = FakeDisk.new()
 
 // It's the first thread of a process, unless it's a `thread_of` another. It's `allowed` to run on
 // that many of the first processors, less those that it's `kept_off`, which come first.
@@ -32,17 +35,17 @@ fn FakeTask.stat_file(self) -> Text {
 
 pub fn FakeTask.stat(self) -> proc.Stat { proc.parse_stat(@stat_file()) else panic("it's valid") }
 
-pub fn FakeTask.files(self) -> List<(Text, Text)> {
+pub fn FakeTask.write_files(self, write: fn(Str, [u8])) {
   stat = @stat_file()
   thread = "/proc/{@thread_of else @pid}/task/{@pid}"
-  var files: List<(Text, Text)> = [
-    ("{thread}/stat", stat),
-    ("{thread}/schedstat", "{@ran.micros() * 1000} {@waited.micros() * 1000} 1\n"),
-    ("{thread}/status", "Name:\tjob\nCpus_allowed_list:\t{@kept_off}-{@allowed - 1}\n"),
-  ]
-  if @thread_of is none { files.push(("/proc/{@pid}/stat", stat)) }
-  files
+  write("{thread}/stat", stat)
+  write("{thread}/schedstat", "{@ran.micros() * 1000} {@waited.micros() * 1000} 1\n")
+  write("{thread}/status", "Name:\tjob\nCpus_allowed_list:\t{@kept_off}-{@allowed - 1}\n")
+  if @thread_of is none { write("/proc/{@pid}/stat", stat) }
 }
+
+// Writes the task's files to the test's FakeDisk.
+pub fn put(task: FakeTask) { task.write_files((path, text) => Fs.write_file(path, text)) }
 
 // A file that a process has open, through a `mount` of its own. `locked_by` is the process that
 // took the lock that it holds, if any.

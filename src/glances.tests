@@ -1,11 +1,7 @@
 import system { FakeDisk }
-import ./fake_proc { FakeTask }
+import ./fake_proc { FakeTask, put }
 
 with Fs, Disk, FileInfo, FileControl = FakeDisk.new()
-
-fn put(task: FakeTask) {
-  for (path, text) in task.files() { Fs.write_file(path, text) }
-}
 
 // Watches process 100, whose threads were awake for these parts of the last second.
 fn watch_job(all: Table, awake: fn(Int) -> Duration) -> Watch {

@@ -1,23 +1,19 @@
 import system { FakeDisk }
-import ./fake_proc { FakeTask }
+import ./fake_proc { FakeTask, put }
 import ./jobs { Job }
 
 with Fs, Disk, FileInfo, FileControl = FakeDisk.new()
-
-fn add(task: FakeTask) {
-  for (path, text) in task.files() { Fs.files[path] = text.bytes }
-}
 
 fn look_at_job() -> Snapshot? {
   read_job(process_table(), ProcessId { pid: 100, start_time: 7 }, Set.of([0]))
 }
 
 test "a job is its process and all that it has started, and nothing else" {
-  add(FakeTask { pid: 100, ran: 1s })
-  add(FakeTask { pid: 300, parent: 100, ran: 2s })
-  add(FakeTask { pid: 20, parent: 300, ran: 4s })
-  add(FakeTask { pid: 301, parent: 100, ran: 8s, state: "Z" })
-  add(FakeTask { pid: 200, ran: 16s })
+  put(FakeTask { pid: 100, ran: 1s })
+  put(FakeTask { pid: 300, parent: 100, ran: 2s })
+  put(FakeTask { pid: 20, parent: 300, ran: 4s })
+  put(FakeTask { pid: 301, parent: 100, ran: 8s, state: "Z" })
+  put(FakeTask { pid: 200, ran: 16s })
   job = look_at_job() else panic("it's running")
   expect job.processes.map(process => Int(process.pid)) == [100, 300, 20]
   expect job.threads.map(thread => thread.times.ran) == [1s, 2s, 4s]
@@ -25,25 +21,25 @@ test "a job is its process and all that it has started, and nothing else" {
 }
 
 test "a job has ended if it's a zombie, or another process has its pid" {
-  add(each(FakeTask { pid: 100, state: "Z" }, FakeTask { pid: 100, start_time: 8 }))
+  put(each(FakeTask { pid: 100, state: "Z" }, FakeTask { pid: 100, start_time: 8 }))
   expect look_at_job() is none
 }
 
 test "a thread that ends while it's being read is left out" {
-  add(FakeTask { pid: 100 })
+  put(FakeTask { pid: 100 })
   Fs.files.swap_remove("/proc/100/task/100/status")
   expect look_at_job()?.threads.size == 0
 }
 
 test "a read that fails once doesn't make a job look ended" {
-  add(FakeTask { pid: 100 })
+  put(FakeTask { pid: 100 })
   Fs.read.answer_next(:failed(:other))
   expect look_at_job() is not none
 }
 
 test "a job can't include the controller" {
-  add(FakeTask { pid: 100 })
-  add(FakeTask { pid: 101, parent: 100 })
+  put(FakeTask { pid: 100 })
+  put(FakeTask { pid: 101, parent: 100 })
   north = Job { name: "north", pid: 100, due: Moment.epoch(), records: 1, progress: "n" }
   expect process_table().overlap([north], 101) == "this controller is a part of north"
   expect process_table().overlap([north], 102) is none

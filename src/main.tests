@@ -12,9 +12,8 @@ fn with_tool(scene: fn()) {
   })
 }
 
-fn put(task: FakeTask) {
-  for (path, text) in task.files() { write_file(path, text) }
-}
+// A scenario has a disk of its own.
+fn put(task: FakeTask) { task.write_files(write_file) }
 
 const north = `{"name":"north","pid":100,"due":"2027-03-01T10:00:00Z","records":900,"progress":"n"}`
 const south = `{"name":"south","pid":200,"due":"2027-03-01T15:00:00Z","records":900,"progress":"s"}`

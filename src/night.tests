@@ -5,7 +5,7 @@ import sim
 import system { Disks, FakeDisk, FakeEnv, FakeStdout, FsError }
 import unix { FakeProcess, FakeStderr, Process, ProcessControl, Stderr }
 import ./fake_machine { Batch, Costs, Crew, Feed, Hardware, Machine, Running, step }
-import ./fake_proc { FakeDescriptor, FakeTask }
+import ./fake_proc { FakeDescriptor, FakeTask, put }
 import ./fake_sessions { Launch }
 import ./holdups { FakeHoldups, Holdup, Holdups, Outage, SlowPrints, SlowReads }
 import ./linux
@@ -26,10 +26,6 @@ with Fs, Disk, Disks, FileInfo, FileControl = FakeDisk.new(),
   Holdups = FakeHoldups {},
   Net = FakeStreams.new(),
   Process, ProcessControl = FakeProcess.new()
-
-fn put(task: FakeTask) {
-  for (path, text) in task.files() { Fs.write_file(path, text) }
-}
 
 fn publish(job: Running) {
   for task in job.tasks() { put(task) }

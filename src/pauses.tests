@@ -3,7 +3,7 @@ import net
 import sim
 import system { FakeDisk }
 import unix { FakeProcess, Process }
-import ./fake_proc { FakeTask }
+import ./fake_proc { FakeTask, put }
 
 fn with_waker() -> FakeExec {
   var fake = FakeExec.new()
@@ -199,9 +199,7 @@ fn Tree.obey(edit self) {
 
   for at in 0..@members.size {
     if is_told_to_stop(at) { _ = @signaled.get_or_insert(at, Clock.monotonic()) }
-    for thread in @threads(at) {
-      for (path, text) in thread.files() { Fs.write_file(path, text) }
-    }
+    for thread in @threads(at) { put(thread) }
   }
 }
 

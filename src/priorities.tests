@@ -1,7 +1,7 @@
 import exec { FakeExec, FakeStreams, Script, Scripts }
 import net
 import system { FakeDisk }
-import ./fake_proc { FakeTask }
+import ./fake_proc { FakeTask, put }
 import ./processes { ProcessId }
 
 with Fs, Disk, FileInfo, FileControl = FakeDisk.new(),
@@ -10,11 +10,7 @@ with Fs, Disk, FileInfo, FileControl = FakeDisk.new(),
 
 // The threads of a job whose processes are at these priorities. Each starts the next, from 100 on.
 fn job_threads(priorities: [Int] = [0, 0]) -> List<Thread> {
-  for at, nice in priorities {
-    task = FakeTask { pid: 100 + at, parent: 99 + at, nice }
-    for (path, text) in task.files() { Fs.write_file(path, text) }
-  }
-
+  for at, nice in priorities { put(FakeTask { pid: 100 + at, parent: 99 + at, nice }) }
   root = ProcessId { pid: 100, start_time: 7 }
   linux.read_job(linux.process_table(), root, Set.of([0]))?.threads else panic("it's running")
 }
@@ -34,7 +30,7 @@ test "each worker keeps what was added to it, over all the processes above it" {
 
 test "a child may have been started by any of its parent's threads" {
   Exec.register("renice", Script {})
-  for (path, text) in FakeTask { pid: 200, thread_of: 100 }.files() { Fs.write_file(path, text) }
+  put(FakeTask { pid: 200, thread_of: 100 })
   lower(job_threads([10, 10]), 3, 19)
   expect Exec.calls.map(words => words[2..].join(" ")) == ["3 --pid 200", "13 --pid 101"]
 }
@@ -52,8 +48,7 @@ test "a missing renice is reported" { expect lower(job_threads(), 3, 19) fails N
 test "a thread that has been lowered since the look, or whose id has been reused, is left alone" {
   Exec.register("renice", Script {})
   threads = job_threads()
-  changed = each(FakeTask { pid: 101, nice: 19 }, FakeTask { pid: 101, start_time: 8 })
-  for (path, text) in changed.files() { Fs.write_file(path, text) }
+  put(each(FakeTask { pid: 101, nice: 19 }, FakeTask { pid: 101, start_time: 8 }))
   lower(threads, 3, 19)
   expect Exec.calls == [["renice", "--priority", "3", "--pid", "100"]]
 }

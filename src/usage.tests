@@ -1,5 +1,5 @@
 import system { FakeDisk }
-import ./fake_proc { FakeTask }
+import ./fake_proc { FakeTask, put }
 import ./linux
 import ./processes { ProcessId }
 import ./snapshot { Thread }
@@ -233,9 +233,7 @@ fn Shape.after(self, rounds: Int, ended: Duration) -> Snapshot {
   }
 
   Fs.files.clear()
-  for task in tasks {
-    for (path, text) in task.files() { Fs.write_file(path, text) }
-  }
+  for task in tasks { put(task) }
 
   root = ProcessId { pid: 100, start_time: 7 }
   linux.read_job(linux.process_table(), root, Set.of([0])) else panic("it's running")
