@@ -153,7 +153,7 @@ pub data Hardware { processors: Size = 1, shares_by_thread: Bool = false, has_qu
 pub data Machine { hardware: Hardware, jobs: List<Running>, idle: List<Duration>, steps: Int = 0 }
 
 // The jobs' pids count up from 100.
-pub fn Machine.new(batches: [Batch], hardware: Hardware) -> Machine {
+pub fn Machine.new(batches: [Batch], hardware: Hardware = Hardware {}) -> Machine {
   jobs = List.filled_by(batches.size, at => Running.new(batches[at], 100 + at, hardware.processors))
   Machine { hardware, jobs, idle: List.filled(hardware.processors, 0s) }
 }

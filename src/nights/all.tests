@@ -1,209 +1,59 @@
 // These tests run whole nights on a simulated machine.
-import exec { FakeExec, FakeStreams, Script, Scripts }
-import net
+import exec { Script }
 import sim
-import system { Disks, FakeDisk, FakeEnv, FakeStdout, FsError }
-import unix { FakeProcess, FakeStderr, Process, ProcessControl, Stderr }
-import ./fake_machine { Batch, Costs, Crew, Feed, Hardware, Machine, Running, step }
-import ./fake_proc { FakeDescriptor, FakeTask, put }
-import ./fake_sessions { Launch }
-import ./holdups { FakeHoldups, Holdup, Holdups, Outage, SlowPrints, SlowReads }
-import ./linux
+import system { FsError }
+import tasks
+import unix { Process, ProcessControl, Stderr }
+import ../fake_machine { Batch, Crew, Feed, Hardware, Machine, step }
+import ../night { Options, Outcome, batch, by_the_second, is_paused, niceness, run_night }
+import ../proc { Nice }
+import ../fake_proc { FakeDescriptor, FakeTask, put }
+import ../fake_sessions { Launch }
+import ../holdups { Holdup, Holdups, Outage }
 
-fn programs() -> FakeExec {
-  var fake = FakeExec.new()
-  fake.register("/proc/self/exe", Script { steps: [:sleep(1h)] })
-  fake.register("renice", Script {})
-  fake.register("./page", Script {})
-  fake
-}
-
-with Fs, Disk, Disks, FileInfo, FileControl = FakeDisk.new(),
-  Env = FakeEnv.new(),
-  Stdout, Console = FakeStdout.new(),
-  Stderr = FakeStderr.new(),
-  Exec, Scripts = programs(),
-  Holdups = FakeHoldups {},
-  Net = FakeStreams.new(),
-  Process, ProcessControl = FakeProcess.new()
-
-fn publish(job: Running) {
-  for task in job.tasks() { put(task) }
-  if job.batch.has_progress_file { Fs.write_file(job.batch.name, "{job.reported()}\n") }
-}
-
-// The machine follows the signals that have been sent so far, and the calls of renice.
-fn is_paused(pid: Int) -> Bool {
-  Process.sent_signals.last_where(signal => signal.pid == pid)?.what == :stop
-}
-
-fn niceness(pid: Int, at_first: Int = 0) -> Int {
-  if not Exec.scripts.any(script => script.program == "renice") { return at_first }
-  call = Exec.calls.last_where(words => words[0] == "renice" and words[4..].has("{pid}"))
-    else return at_first
-  call[2].to_int() else panic("renice was given no priority")
-}
-
-// A process that has been paused shows that at once, and not at the machine's next step.
-data PromptStops {}
-
-PromptStops is Fs {
-  forward begin, write, list, list_with_stat, stat_path, prefetch
-  forward mkdir, mkdir_above, rename, remove
-
-  fn read(self, at: system.At, max_bytes: Int) -> Fs.read {
-    answer = Fs.read(at, max_bytes)
-    :ok(text) = answer else return answer
-    :path(path) = at else return answer
-    ["", "proc", pid, "task", _, "stat"] = path.display().split('/').list() else return answer
-    if not is_paused(pid.to_int() else panic("it's a pid")) { return answer }
-    :ok(text.replace(") R ", ") T ").replace(") S ", ") T "))
-  }
-}
-
-fn obey_controller(edit job: Running, steps: Int) {
-  was_paused = replace(edit job.is_paused, is_paused(job.task.pid))
-  job.task.nice = niceness(job.task.pid, job.batch.nice)
-  for edit worker in job.workers {
-    // A job is always slowed as a whole, though a step may come as its workers follow their parent.
-    crew = job.batch.crew
-    as_started = crew.nice_under(job.task.nice, steps)
-    worker.nice = if crew.adds.size > 1 { as_started } else { niceness(worker.pid, worker.nice) }
-    expect worker.nice == as_started
-    is_following = job.is_paused and not was_paused
-    expect is_following or is_paused(worker.thread_of else worker.pid) == job.is_paused
-  }
-}
-
-fn run_machine(edit machine: Machine) {
-  while machine.is_busy() and tasks.sleep(step) is :woke {
-    earlier = copy machine.jobs
-    for edit job in machine.jobs { obey_controller(edit job, machine.steps) }
-    machine.advance()
-    for at, job in machine.jobs {
-      if job.tasks() != earlier[at].tasks() and earlier[at].finished_after is none { publish(job) }
-    }
-
-    Fs.write_file("/proc/stat", machine.stat())
-  }
-}
-
-data Outcome { is_all_on_time: Bool, has_failed_alerts: Bool, jobs: List<Running>, log: Text }
-
-const pausing = Rules { margin: 10s, pause: 3.75s }
-
-fn run_night(
-  batches: [Batch],
-  rules: Rules = pausing,
-  hardware: Hardware = Hardware {},
-) -> Outcome {
-  run_night_on(Machine.new(batches, hardware), rules)
-}
-
-fn put_autogroups(machine: Machine) {
-  if machine.jobs.all(job => job.batch.autogroup == 0) { return }
-  Fs.write_file("/proc/sys/kernel/sched_autogroup_enabled", "1\n")
-  for job in machine.jobs {
-    for task in job.tasks() {
-      Fs.write_file("/proc/{task.pid}/autogroup", "/autogroup-{job.batch.autogroup} nice 0\n")
-    }
-  }
-}
-
-fn run_night_on(
-  take machine: Machine,
-  rules: Rules = pausing,
-  schedule: Schedule = Schedule { interval: 5s, report_every: 10m },
-  head_start: Duration = 0s,
-  alert: Path? = none,
-) -> Outcome {
-  for (path, text) in fake_proc.machine_files { Fs.write_file(path, text) }
-  put_autogroups(machine)
-  var listed = List<Job>()
-  Fs.write_file("/proc/stat", machine.stat())
-  for job in machine.jobs {
-    publish(job)
-    Process.live_pids.extend(job.tasks().map(task => task.pid))
-    if not job.batch.is_listed { continue }
-    name = job.batch.name
-    due = Clock.now() + job.batch.due_in
-    listed.push(Job {
-      name,
-      pid: job.task.pid,
-      due,
-      records: job.batch.records(),
-      progress: "./{name}",
-    })
-  }
-
-  (_, verdict) = tasks.all(
-    () => run_machine(edit machine),
-    () => with Fs = PromptStops {} {
-      with Fs = SlowReads {}, Stdout = SlowPrints {} {
-        if head_start > 0s { _ = tasks.sleep(head_start) }
-        run(listed, linux.process_table(), schedule, rules, alert)
-      }
-    },
-  )
-  Outcome {
-    is_all_on_time: verdict.is_all_on_time,
-    has_failed_alerts: verdict.has_failed_alerts,
-    jobs: machine.jobs,
-    log: Stdout.out.utf8_lossy(),
-  }
-}
+with night
 
 test "jobs that are on time are only watched" {
-  outcome = run_night([
-    Batch { name: "north", work: 30s, due_in: 5m },
-    Batch { name: "south", work: 30s, due_in: 9m },
-  ])
+  outcome = run_night(Machine([batch("north", 30s, 5m), batch("south", 30s, 9m)]))
   expect outcome.is_all_on_time and not outcome.log.contains("warning")
   expect Process.sent_signals.is_empty()
 }
 
 test "work that can't fit is warned of once, as soon as it's measured" {
-  outcome = run_night([
-    Batch { name: "north", work: 60s, due_in: 100s },
-    Batch { name: "south", work: 60s, due_in: 110s },
-  ])
+  outcome = run_night(Machine([batch("north", 60s, 100s), batch("south", 60s, 110s)]))
   expect not outcome.is_all_on_time and outcome.log.count("north, south can't fit") == 1
   expect outcome.log.contains("09:00:25 warning: the work of north, south can't fit in the 1m2")
   expect outcome.log.contains("warning: north was due at 09:01:40")
 }
 
 test "a job that's late for another reason is warned of as that" {
-  outcome = run_night([Batch { name: "north", work: 10s, due_in: 80s, is_blocked: true }])
+  outcome = run_night(Machine([Batch { name: "north", work: 10s, due_in: 80s, is_blocked: true }]))
   expect outcome.log.contains("late, and is waiting on something other than processors")
   expect not outcome.log.contains("can't fit")
 }
 
 // Left alone, north would take three minutes.
 fn three_districts() -> List<Batch> {
-  [
-    Batch { name: "north", work: 60s, due_in: 2m },
-    Batch { name: "south", work: 60s, due_in: 10m },
-    Batch { name: "east", work: 60s, due_in: 5m },
-  ]
+  [batch("north", 60s, 2m), batch("south", 60s, 10m), batch("east", 60s, 5m)]
 }
 
 test "pauses bring in a job that would have been late" {
-  outcome = run_night(three_districts())
+  outcome = run_night(Machine(three_districts()))
   expect outcome.is_all_on_time and outcome.log.count("pausing south at times, to help north") == 1
   expect Process.sent_signals.all(signal => signal.pid != 100)
   expect not is_paused(101) and not is_paused(102)
 }
 
 test "without them it is late" {
-  outcome = run_night(three_districts(), Rules { ..pausing, pause: 0s })
+  outcome = run_night(Machine(three_districts()), Options { pause: 0s })
   expect outcome.jobs[0].finished_after == 180.25s and Process.sent_signals.is_empty()
 }
 
 test "a late job that's waiting for a disk slows nobody" {
-  outcome = run_night([
+  outcome = run_night(Machine([
     Batch { name: "north", work: 5s, due_in: 40s, is_blocked: true },
-    Batch { name: "south", work: 100s, due_in: 1h },
-  ])
+    batch("south", 100s, 1h),
+  ]))
   expect not outcome.is_all_on_time and Process.sent_signals.is_empty()
 }
 
@@ -219,8 +69,8 @@ fn expect_to_wait_on_something_else(outcome: Outcome) {
 test "a late job whose workers are waiting for readings slows nobody" {
   crew = Crew { size: 8, are_threads: each(false, true) }
   north = Batch { name: "north", work: 10s, due_in: 40s, crew, feed: Feed { period: 5 } }
-  south = Batch { name: "south", work: 60s, due_in: 1h }
-  outcome = run_night([north, south][..each(2, 1)], Rules { ..pausing, floor: 10 })
+  south = batch("south", 60s, 1h)
+  outcome = run_night(Machine([north, south][..each(2, 1)]), Options { floor: 10 })
   expect_to_wait_on_something_else(outcome)
   expect not outcome.is_all_on_time
 
@@ -232,24 +82,24 @@ test "a late job whose workers are waiting for readings slows nobody" {
 
 test "a job is helped whether its workers are all busy or take turns" {
   crew = Crew { size: 4, turn: if each(false, true) { 1 } else { none } }
-  outcome = run_night([
+  outcome = run_night(Machine([
     Batch { name: "north", work: 30s, due_in: 52s, crew },
-    Batch { name: "south", work: 30s, due_in: 1h },
-  ])
+    batch("south", 30s, 1h),
+  ]))
   expect outcome.is_all_on_time and outcome.log.contains("pausing south at times, to help north")
 }
 
 test "a job that can't be paused is tried only once" {
   ProcessControl.signal_exact.answer_next(:failed(:denied))
-  outcome = run_night(three_districts()[..2].map(batch => Batch { ..batch, work: 70s }))
+  outcome = run_night(Machine(three_districts()[..2].map(batch => Batch { ..batch, work: 70s })))
   expect outcome.log.count("warning: south can't be paused: access is denied") == 1
   expect Process.sent_signals.all(signal => signal.what is :cont)
 }
 
 test "priorities alone bring in a late job, a step at a time, down to the floor" {
-  north = Batch { name: "north", work: 200s, due_in: 5m }
-  south = Batch { name: "south", work: 100s, due_in: 1h }
-  outcome = run_night([north, south], Rules { margin: 1m, pause: 0s, floor: 7 })
+  north = batch("north", 200s, 5m)
+  south = batch("south", 100s, 1h)
+  outcome = run_night(Machine([north, south]), Options { margin: 1m, pause: 0s, floor: 7 })
   expect outcome.is_all_on_time
   expect Exec.calls.map(words => words[1..].join(" "))
     == ["--priority 3 --pid 101", "--priority 6 --pid 101", "--priority 7 --pid 101"]
@@ -273,23 +123,23 @@ test "workers are lowered to the floor and no further, however much their job ad
   north = Batch { ..batch("north", 250s, 1s), nice: min(at_first + added, 19) }
   south = Batch { ..batch("south", 150s, 100_000h), nice: at_first, crew }
   batches = [north, south, Batch { ..north, name: "west" }]
-  lowest = run_night(batches, Rules { ..pausing, pause: 0s, floor }).jobs[1].lowest_priority
+  lowest = run_night(Machine(batches), Options { pause: 0s, floor }).jobs[1].lowest_priority
   expect lowest == max(floor, min(at_first + max(added, added_in_turn else 0), 19))
 }
 
 test "no priority is lowered where pauses are enough" {
-  north = Batch { name: "north", work: 100s, due_in: 200s }
-  south = Batch { name: "south", work: 150s, due_in: 1h }
-  outcome = run_night([north, south], Rules { ..pausing, floor: 19 })
+  north = batch("north", 100s, 200s)
+  south = batch("south", 150s, 1h)
+  outcome = run_night(Machine([north, south]), Options { floor: 19 })
   expect outcome.is_all_on_time and outcome.jobs[1].task.nice == 0
 }
 
 test "a job whose priority can't be lowered is still paused" {
   Exec.scripts.clear()
   Exec.register("/proc/self/exe", Script { steps: [:sleep(1h)] })
-  north = Batch { name: "north", work: 100s, due_in: 130s }
-  south = Batch { name: "south", work: 100s, due_in: 1h }
-  outcome = run_night([north, south], Rules { ..pausing, margin: 15s, floor: 19 })
+  north = batch("north", 100s, 130s)
+  south = batch("south", 100s, 1h)
+  outcome = run_night(Machine([north, south]), Options { margin: 15s, floor: 19 })
   expect outcome.is_all_on_time and outcome.log.count("priority of south can't be lowered") == 1
 }
 
@@ -311,7 +161,7 @@ test "no job that would have been on time is made late" (
     Batch { name: "job{at}", work: 10s * districts[at].work, due_in: 10s * districts[at].due }
   })
 
-  outcome = run_night(batches, Rules { ..pausing, floor: if has_floor { 9 } else { none } })
+  outcome = run_night(Machine(batches), Options { floor: if has_floor { 9 } else { none } })
   for job in outcome.jobs {
     expect not is_paused(job.task.pid) and job.task.nice <= if has_floor { 9 } else { 0 }
     alone = finish_if_left_alone(job.batch, batches)
@@ -337,8 +187,8 @@ test "no job is slowed for one that's mostly asleep, whatever its workers" (
 
   // It gets half of the processor while it's awake, so it takes a minute.
   north = Batch { name: "north", work: 30s * awake / feed.period, due_in: 40s, crew, feed }
-  south = Batch { name: "south", work: 60s, due_in: 1h }
-  expect_to_wait_on_something_else(run_night([north, south], Rules { ..pausing, floor: 10 }))
+  south = batch("south", 60s, 1h)
+  expect_to_wait_on_something_else(run_night(Machine([north, south]), Options { floor: 10 }))
 }
 
 test "a job that always wants a processor is brought in on time, whatever its workers" (
@@ -350,10 +200,10 @@ test "a job that always wants a processor is brought in on time, whatever its wo
 
   // The longest turns last for more than a round.
   crew = Crew { size, are_threads, turn: turn.map(steps => steps * steps) }
-  outcome = run_night([
+  outcome = run_night(Machine([
     Batch { name: "north", work: 30s, due_in: 52s, crew },
-    Batch { name: "south", work: 30s, due_in: 1h },
-  ])
+    batch("south", 30s, 1h),
+  ]))
   expect outcome.is_all_on_time and not outcome.log.contains("something")
 }
 
@@ -426,12 +276,11 @@ test "no job is made late, whatever the processors, workers, costs and reports" 
   alone = fake_machine.finishes_if_left_alone(batches, hardware)
   for at, edit batch in batches { batch.due_in = alone[at] * drawn[at].urgency.percent / 100 }
 
-  rules = Rules { ..pausing, floor: if has_floor { 9 } else { none } }
-  for at, job in run_night(batches, rules, hardware).jobs {
-    expect not is_paused(job.task.pid) and job.task.nice <= (rules.floor else 0)
-    if alone[at] <= job.batch.due_in {
-      expect job.finished_after is some(time) and time <= job.batch.due_in
-    }
+  options = Options { floor: if has_floor { 9 } else { none } }
+  outcome = run_night(Machine(batches, hardware), options)
+  for at, job in outcome.jobs {
+    expect not is_paused(job.task.pid) and job.task.nice <= (options.floor else 0)
+    if alone[at] <= job.batch.due_in { expect not outcome.late_jobs().has(job.batch.name) }
   }
 }
 
@@ -454,7 +303,7 @@ test "a job that's crowded out of several processors is brought in on time" (
   }
 
   others = List.filled_by(rivals, at => Batch { ..north, name: "job{at}", due_in: 1h })
-  expect run_night(others + [north], pausing, Hardware { processors }).is_all_on_time
+  expect run_night(Machine(others + [north], Hardware { processors })).is_all_on_time
 }
 
 test "after a long wait to print, nobody is slowed until the jobs have been measured again" {
@@ -462,7 +311,7 @@ test "after a long wait to print, nobody is slowed until the jobs have been meas
   length = each(6s, 1m)
   Holdups.planned = Holdup { call: :printing, at: Clock.monotonic() + 24s, length }
   (outcome, _) = tasks.all(
-    () => run_night(three_districts()),
+    () => run_night(Machine(three_districts())),
     () => {
       _ = tasks.sleep(27s)
       sent = Process.sent_signals.size
@@ -477,11 +326,11 @@ test "after a long wait to print, nobody is slowed until the jobs have been meas
 
 test "once renice has held the controller up, nobody else is slowed in that round" {
   Exec.register("renice", Script { steps: [:sleep(3s)] })
-  north = Batch { name: "north", work: 100s, due_in: 1m }
-  others = ["a", "b", "c"].map(name => Batch { name, work: 40s, due_in: 9h })
-  tight = Batch { name: "tight", work: 40s, due_in: 330s }
+  north = batch("north", 100s, 1m)
+  others = ["a", "b", "c"].map(name => batch(name, 40s, 9h))
+  tight = batch("tight", 40s, 330s)
   (outcome, _) = tasks.all(
-    () => run_night([north, tight] + others, Rules { ..pausing, floor: 3 }),
+    () => run_night(Machine([north, tight] + others), Options { floor: 3 }),
     () => {
       while not Exec.calls.any(words => words[0] == "renice") { _ = tasks.sleep(step) }
       sent = Process.sent_signals.size
@@ -504,9 +353,9 @@ test "a holdup at any point of a look doesn't make a job seem to be behind" {
     calls_left: each(0..13),
   }
 
-  north = Batch { name: "north", work: 60s, due_in: 133s }
-  south = Batch { name: "south", work: 60s, due_in: 1h }
-  outcome = run_night([north, south], Rules { ..pausing, floor: 9 })
+  north = batch("north", 60s, 133s)
+  south = batch("south", 60s, 1h)
+  outcome = run_night(Machine([north, south]), Options { floor: 9 })
   expect Process.sent_signals.is_empty() and Exec.calls.is_empty()
   expect outcome.is_all_on_time and not outcome.log.contains("late")
 }
@@ -516,7 +365,7 @@ test "on several processors, work is warned of after five rounds just if it can'
   fits = each(false, true)
   work = if fits { 45s } else { 55s }
   batches = List.filled_by(2 * processors, at => Batch { name: "job{at}", work, due_in: 100s })
-  log = run_night(batches, pausing, Hardware { processors }).log
+  log = run_night(Machine(batches, Hardware { processors })).log
   expect log.contains("09:00:25 warning: the work of job0, job1, job2, job3") == not fits
   expect log.contains("can't fit") == not fits
 }
@@ -524,31 +373,28 @@ test "on several processors, work is warned of after five rounds just if it can'
 // No forecast can tell that south's later records will cost three times as much. At half of a
 // processor, they take 100 s longer than the earlier ones suggest.
 fn with_rising_costs(due_in: Duration) -> List<Batch> {
-  [
-    Batch { name: "north", work: 400s, due_in: 1m },
-    Batch { name: "south", work: 100s, due_in, costs: :rising },
-  ]
+  [batch("north", 400s, 1m), Batch { name: "south", work: 100s, due_in, costs: :rising }]
 }
 
 test "pauses don't make a job late if its records get dearer by no more than the margin" {
   due_in = each(260s, 350s, 500s)
-  outcome = run_night(with_rising_costs(due_in), Rules { ..pausing, margin: 100s })
+  outcome = run_night(Machine(with_rising_costs(due_in)), Options { margin: 100s })
   expect outcome.log.contains("pausing south")
-  expect outcome.jobs[1].finished_after is some(time) and time <= due_in
+  expect not outcome.late_jobs().has("south")
 }
 
 test "a job whose records got dearer isn't then paused on their old cost until it's late" {
   // South's cost rises after about 200 s, when it needs 150 s more.
-  outcome = run_night([
-    Batch { name: "north", work: 500s, due_in: 1m },
+  outcome = run_night(Machine([
+    batch("north", 500s, 1m),
     Batch { name: "south", work: 100s, due_in: 500s, costs: :rising },
-  ])
-  expect outcome.jobs[1].finished_after is some(time) and time <= 500s
+  ]))
+  expect not outcome.late_jobs().has("south")
 }
 
 test "a job whose forecast turns late is warned of, and is slowed no more" {
   (outcome, _) = tasks.all(
-    () => run_night(with_rising_costs(260s), Rules { ..pausing, floor: each(none, 19) }),
+    () => run_night(Machine(with_rising_costs(260s)), Options { floor: each(none, 19) }),
     () => {
       while not Stdout.out.contains("warning: south is forecast to be") { _ = tasks.sleep(1s) }
       (signals, calls) = (Process.sent_signals.size, Exec.calls.size)
@@ -565,7 +411,7 @@ fn look_count() -> Int {
 
 test "a job runs for the rest of the round, even if the controller was held up in its pause" {
   _ = tasks.all(
-    () => run_night(three_districts()),
+    () => run_night(Machine(three_districts())),
     () => {
       while not is_paused(101) { _ = tasks.sleep(10ms) }
       looks_begun = look_count()
@@ -580,10 +426,10 @@ test "a job runs for the rest of the round, even if the controller was held up i
 }
 
 test "a job is measured for five rounds before it's lowered again, however many are behind" {
-  behind = ["north", "west"].map(name => Batch { name, work: 60s, due_in: 1m })
-  south = Batch { name: "south", work: 60s, due_in: 9h }
+  behind = ["north", "west"].map(name => batch(name, 60s, 1m))
+  south = batch("south", 60s, 9h)
   _ = tasks.all(
-    () => run_night(behind + [south], Rules { margin: 10s, pause: 0s, floor: 9 }),
+    () => run_night(Machine(behind + [south]), Options { pause: 0s, floor: 9 }),
     () => for calls in 1..=2 {
       while Exec.calls.size < calls { _ = tasks.sleep(step) }
       _ = tasks.sleep(24s)
@@ -597,8 +443,8 @@ test "a job is measured for five rounds before it's lowered again, however many 
 test "no priority is lowered for a job that never needs help for five rounds in a row" {
   // It sleeps for one round in four.
   north = Batch { name: "north", work: 60s, due_in: 1m, feed: Feed { period: 80, awake: 60 } }
-  south = Batch { name: "south", work: 90s, due_in: 9h }
-  outcome = run_night([north, south], Rules { ..pausing, floor: 9 })
+  south = batch("south", 90s, 9h)
+  outcome = run_night(Machine([north, south]), Options { floor: 9 })
   expect outcome.log.contains("pausing south") and outcome.jobs[1].task.nice == 0
 }
 
@@ -606,9 +452,9 @@ test "a job is paused just if that can't cost it its life, however it was starte
   launch: Launch,
 ) {
   set_time_limit(120s)
-  var machine = Machine.new(
+  var machine = Machine(
     [
-      Batch { name: "north", work: 20s, due_in: 35s },
+      batch("north", 20s, 35s),
       Batch { name: "south", work: 20s, due_in: 1h, crew: Crew { size: 1 } },
     ],
     Hardware {},
@@ -622,7 +468,7 @@ test "a job is paused just if that can't cost it its life, however it was starte
 
   is_at_risk = [first, worker].any(task => task.group == task.foreground)
     or fake_sessions.is_hung_up_if_stopped([first, worker], launchers)
-  log = run_night_on(machine).log
+  log = run_night(machine).log
   expect Process.sent_signals.is_empty() == is_at_risk
   expect log.count("won't be paused") == if is_at_risk { 1 } else { 0 }
 }
@@ -633,7 +479,7 @@ const nightly_script = FakeTask { pid: 11, parent: 10, group: 11, session: 10, f
 fn with_south_under_script(batches: [Batch], hardware: Hardware = Hardware {}) -> Machine {
   put(FakeTask { ..nightly_script, pid: 10, parent: 1, group: 10 })
   put(nightly_script)
-  var machine = Machine.new(batches, hardware)
+  var machine = Machine(batches, hardware)
   edit south = machine.jobs[1].task
   south = FakeTask {
     ..nightly_script,
@@ -648,7 +494,7 @@ fn with_south_under_script(batches: [Batch], hardware: Hardware = Hardware {}) -
 test "a job that can't be paused safely is warned of at once, and only once, unless none is" {
   batches = three_districts().map(batch => Batch { ..batch, work: 4m, due_in: 1h })
   pause = each(0s, 1s)
-  log = run_night_on(with_south_under_script(batches), Rules { ..pausing, pause }).log
+  log = run_night(with_south_under_script(batches), Options { pause }).log
   expect log.count("warning")
     == log.count(
       "09:00:00 warning: south won't be paused while it's in a terminal's foreground. "
@@ -659,27 +505,21 @@ test "a job that can't be paused safely is warned of at once, and only once, unl
 
 test "another job is paused in its place" {
   batches = three_districts().map(batch => Batch { ..batch, work: 90s })
-  outcome = run_night_on(with_south_under_script(batches, Hardware { processors: 2 }))
+  outcome = run_night(with_south_under_script(batches, Hardware { processors: 2 }))
   expect outcome.is_all_on_time and outcome.log.contains("pausing east at times, to help north")
   expect Process.sent_signals.all(signal => signal.pid == 102)
 }
 
 test "it's still helped" {
-  outcome = run_night_on(with_south_under_script([
-    Batch { name: "north", work: 30s, due_in: 1h },
-    Batch { name: "south", work: 30s, due_in: 52s },
-  ]))
+  outcome = run_night(with_south_under_script([batch("north", 30s, 1h), batch("south", 30s, 52s)]))
   expect outcome.is_all_on_time and outcome.log.contains("pausing north at times, to help south")
 }
 
 test "it's still lowered, and is paused once its script has ended" {
-  var machine = with_south_under_script([
-    Batch { name: "north", work: 100s, due_in: 110s },
-    Batch { name: "south", work: 100s, due_in: 1h },
-  ])
+  var machine = with_south_under_script([batch("north", 100s, 110s), batch("south", 100s, 1h)])
   machine.jobs[1].task.foreground = 10
   _ = tasks.all(
-    () => run_night_on(machine, Rules { ..pausing, floor: 3 }),
+    () => run_night(machine, Options { floor: 3 }),
     () => {
       _ = tasks.sleep(61s)
       expect Process.sent_signals.is_empty() and niceness(101) == 3
@@ -747,7 +587,7 @@ test "a job is paused just if no lock is between it and another, whenever the fi
   })
 
   (outcome, _) = tasks.all(
-    () => run_night(batches),
+    () => run_night(Machine(batches)),
     () => {
       _ = tasks.sleep(100ms * opened_after + 10ms)
       for at, user in users { user.begin(100 + at) }
@@ -772,21 +612,22 @@ test "a job is paused just if no lock is between it and another, whenever the fi
   expect outcome.late_jobs() == ["job0"]
 }
 
-// South has the most time to spare, so it's the first to be asked.
-fn run_with_lock(west_work: Duration, rules: Rules, processors: Size, pids: [Int]) -> Outcome {
-  open_files([0, 1].map(at => FakeDescriptor { pid: 101 + at, locked_by: pids[at] }))
+// South and west hold locks on one file, which those two processes took. South has the most time to
+// spare, so it's the first to be asked.
+fn with_lock(locked_by: [Int], west_work: Duration = 200s, processors: Size = 1) -> Machine {
+  open_files([0, 1].map(at => FakeDescriptor { pid: 101 + at, locked_by: locked_by[at] }))
   batches = [
     batch("north", 90s, 140s),
     batch("south", 200s, 9h),
     batch("west", west_work, 8h),
     batch("east", 200s, 7h),
   ]
-  run_night(batches, rules, Hardware { processors })
+  Machine(batches, Hardware { processors })
 }
 
 test "jobs that share a lock are warned of once, unless none is paused, and another gives" {
   pause = each(3.75s, 0s)
-  outcome = run_with_lock(200s, Rules { ..pausing, pause }, 2, [101, 102])
+  outcome = run_night(with_lock([101, 102], processors: 2), Options { pause })
   warning = "warning: south, west won't be paused while they share a lock on a file\n"
   expect outcome.log.count("lock") == outcome.log.count(warning) == if pause > 0s { 1 } else { 0 }
   expect outcome.log.contains("pausing east") == (pause > 0s)
@@ -795,14 +636,14 @@ test "jobs that share a lock are warned of once, unless none is paused, and anot
 }
 
 test "a job is paused once the other that shared its lock has ended" {
-  log = run_with_lock(20s, pausing, 1, [101, 102]).log
+  log = run_night(with_lock([101, 102], west_work: 20s)).log
   (earlier, later) = log.cut_text("west finished")
   expect earlier.contains("share a lock") and not earlier.contains("pausing south")
   expect later?.contains("pausing south") == true
 }
 
 test "a lock that jobs have inherited from their launcher doesn't spare them" {
-  log = run_with_lock(200s, pausing, 1, [9, 9]).log
+  log = run_night(with_lock([9, 9])).log
   expect log.contains("pausing south") and log.contains("pausing west") and not log.contains("lock")
 }
 
@@ -818,7 +659,7 @@ test "a job is brought in on time, whenever and however the log fails" (
     Outage { from: Clock.monotonic() + 5s * from, length: 5s * length, reason }
   })
 
-  outcome = run_night(three_districts(), Rules { ..pausing, floor: each(none, 3) })
+  outcome = run_night(Machine(three_districts()), Options { floor: each(none, 3) })
   expect outcome.is_all_on_time and outcome.jobs.all(job => not is_paused(job.task.pid))
   has_lost_lines = Holdups.print_failure.calls.any(call => call.result is some(some(_)))
   expect Stderr.write.calls.size == if has_lost_lines { 1 } else { 0 }
@@ -831,12 +672,12 @@ test "each warning that holds is given in the first round in which the log can b
   Holdups.outages = [Outage { from: Clock.monotonic(), length: 5s * rounds + 1s }]
   ProcessControl.signal_exact.answer_next(:failed(:denied))
   machine = with_south_under_script([
-    Batch { name: "north", work: 100s, due_in: 3m },
-    Batch { name: "south", work: 100s, due_in: 1h },
-    Batch { name: "east", work: 100s, due_in: 1h },
-    Batch { name: "west", work: 1s, due_in: 1s },
+    batch("north", 100s, 3m),
+    batch("south", 100s, 1h),
+    batch("east", 100s, 1h),
+    batch("west", 1s, 1s),
   ])
-  log = run_night_on(machine).log
+  log = run_night(machine).log
   for (warning, found_in) in [
     ("south won't be paused", 0),
     ("west finished", 1),
@@ -856,7 +697,7 @@ test "a warning that was lost isn't given later if it no longer holds" {
   var machine = with_south_under_script(three_districts())
   machine.jobs[1].task.foreground = 10
   (outcome, _) = tasks.all(
-    () => run_night_on(machine),
+    () => run_night(machine),
     () => {
       _ = tasks.sleep(7s)
       put(FakeTask { ..nightly_script, state: "Z" })
@@ -865,19 +706,7 @@ test "a warning that was lost isn't given later if it no longer holds" {
   expect outcome.log.contains("pausing south") and not outcome.log.contains("won't be paused")
 }
 
-const looking_ahead = Rules { margin: 2s, pause: 750ms, looks_ahead: true }
-
-// There's a table in every round from the fifth, so that none is spared the checks.
-fn run_ahead(batches: [Batch], rules: Rules = looking_ahead, processors: Size = 1) -> Outcome {
-  // A round is only four of the machine's steps, so each look has to come just after one.
-  sim.set_max_delay(0ms)
-  schedule = Schedule { interval: 1s, report_every: 0s }
-  run_night_on(Machine.new(batches, Hardware { processors }), rules, schedule, head_start: 1ms)
-}
-
-fn batch(name: Str, work: Duration, due_in: Duration = 200s) -> Batch {
-  Batch { name, work, due_in }
-}
+const looking_ahead = Options { ..by_the_second, looks_ahead: true }
 
 // A row of a table. `finish` is in seconds from the start.
 data Row { finish: Int, outlook: Text, at_this_share: Text }
@@ -907,7 +736,7 @@ fn Outcome.first_warned_of(self, name: Str) -> Int? {
 }
 
 test "a job that will have the processor to itself in time isn't warned of or helped" {
-  outcome = run_ahead([batch("north", 10s, 40s), batch("south", 30s, 50s)])
+  outcome = run_night(Machine([batch("north", 10s, 40s), batch("south", 30s, 50s)]), looking_ahead)
   rows = outcome.rows("south")
   expect rows[0] == Row { finish: 40, outlook: "9.9s to spare", at_this_share: "10.0s late" }
   expect rows.all(row => is_about(row.finish, 40))
@@ -916,13 +745,12 @@ test "a job that will have the processor to itself in time isn't warned of or he
 }
 
 test "unless the night doesn't look ahead" {
-  rules = Rules { ..looking_ahead, looks_ahead: false }
-  log = run_ahead([batch("north", 10s, 40s), batch("south", 30s, 50s)], rules).log
+  log = run_night(Machine([batch("north", 10s, 40s), batch("south", 30s, 50s)]), by_the_second).log
   expect log.contains("pausing north at times, to help south") and not log.contains("at this share")
 }
 
 test "a job that looks late at this share is paused for one with an early deadline" {
-  outcome = run_ahead([batch("north", 15s, 26s), batch("south", 30s, 58s)])
+  outcome = run_night(Machine([batch("north", 15s, 26s), batch("south", 30s, 58s)]), looking_ahead)
   expect outcome.log.contains("pausing south") and not outcome.log.contains("warning: south")
   expect outcome.is_all_on_time and outcome.jobs[1].finished_after is some(time) and time <= 47s
   expect outcome.rows("south").size > 35
@@ -930,8 +758,8 @@ test "a job that looks late at this share is paused for one with an early deadli
 }
 
 test "it isn't lowered, since it couldn't afford that with no gain" {
-  rules = Rules { ..looking_ahead, pause: 0s, floor: 10 }
-  outcome = run_ahead([batch("north", 15s, 26s), batch("south", 30s, 90s)], rules)
+  options = Options { ..looking_ahead, pause: 0s, floor: 10 }
+  outcome = run_night(Machine([batch("north", 15s, 26s), batch("south", 30s, 90s)]), options)
   expect Exec.calls.is_empty() and not outcome.is_all_on_time
   expect outcome.jobs[0].finished_after == 30s
 }
@@ -948,7 +776,7 @@ test "a program that isn't listed takes its part of what's freed in its group, a
   north = Batch { ..batch("north", 10s), confined_to: kept_off + 1, kept_off, autogroup: groups[0] }
   south = Batch { ..batch("south", 30s), confined_to: 1, autogroup: groups[1] }
   busy = Batch { ..south, name: "busy", work: 50s, is_listed: false, autogroup: groups[2] }
-  outcome = run_ahead([north, south, busy], processors: 2)
+  outcome = run_night(Machine([north, south, busy], Hardware { processors: 2 }), looking_ahead)
   expect outcome.rows("south").all(row => is_about(row.finish, finish))
   expect outcome.jobs[1].finished_after is some(time) and is_about(time.seconds(), finish)
 }
@@ -956,12 +784,12 @@ test "a program that isn't listed takes its part of what's freed in its group, a
 test "a program that can't be read doesn't end the night" {
   put(FakeTask { pid: 7 })
   Fs.write_file("/proc/7/task/7/schedstat", "nonsense")
-  expect run_ahead([batch("north", 5s)]).is_all_on_time
+  expect run_night(Machine([batch("north", 5s)]), looking_ahead).is_all_on_time
 }
 
 test "time that's freed in a session stays there while a job waits there" {
   south = Batch { ..batch("south", 30s), autogroup: 1 }
-  outcome = run_ahead([batch("north", 5s), batch("east", 40s), south])
+  outcome = run_night(Machine([batch("north", 5s), batch("east", 40s), south]), looking_ahead)
   for (name, finish) in [("north", 20), ("south", 60), ("east", 75)] {
     expect outcome.rows(name).all(row => is_about(row.finish, finish))
   }
@@ -969,34 +797,39 @@ test "time that's freed in a session stays there while a job waits there" {
 
 test "a job with no progress file isn't counted on to end" {
   north = Batch { ..batch("north", 10s, 40s), has_progress_file: false }
-  outcome = run_ahead([north, batch("south", 30s, 50s)])
+  outcome = run_night(Machine([north, batch("south", 30s, 50s)]), looking_ahead)
   expect outcome.rows("south")[0].finish == 60
   expect outcome.log.contains("09:00:05 warning: south is forecast to be 10.0s late")
 }
 
 test "nor is one that's wrapping up, unless it exits a moment after its last record" {
-  sim.set_max_delay(0ms)
   (wrap_up, warned_at) = each<(Duration, Int?)>((125ms, none), (30s, 40))
   north = Batch { ..batch("north", 20s), wrap_up }
-  machine = Machine.new([north, batch("south", 60s, 100s)], Hardware {})
-  expect run_night_on(machine, looking_ahead, head_start: 1ms).first_warned_of("south") == warned_at
+  machine = Machine([north, batch("south", 60s, 100s)])
+  options = Options { ..looking_ahead, interval: 5s, report_every: 10m }
+  expect run_night(machine, options).first_warned_of("south") == warned_at
 }
 
 test "when a job slips, one that counted on it is warned of" {
   north = Batch { ..batch("north", 10s, 40s), stall: 30s }
-  outcome = run_ahead([north, batch("south", 30s, 50s)])
+  outcome = run_night(Machine([north, batch("south", 30s, 50s)]), looking_ahead)
   expect outcome.first_warned_of("south") is some(seconds) and 10 < seconds <= 25
 }
 
 test "a job never gains beyond its speed alone" {
-  outcome = run_ahead([batch("north", 10s), batch("east", 10s), batch("south", 30s)], processors: 2)
+  outcome = run_night(
+    Machine([batch("north", 10s), batch("east", 10s), batch("south", 30s)], Hardware {
+      processors: 2,
+    }),
+    looking_ahead,
+  )
   expect outcome.rows("south")[0].finish < 45
   expect outcome.rows("south").all(row => row.finish >= 29)
 }
 
 test "a job that waits for a feed gains nothing" {
   south = Batch { ..batch("south", 5s), feed: Feed { period: 4 } }
-  rows = run_ahead([batch("north", 10s), south]).rows("south")
+  rows = run_night(Machine([batch("north", 10s), south]), looking_ahead).rows("south")
   expect rows.size > 10 and rows.all(row => row.outlook == row.at_this_share)
 }
 
@@ -1034,17 +867,11 @@ test "looking ahead makes no job late, whatever the processors, groups and other
     each.due_in = alone[at] * neighbors[at].drawn.urgency.percent / 100
   }
 
-  rules = Rules {
-    ..pausing,
-    margin: 2s,
-    floor: if has_floor { 9 } else { none },
-    looks_ahead: true,
-  }
+  options = Options { margin: 2s, floor: if has_floor { 9 } else { none }, looks_ahead: true }
 
-  for at, job in run_night(batches, rules, hardware).jobs {
-    if job.batch.is_listed and alone[at] <= job.batch.due_in {
-      expect job.finished_after is some(time) and time <= job.batch.due_in
-    }
+  late = run_night(Machine(batches, hardware), options).late_jobs()
+  for at, job in batches {
+    if job.is_listed and alone[at] <= job.due_in { expect not late.has(job.name) }
   }
 }
 
@@ -1061,7 +888,7 @@ test "on one processor, each job ends when it was first forecast to" (
     batches[3] = Batch { ..batches[3], work: 30s, is_listed: false }
   }
 
-  outcome = run_ahead(batches)
+  outcome = run_night(Machine(batches), looking_ahead)
   for job in outcome.jobs {
     time = job.finished_after else panic("all jobs end")
 
@@ -1079,16 +906,8 @@ test "a job doesn't give away time that it has only while another is paused" {
     batch("east", 100s, east_due),
     batch("south", 150s, south_due),
   ]
-  outcome = run_night(batches, Rules { ..pausing, margin: 2s, looks_ahead: true })
-  expect outcome.jobs[1..].all(job => job.finished_after is some(time) and time <= job.batch.due_in)
-}
-
-const at_this_share = Rules { ..looking_ahead, looks_ahead: false }
-
-fn Outcome.late_jobs(self) -> List<Text> {
-  @jobs
-    .filter(job => (job.finished_after else forever) > job.batch.due_in)
-    .map(job => copy job.batch.name)
+  outcome = run_night(Machine(batches), Options { margin: 2s, looks_ahead: true })
+  expect outcome.late_jobs() == ["north"]
 }
 
 test "jobs that would be on time stay so, while another is paused beside them" {
@@ -1098,20 +917,20 @@ test "jobs that would be on time stay so, while another is paused beside them" {
     batch("south", 15s, 105s),
     batch("west", 15s, 85s),
   ]
-  rules = each(at_this_share, Rules { ..at_this_share, floor: 10 }, looking_ahead)
-  outcome = run_ahead(batches, rules)
+  options = each(by_the_second, Options { ..by_the_second, floor: 10 }, looking_ahead)
+  outcome = run_night(Machine(batches), options)
   expect outcome.log.contains("pausing south") and outcome.late_jobs() == ["north"]
 }
 
 test "no job is made late for one that can't be on time" {
   batches = [batch("north", 60s, 12s), batch("east", 20s, 68s), batch("south", 30s, 112s)]
-  outcome = run_ahead(batches, at_this_share)
+  outcome = run_night(Machine(batches), by_the_second)
   expect outcome.late_jobs() == ["north"] and not outcome.is_all_on_time
 }
 
 test "jobs that have time to spare give it together" {
   batches = [batch("north", 10s, 22s), batch("east", 20s, 90s), batch("south", 20s, 90s)]
-  outcome = run_ahead(batches, at_this_share)
+  outcome = run_night(Machine(batches), by_the_second)
   expect outcome.log.contains("pausing east") and outcome.log.contains("pausing south")
   expect outcome.is_all_on_time
 }
@@ -1119,26 +938,25 @@ test "jobs that have time to spare give it together" {
 // North is late unless east gives too, and east has nothing to spare until south has been paused.
 test "a job gives the time that it has already gained from another's pauses" {
   batches = [batch("north", 15s, 32s), batch("east", 15s, 50s), batch("south", 15s, 200s)]
-  expect run_ahead(batches, at_this_share).is_all_on_time
+  expect run_night(Machine(batches), by_the_second).is_all_on_time
 }
 
 // South can only be lowered, and the other three can only be paused.
 test "a job isn't lowered on time that it has only while others are paused" {
   others = [1, 2, 3].map(autogroup => Batch { ..batch("job{autogroup}", 80s, 450s), autogroup })
   machine = with_south_under_script([batch("north", 150s, 1s), batch("south", 40s, 325s)] + others)
-  outcome = run_night_on(machine, Rules { ..at_this_share, pause: 3.75s, floor: 10 })
+  outcome = run_night(machine, Options { margin: 2s, floor: 10 })
   expect outcome.log.contains("pausing job1") and outcome.late_jobs() == ["north"]
 }
 
 // East sleeps for 20 s of each minute, so it's judged by its long-run share. Alone it takes 440 s.
 test "a job with phases doesn't count on time that it once had while others were paused" {
-  sim.set_max_delay(0ms)
   feed = Feed { period: 240, awake: 160 }
   east = Batch { ..batch("east", 60s, 472s), feed, crew: Crew { size: 1 } }
   others = ["a", "b", "c"].map(name => batch(name, 140s, 750s))
-  machine = Machine.new([batch("north", 300s, 1s), east] + others, Hardware {})
-  rules = Rules { ..pausing, margin: 20s, looks_ahead: each(true, false) }
-  outcome = run_night_on(machine, rules, head_start: 1ms)
+  machine = Machine([batch("north", 300s, 1s), east] + others)
+  options = Options { margin: 20s, looks_ahead: each(true, false), is_in_step: true }
+  outcome = run_night(machine, options)
   expect outcome.log.contains("pausing east") and outcome.late_jobs() == ["north"]
 }
 
@@ -1169,8 +987,8 @@ test "no job is made late, however many are slowed beside it and whenever that e
   alone = fake_machine.finishes_if_left_alone(batches, hardware)
   for at, giver in drawn { batches[at].due_in = alone[at] * (10 + giver.leeway) / 10 }
 
-  rules = Rules { ..pausing, margin: 2s, floor: if has_floor { 9 } else { none }, looks_ahead }
-  expect run_night(batches, rules, hardware).late_jobs() == ["north"]
+  options = Options { margin: 2s, floor: if has_floor { 9 } else { none }, looks_ahead }
+  expect run_night(Machine(batches, hardware), options).late_jobs() == ["north"]
 }
 
 // South is due after this part of the time that it takes with no controller.
@@ -1206,7 +1024,6 @@ test "lowering makes no job late, wherever Linux then moves it" (
   room: Room,
 ) {
   set_time_limit(120s)
-  sim.set_max_delay(0ms)
   hardware = Hardware { processors, has_queues: true }
   var batches: List<Batch> = [Batch { ..batch("north", 150s, 1s), nice: own.nice }]
   for at, rival in rivals[..processors - 1 + extra] {
@@ -1226,30 +1043,24 @@ test "lowering makes no job late, wherever Linux then moves it" (
   alone = fake_machine.finishes_if_left_alone(batches, hardware)
   batches[at].due_in = alone[at] * room.percent / 100
 
-  rules = Rules { margin: 1s, pause: 0s, floor: 19 }
-  schedule = Schedule { interval: 1s, report_every: 1h }
-  outcome = run_night_on(Machine.new(batches, hardware), rules, schedule, head_start: 1ms)
+  options = Options { ..by_the_second, margin: 1s, pause: 0s, floor: 19, report_every: 1h }
+  outcome = run_night(Machine(batches, hardware), options)
   expect not outcome.late_jobs().has("south")
 }
 
 test "on four processors, a job is lowered only as far as it can afford" {
-  sim.set_max_delay(0ms)
   (due_in, is_lowered_early) = each((95s, false), (108s, false), (1h, true))
   var batches = [0, 1, 2, 3].map(at => batch("job{at}", 150s, 165s))
   batches.insert(1, batch("south", 40s, due_in))
-  machine = Machine.new(batches, Hardware { processors: 4, has_queues: true })
-  rules = Rules { margin: 2s, pause: 0s, floor: 10 }
-  outcome = run_night_on(machine, rules, Schedule { interval: 1s, report_every: 1h }, 1ms)
+  machine = Machine(batches, Hardware { processors: 4, has_queues: true })
+  options = Options { ..by_the_second, pause: 0s, floor: 10, report_every: 1h }
+  outcome = run_night(machine, options)
   expect not outcome.late_jobs().has("south")
   expect outcome.log.lines().any(line => line.contains("lowered south") and line < "09:00:10")
     == is_lowered_early
 }
 
-fn run_with_alert(batches: [Batch], report_every: Duration = 1h) -> Outcome {
-  machine = Machine.new(batches, Hardware {})
-  rules = Rules { margin: 2s, pause: 750ms }
-  run_night_on(machine, rules, Schedule { interval: 1s, report_every }, alert: "./page")
-}
+const alerting = Options { ..by_the_second, report_every: 1h, has_alert: true, is_in_step: false }
 
 // The argument of each run so far.
 fn paged() -> List<Text> {
@@ -1280,15 +1091,17 @@ fn expect_four_warnings(lines: [Text]) {
 }
 
 test "nothing is passed on if there's no warning, whatever the jobs are called" {
-  outcome =
-    run_with_alert([batch(each("north", "warning: north"), 5s, 60s), batch("south", 5s, 60s)])
+  outcome = run_night(
+    Machine([batch(each("north", "warning: north"), 5s, 60s), batch("south", 5s, 60s)]),
+    alerting,
+  )
   expect outcome.is_all_on_time and not outcome.has_failed_alerts and paged() == []
 }
 
 test "each warning is passed on as it's given, without waiting for an earlier run" {
   Exec.register("./page", Script { steps: [:sleep(each(0s, 29s))] })
   (outcome, _) = tasks.all(
-    () => run_with_alert(late_north()),
+    () => run_night(Machine(late_north()), alerting),
     () => {
       _ = tasks.sleep(6s)
       expect paged().size == 2
@@ -1299,7 +1112,11 @@ test "each warning is passed on as it's given, without waiting for an earlier ru
 }
 
 test "so is each repeat, and no other line" {
-  outcome = run_with_alert(late_north() + [batch("south", 5s)], report_every: 3s)
+  outcome = run_night(Machine(late_north() + [batch("south", 5s)]), Options {
+    ..alerting,
+    report_every: 3s,
+  })
+
   expect paged() == outcome.warnings() and paged().count(line => line.contains("was due")) > 1
   expect outcome.log.contains("forecasts") and outcome.log.contains("pausing south")
 }
@@ -1307,7 +1124,7 @@ test "so is each repeat, and no other line" {
 test "the warning that a process couldn't be resumed is passed on" {
   ProcessControl.signal_exact.answer_next(:done)
   ProcessControl.signal_exact.answer_next(:failed(:denied))
-  outcome = run_with_alert(late_north() + [batch("south", 5s)])
+  outcome = run_night(Machine(late_north() + [batch("south", 5s)]), alerting)
   expect paged() == outcome.warnings() and outcome.log.contains("couldn't be resumed")
 }
 
@@ -1318,7 +1135,7 @@ test "each run that fails is logged, and the later warnings are still passed on"
     (Script { steps: [:sleep(31s)], ignores_signals: true }, "took over 30s, and was ended"),
   )
   Exec.register("./page", script)
-  outcome = run_with_alert(late_north())
+  outcome = run_night(Machine(late_north()), alerting)
   expect_four_warnings(paged())
   expect paged() == outcome.warnings() and outcome.has_failed_alerts
   expect outcome.alert_failures() == List.filled(4, "./page {why}")
@@ -1326,7 +1143,7 @@ test "each run that fails is logged, and the later warnings are still passed on"
 
 test "runs that hang delay no help, and a failure is logged by the next round" {
   Exec.register("./page", Script { steps: [:sleep(1h)] })
-  outcome = run_with_alert(three_districts())
+  outcome = run_night(Machine(three_districts()), alerting)
   expect outcome.is_all_on_time and not outcome.log.contains("held up")
   failure = outcome.log.lines().first_where(line => line.contains(alert_failed)) else panic("none")
   expect paged()[0].starts_with("09:00:10") and "09:00:40" < failure < "09:00:42"
@@ -1334,7 +1151,7 @@ test "runs that hang delay no help, and a failure is logged by the next round" {
 
 test "each warning is passed on once, though the log takes none of them" {
   Holdups.outages = [Outage { from: Clock.monotonic(), length: 1h }]
-  outcome = run_with_alert(late_north())
+  outcome = run_night(Machine(late_north()), alerting)
   expect_four_warnings(paged())
   expect outcome.log == "" and not outcome.has_failed_alerts
 }
@@ -1352,7 +1169,11 @@ test "the same lines are passed on, and each failure is told, whenever the log f
   })
 
   // West ends late, and north is overdue from 12 s until it ends, after the last outage.
-  outcome = run_with_alert([batch("north", 55s, 11.5s), batch("west", 1s, 1s)], report_every: 7s)
+  outcome = run_night(Machine([batch("north", 55s, 11.5s), batch("west", 1s, 1s)]), Options {
+    ..alerting,
+    report_every: 7s,
+  })
+
   overdue = paged().filter(line => line.contains("north was due"))
   expect overdue.map(line => seconds_at(line[..8]))
     == [12, 19, 26, 33, 40, 47, 54].map(at => some(at))
