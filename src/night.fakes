@@ -148,6 +148,8 @@ pub const by_the_second = Options {
   is_in_step: true,
 }
 
+pub const looking_ahead = Options { ..by_the_second, looks_ahead: true }
+
 fn control(listed: [Job], options: Options) -> Verdict {
   Options { margin, pause, floor, looks_ahead, interval, report_every, .. } = options
   rules = Rules { margin, pause, floor, looks_ahead }
@@ -184,4 +186,24 @@ pub fn Outcome.late_jobs(self) -> List<Text> {
   @jobs
     .filter(job => (job.finished_after else forever) > job.batch.due_in)
     .map(job => copy job.batch.name)
+}
+
+// A row of a table. `finish` is in seconds from the start.
+pub data Row { finish: Int, outlook: Text, at_this_share: Text }
+
+pub fn seconds_at(time: Str) -> Int? {
+  ["09", minutes, seconds] = time.split(':').list() else return none
+  60 * (try minutes.to_int()) + (try seconds.to_int())
+}
+
+// Leaves out the rows with no forecast.
+pub fn Outcome.rows(self, name: Str) -> List<Row> {
+  @log.lines().filter(line => line.starts_with("  {name} ")).filter_map(line => {
+    cells = line.split_text("  ").map(cell => cell.trim()).filter(cell => not cell.is_empty())
+    Row {
+      finish: try seconds_at(cells[7]),
+      outlook: cells[9],
+      at_this_share: cells.get(10) else "",
+    }
+  })
 }

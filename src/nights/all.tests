@@ -5,11 +5,17 @@ import system { FsError }
 import tasks
 import unix { Process, ProcessControl, Stderr }
 import ../fake_machine { Batch, Crew, Feed, Hardware, Machine, step }
-import ../night { Options, Outcome, batch, by_the_second, is_paused, niceness, run_night }
-import ../proc { Nice }
 import ../fake_proc { FakeDescriptor, FakeTask, put }
 import ../fake_sessions { Launch }
 import ../holdups { Holdup, Holdups, Outage }
+import ../night {
+  Options, Outcome, Row, batch, by_the_second, is_paused, looking_ahead, niceness, run_night,
+  seconds_at,
+}
+import ../proc { Nice }
+import ./setups {
+  Few, Rounds, Steps, TensOfSeconds, nightly_script, three_districts, with_south_under_script,
+}
 
 with night
 
@@ -30,11 +36,6 @@ test "a job that's late for another reason is warned of as that" {
   outcome = run_night(Machine([Batch { name: "north", work: 10s, due_in: 80s, is_blocked: true }]))
   expect outcome.log.contains("late, and is waiting on something other than processors")
   expect not outcome.log.contains("can't fit")
-}
-
-// Left alone, north would take three minutes.
-fn three_districts() -> List<Batch> {
-  [batch("north", 60s, 2m), batch("south", 60s, 10m), batch("east", 60s, 5m)]
 }
 
 test "pauses bring in a job that would have been late" {
@@ -143,7 +144,6 @@ test "a job whose priority can't be lowered is still paused" {
   expect outcome.is_all_on_time and outcome.log.count("priority of south can't be lowered") == 1
 }
 
-type TensOfSeconds = Int where 1 <= it <= 8
 type Deadline = Int where 1 <= it <= 40
 data District { work: TensOfSeconds, due: Deadline }
 
@@ -172,7 +172,6 @@ test "no job that would have been on time is made late" (
 }
 
 type CrewSize = Int where 1 <= it <= 12
-type Steps = Int where 1 <= it <= 6
 
 test "no job is slowed for one that's mostly asleep, whatever its workers" (
   size: CrewSize,
@@ -206,8 +205,6 @@ test "a job that always wants a processor is brought in on time, whatever its wo
   ]))
   expect outcome.is_all_on_time and not outcome.log.contains("something")
 }
-
-type Few = Int where 1 <= it <= 4
 
 // A job is due after this part of the time that it takes with no controller.
 table Urgency | percent: Int {
@@ -473,24 +470,6 @@ test "a job is paused just if that can't cost it its life, however it was starte
   expect log.count("won't be paused") == if is_at_risk { 1 } else { 0 }
 }
 
-// South is started by a script, which is in its terminal's foreground.
-const nightly_script = FakeTask { pid: 11, parent: 10, group: 11, session: 10, foreground: 11 }
-
-fn with_south_under_script(batches: [Batch], hardware: Hardware = Hardware {}) -> Machine {
-  put(FakeTask { ..nightly_script, pid: 10, parent: 1, group: 10 })
-  put(nightly_script)
-  var machine = Machine(batches, hardware)
-  edit south = machine.jobs[1].task
-  south = FakeTask {
-    ..nightly_script,
-    pid: south.pid,
-    parent: nightly_script.pid,
-    allowed: south.allowed,
-  }
-
-  machine
-}
-
 test "a job that can't be paused safely is warned of at once, and only once, unless none is" {
   batches = three_districts().map(batch => Batch { ..batch, work: 4m, due_in: 1h })
   pause = each(0s, 1s)
@@ -647,8 +626,6 @@ test "a lock that jobs have inherited from their launcher doesn't spare them" {
   expect log.contains("pausing south") and log.contains("pausing west") and not log.contains("lock")
 }
 
-type Rounds = Int where 0 <= it <= 24
-
 test "a job is brought in on time, whenever and however the log fails" (
   outages: [(Rounds, Rounds, FsError); 2],
   does_stderr_fail: Bool,
@@ -704,28 +681,6 @@ test "a warning that was lost isn't given later if it no longer holds" {
     },
   )
   expect outcome.log.contains("pausing south") and not outcome.log.contains("won't be paused")
-}
-
-const looking_ahead = Options { ..by_the_second, looks_ahead: true }
-
-// A row of a table. `finish` is in seconds from the start.
-data Row { finish: Int, outlook: Text, at_this_share: Text }
-
-fn seconds_at(time: Str) -> Int? {
-  ["09", minutes, seconds] = time.split(':').list() else return none
-  60 * (try minutes.to_int()) + (try seconds.to_int())
-}
-
-// Leaves out the rows with no forecast.
-fn Outcome.rows(self, name: Str) -> List<Row> {
-  @log.lines().filter(line => line.starts_with("  {name} ")).filter_map(line => {
-    cells = line.split_text("  ").map(cell => cell.trim()).filter(cell => not cell.is_empty())
-    Row {
-      finish: try seconds_at(cells[7]),
-      outlook: cells[9],
-      at_this_share: cells.get(10) else "",
-    }
-  })
 }
 
 fn is_about(seconds: Int, expected: Int) -> Bool { (seconds - expected).abs() <= 1 }

@@ -1,0 +1,32 @@
+// What the nights of several subjects have in common. src/night.fakes runs a night.
+import ../fake_machine { Batch, Hardware, Machine }
+import ../fake_proc { FakeTask, put }
+import ../night { batch }
+
+pub type Few = Int where 1 <= it <= 4
+pub type Steps = Int where 1 <= it <= 6
+pub type TensOfSeconds = Int where 1 <= it <= 8
+pub type Rounds = Int where 0 <= it <= 24
+
+// Left alone, north would take three minutes.
+pub fn three_districts() -> List<Batch> {
+  [batch("north", 60s, 2m), batch("south", 60s, 10m), batch("east", 60s, 5m)]
+}
+
+// South is started by a script, which is in its terminal's foreground.
+pub const nightly_script = FakeTask { pid: 11, parent: 10, group: 11, session: 10, foreground: 11 }
+
+pub fn with_south_under_script(batches: [Batch], hardware: Hardware = Hardware {}) -> Machine {
+  put(FakeTask { ..nightly_script, pid: 10, parent: 1, group: 10 })
+  put(nightly_script)
+  var machine = Machine(batches, hardware)
+  edit south = machine.jobs[1].task
+  south = FakeTask {
+    ..nightly_script,
+    pid: south.pid,
+    parent: nightly_script.pid,
+    allowed: south.allowed,
+  }
+
+  machine
+}
