@@ -6,6 +6,7 @@ import ../night { batch }
 pub type Few = Int where 1 <= it <= 4
 pub type Steps = Int where 1 <= it <= 6
 pub type TensOfSeconds = Int where 1 <= it <= 8
+pub type Autogroup = Int where 0 <= it <= 2
 pub type Rounds = Int where 0 <= it <= 24
 
 // Left alone, north would take three minutes.
