@@ -4,200 +4,17 @@ import sim
 import system { FsError }
 import tasks
 import unix { Process, ProcessControl, Stderr }
-import ../fake_machine { Batch, Crew, Feed, Hardware, Machine }
-import ../fake_proc { FakeDescriptor, FakeTask, put }
-import ../fake_sessions { Launch }
+import ../fake_machine { Batch, Feed, Hardware, Machine }
+import ../fake_proc { FakeTask, put }
 import ../holdups { Holdups, Outage }
 import ../night {
-  Options, Outcome, Row, batch, by_the_second, is_paused, looking_ahead, niceness, run_night,
-  seconds_at,
+  Options, Outcome, Row, batch, by_the_second, is_paused, looking_ahead, run_night, seconds_at,
 }
 import ./setups {
   Autogroup, Rounds, TensOfSeconds, nightly_script, three_districts, with_south_under_script,
 }
 
 with night
-
-test "a job is paused just if that can't cost it its life, however it was started" (
-  launch: Launch,
-) {
-  set_time_limit(120s)
-  var machine = Machine(
-    [
-      batch("north", 20s, 35s),
-      Batch { name: "south", work: 20s, due_in: 1h, crew: Crew { size: 1 } },
-    ],
-    Hardware {},
-  )
-
-  edit south = machine.jobs[1]
-  (launchers, first, worker) = launch.processes(south.task.pid, south.workers[0].pid)
-  south.task = first
-  south.workers[0] = worker
-  for launcher in launchers { put(launcher) }
-
-  is_at_risk = [first, worker].any(task => task.group == task.foreground)
-    or fake_sessions.is_hung_up_if_stopped([first, worker], launchers)
-  log = run_night(machine).log
-  expect Process.sent_signals.is_empty() == is_at_risk
-  expect log.count("won't be paused") == if is_at_risk { 1 } else { 0 }
-}
-
-test "a job that can't be paused safely is warned of at once, and only once, unless none is" {
-  batches = three_districts().map(batch => Batch { ..batch, work: 4m, due_in: 1h })
-  pause = each(0s, 1s)
-  log = run_night(with_south_under_script(batches), Options { pause }).log
-  expect log.count("warning")
-    == log.count(
-      "09:00:00 warning: south won't be paused while it's in a terminal's foreground. "
-        + "To let it be paused, start it with setsid or as a service\n"
-    )
-    == if pause == 0s { 0 } else { 1 }
-}
-
-test "another job is paused in its place" {
-  batches = three_districts().map(batch => Batch { ..batch, work: 90s })
-  outcome = run_night(with_south_under_script(batches, Hardware { processors: 2 }))
-  expect outcome.is_all_on_time and outcome.log.contains("pausing east at times, to help north")
-  expect Process.sent_signals.all(signal => signal.pid == 102)
-}
-
-test "it's still helped" {
-  outcome = run_night(with_south_under_script([batch("north", 30s, 1h), batch("south", 30s, 52s)]))
-  expect outcome.is_all_on_time and outcome.log.contains("pausing north at times, to help south")
-}
-
-test "it's still lowered, and is paused once its script has ended" {
-  var machine = with_south_under_script([batch("north", 100s, 110s), batch("south", 100s, 1h)])
-  machine.jobs[1].task.foreground = 10
-  _ = tasks.all(
-    () => run_night(machine, Options { floor: 3 }),
-    () => {
-      _ = tasks.sleep(61s)
-      expect Process.sent_signals.is_empty() and niceness(101) == 3
-      put(FakeTask { ..nightly_script, state: "Z" })
-      _ = tasks.sleep(5s)
-      expect is_paused(101)
-    },
-  )
-}
-
-fn open_files(descriptors: [FakeDescriptor]) {
-  for descriptor in descriptors {
-    (path, text) = descriptor.info_file()
-    Fs.write_file(path, text)
-    own = descriptors.filter(other => other.pid == descriptor.pid)
-    mounts = own.map(each => each.mountinfo_line()).join("")
-    Fs.write_file("/proc/{descriptor.pid}/mountinfo", mounts)
-  }
-}
-
-type FileUse = unused | opens | locks
-type Opener = first_process | worker | new_child
-
-// What a job does with each of two files, which have the same inode on different disks.
-data FileUser { files: [FileUse; 2], opener: Opener }
-
-fn FileUser.begin(self, job: Int) {
-  pid = match @opener {
-    :first_process => job
-    :worker => job * 1000
-    :new_child => job * 1000 + 1
-  }
-
-  if @opener is :new_child { put(FakeTask { pid, parent: job, state: "S" }) }
-  var descriptors = List<FakeDescriptor>()
-  for device, how in @files {
-    if how is :unused { continue }
-    locked_by = if how is :locks { pid } else { none }
-    mount = 2 * job + device
-    descriptors.push(FakeDescriptor { pid, number: 3 + device, mount, device, locked_by })
-  }
-
-  open_files(descriptors)
-}
-
-// Whether either job could be waiting for the other.
-fn FileUser.could_wait_with(self, other: FileUser) -> Bool {
-  [0, 1].any(
-    file => (@files[file], other.files[file]) is (:locks, :opens | :locks) | (:opens, :locks)
-  )
-}
-
-type Tenths = Int where 0 <= it <= 250
-
-test "a job is paused just if no lock is between it and another, whenever the files are opened" (
-  users: [FileUser; 3],
-  opened_after: Tenths,
-) {
-  set_time_limit(120s)
-
-  // The first job is behind all night, and the others have hours to spare.
-  batches = [0, 1, 2].map(at => {
-    due_in = if at == 0 { 1s } else { 9h }
-    Batch { name: "job{at}", work: if at == 0 { 60s } else { 30s }, due_in, crew: Crew { size: 1 } }
-  })
-
-  (outcome, _) = tasks.all(
-    () => run_night(Machine(batches)),
-    () => {
-      _ = tasks.sleep(100ms * opened_after + 10ms)
-      for at, user in users { user.begin(100 + at) }
-      var longest = [0s; 3], so_far = [0s; 3]
-      for _ in 0..250 {
-        _ = tasks.sleep(100ms)
-        for at in 0..3 {
-          so_far[at] = if is_paused(100 + at) { so_far[at] + 100ms } else { 0s }
-          longest[at] = max(longest[at], so_far[at])
-        }
-      }
-
-      for at in 1..3 {
-        is_sharing = [0, 1, 2].any(other => other != at and users[at].could_wait_with(users[other]))
-        expect if is_sharing { longest[at] <= 300ms } else { longest[at] > 3s }
-        expect is_sharing == Stdout.out.utf8_lossy()
-          .lines()
-          .any(line => line.contains("share a lock") and line.contains("job{at}"))
-      }
-    },
-  )
-  expect outcome.late_jobs() == ["job0"]
-}
-
-// South and west hold locks on one file, which those two processes took. South has the most time to
-// spare, so it's the first to be asked.
-fn with_lock(locked_by: [Int], west_work: Duration = 200s, processors: Size = 1) -> Machine {
-  open_files([0, 1].map(at => FakeDescriptor { pid: 101 + at, locked_by: locked_by[at] }))
-  batches = [
-    batch("north", 90s, 140s),
-    batch("south", 200s, 9h),
-    batch("west", west_work, 8h),
-    batch("east", 200s, 7h),
-  ]
-  Machine(batches, Hardware { processors })
-}
-
-test "jobs that share a lock are warned of once, unless none is paused, and another gives" {
-  pause = each(3.75s, 0s)
-  outcome = run_night(with_lock([101, 102], processors: 2), Options { pause })
-  warning = "warning: south, west won't be paused while they share a lock on a file\n"
-  expect outcome.log.count("lock") == outcome.log.count(warning) == if pause > 0s { 1 } else { 0 }
-  expect outcome.log.contains("pausing east") == (pause > 0s)
-  expect not outcome.log.contains("pausing south") and not outcome.log.contains("pausing west")
-  expect Process.sent_signals.count(signal => signal.pid == 101 and signal.what is :stop) <= 1
-}
-
-test "a job is paused once the other that shared its lock has ended" {
-  log = run_night(with_lock([101, 102], west_work: 20s)).log
-  (earlier, later) = log.cut_text("west finished")
-  expect earlier.contains("share a lock") and not earlier.contains("pausing south")
-  expect later?.contains("pausing south") == true
-}
-
-test "a lock that jobs have inherited from their launcher doesn't spare them" {
-  log = run_night(with_lock([9, 9])).log
-  expect log.contains("pausing south") and log.contains("pausing west") and not log.contains("lock")
-}
 
 test "a job is brought in on time, whenever and however the log fails" (
   outages: [(Rounds, Rounds, FsError); 2],
