@@ -1,73 +1,15 @@
-// These tests run whole nights on a simulated machine.
+// With --alert, each warning is passed on once, or else the failure is logged.
 import exec { Script }
 import sim
 import system { FsError }
 import tasks
-import unix { ProcessControl, Stderr }
+import unix { ProcessControl }
 import ../fake_machine { Batch, Machine }
-import ../fake_proc { FakeTask, put }
 import ../holdups { Holdups, Outage }
-import ../night { Options, Outcome, batch, by_the_second, is_paused, run_night, seconds_at }
-import ./setups { Rounds, nightly_script, three_districts, with_south_under_script }
+import ../night { Options, Outcome, batch, by_the_second, run_night, seconds_at }
+import ./setups { Rounds, three_districts }
 
 with night
-
-test "a job is brought in on time, whenever and however the log fails" (
-  outages: [(Rounds, Rounds, FsError); 2],
-  does_stderr_fail: Bool,
-) {
-  set_time_limit(120s)
-  Stderr.fails = does_stderr_fail
-  Holdups.outages = outages.map(((from, length, reason)) => {
-    Outage { from: Clock.monotonic() + 5s * from, length: 5s * length, reason }
-  })
-
-  outcome = run_night(Machine(three_districts()), Options { floor: each(none, 3) })
-  expect outcome.is_all_on_time and outcome.jobs.all(job => not is_paused(job.task.pid))
-  has_lost_lines = Holdups.print_failure.calls.any(call => call.result is some(some(_)))
-  expect Stderr.write.calls.size == if has_lost_lines { 1 } else { 0 }
-}
-
-test "each warning that holds is given in the first round in which the log can be written" (
-  rounds: Rounds,
-) {
-  set_time_limit(120s)
-  Holdups.outages = [Outage { from: Clock.monotonic(), length: 5s * rounds + 1s }]
-  ProcessControl.signal_exact.answer_next(:failed(:denied))
-  machine = with_south_under_script([
-    batch("north", 100s, 3m),
-    batch("south", 100s, 1h),
-    batch("east", 100s, 1h),
-    batch("west", 1s, 1s),
-  ])
-  log = run_night(machine).log
-  for (warning, found_in) in [
-    ("south won't be paused", 0),
-    ("west finished", 1),
-    ("east can't be paused", 5),
-    ("north is forecast to be", 5),
-  ] {
-    line = log.lines().first_where(each => each.contains(warning)) else panic("no {warning}")
-    seconds = 5 * max(rounds + 1, found_in)
-    expect log.count(warning) == 1 and line < "09:0{seconds / 60}:{(seconds % 60 + 5).zero_pad(2)}"
-  }
-
-  expect not log.contains("watching")
-}
-
-test "a warning that was lost isn't given later if it no longer holds" {
-  Holdups.outages = [Outage { from: Clock.monotonic(), length: 12s }]
-  var machine = with_south_under_script(three_districts())
-  machine.jobs[1].task.foreground = 10
-  (outcome, _) = tasks.all(
-    () => run_night(machine),
-    () => {
-      _ = tasks.sleep(7s)
-      put(FakeTask { ..nightly_script, state: "Z" })
-    },
-  )
-  expect outcome.log.contains("pausing south") and not outcome.log.contains("won't be paused")
-}
 
 const alerting = Options { ..by_the_second, report_every: 1h, has_alert: true, is_in_step: false }
 
@@ -120,7 +62,7 @@ test "each warning is passed on as it's given, without waiting for an earlier ru
   expect paged() == outcome.warnings() and not outcome.has_failed_alerts
 }
 
-test "so is each repeat, and no other line" {
+test "each repeat of a warning is passed on, and no other line is" {
   outcome = run_night(Machine(late_north() + [batch("south", 5s)]), Options {
     ..alerting,
     report_every: 3s,
