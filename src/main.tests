@@ -102,6 +102,17 @@ test "a job that has already ended is judged by its last report" with scenarios 
   })
 }
 
+test "a relative progress path starts at the working folder, not the jobs file's" with scenarios {
+  with_tool(() => {
+    write_file("lists/jobs.json", "[{north.replace("900", "10").replace(`"n"`, `"done"`)}]")
+    wait(500ms)
+    write_file("done", "10")
+    write_file("lists/done", "3")
+    outcome = run_command("run lists/jobs.json --interval 1s --margin 2s")
+    expect outcome.exit_code == 0 and outcome.stdout.contains("north finished with 59m59s to spare")
+  })
+}
+
 test "a jobs file with a mistake is refused" with scenarios {
   with_tool(() => {
     expect refusal("[]") == "meter-batches: there are no jobs\n"

@@ -32,7 +32,11 @@ with Fs, Disk, Disks, FileInfo, FileControl = FakeDisk.new(),
 
 fn publish(job: Running) {
   for task in job.tasks() { put(task) }
-  if job.batch.has_progress_file { Fs.write_file(job.batch.name, "{job.reported()}\n") }
+  if not job.batch.has_progress_file { return }
+
+  // A job keeps its file open, so it goes on writing to one that a test has moved aside.
+  moved = "{job.batch.name}.moved"
+  Fs.write_file(if Fs.files.has(moved) { moved } else { job.batch.name }, "{job.reported()}\n")
 }
 
 // The machine follows the signals that have been sent so far, and the calls of renice.
@@ -189,7 +193,7 @@ pub fn Outcome.late_jobs(self) -> List<Text> {
 }
 
 // A row of a table. `finish` is in seconds from the start.
-pub data Row { finish: Int, outlook: Text, at_this_share: Text }
+pub data Row { waits_for: Text, finish: Int, outlook: Text, at_this_share: Text }
 
 pub fn seconds_at(time: Str) -> Int? {
   ["09", minutes, seconds] = time.split(':').list() else return none
@@ -201,6 +205,7 @@ pub fn Outcome.rows(self, name: Str) -> List<Row> {
   @log.lines().filter(line => line.starts_with("  {name} ")).filter_map(line => {
     cells = line.split_text("  ").map(cell => cell.trim()).filter(cell => not cell.is_empty())
     Row {
+      waits_for: cells[4],
       finish: try seconds_at(cells[7]),
       outlook: cells[9],
       at_this_share: cells.get(10) else "",

@@ -134,3 +134,14 @@ test "no job is slowed for one that's mostly asleep, whatever its workers" (
   south = batch("south", 60s, 1h)
   expect_to_wait_on_something_else(run_night(Machine([north, south]), Options { floor: 10 }))
 }
+
+test "a late job that has a processor to itself slows nobody" {
+  north = Batch { ..batch("north", 20s, 12s), confined_to: 1 }
+  south = Batch { ..batch("south", 100s, 3000s), kept_off: 1 }
+  machine = Machine([north, south], Hardware { processors: 2 })
+  outcome = run_night(machine, Options { ..by_the_second, floor: 10, report_every: 10m })
+  expect outcome.rows("north").map(row => row.waits_for) == ["nothing"]
+  warning = outcome.log.lines().first_where(line => line.contains("north is forecast to be"))
+  expect warning?.ends_with("and already has all the processor time that it can use") == true
+  expect Process.sent_signals.is_empty() and Exec.calls.is_empty()
+}

@@ -3,7 +3,8 @@ import tasks
 import unix { Process }
 import ../fake_machine { Batch, Crew, Hardware, Machine }
 import ../fake_proc { FakeDescriptor, FakeTask, put }
-import ../night { Options, batch, is_paused, run_night }
+import ../night { Options, batch, by_the_second, is_paused, niceness, run_night }
+import ./setups { hopeless_north }
 
 with night
 
@@ -122,4 +123,28 @@ test "a job is paused once the other that shared its lock has ended" {
 test "a lock that jobs have inherited from their launcher doesn't spare them" {
   log = run_night(with_lock([9, 9])).log
   expect log.contains("pausing south") and log.contains("pausing west") and not log.contains("lock")
+}
+
+test "a job that shares a lock is still lowered" {
+  open_files([FakeDescriptor { pid: 101, locked_by: 101 }, FakeDescriptor { pid: 102 }])
+  batches = [
+    Batch { ..hopeless_north(), confined_to: 1 },
+    Batch { ..batch("south", 100s, 3000s), confined_to: 1 },
+    Batch { ..batch("west", 100s, 3000s), kept_off: 1 },
+  ]
+  machine = Machine(batches, Hardware { processors: 2 })
+  (outcome, _) = tasks.all(
+    () => run_night(machine, Options { ..by_the_second, floor: 6 }),
+    () => {
+      _ = tasks.sleep(22s)
+      expect niceness(101) == 6
+
+      // Until west ends, south's only pause is the one in which the lock was found.
+      _ = tasks.sleep(77s)
+      expect Process.sent_signals.map(signal => signal.pid) == [101, 101]
+    },
+  )
+  expect outcome.log.count("south, west won't be paused while they share a lock") == 1
+  expect Exec.calls.filter(words => words[0] == "renice").map(words => words[2..].join(" "))
+    == ["3 --pid 101", "6 --pid 101"]
 }

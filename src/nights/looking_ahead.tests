@@ -19,7 +19,13 @@ fn Outcome.first_warned_of(self, name: Str) -> Int? {
 test "a job that will have the processor to itself in time isn't warned of or helped" {
   outcome = run_night(Machine([batch("north", 10s, 40s), batch("south", 30s, 50s)]), looking_ahead)
   rows = outcome.rows("south")
-  expect rows[0] == Row { finish: 40, outlook: "9.9s to spare", at_this_share: "10.0s late" }
+  expect rows[0] == Row {
+    waits_for: "processors",
+    finish: 40,
+    outlook: "9.9s to spare",
+    at_this_share: "10.0s late",
+  }
+
   expect rows.all(row => is_about(row.finish, 40))
   expect outcome.is_all_on_time and not outcome.log.contains("warning")
   expect Process.sent_signals.is_empty()

@@ -1,7 +1,8 @@
 // What the nights of several subjects have in common. src/night.fakes runs a night.
+import tasks
 import ../fake_machine { Batch, Hardware, Machine }
 import ../fake_proc { FakeTask, put }
-import ../night { batch }
+import ../night { batch, is_paused }
 
 pub type Few = Int where 1 <= it <= 4
 pub type Steps = Int where 1 <= it <= 6
@@ -12,6 +13,24 @@ pub type Rounds = Int where 0 <= it <= 24
 // Left alone, north would take three minutes.
 pub fn three_districts() -> List<Batch> {
   [batch("north", 60s, 2m), batch("south", 60s, 10m), batch("east", 60s, 5m)]
+}
+
+// It can't be on time, so it needs help all night.
+pub fn hopeless_north() -> Batch { batch("north", 100s, 1m) }
+
+// Watches a process for that long, and returns the length of each pause that begins in that time.
+pub fn pause_lengths(pid: Int, time: Duration) -> List<Duration> {
+  end = Clock.monotonic() + time
+  while is_paused(pid) { _ = tasks.sleep(10ms) }
+  var lengths = List<Duration>()
+  while Clock.monotonic() < end {
+    since = Clock.monotonic()
+    while is_paused(pid) { _ = tasks.sleep(10ms) }
+    if Clock.monotonic() - since >= 10ms { lengths.push(Clock.monotonic() - since) }
+    _ = tasks.sleep(10ms)
+  }
+
+  lengths
 }
 
 // South is started by a script, which is in its terminal's foreground.
