@@ -1,8 +1,9 @@
 // The loop that looks at the jobs in each round, until they've all ended.
 import system
 import tasks
-import zone { Zone }
+import zone
 import ./alerts { Failures, Unsent }
+import ./announcer { Announcer }
 import ./capacity { Capacity }
 import ./census { Census }
 import ./dangers
@@ -11,7 +12,6 @@ import ./glances { Seen }
 import ./jobs { Job }
 import ./linux
 import ./locks { Party }
-import ./logbook { Logbook }
 import ./lookahead
 import ./looks { Look, Reading, Subject }
 import ./meter
@@ -31,13 +31,11 @@ pub data Verdict { is_all_on_time: Bool, has_lost_lines: Bool, has_failed_alerts
 
 // `all` has the machine's processes at the last look. `booted` is worked out once, so that setting
 // the clock back can't make an old count look new. `misses` has a warning for each job that has
-// ended late or incomplete. There's a `census` only if the night looks ahead. `failed_alerts` has
-// the reasons that the log has yet to take.
+// ended late or incomplete. There's a `census` only if the night looks ahead.
 type Night {
   schedule: Schedule,
   rules: Rules,
-  has_alert: Bool,
-  zone: Zone,
+  announcer: Announcer,
   capacity: Capacity,
   census: Census?,
   booted: Moment,
@@ -47,12 +45,7 @@ type Night {
   all: Table,
   next_summary: MonotonicTime,
   trackers: List<Tracker> = [],
-  last_said: Map<Text, MonotonicTime> = Map(),
-  last_passed_on: Map<Text, MonotonicTime> = Map(),
   misses: List<Notice> = [],
-  log: Logbook = Logbook.new(),
-  failed_alerts: Deque<Text> = Deque(),
-  has_failed_alerts: Bool = false,
 }
   // What's kept for each job is the family of the pid that was listed for it.
   claim every tracked in @trackers { tracked.has_own_processes(@all) }
@@ -62,7 +55,7 @@ type Night {
 pub fn run(listed: [Job], all: Table, schedule: Schedule, rules: Rules, alert: Path?) -> Verdict {
   claim before priorities.lower(_, nice, floor) { rules.floor == floor and nice <= floor }
   claim before pauses.pause(_, length) { 0s < length == rules.pause }
-  claim never uses Stdout except [Night.say]
+  claim never uses Stdout except [Announcer.say]
 
   subjects = listed.filter_map(job => Subject { job, root: try all.find(job.pid) })
   booted = linux.boot_time()
@@ -72,8 +65,7 @@ pub fn run(listed: [Job], all: Table, schedule: Schedule, rules: Rules, alert: P
   var night = Night {
     schedule,
     rules,
-    has_alert: alert is not none,
-    zone: zone.local(system.time_zone()),
+    announcer: Announcer(zone.local(system.time_zone()), schedule.report_every, alert is not none),
     capacity: Capacity.new(first.idle),
     census: if rules.looks_ahead { Census.new(pids_of(subjects), first) } else { none },
     booted,
@@ -92,9 +84,9 @@ pub fn run(listed: [Job], all: Table, schedule: Schedule, rules: Rules, alert: P
 
     if tasks.is_canceled() {
       // The limit keeps a full pipe from holding up the exit.
-      tasks.uncanceled(100ms, () => night.say_failed_alerts())
+      tasks.uncanceled(100ms, () => night.announcer.say_failed_alerts())
     } else {
-      night.say_failed_alerts()
+      night.announcer.say_failed_alerts()
     }
 
     if failure is some(e) { fail e }
@@ -102,8 +94,8 @@ pub fn run(listed: [Job], all: Table, schedule: Schedule, rules: Rules, alert: P
 
   Verdict {
     is_all_on_time: night.trackers.is_empty() and night.misses.is_empty(),
-    has_lost_lines: night.log.has_lost_lines,
-    has_failed_alerts: night.has_failed_alerts,
+    has_lost_lines: night.announcer.log.has_lost_lines,
+    has_failed_alerts: night.announcer.has_failed_alerts,
   }
 }
 
@@ -115,12 +107,12 @@ fn Night.watch_jobs(edit self) {
   while not @trackers.is_empty() {
     invariant @rules == old @rules
 
-    @say_failed_alerts()
+    @announcer.say_failed_alerts()
     watches = @trackers.map(tracked => tracked.watch)
     latest = copy @all
     (_, seen) = tasks.all(
       () => {
-        paused = @round(@now())
+        paused = @round(@announcer.now())
         if paused > 0s { @leave_out_pause() }
         _ = tasks.sleep(interval - min(paused, @rules.pause))
         tasks.cancel_siblings()
@@ -133,73 +125,7 @@ fn Night.watch_jobs(edit self) {
   }
 }
 
-fn Night.now(self) -> Now { Now { at: Clock.now(), zone: @zone } }
-
-fn Night.say(edit self, message: Str, is_passed_on: Bool = false) {
-  // Trouble with the log never ends the night.
-  claim succeeds
-
-  // What's passed on is the log's own line, once, and nothing that the log does can stop that.
-  claim alerts.pass_on.calls.size == if is_passed_on { 1 } else { 0 }
-  claim before Logbook.write(_, line) {
-    if is_passed_on { alerts.pass_on(line) called }
-  }
-
-  // It's passed on first, since printing can block.
-  line = "{@now().time_in(0s)} {message}"
-  if is_passed_on { alerts.pass_on(line) }
-  @log.write(line)
-}
-
-fn Night.say_failed_alerts(edit self) {
-  for why in alerts.take_failures() {
-    @has_failed_alerts = true
-    @failed_alerts.push_back(why)
-  }
-
-  while @failed_alerts.first() is some(why) {
-    @say("warning: the alert failed: {why}")
-    if @log.failure is not none { break }
-    _ = @failed_alerts.pop_front()
-  }
-}
-
-fn Night.is_due(self, notice: Notice, last_given: Map<Text, MonotonicTime>) -> Bool {
-  given = last_given.get(notice.topic) else return true
-  not notice.is_said_once and @last_look - given >= @schedule.report_every
-}
-
-// Says something at once, and if at all again, no more often than the forecasts are printed.
-fn Night.notify(edit self, notice: Notice) {
-  claim if succeeds {
-    Night.say(_, notice.text, _) called
-      or ((old @last_said).get(notice.topic) is some(said)
-        and (notice.is_said_once or @last_look - said < @schedule.report_every))
-  }
-
-  // One that was lost doesn't count as said.
-  claim if @log.failure is not none { identical(@last_said, old @last_said) }
-
-  // A warning is passed on just if it's new or a repeat is due, whatever became of the log.
-  claim Night.say(_, notice.text, true) called
-    == (old @has_alert
-      and notice.is_warning
-      and not ((old @last_passed_on).get(notice.topic) is some(passed)
-        and (notice.is_said_once or @last_look - passed < @schedule.report_every)))
-  claim Night.say.calls.size <= 1
-  claim if Night.say(_, _, true) called {
-    @last_passed_on.get(notice.topic) == @last_look
-  } else {
-    identical(@last_passed_on, old @last_passed_on)
-  }
-
-  // Alerts keep their own times, so that a lost line changes neither when nor how often they come.
-  is_passed_on = @has_alert and notice.is_warning and @is_due(notice, @last_passed_on)
-  if not is_passed_on and not @is_due(notice, @last_said) { return }
-  @say(notice.text, is_passed_on)
-  if is_passed_on { @last_passed_on[notice.topic] = @last_look }
-  if @log.failure is none { @last_said[notice.topic] = @last_look }
-}
+fn Night.notify(edit self, notice: Notice) { @announcer.notify(notice, @last_look) }
 
 // A job may have ended already, as when the controller is started again in the night.
 fn Night.attach(edit self, listed: [Job], subjects: [Subject], readings: [Reading]) {
@@ -218,12 +144,12 @@ fn Night.attach(edit self, listed: [Job], subjects: [Subject], readings: [Readin
     if not was_found { @end(job, progress.read(job.progress, :ended(job.due))) }
   }
 
-  @say("watching {@trackers.size.with_noun("job", "jobs")}")
+  @announcer.say(report.watching(@trackers.size))
 }
 
 fn Night.end(edit self, job: Job, last: Progress) {
   how = tracker.ending(job, last)
-  notice = report.ending(job, how, @zone)
+  notice = report.ending(job, how, @announcer.zone)
   if not (how is :finished(at) and at <= job.due) { @misses.push(notice) }
   @notify(notice)
 }
@@ -365,13 +291,13 @@ fn Night.round(edit self, now: Now) -> Duration {
 
   outlooks = @outlooks(now.at)
   if @last_look >= @next_summary {
-    @say(report.summary(outlooks, @rules.looks_ahead, now))
+    @announcer.say(report.summary(outlooks, @rules.looks_ahead, now))
     @next_summary = @last_look + @schedule.report_every
   }
 
   @warn(outlooks, now)
   if @is_stale() {
-    @notify(report.warning("stale", "the controller was held up, so it slows no job this round"))
+    @notify(report.held_up_before_slowing())
     return 0s
   }
 
@@ -419,7 +345,7 @@ spec fn were_lowered(orders: [Order?], jobs: [Tracker]) -> Bool {
 
 spec fn is_found_fresh() -> Bool {
   last Night.is_stale returned false
-    and not Night.say called
+    and not Announcer.say called
     and after Night.lower_job returned _ { Night.is_stale returned false }
 }
 
@@ -465,7 +391,7 @@ fn Night.slow_jobs(edit self, outlooks: [Outlook]) -> Duration {
   }
 
   prove if not targets.is_empty() { targets.has(targets[0]) and @rules.pause > 0s }
-  var messages = List<Text>()
+  var messages = List<Notice>()
   for at, given in orders {
     if given is some(order) and order.action is :lower(nice) {
       if @is_stale() { break }
@@ -475,16 +401,14 @@ fn Night.slow_jobs(edit self, outlooks: [Outlook]) -> Duration {
 
   is_cut_short = @is_stale()
   paused = if is_cut_short { 0s } else { @pause_jobs(targets, orders) }
-  for message in messages { @say(message) }
-  if is_cut_short {
-    @notify(report.warning("stale", "the controller was held up, so it slows no more this round"))
-  }
+  for message in messages { @notify(message) }
+  if is_cut_short { @notify(report.held_up_while_slowing()) }
 
   paused
 }
 
 // Returns the line for the log, if it was lowered.
-fn Night.lower_job(edit self, at: Size, helps: Size, nice: Nice) -> Text? {
+fn Night.lower_job(edit self, at: Size, helps: Size, nice: Nice) -> Notice? {
   name = @trackers[at].job.name
   floor = @rules.floor else panic("no job is lowered without a floor")
   priorities.lower(@trackers[at].snapshot.threads, nice, floor) catch priorities.NotLowered(e) {
@@ -495,7 +419,7 @@ fn Night.lower_job(edit self, at: Size, helps: Size, nice: Nice) -> Text? {
   // Both jobs are measured afresh before any more is done that can't be undone.
   @trackers[at].note_lowered()
   @trackers[helps].forget_behind()
-  "lowered {name} to nice {nice}, to help {@trackers[helps].job.name}"
+  report.lowered(name, nice, @trackers[helps].job.name)
 }
 
 spec fn is_ordered(action: Action, at: Int, orders: [Order?]) -> Bool {
@@ -558,9 +482,7 @@ fn Night.pause_jobs(edit self, targets: [ProcessId], orders: [Order?]) -> Durati
     for edit tracked in @trackers { tracked.note_lock(found) }
   }
 
-  if no_waker is some(why) {
-    @notify(report.warning("waker", "no job is paused, as the waker didn't start: {why}"))
-  }
+  if no_waker is some(why) { @notify(report.no_waker(why)) }
 
   outcome = paused else return 0s
   for at, given in orders {
@@ -574,7 +496,7 @@ fn Night.record_pause(edit self, at: Size, helps: Size, outcome: pauses.Outcome)
   name = @trackers[at].job.name
   own = @trackers[at].snapshot.processes
   if outcome.not_resumed.first_where(((process, _)) => own.has(process)) is some((process, why)) {
-    @say("warning: process {process.pid} of {name} couldn't be resumed: {why}", @has_alert)
+    @notify(report.not_resumed(name, process.pid, why))
   }
 
   if outcome.not_stopped.first_where(((process, _)) => own.has(process)) is some((_, why)) {
@@ -601,7 +523,7 @@ fn Night.refusals(self) -> List<Notice> {
 fn Night.warn(edit self, outlooks: [Outlook], now: Now) {
   claim if succeeds {
     every found in fit.shortfalls(outlooks, old @capacity) {
-      Night.notify(_, report.cannot_fit(found, now)) called
+      Announcer.notify(_, report.cannot_fit(found, now), _) called
     }
   }
 

@@ -30,12 +30,29 @@ pub fn Now.time_in(self, ahead: Duration) -> Text {
   @zone.format(if ahead.abs() < 18h { "%T" } else { "%F %T" }, @at + ahead)
 }
 
+// How often a notice is given, if it comes up again. `with_reports` is no more often than the
+// forecasts are printed.
+pub type Said = once | with_reports | each_time
+
+// Notices with the same `topic` are repeats. The text can't show whether it's a warning, since a
+// job's name may begin with that word.
+pub data Notice { topic: Text, text: Text, is_warning: Bool = false, said: Said = :with_reports }
+
+fn warning(topic: Str, text: Str, said: Said = :with_reports) -> Notice {
+  Notice { topic, text: "warning: {text}", is_warning: true, said }
+}
+
+pub fn watching(jobs: Size) -> Text { "watching {jobs.with_noun("job", "jobs")}" }
+
+// This is only a line for the log, as it's never passed on to the alert.
+pub fn alert_failed(why: Str) -> Text { warning("alert", "the alert failed: {why}").text }
+
 pub fn ending(job: Job, how: Ending, local: Zone) -> Notice {
   topic = "ending {job.name}"
   text = match how {
     :finished(at) if at <= job.due => {
       on_time = "{job.name} finished with {slack_text(job.due - at)}"
-      return Notice { topic, text: on_time, is_said_once: true }
+      return Notice { topic, text: on_time, said: :once }
     }
     :finished(at) => "{job.name} finished {slack_text(job.due - at)}"
     :unfinished(done) =>
@@ -46,23 +63,11 @@ pub fn ending(job: Job, how: Ending, local: Zone) -> Notice {
     :unknown => "{job.name} isn't running, and its count of records can't be read"
   }
 
-  single_warning(topic, text)
-}
-
-// Something that may stay true for many rounds. Notices with the same `topic` are repeats. The
-// text can't show whether it's a warning, since a job's name may begin with that word.
-pub data Notice { topic: Text, text: Text, is_warning: Bool = false, is_said_once: Bool = false }
-
-pub fn warning(topic: Str, text: Str) -> Notice {
-  Notice { topic, text: "warning: {text}", is_warning: true }
-}
-
-fn single_warning(topic: Str, text: Str) -> Notice {
-  Notice { ..warning(topic, text), is_said_once: true }
+  warning(topic, text, :once)
 }
 
 pub fn cannot_fit(found: Shortfall, now: Now) -> Notice {
-  claim not result.is_said_once
+  claim result.said is :with_reports
 
   names = found.names.join(", ")
   takes = if found.needs == meter.endless { "" } else { ", which takes {span(found.needs)}" }
@@ -81,29 +86,51 @@ pub fn pausing(giver: Str, behind: Str) -> Notice {
   }
 }
 
+pub fn lowered(giver: Str, nice: Int, behind: Str) -> Notice {
+  text = "lowered {giver} to nice {nice}, to help {behind}"
+  Notice { topic: "lowered {giver}", text, said: :each_time }
+}
+
+pub fn held_up_before_slowing() -> Notice {
+  warning("held up", "the controller was held up, so it slows no job this round")
+}
+
+pub fn held_up_while_slowing() -> Notice {
+  warning("held up", "the controller was held up, so it slows no more this round")
+}
+
+pub fn no_waker(why: Str) -> Notice {
+  warning("waker", "no job is paused, as the waker didn't start: {why}")
+}
+
+pub fn not_resumed(name: Str, pid: Int, why: FsError) -> Notice {
+  warning("unresumed {name}", "process {pid} of {name} couldn't be resumed: {why}", :each_time)
+}
+
 pub fn in_danger(name: Str, danger: Danger) -> Notice {
   why = match danger {
     :foreground => "it's in a terminal's foreground"
     :launcher => "it could be killed if its shell or launcher exited during a pause"
   }
 
-  single_warning(
+  warning(
     "danger {name}",
     "{name} won't be paused while {why}. To let it be paused, start it with setsid or as a service",
+    :once,
   )
 }
 
 pub fn shares_lock(found: SharedLock) -> Notice {
   names = found.names.join(", ")
-  single_warning("lock {names}", "{names} won't be paused while they share a lock on a file")
+  warning("lock {names}", "{names} won't be paused while they share a lock on a file", :once)
 }
 
 pub fn cannot_pause(name: Str, why: FsError) -> Notice {
-  single_warning("unpaused {name}", "{name} can't be paused: {why}")
+  warning("unpaused {name}", "{name} can't be paused: {why}", :once)
 }
 
 pub fn cannot_lower(name: Str, why: Str) -> Notice {
-  single_warning("unlowered {name}", "the priority of {name} can't be lowered: {why}")
+  warning("unlowered {name}", "the priority of {name} can't be lowered: {why}", :once)
 }
 
 pub fn unreadable(name: Str, why: Str) -> Notice {
