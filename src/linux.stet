@@ -2,7 +2,6 @@
 import error
 import io
 import unix { Process }
-import ./dangers
 import ./proc
 import ./processes { ProcessId, Table }
 import ./snapshot { Snapshot, Thread }
@@ -165,7 +164,6 @@ pub fn read_job(all: Table, root: ProcessId, online: proc.Cpus) -> Snapshot? {
     job.ended_cpu += max(stat.cpu - in_threads, stat.children_cpu)
   }
 
-  job.danger = dangers.of_pausing(job.processes, all)
   job
 }
 

@@ -47,8 +47,7 @@ type Night {
   trackers: List<Tracker> = [],
   misses: List<Notice> = [],
 }
-  // What's kept for each job is the family of the pid that was listed for it.
-  claim every tracked in @trackers { tracked.has_own_processes(@all) }
+  claim every tracked in @trackers { tracked.agrees_with(@all) }
   claim (@census is not none) == @rules.looks_ahead
 
 // Returns once every job has ended, and so has every run of `alert`. A cancel ends it early.
@@ -133,7 +132,7 @@ fn Night.attach(edit self, listed: [Job], subjects: [Subject], readings: [Readin
 
   for at, subject in subjects {
     if readings[at].snapshot is some(first) {
-      @trackers.push(Tracker.new(subject.job, subject.root, first, readings[at].reported))
+      @trackers.push(Tracker.new(subject.job, subject.root, first, readings[at].reported, @all))
     } else {
       @end(subject.job, readings[at].reported)
     }
@@ -211,7 +210,7 @@ fn Night.look(edit self, seen: [Seen]) {
   for at, each_tracker in take earlier {
     var tracked = each_tracker
     if readings[at].snapshot is some(latest) {
-      tracked.add_round(latest, readings[at].reported, elapsed, seen[at])
+      tracked.add_round(latest, readings[at].reported, @all, elapsed, seen[at])
       @trackers.push(tracked)
     } else {
       @end(tracked.job, readings[at].reported)
@@ -223,7 +222,7 @@ fn Night.look(edit self, seen: [Seen]) {
   running = Set.of(@trackers.map(tracked => Text(tracked.job.name)))
   for at, edit tracked in @trackers {
     tracked.note_newcomer(newcomers[at])
-    tracked.review_lock(running)
+    tracked.review_obstacles(running)
   }
 }
 
@@ -277,7 +276,7 @@ fn Night.round(edit self, now: Now) -> Duration {
       any tracked in old @trackers {
         tracked.snapshot.processes.has(target)
           and dangers.is_safe_to_pause(tracked.snapshot.processes, old @all)
-          and tracked.shared_lock is none
+          and tracked.obstacles.is_empty()
       }
     }
   }
@@ -326,12 +325,13 @@ fn Night.round(edit self, now: Now) -> Duration {
 
   prove every at, tracked in old @trackers {
     if outlooks[at].can_pause {
-      dangers.is_safe_to_pause(tracked.snapshot.processes, old @all) and tracked.shared_lock is none
+      dangers.is_safe_to_pause(tracked.snapshot.processes, old @all)
+        and tracked.obstacles.is_empty()
     }
   }
 
   paused = @slow_jobs(outlooks)
-  for notice in @refusals() { @notify(notice) }
+  for notice in @setbacks() { @notify(notice) }
   paused
 }
 
@@ -503,17 +503,20 @@ fn Night.record_pause(edit self, at: Size, helps: Size, outcome: pauses.Outcome)
     @trackers[at].give_up_pausing(why)
   } else {
     @trackers[at].add_pause(outcome.time_stopped(own))
-    is_spared = @trackers[at].shared_lock is not none
+    is_spared = not @trackers[at].obstacles.is_empty()
     if not is_spared { @notify(report.pausing(name, @trackers[helps].job.name)) }
   }
 }
 
-fn Night.refusals(self) -> List<Notice> {
+// What has been found to be in the way by trying to slow the jobs.
+fn Night.setbacks(self) -> List<Notice> {
   var notices = List<Notice>()
   for tracked in @trackers {
     name = tracked.job.name
-    if tracked.pause_refusal is some(why) { notices.push(report.cannot_pause(name, why)) }
-    if tracked.shared_lock is some(found) { notices.push(report.shares_lock(found)) }
+    for obstacle in tracked.obstacles {
+      if not obstacle.is_foreseen() { notices.push(report.cannot_pause(name, obstacle)) }
+    }
+
     if tracked.lowering_refusal is some(why) { notices.push(report.cannot_lower(name, why)) }
   }
 
@@ -538,8 +541,10 @@ fn Night.warnings(self, outlooks: [Outlook], now: Now) -> List<Notice> {
   should_be_measured = @last_look - @start >= @schedule.interval * meter.recent_rounds * 2
   var notices = fit.shortfalls(outlooks, @capacity).map(found => report.cannot_fit(found, now))
   for at, job in outlooks {
-    if @rules.pause > 0s and @trackers[at].snapshot.danger is some(danger) {
-      notices.push(report.in_danger(job.name, danger))
+    for obstacle in @trackers[at].obstacles {
+      if @rules.pause > 0s and obstacle.is_foreseen() {
+        notices.push(report.cannot_pause(job.name, obstacle))
+      }
     }
 
     is_unreadable = @trackers[at].progress is :unreadable(_)

@@ -5,8 +5,8 @@ import zone { Zone }
 import ./dangers { Danger }
 import ./fit { Shortfall }
 import ./jobs { Job }
-import ./locks { SharedLock }
 import ./meter { Forecast }
+import ./obstacles { Obstacle }
 import ./outlook { Outlook }
 import ./tracker { Ending }
 import ./usage { Bottleneck }
@@ -107,26 +107,25 @@ pub fn not_resumed(name: Str, pid: Int, why: FsError) -> Notice {
   warning("unresumed {name}", "process {pid} of {name} couldn't be resumed: {why}", :each_time)
 }
 
-pub fn in_danger(name: Str, danger: Danger) -> Notice {
-  why = match danger {
-    :foreground => "it's in a terminal's foreground"
-    :launcher => "it could be killed if its shell or launcher exited during a pause"
+pub fn cannot_pause(name: Str, obstacle: Obstacle) -> Notice {
+  match obstacle {
+    :danger(danger) => warning(
+      "danger {name}",
+      "{name} won't be paused while {peril(danger)}. "
+        + "To let it be paused, start it with setsid or as a service",
+      :once,
+    )
+    :refusal(why) => warning("unpaused {name}", "{name} can't be paused: {why}", :once)
+    :shared_lock(lock) => {
+      names = lock.names.join(", ")
+      warning("lock {names}", "{names} won't be paused while they share a lock on a file", :once)
+    }
   }
-
-  warning(
-    "danger {name}",
-    "{name} won't be paused while {why}. To let it be paused, start it with setsid or as a service",
-    :once,
-  )
 }
 
-pub fn shares_lock(found: SharedLock) -> Notice {
-  names = found.names.join(", ")
-  warning("lock {names}", "{names} won't be paused while they share a lock on a file", :once)
-}
-
-pub fn cannot_pause(name: Str, why: FsError) -> Notice {
-  warning("unpaused {name}", "{name} can't be paused: {why}", :once)
+table peril(danger: Danger) -> Str {
+  :foreground => "it's in a terminal's foreground"
+  :launcher   => "it could be killed if its shell or launcher exited during a pause"
 }
 
 pub fn cannot_lower(name: Str, why: Str) -> Notice {

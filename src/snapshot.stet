@@ -1,5 +1,4 @@
 // What Linux says about a job at one moment.
-import ./dangers { Danger }
 import ./jobs { Pid }
 import ./proc
 import ./processes { ProcessId, Table }
@@ -16,13 +15,11 @@ pub data Thread {
 
 // `cpu` is all the processor time that these processes and their finished children have used.
 // `ended_cpu` is the part of it that no thread has now, because its thread or process has ended.
-// `danger` is why a pause could kill them.
 pub data Snapshot {
   processes: List<ProcessId>,
   threads: List<Thread>,
   cpu: Duration,
   ended_cpu: Duration = 0s,
-  danger: Danger? = none,
 }
 
 // Each process and thread is of that family, and each process has the table's start time.
@@ -38,13 +35,12 @@ spec fn Snapshot.has_whole_family(self, root: Pid, all: Table) -> Bool {
   }
 }
 
-// It has just the family of `root`, which is still running, and any danger has been found.
+// It has just the family of `root`, which is still running.
 pub spec fn Snapshot.is_of(self, root: ProcessId, all: Table) -> Bool {
   opaque
   all.find(root.pid) == root
     and @has_only_family(root.pid, all)
     and @has_whole_family(root.pid, all)
-    and (@danger is none) == dangers.is_safe_to_pause(@processes, all)
 }
 
 pub fn Snapshot.is_stopped(self) -> Bool { @threads.any(thread => thread.stat.state is :stopped) }

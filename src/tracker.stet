@@ -1,10 +1,12 @@
 // Follows one job from round to round.
 import system { FsError }
 import ./capacity { Use }
+import ./dangers
 import ./glances { Seen, Watch }
 import ./jobs { Job }
 import ./locks { SharedLock }
 import ./meter { Meter }
+import ./obstacles { Obstacle }
 import ./outlook { Outlook }
 import ./proc { Nice }
 import ./processes { ProcessId, Table }
@@ -21,9 +23,8 @@ pub type Tracker {
   pub readonly snapshot: Snapshot,
   pub readonly progress: Progress = :empty,
   pub readonly watch: Watch? = none,
-  pub readonly pause_refusal: FsError? = none,
+  pub readonly obstacles: List<Obstacle> = [],
   pub readonly lowering_refusal: Text? = none,
-  pub readonly shared_lock: SharedLock? = none,
   meter: Meter = Meter.new(),
   latest: Usage = Usage {},
   place: Placement = Placement {},
@@ -35,14 +36,25 @@ pub type Tracker {
   rounds_behind: Int = 0,
 }
 
-pub spec fn Tracker.has_own_processes(self, all: Table) -> Bool {
-  @root.pid == @job.pid and @snapshot.is_of(@root, all)
+// It has the family of the pid that was listed for it, and any danger in pausing that is on record.
+pub spec fn Tracker.agrees_with(self, all: Table) -> Bool {
+  @root.pid == @job.pid
+    and @snapshot.is_of(@root, all)
+    and dangers.is_safe_to_pause(@snapshot.processes, all)
+      == not @obstacles.any(obstacle => obstacle is :danger(_))
 }
 
-pub fn Tracker.new(job: Job, root: ProcessId, first: Snapshot, reported: Progress) -> Tracker {
+pub fn Tracker.new(
+  job: Job,
+  root: ProcessId,
+  first: Snapshot,
+  reported: Progress,
+  all: Table,
+) -> Tracker {
   var tracker = Tracker { job, root, snapshot: first }
   tracker.added_nice = first.most_added_niceness()
   tracker.add_progress(reported)
+  tracker.check_for_danger(all)
   tracker
 }
 
@@ -51,10 +63,16 @@ fn Tracker.add_progress(edit self, reported: Progress) {
   if reported is :count(..) | :unreadable(_) { @progress = reported }
 }
 
+fn Tracker.check_for_danger(edit self, all: Table) {
+  @obstacles.retain(obstacle => obstacle is not :danger(_))
+  if dangers.of_pausing(@snapshot.processes, all) is some(found) { @obstacles.push(:danger(found)) }
+}
+
 pub fn Tracker.add_round(
   edit self,
   take later: Snapshot,
   reported: Progress,
+  all: Table,
   elapsed: Duration,
   seen: Seen,
 ) {
@@ -92,6 +110,7 @@ pub fn Tracker.add_round(
   @added_nice = max(@added_nice, later.most_added_niceness())
   @snapshot = later
   @add_progress(reported)
+  @check_for_danger(all)
 }
 
 pub fn Tracker.add_pause(edit self, lasted: Duration) {
@@ -104,15 +123,18 @@ pub fn Tracker.note_resumed(edit self, snapshot: Snapshot, after: Duration) {
   @resumed = Resumed { snapshot, after }
 }
 
-pub fn Tracker.give_up_pausing(edit self, why: FsError) { @pause_refusal = why }
+// A refusal goes first, as it's warned of before a lock that was met in the same pause.
+pub fn Tracker.give_up_pausing(edit self, why: FsError) { @obstacles.insert(0, :refusal(why)) }
 
 pub fn Tracker.note_lock(edit self, found: SharedLock) {
-  if found.names.has(@job.name) { @shared_lock = found }
+  if not found.names.has(@job.name) { return }
+  @obstacles.retain(obstacle => obstacle is not :shared_lock(_))
+  @obstacles.push(:shared_lock(found))
 }
 
-// A lock is the job's own once the others that shared it have ended.
-pub fn Tracker.review_lock(edit self, running: Set<Text>) {
-  if @shared_lock?.names.count(name => running.has(name)) == 1 { @shared_lock = none }
+// `running` has the names of the jobs that haven't ended.
+pub fn Tracker.review_obstacles(edit self, running: Set<Text>) {
+  @obstacles.retain(obstacle => not obstacle.is_lifted(running))
 }
 
 pub fn Tracker.note_newcomer(edit self, nice: Nice?) { @newcomer = nice }
@@ -137,7 +159,7 @@ pub fn Tracker.outlook(self, now: Moment) -> Outlook {
   }
 
   claim every thread in @snapshot.threads { result.nice <= thread.stat.nice }
-  claim if result.can_pause { @snapshot.danger is none and @shared_lock is none }
+  claim if result.can_pause { @obstacles.is_empty() }
   claim result.until_due == @job.due - now and result.without_gain is none
   claim if @progress is :count(..) and not @snapshot.is_stopped() {
     identical(result.forecast, @meter.forecast(@job.records))
@@ -163,10 +185,7 @@ pub fn Tracker.outlook(self, now: Moment) -> Outlook {
     is_stopped,
     paused: @paused_in_all,
     // A sleep or a read would carry on during a pause, and make the job look faster than it is.
-    can_pause: @snapshot.is_runnable()
-      and @pause_refusal is none
-      and @snapshot.danger is none
-      and @shared_lock is none,
+    can_pause: @snapshot.is_runnable() and @obstacles.is_empty(),
     can_lower: @lowering_refusal is none,
     rounds_behind: @rounds_behind,
   }

@@ -4,6 +4,8 @@ import ./proc { Nice, State, Times }
 import ./report
 import ./snapshot { Thread }
 
+const no_processes = Table { stats: Map() }
+
 // A job with a thread in each of these states, at that priority. The first one does all the work.
 fn snapshot_of(threads: [(State, Nice)], times: Times) -> Snapshot {
   var job = Snapshot { processes: [], threads: [], cpu: times.ran }
@@ -24,14 +26,20 @@ fn snapshot_of(threads: [(State, Nice)], times: Times) -> Snapshot {
 fn Tracker.run(edit self, ran: Duration, waited: Duration, threads: [(State, Nice)]) {
   had = @snapshot.threads[0].times
   times = Times { ran: had.ran + ran, waited: had.waited + waited }
-  @add_round(snapshot_of(threads, times), :count(times.ran / 10ms, Clock.now()), 4s, Seen {})
+  @add_round(
+    snapshot_of(threads, times),
+    :count(times.ran / 10ms, Clock.now()),
+    no_processes,
+    4s,
+    Seen {},
+  )
 }
 
 // A job that has had half of a processor for some rounds.
 fn measured(threads: [(State, Nice)] = [(:runnable, 0)], rounds: Int = 6) -> Tracker {
   job = Job { name: "north", pid: 100, due: Clock.now() + 1h, records: 9000, progress: "./north" }
   first = snapshot_of(threads, Times { ran: 0s, waited: 0s })
-  var tracked = Tracker.new(job, ProcessId { pid: 100, start_time: 7 }, first, :empty)
+  var tracked = Tracker.new(job, ProcessId { pid: 100, start_time: 7 }, first, :empty, no_processes)
   for _ in 0..rounds { tracked.run(2s, 2s, threads) }
   tracked
 }
@@ -83,4 +91,18 @@ test "a job that comes to a halt is warned of within five rounds, whatever it di
   now = report.Now { at: Clock.now(), zone: zone.Zone.new_utc() }
   seen = tracked.outlook(now.at)
   expect (report.trouble(seen, true, now) is none) == seen.is_complete()
+}
+
+test "a job can be paused again once its lock is its own, but not once Linux has refused" {
+  var tracked = measured()
+  is_refused = each(false, true)
+  tracked.note_lock(SharedLock { names: ["north", "east"] })
+  tracked.note_lock(SharedLock { names: ["north", "west"] })
+  tracked.note_lock(SharedLock { names: ["south", "east"] })
+  if is_refused { tracked.give_up_pausing(:denied) }
+  tracked.review_obstacles(Set.of(["north", "west"]))
+  expect tracked.obstacles.last() == :shared_lock(SharedLock { names: ["north", "west"] })
+  expect not tracked.outlook(Clock.now()).can_pause
+  tracked.review_obstacles(Set.of(["north", "east"]))
+  expect tracked.outlook(Clock.now()).can_pause == not is_refused
 }
