@@ -1,10 +1,10 @@
 // How much of the processors the jobs can have between them, once other programs have had theirs.
 import ./meter
-import ./proc { Cpus, Nice }
+import ./proc { Cpus }
 import ./usage
 
-// The processor time that a job had in a round, where it may run, and at what priority.
-pub data Use { allowed: Cpus, ran: Duration, nice: Nice = 0 }
+// The processor time that a job had in a round, and where it may run.
+pub data Use { allowed: Cpus, ran: Duration }
 
 type Round { elapsed: Duration, idle: Map<Int, Duration>, job_uses: List<Use> }
 
@@ -51,27 +51,5 @@ pub fn Capacity.of(self, cpus: Cpus) -> F64 {
   best
 }
 
-// Returns, for each job of the latest round, the priority of the most favored thread that Linux
-// could put on a processor with one of the job's. It's none if no job there may use another.
-pub fn Capacity.newcomers(self) -> List<Nice?> {
-  round = @rounds.last() else return []
-
-  // Other programs are taken to be at nice 0, and free to move.
-  online = Set.of(@idle.keys())
-  others: Nice = if F64(online.size) - @of(online) >= 0.5 { 0 } else { 19 }
-  var most_favored = Map<Int, Nice>(), open_to_moves = Cpus()
-  for used in round.job_uses {
-    if used.allowed.size > 1 { open_to_moves.add_all(used.allowed) }
-    for cpu in used.allowed {
-      most_favored[cpu] = min(most_favored.get(cpu) else others, used.nice)
-    }
-  }
-
-  round.job_uses.map(used => {
-    used.allowed
-      .filter(cpu => open_to_moves.has(cpu))
-      .keys()
-      .filter_map(cpu => most_favored.get(cpu))
-      .min()
-  })
-}
+// Returns how many of the machine's processors neither were idle nor ran a job.
+pub fn Capacity.taken_by_others(self) -> F64 { F64(@idle.size) - @of(Set.of(@idle.keys())) }

@@ -23,6 +23,7 @@ import ./proc { Nice }
 import ./processes { ProcessId, Table }
 import ./progress { Progress }
 import ./report { Notice, Now }
+import ./rivals { Rivals }
 import ./tracker { Tracker }
 
 pub data Schedule { interval: Duration, report_every: Duration }
@@ -218,12 +219,8 @@ fn Night.look(edit self, seen: [Seen]) {
   }
 
   @capacity.add_round(elapsed, idle, @trackers.map(tracked => tracked.latest_use()))
-  newcomers = @capacity.newcomers()
   running = Set.of(@trackers.map(tracked => Text(tracked.job.name)))
-  for at, edit tracked in @trackers {
-    tracked.note_newcomer(newcomers[at])
-    tracked.review_obstacles(running)
-  }
+  for edit tracked in @trackers { tracked.review_obstacles(running) }
 }
 
 // Printing can block for any length of time, and each call of renice can take seconds.
@@ -238,18 +235,23 @@ spec fn Night.is_in_job_on_time(self, pid: Int, outlooks: [Outlook]) -> Bool {
   }
 }
 
+fn Night.rivals(self) -> Rivals {
+  Rivals(@trackers.map(tracked => tracked.place), @capacity.taken_by_others())
+}
+
 fn Night.outlooks(self, now: Moment) -> List<Outlook> {
   // Without the option, each is just what was measured of that job.
   claim result.size == @trackers.size
   claim every at, tracked in @trackers {
     if not @rules.looks_ahead {
-      identical(result[at], tracked.outlook(now))
+      identical(result[at], tracked.outlook(now, @rivals()))
     } else {
-      lookahead.is_ahead_of(result[at], tracked.outlook(now))
+      lookahead.is_ahead_of(result[at], tracked.outlook(now, @rivals()))
     }
   }
 
-  plain = @trackers.map(tracked => tracked.outlook(now))
+  rivals = @rivals()
+  plain = @trackers.map(tracked => tracked.outlook(now, rivals))
   counted = @census else return plain
   lookahead.outlooks(plain, counted.crowd(pids_of(@subjects())))
 }

@@ -4,12 +4,12 @@ import ./proc { Nice }
 import ./usage { Bottleneck, Pace, Placement }
 
 // `until_due` is negative once the deadline has passed. `nice` is that of the job's most favored
-// thread, and `added_nice` is the most that it has been seen to add to that for a worker. A job
-// `is_stopped` if someone else has stopped it, and then it has no forecast. `rounds_behind` counts
-// the rounds in a row in which it has needed help, since a priority was last lowered for it.
-// `top_speed` is the most processors that it could come to use. A `forecast` that looks ahead was
-// made from the one `without_gain`. `newcomer` is the priority of the most favored thread that
-// Linux could put on a processor with one of its own.
+// thread, busy or not, and `added_nice` is the most that it has been seen to add to that for a
+// worker. A job `is_stopped` if someone else has stopped it, and then it has no forecast.
+// `rounds_behind` counts the rounds in a row in which it has needed help, since a priority was last
+// lowered for it. `top_speed` is the most processors that it could come to use. A `forecast` that
+// looks ahead was made from the one `without_gain`. `rival_nice` is the priority of the most
+// favored thread that Linux could put beside one of its own, which src/rivals.stet works out.
 pub data Outlook {
   name: Text,
   records: Int,
@@ -23,7 +23,7 @@ pub data Outlook {
   top_speed: F64 = 0.0,
   nice: Nice = 0,
   added_nice: Size = 0,
-  newcomer: Nice? = none,
+  rival_nice: Nice? = none,
   is_stopped: Bool = false,
   paused: Duration = 0s,
   rounds_behind: Int = 0,
@@ -41,15 +41,3 @@ pub fn Outlook.is_late(self) -> Bool { @forecast is some(forecast) and forecast.
 
 // The lowest priority that its workers will have if the job is at `nice`. Linux has none below 19.
 pub fn Outlook.workers_at(self, nice: Nice) -> Nice { min(nice + @added_nice, 19) }
-
-// Linux evens out the weight on its processors, so a thread that's made lighter can be given one
-// more rival. This is how much longer than at half its speed the job could then take. Each level of
-// niceness is a factor of 1.25 in weight, and half its speed allows for a rival of its own weight.
-pub fn Outlook.delay_if_moved(self, lowered_to: Nice) -> Duration {
-  claim result >= 0s
-
-  newcomer = @newcomer else return 0s
-  work = @forecast?.work_at_worst else return 0s
-  outweighed_by = F64(1.25).powi(@workers_at(lowered_to) - newcomer)
-  max(meter.time_for(work.float_seconds() * (outweighed_by - 1.0), @pace.demand), 0s)
-}

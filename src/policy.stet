@@ -5,6 +5,7 @@ import ./capacity { Capacity }
 import ./meter
 import ./outlook { Outlook }
 import ./proc { Nice }
+import ./rivals
 
 pub type Span = Duration where it >= 0s, "can't be negative"
 
@@ -58,7 +59,7 @@ fn lower_priority(giver: Outlook, behind: Outlook, rules: Rules) -> Nice? {
   if not (is_wanted and can_lower) { return none }
   nice: Nice = min(giver.nice + nice_step, lowest)
   spare = giver.until_due - rules.margin - needs - needs
-  if giver.delay_if_moved(nice) <= spare { nice } else { none }
+  if rivals.delay_if_moved(giver, nice) <= spare { nice } else { none }
 }
 
 fn action_for(giver: Outlook, behind: Outlook, rules: Rules) -> Action? {
@@ -92,7 +93,9 @@ spec fn still_on_time(action: Action, needs: Duration, giver: Outlook, rules: Ru
   match action {
     :pause =>
       needs.micros() + rules.pause.micros() + rules.margin.micros() <= giver.until_due.micros()
-    :lower(nice) => 2 * needs.micros() + giver.delay_if_moved(nice).micros() + rules.margin.micros()
+    :lower(nice) => 2 * needs.micros()
+        + rivals.delay_if_moved(giver, nice).micros()
+        + rules.margin.micros()
       <= giver.until_due.micros()
   }
 }

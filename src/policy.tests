@@ -112,7 +112,7 @@ test "a priority is lowered only if the job would be on time at half its speed" 
 // At nice 3 it could have an hour's work outweighed 1.95 times, which adds 57 minutes.
 test "where threads can be moved, it also has to be on time with one more rival" {
   (until_due, action) = each((308m, "lower(3)"), (307m, "pause"))
-  south = Outlook { ..job("south", 1h, until_due), newcomer: 0 }
+  south = Outlook { ..job("south", 1h, until_due), rival_nice: 0 }
   expect orders([long_behind(), south], lowering) == ["{action} south for north"]
 }
 

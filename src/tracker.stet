@@ -8,9 +8,9 @@ import ./locks { SharedLock }
 import ./meter { Meter }
 import ./obstacles { Obstacle }
 import ./outlook { Outlook }
-import ./proc { Nice }
 import ./processes { ProcessId, Table }
 import ./progress { Progress }
+import ./rivals { Rivals }
 import ./snapshot { Snapshot }
 import ./usage { Placement, Usage }
 
@@ -27,9 +27,8 @@ pub type Tracker {
   pub readonly lowering_refusal: Text? = none,
   meter: Meter = Meter.new(),
   latest: Usage = Usage {},
-  place: Placement = Placement {},
+  pub readonly place: Placement = Placement {},
   added_nice: Size = 0,
-  newcomer: Nice? = none,
   resumed: Resumed? = none,
   paused_this_round: Duration = 0s,
   paused_in_all: Duration = 0s,
@@ -137,8 +136,6 @@ pub fn Tracker.review_obstacles(edit self, running: Set<Text>) {
   @obstacles.retain(obstacle => not obstacle.is_lifted(running))
 }
 
-pub fn Tracker.note_newcomer(edit self, nice: Nice?) { @newcomer = nice }
-
 pub fn Tracker.note_lowered(edit self) { @meter.forget_share() }
 
 pub fn Tracker.give_up_lowering(edit self, why: Str) { @lowering_refusal = why }
@@ -147,11 +144,9 @@ pub fn Tracker.note_behind(edit self) { @rounds_behind += 1 }
 
 pub fn Tracker.forget_behind(edit self) { @rounds_behind = 0 }
 
-pub fn Tracker.latest_use(self) -> Use {
-  Use { allowed: @place.allowed, ran: @latest.ran, nice: @place.nice }
-}
+pub fn Tracker.latest_use(self) -> Use { Use { allowed: @place.allowed, ran: @latest.ran } }
 
-pub fn Tracker.outlook(self, now: Moment) -> Outlook {
+pub fn Tracker.outlook(self, now: Moment, rivals: Rivals) -> Outlook {
   // A job that someone else has stopped, or whose count can't be read, has no forecast.
   claim if @progress is :unreadable(_) { result.forecast is none }
   claim every thread in @snapshot.threads {
@@ -181,7 +176,7 @@ pub fn Tracker.outlook(self, now: Moment) -> Outlook {
     top_speed: @meter.recent_usage().top_speed(@place.allowed.size),
     nice: @snapshot.threads.map(thread => thread.stat.nice).min() else 19,
     added_nice: @added_nice,
-    newcomer: @newcomer,
+    rival_nice: rivals.nice_beside(@place),
     is_stopped,
     paused: @paused_in_all,
     // A sleep or a read would carry on during a pause, and make the job look faster than it is.

@@ -35,6 +35,8 @@ fn Tracker.run(edit self, ran: Duration, waited: Duration, threads: [(State, Nic
   )
 }
 
+fn Tracker.outlook_now(self) -> Outlook { @outlook(Clock.now(), Rivals([@place], 0.0)) }
+
 // A job that has had half of a processor for some rounds.
 fn measured(threads: [(State, Nice)] = [(:runnable, 0)], rounds: Int = 6) -> Tracker {
   job = Job { name: "north", pid: 100, due: Clock.now() + 1h, records: 9000, progress: "./north" }
@@ -45,26 +47,25 @@ fn measured(threads: [(State, Nice)] = [(:runnable, 0)], rounds: Int = 6) -> Tra
 }
 
 test "a job's priority is that of its most favored thread, so none drops by more than a step" {
-  expect measured([(:runnable, 5), (:sleeping, -2), (:sleeping, 19)]).outlook(Clock.now()).nice
-    == -2
+  expect measured([(:runnable, 5), (:sleeping, -2), (:sleeping, 19)]).outlook_now().nice == -2
 }
 
 test "a job has no forecast if even one of its processes has been stopped" {
   state = each(State.sleeping, :stopped)
-  seen = measured([(:runnable, 0), (state, 0)]).outlook(Clock.now())
+  seen = measured([(:runnable, 0), (state, 0)]).outlook_now()
   expect (seen.forecast is none) == (state is :stopped) and seen.is_stopped == (state is :stopped)
 }
 
 test "a job can't be paused while all its threads are asleep" {
   state = each(State.sleeping, :runnable)
-  seen = measured([(:sleeping, 0), (state, 0)]).outlook(Clock.now())
+  seen = measured([(:sleeping, 0), (state, 0)]).outlook_now()
   expect seen.can_pause == (state is :runnable)
 }
 
 test "a job that has just blocked shows it in the latest round" {
   var tracked = measured()
   tracked.run(100ms, 100ms, [(:sleeping, 0)])
-  seen = tracked.outlook(Clock.now())
+  seen = tracked.outlook_now()
   expect seen.pace.bottleneck == :contention and seen.latest_bottleneck == :elsewhere
 }
 
@@ -74,7 +75,7 @@ test "once a job is lowered, it's judged by what it has had since then with nobo
   threads: List<(State, Nice)> = [(:runnable, 3)]
   tracked.note_resumed(snapshot_of(threads, Times { ran: 13.875s, waited: 13.125s }), 3s)
   tracked.run(2s, 2s, threads)
-  forecast = tracked.outlook(Clock.now()).forecast else panic("it has been measured")
+  forecast = tracked.outlook_now().forecast else panic("it has been measured")
   expect forecast.needs == forecast.work * 2
     and forecast.needs_at_worst == forecast.work_at_worst * 8
 }
@@ -89,7 +90,7 @@ test "a job that comes to a halt is warned of within five rounds, whatever it di
   }
 
   now = report.Now { at: Clock.now(), zone: zone.Zone.new_utc() }
-  seen = tracked.outlook(now.at)
+  seen = tracked.outlook_now()
   expect (report.trouble(seen, true, now) is none) == seen.is_complete()
 }
 
@@ -102,7 +103,7 @@ test "a job can be paused again once its lock is its own, but not once Linux has
   if is_refused { tracked.give_up_pausing(:denied) }
   tracked.review_obstacles(Set.of(["north", "west"]))
   expect tracked.obstacles.last() == :shared_lock(SharedLock { names: ["north", "west"] })
-  expect not tracked.outlook(Clock.now()).can_pause
+  expect not tracked.outlook_now().can_pause
   tracked.review_obstacles(Set.of(["north", "east"]))
-  expect tracked.outlook(Clock.now()).can_pause == not is_refused
+  expect tracked.outlook_now().can_pause == not is_refused
 }

@@ -18,12 +18,12 @@ pub data Usage {
 }
 
 // The processors that a job's busy threads may run on, those that they were last on, the
-// scheduling groups that they're in, and the priority of the most favored.
+// scheduling groups that they're in, and the priority of the most favored of them.
 pub data Placement {
   allowed: Cpus = Set(),
   current: Cpus = Set(),
   groups: Set<Text> = Set(),
-  nice: Nice = 19,
+  busy_nice: Nice = 19,
 }
 
 pub table Bottleneck | label: Str {
@@ -100,7 +100,7 @@ fn placement(later: Snapshot, added: [Times]) -> Placement {
     place.allowed.add_all(thread.allowed)
     place.current.add(thread.stat.processor)
     place.groups.add(thread.group)
-    place.nice = min(place.nice, thread.stat.nice)
+    place.busy_nice = min(place.busy_nice, thread.stat.nice)
   }
 
   place

@@ -61,8 +61,12 @@ test "children that came and went count toward that share, up to all of the job'
 
 test "an idle wrapper doesn't count toward where a job runs" {
   later = job(3s, [thread(1, 1ms, 0s, cpu: 3), thread(2, 3s, 2s, cpu: 1)])
-  expect between(job(0s, []), later, 5s, Seen {}).1
-    == Placement { allowed: Set.of([1]), current: Set.of([1]), groups: Set.of(["top"]), nice: 0 }
+  expect between(job(0s, []), later, 5s, Seen {}).1 == Placement {
+    allowed: Set.of([1]),
+    current: Set.of([1]),
+    groups: Set.of(["top"]),
+    busy_nice: 0,
+  }
 }
 
 test "a worker that's less busy than another still counts toward it" {
