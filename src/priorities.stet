@@ -31,16 +31,18 @@ fn is_still_above(thread: Thread, nice: Nice) -> Bool {
 pub fn lower(threads: [Thread], nice: Nice, floor: Nice) {
   claim before renice(_, to) { to <= floor }
 
-  // No thread is raised, and only those that it was given are lowered.
+  // No thread is raised.
   claim before renice(chosen, to) {
     every thread in chosen {
       thread.stat.nice < to and is_still_above(thread, to) returned true
     }
   }
 
-  claim before renice(chosen, _) {
+  // Only the threads that it was given are lowered, and each to its own priority.
+  claim before renice(chosen, to) {
+    added = snapshot.added_niceness(threads)
     every thread in chosen {
-      any given in threads { given.id == thread.id }
+      any at, given in threads { given.id == thread.id and to == min(nice + added[at], floor) }
     }
   }
 
@@ -48,6 +50,10 @@ pub fn lower(threads: [Thread], nice: Nice, floor: Nice) {
   for to in Set.of(targets) {
     var alike = List<Thread>()
     for at, thread in threads {
+      invariant every found in alike {
+        any place, given in threads { given.id == found.id and targets[place] == to }
+      }
+
       if targets[at] == to { alike.push(thread) }
     }
 
@@ -56,23 +62,8 @@ pub fn lower(threads: [Thread], nice: Nice, floor: Nice) {
 }
 
 fn lower_to(threads: [Thread], nice: Nice) {
-  // A thread that's already that low is left alone, since root's renice would raise it.
-  claim before renice(chosen, to) {
-    to == nice and every thread in chosen { thread.stat.nice < nice }
-  }
-
-  claim before renice(chosen, _) {
-    every thread in chosen { is_still_above(thread, nice) returned true }
-  }
-
-  // Only the threads that it was given are lowered.
-  claim before renice(chosen, _) {
-    every thread in chosen {
-      any given in threads { given.id == thread.id }
-    }
-  }
-
-  // The look may be seconds old, and renice takes only an id, so each thread is read again.
+  // A thread that's already that low is left alone, since root's renice would raise it. The look
+  // may be seconds old, and renice takes only an id, so each thread is read again.
   higher = threads.filter(thread => thread.stat.nice < nice and is_still_above(thread, nice))
   if higher.is_empty() { return }
   complaint = renice(higher, nice) else return
