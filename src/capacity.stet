@@ -1,12 +1,9 @@
 // How much of the processors the jobs can have between them, once other programs have had theirs.
 import ./meter
 import ./proc { Cpus }
-import ./usage
+import ./usage { Measurement }
 
-// The processor time that a job had in a round, and where it may run.
-pub data Use { allowed: Cpus, ran: Duration }
-
-type Round { elapsed: Duration, idle: Map<Int, Duration>, job_uses: List<Use> }
+type Round { elapsed: Duration, idle: Map<Int, Duration>, jobs: List<Measurement> }
 
 // `idle` has each processor's idle time at the latest look.
 pub type Capacity { idle: Map<Int, Duration>, rounds: Deque<Round> = Deque() }
@@ -17,16 +14,10 @@ pub fn Capacity.add_round(
   edit self,
   elapsed: Duration,
   take idle: Map<Int, Duration>,
-  take job_uses: List<Use>,
+  take jobs: List<Measurement>,
 ) {
-  var added = Map<Int, Duration>()
-  for cpu, total in idle {
-    // A processor may have just come online, and its count of waits for a disk can go back.
-    if @idle.get(cpu) is some(earlier) { added[cpu] = max(total - earlier, 0s) }
-  }
-
+  @rounds.push_back(Round { elapsed, idle: proc.idle_between(@idle, idle), jobs })
   @idle = idle
-  @rounds.push_back(Round { elapsed, idle: added, job_uses })
   if @rounds.size > meter.recent_rounds { _ = @rounds.pop_front() }
 }
 
@@ -36,8 +27,8 @@ fn Round.available(self, cpus: Cpus) -> F64 {
     if cpus.has(cpu) { time += idle }
   }
 
-  for used in @job_uses {
-    if used.allowed.has_any(cpus) { time += used.ran }
+  for job in @jobs {
+    if job.place.allowed.has_any(cpus) { time += job.used.ran }
   }
 
   min(usage.ratio(time, @elapsed), F64(cpus.size))

@@ -1,13 +1,13 @@
 // Measures who has the processors, for looking ahead. A job that's being helped runs partly on a
 // paused job's time, so only the time in which no job is paused is counted.
 import ./crowd { Crowd, Tenant }
-import ./glances { Seen }
 import ./linux
 import ./looks { Look }
 import ./meter
+import ./proc
 import ./processes { Table }
 import ./snapshot { Snapshot }
-import ./usage { Placement, Usage }
+import ./usage { Measurement, Usage }
 
 // A job goes by the pid that was listed for it.
 type Owner = job(pid: Int) | other(pid: Int)
@@ -15,14 +15,12 @@ type Owner = job(pid: Int) | other(pid: Int)
 // What a look found. `idle` has each processor's idle time.
 data Count { at: MonotonicTime, idle: Map<Int, Duration>, snapshots: Map<Owner, Snapshot> }
 
-data Use { used: Usage, place: Placement }
-
 // What was added between two counts.
-data Span { elapsed: Duration, idle: Map<Int, Duration>, by_owner: Map<Owner, Use> }
+data Period { elapsed: Duration, idle: Map<Int, Duration>, by_owner: Map<Owner, Measurement> }
 
 // `followed` has the other programs that the next look should read. The time of those that aren't
 // followed shows only in the processors' totals.
-pub type Census { since: Count, spans: Deque<Span> = Deque(), pub readonly followed: List<Int> }
+pub type Census { since: Count, periods: Deque<Period> = Deque(), pub readonly followed: List<Int> }
 
 // Returns the processes that want a processor, or have had one since the earlier table.
 pub fn active(earlier: Table, later: Table) -> List<Int> {
@@ -71,73 +69,79 @@ pub fn Census.skip_to(edit self, jobs: [Int], look: Look) { @since = Count.new(j
 // `earlier` has the machine's processes at the start of the round.
 pub fn Census.add_round(edit self, jobs: [Int], look: Look, earlier: Table) {
   until = Count.new(jobs, look)
-  span = @span_until(until)
+  period = @period_until(until)
 
   // One that's starved may not have run, and its first thread may be asleep.
   var followed = Set.of(active(earlier, look.all))
-  for owner, use in span.by_owner {
-    if owner is :other(pid) and use.used.waited * 10 > span.elapsed { followed.add(pid) }
+  for owner, measured in period.by_owner {
+    if owner is :other(pid) and measured.used.waited * 10 > period.elapsed { followed.add(pid) }
   }
 
   @followed = followed.difference(pids_in_jobs(look)).keys()
   @since = until
-  @spans.push_back(span)
-  if @spans.size > meter.recent_rounds { _ = @spans.pop_front() }
+  @periods.push_back(period)
+  if @periods.size > meter.recent_rounds { _ = @periods.pop_front() }
 }
 
-fn Census.span_until(self, until: Count) -> Span {
-  var span = Span { elapsed: until.at - @since.at, idle: Map(), by_owner: Map() }
-  for cpu, total in until.idle {
-    if @since.idle.get(cpu) is some(earlier) { span.idle[cpu] = max(total - earlier, 0s) }
-  }
-
+fn Census.period_until(self, until: Count) -> Period {
+  elapsed = until.at - @since.at
+  var by_owner = Map<Owner, Measurement>()
   for owner, earlier in @since.snapshots {
     if until.snapshots.get(owner) is some(later) {
-      (used, place) = usage.between(earlier, later, span.elapsed, Seen {})
-      if not later.threads.is_empty() { span.by_owner[owner] = Use { used, place } }
-    } else if owner is :job(_) and @spans.last()?.by_owner.get(owner) is some(last) {
-      // Nothing records the last round of a job that has ended. It had its share at most.
-      share = usage.ratio(last.used.ran, last.used.elapsed)
-      ran = meter.time_for(share * span.elapsed.float_seconds(), 1.0)
-      span.by_owner[owner] = Use { used: Usage { elapsed: span.elapsed, ran }, place: last.place }
+      if not later.threads.is_empty() {
+        by_owner[owner] = usage.between(earlier, later, elapsed, none)
+      }
+    } else if owner is :job(_) and @periods.last()?.by_owner.get(owner) is some(last) {
+      by_owner[owner] = final_round(last, elapsed)
     }
   }
 
-  span
+  Period { elapsed, idle: proc.idle_between(@since.idle, until.idle), by_owner }
 }
 
-fn Use.tenant(self, kind: crowd.Kind, elapsed: Duration) -> Tenant {
+// Nothing records the last round of a job that has ended. It had its `last` share at most.
+fn final_round(last: Measurement, elapsed: Duration) -> Measurement {
+  share = usage.ratio(last.used.ran, last.used.elapsed)
+  ran = meter.time_for(share * elapsed.float_seconds(), 1.0)
+  Measurement { used: Usage { elapsed, ran }, place: last.place }
+}
+
+fn tenant(total: Measurement, kind: crowd.Kind, elapsed: Duration) -> Tenant {
+  Measurement { used, place, .. } = total
   Tenant {
     kind,
-    share: usage.ratio(@used.ran, elapsed),
-    wants: usage.ratio(@used.ran + @used.waited, elapsed),
-    allowed: @place.allowed,
-    groups: if @place.groups.keys() is [group] { linux.enclosing_groups(group) } else { none },
+    share: usage.ratio(used.ran, elapsed),
+    wants: usage.ratio(used.ran + used.waited, elapsed),
+    allowed: place.allowed,
+    groups: if place.groups.keys() is [group] { linux.enclosing_groups(group) } else { none },
   }
 }
 
 // Returns the tenants of the recent rounds. Those jobs that are `running` come first, in that
 // order.
 fn Census.tenants(self, running: [Int], elapsed: Duration) -> List<Tenant> {
-  var totals = Map.of(running, pid => (Owner.job(pid), Use { used: Usage {}, place: Placement {} }))
-  for span in @spans {
-    for owner, use in span.by_owner {
-      totals[owner] = Use { ..use, used: use.used.plus(totals.get(owner)?.used else Usage {}) }
+  var totals = Map.of(running, pid => (Owner.job(pid), Measurement {}))
+  for period in @periods {
+    for owner, measured in period.by_owner {
+      totals[owner] = Measurement {
+        ..measured,
+        used: measured.used.plus(totals.get(owner)?.used else Usage {}),
+      }
     }
   }
 
   totals.map((owner, total) => match owner {
-    :job(pid) => total.tenant(if running.has(pid) { :job } else { :ended }, elapsed)
-    :other(_) => total.tenant(:other, elapsed)
+    :job(pid) => tenant(total, if running.has(pid) { :job } else { :ended }, elapsed)
+    :other(_) => tenant(total, :other, elapsed)
   })
 }
 
 // The jobs that are `running` are its first tenants, in that order.
 pub fn Census.crowd(self, running: [Int]) -> Crowd {
   var elapsed = 0s, busy = Map<Int, Duration>()
-  for span in @spans {
-    elapsed += span.elapsed
-    for cpu, idle in span.idle { busy.get_or_insert(cpu, 0s) += span.elapsed - idle }
+  for period in @periods {
+    elapsed += period.elapsed
+    for cpu, idle in period.idle { busy.get_or_insert(cpu, 0s) += period.elapsed - idle }
   }
 
   Crowd.new(

@@ -70,10 +70,10 @@ test "a job that has ended is still a tenant for five rounds, with its last roun
   scene.run([north, south], 2s)
   scene.times.swap_remove(north)
   scene.end_round(edit census, [south], 2s)
-  expect census.tenants([south], 20s).map(tenant => (tenant.kind, tenant.share))
+  expect census.tenants([south], 20s).map(each => (each.kind, each.share))
     == [(:job, 0.55), (:ended, 0.5)]
   for _ in 0..5 { scene.end_round(edit census, [south], 4s) }
-  expect census.tenants([south], 20s).map(tenant => (tenant.kind, tenant.share)) == [(:job, 1.0)]
+  expect census.tenants([south], 20s).map(each => (each.kind, each.share)) == [(:job, 1.0)]
 }
 
 test "another program is followed while it runs or waits, and a job's process never is" {

@@ -70,17 +70,19 @@ fn Watch.glance(self, started: Table) -> Sight {
 // How long a job was seen with some thread running or wanting to, and with none.
 pub data Seen { awake: Duration = 0s, asleep: Duration = 0s }
 
-fn Seen.add(edit self, sight: Sight, time: Duration) {
+fn add_sight(edit seen: Seen?, sight: Sight, time: Duration) {
+  so_far = seen else Seen {}
   match sight {
-    :awake => @awake += time
-    :asleep => @asleep += time
+    :awake => seen = Seen { ..so_far, awake: so_far.awake + time }
+    :asleep => seen = Seen { ..so_far, asleep: so_far.asleep + time }
     :stopped => {}
   }
 }
 
-// Glances at each job that has a watch, until it's canceled. `all` is from the last round.
-pub fn until_canceled(watches: [Watch?], all: Table, interval: Duration) -> List<Seen> {
-  var seen = List.filled(watches.size, Seen {}), last = Clock.monotonic()
+// Glances at each job that has a watch, until it's canceled. `all` is from the last round. The
+// result has none for a job that no glance found awake or asleep.
+pub fn until_canceled(watches: [Watch?], all: Table, interval: Duration) -> List<Seen?> {
+  var seen = List<Seen?>.filled(watches.size, none), last = Clock.monotonic()
   is_idle = watches.all(watch => watch is none)
   while tasks.sleep(if is_idle { forever } else { random_gap(interval) }) is :woke {
     sights = glance_at_all(watches, all) catch e {
@@ -92,7 +94,7 @@ pub fn until_canceled(watches: [Watch?], all: Table, interval: Duration) -> List
     now = Clock.monotonic()
     time = now - replace(edit last, now)
     for at, found in sights {
-      if found is some(sight) { seen[at].add(sight, time) }
+      if found is some(sight) { add_sight(edit seen[at], sight, time) }
     }
   }
 

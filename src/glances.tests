@@ -69,6 +69,6 @@ test "the glances don't keep time with a job that wakes as often as they do" {
     },
     () => until_canceled([watch, none], all, 1m * glances_per_round),
   )
-  expect 80m < seen[0].awake < 120m and 280m < seen[0].asleep < 320m
-  expect seen[1] == Seen {}
+  expect seen[0] is some(glanced) and 80m < glanced.awake < 120m and 280m < glanced.asleep < 320m
+  expect seen[1] is none
 }

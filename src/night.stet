@@ -192,7 +192,7 @@ fn Night.has_just_completed(self, look: Look) -> Bool {
 }
 
 // `seen` has the round's glances at each job.
-fn Night.look(edit self, seen: [Seen]) {
+fn Night.look(edit self, seen: [Seen?]) {
   subjects = @subjects()
   var look = @take_look(subjects)
   if @census is not none and @has_just_completed(look) {
@@ -218,7 +218,7 @@ fn Night.look(edit self, seen: [Seen]) {
     }
   }
 
-  @capacity.add_round(elapsed, idle, @trackers.map(tracked => tracked.latest_use()))
+  @capacity.add_round(elapsed, idle, @trackers.map(tracked => tracked.latest))
   running = Set.of(@trackers.map(tracked => Text(tracked.job.name)))
   for edit tracked in @trackers { tracked.review_obstacles(running) }
 }
@@ -236,7 +236,7 @@ spec fn Night.is_in_job_on_time(self, pid: Int, outlooks: [Outlook]) -> Bool {
 }
 
 fn Night.rivals(self) -> Rivals {
-  Rivals(@trackers.map(tracked => tracked.place), @capacity.taken_by_others())
+  Rivals(@trackers.map(tracked => tracked.latest.place), @capacity.taken_by_others())
 }
 
 fn Night.outlooks(self, now: Moment) -> List<Outlook> {

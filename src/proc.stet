@@ -104,6 +104,17 @@ pub fn parse_idle(text: Str) -> Map<Int, Duration>? {
   if idle_times.is_empty() { none } else { idle_times }
 }
 
+// Returns how long each processor was idle between two of those readings. One may have just come
+// online, and its count of waits for a disk can go back.
+pub fn idle_between(earlier: Map<Int, Duration>, later: Map<Int, Duration>) -> Map<Int, Duration> {
+  var added = Map<Int, Duration>()
+  for cpu, total in later {
+    if earlier.get(cpu) is some(had) { added[cpu] = max(total - had, 0s) }
+  }
+
+  added
+}
+
 // Returns the path of the control group that sets a process's share of the processors, and whether
 // it's in the unified hierarchy. A kernel with no control groups has everything at the top.
 pub fn parse_cgroup(text: Str) -> (Str, Bool) {

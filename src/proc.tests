@@ -46,6 +46,12 @@ test "a processor is idle while its tasks wait for a disk" {
   expect parse_idle("") is none
 }
 
+test "a processor that has just come online has no idle time yet, and none goes back" {
+  earlier = Map.of_pairs([(0, 5s), (1, 5s), (3, 5s)])
+  expect idle_between(earlier, Map.of_pairs([(0, 7s), (1, 4s), (2, 9s)]))
+    == Map.of_pairs([(0, 2s), (1, 0s)])
+}
+
 test "a descriptor's file and locks are read" {
   info = "pos:\t0\nflags:\t02\nmnt_id:\t32\nino:\t18446744073709551615\n"
   lock = "lock:\t1: POSIX  ADVISORY  WRITE 41 fe:00:9 0 EOF\n"

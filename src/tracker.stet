@@ -1,6 +1,5 @@
 // Follows one job from round to round.
 import system { FsError }
-import ./capacity { Use }
 import ./dangers
 import ./glances { Seen, Watch }
 import ./jobs { Job }
@@ -12,7 +11,7 @@ import ./processes { ProcessId, Table }
 import ./progress { Progress }
 import ./rivals { Rivals }
 import ./snapshot { Snapshot }
-import ./usage { Placement, Usage }
+import ./usage { Measurement, Usage }
 
 // The job just after a pause, whoever was paused, and how long `after` the round's start that was.
 data Resumed { snapshot: Snapshot, after: Duration }
@@ -22,12 +21,11 @@ pub type Tracker {
   pub readonly root: ProcessId,
   pub readonly snapshot: Snapshot,
   pub readonly progress: Progress = :empty,
+  pub readonly latest: Measurement = Measurement {},
   pub readonly watch: Watch? = none,
   pub readonly obstacles: List<Obstacle> = [],
   pub readonly lowering_refusal: Text? = none,
   meter: Meter = Meter.new(),
-  latest: Usage = Usage {},
-  pub readonly place: Placement = Placement {},
   added_nice: Size = 0,
   resumed: Resumed? = none,
   paused_this_round: Duration = 0s,
@@ -73,7 +71,7 @@ pub fn Tracker.add_round(
   reported: Progress,
   all: Table,
   elapsed: Duration,
-  seen: Seen,
+  seen: Seen?,
 ) {
   claim identical(@snapshot, old later) and @root == old @root and @job.pid == old @job.pid
 
@@ -81,7 +79,7 @@ pub fn Tracker.add_round(
   claim Meter.add_round.calls.size == 1 and @paused_this_round == 0s
   claim before Meter.add_round(_, used) {
     Usage { ..used, borrowed: 0s }
-      == usage.between(old @snapshot, later, elapsed - old @paused_this_round, seen).0
+      == usage.between(old @snapshot, later, elapsed - old @paused_this_round, seen).used
   }
 
   claim if reported is :count(done, _) { @meter.done == done }
@@ -90,22 +88,21 @@ pub fn Tracker.add_round(
   }
 
   paused = replace(edit @paused_this_round, 0s)
-  var (used, place) = usage.between(@snapshot, later, elapsed - paused, seen)
+  var measured = usage.between(@snapshot, later, elapsed - paused, seen)
   if @resumed.take() is some(resumed) {
-    used.borrowed =
-      usage.borrowed(used, @snapshot, resumed.snapshot, later, elapsed - resumed.after)
+    measured.used.borrowed =
+      usage.borrowed(measured, resumed.snapshot, later, elapsed - resumed.after)
   }
 
-  @meter.add_round(used)
+  @meter.add_round(measured.used)
   @watch = if @meter.recent_usage().needs_glances() {
     awake = usage.thread_times(@snapshot, later).map(times => times.awake())
-    Watch.new(later.threads, awake, used.elapsed)
+    Watch.new(later.threads, awake, measured.used.elapsed)
   } else {
     none
   }
 
-  @latest = used
-  @place = place
+  @latest = measured
   @added_nice = max(@added_nice, later.most_added_niceness())
   @snapshot = later
   @add_progress(reported)
@@ -144,8 +141,6 @@ pub fn Tracker.note_behind(edit self) { @rounds_behind += 1 }
 
 pub fn Tracker.forget_behind(edit self) { @rounds_behind = 0 }
 
-pub fn Tracker.latest_use(self) -> Use { Use { allowed: @place.allowed, ran: @latest.ran } }
-
 pub fn Tracker.outlook(self, now: Moment, rivals: Rivals) -> Outlook {
   // A job that someone else has stopped, or whose count can't be read, has no forecast.
   claim if @progress is :unreadable(_) { result.forecast is none }
@@ -164,19 +159,20 @@ pub fn Tracker.outlook(self, now: Moment, rivals: Rivals) -> Outlook {
 
   is_stopped = @snapshot.is_stopped()
   is_measured = @progress is :count(..) and not is_stopped
+  processors = @latest.place.allowed.size
   Outlook {
     name: @job.name,
     records: @job.records,
     done: @meter.done,
     until_due: @job.due - now,
-    pace: @meter.recent_usage().pace(@place.allowed.size),
-    latest_bottleneck: @latest.pace(@place.allowed.size).bottleneck,
-    place: @place,
+    pace: @meter.recent_usage().pace(processors),
+    latest_bottleneck: @latest.used.pace(processors).bottleneck,
+    place: @latest.place,
     forecast: if is_measured { @meter.forecast(@job.records) } else { none },
-    top_speed: @meter.recent_usage().top_speed(@place.allowed.size),
+    top_speed: @meter.recent_usage().top_speed(processors),
     nice: @snapshot.threads.map(thread => thread.stat.nice).min() else 19,
     added_nice: @added_nice,
-    rival_nice: rivals.nice_beside(@place),
+    rival_nice: rivals.nice_beside(@latest.place),
     is_stopped,
     paused: @paused_in_all,
     // A sleep or a read would carry on during a pause, and make the job look faster than it is.

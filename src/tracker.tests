@@ -31,11 +31,11 @@ fn Tracker.run(edit self, ran: Duration, waited: Duration, threads: [(State, Nic
     :count(times.ran / 10ms, Clock.now()),
     no_processes,
     4s,
-    Seen {},
+    none,
   )
 }
 
-fn Tracker.outlook_now(self) -> Outlook { @outlook(Clock.now(), Rivals([@place], 0.0)) }
+fn Tracker.outlook_now(self) -> Outlook { @outlook(Clock.now(), Rivals([@latest.place], 0.0)) }
 
 // A job that has had half of a processor for some rounds.
 fn measured(threads: [(State, Nice)] = [(:runnable, 0)], rounds: Int = 6) -> Tracker {

@@ -26,6 +26,14 @@ pub data Placement {
   busy_nice: Nice = 19,
 }
 
+// What two snapshots show of a job. If it `has_ended_workers`, some of its time is that of workers
+// that ended in between, and its wait is an estimate.
+pub data Measurement {
+  used: Usage = Usage {},
+  place: Placement = Placement {},
+  has_ended_workers: Bool = false,
+}
+
 pub table Bottleneck | label: Str {
   contention         | "processors"
   elsewhere          | "something else"
@@ -111,85 +119,115 @@ spec fn total_ran(added: [Times]) -> Duration {
   total_ran(added[..added.size - 1]) + last.ran
 }
 
-pub fn between(
-  earlier: Snapshot,
-  later: Snapshot,
-  elapsed: Duration,
-  seen: Seen,
-) -> (Usage, Placement) {
+// `seen` is none if there were no glances at the job.
+pub fn between(earlier: Snapshot, later: Snapshot, elapsed: Duration, seen: Seen?) -> Measurement {
   // A job ran for as long as its threads did, or longer if its processes' totals say so.
-  claim result.0.elapsed == elapsed and result.0.borrowed == 0s
-  claim result.0.ran >= total_ran(thread_times(earlier, later))
-  claim result.0.ran <= max(total_ran(thread_times(earlier, later)), later.cpu - earlier.cpu)
+  claim result.used.elapsed == elapsed and result.used.borrowed == 0s
+  claim result.used.ran >= total_ran(thread_times(earlier, later))
+  claim result.used.ran <= max(total_ran(thread_times(earlier, later)), later.cpu - earlier.cpu)
 
   added = thread_times(earlier, later)
   place = placement(later, added)
-  awake = time_seen_awake(seen, elapsed)
-  var used = Usage { elapsed }
-  for at, times in added {
-    invariant used.ran == total_ran(added[..at]) and used.elapsed == elapsed and used.borrowed == 0s
-
-    used = used.plus(Usage { ran: times.ran, waited: times.waited })
+  present = sum_of(added)
+  total = process_time(earlier, later, elapsed, place)
+  awake = seen.map(glanced => time_awake(glanced, elapsed))
+  has_ended_workers = have_workers_ended(earlier, later, total, present)
+  Times { ran, waited } = if has_ended_workers {
+    Times { ran: total, waited: estimated_wait(total, present, awake, later, elapsed) }
+  } else {
+    present
   }
 
-  // Threads and children that have ended show only in the processes' totals. Each total is a sum of
-  // four counts that are rounded to a tick, and one that ends during a look may be counted twice.
-  // An allowance for rounding that grew with the workers would let idle ones hide that time.
-  total = min(later.cpu - earlier.cpu, elapsed * place.allowed.size)
-  rounding = proc.tick * 4
-  if later.ended_cpu > earlier.ended_cpu + rounding and total > used.ran + rounding {
-    runnable = later.threads.count(thread => thread.stat.state is :runnable)
-    wanted = if seen == (Seen {}) {
-      elapsed * runnable  // This is only a guess, which gets the glances started.
-    } else {
-      time_wanted(total, used, awake, runnable)
-    }
-
-    used = Usage { elapsed, ran: total, waited: max(used.waited, wanted - total) }
-  }
-
-  used.busiest = added.map(times => times.awake()).max() else 0s
-  used.asleep = max(elapsed - max(awake, used.busiest), 0s)
-  (used, place)
+  // A job is taken to be asleep unless it was seen to be awake, so nobody is slowed on a guess.
+  busiest = added.map(times => times.awake()).max() else 0s
+  asleep = max(elapsed - max(awake else 0s, busiest), 0s)
+  Measurement { used: Usage { elapsed, ran, waited, busiest, asleep }, place, has_ended_workers }
 }
 
-// Returns how long workers that `ran` for so long in all ran or wanted to. Nothing records that for
-// those that have ended. One did whenever the job was `awake`. Others count only as far as both the
-// number that are `runnable` now and the waiting of those that are `left` bear it out.
-fn time_wanted(ran: Duration, left: Usage, awake: Duration, runnable: Int) -> Duration {
+fn sum_of(added: [Times]) -> Times {
+  claim result.ran == total_ran(added)
+
+  var sum = Times { ran: 0s, waited: 0s }
+  for at, times in added {
+    invariant sum.ran == total_ran(added[..at])
+
+    sum = Times { ran: sum.ran + times.ran, waited: sum.waited + times.waited }
+  }
+
+  sum
+}
+
+// The rise in the processes' totals, which are all that show the threads and children that have
+// ended. One that ends during a look may be counted twice, so it's kept to what the job could use.
+fn process_time(
+  earlier: Snapshot,
+  later: Snapshot,
+  elapsed: Duration,
+  place: Placement,
+) -> Duration {
+  min(later.cpu - earlier.cpu, elapsed * place.allowed.size)
+}
+
+// Each process's total is a sum of four counts that are rounded to a tick. An allowance that grew
+// with the workers would let idle ones hide the time of those that have ended.
+const rounding = proc.tick * 4
+
+// Whether the job's `total` time has more than rounding besides that of its `present` threads.
+fn have_workers_ended(earlier: Snapshot, later: Snapshot, total: Duration, present: Times) -> Bool {
+  later.ended_cpu > earlier.ended_cpu + rounding and total > present.ran + rounding
+}
+
+// Returns how long workers that `ran` for so long in all waited for a processor. Nothing records
+// that for those that have ended.
+fn estimated_wait(
+  ran: Duration,
+  present: Times,
+  awake: Duration?,
+  later: Snapshot,
+  elapsed: Duration,
+) -> Duration {
+  runnable = later.threads.count(thread => thread.stat.state is :runnable)
+  wanted = match awake {
+    some(time) => time_wanted(ran, present, time, runnable)
+    none => elapsed * runnable  // This is only a guess, which gets the glances started.
+  }
+
+  max(present.waited, wanted - ran)
+}
+
+// Returns how long they ran or wanted to. One did whenever the job was `awake`. Others count only
+// as far as both the number that are `runnable` now and the waiting of those `present` bear it out.
+fn time_wanted(ran: Duration, present: Times, awake: Duration, runnable: Int) -> Duration {
   by_number = awake * runnable
-  by_waiting =
-    ran.micros().mul_div((left.ran + left.waited).micros(), max(left.ran.micros(), 1), :floor)
+  by_waiting = ran.micros().mul_div(present.awake().micros(), max(present.ran.micros(), 1), :floor)
   max(awake, min(by_number, 1us * (by_waiting else by_number.micros())))
 }
 
-// A job is taken to be asleep unless it was seen to be awake, so that nobody is slowed on a guess.
-fn time_seen_awake(seen: Seen, elapsed: Duration) -> Duration {
+fn time_awake(seen: Seen, elapsed: Duration) -> Duration {
   awake = elapsed.float_seconds() * ratio(seen.awake, seen.awake + seen.asleep)
   Duration.from_float_seconds(awake) else panic("it's a part of elapsed")
 }
 
-// Returns how much longer a job ran in a round with a pause than it would have at the share that it
-// had in the `rest` of that round, once the paused jobs had been `resumed`. `used` is the whole
-// round's usage.
+// Returns how much longer a job ran in a `round` with a pause than it would have at the share that
+// it had in the `rest` of that round, once the paused jobs had been `resumed`.
 pub fn borrowed(
-  used: Usage,
-  earlier: Snapshot,
+  round: Measurement,
   resumed: Snapshot,
   later: Snapshot,
   rest: Duration,
 ) -> Duration {
-  (unhelped, place) = between(resumed, later, rest, Seen {})
-  var ran = unhelped.ran
+  unhelped = between(resumed, later, rest, none)
+  var ran = unhelped.used.ran
 
   // The rest may be too short to tell workers that have ended from rounding. So if the whole round
   // had some, this goes by the processes' totals too.
-  if used.ran.micros() > thread_times(earlier, later).sum(times => times.ran.micros()) {
-    ran = max(ran, min(later.cpu - resumed.cpu, rest * place.allowed.size))
+  if round.has_ended_workers {
+    ran = max(ran, process_time(resumed, later, rest, unhelped.place))
   }
 
-  own = used.elapsed.float_seconds() * ratio(ran, rest)
-  used.ran - (Duration.from_float_seconds(own) else panic("a share is only so many processors"))
+  own = round.used.elapsed.float_seconds() * ratio(ran, rest)
+  round.used.ran
+    - (Duration.from_float_seconds(own) else panic("a share is only so many processors"))
 }
 
 // The job was awake for at least as long as its busiest thread, and at most as long as all of them

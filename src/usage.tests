@@ -20,32 +20,32 @@ fn job(cpu: Duration, threads: [Thread]) -> Snapshot {
 test "threads' times are added up, and a new thread's count from its start" {
   earlier = job(10s, [thread(1, 10s, 20s)])
   later = job(13s, [thread(1, 12s, 23s), thread(2, 1s, 1s, cpu: 1)])
-  expect between(earlier, later, 5s, Seen {}).0
+  expect between(earlier, later, 5s, none).used
     == Usage { elapsed: 5s, ran: 3s, waited: 4s, busiest: 5s, asleep: 0s }
 }
 
 test "children that came and went are counted" {
   earlier = job(10s, [thread(1, 0s, 0s)])
   later = job(12s, [thread(2, 10ms, 10ms)])
-  expect between(earlier, later, 5s, Seen {}).0
+  expect between(earlier, later, 5s, none).used
     == Usage { elapsed: 5s, ran: 2s, waited: 3s, busiest: 20ms, asleep: 4.98s }
 }
 
 test "rounding to ticks isn't taken for such children" {
   earlier = job(10s, [thread(1, 10s, 0s)])
   later = job(10.02s, [thread(1, 10.001s, 1ms)])
-  expect between(earlier, later, 5s, Seen {}).0
+  expect between(earlier, later, 5s, none).used
     == Usage { elapsed: 5s, ran: 1ms, waited: 1ms, busiest: 2ms, asleep: 4.998s }
 }
 
 test "a child that leaves the job doesn't take its time back" {
   earlier = job(110s, [thread(1, 10s, 0s), thread(2, 100s, 0s)])
-  expect between(earlier, job(12s, [thread(1, 12s, 0s)]), 5s, Seen {}).0.ran == 2s
+  expect between(earlier, job(12s, [thread(1, 12s, 0s)]), 5s, none).used.ran == 2s
 }
 
 // A round of a second, with a pause in the first three quarters.
 fn borrowed_in(earlier: Snapshot, resumed: Snapshot, later: Snapshot) -> Duration {
-  borrowed(between(earlier, later, 1s, Seen {}).0, earlier, resumed, later, 250ms)
+  borrowed(between(earlier, later, 1s, none), resumed, later, 250ms)
 }
 
 test "a job has borrowed what it ran for beyond its share after the pause" {
@@ -61,7 +61,7 @@ test "children that came and went count toward that share, up to all of the job'
 
 test "an idle wrapper doesn't count toward where a job runs" {
   later = job(3s, [thread(1, 1ms, 0s, cpu: 3), thread(2, 3s, 2s, cpu: 1)])
-  expect between(job(0s, []), later, 5s, Seen {}).1 == Placement {
+  expect between(job(0s, []), later, 5s, none).place == Placement {
     allowed: Set.of([1]),
     current: Set.of([1]),
     groups: Set.of(["top"]),
@@ -71,7 +71,7 @@ test "an idle wrapper doesn't count toward where a job runs" {
 
 test "a worker that's less busy than another still counts toward it" {
   later = job(4s, [thread(1, 1s, 0s, cpu: 3), thread(2, 3s, 2s, cpu: 1)])
-  expect between(job(0s, []), later, 5s, Seen {}).1.allowed == Set.of([1, 3])
+  expect between(job(0s, []), later, 5s, none).place.allowed == Set.of([1, 3])
 }
 
 fn pace_in_8s(ran: Duration, waited: Duration) -> Pace {
@@ -96,7 +96,7 @@ test "a job that never got a processor is waiting for one" {
 // A job that was seen asleep for this much of 8 s, and whose threads each had these times.
 fn pace_of(threads: Size, ran: Duration, waited: Duration, asleep: Duration) -> Pace {
   later = job(ran * threads, List.filled_by(threads, id => thread(id, ran, waited)))
-  between(job(0s, []), later, 8s, Seen { awake: 8s - asleep, asleep }).0.pace(1)
+  between(job(0s, []), later, 8s, Seen { awake: 8s - asleep, asleep }).used.pace(1)
 }
 
 test "with the same counts, glances tell threads that wake together from those that take turns" {
@@ -122,7 +122,7 @@ test "a script that's caught between two of its children is still found to be wa
   var script = thread(1, 0s, 0s)
   script.stat.state = each(proc.State.sleeping, :runnable)
   ran = 1s * each(1..=7)
-  (used, _) = between(job(0s, [script]), job(ran, [script]), 8s, Seen { awake: 8s })
+  used = between(job(0s, [script]), job(ran, [script]), 8s, Seen { awake: 8s }).used
   expect used.waited == 8s - ran and used.pace(1).bottleneck == :contention
 }
 
@@ -137,7 +137,7 @@ test "short-lived children waited just while they were seen awake and weren't ru
   var script = thread(1, 0s, 0s)
   script.stat.state = state_at_look
   seen = Seen { awake: 1s * (ran + waited), asleep: 1s * asleep }
-  (used, _) = between(job(0s, [script]), job(1s * ran, [script]), seen.awake + seen.asleep, seen)
+  used = between(job(0s, [script]), job(1s * ran, [script]), seen.awake + seen.asleep, seen).used
   expect used.blocked() <= seen.asleep
 
   // The time awake goes through a float, which can lose a microsecond.
@@ -146,7 +146,7 @@ test "short-lived children waited just while they were seen awake and weren't ru
 
 test "a script that sleeps between its children isn't waiting for processors in that time" {
   script = thread(1, 0s, 0s)
-  (used, _) = between(job(0s, [script]), job(7s, [script]), 10s, Seen { awake: 7s, asleep: 3s })
+  used = between(job(0s, [script]), job(7s, [script]), 10s, Seen { awake: 7s, asleep: 3s }).used
   expect used.waited == 0s and used.pace(1).bottleneck == :elsewhere
 }
 
@@ -162,7 +162,7 @@ test "short-lived children that run side by side wait no more than those that we
   count = if is_crowded { 4 } else { at_look }
   children = List.filled_by(count, cpu => thread(cpu, 100ms, waited, cpu))
   elapsed = 1s * ran
-  (used, _) = between(job(0s, []), job(elapsed * 2, children), elapsed, Seen { awake: elapsed })
+  used = between(job(0s, []), job(elapsed * 2, children), elapsed, Seen { awake: elapsed }).used
   expect used.waited == if is_crowded { elapsed * 2 } else { 0s }
   expect (used.pace(4).bottleneck is :contention) == is_crowded
 }
@@ -247,7 +247,7 @@ fn Shape.usage_in_all(self, ended: Duration) -> Usage {
   var total = Usage {}, earlier = @after(0, ended)
   for round in 1..=rounds_measured {
     later = @after(round, ended)
-    total = total.plus(between(earlier, later, 1s, Seen { awake: 1s }).0)
+    total = total.plus(between(earlier, later, 1s, Seen { awake: 1s }).used)
     earlier = later
   }
 
@@ -271,7 +271,7 @@ test "a job's time is measured to within a tenth, whatever workers it has and ho
 }
 
 // Once a process has lost a thread, its rounding can't be told from the time of another.
-test "if none ends, it's just the time of its threads, however many ticks it rounds to" (
+test "if no worker ends, a job's time is just that of its threads, however its totals are rounded" (
   shape: Shape,
 ) {
   set_time_limit(120s)
