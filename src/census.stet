@@ -1,7 +1,6 @@
 // Measures who has the processors, for looking ahead. A job that's being helped runs partly on a
 // paused job's time, so only the time in which no job is paused is counted.
 import ./crowd { Crowd, Tenant }
-import ./linux
 import ./looks { Look }
 import ./meter
 import ./proc
@@ -113,7 +112,7 @@ fn tenant(total: Measurement, kind: crowd.Kind, elapsed: Duration) -> Tenant {
     share: usage.ratio(used.ran, elapsed),
     wants: usage.ratio(used.ran + used.waited, elapsed),
     allowed: place.allowed,
-    groups: if place.groups.keys() is [group] { linux.enclosing_groups(group) } else { none },
+    groups: if place.groups.keys() is [group] { group.nesting() } else { none },
   }
 }
 

@@ -14,7 +14,7 @@ type Scene { now: MonotonicTime, times: Map<Int, Times>, states: Map<Int, Text> 
 fn Scene.snapshot(self, pid: Int) -> Snapshot? {
   stat = FakeTask { pid }.stat()
   times = try @times.get(pid)
-  thread = Thread { pid, id: pid, group: "top", stat, times, allowed: Set.of([0]) }
+  thread = Thread { pid, id: pid, group: :top, stat, times, allowed: Set.of([0]) }
   Snapshot { processes: [ProcessId { pid, start_time: 7 }], threads: [thread], cpu: 0s }
 }
 

@@ -1,12 +1,13 @@
 // A model of how Linux shares out the processors, which says who gets the time that a job frees.
 import ./proc { Cpus }
+import ./scheduling { Group }
 
 // A listed job, one that has `ended` since it was measured, or another program.
 pub type Kind = job | ended | other
 
 // It gets `share` processors, and ran or waited for as many as it `wants`. `groups` has the
 // scheduling groups that it's in, outermost first, or none if its threads differ in that.
-pub data Tenant { kind: Kind, share: F64, wants: F64, allowed: Cpus, groups: List<Text>? }
+pub data Tenant { kind: Kind, share: F64, wants: F64, allowed: Cpus, groups: List<Group>? }
 
 // Time is counted in trillionths of a processor, so that it adds up exactly.
 const processor = 1_000_000_000_000

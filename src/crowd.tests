@@ -55,7 +55,9 @@ test "a job that has ended frees no more than the others leave unexplained" {
   expect after_first([Tenant { ..job(0.5), kind: :ended }, job(0.3), other(0.3)]) == [50, 50]
 }
 
-fn Tenant.within(self, groups: [Text]) -> Tenant { Tenant { ..self, groups } }
+fn Tenant.within(self, paths: [Text]) -> Tenant {
+  Tenant { ..self, groups: paths.map(path => Group.cgroup(path)) }
+}
 
 test "time that's freed in a group goes first to those that wait there" {
   (north, south) = (job(0.25).within(["a"]), job(0.5).within(["b"]))

@@ -4,6 +4,7 @@ import io
 import unix { Process }
 import ./proc
 import ./processes { ProcessId, Table }
+import ./scheduling { Group }
 import ./snapshot { Snapshot, Thread }
 
 // Returns none if the process has ended, or if /proc is mounted so as to hide it from this user.
@@ -71,28 +72,13 @@ fn weighted_cgroup(path: Str) -> Text? {
   }
 }
 
-// Names the group within which a process's priority counts. Linux shares out the processors among
-// control groups first, or else usually among sessions, whatever their members' priorities.
-fn scheduling_group(pid: Int) -> Text {
+fn scheduling_group(pid: Int) -> Group {
   cgroups = read_or_empty("/proc/{pid}/cgroup")
   (path, is_unified) = proc.parse_cgroup(cgroups)
-  if is_unified and weighted_cgroup(path) is some(group) { return "cgroup {group}" }
-  if not is_unified and path != "/" { return "cgroup {path}" }
-  if read_or_empty("/proc/sys/kernel/sched_autogroup_enabled").trim() != "1" { return "top" }
-  "session {read_or_empty("/proc/{pid}/autogroup").cut(' ').0}"
-}
-
-// Returns a scheduling group and those around it, outermost first. The top isn't one, since each
-// process there is scheduled beside the groups. Nor is a session that Linux gives no name.
-pub fn enclosing_groups(group: Str) -> List<Text> {
-  if group.starts_with("session /") { return [group] }
-  path = group.strip_prefix("cgroup ") else return []
-  var groups = List<Text>()
-  for name in path.split('/') {
-    if not name.is_empty() { groups.push("{groups.last() else ""}/{name}") }
-  }
-
-  groups
+  if is_unified and weighted_cgroup(path) is some(group) { return :cgroup(group) }
+  if not is_unified and path != "/" { return :cgroup(path) }
+  if read_or_empty("/proc/sys/kernel/sched_autogroup_enabled").trim() != "1" { return :top }
+  :session(read_or_empty("/proc/{pid}/autogroup").cut(' ').0)
 }
 
 pub fn thread_ids(pid: Int) -> List<Int> { numbered_entries("/proc/{pid}/task") }
@@ -118,7 +104,7 @@ pub fn mounted_devices(pid: Int) -> Map<Int, Text> {
   proc.parse_mountinfo(read_or_empty("/proc/{pid}/mountinfo"))
 }
 
-fn read_thread(pid: Int, id: Int, group: Str, online: proc.Cpus) -> Thread? {
+fn read_thread(pid: Int, id: Int, group: Group, online: proc.Cpus) -> Thread? {
   claim if succeeds and result is some(thread) { thread.pid == pid and thread.id == id }
 
   folder: Path = "/proc/{pid}/task/{id}"

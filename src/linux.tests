@@ -47,31 +47,22 @@ test "a job can't include the controller" {
 
 test "sessions are scheduled apart only where Linux does that, and only in the top control group" {
   Fs.write_file("/proc/100/autogroup", "/autogroup-5 nice 0\n")
-  expect scheduling_group(100) == "top"
+  expect scheduling_group(100) == :top
   Fs.write_file("/proc/sys/kernel/sched_autogroup_enabled", "1\n")
-  expect scheduling_group(100) == "session /autogroup-5"
+  expect scheduling_group(100) == :session("/autogroup-5")
   Fs.write_file("/proc/100/cgroup", "3:cpuset:/a\n2:cpu,cpuacct:/\n0::/b\n")
-  expect scheduling_group(100) == "session /autogroup-5"
+  expect scheduling_group(100) == :session("/autogroup-5")
   Fs.write_file("/proc/100/cgroup", "3:cpuset:/a\n2:cpu,cpuacct:/batch\n0::/b\n")
-  expect scheduling_group(100) == "cgroup /batch"
+  expect scheduling_group(100) == :cgroup("/batch")
 }
 
 test "a unified control group with no weight is scheduled with its parent" {
   Fs.write_file("/proc/100/cgroup", "0::/system.slice/north.service\n")
-  expect scheduling_group(100) == "top"
+  expect scheduling_group(100) == :top
   Fs.write_file("/sys/fs/cgroup/cpu.weight", "100\n")
-  expect scheduling_group(100) == "cgroup /"
+  expect scheduling_group(100) == :cgroup("/")
   Fs.write_file("/sys/fs/cgroup/system.slice/cpu.weight", "100\n")
-  expect scheduling_group(100) == "cgroup /system.slice/"
+  expect scheduling_group(100) == :cgroup("/system.slice/")
   Fs.write_file("/sys/fs/cgroup/system.slice/north.service/cpu.weight", "100\n")
-  expect scheduling_group(100) == "cgroup /system.slice/north.service/"
-}
-
-test enclosing_groups {
-  "top"                     => []
-  "session "                => []
-  "session /autogroup-5"    => ["session /autogroup-5"]
-  "cgroup /"                => []
-  "cgroup /batch"           => ["/batch"]
-  "cgroup /batch/northern/" => ["/batch", "/batch/northern"]
+  expect scheduling_group(100) == :cgroup("/system.slice/north.service/")
 }

@@ -125,7 +125,7 @@ test "a job may be paused on a forecast that looks ahead, but is lowered only on
 test "a priority isn't lowered on a young forecast, or where it wouldn't count" {
   var giver = relaxed()
   if each(true, false) {
-    giver.place.groups = Set.of(["another session"])
+    giver.place.groups = Set.of([:session("/another")])
   } else if edit giver.forecast is some(forecast) {
     forecast.is_settled = false
   }

@@ -14,7 +14,7 @@ pub fn job(name: Str, work: Duration, until_due: Duration, cpus: [Int] = [0]) ->
     until_due,
     pace: Pace { share: 0.5, demand: 1.0, bottleneck: :contention },
     latest_bottleneck: :contention,
-    place: Placement { allowed: Set.of(cpus), current: Set.of(cpus), groups: Set.of(["top"]) },
+    place: Placement { allowed: Set.of(cpus), current: Set.of(cpus), groups: Set.of([:top]) },
     forecast: Forecast {
       per_record: 1.0,
       work,

@@ -2,12 +2,13 @@
 import ./jobs { Pid }
 import ./proc
 import ./processes { ProcessId, Table }
+import ./scheduling { Group }
 
 // `allowed` has the processors that it may run on. Its priority counts only within its `group`.
 pub data Thread {
   pid: Int,
   id: Int,
-  group: Text,
+  group: Group,
   stat: proc.Stat,
   times: proc.Times,
   allowed: proc.Cpus,

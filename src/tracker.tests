@@ -13,7 +13,7 @@ fn snapshot_of(threads: [(State, Nice)], times: Times) -> Snapshot {
     job.threads.push(Thread {
       pid: 100,
       id,
-      group: "top",
+      group: :top,
       stat: proc.Stat { ..FakeTask { pid: 100, nice }.stat(), state },
       times: if id == 0 { times } else { Times { ran: 0s, waited: 0s } },
       allowed: Set.of([0]),

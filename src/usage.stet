@@ -1,6 +1,7 @@
 // How a job spent the time between two snapshots, and what held it back.
 import ./glances { Seen }
 import ./proc { Cpus, Nice, Times }
+import ./scheduling { Group }
 import ./snapshot { Snapshot, Thread }
 
 // `elapsed` leaves out the controller's own pauses, so a forecast says what happens if the job is
@@ -22,7 +23,7 @@ pub data Usage {
 pub data Placement {
   allowed: Cpus = Set(),
   current: Cpus = Set(),
-  groups: Set<Text> = Set(),
+  groups: Set<Group> = Set(),
   busy_nice: Nice = 19,
 }
 

@@ -9,7 +9,7 @@ with Fs, Disk, FileInfo, FileControl = FakeDisk.new()
 fn thread(id: Int, ran: Duration, waited: Duration, cpu: Int = 0) -> Thread {
   stat = FakeTask { pid: 100, processor: cpu }.stat()
 
-  Thread { pid: 1, id, group: "top", stat, times: Times { ran, waited }, allowed: Set.of([cpu]) }
+  Thread { pid: 1, id, group: :top, stat, times: Times { ran, waited }, allowed: Set.of([cpu]) }
 }
 
 fn job(cpu: Duration, threads: [Thread]) -> Snapshot {
@@ -64,7 +64,7 @@ test "an idle wrapper doesn't count toward where a job runs" {
   expect between(job(0s, []), later, 5s, none).place == Placement {
     allowed: Set.of([1]),
     current: Set.of([1]),
-    groups: Set.of(["top"]),
+    groups: Set.of([:top]),
     busy_nice: 0,
   }
 }
