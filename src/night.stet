@@ -7,23 +7,23 @@ import ./announcer { Announcer }
 import ./capacity { Capacity }
 import ./census { Census }
 import ./dangers
+import ./events { Event }
 import ./fit
 import ./glances { Seen }
 import ./jobs { Job }
 import ./linux
-import ./locks { Party }
 import ./lookahead
 import ./looks { Look, Reading, Subject }
 import ./meter
 import ./outlook { Outlook }
 import ./pauses
-import ./policy { Action, Order, Rules }
+import ./policy { Rules }
 import ./priorities
-import ./proc { Nice }
-import ./processes { ProcessId, Table }
+import ./processes { Table }
 import ./progress { Progress }
 import ./report { Notice, Now }
 import ./rivals { Rivals }
+import ./slowing
 import ./tracker { Tracker }
 
 pub data Schedule { interval: Duration, report_every: Duration }
@@ -223,9 +223,6 @@ fn Night.look(edit self, seen: [Seen?]) {
   for edit tracked in @trackers { tracked.review_obstacles(running) }
 }
 
-// Printing can block for any length of time, and each call of renice can take seconds.
-fn Night.is_stale(self) -> Bool { Clock.monotonic() - @last_look > @schedule.interval }
-
 spec fn Night.is_in_job_on_time(self, pid: Int, outlooks: [Outlook]) -> Bool {
   any at, tracked in @trackers {
     @all.is_in_family(pid, tracked.job.pid)
@@ -284,7 +281,7 @@ fn Night.round(edit self, now: Now) -> Duration {
   }
 
   claim before pauses.pause(_, length) { 0s < length == (old @rules).pause }
-  claim if succeeds { Night.is_stale returned true or Night.slow_jobs called }
+  claim if succeeds { slowing.is_stale returned true or slowing.slow_jobs called }
 
   // Each warning is given in the round that finds it, even if that round is stale.
   claim if succeeds { Night.warn called }
@@ -297,8 +294,9 @@ fn Night.round(edit self, now: Now) -> Duration {
   }
 
   @warn(outlooks, now)
-  if @is_stale() {
-    @notify(report.held_up_before_slowing())
+  fresh_until = @last_look + @schedule.interval
+  if slowing.is_stale(fresh_until) {
+    @notify(report.held_up())
     return 0s
   }
 
@@ -332,181 +330,28 @@ fn Night.round(edit self, now: Now) -> Duration {
     }
   }
 
-  paused = @slow_jobs(outlooks)
+  slowed = slowing.slow_jobs(@trackers, @all, @capacity, fresh_until, outlooks, @rules)
+  for event in slowed.events {
+    @record(event)
+    if report.event(event, @trackers) is some(notice) { @notify(notice) }
+  }
+
   for notice in @setbacks() { @notify(notice) }
-  paused
+  slowed.paused
 }
 
-spec fn were_lowered(orders: [Order?], jobs: [Tracker]) -> Bool {
-  every at, job in jobs {
-    if at < orders.size and orders[at]?.action is some(:lower(nice)) {
-      priorities.lower(job.snapshot.threads, nice, _) called
+fn Night.record(edit self, event: Event) {
+  match event {
+    // Both jobs are measured afresh before any more is done that can't be undone.
+    :lowered(at, helps, _) => {
+      @trackers[at].note_lowered()
+      @trackers[helps].forget_behind()
     }
-  }
-}
-
-spec fn is_found_fresh() -> Bool {
-  last Night.is_stale returned false
-    and not Announcer.say called
-    and after Night.lower_job returned _ { Night.is_stale returned false }
-}
-
-// Nothing is printed until the pause is over, so that a full pipe can't delay it or make it longer.
-fn Night.slow_jobs(edit self, outlooks: [Outlook]) -> Duration {
-  // No job is ever given a priority past the floor.
-  claim before priorities.lower(_, nice, floor) { (old @rules).floor == floor and nice <= floor }
-
-  // What's paused or lowered is just what the plan chose.
-  claim before policy.plan(jobs, rules, available) {
-    identical(jobs, outlooks) and rules == old @rules and identical(available, old @capacity)
-  }
-
-  claim before pauses.pause(targets, length) {
-    last policy.plan returned orders
-      and are_to_pause(targets, orders, old @trackers)
-      and length == (old @rules).pause
-  }
-
-  claim before priorities.lower(threads, nice, _) {
-    last policy.plan returned orders and any at, job in old @trackers {
-      is_ordered(:lower(nice), at, orders) and identical(threads, job.snapshot.threads)
-    }
-  }
-
-  // Unless the controller was held up, no order is left out.
-  claim if succeeds and not Night.is_stale returned true {
-    last policy.plan returned orders and were_lowered(orders, old @trackers)
-  }
-
-  claim if succeeds and not Night.is_stale returned true {
-    last Night.pause_targets returned chosen and (chosen.is_empty() or pauses.pause called)
-  }
-
-  // The look's age is checked before each of those, with no print or renice in between.
-  claim before pauses.pause(_, _) { is_found_fresh() }
-  claim before priorities.lower(_, _, _) { is_found_fresh() }
-
-  orders = policy.plan(outlooks, @rules, @capacity)
-  targets = @pause_targets(orders)
-  prove every at in 0..orders.size {
-    if is_ordered(:pause, at, orders) { @rules.pause > 0s }
-  }
-
-  prove if not targets.is_empty() { targets.has(targets[0]) and @rules.pause > 0s }
-  var messages = List<Notice>()
-  for at, given in orders {
-    if given is some(order) and order.action is :lower(nice) {
-      if @is_stale() { break }
-      if @lower_job(at, order.helps, nice) is some(message) { messages.push(message) }
-    }
-  }
-
-  is_cut_short = @is_stale()
-  paused = if is_cut_short { 0s } else { @pause_jobs(targets, orders) }
-  for message in messages { @notify(message) }
-  if is_cut_short { @notify(report.held_up_while_slowing()) }
-
-  paused
-}
-
-// Returns the line for the log, if it was lowered.
-fn Night.lower_job(edit self, at: Size, helps: Size, nice: Nice) -> Notice? {
-  name = @trackers[at].job.name
-  floor = @rules.floor else panic("no job is lowered without a floor")
-  priorities.lower(@trackers[at].snapshot.threads, nice, floor) catch priorities.NotLowered(e) {
-    @trackers[at].give_up_lowering(e.why)
-    return none
-  }
-
-  // Both jobs are measured afresh before any more is done that can't be undone.
-  @trackers[at].note_lowered()
-  @trackers[helps].forget_behind()
-  report.lowered(name, nice, @trackers[helps].job.name)
-}
-
-spec fn is_ordered(action: Action, at: Int, orders: [Order?]) -> Bool {
-  0 <= at < orders.size and orders[at] is some(order) and order.action == action
-}
-
-// These are all the processes of the jobs that are to be paused, and no others.
-spec fn are_to_pause(targets: [ProcessId], orders: [Order?], jobs: [Tracker]) -> Bool {
-  every target in targets {
-    any at, job in jobs {
-      is_ordered(:pause, at, orders) and job.snapshot.processes.has(target)
-    }
-  }
-    and every at, job in jobs {
-      if is_ordered(:pause, at, orders) {
-        every process in job.snapshot.processes { targets.has(process) }
-      }
-    }
-}
-
-fn Night.pause_targets(self, orders: [Order?]) -> List<ProcessId> {
-  claim are_to_pause(result, orders, @trackers)
-
-  var targets = List<ProcessId>()
-  for at, order in orders {
-    if order?.action is some(:pause) { targets.extend(@trackers[at].snapshot.processes) }
-  }
-
-  targets
-}
-
-fn Night.pause_jobs(edit self, targets: [ProcessId], orders: [Order?]) -> Duration {
-  if targets.is_empty() { return 0s }
-  parties = List.filled_by(@trackers.size, at => Party {
-    name: @trackers[at].job.name,
-    processes: @trackers[at].snapshot.processes,
-    is_paused: orders[at]?.action is some(:pause),
-  })
-
-  // A lock that's found to be shared ends the pause at once.
-  var no_waker: Text? = none
-  (paused, shared) = tasks.all(
-    () => {
-      outcome: pauses.Outcome? = pauses.pause(targets, @rules.pause) catch e {
-        if not tasks.is_canceled() { no_waker = e.why }
-        none
-      }
-
-      tasks.cancel_siblings()
-      outcome
-    },
-    () => {
-      found = locks.until_shared(parties, @all)
-      tasks.cancel_siblings()
-      found
-    },
-  )
-
-  for found in shared {
-    for edit tracked in @trackers { tracked.note_lock(found) }
-  }
-
-  if no_waker is some(why) { @notify(report.no_waker(why)) }
-
-  outcome = paused else return 0s
-  for at, given in orders {
-    if given is some(order) and order.action is :pause { @record_pause(at, order.helps, outcome) }
-  }
-
-  outcome.lasted
-}
-
-fn Night.record_pause(edit self, at: Size, helps: Size, outcome: pauses.Outcome) {
-  name = @trackers[at].job.name
-  own = @trackers[at].snapshot.processes
-  if outcome.not_resumed.first_where(((process, _)) => own.has(process)) is some((process, why)) {
-    @notify(report.not_resumed(name, process.pid, why))
-  }
-
-  if outcome.not_stopped.first_where(((process, _)) => own.has(process)) is some((_, why)) {
-    @trackers[at].give_up_pausing(why)
-  } else {
-    @trackers[at].add_pause(outcome.time_stopped(own))
-    is_spared = not @trackers[at].obstacles.is_empty()
-    if not is_spared { @notify(report.pausing(name, @trackers[helps].job.name)) }
+    :not_lowered(at, why) => @trackers[at].give_up_lowering(why)
+    :paused(at, _, lasted) => @trackers[at].add_pause(lasted)
+    :not_paused(at, why) => @trackers[at].give_up_pausing(why)
+    :lock_found(lock) => for edit tracked in @trackers { tracked.note_lock(lock) }
+    :not_resumed(..) | :no_waker(_) | :held_up => {}
   }
 }
 

@@ -3,12 +3,13 @@ import system { FsError }
 import unicode
 import zone { Zone }
 import ./dangers { Danger }
+import ./events { Event }
 import ./fit { Shortfall }
 import ./jobs { Job }
 import ./meter { Forecast }
 import ./obstacles { Obstacle }
 import ./outlook { Outlook }
-import ./tracker { Ending }
+import ./tracker { Ending, Tracker }
 import ./usage { Bottleneck }
 
 pub fn span(time: Duration) -> Text {
@@ -79,31 +80,38 @@ pub fn cannot_fit(found: Shortfall, now: Now) -> Notice {
   )
 }
 
-pub fn pausing(giver: Str, behind: Str) -> Notice {
+pub fn held_up() -> Notice {
+  warning("held up", "the controller was held up, so it slows no job this round")
+}
+
+// The `jobs` have the event on record already. What's in the way of slowing one isn't told here,
+// since that's tried in each round until the log has taken it.
+pub fn event(happened: Event, jobs: [Tracker]) -> Notice? {
+  match happened {
+    :lowered(at, helps, nice) => lowered(jobs[at].job.name, nice, jobs[helps].job.name)
+    // It won't be paused again if it has just been found to share a lock.
+    :paused(at, _, _) if not jobs[at].obstacles.is_empty() => none
+    :paused(at, helps, _) => pausing(jobs[at].job.name, jobs[helps].job.name)
+    :not_resumed(at, pid, why) => not_resumed(jobs[at].job.name, pid, why)
+    :no_waker(why) => warning("waker", "no job is paused, as the waker didn't start: {why}")
+    :held_up => warning("held up", "the controller was held up, so it slows no more this round")
+    :not_lowered(..) | :not_paused(..) | :lock_found(_) => none
+  }
+}
+
+fn lowered(giver: Str, nice: Int, behind: Str) -> Notice {
+  text = "lowered {giver} to nice {nice}, to help {behind}"
+  Notice { topic: "lowered {giver}", text, said: :each_time }
+}
+
+fn pausing(giver: Str, behind: Str) -> Notice {
   Notice {
     topic: "pausing {giver} for {behind}",
     text: "pausing {giver} at times, to help {behind}",
   }
 }
 
-pub fn lowered(giver: Str, nice: Int, behind: Str) -> Notice {
-  text = "lowered {giver} to nice {nice}, to help {behind}"
-  Notice { topic: "lowered {giver}", text, said: :each_time }
-}
-
-pub fn held_up_before_slowing() -> Notice {
-  warning("held up", "the controller was held up, so it slows no job this round")
-}
-
-pub fn held_up_while_slowing() -> Notice {
-  warning("held up", "the controller was held up, so it slows no more this round")
-}
-
-pub fn no_waker(why: Str) -> Notice {
-  warning("waker", "no job is paused, as the waker didn't start: {why}")
-}
-
-pub fn not_resumed(name: Str, pid: Int, why: FsError) -> Notice {
+fn not_resumed(name: Str, pid: Int, why: FsError) -> Notice {
   warning("unresumed {name}", "process {pid} of {name} couldn't be resumed: {why}", :each_time)
 }
 
