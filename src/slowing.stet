@@ -1,7 +1,6 @@
 // Carries out a round's plan. It only returns what happened, and prints nothing, so that a full
 // pipe can't delay a pause or make it longer.
 import tasks
-import ./capacity { Capacity }
 import ./events { Event }
 import ./locks { Party }
 import ./outlook { Outlook }
@@ -10,13 +9,11 @@ import ./policy { Action, Order, Rules }
 import ./priorities
 import ./proc { Nice }
 import ./processes { ProcessId, Table }
+import ./survey { Survey }
 import ./tracker { Tracker }
 
 // `paused` is how much of the round went on a pause.
 pub data Slowed { paused: Duration = 0s, events: List<Event> = [] }
-
-// Printing can block for any length of time, and each call of renice can take seconds.
-pub fn is_stale(fresh_until: MonotonicTime) -> Bool { Clock.monotonic() > fresh_until }
 
 spec fn is_ordered(action: Action, at: Int, orders: [Order?]) -> Bool {
   0 <= at < orders.size and orders[at] is some(order) and order.action == action
@@ -45,44 +42,38 @@ spec fn were_lowered(orders: [Order?], jobs: [Tracker]) -> Bool {
 }
 
 spec fn is_found_fresh() -> Bool {
-  last is_stale returned false and after lower_job returned _ { is_stale returned false }
+  last Survey.is_stale returned false
+    and after lower_job returned _ { Survey.is_stale returned false }
 }
 
-// There's an outlook for each of the `trackers`.
-pub fn slow_jobs(
-  trackers: [Tracker],
-  all: Table,
-  capacity: Capacity,
-  fresh_until: MonotonicTime,
-  outlooks: [Outlook],
-  rules: Rules,
-) -> Slowed {
+// The `outlooks` are those of the survey's trackers.
+pub fn slow_jobs(survey: Survey, outlooks: [Outlook], rules: Rules) -> Slowed {
   // No job is ever given a priority past the floor.
   claim before priorities.lower(_, nice, floor) { rules.floor == floor and nice <= floor }
 
   // What's paused or lowered is just what the plan chose.
   claim before policy.plan(jobs, given, available) {
-    identical(jobs, outlooks) and given == rules and identical(available, capacity)
+    identical(jobs, outlooks) and given == rules and identical(available, survey.capacity)
   }
 
   claim before pauses.pause(targets, length) {
     last policy.plan returned orders
-      and are_to_pause(targets, orders, trackers)
+      and are_to_pause(targets, orders, survey.trackers)
       and length == rules.pause
   }
 
   claim before priorities.lower(threads, nice, _) {
-    last policy.plan returned orders and any at, job in trackers {
+    last policy.plan returned orders and any at, job in survey.trackers {
       is_ordered(:lower(nice), at, orders) and identical(threads, job.snapshot.threads)
     }
   }
 
   // Unless the controller was held up, no order is left out.
-  claim if succeeds and not is_stale returned true {
-    last policy.plan returned orders and were_lowered(orders, trackers)
+  claim if succeeds and not Survey.is_stale returned true {
+    last policy.plan returned orders and were_lowered(orders, survey.trackers)
   }
 
-  claim if succeeds and not is_stale returned true {
+  claim if succeeds and not Survey.is_stale returned true {
     last pause_targets returned chosen and (chosen.is_empty() or pauses.pause called)
   }
 
@@ -91,8 +82,8 @@ pub fn slow_jobs(
   claim before priorities.lower(_, _, _) { is_found_fresh() }
   claim never uses Stdout
 
-  orders = policy.plan(outlooks, rules, capacity)
-  targets = pause_targets(orders, trackers)
+  orders = policy.plan(outlooks, rules, survey.capacity)
+  targets = pause_targets(orders, survey.trackers)
   prove every at in 0..orders.size {
     if is_ordered(:pause, at, orders) { rules.pause > 0s }
   }
@@ -101,13 +92,13 @@ pub fn slow_jobs(
   var lowerings = List<Event>()
   for at, given in orders {
     if given is some(order) and order.action is :lower(nice) {
-      if is_stale(fresh_until) { break }
-      lowerings.push(lower_job(trackers[at], at, order.helps, nice, rules))
+      if survey.is_stale() { break }
+      lowerings.push(lower_job(survey.trackers[at], at, order.helps, nice, rules))
     }
   }
 
-  if is_stale(fresh_until) { return Slowed { events: lowerings + [:held_up] } }
-  pause = pause_jobs(targets, orders, trackers, all, rules.pause)
+  if survey.is_stale() { return Slowed { events: lowerings + [:held_up] } }
+  pause = pause_jobs(targets, orders, survey.trackers, survey.all, rules.pause)
   Slowed { ..pause, events: pause.events + lowerings }
 }
 
