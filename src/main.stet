@@ -21,7 +21,7 @@ import ./slowing
 // There's no way to slow a process but the one that night's claims are about.
 claim never uses pauses.pause except [slowing.slow_jobs]
 claim never uses priorities.lower except [slowing.slow_jobs]
-claim never uses slowing.slow_jobs except [night.Night.round]
+claim never uses slowing.slow_jobs except [night.Night.respond]
 claim never uses pauses.send except [pauses.pause, pauses.resume]
 claim never uses unix.ProcessControl except [pauses.send]
 claim never uses priorities.renice except [priorities.lower]

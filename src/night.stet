@@ -1,10 +1,12 @@
-// The loop that looks at the jobs in each round, until they've all ended.
+// Runs the rounds of a night, until every job has ended. Night.round is one of them from top to
+// bottom.
 import system
 import tasks
 import zone
 import ./alerts { Failures, Unsent }
 import ./announcer { Announcer }
 import ./dangers
+import ./events { Event }
 import ./fit
 import ./glances
 import ./jobs { Job }
@@ -17,6 +19,7 @@ import ./processes { Table }
 import ./report { Notice, Now }
 import ./slowing
 import ./survey { Ended, Survey }
+import ./warnings
 
 pub data Schedule { interval: Duration, report_every: Duration }
 
@@ -44,7 +47,7 @@ pub fn run(listed: [Job], all: Table, schedule: Schedule, rules: Rules, alert: P
     schedule,
     rules,
     announcer: Announcer(zone.local(system.time_zone()), schedule.report_every, alert is not none),
-    next_summary: first.first_look + schedule.interval * meter.recent_rounds,
+    next_summary: first.last_look + schedule.interval * meter.recent_rounds,
     survey: first,
   }
 
@@ -76,70 +79,64 @@ fn Night.watch_jobs(edit self) {
   claim before priorities.lower(_, nice, floor) { (old @rules).floor == floor and nice <= floor }
   claim before pauses.pause(_, length) { 0s < length == (old @rules).pause }
 
-  interval = @schedule.interval
   while not @survey.trackers.is_empty() {
     invariant @rules == old @rules
 
-    @announcer.say_failed_alerts()
-    watches = @survey.trackers.map(tracked => tracked.watch)
-    latest = copy @survey.all
-    (_, seen) = tasks.all(
-      () => {
-        paused = @round(@announcer.now())
-        if paused > 0s { @survey.leave_out_pause() }
-        _ = tasks.sleep(interval - min(paused, @rules.pause))
-        tasks.cancel_siblings()
-      },
-      () => glances.until_canceled(watches, latest, interval),
-    )
-
+    @round()
     if tasks.is_canceled() { break }
-    @note_ended(@survey.end_round(seen))
   }
 }
 
-fn Night.notify(edit self, notice: Notice) { @announcer.notify(notice, @survey.last_look) }
+// Acts on the last look, waits out the interval while it glances at the jobs, and looks again.
+fn Night.round(edit self) {
+  @announcer.say_failed_alerts()
+  interval = @schedule.interval
+  watches = @survey.trackers.map(tracked => tracked.watch)
+  all = copy @survey.all
+  (_, seen) = tasks.all(
+    () => {
+      paused = @respond(@announcer.now())
+      if paused > 0s { @survey.leave_out_pause() }
+      _ = tasks.sleep(interval - min(paused, @rules.pause))
+      tasks.cancel_siblings()
+    },
+    () => glances.until_canceled(watches, all, interval),
+  )
 
-fn Night.note_ended(edit self, jobs: [Ended]) {
-  for ended in jobs {
-    Ended { job, how } = ended
-    notice = report.ending(job, how, @announcer.zone)
-    if not (how is :finished(at) and at <= job.due) { @misses.push(notice) }
-    @notify(notice)
-  }
+  if not tasks.is_canceled() { @note_ended(@survey.end_round(seen)) }
 }
 
-spec fn Night.is_in_job_on_time(self, pid: Int, outlooks: [Outlook]) -> Bool {
-  any at, tracked in @survey.trackers {
-    @survey.all.is_in_family(pid, tracked.job.pid)
+spec fn is_in_job_on_time(pid: Int, survey: Survey, outlooks: [Outlook]) -> Bool {
+  any at, tracked in survey.trackers {
+    survey.all.is_in_family(pid, tracked.job.pid)
       and outlooks.get(at) is some(job)
       and job.forecast is some(forecast)
       and forecast.needs <= job.until_due
   }
 }
 
-// Returns how much of the round went on a pause.
-fn Night.round(edit self, now: Now) -> Duration {
+// Forecasts, warns and slows. It returns how much of the round went on a pause.
+fn Night.respond(edit self, now: Now) -> Duration {
   // No process is slowed unless it belongs to a job whose own forecast is on time.
   claim before pauses.pause(targets, _) {
     every target in targets {
-      (old self).is_in_job_on_time(target.pid, (old @survey).outlooks(now.at))
+      is_in_job_on_time(target.pid, old @survey, (old @survey).outlooks(now.at))
     }
   }
 
   claim before priorities.lower(threads, _, _) {
     every thread in threads {
-      (old self).is_in_job_on_time(thread.pid, (old @survey).outlooks(now.at))
+      is_in_job_on_time(thread.pid, old @survey, (old @survey).outlooks(now.at))
     }
   }
 
-  // Nor is one paused if its job could be killed by the exit of whatever started it, or is known to
-  // share a lock.
+  // Nor is one paused if its job could be killed by the exit of whatever started it, or has any
+  // other obstacle on record, such as a shared lock.
   claim before pauses.pause(targets, _) {
     every target in targets {
-      any tracked in old @survey.trackers {
+      any tracked in (old @survey).trackers {
         tracked.snapshot.processes.has(target)
-          and dangers.is_safe_to_pause(tracked.snapshot.processes, old @survey.all)
+          and dangers.is_safe_to_pause(tracked.snapshot.processes, (old @survey).all)
           and tracked.obstacles.is_empty()
       }
     }
@@ -153,11 +150,7 @@ fn Night.round(edit self, now: Now) -> Duration {
   claim before Night.warn(_, given, _) { identical(given, (old @survey).outlooks(now.at)) }
 
   outlooks = @survey.outlooks(now.at)
-  if @survey.last_look >= @next_summary {
-    @announcer.say(report.summary(outlooks, @rules.looks_ahead, now))
-    @next_summary = @survey.last_look + @schedule.report_every
-  }
-
+  @summarize(outlooks, now)
   @warn(outlooks, now)
   if @survey.is_stale() {
     @notify(report.held_up())
@@ -165,94 +158,45 @@ fn Night.round(edit self, now: Now) -> Duration {
   }
 
   @survey.count_behind(outlooks.map(job => policy.needs_help(job, @rules)))
-
-  prove every at, tracked in @survey.trackers {
-    identical(tracked.snapshot, (old @survey.trackers)[at].snapshot)
-  }
-
-  prove every at, tracked in @survey.trackers {
-    if outlooks[at].forecast is some(forecast) and forecast.needs <= outlooks[at].until_due {
-      every thread in tracked.snapshot.threads {
-        (old self).is_in_job_on_time(thread.pid, outlooks)
-      }
-    }
-  }
-
-  prove every at, tracked in @survey.trackers {
-    if outlooks[at].forecast is some(forecast) and forecast.needs <= outlooks[at].until_due {
-      every process in tracked.snapshot.processes {
-        (old self).is_in_job_on_time(process.pid, outlooks)
-      }
-    }
-  }
-
-  prove every at, tracked in old @survey.trackers {
-    if outlooks[at].can_pause {
-      dangers.is_safe_to_pause(tracked.snapshot.processes, old @survey.all)
-        and tracked.obstacles.is_empty()
-    }
-  }
-
   slowed = slowing.slow_jobs(@survey, outlooks, @rules)
-  for event in slowed.events {
-    @survey.record(event)
-    if report.event(event, @survey.trackers) is some(notice) { @notify(notice) }
-  }
-
-  for notice in @setbacks() { @notify(notice) }
+  @note_events(slowed.events)
   slowed.paused
 }
 
-// What has been found to be in the way by trying to slow the jobs.
-fn Night.setbacks(self) -> List<Notice> {
-  var notices = List<Notice>()
-  for tracked in @survey.trackers {
-    name = tracked.job.name
-    for obstacle in tracked.obstacles {
-      if not obstacle.is_foreseen() { notices.push(report.cannot_pause(name, obstacle)) }
-    }
-
-    if tracked.lowering_refusal is some(why) { notices.push(report.cannot_lower(name, why)) }
-  }
-
-  notices
+fn Night.summarize(edit self, outlooks: [Outlook], now: Now) {
+  if @survey.last_look < @next_summary { return }
+  @announcer.say(report.summary(outlooks, @rules.looks_ahead, now))
+  @next_summary = @survey.last_look + @schedule.report_every
 }
 
 fn Night.warn(edit self, outlooks: [Outlook], now: Now) {
   claim if succeeds {
-    every found in fit.shortfalls(outlooks, old @survey.capacity) {
+    every found in fit.shortfalls(outlooks, (old @survey).capacity) {
       Announcer.notify(_, report.cannot_fit(found, now), _) called
     }
   }
 
-  for notice in @warnings(outlooks, now) { @notify(notice) }
+  for notice in warnings.before_slowing(@survey, outlooks, @rules, now) + @misses {
+    @notify(notice)
+  }
 }
 
-fn Night.warnings(self, outlooks: [Outlook], now: Now) -> List<Notice> {
-  claim every found in fit.shortfalls(outlooks, @survey.capacity) {
-    result.has(report.cannot_fit(found, now))
+fn Night.note_events(edit self, events: [Event]) {
+  for event in events {
+    @survey.record(event)
+    if report.event(event, @survey.trackers) is some(notice) { @notify(notice) }
   }
 
-  should_be_measured =
-    @survey.last_look - @survey.first_look >= @schedule.interval * meter.recent_rounds * 2
-  var notices =
-    fit.shortfalls(outlooks, @survey.capacity).map(found => report.cannot_fit(found, now))
-  for at, job in outlooks {
-    for obstacle in @survey.trackers[at].obstacles {
-      if @rules.pause > 0s and obstacle.is_foreseen() {
-        notices.push(report.cannot_pause(job.name, obstacle))
-      }
-    }
-
-    is_unreadable = @survey.trackers[at].progress is :unreadable(_)
-    if @survey.trackers[at].progress is :unreadable(why) {
-      notices.push(report.unreadable(job.name, why))
-    }
-
-    if report.trouble(job, should_be_measured and not is_unreadable, now) is some(notice) {
-      notices.push(notice)
-    }
-  }
-
-  notices + @misses
+  for notice in warnings.after_slowing(@survey.trackers) { @notify(notice) }
 }
+
+fn Night.note_ended(edit self, jobs: [Ended]) {
+  for ended in jobs {
+    Ended { job, how } = ended
+    notice = report.ending(job, how, @announcer.zone)
+    if not (how is :finished(at) and at <= job.due) { @misses.push(notice) }
+    @notify(notice)
+  }
+}
+
+fn Night.notify(edit self, notice: Notice) { @announcer.notify(notice, @survey.last_look) }

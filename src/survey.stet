@@ -19,7 +19,7 @@ import ./tracker { Ending, Tracker }
 pub type Survey {
   interval: Duration,
   booted: Moment,
-  pub readonly first_look: MonotonicTime,
+  first_look: MonotonicTime,
   pub readonly last_look: MonotonicTime,
   look_took: Duration,
   pub readonly all: Table,
@@ -80,6 +80,10 @@ pub fn begin(
 }
 
 pub fn Survey.looks_ahead(self) -> Bool { @census is not none }
+
+pub fn Survey.has_lasted(self, rounds: Int) -> Bool {
+  @last_look - @first_look >= @interval * rounds
+}
 
 // Printing can block for any length of time, and each call of renice can take seconds.
 pub fn Survey.is_stale(self) -> Bool { Clock.monotonic() - @last_look > @interval }
