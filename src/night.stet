@@ -82,13 +82,13 @@ fn Night.watch_jobs(edit self) {
   while not @survey.trackers.is_empty() {
     invariant @rules == old @rules
 
-    @round()
-    if tasks.is_canceled() { break }
+    if not @round() { break }
   }
 }
 
-// Acts on the last look, waits out the interval while it glances at the jobs, and looks again.
-fn Night.round(edit self) {
+// Acts on the last look, waits out the interval while it glances at the jobs, and looks again. It
+// returns false if it was canceled before that look.
+fn Night.round(edit self) -> Bool {
   @announcer.say_failed_alerts()
   interval = @schedule.interval
   watches = @survey.trackers.map(tracked => tracked.watch)
@@ -103,7 +103,9 @@ fn Night.round(edit self) {
     () => glances.until_canceled(watches, all, interval),
   )
 
-  if not tasks.is_canceled() { @note_ended(@survey.end_round(seen)) }
+  if tasks.is_canceled() { return false }
+  @note_ended(@survey.end_round(seen))
+  true
 }
 
 spec fn is_in_job_on_time(pid: Int, survey: Survey, outlooks: [Outlook]) -> Bool {
@@ -158,6 +160,26 @@ fn Night.respond(edit self, now: Now) -> Duration {
   }
 
   @survey.count_behind(outlooks.map(job => policy.needs_help(job, @rules)))
+  prove every at, tracked in @survey.trackers {
+    identical(tracked.snapshot, (old @survey).trackers[at].snapshot)
+  }
+
+  prove every at, tracked in @survey.trackers {
+    if outlooks[at].forecast is some(forecast) and forecast.needs <= outlooks[at].until_due {
+      every thread in tracked.snapshot.threads {
+        is_in_job_on_time(thread.pid, old @survey, outlooks)
+      }
+    }
+  }
+
+  prove every at, tracked in @survey.trackers {
+    if outlooks[at].forecast is some(forecast) and forecast.needs <= outlooks[at].until_due {
+      every process in tracked.snapshot.processes {
+        is_in_job_on_time(process.pid, old @survey, outlooks)
+      }
+    }
+  }
+
   slowed = slowing.slow_jobs(@survey, outlooks, @rules)
   @note_events(slowed.events)
   slowed.paused

@@ -135,6 +135,8 @@ pub fn Survey.record(edit self, event: Event) {
 // Call this after a pause. What a job can spare, and looking ahead, go by the shares that the jobs
 // have while none is paused.
 pub fn Survey.leave_out_pause(edit self) {
+  claim @looks_ahead() == (old self).looks_ahead()
+
   subjects = @subjects()
   look = @take_look(subjects)
   for at, edit tracked in @trackers {
@@ -149,6 +151,8 @@ pub fn Survey.leave_out_pause(edit self) {
 // Takes the look that ends a round, and returns the jobs that have ended. `seen` has the round's
 // glances at each job.
 pub fn Survey.end_round(edit self, seen: [Seen?]) -> List<Ended> {
+  claim @looks_ahead() == (old self).looks_ahead()
+
   subjects = @subjects()
   look = @settled_look(subjects)
   if edit @census is some(counted) { counted.add_round(pids_of(subjects), look, @all) }
@@ -170,6 +174,14 @@ fn follow_jobs(
   all: Table,
   elapsed: Duration,
 ) -> List<Ended> {
+  proved require readings.size == trackers.size
+  proved require every at, tracked in trackers {
+    tracked.root.pid == tracked.job.pid
+      and if readings[at].snapshot is some(found) { found.is_of(tracked.root, all) }
+  }
+
+  claim every tracked in trackers { tracked.agrees_with(all) }
+
   var ended = List<Ended>()
   earlier = replace(edit trackers, [])
   for at, each_tracker in take earlier {
@@ -204,6 +216,8 @@ fn Survey.take_look(self, subjects: [Subject]) -> Look {
 // A job that has just reported its last record will usually exit in a moment. Until then, the jobs
 // that counted on its end would look late.
 fn Survey.settled_look(self, subjects: [Subject]) -> Look {
+  claim if succeeds { looks.are_readings_of(result.readings, subjects, result.all) }
+
   look = @take_look(subjects)
   if not (@looks_ahead() and @has_just_completed(look)) { return look }
   _ = tasks.sleep(@interval / 10)

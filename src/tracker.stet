@@ -35,10 +35,12 @@ pub type Tracker {
 
 // It has the family of the pid that was listed for it, and any danger in pausing that is on record.
 pub spec fn Tracker.agrees_with(self, all: Table) -> Bool {
-  @root.pid == @job.pid
-    and @snapshot.is_of(@root, all)
-    and dangers.is_safe_to_pause(@snapshot.processes, all)
-      == not @obstacles.any(obstacle => obstacle is :danger(_))
+  @root.pid == @job.pid and @snapshot.is_of(@root, all) and @has_noted_danger(all)
+}
+
+spec fn Tracker.has_noted_danger(self, all: Table) -> Bool {
+  dangers.is_safe_to_pause(@snapshot.processes, all)
+    == not @obstacles.any(obstacle => obstacle is :danger(_))
 }
 
 pub fn Tracker.new(
@@ -74,6 +76,7 @@ pub fn Tracker.add_round(
   seen: Seen?,
 ) {
   claim identical(@snapshot, old later) and @root == old @root and @job.pid == old @job.pid
+  claim @has_noted_danger(all)
 
   // Each round is measured once, from the last snapshot to this one, without its own pause.
   claim Meter.add_round.calls.size == 1 and @paused_this_round == 0s
