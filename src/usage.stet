@@ -149,9 +149,7 @@ fn sum_of(added: [Times]) -> Times {
   claim result.ran == total_ran(added)
 
   var sum = Times { ran: 0s, waited: 0s }
-  for at, times in added {
-    invariant sum.ran == total_ran(added[..at])
-
+  for times in added {
     sum = Times { ran: sum.ran + times.ran, waited: sum.waited + times.waited }
   }
 
