@@ -10,10 +10,10 @@ import time
 
 sys.dont_write_bytecode = True
 sys.path.insert(0, os.path.join(os.path.dirname(os.path.abspath(__file__)), "..", "test"))
-from pages import add_ended, paged, warnings, write_page
-from rig import CPU, Night, is_stopped, wait_until
+from helpers.pages import add_ended, paged, warnings, write_page
+from helpers.rig import BY_THE_SECOND, CPU, Night, is_stopped, wait_until
 
-OPTIONS = "--interval 1s --margin 2s --report 1h --alert ./page"
+OPTIONS = f"{BY_THE_SECOND} --report 1h --alert ./page"
 FOUR = ["can't fit", "is forecast to be", "was due", "north finished"]
 
 

@@ -8,7 +8,7 @@ import sys
 
 sys.dont_write_bytecode = True
 sys.path.insert(0, os.path.join(os.path.dirname(os.path.abspath(__file__)), "..", "test"))
-from rig import Night
+from helpers.rig import BY_THE_SECOND, Night
 
 # Each record takes 5 ms.
 JOB = """
@@ -27,7 +27,7 @@ def expect_night(title, jobs, options="", late=(), paused=()):
     with Night(title) as night:
         for name, (work, due_in) in jobs.items():
             night.add(name, [sys.executable, "-c", JOB, name, str(work * 200)], work * 200, due_in)
-        exit_code = night.control(f"--interval 1s --margin 2s {options}").wait(140)
+        exit_code = night.control(f"{BY_THE_SECOND} {options}").wait(140)
         log = night.log()
         assert [name for name in jobs if f"{name} finished with" not in log] == list(late)
         assert all(f"pausing {name}" in log for name in paused)

@@ -11,10 +11,9 @@ import sys
 
 sys.dont_write_bytecode = True
 sys.path.insert(0, os.path.join(os.path.dirname(os.path.abspath(__file__)), "..", "test"))
-from rig import CPU, Night, is_stopped, wait_until
+from helpers.rig import ALL_CPUS, BY_THE_SECOND, CPU, OTHER_CPUS, Night, is_stopped, wait_until
 
-OPTIONS = "--interval 1s --margin 2s --report 1s"
-OTHER_CPU = min(os.sched_getaffinity(0))
+OPTIONS = f"{BY_THE_SECOND} --report 1s"
 
 # Each record takes 5 ms. Those after the first `reported` aren't reported.
 JOB = """
@@ -109,7 +108,7 @@ def case_3():
 
 
 def case_4():
-    for cpu, setsid, finish in [(CPU, False, 70), (OTHER_CPU, False, 60), (CPU, True, 80)]:
+    for cpu, setsid, finish in [(CPU, False, 70), (OTHER_CPUS[0], False, 60), (CPU, True, 80)]:
         with Case(f"beside a program that isn't listed, south finishes at {finish}") as night:
             night.job("north", 10, cpus=[cpu]), night.job("south", 30), night.stranger(setsid)
             night.watch()
@@ -142,7 +141,7 @@ def case_6():
 def case_7():
     with Case("south can't use two processors") as night:
         for name, work in [("north", 10), ("east", 10), ("south", 30)]:
-            night.job(name, work, cpus=[CPU, OTHER_CPU])
+            night.job(name, work, cpus=[CPU, OTHER_CPUS[0]])
         assert night.watch().wait(60) == 0 and min(night.finishes("south")) >= 29
 
 
@@ -159,7 +158,7 @@ def case_300():
         script = (
             'printf 0 > "$0"; kill -STOP $$; n=0; while [ $n -lt $1 ]; do n=$((n + 1)); i=0; '
             'while [ $i -lt 300 ]; do i=$((i + 1)); done; printf $n 1<> "$0"; done')
-        cpus = sorted(os.sched_getaffinity(0))[1:]
+        cpus = ALL_CPUS[1:]
         pids = []
         for n in range(300):
             command = ["sh", "-c", script, f"job{n}", str(300 + 20 * n)]

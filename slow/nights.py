@@ -9,7 +9,7 @@ import sys
 
 sys.dont_write_bytecode = True
 sys.path.insert(0, os.path.join(os.path.dirname(os.path.abspath(__file__)), "..", "test"))
-from rig import Night, is_stopped, niceness, wait_until
+from helpers.rig import Night, is_stopped, niceness, wait_until
 
 for options, exit_code in [("--pause 0s", 1), ("", 0), ("--pause 0s --floor 19", 0)]:
     with Night(f"north is {'late' if exit_code else 'on time'} with options '{options}'") as night:

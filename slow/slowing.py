@@ -9,11 +9,9 @@ import sys
 
 sys.dont_write_bytecode = True
 sys.path.insert(0, os.path.join(os.path.dirname(os.path.abspath(__file__)), "..", "test"))
-import parents
-from rig import CPU, Night, children_niceness, holds_for, is_running, locker, nice_steps
-from rig import spawner, wait_until, work
-
-OPTIONS = "--interval 1s --margin 2s"
+from helpers import parents
+from helpers.rig import ALL_CPUS, BY_THE_SECOND, OTHER_CPUS, Night, children_niceness, holds_for
+from helpers.rig import is_running, locker, nice_steps, spawner, wait_until, work
 
 
 def case_1():
@@ -21,7 +19,7 @@ def case_1():
         with Night("a script with job control waits for all of its step") as night:
             night.add("north", work("north", 2400), 2400, 20)
             night.add("south", parents.script(work("south", 1000)), 1000, 300)
-            assert night.control(OPTIONS).wait(60) == 0 and "pausing south" in night.log()
+            assert night.control(BY_THE_SECOND).wait(60) == 0 and "pausing south" in night.log()
             with open("steps") as steps:
                 assert steps.read() == "0 1000\n"
 
@@ -31,17 +29,17 @@ def case_2():
         with Night("a wrapper that stops when its child does isn't left stopped") as night:
             night.add("north", work("north", 2400), 2400, 20)
             night.add("south", parents.wrapper(work("south", 1000)), 1000, 300)
-            assert night.control(OPTIONS).wait(20) == 0 and "pausing south" in night.log()
+            assert night.control(BY_THE_SECOND).wait(20) == 0 and "pausing south" in night.log()
 
 
 def case_3():
-    other = [min(os.sched_getaffinity(0) - {CPU})]
+    other = OTHER_CPUS[:1]
     for kind in ["flock", "reopened", "fcntl"]:
         with Night(f"west outlives south's hold on a lock of the kind {kind}") as night:
             night.add("north", work("north", 6000), 6000, 40)
             night.add("south", locker("south", 20_000, kind, hold=0.002), 20_000, 600)
             west = night.add("west", locker("west", 4000, kind, hold=0.0002), 4000, 600, cpus=other)
-            night.control(OPTIONS)
+            night.control(BY_THE_SECOND)
             wait_until("west has ended", lambda: not is_running(west), seconds=120)
             with open("west") as count:
                 assert count.read() == "4000\n"
@@ -51,18 +49,18 @@ def case_4():
     with Night("a lock of south's own doesn't spare it") as night:
         night.add("north", work("north", 2400), 2400, 21)
         night.add("south", ["flock", "own", *work("south", 20_000)], 20_000, 3000)
-        night.control(OPTIONS)
+        night.control(BY_THE_SECOND)
         night.wait_for_log("north finished")
         assert "north finished with" in night.log() and "pausing south" in night.log()
 
 
 def start_five_jobs(night, south_due):
-    four = sorted(os.sched_getaffinity(0))[:4]
+    four = ALL_CPUS[:4]
     assert len(four) == 4, "this needs four processors"
     for name in ["north", "east", "west", "center"]:
         night.add(name, work(name, 30_000), 30_000, 165, cpus=four)
     south = night.add("south", work("south", 8000), 8000, south_due, cpus=four)
-    night.control(f"{OPTIONS} --floor 10 --pause 0s")
+    night.control(f"{BY_THE_SECOND} --floor 10 --pause 0s")
     return south
 
 
@@ -83,7 +81,7 @@ def case_6():
         with Night(f"no worker of south's is past a floor of {floor}") as night:
             night.add("north", work("north", 20_000), 20_000, 60)
             south = night.add("south", nice_steps("south", 20_000), 20_000, 36_000)
-            night.control(f"{OPTIONS} --floor {floor} --pause 0s")
+            night.control(f"{BY_THE_SECOND} --floor {floor} --pause 0s")
             holds_for(60, "none is", lambda: max(children_niceness(south), default=0) <= floor)
             assert ("lowered south" in night.log()) == (floor > 10)
 
@@ -93,7 +91,7 @@ def case_7():
         with Night(f"a job with brief children and {threads} idle threads is helped") as night:
             night.add("north", spawner("north", 240, threads=threads), 240, 21)
             night.add("south", work("south", 20_000), 20_000, 3000)
-            night.control(OPTIONS)
+            night.control(BY_THE_SECOND)
             night.wait_for_log("north finished")
             log = night.log()
             assert "north finished with" in log and "pausing south" in log
@@ -104,7 +102,7 @@ def case_8():
     for at_once in [16, 2]:
         with Night(f"a record's cost is right with {at_once} children at once") as night:
             night.add("north", spawner("north", 240, at_once), 240, 60)
-            night.control(OPTIONS)
+            night.control(BY_THE_SECOND)
             night.wait_for_log("to spare")
             assert 40 <= float(re.search(r"  north +\S+ +(\S+)", night.log())[1]) <= 70
 

@@ -11,10 +11,10 @@ import sys
 sys.dont_write_bytecode = True
 TOP = os.path.join(os.path.dirname(os.path.abspath(__file__)), "..")
 sys.path.insert(0, os.path.join(TOP, "test"))
-from rig import CPU, Night, holds_for, is_running, is_stopped, niceness, wait_until
-from terminal import Terminal, job
+from helpers.rig import BY_THE_SECOND, CPU, Night, holds_for, is_running, is_stopped, niceness
+from helpers.rig import wait_until
+from helpers.terminal import Terminal, job
 
-OPTIONS = "--interval 1s --margin 2s"
 NORTH, SOUTH = job("north", 3000, CPU), job("south", 3000, CPU)
 UNDER_SETSID = f"setsid sh -c '{NORTH} & {SOUTH} & wait'"
 
@@ -34,7 +34,7 @@ def expect_all_records():
 
 with Night("the shell that started them under nohup exits") as night:
     terminal, south = start(night, f"nohup {NORTH} & nohup {SOUTH} &")
-    controller = night.control(OPTIONS)
+    controller = night.control(BY_THE_SECOND)
     holds_for(10, "south runs", lambda: not is_stopped(south))
     terminal.log_out()
     controller.wait(60)
@@ -43,7 +43,7 @@ with Night("the shell that started them under nohup exits") as night:
 
 with Night("the script that started them ends") as night:
     _, south = start(night, f"sh -c '{NORTH} & {SOUTH} & sleep 10; touch ended'")
-    controller = night.control(f"{OPTIONS} --floor 10")
+    controller = night.control(f"{BY_THE_SECOND} --floor 10")
     wait_until("the script ends", lambda: is_stopped(south) or os.path.exists("ended"))
     assert os.path.exists("ended") and min(niceness(south)) > os.nice(0)
     controller.wait(60)
@@ -52,7 +52,7 @@ with Night("the script that started them ends") as night:
 
 with Night("they're started under setsid, and the shell exits in a pause") as night:
     terminal, south = start(night, UNDER_SETSID)
-    controller = night.control(OPTIONS)
+    controller = night.control(BY_THE_SECOND)
     wait_until("south is paused", lambda: is_stopped(south))
     terminal.log_out()
     assert is_stopped(south) and controller.wait(60) == 0
@@ -63,7 +63,7 @@ for reader in [None, ["head", "-1"]]:
     with Night(f"the log goes to {reader[0] if reader else 'a full disk'}") as night:
         _, south = start(night, UNDER_SETSID)
         pipe = reader and subprocess.Popen(reader, stdin=subprocess.PIPE).stdin
-        controller = night.control(OPTIONS, stdout=pipe or open("/dev/full", "w"))
+        controller = night.control(BY_THE_SECOND, stdout=pipe or open("/dev/full", "w"))
         wait_until("south is paused", lambda: is_stopped(south))
         assert controller.wait(60) == 2 and not is_running(south)
         expect_all_records()

@@ -9,10 +9,10 @@ import sys
 
 sys.dont_write_bytecode = True
 sys.path.insert(0, os.path.join(os.path.dirname(os.path.abspath(__file__)), "..", "test"))
-from rig import Night
+from helpers.rig import ALL_CPUS, BY_THE_SECOND, Night
 
-OPTIONS = "--interval 1s --margin 2s --floor 10"
-FOUR = sorted(os.sched_getaffinity(0))[:4]
+OPTIONS = f"{BY_THE_SECOND} --floor 10"
+FOUR = ALL_CPUS[:4]
 
 
 def expect_no_help(night):

@@ -1,16 +1,14 @@
 #!/usr/bin/env python3
 """Looking ahead with real processes. The cases with real deadlines are in slow/lookahead.py."""
-import os
 import re
 import sys
 
 sys.dont_write_bytecode = True
-from rig import Night, wait_until
+from helpers.rig import Night, wait_until
 
-cpus = [min(os.sched_getaffinity(0))]
 with Night("south counts on north's end, and the table shows that") as night:
-    night.worker("north", 600, records=20_000, cpus=cpus)
-    night.worker("south", 600, records=50_000, cpus=cpus)
+    night.worker("north", 600, records=20_000)
+    night.worker("south", 600, records=50_000)
     controller = night.control("--look-ahead --report 0s")
 
     def has_gained():

@@ -6,8 +6,8 @@ import signal
 import sys
 
 sys.dont_write_bytecode = True
-from pages import add_ended, paged, warnings, write_page
-from rig import Night, is_running, wait_until
+from helpers.pages import add_ended, paged, warnings, write_page
+from helpers.rig import Night, is_running, wait_until
 
 with Night("a warning is one argument, which no shell reads, and the input is empty") as night:
     write_page('[ -z "$(cat)" ]')

@@ -9,19 +9,17 @@ import termios
 import time
 
 sys.dont_write_bytecode = True
-from rig import Night, holds_for, is_stopped, niceness, wait_until
+from helpers.rig import NEXT_WEEK, SOON, Night, holds_for, is_stopped, niceness, wait_until
 
-SOON, NEXT_WEEK = 60, 7 * 86400
 START = os.nice(0)
 FLOOR = min(START + 3, 19)
-CPUS = sorted(os.sched_getaffinity(0))[-2:][:1]  # The other scripts crowd the first and the last.
 
 # This starts a grandchild in a session of its own, and then becomes the worker.
 WRAPPER = """sh -c 'setsid sleep 100 & echo $! > new; mv new grandchild; wait' & exec "$@" """
 
 with Night("a job's descendants are slowed, and a stranger in its process group isn't") as night:
-    night.worker("north", SOON, cpus=CPUS)
-    south = night.worker("south", NEXT_WEEK, cpus=CPUS, wrapper=["sh", "-c", WRAPPER, "sh"])
+    night.worker("north", SOON)
+    south = night.worker("south", NEXT_WEEK, wrapper=["sh", "-c", WRAPPER, "sh"])
     wait_until("there's a grandchild", lambda: os.path.exists("grandchild"))
     with open("grandchild") as file:
         grandchild = int(file.read())
@@ -44,8 +42,8 @@ def is_no_longer_filling(pipe):
 
 
 with Night("a job that's stopped while the controller waits to print stays stopped") as night:
-    night.worker("north", SOON, cpus=CPUS)
-    south = night.worker("south", NEXT_WEEK, cpus=CPUS)
+    night.worker("north", SOON)
+    south = night.worker("south", NEXT_WEEK)
     reader, writer = os.pipe()
     room = fcntl.fcntl(writer, fcntl.F_SETPIPE_SZ, 4096)
     os.write(writer, b"\n" * (room - 4096))

@@ -5,7 +5,7 @@ import sys
 import time
 
 sys.dont_write_bytecode = True
-from rig import Night
+from helpers.rig import Night
 
 for age, exit_code in [(20 * 3600, 1), (2.5, 1), (1.5, 0)]:
     with Night(f"a job writes nothing, and its full count is from {age} s before it") as night:

@@ -1,14 +1,12 @@
 #!/usr/bin/env python3
 """Starts real jobs from a terminal, and ends what started them."""
-import os
 import sys
 
 sys.dont_write_bytecode = True
-from rig import Night, holds_for, is_running, is_stopped, wait_until
-from terminal import Terminal, job
+from helpers.rig import CPU, NEXT_WEEK, SOON, Night, holds_for, is_running, is_stopped, wait_until
+from helpers.terminal import Terminal, job
 
-SOON, NEXT_WEEK, RECORDS = 60, 7 * 86400, 20_000
-CPU = sorted(os.sched_getaffinity(0))[:2][-1]  # The other scripts crowd the rest.
+RECORDS = 20_000
 NORTH, SOUTH = job("north", RECORDS, CPU), job("south", RECORDS, CPU)
 
 

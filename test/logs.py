@@ -8,15 +8,12 @@ import subprocess
 import sys
 
 sys.dont_write_bytecode = True
-from rig import Night, holds_for, is_stopped, wait_until
-
-SOON, NEXT_WEEK = 60, 7 * 86400
-CPUS = sorted(os.sched_getaffinity(0))[-2:][:1]  # The other scripts crowd the first and the last.
+from helpers.rig import NEXT_WEEK, SOON, Night, holds_for, is_stopped, wait_until
 
 
 def start(night, **outputs):
-    night.worker("north", SOON, cpus=CPUS)
-    south = night.worker("south", NEXT_WEEK, cpus=CPUS)
+    night.worker("north", SOON)
+    south = night.worker("south", NEXT_WEEK)
     controller = night.control(**outputs)
     for _ in range(5):
         wait_until("south is paused", lambda: is_stopped(south), seconds=10)

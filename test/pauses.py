@@ -8,9 +8,8 @@ import sys
 import time
 
 sys.dont_write_bytecode = True
-from rig import Night, holds_for, is_stopped, spawner, stat, wait_until, wakers_of
-
-SOON, NEXT_WEEK = 60, 7 * 86400
+from helpers.rig import NEXT_WEEK, SOON, Night, holds_for, is_stopped, spawner, stat, wait_until
+from helpers.rig import wakers_of
 
 
 def suspend_in_pause(controller, pid):

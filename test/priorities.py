@@ -4,9 +4,9 @@ import os
 import sys
 
 sys.dont_write_bytecode = True
-from rig import Night, children_niceness, holds_for, nice_steps, niceness, wait_until
+from helpers.rig import NEXT_WEEK, SOON, Night, children_niceness, holds_for, nice_steps, niceness
+from helpers.rig import wait_until
 
-SOON, NEXT_WEEK = 60, 7 * 86400
 START = os.nice(0)
 FLOOR = START + 4
 

@@ -5,13 +5,11 @@ import signal
 import sys
 
 sys.dont_write_bytecode = True
-import seccomp
-from rig import Night, holds_for, is_stopped, niceness, wait_until
+from helpers import seccomp
+from helpers.rig import NEXT_WEEK, SOON, Night, holds_for, is_stopped, niceness, wait_until
 
-SOON, NEXT_WEEK = 60, 7 * 86400
 START = os.nice(0)
 FLOOR = START + 3
-CPUS = [min(os.sched_getaffinity(0))]  # The other scripts crowd the last one.
 PAUSES = [signal.SIGSTOP, signal.SIGCONT]
 
 if FLOOR > 19 or not seccomp.NUMBERS:
@@ -21,8 +19,8 @@ if FLOOR > 19 or not seccomp.NUMBERS:
 
 
 def start(night, **refused):
-    night.worker("north", SOON, cpus=CPUS)
-    south = night.worker("south", NEXT_WEEK, cpus=CPUS)
+    night.worker("north", SOON)
+    south = night.worker("south", NEXT_WEEK)
     controller = night.control(f"--floor {FLOOR}", prepare=lambda: seccomp.refuse(**refused))
     return south, controller
 

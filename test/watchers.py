@@ -4,20 +4,19 @@ import os
 import sys
 
 sys.dont_write_bytecode = True
-from parents import script, wrapper
-from rig import Night, is_stopped, wait_until, work
+from helpers.parents import script, wrapper
+from helpers.rig import NEXT_WEEK, SOON, Night, is_stopped, wait_until, work
 
-SOON, NEXT_WEEK, RECORDS = 60, 7 * 86400, 20_000
-CPUS = [min(os.sched_getaffinity(0))]  # The other scripts crowd the last one.
+RECORDS = 20_000
 
 with Night("no parent notices a pause") as night:
-    night.worker("north", SOON, cpus=CPUS)
+    night.worker("north", SOON)
 
     # A parent notices only if it loses a race with its child, so this job has several.
     command = work("south", RECORDS)
     for parent in [script, wrapper] * 3:
         command = parent(command)
-    south = night.add("south", command, RECORDS, NEXT_WEEK, cpus=CPUS)
+    south = night.add("south", command, RECORDS, NEXT_WEEK)
     night.control()
     for _ in range(15):
         wait_until("south is paused", lambda: is_stopped(south))

@@ -7,7 +7,7 @@ import sys
 import termios
 import threading
 
-from rig import CREW, wait_until
+from helpers.rig import CREW, wait_until
 
 
 def job(name, records, cpu):

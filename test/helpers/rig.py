@@ -12,7 +12,23 @@ import time
 if os.getsid(0) != os.getpid():
     os.execvp("setsid", ["setsid", "--wait", sys.executable, *sys.argv])
 
-CPU = max(os.sched_getaffinity(0))
+# The gate runs the scripts side by side, so this spreads them over the processors. The rest have the
+# last one.
+LANES = {
+    "ahead.py": 0, "locks.py": 0, "refusals.py": 0, "watchers.py": 0,
+    "launchers.py": 1,
+    "bystanders.py": -2, "logs.py": -2,
+}
+ALL_CPUS = sorted(os.sched_getaffinity(0))
+CPU = ALL_CPUS[LANES.get(os.path.basename(sys.argv[0]), -1) % len(ALL_CPUS)]
+OTHER_CPUS = [cpu for cpu in ALL_CPUS if cpu != CPU]
+
+# A job with 100 seconds of work is far behind if it's due at the first, and far ahead at the second.
+SOON, NEXT_WEEK = 60, 7 * 86400
+
+# These are the options for a night with real deadlines.
+BY_THE_SECOND = "--interval 1s --margin 2s"
+
 HERE = os.path.dirname(os.path.abspath(__file__))
 CREW = os.path.join(HERE, "crew.py")
 
@@ -100,7 +116,7 @@ def kill_session(session):
 
 
 def wakers_of(pid):
-    """Returns the pids of the standby processes that would resume this one."""
+    """Returns the pids of the wakers that would resume this one."""
     found = []
     for other in pids():
         with contextlib.suppress(OSError), open(f"/proc/{other}/cmdline", "rb") as file:
