@@ -11,14 +11,10 @@ import time
 sys.dont_write_bytecode = True
 sys.path.insert(0, os.path.join(os.path.dirname(os.path.abspath(__file__)), "..", "test"))
 from helpers.pages import add_ended, paged, warnings, write_page
-from helpers.rig import BY_THE_SECOND, CPU, Night, is_stopped, wait_until
+from helpers.rig import BY_THE_SECOND, Night, is_stopped, wait_until
 
 OPTIONS = f"{BY_THE_SECOND} --report 1h --alert ./page"
 FOUR = ["can't fit", "is forecast to be", "was due", "north finished"]
-
-
-def add(night, name, work, due_in):
-    return night.crew(name, due_in, "busy", 1, work * 200, 0.005, kind="threads", cpus=(CPU,))
 
 
 def expect_four():
@@ -28,15 +24,15 @@ def expect_four():
 def on_time():
     with Night("nothing is passed on if there's no warning") as night:
         write_page()
-        add(night, "north", 5, 60)
-        add(night, "south", 5, 60)
+        night.busy("north", 60, seconds=5)
+        night.busy("south", 60, seconds=5)
         assert night.control(OPTIONS).wait(60) == 0 and paged() == []
 
 
 def late():
     with Night("each warning is passed on as it's given") as night:
         write_page()
-        add(night, "north", 20, 12)
+        night.busy("north", 12, seconds=20)
         controller = night.control(OPTIONS)
         wait_until("two are passed on", lambda: len(paged()) == 2, seconds=8)
         assert controller.wait(60) == 1 and sorted(paged()) == sorted(warnings(night))
@@ -46,7 +42,7 @@ def late():
 def repeats():
     with Night("so is each repeat") as night:
         write_page()
-        add(night, "north", 20, 12)
+        night.busy("north", 12, seconds=20)
         assert night.control(f"{OPTIONS} --report 3s").wait(60) == 1
         assert len(paged()) > 4 and sorted(paged()) == sorted(warnings(night))
 
@@ -54,7 +50,7 @@ def repeats():
 def failing():
     with Night("each failure is logged") as night:
         write_page("echo hello; echo hello >&2; exit 3")
-        add(night, "north", 20, 12)
+        night.busy("north", 12, seconds=20)
         assert night.control(OPTIONS).wait(60) == 2 and "hello" not in night.log()
         assert night.log().count("warning: the alert failed: ./page exited with code 3\n") == 4
         expect_four()
@@ -63,7 +59,7 @@ def failing():
 def full_disk():
     with Night("a full disk changes no alert") as night, open("/dev/full", "w") as full:
         write_page()
-        add(night, "north", 20, 12)
+        night.busy("north", 12, seconds=20)
         assert night.control(OPTIONS, stdout=full).wait(60) == 2
         expect_four()
 
@@ -95,8 +91,8 @@ def crowd():
         write_page("exec sleep 60")
         for n in range(1000):
             add_ended(night, f"job{n}")
-        add(night, "north", 20, 12)
-        south = add(night, "south", 20, 9000)
+        night.busy("north", 12, seconds=20)
+        south = night.busy("south", 9000, seconds=20)
         controller = night.control(f"{OPTIONS} --report 0s")
         for _ in range(5):
             wait_until("south is paused", lambda: is_stopped(south))

@@ -10,23 +10,12 @@ sys.dont_write_bytecode = True
 sys.path.insert(0, os.path.join(os.path.dirname(os.path.abspath(__file__)), "..", "test"))
 from helpers.rig import BY_THE_SECOND, Night
 
-# Each record takes 5 ms.
-JOB = """
-import os, signal, sys, time
-signal.alarm(150)
-file = os.open(sys.argv[1], os.O_WRONLY | os.O_CREAT)
-for done in range(1, int(sys.argv[2]) + 1):
-    while time.process_time() < 0.005 * done:
-        pass
-    os.pwrite(file, b"%d\\n" % done, 0)
-"""
-
 
 def expect_night(title, jobs, options="", late=(), paused=()):
     """Each job has its seconds of work, and the second at which it's due."""
     with Night(title) as night:
-        for name, (work, due_in) in jobs.items():
-            night.add(name, [sys.executable, "-c", JOB, name, str(work * 200)], work * 200, due_in)
+        for name, (seconds, due_in) in jobs.items():
+            night.busy(name, due_in, seconds)
         exit_code = night.control(f"{BY_THE_SECOND} {options}").wait(140)
         log = night.log()
         assert [name for name in jobs if f"{name} finished with" not in log] == list(late)
@@ -36,7 +25,8 @@ def expect_night(title, jobs, options="", late=(), paused=()):
 
 def case_1(options=""):
     jobs = dict(north=(40, 65), east=(25, 85), south=(15, 105), west=(15, 85))
-    expect_night(f"only north is late with options '{options}'", jobs, options, ["north"], ["south"])
+    title = f"only north is late with options '{options}'"
+    expect_night(title, jobs, options, late=["north"], paused=["south"])
 
 
 def case_2():

@@ -6,29 +6,14 @@ Run it in an empty folder, with the built program's path in PROGRAM. Arguments c
 import datetime
 import os
 import re
-import signal
 import sys
 
 sys.dont_write_bytecode = True
 sys.path.insert(0, os.path.join(os.path.dirname(os.path.abspath(__file__)), "..", "test"))
-from helpers.rig import ALL_CPUS, BY_THE_SECOND, CPU, OTHER_CPUS, Night, is_stopped, wait_until
+from helpers.rig import ALL_CPUS, BY_THE_SECOND, CPU, OTHER_CPUS, Night, light_job, release
+from helpers.rig import wait_until
 
 OPTIONS = f"{BY_THE_SECOND} --report 1s"
-
-# Each record takes 5 ms. Those after the first `reported` aren't reported.
-JOB = """
-import os, signal, sys, time
-path, records, reported, period = sys.argv[1], *map(int, sys.argv[2:4]), float(sys.argv[4])
-signal.alarm(120)
-file, start, base = os.open(path, os.O_WRONLY | os.O_CREAT), time.monotonic(), time.process_time()
-for done in range(1, records + 1):
-    if period:
-        time.sleep(max(start + period * done - time.monotonic(), 0))
-    while time.process_time() < base + 0.005 * done:
-        pass
-    if done <= reported:
-        os.pwrite(file, b"%d\\n" % done, 0)
-"""
 
 
 class Case(Night):
@@ -36,10 +21,8 @@ class Case(Night):
         super().__init__(title)
         self.start = datetime.datetime.now()
 
-    def job(self, name, work, due_in=200, cpus=(CPU,), reported=10**6, period=0, setsid=False):
-        records = round(work * 200)
-        words = [sys.executable, "-c", JOB, name, records, reported, period]
-        pid = self.add(name, ["setsid"] * setsid + list(map(str, words)), records, due_in, cpus)
+    def job(self, name, seconds, due_in=200, setsid=False, **options):
+        pid = self.busy(name, due_in, seconds, under=["setsid"] * setsid, **options)
         if setsid:
             self.sessions.add(pid)
         return pid
@@ -140,8 +123,8 @@ def case_6():
 
 def case_7():
     with Case("south can't use two processors") as night:
-        for name, work in [("north", 10), ("east", 10), ("south", 30)]:
-            night.job(name, work, cpus=[CPU, OTHER_CPUS[0]])
+        for name, seconds in [("north", 10), ("east", 10), ("south", 30)]:
+            night.job(name, seconds, cpus=[CPU, OTHER_CPUS[0]])
         assert night.watch().wait(60) == 0 and min(night.finishes("south")) >= 29
 
 
@@ -154,19 +137,13 @@ def case_8():
 
 def case_300():
     with Case("300 jobs don't hold the controller up") as night:
-        # They wait to begin, or the first ones would starve those that are still starting.
-        script = (
-            'printf 0 > "$0"; kill -STOP $$; n=0; while [ $n -lt $1 ]; do n=$((n + 1)); i=0; '
-            'while [ $i -lt 300 ]; do i=$((i + 1)); done; printf $n 1<> "$0"; done')
         cpus = ALL_CPUS[1:]
         pids = []
         for n in range(300):
-            command = ["sh", "-c", script, f"job{n}", str(300 + 20 * n)]
+            command = light_job(f"job{n}", 300 + 20 * n, loops=300)
             due_in = 20 if n % 30 == 0 else 10**6
             pids.append(night.add(f"job{n}", command, 300 + 20 * n, due_in, cpus[n % len(cpus):]))
-        wait_until("all are ready", lambda: all(map(is_stopped, pids)))
-        for pid in pids:
-            os.kill(pid, signal.SIGCONT)
+        release(pids)
         controller = night.watch("--report 5s")
         wait_until("there are six tables", lambda: night.log().count("forecasts") == 6, seconds=45)
         controller.terminate()

@@ -4,26 +4,21 @@
 Run it in an empty folder, with the built program's path in PROGRAM.
 """
 import os
-import signal
 import sys
 
 sys.dont_write_bytecode = True
 sys.path.insert(0, os.path.join(os.path.dirname(os.path.abspath(__file__)), "..", "test"))
-from helpers.rig import Night, is_stopped, niceness, wait_until
+from helpers.rig import Night, is_stopped, light_job, niceness, release, wait_until
 
 for options, exit_code in [("--pause 0s", 1), ("", 0), ("--pause 0s --floor 19", 0)]:
     with Night(f"north is {'late' if exit_code else 'on time'} with options '{options}'") as night:
-        night.worker("north", 22, records=5000)
-        night.worker("south", 120, records=4000)
-        night.worker("east", 90, records=4000)
+        night.busy("north", 22, seconds=10)
+        night.busy("south", 120, seconds=8)
+        night.busy("east", 90, seconds=8)
         assert night.control(options).wait(60) == exit_code
         assert "south finished with" in night.log() and "east finished with" in night.log()
 
 with Night("300 jobs on one processor, and one with 3,000 threads") as night:
-    # They wait to begin, or the first ones would starve those that are still starting.
-    script = (
-        'printf 0 > "$0"; kill -STOP $$; n=0; while [ $n -lt 20000 ]; do n=$((n + 1)); i=0; '
-        'while [ $i -lt 1000 ]; do i=$((i + 1)); done; printf $n 1<> "$0"; done')
     threads = (
         "import threading, time\n"
         "for _ in range(3000): threading.Thread(target=time.sleep, args=(120,)).start()\n"
@@ -31,11 +26,10 @@ with Night("300 jobs on one processor, and one with 3,000 threads") as night:
     night.add("threads", [sys.executable, "-c", threads], 10, 86400)
     # The first ten are due too soon for pauses to be enough, even on a fast processor.
     pids = [
-        night.add(f"job{n}", ["sh", "-c", script, f"job{n}"], 20000, 200 if n < 10 else 10**6)
+        night.add(f"job{n}", light_job(f"job{n}", 20000, 1000), 20000, 200 if n < 10 else 10**6)
         for n in range(300)]
-    wait_until("all are ready", lambda: all(map(is_stopped, pids)) and os.path.exists("threads"))
-    for pid in pids:
-        os.kill(pid, signal.SIGCONT)
+    wait_until("the threads are ready", lambda: os.path.exists("threads"))
+    release(pids)
     controller = night.control("--interval 5s --floor 3")
     wait_until("the others are lowered", lambda: niceness(pids[-1]) == {3}, seconds=90)
     controller.terminate()

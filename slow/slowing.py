@@ -11,14 +11,14 @@ sys.dont_write_bytecode = True
 sys.path.insert(0, os.path.join(os.path.dirname(os.path.abspath(__file__)), "..", "test"))
 from helpers import parents
 from helpers.rig import ALL_CPUS, BY_THE_SECOND, OTHER_CPUS, Night, children_niceness, holds_for
-from helpers.rig import is_running, locker, nice_steps, spawner, wait_until, work
+from helpers.rig import is_running, locker, nice_steps, spawner, wait_until
 
 
 def case_1():
     for _ in range(12):
         with Night("a script with job control waits for all of its step") as night:
-            night.add("north", work("north", 2400), 2400, 20)
-            night.add("south", parents.script(work("south", 1000)), 1000, 300)
+            night.busy("north", 20, seconds=12)
+            night.busy("south", 300, seconds=5, under=parents.SCRIPT)
             assert night.control(BY_THE_SECOND).wait(60) == 0 and "pausing south" in night.log()
             with open("steps") as steps:
                 assert steps.read() == "0 1000\n"
@@ -27,8 +27,8 @@ def case_1():
 def case_2():
     for _ in range(12):
         with Night("a wrapper that stops when its child does isn't left stopped") as night:
-            night.add("north", work("north", 2400), 2400, 20)
-            night.add("south", parents.wrapper(work("south", 1000)), 1000, 300)
+            night.busy("north", 20, seconds=12)
+            night.busy("south", 300, seconds=5, under=parents.WRAPPER)
             assert night.control(BY_THE_SECOND).wait(20) == 0 and "pausing south" in night.log()
 
 
@@ -36,7 +36,7 @@ def case_3():
     other = OTHER_CPUS[:1]
     for kind in ["flock", "reopened", "fcntl"]:
         with Night(f"west outlives south's hold on a lock of the kind {kind}") as night:
-            night.add("north", work("north", 6000), 6000, 40)
+            night.busy("north", 40, seconds=30)
             night.add("south", locker("south", 20_000, kind, hold=0.002), 20_000, 600)
             west = night.add("west", locker("west", 4000, kind, hold=0.0002), 4000, 600, cpus=other)
             night.control(BY_THE_SECOND)
@@ -47,8 +47,8 @@ def case_3():
 
 def case_4():
     with Night("a lock of south's own doesn't spare it") as night:
-        night.add("north", work("north", 2400), 2400, 21)
-        night.add("south", ["flock", "own", *work("south", 20_000)], 20_000, 3000)
+        night.busy("north", 21, seconds=12)
+        night.busy("south", 3000, under=["flock", "own"])
         night.control(BY_THE_SECOND)
         night.wait_for_log("north finished")
         assert "north finished with" in night.log() and "pausing south" in night.log()
@@ -58,8 +58,8 @@ def start_five_jobs(night, south_due):
     four = ALL_CPUS[:4]
     assert len(four) == 4, "this needs four processors"
     for name in ["north", "east", "west", "center"]:
-        night.add(name, work(name, 30_000), 30_000, 165, cpus=four)
-    south = night.add("south", work("south", 8000), 8000, south_due, cpus=four)
+        night.busy(name, 165, seconds=150, cpus=four)
+    south = night.busy("south", south_due, seconds=40, cpus=four)
     night.control(f"{BY_THE_SECOND} --floor 10 --pause 0s")
     return south
 
@@ -79,7 +79,7 @@ def case_5():
 def case_6():
     for floor in [10, 15]:
         with Night(f"no worker of south's is past a floor of {floor}") as night:
-            night.add("north", work("north", 20_000), 20_000, 60)
+            night.busy("north", 60)
             south = night.add("south", nice_steps("south", 20_000), 20_000, 36_000)
             night.control(f"{BY_THE_SECOND} --floor {floor} --pause 0s")
             holds_for(60, "none is", lambda: max(children_niceness(south), default=0) <= floor)
@@ -90,7 +90,7 @@ def case_7():
     for threads in [16, 64]:
         with Night(f"a job with brief children and {threads} idle threads is helped") as night:
             night.add("north", spawner("north", 240, threads=threads), 240, 21)
-            night.add("south", work("south", 20_000), 20_000, 3000)
+            night.busy("south", 3000)
             night.control(BY_THE_SECOND)
             night.wait_for_log("north finished")
             log = night.log()

@@ -11,11 +11,11 @@ import sys
 sys.dont_write_bytecode = True
 TOP = os.path.join(os.path.dirname(os.path.abspath(__file__)), "..")
 sys.path.insert(0, os.path.join(TOP, "test"))
-from helpers.rig import BY_THE_SECOND, CPU, Night, holds_for, is_running, is_stopped, niceness
+from helpers.rig import BY_THE_SECOND, Night, holds_for, is_running, is_stopped, niceness
 from helpers.rig import wait_until
 from helpers.terminal import Terminal, job
 
-NORTH, SOUTH = job("north", 3000, CPU), job("south", 3000, CPU)
+NORTH, SOUTH = job("north", 3000), job("south", 3000)
 UNDER_SETSID = f"setsid sh -c '{NORTH} & {SOUTH} & wait'"
 
 

@@ -32,7 +32,7 @@ def expect_help(night):
 for habit, kind in [("fed", "processes"), ("fed", "threads"), ("spawned", "processes")]:
     with Night(f"eight {habit} {kind} wait for readings") as night:
         night.crew("north", 15, habit, workers=8, records=1000, cost=0.005, kind=kind)
-        night.worker("south", 200, records=12_500)
+        night.busy("south", 200, seconds=25)
         expect_no_help(night)
 
 with Night("they wait for readings with the machine to themselves") as night:
@@ -41,7 +41,7 @@ with Night("they wait for readings with the machine to themselves") as night:
 
 with Night("1,000 threads wait for readings") as night:
     night.crew("north", 15, "fed", workers=1000, records=125_000, cost=0, kind="threads")
-    night.worker("south", 200, records=10_000)
+    night.busy("south", 200, seconds=20)
     expect_no_help(night)
 
 if len(FOUR) == 4:
@@ -59,5 +59,5 @@ with Night("four busy workers are short of processors") as night:
 
 with Night("four workers that take turns are short of processors") as night:
     night.crew("north", 26, "turns", workers=4, records=300, cost=0.05)
-    night.worker("south", 200, records=7500)
+    night.busy("south", 200, seconds=15)
     expect_help(night)

@@ -7,8 +7,8 @@ sys.dont_write_bytecode = True
 from helpers.rig import Night, wait_until
 
 with Night("south counts on north's end, and the table shows that") as night:
-    night.worker("north", 600, records=20_000)
-    night.worker("south", 600, records=50_000)
+    night.busy("north", 600, seconds=40)
+    night.busy("south", 600, seconds=100)
     controller = night.control("--look-ahead --report 0s")
 
     def has_gained():

@@ -18,8 +18,8 @@ FLOOR = min(START + 3, 19)
 WRAPPER = """sh -c 'setsid sleep 100 & echo $! > new; mv new grandchild; wait' & exec "$@" """
 
 with Night("a job's descendants are slowed, and a stranger in its process group isn't") as night:
-    night.worker("north", SOON)
-    south = night.worker("south", NEXT_WEEK, wrapper=["sh", "-c", WRAPPER, "sh"])
+    night.busy("north", SOON)
+    south = night.busy("south", NEXT_WEEK, under=["sh", "-c", WRAPPER, "sh"])
     wait_until("there's a grandchild", lambda: os.path.exists("grandchild"))
     with open("grandchild") as file:
         grandchild = int(file.read())
@@ -42,8 +42,8 @@ def is_no_longer_filling(pipe):
 
 
 with Night("a job that's stopped while the controller waits to print stays stopped") as night:
-    night.worker("north", SOON)
-    south = night.worker("south", NEXT_WEEK)
+    night.busy("north", SOON)
+    south = night.busy("south", NEXT_WEEK)
     reader, writer = os.pipe()
     room = fcntl.fcntl(writer, fcntl.F_SETPIPE_SZ, 4096)
     os.write(writer, b"\n" * (room - 4096))

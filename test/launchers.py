@@ -3,11 +3,11 @@
 import sys
 
 sys.dont_write_bytecode = True
-from helpers.rig import CPU, NEXT_WEEK, SOON, Night, holds_for, is_running, is_stopped, wait_until
+from helpers.rig import NEXT_WEEK, SOON, Night, holds_for, is_running, is_stopped, wait_until
 from helpers.terminal import Terminal, job
 
 RECORDS = 20_000
-NORTH, SOUTH = job("north", RECORDS, CPU), job("south", RECORDS, CPU)
+NORTH, SOUTH = job("north", RECORDS), job("south", RECORDS)
 
 
 def start(night, line):

@@ -12,8 +12,8 @@ from helpers.rig import NEXT_WEEK, SOON, Night, holds_for, is_stopped, wait_unti
 
 
 def start(night, **outputs):
-    night.worker("north", SOON)
-    south = night.worker("south", NEXT_WEEK)
+    night.busy("north", SOON)
+    south = night.busy("south", NEXT_WEEK)
     controller = night.control(**outputs)
     for _ in range(5):
         wait_until("south is paused", lambda: is_stopped(south), seconds=10)
@@ -41,7 +41,7 @@ for title, open_log in [
         expect_exit_with_jobs(night, start(night, stdout=open_log(night)))
         assert re.fullmatch("meter-batches: the log can't be written.*\n", night.log())
 
-    with Night(f"they are if standard error has {title} too") as night:
+    with Night(f"jobs are helped if standard error has {title} too") as night:
         log = open_log(night)
         expect_exit_with_jobs(night, start(night, stdout=log, stderr=log))
 

@@ -1,5 +1,5 @@
 #!/usr/bin/env python3
-"""Pauses real processes. A job needs 100 s of a processor, so it's either far behind or far ahead."""
+"""Pauses real processes."""
 import contextlib
 import os
 import signal
@@ -27,7 +27,7 @@ def suspend_in_pause(controller, pid):
 
 for ending in [signal.SIGTERM, signal.SIGKILL, signal.SIGSTOP]:
     with Night(f"a paused job runs again after the controller gets {ending.name}") as night:
-        north, south = night.worker("north", SOON), night.worker("south", NEXT_WEEK)
+        north, south = night.busy("north", SOON), night.busy("south", NEXT_WEEK)
         controller = night.control()
         night.wait_for_log("pausing south at times, to help north")
         night.wait_for_log("warning: the work of north can't fit")
@@ -37,9 +37,9 @@ for ending in [signal.SIGTERM, signal.SIGKILL, signal.SIGSTOP]:
         wait_until("south runs again", lambda: not is_stopped(south), seconds=10)
         holds_for(0.5, "both run", lambda: not is_stopped(north) and not is_stopped(south))
 
-with Night("it runs again if a service manager then ends what the controller left") as night:
-    night.worker("north", SOON)
-    south = night.worker("south", NEXT_WEEK)
+with Night("a paused job runs again if a service manager ends its waker too") as night:
+    night.busy("north", SOON)
+    south = night.busy("south", NEXT_WEEK)
     controller = night.control()
     wait_until("south is paused", lambda: is_stopped(south))
     controller.kill()
@@ -64,8 +64,8 @@ for ending in [signal.SIGTERM, signal.SIGINT, signal.SIGHUP, signal.SIGQUIT]:
         assert waker.wait(10) == -ending
 
 with Night("a job that's stopped while the controller is suspended stays stopped") as night:
-    night.worker("north", SOON)
-    south = night.worker("south", NEXT_WEEK)
+    night.busy("north", SOON)
+    south = night.busy("south", NEXT_WEEK)
     controller = night.control()
     night.wait_for_log("pausing south")
     wait_until("it's suspended in a pause", lambda: suspend_in_pause(controller, south))
@@ -77,8 +77,8 @@ with Night("a job that's stopped while the controller is suspended stays stopped
     night.wait_for_log("someone else has stopped south")
 
 with Night("a job that's waiting on something else slows nobody") as night:
-    night.worker("north", SOON, sleep=0.1)
-    south = night.worker("south", NEXT_WEEK)
+    night.busy("north", SOON, period=0.1)
+    south = night.busy("south", NEXT_WEEK)
     night.control()
     night.wait_for_log("late, and is waiting on something other than processors")
     holds_for(1.5, "south runs", lambda: not is_stopped(south))
@@ -87,7 +87,7 @@ with Night("a job that's waiting on something else slows nobody") as night:
 for kind in ["processes", "threads"]:
     with Night(f"a job whose {kind} are waiting for readings slows nobody") as night:
         night.crew("north", SOON, "fed", workers=8, records=4000, cost=0.004, kind=kind)
-        south = night.worker("south", NEXT_WEEK)
+        south = night.busy("south", NEXT_WEEK)
         night.control()
         night.wait_for_log("north is forecast to be")
         holds_for(1.5, "south runs", lambda: not is_stopped(south))
@@ -95,13 +95,13 @@ for kind in ["processes", "threads"]:
 
 with Night("a job whose workers take turns is helped") as night:
     night.crew("north", SOON, "turns", workers=4, records=2000, cost=0.05)
-    night.worker("south", NEXT_WEEK)
+    night.busy("south", NEXT_WEEK)
     night.control()
     night.wait_for_log("pausing south at times, to help north")
 
 with Night("a late job isn't paused, and a stopped one isn't resumed") as night:
-    north, south = night.worker("north", SOON), night.worker("south", SOON + 20)
-    east = night.worker("east", NEXT_WEEK)
+    north, south = night.busy("north", SOON), night.busy("south", SOON + 20)
+    east = night.busy("east", NEXT_WEEK)
     wait_until("east reports", lambda: os.path.exists("east"))
     os.kill(east, signal.SIGSTOP)
     night.control()
@@ -114,18 +114,18 @@ with Night("a script that starts a process for each record is helped") as night:
     record = "awk 'BEGIN { for (i = 0; i < 300000; i++) sum += i }'"
     script = f"for n in $(seq 5000); do {record}; echo $n > north; done"
     night.add("north", ["sh", "-c", script], 1_000_000, SOON)
-    night.worker("south", NEXT_WEEK)
+    night.busy("south", NEXT_WEEK)
     night.control()
     night.wait_for_log("pausing south at times, to help north")
 
-with Night("so is a program that does that, and has idle threads") as night:
+with Night("a program with idle threads that starts a process for each record is helped") as night:
     night.add("north", spawner("north", 2000, threads=64), 2000, SOON)
-    night.worker("south", NEXT_WEEK)
+    night.busy("south", NEXT_WEEK)
     night.control()
     night.wait_for_log("pausing south at times, to help north")
 
 with Night("the controller ends with its jobs") as night:
-    night.worker("north", NEXT_WEEK, records=300)
+    night.busy("north", NEXT_WEEK, seconds=0.6)
     assert night.control().wait(60) == 0
     assert "north finished with" in night.log()
 

@@ -1,5 +1,5 @@
 #!/usr/bin/env python3
-"""Lowers the priorities of real processes, each of which works in its second thread."""
+"""Lowers the priorities of real processes."""
 import os
 import sys
 
@@ -16,14 +16,16 @@ if FLOOR > 19:
     sys.exit(0)
 
 with Night("every thread is lowered, to the floor and no further") as night:
-    north, south = night.worker("north", SOON), night.worker("south", NEXT_WEEK)
+    # A renice of the process alone would miss the thread that does the work.
+    north = night.busy("north", SOON, in_thread=1)
+    south = night.busy("south", NEXT_WEEK, in_thread=1)
     night.control(f"--floor {FLOOR} --pause 0s")
     wait_until("south is at the floor", lambda: niceness(south) == {FLOOR}, seconds=60)
     holds_for(4, "it stays there", lambda: niceness(south) == {FLOOR} and niceness(north) == {START})
     assert f"lowered south to nice {START + 3}, to help north" in night.log()
 
 with Night("workers that are started with nice reach the floor, and go no further") as night:
-    night.worker("north", SOON)
+    night.busy("north", SOON)
     south = night.add("south", nice_steps("south", 20_000, added=2), 20_000, NEXT_WEEK)
     night.control(f"--floor {FLOOR} --pause 0s")
     wait_until("south is lowered", lambda: niceness(south) != {START}, seconds=60)

@@ -19,8 +19,8 @@ if FLOOR > 19 or not seccomp.NUMBERS:
 
 
 def start(night, **refused):
-    night.worker("north", SOON)
-    south = night.worker("south", NEXT_WEEK)
+    night.busy("north", SOON)
+    south = night.busy("south", NEXT_WEEK, in_thread=1)  # Each thread's renice is refused.
     controller = night.control(f"--floor {FLOOR}", prepare=lambda: seccomp.refuse(**refused))
     return south, controller
 

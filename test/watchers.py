@@ -4,19 +4,14 @@ import os
 import sys
 
 sys.dont_write_bytecode = True
-from helpers.parents import script, wrapper
-from helpers.rig import NEXT_WEEK, SOON, Night, is_stopped, wait_until, work
-
-RECORDS = 20_000
+from helpers.parents import SCRIPT, WRAPPER
+from helpers.rig import NEXT_WEEK, SOON, Night, is_stopped, wait_until
 
 with Night("no parent notices a pause") as night:
-    night.worker("north", SOON)
+    night.busy("north", SOON)
 
     # A parent notices only if it loses a race with its child, so this job has several.
-    command = work("south", RECORDS)
-    for parent in [script, wrapper] * 3:
-        command = parent(command)
-    south = night.add("south", command, RECORDS, NEXT_WEEK)
+    south = night.busy("south", NEXT_WEEK, under=(WRAPPER + SCRIPT) * 3)
     night.control()
     for _ in range(15):
         wait_until("south is paused", lambda: is_stopped(south))

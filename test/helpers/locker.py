@@ -11,7 +11,7 @@ import sys
 import time
 
 sys.dont_write_bytecode = True
-from work import spend, work
+from work import RECORD, report_each, spend
 
 progress, records, path, kind, hold = sys.argv[1:]
 kept = None if kind == "reopened" else os.open(path, os.O_RDWR | os.O_CREAT)
@@ -26,7 +26,7 @@ def take(file):
             time.sleep(0.001)
 
 
-def record():
+def record(_):
     file = kept or os.open(path, os.O_RDWR | os.O_CREAT)
     asked = time.monotonic()
     take(file)
@@ -36,7 +36,7 @@ def record():
     lock(file, fcntl.LOCK_UN)
     if not kept:
         os.close(file)
-    spend(0.005 - float(hold))
+    spend(RECORD - float(hold))
 
 
-work(progress, 0, int(records), record)
+report_each(progress, range(1, int(records) + 1), record)

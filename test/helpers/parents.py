@@ -1,8 +1,11 @@
-"""Parents that watch for stopped children. Each function returns the command for one."""
+"""Parents that watch for stopped children. A job's command goes after either one."""
 import sys
 
+# Its next step writes the command's exit code and south's count to the file `steps`.
+SCRIPT = ["bash", "-c", 'set -m; "$@"; echo $? $(cat south) > steps', "bash"]
+
 # This is how su and runuser treat their child.
-WRAPPER = """
+WRAPPER = [sys.executable, "-c", """
 import os, signal, sys
 child = os.fork()
 if not child:
@@ -10,13 +13,4 @@ if not child:
 while os.WIFSTOPPED(os.waitpid(child, os.WUNTRACED)[1]):
     os.kill(os.getpid(), signal.SIGSTOP)
     os.kill(child, signal.SIGCONT)
-"""
-
-
-def script(command):
-    """Its next step writes the command's exit code and south's count to the file `steps`."""
-    return ["bash", "-c", 'set -m; "$@"; echo $? $(cat south) > steps', "bash", *command]
-
-
-def wrapper(command):
-    return [sys.executable, "-c", WRAPPER, *command]
+"""]

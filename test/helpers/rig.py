@@ -8,12 +8,14 @@ import subprocess
 import sys
 import time
 
+from helpers.work import RECORD
+
 # A script starts its jobs as README.md advises: together, in the process group of a new session.
 if os.getsid(0) != os.getpid():
     os.execvp("setsid", ["setsid", "--wait", sys.executable, *sys.argv])
 
-# The gate runs the scripts side by side, so this spreads them over the processors. The rest have the
-# last one.
+# The gate runs the scripts side by side, so this spreads them over the processors. The rest have
+# the last one.
 LANES = {
     "ahead.py": 0, "locks.py": 0, "refusals.py": 0, "watchers.py": 0,
     "launchers.py": 1,
@@ -23,52 +25,58 @@ ALL_CPUS = sorted(os.sched_getaffinity(0))
 CPU = ALL_CPUS[LANES.get(os.path.basename(sys.argv[0]), -1) % len(ALL_CPUS)]
 OTHER_CPUS = [cpu for cpu in ALL_CPUS if cpu != CPU]
 
-# A job with 100 seconds of work is far behind if it's due at the first, and far ahead at the second.
+# A job with 100 seconds of work is then either far behind or far ahead.
 SOON, NEXT_WEEK = 60, 7 * 86400
 
 # These are the options for a night with real deadlines.
 BY_THE_SECOND = "--interval 1s --margin 2s"
 
 HERE = os.path.dirname(os.path.abspath(__file__))
-CREW = os.path.join(HERE, "crew.py")
-
-# Each record takes 2 ms of processor time. A job ends by itself after two minutes at most.
-WORKER = """
-import os, signal, sys, threading, time
-path, records, sleep = sys.argv[1], int(sys.argv[2]), float(sys.argv[3])
-signal.alarm(120)
-def work():
-    file = os.open(path, os.O_WRONLY | os.O_CREAT)
-    for done in range(records + 1):
-        os.pwrite(file, b"%d\\n" % done, 0)
-        until = time.thread_time() + 0.002
-        while time.thread_time() < until:
-            pass
-        if sleep:
-            time.sleep(sleep)
-threading.Thread(target=work).start()
-"""
 
 
-def work(name, records):
-    return [sys.executable, os.path.join(HERE, "work.py"), name, "0", str(records)]
+def helper(script, *words):
+    return [sys.executable, os.path.join(HERE, script), *map(str, words)]
+
+
+def records_in(seconds):
+    return round(seconds / RECORD)
+
+
+def work(name, records, **options):
+    """The command for a plain busy job. work.py has the options."""
+    return helper("work.py", name, records, *[f"{key}={value}" for key, value in options.items()])
 
 
 def nice_steps(name, records, added=10):
     """A script that runs a new worker under nice for each 40 records."""
-    step = f'nice -n {added} "$0" "$1" {name} $done $((done + 40))'
+    step = f'nice -n {added} "$0" "$1" {name} $((done + 40)) first=$done'
     script = f"for done in $(seq 0 40 {records - 1}); do {step}; done"
-    return ["sh", "-c", script, *work(name, records)[:2]]
+    return ["sh", "-c", script, *helper("work.py")]
 
 
 def spawner(name, records, at_once=1, threads=0):
-    words = [name, records, at_once, threads]
-    return [sys.executable, os.path.join(HERE, "spawner.py"), *map(str, words)]
+    return helper("spawner.py", name, records, at_once, threads)
 
 
 def locker(name, records, kind, hold):
-    words = [name, records, "locked", kind, hold]
-    return [sys.executable, os.path.join(HERE, "locker.py"), *map(str, words)]
+    return helper("locker.py", name, records, "locked", kind, hold)
+
+
+def light_job(name, records, loops):
+    """A busy job in shell, for nights with too many jobs to start Python for each.
+
+    It waits for `release`, or the first ones would starve those that are still starting.
+    """
+    script = (
+        'printf 0 > "$0"; kill -STOP $$; n=0; while [ $n -lt $1 ]; do n=$((n + 1)); i=0; '
+        'while [ $i -lt $2 ]; do i=$((i + 1)); done; printf $n 1<> "$0"; done')
+    return ["sh", "-c", script, name, str(records), str(loops)]
+
+
+def release(light_jobs):
+    wait_until("all are ready", lambda: all(map(is_stopped, light_jobs)))
+    for pid in light_jobs:
+        os.kill(pid, signal.SIGCONT)
 
 
 def stat(pid, thread=None):
@@ -172,13 +180,14 @@ class Night:
              "progress": name})
         return pid
 
-    def worker(self, name, due_in, records=50_000, sleep=0, cpus=(CPU,), wrapper=()):
-        command = [*wrapper, sys.executable, "-c", WORKER, name, str(records), str(sleep)]
-        return self.add(name, command, records, due_in, cpus)
+    def busy(self, name, due_in, seconds=100, cpus=(CPU,), under=(), **options):
+        """Starts a plain busy job with that much work. It may run `under` another command."""
+        records = records_in(seconds)
+        return self.add(name, [*under, *work(name, records, **options)], records, due_in, cpus)
 
     def crew(self, name, due_in, habit, workers, records, cost, kind="processes", cpus=(CPU,)):
-        words = [sys.executable, CREW, name, habit, kind, workers, records, cost]
-        return self.add(name, list(map(str, words)), records, due_in, cpus=cpus)
+        command = helper("crew.py", name, habit, kind, workers, records, cost)
+        return self.add(name, command, records, due_in, cpus)
 
     def control(self, options="", prepare=None, stdout=None, stderr=None):
         wait_until("all report", lambda: all(os.path.exists(job["name"]) for job in self.jobs))

@@ -8,7 +8,7 @@ import threading
 import time
 
 sys.dont_write_bytecode = True
-from work import spend, work
+from work import report_each, spend
 
 progress, (records, at_once, threads) = sys.argv[1], map(int, sys.argv[2:])
 started = 0
@@ -27,7 +27,7 @@ def start_child():
         os._exit(0)
 
 
-def record():
+def record(_):
     if started < records:
         start_child()
     os.wait()
@@ -37,4 +37,4 @@ for _ in range(threads):
     threading.Thread(target=idle, daemon=True).start()
 for _ in range(at_once - 1):
     start_child()
-work(progress, 0, records, record)
+report_each(progress, range(1, records + 1), record)

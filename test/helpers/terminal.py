@@ -2,21 +2,19 @@
 import contextlib
 import fcntl
 import os
+import shlex
 import subprocess
-import sys
 import termios
 import threading
 
-from helpers.rig import CREW, wait_until
+from helpers.rig import CPU, wait_until, work
 
 
-def job(name, records, cpu):
-    """Returns the command for a job whose records take 5 ms each. It leaves its pid in a file."""
+def job(name, records):
+    """Returns the command for a plain busy job, which leaves its pid in a file."""
     with open(f"{name}.sh", "w") as file:
         print(f"echo $$ > {name}.new; mv {name}.new {name}.pid", file=file)
-        print(
-            f"exec taskset -c {cpu} {sys.executable} {CREW} {name} busy threads 1 {records} 0.005",
-            file=file)
+        print(f"exec taskset -c {CPU} {shlex.join(work(name, records))}", file=file)
     return f"sh {name}.sh"
 
 
