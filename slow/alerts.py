@@ -1,7 +1,7 @@
 #!/usr/bin/env python3
 """Alerts in nights with real deadlines. This needs a machine that's quiet.
 
-Run it in an empty folder, with the built program's path in PROGRAM. Arguments choose cases.
+Run it in an empty folder, with the built program's path in PROGRAM. Arguments name cases.
 """
 import os
 import signal
@@ -11,7 +11,7 @@ import time
 sys.dont_write_bytecode = True
 sys.path.insert(0, os.path.join(os.path.dirname(os.path.abspath(__file__)), "..", "test"))
 from helpers.pages import add_ended, paged, warnings, write_page
-from helpers.rig import BY_THE_SECOND, Night, is_stopped, wait_until
+from helpers.rig import BY_THE_SECOND, Night, is_stopped, run_cases, wait_until
 
 OPTIONS = f"{BY_THE_SECOND} --report 1h --alert ./page"
 FOUR = ["can't fit", "is forecast to be", "was due", "north finished"]
@@ -40,7 +40,7 @@ def late():
 
 
 def repeats():
-    with Night("so is each repeat") as night:
+    with Night("each repeat is passed on") as night:
         write_page()
         night.busy("north", 12, seconds=20)
         assert night.control(f"{OPTIONS} --report 3s").wait(60) == 1
@@ -103,6 +103,4 @@ def crowd():
         assert night.log().count("the alert failed") == len(warnings(night))
 
 
-CASES = "on_time late repeats failing full_disk hanging suspended crowd"
-for name in sys.argv[1:] or CASES.split():
-    globals()[name]()
+run_cases(on_time, late, repeats, failing, full_disk, hanging, suspended, crowd)

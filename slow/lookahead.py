@@ -1,7 +1,7 @@
 #!/usr/bin/env python3
 """The cases for --look-ahead at their real length, which need a machine that's otherwise quiet.
 
-Run it in an empty folder, with the built program's path in PROGRAM. Arguments choose cases.
+Run it in an empty folder, with the built program's path in PROGRAM. Arguments name cases.
 """
 import datetime
 import os
@@ -11,7 +11,7 @@ import sys
 sys.dont_write_bytecode = True
 sys.path.insert(0, os.path.join(os.path.dirname(os.path.abspath(__file__)), "..", "test"))
 from helpers.rig import ALL_CPUS, BY_THE_SECOND, CPU, OTHER_CPUS, Night, light_job, release
-from helpers.rig import wait_until
+from helpers.rig import run_cases, wait_until
 
 OPTIONS = f"{BY_THE_SECOND} --report 1s"
 
@@ -57,7 +57,7 @@ def expect_about(seconds, expected):
     assert abs(seconds - expected) <= 3, f"expected about {expected}, not {seconds}"
 
 
-def case_1():
+def no_help_needed():
     with Case("south isn't warned of or helped") as night:
         night.job("north", 10, 40), night.job("south", 30, 50)
         assert night.watch().wait(60) == 0
@@ -73,7 +73,7 @@ def case_1():
         assert "at this share" not in night.log()
 
 
-def case_2():
+def paused_on_its_gain():
     with Case("south is paused for north") as night:
         night.job("north", 15, 26), night.job("south", 30, 58)
         assert night.watch().wait(60) == 0
@@ -82,7 +82,7 @@ def case_2():
             expect_about(finish, 46)
 
 
-def case_3():
+def not_lowered_on_its_gain():
     with Case("south isn't lowered") as night:
         night.job("north", 15, 26), night.job("south", 30, 90)
         assert night.watch("--pause 0s --floor 10").wait(60) == 1
@@ -90,7 +90,7 @@ def case_3():
         expect_about(night.time_of("north finished"), 30)
 
 
-def case_4():
+def unlisted_program():
     for cpu, setsid, finish in [(CPU, False, 70), (OTHER_CPUS[0], False, 60), (CPU, True, 80)]:
         with Case(f"beside a program that isn't listed, south finishes at {finish}") as night:
             night.job("north", 10, cpus=[cpu]), night.job("south", 30), night.stranger(setsid)
@@ -98,7 +98,7 @@ def case_4():
             night.expect_first("south", finish)
 
 
-def case_5():
+def sessions():
     with Case("time stays in its session") as night:
         night.job("north", 5), night.job("east", 40), night.job("south", 30, setsid=True)
         night.watch()
@@ -106,7 +106,7 @@ def case_5():
             night.expect_first(name, finish)
 
 
-def case_6():
+def no_end_in_sight():
     with Case("north has no progress file") as night:
         night.job("north", 10, 40), night.job("south", 30, 50)
         night.jobs[0]["progress"] = "missing"
@@ -121,21 +121,21 @@ def case_6():
         assert 10 < night.time_of("warning: south") <= 25
 
 
-def case_7():
+def top_speed():
     with Case("south can't use two processors") as night:
         for name, seconds in [("north", 10), ("east", 10), ("south", 30)]:
             night.job(name, seconds, cpus=[CPU, OTHER_CPUS[0]])
         assert night.watch().wait(60) == 0 and min(night.finishes("south")) >= 29
 
 
-def case_8():
+def waiting_for_feed():
     with Case("south waits for a feed") as night:
         night.job("north", 10), night.job("south", 0.5, period=0.3)
         assert night.watch().wait(60) == 0
         assert night.rows("south") and all(row[9] == row[10] for row in night.rows("south"))
 
 
-def case_300():
+def many_jobs():
     with Case("300 jobs don't hold the controller up") as night:
         cpus = ALL_CPUS[1:]
         pids = []
@@ -152,5 +152,6 @@ def case_300():
         assert any(row[9] != row[10] for row in night.rows("job299"))
 
 
-for number in sys.argv[1:] or [*range(1, 9), 300]:
-    globals()[f"case_{number}"]()
+run_cases(
+    no_help_needed, paused_on_its_gain, not_lowered_on_its_gain, unlisted_program, sessions,
+    no_end_in_sight, top_speed, waiting_for_feed, many_jobs)

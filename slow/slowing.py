@@ -1,7 +1,7 @@
 #!/usr/bin/env python3
 """Slowing does a job no harm, and a job that's crowded out is helped. This needs a quiet machine.
 
-Run it in an empty folder, with the built program's path in PROGRAM. Arguments choose cases.
+Run it in an empty folder, with the built program's path in PROGRAM. Arguments name cases.
 """
 import os
 import re
@@ -11,10 +11,10 @@ sys.dont_write_bytecode = True
 sys.path.insert(0, os.path.join(os.path.dirname(os.path.abspath(__file__)), "..", "test"))
 from helpers import parents
 from helpers.rig import ALL_CPUS, BY_THE_SECOND, OTHER_CPUS, Night, children_niceness, holds_for
-from helpers.rig import is_running, locker, nice_steps, spawner, wait_until
+from helpers.rig import is_running, locker, nice_steps, run_cases, spawner, wait_until
 
 
-def case_1():
+def job_control():
     for _ in range(12):
         with Night("a script with job control waits for all of its step") as night:
             night.busy("north", 20, seconds=12)
@@ -24,7 +24,7 @@ def case_1():
                 assert steps.read() == "0 1000\n"
 
 
-def case_2():
+def stopping_wrapper():
     for _ in range(12):
         with Night("a wrapper that stops when its child does isn't left stopped") as night:
             night.busy("north", 20, seconds=12)
@@ -32,7 +32,7 @@ def case_2():
             assert night.control(BY_THE_SECOND).wait(20) == 0 and "pausing south" in night.log()
 
 
-def case_3():
+def shared_lock():
     other = OTHER_CPUS[:1]
     for kind in ["flock", "reopened", "fcntl"]:
         with Night(f"west outlives south's hold on a lock of the kind {kind}") as night:
@@ -45,7 +45,7 @@ def case_3():
                 assert count.read() == "4000\n"
 
 
-def case_4():
+def own_lock():
     with Night("a lock of south's own doesn't spare it") as night:
         night.busy("north", 21, seconds=12)
         night.busy("south", 3000, under=["flock", "own"])
@@ -64,7 +64,7 @@ def start_five_jobs(night, south_due):
     return south
 
 
-def case_5():
+def four_processors():
     for _ in range(5):
         with Night("lowering doesn't make south late on four processors") as night:
             start_five_jobs(night, south_due=108)
@@ -76,7 +76,7 @@ def case_5():
         night.wait_for_log("lowered south")
 
 
-def case_6():
+def nice_workers():
     for floor in [10, 15]:
         with Night(f"no worker of south's is past a floor of {floor}") as night:
             night.busy("north", 60)
@@ -86,7 +86,7 @@ def case_6():
             assert ("lowered south" in night.log()) == (floor > 10)
 
 
-def case_7():
+def idle_threads():
     for threads in [16, 64]:
         with Night(f"a job with brief children and {threads} idle threads is helped") as night:
             night.add("north", spawner("north", 240, threads=threads), 240, 21)
@@ -98,7 +98,7 @@ def case_7():
             assert "something" not in log
 
 
-def case_8():
+def children_at_once():
     for at_once in [16, 2]:
         with Night(f"a record's cost is right with {at_once} children at once") as night:
             night.add("north", spawner("north", 240, at_once), 240, 60)
@@ -107,5 +107,6 @@ def case_8():
             assert 40 <= float(re.search(r"  north +\S+ +(\S+)", night.log())[1]) <= 70
 
 
-for number in sys.argv[1:] or range(1, 9):
-    globals()[f"case_{number}"]()
+run_cases(
+    job_control, stopping_wrapper, shared_lock, own_lock, four_processors, nice_workers,
+    idle_threads, children_at_once)

@@ -148,6 +148,14 @@ def holds_for(seconds, what, condition):
         time.sleep(0.01)
 
 
+def run_cases(*cases):
+    """Runs those that the command line names, or else all of them."""
+    by_name = {case.__name__: case for case in cases}
+    for name in sys.argv[1:] or by_name:
+        assert name in by_name, f"the cases are {', '.join(by_name)}"
+        by_name[name]()
+
+
 class Night:
     """Kills all that it started when its block ends, and prints the log if that failed."""
 
