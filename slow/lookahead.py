@@ -5,7 +5,6 @@ Run it in an empty folder, with the built program's path in PROGRAM. Arguments n
 """
 import datetime
 import os
-import re
 import sys
 
 sys.dont_write_bytecode = True
@@ -39,8 +38,7 @@ class Case(Night):
         return ((at - self.start).total_seconds() + 60) % 86400 - 60
 
     def rows(self, name):
-        rows = [re.split("  +", line.strip()) for line in self.log().splitlines()]
-        return [row for row in rows if row[0] == name and row[7] != "-"]
+        return [row for row in super().rows(name) if row[7] != "-"]
 
     def finishes(self, name):
         return [self.seconds(row[7]) for row in self.rows(name)]

@@ -1,6 +1,5 @@
 #!/usr/bin/env python3
 """Looking ahead with real processes. The cases with real deadlines are in slow/lookahead.py."""
-import re
 import sys
 
 sys.dont_write_bytecode = True
@@ -12,8 +11,7 @@ with Night("south counts on north's end, and the table shows that") as night:
     controller = night.control("--look-ahead --report 0s")
 
     def has_gained():
-        rows = [re.split("  +", line.strip()) for line in night.log().splitlines()]
-        return any(len(row) == 11 and row[0] == "south" and row[9] != row[10] for row in rows)
+        return any(len(row) == 11 and row[9] != row[10] for row in night.rows("south"))
 
     wait_until("south's outlook isn't the one at this share", has_gained)
     controller.terminate()

@@ -3,6 +3,7 @@ import contextlib
 import datetime
 import json
 import os
+import re
 import signal
 import subprocess
 import sys
@@ -212,6 +213,11 @@ class Night:
     def log(self):
         with open("log") as file:
             return file.read()
+
+    def rows(self, name):
+        """Returns the cells of that job's row in each table so far."""
+        rows = [re.split("  +", line.strip()) for line in self.log().splitlines()]
+        return [row for row in rows if row[0] == name]
 
     def wait_for_log(self, text):
         wait_until(f"the log has {text!r}", lambda: text in self.log())
