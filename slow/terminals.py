@@ -72,12 +72,15 @@ for reader in [None, ["head", "-1"]]:
 
 with Night("README.md's example shows a pause") as night:
     with open(os.path.join(TOP, "README.md")) as file:
-        example = file.read().partition("To try it")[2].split("\n\n")[1]
+        build, *example = file.read().split("```sh\n")[1].split("```")[0].splitlines()
+
+    # The program has been built already.
+    assert build == "stet build -o tmp/meter-batches"
     os.makedirs("tmp", exist_ok=True)
     os.symlink(os.environ["PROGRAM"], "tmp/meter-batches")
     terminal = Terminal(night)
-    for line in example.splitlines():
-        terminal.type(line.removeprefix("    "))
+    for line in example:
+        terminal.type(line)
     wait_until("it has ended", lambda: "south finished" in terminal.screen, seconds=60)
     assert "pausing south" in terminal.screen and "north finished with" in terminal.screen
     assert "won't be paused" not in terminal.screen
