@@ -14,9 +14,9 @@ None.
    worker running or wanting to run, however many workers it has. Threads count as workers.
 4. No priority is raised, and none is lowered past my floor. That includes a job's later workers, if
    it starts them as it has been seen to.
-5. A pause is brief, and only delays a job. No job is left stopped, even if the controller is killed,
-   and none dies because whatever started it has exited. Within the limits that README.md gives, a
-   pause never makes one of my jobs skip work, die or stay stopped in any other way.
+5. A pause is brief, and only delays a job. No job is left stopped, even if the controller is
+   killed, and none dies because whatever started it has exited. Within the limits that README.md
+   gives, a pause never makes one of my jobs skip work, die or stay stopped in any other way.
 6. Only my jobs' processes are touched, and a job that I stopped myself stays stopped.
 7. If the remaining work can't fit before a deadline, I'm told as soon as it has been measured. It's
    enough to add up whole sets of processors.
@@ -45,21 +45,18 @@ limits of that. It also gives rule 9's limit, for a job that ended before the co
 - A job ends when its first process does, and one that isn't running at the start has ended. It was
   on time if its progress file has all its records, and was last written by the deadline.
 - A process whose parent has ended is no longer a part of the job, unless the job adopts it.
-- A job that has reported all its records but is still running is never slowed or helped.
-- An empty progress file is no news, and nor is an old count. One that's missing or holds anything
-  else leaves the job with no forecast until it has a count again. A count that goes back starts the
-  measuring again.
+- A job that's wrapping up is never slowed.
+- An empty progress file is no news, and nor is an old count, though a job that ends with only an
+  old count is incomplete. A job whose file is missing or holds anything else has a forecast again
+  once it has a count. A count that goes back starts the measuring again.
 - A job's start is dated by the clock as it was when the controller started. If the clock is then
   set back to before that, the job's counts are ignored until it catches up.
 
 **Forecasts**
-- A job has a forecast once its count has been seen to rise twice. It's warned of if it has none
-  after ten rounds.
+- A job has a forecast once its count has been seen to rise twice.
 - The cost of a record comes from the last 120 rises, and grows while a job runs without reporting.
 - The time of workers that have ended counts in a round if it's over 40 ms, however many others the
   job has. Less than that can't be told from Linux's rounding.
-- The share comes from the last five rounds, without the time in which the job was paused. Without
-  `--look-ahead`, a forecast assumes that the share stays the same, though other jobs will finish.
 - Warnings of lateness and of work that can't fit begin in the fifth round from a job's first rise,
   even if it has stopped reporting. A job that's lowered is left out of them for five rounds.
 - Work can't fit if the jobs due by some deadline need more processor time than other programs leave
@@ -70,31 +67,25 @@ limits of that. It also gives rule 9's limit, for a job that ended before the co
   and the last deadline that can't be met are warned of.
 
 **With `--look-ahead`**
-- A forecast allows for the listed jobs that will end before it, one after another, and is never
-  later than without the option. It's the job's own forecast in every rule.
 - The time that a job frees is divided among all that wait for those processors, in proportion to
   their shares. It goes first to those in its scheduling group. Other programs take their part, and
   never end.
-- A job gains only on processors that it may use, and never beyond its speed alone. One that waits
-  on something else gains nothing. Nor does any job where it's unclear who would get the time.
-- A job that has no forecast, has halted or is wrapping up isn't counted on to end.
+- A job never gains beyond its speed alone, which is judged from how long it now runs and sleeps.
+  One that waits on something else gains nothing. Nor does any job where it's unclear who would get
+  the time.
 - Shares are taken from the parts of the last five rounds in which no job was paused. So a paused
   job doesn't count on the earlier end of the job that it helps.
 - A job that has ended in those rounds has freed its time, though the others' shares don't show it
   yet. When a job is first seen to be wrapping up, the look is made again a tenth of a round later.
 - What a job can spare for a pause takes each job that it counts on to end as late as that job's own
-  cautious forecast allows. A job is lowered only if it could afford that with no gain.
-- Warnings that work can't fit don't look ahead.
-- The table's `finish` and `outlook` look ahead, and its last column, `at this share`, doesn't.
+  cautious forecast allows. It counts only on gains that even the unluckiest of equal workers would
+  get, and not on time that's wanted by jobs which may use different processors.
 
 **Slowing**
-- A job is behind when it's forecast to finish later than the margin before its deadline. It's
-  helped even if it can't make the deadline, or was itself lowered earlier.
-- A job is waiting for processors if it isn't mostly asleep, waits for them longer than for anything
-  else, and would run over 5% faster alone. To get help, that has to hold over five rounds and in
-  the latest one.
-- The earliest deadline is helped first, by the jobs with the most time to spare. Only jobs that run
-  on its processors are slowed, and no more than it takes to end the overload there.
+- A job that's behind is helped even if it can't make the deadline, or was itself lowered earlier.
+- To get help, a job has to be held back by processors both over five rounds and in the latest one.
+- The earliest deadline is helped first, by the jobs with the most time to spare. No more are slowed
+  than it takes to end the overload on its processors.
 - What a job can spare is judged by its cautious forecast. That takes the lower of its recent and
   long-run shares, and the higher of its long-run cost and that of about the last 20 rounds. It
   allows for a rise in its count having been seen late.
@@ -103,21 +94,23 @@ limits of that. It also gives rule 9's limit, for a job that ended before the co
   that has been helped can have less to spare for a while after its share rises. Records that it has
   already done on others' time do count. The forecast that's shown and warned of leaves no such time
   out, except as `--look-ahead` does, so a job can show time to spare and still give none.
-- If the controller is held up for over a round, it says so, and slows nobody until it has measured
-  the jobs again. If it's held up as it measures them, it starts that look over.
-- A job isn't paused while one of its process groups is in a terminal's foreground, or has a member
-  whose parent is in another group of the same session. That member doesn't count if it's the job's
-  own, and its parent is too or is process 1. A parent that /proc hides counts, unless the group
-  began its session. Other jobs are paused in its place, until the first round in which it's safe.
+- If the controller is held up as it measures the jobs, it starts that look over.
+- A launcher endangers a job if one of the job's process groups has a member whose parent is in
+  another group of the same session. That member doesn't count if it's the job's own, and its parent
+  is too or is process 1. A parent that /proc hides counts, unless the group began its session. The
+  job can be paused from the first round in which it's safe.
 - A lock is looked for only during a pause, so a job that shares one is stopped for a moment, and a
   night with no pause has no warning of it. Finding one ends that round's pause for every job. The
-  warning names all that have the file open, and each is paused again once the others have ended.
-- Waiting for a parent to stop is a part of the pause. If it hasn't stopped by the end, those below
-  it aren't stopped. A job counts as paused only from when its last process was sent SIGSTOP.
-- A job isn't paused while all its threads are asleep, or if it uses under a tenth of a processor.
+  warning names all that have the file open.
+- A lock that the jobs all inherited, as from `flock` around the whole night, spares nobody.
+- A process is stopped only once its parent has stopped, and is resumed before it. That wait is a
+  part of the pause. If the parent hasn't stopped by the end, those below it aren't stopped. A job
+  counts as paused only from when its last process was sent SIGSTOP.
+- A waker that's told to end resumes the jobs at once.
+- A job isn't paused while all its workers are asleep, or if it uses under a tenth of a processor.
 - A priority is lowered only once the job that's behind has needed help for five rounds in a row,
   and that count then starts again.
-- The rival that a lowered job may gain is taken to be as favored as the most favored busy thread of
+- The rival that a lowered job may gain is taken to be as favored as the most favored busy worker of
   any job on its processors, itself included. Other programs count as nice 0 once they use half of a
   processor anywhere. No rival is allowed for if every job there is pinned to a single processor.
 - What a job adds to a worker is that worker's niceness, less that of its process's first thread, or
@@ -134,7 +127,8 @@ limits of that. It also gives rule 9's limit, for a job that ended before the co
   break, which may leave a blank line.
 
 **With `--alert`**
-- A name with no slash is a file in the working folder, and isn't looked up in PATH.
+- A relative path starts at the controller's working folder, and a name with no slash isn't looked
+  up in PATH.
 - Runs go on beside each other and the rounds, so a slow one delays no help and no other warning.
   One waits to start only if the runs under way number about half of the limit on open files.
 - Each failure has its own line in the log, in the next round, or once the last run is over. If that
@@ -143,5 +137,5 @@ limits of that. It also gives rule 9's limit, for a job that ended before the co
   times, and are logged too, so the log's first repeat may come sooner than `--report`.
 - A run that's ended is killed with its process group. What a run leaves behind when it exits by
   itself is left alone, and isn't waited for.
-- A signal ends the runs that are under way, and each is logged as failed if the log takes that at
-  once. If the controller gives up for another reason, it waits for them first.
+- After a signal, a run is logged as failed only if the log takes that at once. If the controller
+  gives up for another reason, it waits for the runs first.
